@@ -1,0 +1,45 @@
+import random
+
+test "a width holds the largest number, with no bit to spare" {
+  expect [0, 1, 2, 3, 4, 255, 256, Int.max_value()].map(width_for) == [0, 1, 2, 2, 3, 8, 9, 63]
+}
+
+test "numbers of every width read back as they were pushed" {
+  var rng = random.new(1)
+  for width in 0..=63 {
+    largest = Int.max_value() >> (63 - width)
+    plain =
+      List.filled_by(200, i => if i % 3 == 0 { largest } else { Int.wrap(rng.next()) & largest })
+    var numbers = Numbers(width)
+    for number in plain { numbers.push(number) }
+    expect List.filled_by(numbers.size, i => numbers.at(i)) == plain
+  }
+}
+
+fn expect_plain_answers(plain: [Bool]) {
+  var bits = Numbers(1)
+  for is_set in plain { bits.push(Int(is_set)) }
+  flags = Flags(bits)
+  var set_count = 0
+  for index, is_set in plain {
+    expect flags.is_set(index) == is_set and flags.rank(index) == set_count
+    if is_set {
+      expect flags.select(set_count) == index
+      set_count += 1
+    }
+  }
+
+  expect flags.size == plain.size
+  expect flags.set_count == set_count and flags.rank(plain.size) == set_count
+}
+
+test "rank and select agree with counting one bit at a time" (plain: List<Bool>) {
+  expect_plain_answers(plain)
+}
+
+test "they agree at the edges of words and blocks, however many bits are set" {
+  size = each(0, 1, 63, 64, 65, 511, 512, 513, 1024, 20_000)
+  chance = each(0.0, 0.005, 0.5, 0.99, 1.0)
+  var rng = random.new(size)
+  expect_plain_answers(List.filled_by(size, _ => rng.chance(chance)))
+}

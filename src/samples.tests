@@ -1,0 +1,43 @@
+// Elections for the tests, as plain lists of ballots.
+import random
+import ./ballots { BallotBox, Candidate }
+
+pub data Sample { candidate_count: Size, ballots: List<List<Candidate>> }
+
+// With so few candidates, generated ballots often share their openings, and candidates often tie.
+pub type OneOfFive = Int where 0 <= it < 5
+
+pub fn of_five(marks: [List<OneOfFive>]) -> Sample {
+  Sample { candidate_count: 5, ballots: marks.map(ballot => without_repeats(ballot)) }
+}
+
+pub fn without_repeats(marks: [OneOfFive]) -> List<Candidate> {
+  var ranking = List<Candidate>()
+  for mark in marks { ranking.push_unique(mark) }
+  ranking
+}
+
+// Each ballot copies some or all of an earlier one and goes on at random, so the tree forks at
+// every depth.
+pub fn forking(candidate_count: Size, ballot_count: Size, seed: Int) -> Sample {
+  var rng = random.new(seed), ballots = List<List<Candidate>>()
+  for _ in 0..ballot_count {
+    var ranking: List<Candidate> = rng.choice(ballots) else []
+    if rng.chance(0.8) {
+      ranking.truncate(if rng.chance(0.3) { 0 } else { rng.between(0, ranking.size) })
+      for _ in 0..rng.between(0, 2 * candidate_count) {
+        ranking.push_unique(rng.below(candidate_count))
+      }
+    }
+
+    ballots.push(ranking)
+  }
+
+  Sample { candidate_count, ballots }
+}
+
+pub fn Sample.box(self) -> BallotBox {
+  var box = BallotBox(@candidate_count)
+  for ballot in @ballots { box.add(ballot, 1) }
+  box
+}

@@ -1,6 +1,7 @@
 // Elections for the tests, as plain lists of ballots.
 import random
 import ./ballots { BallotBox, Candidate }
+import ./tree { Branch, Tree }
 
 pub data Sample { candidate_count: Size, ballots: List<List<Candidate>> }
 
@@ -40,4 +41,18 @@ pub fn Sample.box(self) -> BallotBox {
   var box = BallotBox(@candidate_count)
   for ballot in @ballots { box.add(ballot, 1) }
   box
+}
+
+pub fn Sample.tree(self) -> Tree { Tree(@box()) }
+
+// Returns the ballots that a tree holds, in dictionary order.
+pub fn unpack(tree: Tree) -> List<List<Candidate>> { ballots_below(tree, tree.root(), []) }
+
+fn ballots_below(tree: Tree, branch: Branch, opening: List<Candidate>) -> List<List<Candidate>> {
+  var longer = List<List<Candidate>>()
+  tree.each_child(branch, (next, child) => {
+    longer.append(ballots_below(tree, child, opening + [next]))
+  })
+
+  List.filled(branch.ballots - longer.size, opening) + longer
 }

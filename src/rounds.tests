@@ -1,0 +1,48 @@
+import random
+import ./ballots { BallotBox }
+import ./by_hand
+import ./samples { OneOfFive }
+
+test "a ballot passes over candidates who have withdrawn or been dropped" {
+  var box = BallotBox(5)
+  box.add([0], 8_000_000)
+  box.add([1], 7_000_000)
+  box.add([2, 4, 3, 1], 3_000_000)
+  box.add([4, 2], 1_000_000)
+  box.add([3, 2, 0], 1)
+  box.add([4], 5)
+  rounds = count(Tree(box), withdrawn: [4], tie_order: [])
+
+  expect rounds.map(round => round.votes) == [
+    [8_000_000, 7_000_000, 4_000_000, 1, none],
+    [8_000_000, 7_000_000, 4_000_001, none, none],
+    [8_000_001, 10_000_000, none, none, none],
+  ]
+  expect rounds.map(round => round.exhausted) == [5, 5, 1_000_005]
+  expect rounds.map(round => round.branches_moved) == [1, 3, 0]
+  expect rounds[2].decision == :stop(:winner(1))
+}
+
+test "the rounds match a count by hand" (
+  marks: List<List<OneOfFive>>,
+  withdrawn: List<OneOfFive>,
+  named_first: List<OneOfFive>,
+  names_everyone: Bool,
+) {
+  sample = samples.of_five(marks)
+  out = samples.without_repeats(withdrawn)
+  order = samples.without_repeats(
+    if names_everyone { named_first + [3, 0, 4, 1, 2] } else { named_first }
+  )
+  expect count(sample.tree(), out, order) == by_hand.count(sample, out, order)
+}
+
+test "they match in long counts too" {
+  (candidate_count, ballot_count) = each((1, 5), (4, 20), (9, 2000), (17, 500), (70, 150))
+  seed = each(0..4)
+  sample = samples.forking(candidate_count, ballot_count, seed)
+  var rng = random.new(seed), order: List<Candidate> = List.filled_by(candidate_count, i => i)
+  rng.shuffle(edit order)
+  out = rng.sample(order, seed)
+  expect count(sample.tree(), out, order) == by_hand.count(sample, out, order)
+}

@@ -54,3 +54,10 @@ fn decide(standing: [Candidate], choices: [Candidate], tie_order: [Candidate]) -
   if in_order.size < last_place.size { return :stop(:unbroken_tie(last_place)) }
   :drop(Drop { loser: in_order[0], last_place })
 }
+
+// Counts the ballots that would go to `candidate` if only `rival` were also standing.
+pub fn preferring(sample: Sample, candidate: Candidate, rival: Candidate) -> Int {
+  sample.ballots.count(ballot => {
+    ballot.first_where(choice => choice == candidate or choice == rival) == candidate
+  })
+}

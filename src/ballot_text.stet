@@ -1,0 +1,93 @@
+// Reads ballots from text:
+//
+//     # Comments and empty lines are ignored.
+//     candidates: Ada, Ben, Cy
+//     Ben, Ada
+//     120: Cy, Ada, Ben
+//     3:
+//
+// After the candidates, each line is a ranking, with the first choice first. A number and a colon
+// stand for that many copies, so the last line is three blank ballots.
+import ./ballots { BallotBox, Candidate, TooManyBallots }
+import ./roster { NameError, Roster }
+import ./tree { Tree }
+
+pub data Election { roster: Roster, tree: Tree }
+
+pub type Problem = no_candidates | not_utf8 | name(NameError) | bad_copies | too_many_ballots
+
+Problem is Shown {
+  fn text(self) -> LogLine {
+    match self {
+      :no_candidates => "expected a line such as `candidates: Ada, Ben`"
+      :not_utf8 => "the names aren't UTF-8"
+      :name(error) => error.text()
+      :bad_copies => "expected a number of ballots before the colon"
+      :too_many_ballots => "there are more than {Int.max_value()} ballots"
+    }
+  }
+}
+
+pub data BadLine { number: Int, problem: Problem }
+
+pub type Parser { line_count: Int = 0, body: Body? = none }
+
+// What's needed to read the lines that follow the candidates.
+type Body {
+  roster: Roster,
+  box: BallotBox,
+  ranking: List<Candidate> = [],
+  last_ranked_on: List<Int>,  // For each candidate, the number of the latest line that ranked them.
+}
+
+pub fn Parser.new() -> Parser { Parser {} }
+
+pub fn Parser.add_line(edit self, line: [u8]) {
+  @line_count += 1
+  text = line.trim()
+  if text.is_empty() or text[0] == '#' { return }
+
+  {
+    if edit @body is some(body) { body.add(text, @line_count) } else { @body = read_header(text) }
+  } catch e {
+    problem: Problem = match e {
+      Problem(problem) => problem
+      NameError(error) => :name(error)
+      TooManyBallots(_) => :too_many_ballots
+    }
+
+    fail BadLine { number: @line_count, problem }
+  }
+}
+
+pub fn Parser.finish(take self) -> Election {
+  body = take @body else fail BadLine { number: @line_count + 1, problem: :no_candidates }
+  Election { roster: take body.roster, tree: Tree(take body.box) }
+}
+
+fn read_header(line: [u8]) -> Body {
+  list = line.strip_prefix("candidates:") else fail Problem.no_candidates
+  roster = Roster.parse(list.utf8() else fail Problem.not_utf8)
+  size = roster.size()
+  Body { roster, box: BallotBox(size), last_ranked_on: List.filled(size, 0) }
+}
+
+fn Body.add(edit self, line: [u8], line_number: Int) {
+  var copies = 1, choices = line
+  if line.cut(':') is (digits, some(rest)) {
+    copies = digits.trim().parse_digits(10) else fail Problem.bad_copies
+    choices = rest
+  }
+
+  @ranking.clear()
+  for part in choices.split(',') {
+    name = part.trim()
+    if name.is_empty() { continue }
+    candidate = @roster.find(name)
+    if @last_ranked_on[candidate] == line_number { continue }
+    @last_ranked_on[candidate] = line_number
+    @ranking.push(candidate)
+  }
+
+  if copies > 0 { @box.add(@ranking, copies) }
+}

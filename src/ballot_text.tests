@@ -1,0 +1,60 @@
+import ./samples
+
+fn parse(text: [u8]) -> Election {
+  var parser = Parser()
+  for line in text.lines() { parser.add_line(line) }
+  parser.finish()
+}
+
+fn ballots_in(lines: Str) -> List<List<Candidate>> {
+  samples.unpack(parse("candidates: A, B, C\n{lines}").tree)
+}
+
+fn problem_in(text: [u8]) -> Text {
+  _ = parse(text) catch e { return "{e.number}: {e.problem}" }
+  "none"
+}
+
+test "names may have spaces, digits and accents" {
+  election = parse("# Ward 7\n\n candidates:Zoë O'Neill ,7\n7,\tZoë O'Neill \n")
+  expect election.roster.names == ["Zoë O'Neill", "7"]
+  expect samples.unpack(election.tree) == [[1, 0]]
+}
+
+test "a line is one ballot, unless it begins with a number of copies" {
+  expect ballots_in("B, A\n2: C\n\n# A\n0: A\n2:") == [[], [], [1, 0], [2], [2]]
+}
+
+test "a skipped rank is passed over, and a candidate keeps their highest rank" {
+  expect ballots_in(",B,,A,\nC, A, C, B\n,,") == [[], [1, 0], [2, 0, 1]]
+}
+
+test "written ballots read back" (marks: List<List<samples.OneOfFive>>) {
+  lines = marks.map(ballot => "1: " + ballot.map(mark => "c{mark}").join(", "))
+  election = parse("candidates: c0, c1, c2, c3, c4\n" + lines.join("\n"))
+  expect samples.unpack(election.tree) == samples.of_five(marks).ballots.sorted()
+}
+
+test "a bad list of candidates is refused" {
+  expect problem_in("") == "1: expected a line such as `candidates: Ada, Ben`"
+  expect problem_in("\nA, B") == "2: expected a line such as `candidates: Ada, Ben`"
+  expect problem_in("candidates:") == "1: a candidate's name is missing"
+  expect problem_in("candidates: A,, B") == "1: a candidate's name is missing"
+  expect problem_in("candidates: Ada, ADA") == "1: the name ADA is listed twice"
+  expect problem_in(concat(["candidates: ", [0xff]])) == "1: the names aren't UTF-8"
+  for name in ["#1", "2: B", "A\tB", "\u{1b}[2J"] {
+    expect parse("candidates: {name}") fails BadLine { number: 1, problem: :name(:unusable(_)) }
+  }
+}
+
+test "a bad ballot is refused, with its line" {
+  expect problem_in("candidates: A\nA\nA, a") == "3: there's no candidate named a"
+  expect problem_in("candidates: A\n0: B") == "2: there's no candidate named B"
+  for copies in ["", "-1", "1.5", "1,000", "9223372036854775808", "candidates"] {
+    expect problem_in("candidates: A\n{copies}: A")
+      == "2: expected a number of ballots before the colon"
+  }
+
+  expect problem_in("candidates: A\n9223372036854775807: A\nA")
+    == "3: there are more than 9223372036854775807 ballots"
+}

@@ -1,0 +1,47 @@
+// The candidates' names.
+import unicode
+import ./ballots { Candidate }
+
+pub type Roster { pub readonly names: List<Text>, by_name: Map<List<u8>, Candidate> }
+  where names.size > 0
+
+pub type NameError = empty | unusable(Text) | repeated(Text) | unknown(Text)
+
+NameError is Shown {
+  fn text(self) -> LogLine {
+    match self {
+      :empty => "a candidate's name is missing"
+      :unusable(name) => "the name {name} has a colon or a control character, or starts with #"
+      :repeated(name) => "the name {name} is listed twice"
+      :unknown(name) => "there's no candidate named {name}"
+    }
+  }
+}
+
+// Reads names that are separated by commas.
+pub fn Roster.parse(list: Str) -> Roster {
+  var names = List<Text>(), by_name = Map<List<u8>, Candidate>(), keys = Set<Text>()
+  for part in list.split(',') {
+    name = part.trim()
+    if unicode.trim(name).is_empty() { fail NameError.empty }
+    if not is_usable(name) { fail NameError.unusable(name) }
+
+    // Nobody could tell two names apart in the report if they differed only in their encoding.
+    if not keys.add(unicode.name_key(name)) { fail NameError.repeated(name) }
+    by_name[copy name.bytes] = names.size
+    names.push(name)
+  }
+
+  Roster { names, by_name }
+}
+
+// A ballot's line mustn't look like a comment or a number of copies because of its first choice.
+fn is_usable(name: Str) -> Bool {
+  not (name.starts_with("#") or name.has(':') or name.chars.any(c => c.is_unsafe_to_print()))
+}
+
+pub fn Roster.size(self) -> Size { @names.size }
+
+pub inline fn Roster.find(self, name: [u8]) -> Candidate {
+  @by_name.get(name) else fail NameError.unknown(name.utf8_lossy())
+}

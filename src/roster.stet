@@ -45,3 +45,21 @@ pub fn Roster.size(self) -> Size { @names.size }
 pub inline fn Roster.find(self, name: [u8]) -> Candidate {
   @by_name.get(name) else fail NameError.unknown(name.utf8_lossy())
 }
+
+// Reads some of the candidates' names, separated by commas.
+pub fn Roster.find_all(self, list: Str) -> List<Candidate> {
+  var found = List<Candidate>()
+  for part in list.split(',') {
+    name = part.trim()
+    if name.is_empty() { fail NameError.empty }
+    candidate = @find(name)
+    if found.has(candidate) { fail NameError.repeated(name) }
+    found.push(candidate)
+  }
+
+  found
+}
+
+pub fn Roster.list(self, candidates: [Candidate]) -> Text {
+  candidates.map(candidate => @names[candidate]).join(", ")
+}

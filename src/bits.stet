@@ -1,5 +1,6 @@
 // The two arrays that the tree is made of: numbers of one narrow width, and single bits that can be
 // counted (rank) and searched (select) without reading those before them.
+import cursor { Cursor }
 
 pub type Width = Int where 0 <= it <= 63
 
@@ -39,6 +40,29 @@ pub inline fn Numbers.at(self, index: Int) -> Int {
   Int(both & low_bits(@width))
 }
 
+// Writes just the bits, with zeros to fill the last byte.
+pub fn Numbers.write(self, edit out: List<u8>) { write_bits(@words, @size * @width, edit out) }
+
+// Returns none if the input ends too soon, or if the last byte isn't filled with zeros.
+pub fn Numbers.read(edit input: Cursor, width: Width, size: Size) -> Numbers? {
+  bit_count = size * width
+  bytes = input.bytes(bit_count.ceil_div(8)) catch _ { return none }
+  whole = bytes.size - bytes.size % 8
+  var words = List<u64>()
+  words.reserve_exact(bit_count / 64 + 2)
+  for at in 0..whole by 8 { words.push(bytes.load_le64(at)) }
+  words.push(bytes[whole..].load_le64_padded())
+  words.grow_to(bit_count / 64 + 2, 0)
+  if words[bit_count / 64] >> (bit_count % 64) != 0 { return none }
+  Numbers { width, size, words }
+}
+
+fn write_bits(words: [u64], bit_count: Int, edit out: List<u8>) {
+  end = out.size + bit_count.ceil_div(8)
+  out.put_le64s(words, word => word)
+  out.truncate(end)
+}
+
 // A row of bits, with an index that's made once the row is complete.
 pub type Flags {
   pub readonly size: Size,
@@ -73,6 +97,13 @@ pub fn Flags.new(take bits: Numbers) -> Flags {
   }
 
   Flags { size: bits.size, set_count, words: take bits.words, blocks, samples }
+}
+
+// The index isn't written, since it's quicker to make again than to check.
+pub fn Flags.write(self, edit out: List<u8>) { write_bits(@words, @size, edit out) }
+
+pub fn Flags.read(edit input: Cursor, size: Size) -> Flags? {
+  Flags(try Numbers.read(edit input, 1, size))
 }
 
 pub inline fn Flags.is_set(self, index: Int) -> Bool {

@@ -5,6 +5,11 @@
 // family) sit together, and the nth node that has children owns the nth family of the next level.
 // That takes two bits a node, beside its candidate and its count. Most nodes of a large tree hold
 // one ballot, and then the count takes one bit too.
+part tree_format
+
+import cursor { Cursor }
+import leb128
+import parallel
 import ./ballots { BallotBox, Candidate }
 import ./bits { Flags, Numbers }
 
@@ -31,7 +36,7 @@ pub fn Tree.node_count(self) -> Int { @levels.sum(level => level.size()) }
 
 // Calls `visit` with each candidate that some of the branch's ballots rank next, and with the
 // branch of those ballots. The rest of its ballots rank nobody else.
-pub inline fn Tree.each_child(self, branch: Branch, visit: fn(Candidate, Branch)) {
+pub inline fn Tree.each_child<E>(self, branch: Branch, visit: fn(Candidate, Branch) fails E) {
   var index = @first_child(branch) else return
   level = @levels[branch.depth]
   loop {

@@ -40,3 +40,56 @@ test "so does a wide tree, and a deep one" {
   (candidate_count, ballot_count) = each((1, 9), (2, 50), (9, 3000), (17, 1000), (130, 100))
   expect_exact_tree(samples.forking(candidate_count, ballot_count, seed: 2))
 }
+
+fn Tree.bytes(self) -> List<u8> {
+  var out = List<u8>()
+  @write(edit out)
+  out
+}
+
+test "the format, worked by hand" {
+  tree =
+    Sample { candidate_count: 3, ballots: [[2, 0], [0, 1], [0], [], [0, 2], [0, 1], [1]] }.tree()
+  first: List<u8> = [3, 3, 0b10_01_00, 0b101, 0b100, 0b001, 4]
+  second: List<u8> = [3, 2, 0b00_10_01, 0b000, 0b110, 0b001, 2]
+  expect tree.bytes() == concat([[7, 2], first, second])
+}
+
+fn expect_round_trip(sample: Sample) {
+  tree = Tree.read(sample.tree().bytes(), sample.candidate_count) else panic("it was refused")
+  expect samples.unpack(tree) == sample.ballots.sorted()
+}
+
+test "a tree reads back with the same ballots" (marks: List<List<samples.OneOfFive>>) {
+  expect_round_trip(samples.of_five(marks))
+}
+
+test "so do trees whose levels end at or near the end of a word" {
+  (candidate_count, ballot_count) = each((1, 9), (9, 3000), (130, 100))
+  expect_round_trip(samples.forking(candidate_count, ballot_count, seed: 4))
+
+  size = each(63, 64, 65, 512)
+  expect_round_trip(Sample { candidate_count: 512, ballots: List.filled_by(size, i => [i]) })
+}
+
+test "a tree that's cut short, or has more after it, is refused" {
+  bytes = samples.forking(5, 30, seed: 5).tree().bytes()
+  for size in 0..bytes.size { expect Tree.read(bytes[..size], 5) is none }
+  expect Tree.read(bytes + [0], 5) is none
+}
+
+// This is what's left to stop a forged file, whose checksum is right.
+test "whatever byte is changed, a tree is refused or else holds possible ballots" {
+  original = samples.forking(5, 25, seed: each(6, 7)).tree().bytes()
+  for at in 0..original.size {
+    for byte in 0..256 {
+      var bytes = copy original
+      bytes[at] = u8(byte)
+      tree = Tree.read(bytes, 5) else continue
+      found = samples.unpack(tree)
+      expect found.size == tree.cast and found.is_sorted()
+      expect found.all(ballot => ballot.all(c => c < 5) and Set.of(ballot).size == ballot.size)
+      expect Sample { candidate_count: 5, ballots: found }.tree().node_count() == tree.node_count()
+    }
+  }
+}

@@ -9,10 +9,9 @@
 // After the candidates, each line is a ranking, with the first choice first. A number and a colon
 // stand for that many copies, so the last line is three blank ballots.
 import ./ballots { BallotBox, Candidate, TooManyBallots }
+import ./election { Election }
 import ./roster { NameError, Roster }
 import ./tree { Tree }
-
-pub data Election { roster: Roster, tree: Tree }
 
 pub type Problem = no_candidates | not_utf8 | name(NameError) | bad_copies | too_many_ballots
 

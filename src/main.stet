@@ -1,8 +1,9 @@
 // The command line. Only this module reads or writes anything.
 import cli
 import io
-import ./ballot_text { BadLine, Election, Parser }
+import ./ballot_text { BadLine, Parser }
 import ./ballots { Candidate }
+import ./election { Election, Unreadable }
 import ./head_to_head { HeadToHead }
 import ./report { Report }
 import ./roster { Roster }
@@ -11,13 +12,19 @@ import ./rounds
 // Rechecks a ranked-choice count.
 type Command =
   | count(ballots: cli.FileOrDash, CountOptions)  // print the rounds and the head-to-head totals
+  | pack(ballots: cli.FileOrDash, PackOptions)    // save the ballots as a tree, for quick recounts
 
 data CountOptions {
   withdrawn: List<Text>,  // skip these candidates, as in "Ada, Ben"
   tie_order: Text?,       // in a tie for last place, drop whoever comes first in this list
 }
 
+data PackOptions {
+  out: cli.File,  // where to save the tree
+}
+
 Command is cli.Cli
+PackOptions is cli.Cli { out as "-o --out FILE" }
 
 CountOptions is cli.Cli {
   withdrawn as "--withdrawn NAMES", tie_order as "--tie-order NAMES"
@@ -36,12 +43,17 @@ fn failure(status: Status, take message: LogLine) -> Failure { Failure { status,
 
 fn read_election(file: cli.FileOrDash) -> Election {
   {
-    var parser = Parser()
-    io.reader_or_stdin(file.path()).each_line(line => parser.add_line(line))
+    var input = io.reader_or_stdin(file.path()), parser = Parser()
+    if input.fill(1) > 0 and input.buffered()[0] == election.first_packed_byte {
+      return Election.unpack(input.read_all())
+    }
+
+    input.each_line(line => parser.add_line(line))
     parser.finish()
   } catch e {
     fail match e {
       BadLine(line) => failure(:bad_ballots, "line {line.number}: {line.problem}")
+      Unreadable(problem) => failure(:bad_ballots, problem.message)
       io.Error(error) => failure(:bad_usage, "{error}")
     }
   }
@@ -75,11 +87,27 @@ fn count(file: cli.FileOrDash, options: CountOptions) {
   }
 }
 
+fn pack(file: cli.FileOrDash, out: cli.File) {
+  if file.path() is some(path) {
+    is_input = io.is_same_file(path, out.path()) catch e { fail failure(:bad_usage, "{e}") }
+    if is_input { fail failure(:bad_usage, "--out would replace the ballots") }
+  }
+
+  read = read_election(file)
+  packed = read.pack()
+  io.save_or_print(out.path(), add => add(packed)) catch e { fail failure(:output_lost, "{e}") }
+
+  ballots = read.tree.cast.with_noun("ballot")
+  nodes = read.tree.node_count().with_noun("node")
+  io.print_error("Packed {ballots} into {nodes} and {packed.size.with_noun("byte")}.")
+}
+
 fn main() -> u8 {
   command = cli.read<Command>("ballot-tree") catch e { return cli.report(e) }
   {
     match command {
       :count(ballots, options) => count(ballots, options)
+      :pack(ballots, options) => pack(ballots, options.out)
     }
   } catch e {
     return io.report(e.status.exit_code, "ballot-tree: {e.message}")

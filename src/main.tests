@@ -1,5 +1,7 @@
 // These tests run the real main on a simulated machine.
-import server/scenarios { CommandResult, run_command, start_command }
+import server/scenarios {
+  CommandResult, check_all_or_nothing, read_file_bytes, run_command, start_command, write_file,
+}
 
 const library: [u8] = embed "../examples/library.txt"
 
@@ -131,5 +133,40 @@ test "a reader that goes away ends the tool with 141" with scenarios {
     process = start_command("count library --tie-order Dee,Eli,Cy,Ben,Ada")
     process.close_output()
     expect process.wait_for_exit(1m) == 141
+  })
+}
+
+test "a packed file gives the same report" with scenarios {
+  with_tool(() => {
+    // The signature, names and checksum take 35 bytes, and the tree takes 2 + 10 + 9 + 8 + 6.
+    expect run_command("pack library -o tree")
+      == CommandResult { stderr: "Packed 22 ballots into 14 nodes and 70 bytes.\n" }
+    expect run_command("count tree --withdrawn Eli --tie-order Dee,Cy,Ben,Ada")
+      == CommandResult { stdout: library_report }
+  })
+}
+
+test "a damaged packed file isn't counted" with scenarios {
+  with_tool(() => {
+    expect run_command("pack library -o tree").exit_code == 0
+    packed = read_file_bytes("tree") else panic("it was saved")
+    write_file("tree", packed[..packed.size - 1])
+    expect run_command("count tree") == refused(1, "the packed file is damaged or incomplete")
+  })
+}
+
+test "packing never replaces the ballots, and saves nothing from bad ones" with scenarios {
+  with_tool(() => {
+    expect run_command("pack library -o ./library") == refused(2, "--out would replace the ballots")
+    expect run_command("pack - -o tree", input: "candidates: A\nB").exit_code == 1
+    expect read_file_bytes("tree") is none
+    expect run_command("pack library -o missing/tree").exit_code == 3
+  })
+}
+
+test "whatever fails, a packed file is the old one or the new one" with scenarios {
+  with_tool(() => {
+    expect run_command("pack - -o tree", input: "candidates: A\nA").exit_code == 0
+    check_all_or_nothing("pack library -o tree", reads: ["count tree"])
   })
 }

@@ -1,0 +1,50 @@
+// The candidates with their ballots, and the packed file that holds them:
+//
+//   8 bytes   the signature, whose last byte is the format's version
+//   LEB128    the size of the names
+//   the names in UTF-8, with commas between them
+//   the tree  as in tree_format.stet
+//   8 bytes   the XXH64 of all of the above, lowest byte first
+import cursor
+import xxh
+import ./roster { Roster }
+import ./tree { Tree }
+
+pub data Election { roster: Roster, tree: Tree } where roster.size() == tree.candidate_count
+
+// No UTF-8 text starts with this byte, so it's enough to tell a packed file from a list of ballots.
+pub const first_packed_byte: u8 = 0x89
+
+const signature: [u8; 8] = [first_packed_byte, 'B', 'A', 'L', 'L', 'O', 'T', 1]
+
+pub table Unreadable | message: LogLine {
+  other_format       | "this isn't a packed file that this version can read"
+  damaged            | "the packed file is damaged or incomplete"
+  impossible         | "the packed file's checksum is right, but no ballots could give its contents"
+}
+
+pub fn Election.pack(self) -> List<u8> {
+  var out = copy signature[..]
+  cursor.put_length_prefixed(edit out, @roster.names.join(","))
+  @tree.write(edit out)
+  out.put_le64(xxh.xxh64(out))
+  out
+}
+
+pub fn Election.unpack(file: [u8]) -> Election {
+  if not file.starts_with(signature) { fail Unreadable.other_format }
+  end = file.size - 8
+  if end < signature.size or file.load_le64(end) != xxh.xxh64(file[..end]) {
+    fail Unreadable.damaged
+  }
+
+  read_contents(file[signature.size..end]) else fail Unreadable.impossible
+}
+
+fn read_contents(bytes: [u8]) -> Election? {
+  var input = cursor.new(bytes)
+  names = input.length_prefixed() catch _ { return none }
+  roster = Roster.parse(try names.utf8()) catch _ { return none }
+  tree = try Tree.read(input.rest, roster.size())
+  Election { roster, tree }
+}

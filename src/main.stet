@@ -5,6 +5,7 @@ import ./ballot_text { BadLine, Parser }
 import ./ballots { Candidate }
 import ./election { Election, Unreadable }
 import ./head_to_head { HeadToHead }
+import ./made_up
 import ./report { Report }
 import ./roster { Roster }
 import ./rounds
@@ -13,6 +14,7 @@ import ./rounds
 type Command =
   | count(ballots: cli.FileOrDash, CountOptions)  // print the rounds and the head-to-head totals
   | pack(ballots: cli.FileOrDash, PackOptions)    // save the ballots as a tree, for quick recounts
+  | make(MakeOptions)                             // print made-up ballots
 
 data CountOptions {
   withdrawn: List<Text>,  // skip these candidates, as in "Ada, Ben"
@@ -23,7 +25,17 @@ data PackOptions {
   out: cli.File,  // where to save the tree
 }
 
+data MakeOptions {
+  ballots: BallotCount = 1000,     // how many ballots to make
+  candidates: CandidateCount = 5,  // how many candidates stand
+  seed: Int = 1,                   // the same seed gives the same ballots
+}
+
+type BallotCount = Int where it >= 0
+type CandidateCount = Size where it >= 1
+
 Command is cli.Cli
+MakeOptions is cli.Cli
 PackOptions is cli.Cli { out as "-o --out FILE" }
 
 CountOptions is cli.Cli {
@@ -102,12 +114,21 @@ fn pack(file: cli.FileOrDash, out: cli.File) {
   io.print_error("Packed {ballots} into {nodes} and {packed.size.with_noun("byte")}.")
 }
 
+fn make(options: MakeOptions) {
+  io.with_stdout(
+    add => made_up.write(options.ballots, options.candidates, options.seed, add)
+  ) catch e {
+    fail failure(:output_lost, "{e}")
+  }
+}
+
 fn main() -> u8 {
   command = cli.read<Command>("ballot-tree") catch e { return cli.report(e) }
   {
     match command {
       :count(ballots, options) => count(ballots, options)
       :pack(ballots, options) => pack(ballots, options.out)
+      :make(options) => make(options)
     }
   } catch e {
     return io.report(e.status.exit_code, "ballot-tree: {e.message}")

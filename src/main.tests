@@ -170,3 +170,12 @@ test "whatever fails, a packed file is the old one or the new one" with scenario
     check_all_or_nothing("pack library -o tree", reads: ["count tree"])
   })
 }
+
+test "made-up ballots can be counted" with scenarios {
+  with_tool(() => {
+    ballots = run_command("make --ballots 2500 --candidates 4 --seed 7").stdout
+    report = run_command("count - --tie-order Ada,Ben,Cy,Dee", input: ballots).stdout
+    expect report.starts_with("Ballots cast: 2,500\n") and report.contains("\nWinner: ")
+    expect run_command("make {each("--ballots=-1", "--candidates 0")}").exit_code == 2
+  })
+}

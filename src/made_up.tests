@@ -1,0 +1,24 @@
+import ./ballot_text { Parser }
+
+fn lines_of(ballot_count: Int, candidate_count: Size, seed: Int) -> List<List<u8>> {
+  var text = List<u8>()
+  write(ballot_count, candidate_count, seed, piece => text.extend(piece))
+  text.lines().map(line => copy line)
+}
+
+test "it makes as many ballots and candidates as it's asked for" {
+  (ballot_count, candidate_count) =
+    each((0, 1), (1, 60), (batch_size, 5), (batch_size * batches_at_once + 1, 2))
+
+  var parser = Parser()
+  for line in lines_of(ballot_count, candidate_count, seed: 1) { parser.add_line(line) }
+  election = parser.finish()
+  expect election.tree.cast == ballot_count and election.roster.size() == candidate_count
+}
+
+test "the seed decides the ballots, and batches don't repeat each other" {
+  lines = lines_of(2 * batch_size, 6, seed: 1)
+  expect lines == lines_of(2 * batch_size, 6, seed: 1)
+  expect lines[2..] != lines_of(2 * batch_size, 6, seed: 2)[2..]
+  expect lines[2..][..batch_size] != lines[2..][batch_size..]
+}

@@ -14,7 +14,8 @@ pub type BallotBox {
   digit_width: bits.Width,
   head_size: Size,  // How many choices fit in an entry's head.
   entries: List<Entry>,
-  tails: List<u32>,  // Each tail is its size and then its choices. The first is the empty one.
+  recent: List<Recent>,  // Indexed by a hash of the head.
+  tails: List<u32>,      // Each tail is its size and then its choices. The first is the empty one.
 }
 
 // Some identical ballots. The head has their opening choices as digits, with the first choice
@@ -22,12 +23,19 @@ pub type BallotBox {
 // rankings do. Any further choices are in the box's `tails`, at `tail_at`.
 type Entry { head: Int, tail_at: Size, copies: Int }
 
+// Ballots with no tail wait in a table that fits in the processor's cache, until another ranking
+// needs their slot. A popular ranking then takes a few entries, and not one for each ballot.
+type Recent { head: Int = 0, copies: Int = 0 }
+
+const recent_bits = 14
+
 pub fn BallotBox.new(candidate_count: Size) -> BallotBox {
   require candidate_count > 0
 
   digit_width = bits.width_for(candidate_count)
   head_size = min(63 / digit_width, candidate_count)
-  BallotBox { candidate_count, cast: 0, digit_width, head_size, entries: [], tails: [0] }
+  recent = List.filled(1 << recent_bits, Recent {})
+  BallotBox { candidate_count, cast: 0, digit_width, head_size, entries: [], recent, tails: [0] }
 }
 
 // Adds some ballots with this ranking, which mustn't name a candidate twice.
@@ -36,25 +44,35 @@ pub fn BallotBox.add(edit self, ranking: [Candidate], copies: Int) {
 
   @cast = @cast.checked_add(copies) else fail TooManyBallots {}
 
-  var head = 0, shift = @head_size * @digit_width, tail_at = 0
+  var head = 0, shift = @head_size * @digit_width
   for choice in ranking.first_items(@head_size) {
     shift -= @digit_width
     head |= (choice + 1) << shift
   }
 
   if ranking.size > @head_size {
-    tail_at = @tails.size
+    @entries.push(Entry { head, tail_at: @tails.size, copies })
     @tails.push(u32(ranking.size - @head_size))
     for choice in ranking[@head_size..] { @tails.push(u32(choice)) }
+    return
   }
 
-  @entries.push(Entry { head, tail_at, copies })
+  edit slot = @recent[Int((u64(head) *% 0x9e37_79b9_7f4a_7c15) >> (64 - recent_bits))]
+  if slot.head != head { replace(edit slot, Recent { head }).file_in(edit @entries) }
+  slot.copies += copies
+}
+
+inline fn Recent.file_in(self, edit entries: List<Entry>) {
+  if @copies > 0 {
+    entries.push(Entry { head: @head, tail_at: 0, copies: @copies })
+  }
 }
 
 // Calls `visit` with each ranking and its number of copies. A ranking comes before those that
 // continue it, and may come several times in a row.
 pub inline fn BallotBox.each_in_order(take self, visit: fn([Candidate], Int)) {
   var entries = take @entries
+  for slot in @recent { slot.file_in(edit entries) }
   sort(edit entries, @tails)
 
   var ranking = List<Candidate>()

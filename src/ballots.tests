@@ -27,3 +27,16 @@ test "a total that's too large to count is refused" {
   expect box.add([0], 1) fails TooManyBallots {}
   expect box.cast == Int.max_value()
 }
+
+test "repeats of a ranking take no more room" {
+  var box = BallotBox(3)
+  for i in 0..30_000 { box.add([i % 3], 1) }
+  expect box.entries.is_empty() and contents(box).size == 30_000
+}
+
+test "no ballot is lost when there are more rankings than slots" {
+  ballots: List<List<Candidate>> = List.filled_by(50_000, i => [i % 101, 101 + i % 199])
+  sample = samples.Sample { candidate_count: 300, ballots }
+  expect Set.of(ballots).size > 1 << recent_bits
+  expect contents(sample.box()) == ballots.sorted()
+}

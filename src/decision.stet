@@ -13,18 +13,7 @@ pub type Outcome =
 
 // `votes` has each candidate's votes, or none for one who has withdrawn or been dropped.
 pub fn decide(votes: [Int?], tie_order: [Candidate]) -> Decision {
-  claim match result {
-    :stop(:winner(winner)) => has_majority(votes, winner)
-    :stop(:no_votes) => total(votes) == 0
-    :stop(:unbroken_tie(tied)) => is_undecided(votes)
-      and lists_last_place(votes, tied)
-      and tied.size > 1
-      and any candidate in tied { not tie_order.has(candidate) }
-    :drop(drop) => is_undecided(votes)
-      and lists_last_place(votes, drop.last_place)
-      and drop.last_place.has(drop.loser)
-      and (drop.last_place.size == 1 or comes_first(tie_order, drop.loser, drop.last_place))
-  }
+  claim follows_rules(result, votes, tie_order)
 
   // Whatever the tie order says, nobody is dropped while a rival has fewer votes.
   claim if result is :drop(drop) { is_last(votes, drop.loser) }
@@ -36,12 +25,15 @@ pub fn decide(votes: [Int?], tie_order: [Candidate]) -> Decision {
   }
 
   last_place = find_last_place(votes)
+  prove any each in votes { each is not none }
+  prove last_place.size > 0
   loser = break_tie(last_place, tie_order) else return :stop(:unbroken_tie(last_place))
   :drop(Drop { loser, last_place })
 }
 
 fn find_last_place(votes: [Int?]) -> List<Candidate> {
   claim lists_last_place(votes, result)
+  claim if (any each in votes { each is not none }) { result.size > 0 }
 
   var last_place = List<Candidate>()
   fewest = votes.filter_map(each => each).min() else return last_place
@@ -63,6 +55,21 @@ fn break_tie(tied: [Candidate], tie_order: [Candidate]) -> Candidate? {
   if tied is [only] { return only }
   if not tied.all(candidate => tie_order.has(candidate)) { return none }
   tie_order.first_where(candidate => tied.has(candidate))
+}
+
+pub spec fn follows_rules(decision: Decision, votes: [Int?], tie_order: [Candidate]) -> Bool {
+  match decision {
+    :stop(:winner(winner)) => has_majority(votes, winner)
+    :stop(:no_votes) => total(votes) == 0
+    :stop(:unbroken_tie(tied)) => is_undecided(votes)
+      and lists_last_place(votes, tied)
+      and tied.size > 1
+      and any candidate in tied { not tie_order.has(candidate) }
+    :drop(drop) => is_undecided(votes)
+      and lists_last_place(votes, drop.last_place)
+      and drop.last_place.has(drop.loser)
+      and (drop.last_place.size == 1 or comes_first(tie_order, drop.loser, drop.last_place))
+  }
 }
 
 pub spec fn total(votes: [Int?]) -> Int { votes.sum(each => each else 0) }

@@ -16,6 +16,18 @@ pub data Round {
 
 // Returns the rounds in order. Each but the last drops one candidate.
 pub fn count(tree: Tree, withdrawn: [Candidate], tie_order: [Candidate]) -> List<Round> {
+  claim every round in result { decision.total(round.votes) + round.exhausted == tree.cast }
+  claim every round in result {
+    decision.follows_rules(round.decision, round.votes, tie_order)
+  }
+
+  claim result.size > 0 and result[result.size - 1].decision is :stop(_)
+  claim opens_without(result[0].votes, withdrawn, tree.candidate_count)
+  claim every at in 1..result.size { leads_to(result[at - 1], result[at].votes) }
+
+  // Nobody who has withdrawn ever gets a vote.
+  claim every round in result { excludes(round.votes, withdrawn) }
+
   var piles = List.filled_by(tree.candidate_count, candidate => {
     if withdrawn.has(candidate) { none } else { some(Pile {}) }
   })
@@ -23,6 +35,22 @@ pub fn count(tree: Tree, withdrawn: [Candidate], tie_order: [Candidate]) -> List
   var exhausted = hand_on(tree, [tree.root()], edit piles)
   var rounds = List<Round>()
   loop {
+    invariant held(piles) + exhausted == tree.cast
+    invariant excludes(votes_in(piles), withdrawn)
+    invariant every round in rounds { decision.total(round.votes) + round.exhausted == tree.cast }
+    invariant every round in rounds {
+      decision.follows_rules(round.decision, round.votes, tie_order)
+    }
+
+    invariant every round in rounds { excludes(round.votes, withdrawn) }
+    invariant every at in 1..rounds.size { leads_to(rounds[at - 1], rounds[at].votes) }
+    invariant if rounds.size > 0 { leads_to(rounds[rounds.size - 1], votes_in(piles)) }
+    invariant opens_without(
+      if rounds.size > 0 { rounds[0].votes[..] } else { votes_in(piles) },
+      withdrawn,
+      tree.candidate_count,
+    )
+
     votes = piles.map(pile => pile?.votes)
     decided = decision.decide(votes, tie_order)
     :drop(drop) = decided else {
@@ -37,6 +65,7 @@ pub fn count(tree: Tree, withdrawn: [Candidate], tie_order: [Candidate]) -> List
 }
 
 type Pile { branches: List<Branch> = [], votes: Int = 0 }
+  claim @votes == @branches.sum(branch => branch.ballots)
 
 inline fn Pile.add(edit self, branch: Branch) {
   @branches.push(branch)
@@ -46,10 +75,20 @@ inline fn Pile.add(edit self, branch: Branch) {
 // Moves the ballots of these branches to the piles of their next choices, passing over candidates
 // who have no pile. Returns how many of them have no choice left.
 fn hand_on(tree: Tree, take branches: List<Branch>, edit piles: List<Pile?>) -> Int {
+  claim held(piles) + result == held(old piles) + ballots_in(old branches)
+  claim has_same_owners(piles, old piles)
+
+  spec all_ballots = held(piles) + ballots_in(branches)
   var pending = branches, exhausted = 0
   while pending.pop() is some(branch) {
-    var ending_here = branch.ballots
+    invariant held(piles) + ballots_in(pending) + exhausted == all_ballots
+    invariant has_same_owners(piles, old piles)
+
+    var ending_here: NotNegative = branch.ballots
     tree.each_child(branch, (next, child) => {
+      invariant held(piles) + ballots_in(pending) + exhausted + ending_here == all_ballots
+      invariant has_same_owners(piles, old piles)
+
       ending_here -= child.ballots
       if edit piles[next] is some(pile) { pile.add(child) } else { pending.push(child) }
     })
@@ -58,4 +97,39 @@ fn hand_on(tree: Tree, take branches: List<Branch>, edit piles: List<Pile?>) -> 
   }
 
   exhausted
+}
+
+// The totals would still add up if a branch's children held more ballots than it does, so that's
+// checked as the count runs.
+type NotNegative = Int where it >= 0
+
+spec fn ballots_in(branches: [Branch]) -> Int { branches.sum(branch => branch.ballots) }
+
+spec fn votes_in(piles: [Pile?]) -> [Int?] { piles.map(pile => pile?.votes) }
+
+spec fn held(piles: [Pile?]) -> Int { piles.sum(pile => pile?.votes else 0) }
+
+spec fn has_same_owners(a: [Pile?], b: [Pile?]) -> Bool {
+  a.size == b.size and every at in 0..a.size { (a[at] is none) == (b[at] is none) }
+}
+
+spec fn excludes(votes: [Int?], withdrawn: [Candidate]) -> Bool {
+  every candidate in 0..votes.size {
+    if withdrawn.has(candidate) { votes[candidate] is none }
+  }
+}
+
+// Whether everyone is standing who hasn't withdrawn, and nobody else.
+spec fn opens_without(votes: [Int?], withdrawn: [Candidate], candidate_count: Int) -> Bool {
+  votes.size == candidate_count
+    and every candidate in 0..votes.size { (votes[candidate] is none) == withdrawn.has(candidate) }
+}
+
+// Whether the round drops a candidate, and the next has the same ones standing but for that one.
+spec fn leads_to(round: Round, next_votes: [Int?]) -> Bool {
+  round.decision is :drop(drop)
+    and next_votes.size == round.votes.size
+    and every candidate in 0..next_votes.size {
+      (next_votes[candidate] is none) == (round.votes[candidate] is none or candidate == drop.loser)
+    }
 }

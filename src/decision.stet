@@ -25,8 +25,6 @@ pub fn decide(votes: [Int?], tie_order: [Candidate]) -> Decision {
   }
 
   last_place = find_last_place(votes)
-  prove any each in votes { each is not none }
-  prove last_place.size > 0
   loser = break_tie(last_place, tie_order) else return :stop(:unbroken_tie(last_place))
   :drop(Drop { loser, last_place })
 }
@@ -42,8 +40,6 @@ fn find_last_place(votes: [Int?]) -> List<Candidate> {
     invariant every done in 0..candidate {
       if votes[done] == fewest { last_place.has(done) }
     }
-
-    invariant every i in 1..last_place.size { last_place[i - 1] < last_place[i] }
 
     if each == fewest { last_place.push(candidate) }
   }

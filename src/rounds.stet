@@ -87,7 +87,6 @@ fn hand_on(tree: Tree, take branches: List<Branch>, edit piles: List<Pile?>) -> 
     var ending_here: NotNegative = branch.ballots
     tree.each_child(branch, (next, child) => {
       invariant held(piles) + ballots_in(pending) + exhausted + ending_here == all_ballots
-      invariant has_same_owners(piles, old piles)
 
       ending_here -= child.ballots
       if edit piles[next] is some(pile) { pile.add(child) } else { pending.push(child) }

@@ -179,3 +179,14 @@ test "made-up ballots can be counted" with scenarios {
     expect run_command("make {each("--ballots=-1", "--candidates 0")}").exit_code == 2
   })
 }
+
+test "the largest number of ballots is packed and counted exactly" with scenarios {
+  third = Int.max_value() / 3
+  ballots = "candidates: A, B, C\n{third + 2}: A\n{third}: B\n{third - 1}: C, B, A"
+  with_tool(() => {
+    expect run_command("pack - -o tree", input: ballots).exit_code == 0
+    expect run_command("count tree").stdout.contains(
+      "Winner: B, with 6,148,914,691,236,517,203 of the 9,223,372,036,854,775,807 ballots"
+    )
+  })
+}

@@ -18,7 +18,7 @@ type Command =
 
 data CountOptions {
   withdrawn: List<Text>,  // skip these candidates, as in "Ada, Ben"
-  tie_order: Text?,       // in a tie for last place, drop whoever comes first in this list
+  tie_order: List<Text>,  // in a tie for last place, drop whoever comes first in this list
 }
 
 data PackOptions {
@@ -79,8 +79,7 @@ fn named_by(option: LogLine, lists: [Text], roster: Roster) -> List<Candidate> {
 fn count(file: cli.FileOrDash, options: CountOptions) {
   Election { roster, tree } = read_election(file)
   withdrawn = named_by("--withdrawn", options.withdrawn, roster)
-  tie_order =
-    named_by("--tie-order", if options.tie_order is some(list) { [list] } else { [] }, roster)
+  tie_order = named_by("--tie-order", options.tie_order, roster)
   report = Report {
     roster,
     cast: tree.cast,

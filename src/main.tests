@@ -190,3 +190,12 @@ test "the largest number of ballots is packed and counted exactly" with scenario
     )
   })
 }
+
+test "a second --tie-order continues the first, and can't overrule it" with scenarios {
+  with_tool(() => {
+    expect run_command("count library --withdrawn Eli --tie-order Dee --tie-order Cy,Ben,Ada")
+      == CommandResult { stdout: library_report }
+    expect run_command("count library --tie-order Dee,Eli --tie-order Eli,Dee")
+      == refused(2, "--tie-order: the name Eli is listed twice")
+  })
+}

@@ -53,9 +53,23 @@ data Failure { status: Status, message: LogLine }
 
 fn failure(status: Status, take message: LogLine) -> Failure { Failure { status, message } }
 
-fn read_election(file: cli.FileOrDash) -> Election {
+// Refuses ballots that saving to `out` would replace, even if they come by `< FILE`.
+fn open_ballots(file: cli.FileOrDash, out: Path?) -> io.Reader {
+  target = out else return io.reader_or_stdin(file.path())
+  clash = failure(:bad_usage, "--out would replace the ballots")
+  if file.path() is some(path) {
+    if io.is_same_file(path, target) { fail clash }
+    return io.reader(path)
+  }
+
+  redirected = io.open_stdin() else return io.stdin()
+  if io.stat(target) is some(stat) and stat.is_same_file(redirected.stat()) { fail clash }
+  redirected.into_reader()
+}
+
+fn read_election(file: cli.FileOrDash, out: Path? = none) -> Election {
   {
-    var input = io.reader_or_stdin(file.path()), parser = Parser()
+    var input = open_ballots(file, out), parser = Parser()
     if input.fill(1) > 0 and input.buffered()[0] == election.first_packed_byte {
       return Election.unpack(input.read_all())
     }
@@ -64,6 +78,7 @@ fn read_election(file: cli.FileOrDash) -> Election {
     parser.finish()
   } catch e {
     fail match e {
+      Failure(refusal) => refusal
       BadLine(line) => failure(:bad_ballots, "line {line.number}: {line.problem}")
       Unreadable(problem) => failure(:bad_ballots, problem.message)
       io.Error(error) => failure(:bad_usage, "{error}")
@@ -99,12 +114,7 @@ fn count(file: cli.FileOrDash, options: CountOptions) {
 }
 
 fn pack(file: cli.FileOrDash, out: cli.File) {
-  if file.path() is some(path) {
-    is_input = io.is_same_file(path, out.path()) catch e { fail failure(:bad_usage, "{e}") }
-    if is_input { fail failure(:bad_usage, "--out would replace the ballots") }
-  }
-
-  read = read_election(file)
+  read = read_election(file, out.path())
   packed = read.pack()
   io.save_or_print(out.path(), add => add(packed)) catch e { fail failure(:output_lost, "{e}") }
 

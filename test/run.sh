@@ -22,6 +22,15 @@ printf 'candidates: Ada, Ben, Cy\n4: Ada\n3: Ben\n2: Cy, Ben\n' > ballots
 expect_exit 0 "$PROGRAM" count ballots
 expect_text out 'Winner: Ben, with 5 of the 9 ballots'
 
+expect_exit 2 "$PROGRAM" pack - -o ballots < ballots
+expect_text err 'would replace the ballots'
+
+# Either kind of ballots can come from a redirection or a pipe.
+expect_exit 0 "$PROGRAM" pack - -o tree < ballots
+cat ballots | "$PROGRAM" pack - -o /dev/stdout 2> err | cmp - tree
+cat tree | "$PROGRAM" count - > out
+expect_text out 'Winner: Ben, with 5 of the 9 ballots'
+
 expect_exit 2 "$PROGRAM" count missing
 expect_text err 'no such file or folder'
 

@@ -13,4 +13,17 @@
 4. A withdrawn or dropped candidate gets no votes, and can't win.
 5. Nobody wins without more than half of the ballots that aren't exhausted.
 6. A head-to-head total is the number of ballots that rank one candidate above the other.
-7. Packing changes no ballot, and a file that can't be read exactly is refused, never counted in part.
+7. Packing changes no ballot. A damaged packed file, or a list with a line that can't be read, is refused whole.
+
+## Other rules
+- One candidate is dropped in each round, even if several have no votes.
+- A tie between the last two is a tie for last place, so the tie order settles it.
+- A blank ballot, or one that ranks only withdrawn candidates, is cast, and is exhausted from round 1.
+- If no ballot ranks anyone who's standing, there's no winner, and the exit code is 0.
+- Head to head, a ranked candidate is above an unranked one. Dropped candidates are included, and withdrawn ones aren't.
+- A name on a ballot or in an option has to match the list of candidates exactly, apart from spaces around it.
+- A name can't contain a comma, a colon or a control character, or start with `#`. Two names can't differ only in case, or in how an accent is encoded.
+- `--withdrawn` and `--tie-order` may be repeated, and their lists are joined. Naming someone twice in either is refused.
+- A list of ballots has no checksum, so one that was cut short may still be counted. Compare the report's "Ballots cast" with the official figure.
+- There can be at most 2^63 - 1 ballots.
+- `pack` never saves over its input. A packed file doesn't keep the ballots' order, or the comments.

@@ -9,9 +9,8 @@
 // After the candidates, each line is a ranking, with the first choice first. A number and a colon
 // stand for that many copies, so the last line is three blank ballots.
 import ./ballots { BallotBox, Candidate, TooManyBallots }
-import ./election { Election }
+import ./election { Poll }
 import ./roster { NameError, Roster }
-import ./tree { Tree }
 
 pub type Problem = no_candidates | not_utf8 | name(NameError) | bad_copies | too_many_ballots
 
@@ -59,9 +58,9 @@ pub fn Parser.add_line(edit self, line: [u8]) {
   }
 }
 
-pub fn Parser.finish(take self) -> Election {
+pub fn Parser.finish(take self) -> Poll {
   body = take @body else fail BadLine { number: @line_count + 1, problem: :no_candidates }
-  Election { roster: take body.roster, tree: Tree(take body.box) }
+  Poll { roster: take body.roster, box: take body.box }
 }
 
 fn read_header(line: [u8]) -> Body {

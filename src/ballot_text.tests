@@ -1,13 +1,15 @@
 import ./samples
 
-fn parse(text: [u8]) -> Election {
+fn parse(text: [u8]) -> Poll {
   var parser = Parser()
   for line in text.lines() { parser.add_line(line) }
   parser.finish()
 }
 
+fn Poll.ballots(self) -> List<List<Candidate>> { samples.unpack(samples.build(@box).tree()) }
+
 fn ballots_in(lines: Str) -> List<List<Candidate>> {
-  samples.unpack(parse("candidates: A, B, C\n{lines}").tree)
+  parse("candidates: A, B, C\n{lines}").ballots()
 }
 
 fn problem_in(text: [u8]) -> Text {
@@ -16,9 +18,9 @@ fn problem_in(text: [u8]) -> Text {
 }
 
 test "names may have spaces, digits and accents" {
-  election = parse("# Ward 7\n\n candidates:Zoë O'Neill ,7\n7,\tZoë O'Neill \n")
-  expect election.roster.names == ["Zoë O'Neill", "7"]
-  expect samples.unpack(election.tree) == [[1, 0]]
+  poll = parse("# Ward 7\n\n candidates:Zoë O'Neill ,7\n7,\tZoë O'Neill \n")
+  expect poll.roster.names == ["Zoë O'Neill", "7"]
+  expect poll.ballots() == [[1, 0]]
 }
 
 test "a line is one ballot, unless it begins with a number of copies" {
@@ -31,8 +33,8 @@ test "a skipped rank is passed over, and a candidate keeps their highest rank" {
 
 test "written ballots read back" (marks: List<List<samples.OneOfFive>>) {
   lines = marks.map(ballot => "1: " + ballot.map(mark => "c{mark}").join(", "))
-  election = parse("candidates: c0, c1, c2, c3, c4\n" + lines.join("\n"))
-  expect samples.unpack(election.tree) == samples.of_five(marks).ballots.sorted()
+  poll = parse("candidates: c0, c1, c2, c3, c4\n" + lines.join("\n"))
+  expect poll.ballots() == samples.of_five(marks).ballots.sorted()
 }
 
 test "a bad list of candidates is refused" {

@@ -1,5 +1,6 @@
-// The two arrays that the tree is made of: numbers of one narrow width, and single bits that can be
-// counted (rank) and searched (select) without reading those before them.
+// The arrays that the tree is made of: numbers of one narrow width, and single bits that can be
+// counted (rank) or searched (select) without reading those before them. They're read in place,
+// from the bytes of a packed file.
 import cursor { Cursor }
 
 pub type Width = Int where 0 <= it <= 63
@@ -11,133 +12,155 @@ pub fn width_for(largest: Int) -> Width {
   u64(largest).bit_width()
 }
 
-// Numbers of one width, side by side and lowest bit first. A number may span two words.
-pub type Numbers {
-  pub readonly width: Width,
-  pub readonly size: Size,
-  words: List<u64>,  // There's a spare word after the last number, so a read can always take two.
-}
+// An array has to be followed by this many bytes of anything, so that each read can take a word.
+pub const spare_bytes = 8
 
-pub fn Numbers.new(width: Width) -> Numbers { Numbers { width, size: 0, words: [0, 0] } }
+// Numbers of one width, side by side and lowest bit first.
+pub type Numbers { pub readonly width: Width, pub readonly size: Size, bytes: [u8] }
 
-pub inline fn Numbers.push(edit self, number: Int) {
-  require number >> @width == 0
-
-  start = @size * @width
-  (word, shift) = (start >> 6, start & 63)
-  if word + 1 == @words.size { @words.push(0) }
-  @words[word] |= u64(number) <<% shift
-  @words[word + 1] |= (u64(number) >> 1) >> (63 - shift)
-  @size += 1
+// Returns none if the input ends too soon, or if the last byte isn't filled with zeros.
+pub fn Numbers.read(edit input: Cursor, width: Width, size: Size) -> Numbers? {
+  bit_count = size * width
+  bytes = try input.rest.slice(0, bit_count.ceil_div(8) + spare_bytes)
+  _ = input.bytes(bytes.size - spare_bytes) catch _ { return none }
+  if bit_count % 8 > 0 and bytes[bit_count / 8] >> (bit_count % 8) != 0 { return none }
+  Numbers { width, size, bytes }
 }
 
 pub inline fn Numbers.at(self, index: Int) -> Int {
   require 0 <= index < @size
 
   start = index * @width
-  (word, shift) = (start >> 6, start & 63)
-  both = (@words[word] >> shift) | ((@words[word + 1] <<% 1) <<% (63 - shift))
-  Int(both & low_bits(@width))
+  (at, shift) = (start >> 3, start & 7)
+  var word = @bytes.load_le64(at) >> shift
+  if @width > 57 { word |= (u64(@bytes[at + 8]) << 56) <<% (8 - shift) }
+  Int(word & low_bits(@width))
 }
 
-// Writes just the bits, with zeros to fill the last byte.
-pub fn Numbers.write(self, edit out: List<u8>) { write_bits(@words, @size * @width, edit out) }
-
-// Returns none if the input ends too soon, or if the last byte isn't filled with zeros.
-pub fn Numbers.read(edit input: Cursor, width: Width, size: Size) -> Numbers? {
-  bit_count = size * width
-  bytes = input.bytes(bit_count.ceil_div(8)) catch _ { return none }
-  whole = bytes.size - bytes.size % 8
-  var words = List<u64>()
-  words.reserve_exact(bit_count / 64 + 2)
-  for at in 0..whole by 8 { words.push(bytes.load_le64(at)) }
-  words.push(bytes[whole..].load_le64_padded())
-  words.grow_to(bit_count / 64 + 2, 0)
-  if words[bit_count / 64] >> (bit_count % 64) != 0 { return none }
-  Numbers { width, size, words }
-}
-
-fn write_bits(words: [u64], bit_count: Int, edit out: List<u8>) {
-  end = out.size + bit_count.ceil_div(8)
-  out.put_le64s(words, word => word)
-  out.truncate(end)
-}
-
-// A row of bits, with an index that's made once the row is complete.
-pub type Flags {
-  pub readonly size: Size,
-  pub readonly set_count: Size,
-  words: List<u64>,
-  blocks: List<Block>,
-  samples: List<Int>,  // The position of every 64th set bit.
-}
-
-// The index for eight words. `within` has nine bits for each of words 1 to 7, which say how many
-// bits of the block are set before that word.
-type Block { set_before: Int, within: u64 }
-
-pub fn Flags.new(take bits: Numbers) -> Flags {
-  require bits.width == 1
-
-  var blocks = List<Block>(), samples = List<Int>(), set_count = 0
-  for index, word in bits.words {
-    if index % 8 == 0 {
-      blocks.push(Block { set_before: set_count, within: 0 })
-    } else {
-      edit block = blocks[index / 8]
-      block.within |= u64(set_count - block.set_before) << (9 * (index % 8 - 1))
-    }
-
-    until_sample = 64 * samples.size - set_count
-    if until_sample < word.count_ones() {
-      samples.push(64 * index + select_in_word(word, until_sample))
-    }
-
-    set_count += word.count_ones()
-  }
-
-  Flags { size: bits.size, set_count, words: take bits.words, blocks, samples }
-}
-
-// The index isn't written, since it's quicker to make again than to check.
-pub fn Flags.write(self, edit out: List<u8>) { write_bits(@words, @size, edit out) }
+// A row of bits.
+pub type Flags { pub readonly size: Size, bytes: [u8] }
 
 pub fn Flags.read(edit input: Cursor, size: Size) -> Flags? {
-  Flags(try Numbers.read(edit input, 1, size))
+  Flags { size, bytes: (try Numbers.read(edit input, 1, size)).bytes }
 }
 
 pub inline fn Flags.is_set(self, index: Int) -> Bool {
   require 0 <= index < @size
 
-  (@words[index >> 6] >> (index & 63)) & 1 == 1
+  (@bytes[index >> 3] >> (index & 7)) & 1 == 1
+}
+
+// Returns 64 bits. Those past the end of the row could be anything.
+inline fn Flags.word(self, number: Int) -> u64 { @bytes.load_le64(8 * number) }
+
+// Calls `visit` with each word and its number. The last has fewer than 64 bits, and then zeros.
+inline fn Flags.each_word(self, visit: fn(Int, u64)) {
+  last = @size >> 6
+  for number in 0..last { visit(number, @word(number)) }
+  visit(last, @word(last) & low_bits(@size & 63))
+}
+
+pub simd fn Flags.set_count(self) -> Size {
+  var set_count = 0
+  @each_word((_, word) => { set_count += word.count_ones() })
+  set_count
+}
+
+// Flags with an index for `rank`.
+pub type Counted { pub readonly flags: Flags, blocks: List<Block> }
+
+// The index for eight words. `within` has nine bits for each of words 1 to 7, which say how many
+// bits of the block are set before that word.
+type Block { set_before: Int, within: u64 }
+
+pub fn Counted.new(flags: Flags) -> Counted {
+  var set_count = 0
+  blocks = List.filled_by((flags.size >> 9) + 1, number => {
+    var block = Block { set_before: set_count, within: 0 }, in_block = 0
+    for word in 0..min(8, (flags.size >> 6) - 8 * number) {
+      in_block += flags.word(8 * number + word).count_ones()
+      if word < 7 { block.within |= u64(in_block) << (9 * word) }
+    }
+
+    set_count += in_block
+    block
+  })
+
+  Counted { flags, blocks }
 }
 
 // Returns how many bits before `index` are set.
-pub inline fn Flags.rank(self, index: Int) -> Int {
-  require 0 <= index <= @size
+pub inline fn Counted.rank(self, index: Int) -> Int {
+  require 0 <= index <= @flags.size
 
   word = index >> 6
   block = @blocks[word >> 3]
 
   // For a block's first word, this reads the top bit of `within`, which is always 0.
   within = (block.within >> (9 * ((word + 7) & 7))) & 511
-  block.set_before + Int(within) + (@words[word] & low_bits(index & 63)).count_ones()
+  block.set_before + Int(within) + (@flags.word(word) & low_bits(index & 63)).count_ones()
+}
+
+pub fn Counted.set_count(self) -> Size { @rank(@flags.size) }
+
+// Flags with an index for `select`.
+pub type Searchable {
+  pub readonly flags: Flags,
+  pub readonly set_count: Size,
+  samples: List<Int>,  // The position of every 64th set bit.
+}
+
+pub fn Searchable.new(flags: Flags) -> Searchable {
+  var samples = List<Int>(), set_count = 0
+  samples.reserve_exact(flags.set_count().ceil_div(64))
+  flags.each_word((number, word) => {
+    until_sample = 64 * samples.size - set_count
+    if until_sample < word.count_ones() {
+      samples.push(64 * number + select_in_word(word, until_sample))
+    }
+
+    set_count += word.count_ones()
+  })
+
+  Searchable { flags, set_count, samples }
 }
 
 // Returns the position of the set bit that has `rank` set bits before it.
-pub inline fn Flags.select(self, rank: Int) -> Int {
+pub inline fn Searchable.select(self, rank: Int) -> Int {
   require 0 <= rank < @set_count
 
   sample = @samples[rank >> 6]
-  var index = sample >> 6, to_skip = rank & 63
-  var word = @words[index] & ~low_bits(sample & 63)
+  var number = sample >> 6, to_skip = rank & 63
+  var word = @flags.word(number) & ~low_bits(sample & 63)
   while to_skip >= word.count_ones() {
     to_skip -= word.count_ones()
-    index += 1
-    word = @words[index]
+    number += 1
+    word = @flags.word(number)
   }
 
-  64 * index + select_in_word(word, to_skip)
+  64 * number + select_in_word(word, to_skip)
+}
+
+// Writes what `Numbers` and `Flags` read.
+pub type Writer { words: List<u64> = [0, 0], bit_count: Size = 0 }
+
+pub fn Writer.new() -> Writer { Writer {} }
+
+pub inline fn Writer.push(edit self, number: Int, width: Width) {
+  require number >> width == 0
+
+  (word, shift) = (@bit_count >> 6, @bit_count & 63)
+  if word + 1 == @words.size { @words.push(0) }
+  @words[word] |= u64(number) <<% shift
+  @words[word + 1] |= (u64(number) >> 1) >> (63 - shift)
+  @bit_count += width
+}
+
+// Writes just the bits, with zeros to fill the last byte.
+pub fn Writer.write(self, edit out: List<u8>) {
+  end = out.size + @bit_count.ceil_div(8)
+  out.put_le64s(@words, word => word)
+  out.truncate(end)
 }
 
 inline fn low_bits(width: Width) -> u64 { (u64(1) << width) - 1 }

@@ -1,4 +1,17 @@
 import random
+import ./samples
+
+fn written(numbers: [Int], width: Width) -> List<u8> {
+  var writer = Writer(), bytes = List<u8>()
+  for number in numbers { writer.push(number, width) }
+  writer.write(edit bytes)
+  samples.with_spare(bytes)
+}
+
+fn numbers_in(bytes: [u8], width: Width, size: Size) -> Numbers {
+  var input = cursor.new(bytes)
+  Numbers.read(edit input, width, size) else panic("they were refused")
+}
 
 test "a width holds the largest number, with no bit to spare" {
   expect [0, 1, 2, 3, 4, 255, 256, Int.max_value()].map(width_for) == [0, 1, 2, 2, 3, 8, 9, 63]
@@ -10,27 +23,27 @@ test "numbers of every width read back as they were pushed" {
     largest = Int.max_value() >> (63 - width)
     plain =
       List.filled_by(200, i => if i % 3 == 0 { largest } else { Int.wrap(rng.next()) & largest })
-    var numbers = Numbers(width)
-    for number in plain { numbers.push(number) }
+    bytes = written(plain, width)
+    numbers = numbers_in(bytes, width, plain.size)
     expect List.filled_by(numbers.size, i => numbers.at(i)) == plain
   }
 }
 
 fn expect_plain_answers(plain: [Bool]) {
-  var bits = Numbers(1)
-  for is_set in plain { bits.push(Int(is_set)) }
-  flags = Flags(bits)
+  bytes = written(plain.map(is_set => Int(is_set)), 1)
+  flags = Flags { size: plain.size, bytes }
+  (counted, searchable) = (Counted(flags), Searchable(flags))
   var set_count = 0
   for index, is_set in plain {
-    expect flags.is_set(index) == is_set and flags.rank(index) == set_count
+    expect flags.is_set(index) == is_set and counted.rank(index) == set_count
     if is_set {
-      expect flags.select(set_count) == index
+      expect searchable.select(set_count) == index
       set_count += 1
     }
   }
 
-  expect flags.size == plain.size
-  expect flags.set_count == set_count and flags.rank(plain.size) == set_count
+  expect flags.set_count() == set_count and searchable.set_count == set_count
+  expect counted.set_count() == set_count and counted.rank(plain.size) == set_count
 }
 
 test "rank and select agree with counting one bit at a time" (plain: List<Bool>) {

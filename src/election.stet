@@ -7,9 +7,17 @@
 //   8 bytes   the XXH64 of all of the above, lowest byte first
 import cursor
 import xxh
+import ./ballots { BallotBox }
+import ./builder
 import ./roster { Roster }
 import ./tree { Tree }
 
+// Ballots that haven't been packed yet.
+pub data Poll { roster: Roster, box: BallotBox }
+
+pub data Packed { file: List<u8>, cast: Int, node_count: Int }
+
+// This borrows a packed file.
 pub data Election { roster: Roster, tree: Tree } where roster.size() == tree.candidate_count
 
 // No UTF-8 text starts with this byte, so it's enough to tell a packed file from a list of ballots.
@@ -23,12 +31,13 @@ pub table Unreadable | message: LogLine {
   impossible         | "the packed file's checksum is right, but no ballots could give its contents"
 }
 
-pub fn Election.pack(self) -> List<u8> {
-  var out = copy signature[..]
-  cursor.put_length_prefixed(edit out, @roster.names.join(","))
-  @tree.write(edit out)
-  out.put_le64(xxh.xxh64(out))
-  out
+pub fn Poll.pack(take self) -> Packed {
+  cast = @box.cast
+  var file = copy signature[..]
+  cursor.put_length_prefixed(edit file, @roster.names.join(","))
+  node_count = builder.write_tree(take @box, edit file)
+  file.put_le64(xxh.xxh64(file))
+  Packed { file, cast, node_count }
 }
 
 pub fn Election.unpack(file: [u8]) -> Election {
@@ -38,9 +47,10 @@ pub fn Election.unpack(file: [u8]) -> Election {
     fail Unreadable.damaged
   }
 
-  read_contents(file[signature.size..end]) else fail Unreadable.impossible
+  read_contents(file[signature.size..]) else fail Unreadable.impossible
 }
 
+// The checksum serves as the spare bytes that have to follow a tree.
 fn read_contents(bytes: [u8]) -> Election? {
   var input = cursor.new(bytes)
   names = input.length_prefixed() catch _ { return none }

@@ -1,20 +1,20 @@
-import ./samples
+import ./samples { Sample }
 
-fn example() -> Election {
-  Election {
-    roster: Roster.parse("Ada, Ben Ode, Zoë"),
-    tree: samples.forking(3, 40, seed: 8).tree(),
-  }
+fn sample() -> Sample { samples.forking(3, 40, seed: 8) }
+
+fn example() -> List<u8> {
+  Poll { roster: Roster.parse("Ada, Ben Ode, Zoë"), box: sample().box() }.pack().file
 }
 
 test "a packed file has the same names and ballots" {
-  unpacked = Election.unpack(example().pack())
+  file = example()
+  unpacked = Election.unpack(file)
   expect unpacked.roster.names == ["Ada", "Ben Ode", "Zoë"]
-  expect samples.unpack(unpacked.tree) == samples.unpack(example().tree)
+  expect samples.unpack(unpacked.tree) == sample().ballots.sorted()
 }
 
 test "any flipped bit is noticed, and so is a file that's cut short" {
-  file = example().pack()
+  file = example()
   for at in 0..file.size {
     problem: Unreadable = if at < signature.size { :other_format } else { :damaged }
     expect Election.unpack(file[..at]) fails problem

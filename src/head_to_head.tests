@@ -3,13 +3,13 @@ import ./samples { Sample }
 
 test "a ranked candidate is above an unranked one, and two unranked ones are level" {
   sample = Sample { candidate_count: 3, ballots: [[0, 1], [0, 1], [1], [2, 1, 0], [2], []] }
-  totals = HeadToHead(sample.tree())
+  totals = HeadToHead(sample.built().tree())
   expect (totals.preferring(0, 1), totals.preferring(1, 0)) == (2, 2)
   expect (totals.preferring(1, 2), totals.preferring(2, 1)) == (3, 2)
 }
 
 fn expect_totals_by_hand(sample: Sample) {
-  totals = HeadToHead(sample.tree())
+  totals = HeadToHead(sample.built().tree())
   for a in 0..sample.candidate_count {
     for b in 0..sample.candidate_count {
       if a != b {

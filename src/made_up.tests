@@ -12,8 +12,8 @@ test "it makes as many ballots and candidates as it's asked for" {
 
   var parser = Parser()
   for line in lines_of(ballot_count, candidate_count, seed: 1) { parser.add_line(line) }
-  election = parser.finish()
-  expect election.tree.cast == ballot_count and election.roster.size() == candidate_count
+  poll = parser.finish()
+  expect poll.box.cast == ballot_count and poll.roster.size() == candidate_count
 }
 
 test "the seed decides the ballots, and batches don't repeat each other" {

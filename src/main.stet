@@ -3,7 +3,7 @@ import cli
 import io
 import ./ballot_text { BadLine, Parser }
 import ./ballots { Candidate }
-import ./election { Election, Unreadable }
+import ./election { Election, Packed, Poll }
 import ./head_to_head { HeadToHead }
 import ./made_up
 import ./report { Report }
@@ -67,23 +67,28 @@ fn open_ballots(file: cli.FileOrDash, out: Path?) -> io.Reader {
   redirected.into_reader()
 }
 
-fn read_election(file: cli.FileOrDash, out: Path? = none) -> Election {
+type Ballots = listed(Poll) | packed(List<u8>)
+
+fn read_ballots(file: cli.FileOrDash, out: Path? = none) -> Ballots {
   {
     var input = open_ballots(file, out), parser = Parser()
     if input.fill(1) > 0 and input.buffered()[0] == election.first_packed_byte {
-      return Election.unpack(input.read_all())
+      return :packed(input.read_all())
     }
 
     input.each_line(line => parser.add_line(line))
-    parser.finish()
+    Ballots.listed(parser.finish())
   } catch e {
     fail match e {
       Failure(refusal) => refusal
       BadLine(line) => failure(:bad_ballots, "line {line.number}: {line.problem}")
-      Unreadable(problem) => failure(:bad_ballots, problem.message)
       io.Error(error) => failure(:bad_usage, "{error}")
     }
   }
+}
+
+fn unpack(file: [u8]) -> Election {
+  Election.unpack(file) catch e { fail failure(:bad_ballots, e.message) }
 }
 
 fn named_by(option: LogLine, lists: [Text], roster: Roster) -> List<Candidate> {
@@ -92,7 +97,12 @@ fn named_by(option: LogLine, lists: [Text], roster: Roster) -> List<Candidate> {
 }
 
 fn count(file: cli.FileOrDash, options: CountOptions) {
-  Election { roster, tree } = read_election(file)
+  packed = match read_ballots(file) {
+    :listed(poll) => poll.pack().file
+    :packed(bytes) => bytes
+  }
+
+  Election { roster, tree } = unpack(packed)
   withdrawn = named_by("--withdrawn", options.withdrawn, roster)
   tie_order = named_by("--tie-order", options.tie_order, roster)
   report = Report {
@@ -114,13 +124,21 @@ fn count(file: cli.FileOrDash, options: CountOptions) {
 }
 
 fn pack(file: cli.FileOrDash, out: cli.File) {
-  read = read_election(file, out.path())
-  packed = read.pack()
-  io.save_or_print(out.path(), add => add(packed)) catch e { fail failure(:output_lost, "{e}") }
+  packed = match read_ballots(file, out.path()) {
+    :listed(poll) => poll.pack()
+    :packed(bytes) => {
+      tree = unpack(bytes).tree
+      Packed { cast: tree.cast, node_count: tree.node_count(), file: bytes }
+    }
+  }
 
-  ballots = read.tree.cast.with_noun("ballot")
-  nodes = read.tree.node_count().with_noun("node")
-  io.print_error("Packed {ballots} into {nodes} and {packed.size.with_noun("byte")}.")
+  io.save_or_print(out.path(), add => add(packed.file)) catch e {
+    fail failure(:output_lost, "{e}")
+  }
+
+  ballots = packed.cast.with_noun("ballot")
+  nodes = packed.node_count.with_noun("node")
+  io.print_error("Packed {ballots} into {nodes} and {packed.file.size.with_noun("byte")}.")
 }
 
 fn make(options: MakeOptions) {

@@ -11,7 +11,7 @@ test "a ballot passes over candidates who have withdrawn or been dropped" {
   box.add([4, 2], 1_000_000)
   box.add([3, 2, 0], 1)
   box.add([4], 5)
-  rounds = count(Tree(box), withdrawn: [4], tie_order: [])
+  rounds = count(samples.build(box).tree(), withdrawn: [4], tie_order: [])
 
   expect rounds.map(round => round.votes) == [
     [8_000_000, 7_000_000, 4_000_000, 1, none],
@@ -34,7 +34,7 @@ test "the rounds match a count by hand" (
   order = samples.without_repeats(
     if names_everyone { named_first + [3, 0, 4, 1, 2] } else { named_first }
   )
-  expect count(sample.tree(), out, order) == by_hand.count(sample, out, order)
+  expect count(sample.built().tree(), out, order) == by_hand.count(sample, out, order)
 }
 
 test "they match in long counts too" {
@@ -44,5 +44,5 @@ test "they match in long counts too" {
   var rng = random.new(seed), order: List<Candidate> = List.filled_by(candidate_count, i => i)
   rng.shuffle(edit order)
   out = rng.sample(order, seed)
-  expect count(sample.tree(), out, order) == by_hand.count(sample, out, order)
+  expect count(sample.built().tree(), out, order) == by_hand.count(sample, out, order)
 }

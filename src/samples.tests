@@ -1,6 +1,8 @@
 // Elections for the tests, as plain lists of ballots.
 import random
 import ./ballots { BallotBox, Candidate }
+import ./bits
+import ./builder
 import ./tree { Branch, Tree }
 
 pub data Sample { candidate_count: Size, ballots: List<List<Candidate>> }
@@ -43,7 +45,24 @@ pub fn Sample.box(self) -> BallotBox {
   box
 }
 
-pub fn Sample.tree(self) -> Tree { Tree(@box()) }
+// The bytes that a tree can borrow.
+pub data Built { candidate_count: Size, bytes: List<u8> }
+
+pub fn build(take box: BallotBox) -> Built {
+  var built = Built { candidate_count: box.candidate_count, bytes: [] }
+  _ = builder.write_tree(box, edit built.bytes)
+  built.bytes = with_spare(built.bytes)
+  built
+}
+
+// The spare bytes aren't zeros, so that a test notices if they're taken as part of an array.
+pub fn with_spare(bytes: [u8]) -> List<u8> { concat([bytes, [u8(0xff); bits.spare_bytes]]) }
+
+pub fn Sample.built(self) -> Built { build(@box()) }
+
+pub fn Built.tree(self) -> Tree {
+  Tree.read(@bytes, @candidate_count) else panic("the builder's tree was refused")
+}
 
 // Returns the ballots that a tree holds, in dictionary order.
 pub fn unpack(tree: Tree) -> List<List<Candidate>> { ballots_below(tree, tree.root(), []) }

@@ -8,11 +8,11 @@
 part tree_format
 
 import cursor { Cursor }
-import leb128
 import parallel
-import ./ballots { BallotBox, Candidate }
-import ./bits { Flags, Numbers }
+import ./ballots { Candidate }
+import ./bits { Counted, Flags, Numbers, Searchable }
 
+// A tree borrows its bytes, which builder.stet writes.
 pub type Tree {
   pub readonly candidate_count: Size,
   pub readonly cast: Int,
@@ -21,9 +21,9 @@ pub type Tree {
 
 type Level {
   candidates: Numbers,
-  has_children: Flags,
-  ends_family: Flags,
-  is_shared: Flags,        // Set for each node that holds more than one ballot.
+  has_children: Counted,
+  ends_family: Searchable,
+  is_shared: Counted,      // Set for each node that holds more than one ballot.
   shared_counts: Numbers,  // The counts of just those nodes.
 }
 
@@ -42,7 +42,7 @@ pub inline fn Tree.each_child<E>(self, branch: Branch, visit: fn(Candidate, Bran
   loop {
     child = Branch { ballots: level.ballots(index), depth: branch.depth + 1, index }
     visit(level.candidates.at(index), child)
-    if level.ends_family.is_set(index) { return }
+    if level.ends_family.flags.is_set(index) { return }
     index += 1
   }
 }
@@ -51,7 +51,7 @@ inline fn Tree.first_child(self, branch: Branch) -> Size? {
   if branch.depth == @levels.size { return none }
   if branch.depth == 0 { return 0 }
   has_children = @levels[branch.depth - 1].has_children
-  if not has_children.is_set(branch.index) { return none }
+  if not has_children.flags.is_set(branch.index) { return none }
   @levels[branch.depth].family_start(has_children.rank(branch.index))
 }
 
@@ -80,10 +80,10 @@ pub inline fn Tree.each_node<E>(self, limb: Size, visit: fn([Candidate], Int) fa
     cursors[depth] += 1
     path[depth] = level.candidates.at(index)
     visit(path[..depth + 1], level.ballots(index))
-    if level.has_children.is_set(index) {
+    if level.has_children.flags.is_set(index) {
       depth += 1
     } else {
-      while depth > 0 and @levels[depth].ends_family.is_set(cursors[depth] - 1) { depth -= 1 }
+      while depth > 0 and @levels[depth].ends_family.flags.is_set(cursors[depth] - 1) { depth -= 1 }
       if depth == 0 { return }
     }
   }
@@ -92,82 +92,10 @@ pub inline fn Tree.each_node<E>(self, limb: Size, visit: fn([Candidate], Int) fa
 fn Level.size(self) -> Size { @candidates.size }
 
 inline fn Level.ballots(self, index: Size) -> Int {
-  if @is_shared.is_set(index) { @shared_counts.at(@is_shared.rank(index)) } else { 1 }
+  if @is_shared.flags.is_set(index) { @shared_counts.at(@is_shared.rank(index)) } else { 1 }
 }
 
 // For the family after the last, this is the level's size.
 inline fn Level.family_start(self, family: Int) -> Size {
   if family == 0 { 0 } else { @ends_family.select(family - 1) + 1 }
-}
-
-// Sorted ballots finish each level's nodes from left to right, so the tree is written in its packed
-// form in one pass, and only the nodes on the latest ballot's path are ever unpacked.
-pub fn Tree.new(take box: BallotBox) -> Tree {
-  (candidate_count, cast) = (box.candidate_count, box.cast)
-  var builder = Builder { candidate_width: bits.width_for(candidate_count - 1) }
-  box.each_in_order((ranking, copies) => builder.add(ranking, copies))
-  Tree { candidate_count, cast, levels: builder.finish() }
-}
-
-type Builder { candidate_width: bits.Width, path: List<OpenNode> = [], drafts: List<Draft> = [] }
-
-// `ballots` leaves out those in a child that's still open.
-type OpenNode { candidate: Candidate, ballots: Int = 0, has_children: Bool = false }
-
-// A level that's still growing.
-type Draft {
-  candidates: Numbers,
-  has_children: Numbers = Numbers(1),
-  ends_family: Numbers = Numbers(1),
-  is_shared: Numbers = Numbers(1),
-  shared_counts: List<Int> = [],
-}
-
-fn Builder.add(edit self, ranking: [Candidate], copies: Int) {
-  if ranking.is_empty() { return }  // A blank ballot ends at the root.
-
-  var shared = 0
-  while shared < @path.size and @path[shared].candidate == ranking[shared] { shared += 1 }
-  while @path.size > shared { @close_node(ends_family: @path.size > shared + 1) }
-  for candidate in ranking[shared..] { @path.push(OpenNode { candidate }) }
-  while @drafts.size < @path.size {
-    @drafts.push(Draft { candidates: Numbers(@candidate_width) })
-  }
-
-  @path[@path.size - 1].ballots += copies
-}
-
-inline fn Builder.close_node(edit self, ends_family: Bool) {
-  node = @path.pop() else panic("there's an open node")
-  edit draft = @drafts[@path.size]
-  draft.candidates.push(node.candidate)
-  draft.has_children.push(Int(node.has_children))
-  draft.ends_family.push(Int(ends_family))
-  draft.is_shared.push(Int(node.ballots > 1))
-  if node.ballots > 1 { draft.shared_counts.push(node.ballots) }
-
-  if @path.is_empty() { return }
-  edit parent = @path[@path.size - 1]
-  parent.ballots += node.ballots
-  parent.has_children = true
-}
-
-fn Builder.finish(take self) -> List<Level> {
-  while not @path.is_empty() { @close_node(ends_family: true) }
-
-  var levels = List<Level>()
-  for draft in take @drafts { levels.push(draft.finish()) }
-  levels
-}
-
-fn Draft.finish(take self) -> Level {
-  var shared_counts = Numbers(bits.width_for(@shared_counts.max() else 0))
-  for count in @shared_counts { shared_counts.push(count) }
-  Level {
-    candidates: take @candidates,
-    has_children: Flags(take @has_children),
-    ends_family: Flags(take @ends_family),
-    is_shared: Flags(take @is_shared),
-    shared_counts,
-  }
 }

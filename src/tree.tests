@@ -4,22 +4,27 @@ fn Flags.text(self) -> Text { List.filled_by(@size, i => "{Int(@is_set(i))}").jo
 
 fn Numbers.list(self) -> List<Int> { List.filled_by(@size, i => @at(i)) }
 
+fn small() -> Sample {
+  Sample { candidate_count: 3, ballots: [[2, 0], [0, 1], [0], [], [0, 2], [0, 1], [1]] }
+}
+
 test "a small tree, worked by hand" {
-  tree =
-    Sample { candidate_count: 3, ballots: [[2, 0], [0, 1], [0], [], [0, 2], [0, 1], [1]] }.tree()
+  built = small().built()
+  tree = built.tree()
   expect tree.cast == 7 and tree.levels.size == 2 and tree.node_count() == 6
 
   (first, second) = (tree.levels[0], tree.levels[1])
   expect first.candidates.list() == [0, 1, 2] and first.candidates.width == 2
-  expect first.has_children.text() == "101" and first.ends_family.text() == "001"
-  expect first.is_shared.text() == "100" and first.shared_counts.list() == [4]
+  expect first.has_children.flags.text() == "101" and first.ends_family.flags.text() == "001"
+  expect first.is_shared.flags.text() == "100" and first.shared_counts.list() == [4]
   expect second.candidates.list() == [1, 2, 0]
-  expect second.has_children.text() == "000" and second.ends_family.text() == "011"
-  expect second.is_shared.text() == "100" and second.shared_counts.list() == [2]
+  expect second.has_children.flags.text() == "000" and second.ends_family.flags.text() == "011"
+  expect second.is_shared.flags.text() == "100" and second.shared_counts.list() == [2]
 }
 
 fn expect_exact_tree(sample: Sample) {
-  tree = sample.tree()
+  built = sample.built()
+  tree = built.tree()
   expect samples.unpack(tree) == sample.ballots.sorted()
 
   var openings = Set<List<Candidate>>()
@@ -41,23 +46,14 @@ test "so does a wide tree, and a deep one" {
   expect_exact_tree(samples.forking(candidate_count, ballot_count, seed: 2))
 }
 
-fn Tree.bytes(self) -> List<u8> {
-  var out = List<u8>()
-  @write(edit out)
-  out
-}
-
 test "the format, worked by hand" {
-  tree =
-    Sample { candidate_count: 3, ballots: [[2, 0], [0, 1], [0], [], [0, 2], [0, 1], [1]] }.tree()
   first: List<u8> = [3, 3, 0b10_01_00, 0b101, 0b100, 0b001, 4]
   second: List<u8> = [3, 2, 0b00_10_01, 0b000, 0b110, 0b001, 2]
-  expect tree.bytes() == concat([[7, 2], first, second])
+  expect small().built().bytes == samples.with_spare(concat([[7, 2], first, second]))
 }
 
 fn expect_round_trip(sample: Sample) {
-  tree = Tree.read(sample.tree().bytes(), sample.candidate_count) else panic("it was refused")
-  expect samples.unpack(tree) == sample.ballots.sorted()
+  expect samples.unpack(sample.built().tree()) == sample.ballots.sorted()
 }
 
 test "a tree reads back with the same ballots" (marks: List<List<samples.OneOfFive>>) {
@@ -73,15 +69,15 @@ test "so do trees whose levels end at or near the end of a word" {
 }
 
 test "a tree that's cut short, or has more after it, is refused" {
-  bytes = samples.forking(5, 30, seed: 5).tree().bytes()
+  bytes = samples.forking(5, 30, seed: 5).built().bytes
   for size in 0..bytes.size { expect Tree.read(bytes[..size], 5) is none }
   expect Tree.read(bytes + [0], 5) is none
 }
 
 // This is what's left to stop a forged file, whose checksum is right.
 test "whatever byte is changed, a tree is refused or else holds possible ballots" {
-  original = samples.forking(5, 25, seed: each(6, 7)).tree().bytes()
-  for at in 0..original.size {
+  original = samples.forking(5, 25, seed: each(6, 7)).built().bytes
+  for at in 0..original.size - bits.spare_bytes {
     for byte in 0..256 {
       var bytes = copy original
       bytes[at] = u8(byte)
@@ -89,7 +85,8 @@ test "whatever byte is changed, a tree is refused or else holds possible ballots
       found = samples.unpack(tree)
       expect found.size == tree.cast and found.is_sorted()
       expect found.all(ballot => ballot.all(c => c < 5) and Set.of(ballot).size == ballot.size)
-      expect Sample { candidate_count: 5, ballots: found }.tree().node_count() == tree.node_count()
+      expect Sample { candidate_count: 5, ballots: found }.built().tree().node_count()
+        == tree.node_count()
     }
   }
 }

@@ -6,33 +6,22 @@
 //   5 arrays  Level's fields in order, each lowest bit first, with zeros to fill its last byte
 part of tree
 
-pub fn Tree.write(self, edit out: List<u8>) {
-  leb128.put(edit out, u64(@cast))
-  leb128.put(edit out, u64(@levels.size))
-  for level in @levels {
-    leb128.put(edit out, u64(level.size()))
-    out.push(u8(level.shared_counts.width))
-    level.candidates.write(edit out)
-    level.has_children.write(edit out)
-    level.ends_family.write(edit out)
-    level.is_shared.write(edit out)
-    level.shared_counts.write(edit out)
-  }
-}
-
-// Returns none unless the bytes are a tree that some real ballots would give.
+// Returns none unless the bytes are a tree that some real ballots would give, and then
+// `bits.spare_bytes` more.
 pub fn Tree.read(bytes: [u8], candidate_count: Size) -> Tree? {
   require candidate_count > 0
 
-  var input = cursor.new(bytes), levels = List<Level>()
+  var input = cursor.new(bytes), arrays = List<Arrays>()
   cast = try read_number(edit input)
   level_count = try read_number(edit input)
   if level_count > candidate_count { return none }
   for _ in 0..level_count {
-    levels.push(try Level.read(edit input, bits.width_for(candidate_count - 1)))
+    arrays.push(try Arrays.read(edit input, bits.width_for(candidate_count - 1)))
   }
 
-  if not (input.is_at_end() and fit_together(levels)) { return none }
+  if input.remaining() != bits.spare_bytes { return none }
+  levels = parallel.map(arrays, each => each.indexed())
+  if not fit_together(levels) { return none }
   tree = Tree { candidate_count, cast, levels }
   tree.check_ballots() catch _ { return none }
   tree
@@ -42,15 +31,34 @@ fn read_number(edit input: Cursor) -> Int? {
   Int.of(input.varint() catch _ { return none })
 }
 
-fn Level.read(edit input: Cursor, candidate_width: bits.Width) -> Level? {
+// A level without its indexes. They aren't saved, since they're quicker to make than to check.
+type Arrays {
+  candidates: Numbers,
+  has_children: Flags,
+  ends_family: Flags,
+  is_shared: Flags,
+  shared_counts: Numbers,
+}
+
+fn Arrays.read(edit input: Cursor, candidate_width: bits.Width) -> Arrays? {
   size = try Size.of(try read_number(edit input))
   count_width = try bits.Width.of(input.u8() catch _ { return none })
   candidates = try Numbers.read(edit input, candidate_width, size)
   has_children = try Flags.read(edit input, size)
   ends_family = try Flags.read(edit input, size)
   is_shared = try Flags.read(edit input, size)
-  shared_counts = try Numbers.read(edit input, count_width, is_shared.set_count)
-  Level { candidates, has_children, ends_family, is_shared, shared_counts }
+  shared_counts = try Numbers.read(edit input, count_width, is_shared.set_count())
+  Arrays { candidates, has_children, ends_family, is_shared, shared_counts }
+}
+
+fn Arrays.indexed(self) -> Level {
+  Level {
+    candidates: @candidates,
+    has_children: Counted(@has_children),
+    ends_family: Searchable(@ends_family),
+    is_shared: Counted(@is_shared),
+    shared_counts: @shared_counts,
+  }
 }
 
 // Whether each level has one whole family for each parent above it, so that the tree can be walked.
@@ -58,8 +66,8 @@ fn fit_together(levels: [Level]) -> Bool {
   var parent_count = 1
   for level in levels {
     if parent_count == 0 or level.ends_family.set_count != parent_count { return false }
-    if not level.ends_family.is_set(level.size() - 1) { return false }
-    parent_count = level.has_children.set_count
+    if not level.ends_family.flags.is_set(level.size() - 1) { return false }
+    parent_count = level.has_children.set_count()
   }
 
   levels.is_empty() or parent_count == 0

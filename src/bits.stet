@@ -1,6 +1,8 @@
 // The arrays that the tree is made of: numbers of one narrow width, and single bits that can be
 // counted (rank) or searched (select) without reading those before them. They're read in place,
 // from the bytes of a packed file.
+part bit_lanes
+
 import cursor { Cursor }
 
 pub type Width = Int where 0 <= it <= 63
@@ -52,6 +54,25 @@ pub inline fn Flags.is_set(self, index: Int) -> Bool {
 
 // Returns 64 bits. Those past the end of the row could be anything.
 inline fn Flags.word(self, number: Int) -> u64 { @bytes.load_le64(8 * number) }
+
+// Returns the bits from `index` on, of which at least `window_size` are real unless the row ends.
+pub inline fn Flags.window(self, index: Int) -> u64 { @bytes.load_le64(index >> 3) >> (index & 7) }
+
+pub const window_size = 56
+
+// Returns the flags from `start` up to `end`, or the first `window_size` of them, and then zeros.
+pub inline fn Flags.between(self, start: Int, end: Int) -> u64 {
+  @window(start) & low_bits(min(end - start, window_size))
+}
+
+// Calls `visit` with the position of each of a word's set bits, lowest first.
+pub inline fn each_set<E>(word: u64, visit: fn(Width) fails E) {
+  var rest = word
+  while rest != 0 {
+    visit(rest.trailing_zeros())
+    rest &= rest - 1
+  }
+}
 
 // Calls `visit` with each word and its number. The last has fewer than 64 bits, and then zeros.
 inline fn Flags.each_word(self, visit: fn(Int, u64)) {
@@ -163,7 +184,7 @@ pub fn Writer.write(self, edit out: List<u8>) {
   out.truncate(end)
 }
 
-inline fn low_bits(width: Width) -> u64 { (u64(1) << width) - 1 }
+pub inline fn low_bits(width: Width) -> u64 { (u64(1) << width) - 1 }
 
 const each_byte: u64 = 0x0101_0101_0101_0101
 

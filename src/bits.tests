@@ -56,3 +56,27 @@ test "they agree at the edges of words and blocks, however many bits are set" {
   var rng = random.new(size)
   expect_plain_answers(List.filled_by(size, _ => rng.chance(chance)))
 }
+
+test "eight lanes at a time give what one at a time does" {
+  (start, size) = (each(0, 1, 7, 61), each(0, 1, 8, 55, 56, 57, 200))
+  var rng = random.new(start + size), out = List.filled(size + overrun, u32(0))
+  var wide = List.filled(size + overrun, 0)
+  for width in 0..=20 {
+    plain = List.filled_by(start + size, _ => rng.below(1 << width))
+    packed = written(plain, width)
+    numbers = numbers_in(packed, width, plain.size)
+    numbers.unpack(start, size, edit out)
+    numbers.unpack_wide(start, size, edit wide)
+    expect wide[..size] == plain[start..]
+    expect out[..size].map(number => Int(number)) == plain[start..]
+  }
+
+  plain = List.filled_by(start + size, _ => rng.below(2))
+  bytes = written(plain, 1)
+  flags = Flags { size: plain.size, bytes }
+  positions = List.filled_by(size + overrun, at => u32(at))
+  kept = flags.keep(start, size, positions, edit out)
+  expect out[..kept] == positions[..size].filter(at => plain[start + at] == 1)
+  flags.spread(start, size, positions, edit out)
+  for at in 0..size { expect out[at] == plain[start..start + at].sum() }
+}

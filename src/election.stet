@@ -9,6 +9,7 @@ import cursor
 import xxh
 import ./ballots { BallotBox }
 import ./builder
+import ./head_to_head { Tally }
 import ./roster { Roster }
 import ./tree { Tree }
 
@@ -40,21 +41,27 @@ pub fn Poll.pack(take self) -> Packed {
   Packed { file, cast, node_count }
 }
 
-pub fn Election.unpack(file: [u8]) -> Election {
+// Checks a packed file, and passes the head-to-head totals that it finds on the way to
+// `add_totals`.
+pub fn Election.unpack(file: [u8], add_totals: fn(Tally)) -> Election {
+  from file
+
   if not file.starts_with(signature) { fail Unreadable.other_format }
   end = file.size - 8
   if end < signature.size or file.load_le64(end) != xxh.xxh64(file[..end]) {
     fail Unreadable.damaged
   }
 
-  read_contents(file[signature.size..]) else fail Unreadable.impossible
+  read_contents(file[signature.size..], add_totals) else fail Unreadable.impossible
 }
 
 // The checksum serves as the spare bytes that have to follow a tree.
-fn read_contents(bytes: [u8]) -> Election? {
+fn read_contents(bytes: [u8], add_totals: fn(Tally)) -> Election? {
+  from bytes
+
   var input = cursor.new(bytes)
   names = input.length_prefixed() catch _ { return none }
   roster = Roster.parse(try names.utf8()) catch _ { return none }
-  tree = try Tree.read(input.rest, roster.size())
+  tree = try Tree.read(input.rest, roster.size(), add_totals)
   Election { roster, tree }
 }

@@ -4,7 +4,7 @@ import io
 import ./ballot_text { BadLine, Parser }
 import ./ballots { Candidate }
 import ./election { Election, Packed, Poll }
-import ./head_to_head { HeadToHead }
+import ./head_to_head { HeadToHead, Tally }
 import ./made_up
 import ./report { Report }
 import ./roster { Roster }
@@ -87,8 +87,10 @@ fn read_ballots(file: cli.FileOrDash, out: Path? = none) -> Ballots {
   }
 }
 
-fn unpack(file: [u8]) -> Election {
-  Election.unpack(file) catch e { fail failure(:bad_ballots, e.message) }
+fn unpack(file: [u8], add_totals: fn(Tally)) -> Election {
+  from file
+
+  Election.unpack(file, add_totals) catch e { fail failure(:bad_ballots, e.message) }
 }
 
 fn named_by(option: LogLine, lists: [Text], roster: Roster) -> List<Candidate> {
@@ -102,7 +104,8 @@ fn count(file: cli.FileOrDash, options: CountOptions) {
     :packed(bytes) => bytes
   }
 
-  Election { roster, tree } = unpack(packed)
+  var totals = HeadToHead()
+  Election { roster, tree } = unpack(packed, tally => totals.add(tally))
   withdrawn = named_by("--withdrawn", options.withdrawn, roster)
   tie_order = named_by("--tie-order", options.tie_order, roster)
   report = Report {
@@ -111,7 +114,7 @@ fn count(file: cli.FileOrDash, options: CountOptions) {
     withdrawn,
     tie_order,
     rounds: rounds.count(tree, withdrawn, tie_order),
-    head_to_head: HeadToHead(tree),
+    head_to_head: totals,
   }
 
   io.with_stdout(add => add(report.text())) catch e { fail failure(:output_lost, "{e}") }
@@ -127,7 +130,7 @@ fn pack(file: cli.FileOrDash, out: cli.File) {
   packed = match read_ballots(file, out.path()) {
     :listed(poll) => poll.pack()
     :packed(bytes) => {
-      tree = unpack(bytes).tree
+      tree = unpack(bytes, _ => {}).tree
       Packed { cast: tree.cast, node_count: tree.node_count(), file: bytes }
     }
   }

@@ -5,12 +5,14 @@
 // family) sit together, and the nth node that has children owns the nth family of the next level.
 // That takes two bits a node, beside its candidate and its count. Most nodes of a large tree hold
 // one ballot, and then the count takes one bit too.
-part tree_format
+part tree_format, tree_walk
 
 import cursor { Cursor }
+import masks
 import parallel
 import ./ballots { Candidate }
-import ./bits { Counted, Flags, Numbers, Searchable }
+import ./bits { Counted, Flags, Numbers, Searchable, overrun }
+import ./head_to_head { Tally }
 
 // A tree borrows its bytes, which builder.stet writes.
 pub type Tree {
@@ -53,40 +55,6 @@ inline fn Tree.first_child(self, branch: Branch) -> Size? {
   has_children = @levels[branch.depth - 1].has_children
   if not has_children.flags.is_set(branch.index) { return none }
   @levels[branch.depth].family_start(has_children.rank(branch.index))
-}
-
-// How many candidates are ranked first on some ballot. The branch of each is called a limb.
-pub fn Tree.limb_count(self) -> Size {
-  if @levels.first() is some(level) { level.size() } else { 0 }
-}
-
-// Calls `visit` for each node of a limb, in dictionary order, with the choices that lead to it and
-// its number of ballots. That order reads each level from left to right, so it needs only a cursor
-// for each level, and no rank or select to get from a node to its children.
-pub inline fn Tree.each_node<E>(self, limb: Size, visit: fn([Candidate], Int) fails E) {
-  require limb < @limb_count()
-
-  var cursors: List<Size> = [limb]
-  for depth in 1..@levels.size {
-    cursors.push(
-      @levels[depth].family_start(@levels[depth - 1].has_children.rank(cursors[depth - 1]))
-    )
-  }
-
-  var path: List<Candidate> = List.filled(@levels.size, 0), depth = 0
-  loop {
-    level = @levels[depth]
-    index = cursors[depth]
-    cursors[depth] += 1
-    path[depth] = level.candidates.at(index)
-    visit(path[..depth + 1], level.ballots(index))
-    if level.has_children.flags.is_set(index) {
-      depth += 1
-    } else {
-      while depth > 0 and @levels[depth].ends_family.flags.is_set(cursors[depth] - 1) { depth -= 1 }
-      if depth == 0 { return }
-    }
-  }
 }
 
 fn Level.size(self) -> Size { @candidates.size }

@@ -1,3 +1,5 @@
+import random
+import ./ballots { BallotBox }
 import ./samples { Sample }
 
 fn Flags.text(self) -> Text { List.filled_by(@size, i => "{Int(@is_set(i))}").join("") }
@@ -70,8 +72,11 @@ test "so do trees whose levels end at or near the end of a word" {
 
 test "a tree that's cut short, or has more after it, is refused" {
   bytes = samples.forking(5, 30, seed: 5).built().bytes
-  for size in 0..bytes.size { expect Tree.read(bytes[..size], 5) is none }
-  expect Tree.read(bytes + [0], 5) is none
+  for size in 0..bytes.size {
+    expect Tree.read(bytes[..size], 5, _ => {}) is none
+  }
+
+  expect Tree.read(bytes + [0], 5, _ => {}) is none
 }
 
 // This is what's left to stop a forged file, whose checksum is right.
@@ -81,7 +86,7 @@ test "whatever byte is changed, a tree is refused or else holds possible ballots
     for byte in 0..256 {
       var bytes = copy original
       bytes[at] = u8(byte)
-      tree = Tree.read(bytes, 5) else continue
+      tree = Tree.read(bytes, 5, _ => {}) else continue
       found = samples.unpack(tree)
       expect found.size == tree.cast and found.is_sorted()
       expect found.all(ballot => ballot.all(c => c < 5) and Set.of(ballot).size == ballot.size)
@@ -89,4 +94,56 @@ test "whatever byte is changed, a tree is refused or else holds possible ballots
         == tree.node_count()
     }
   }
+}
+
+// The plain version of the check, which goes a node at a time.
+fn Tree.is_possible(self, branch: Branch, path: List<Candidate>) -> Bool {
+  var ballots_left = branch.ballots, latest = -1, is_sound = true
+  @each_child(branch, (next, child) => {
+    is_sound = is_sound
+      and latest < next < @candidate_count
+      and not path.has(next)
+      and 1 <= child.ballots <= ballots_left
+      and @is_possible(child, path + [next])
+    if is_sound {
+      (ballots_left, latest) = (ballots_left - child.ballots, next)
+    }
+  })
+
+  is_sound
+}
+
+fn expect_plain_verdict(bytes: [u8], candidate_count: Size) {
+  is_possible =
+    Tree.read_shape(bytes, candidate_count) is some(tree) and tree.is_possible(tree.root(), [])
+  expect (Tree.read(bytes, candidate_count, _ => {}) is not none) == is_possible
+}
+
+test "the check agrees with a plain one, whichever bit is flipped" {
+  (candidate_count, ballot_count) = each((1, 9), (3, 200), (6, 80), (33, 4), (70, 2))
+  var bytes = samples.forking(candidate_count, ballot_count, seed: 9).built().bytes
+  for bit in 0..8 * bytes.size {
+    bytes[bit / 8] ^= u8(1) << (bit % 8)
+    expect_plain_verdict(bytes, candidate_count)
+    bytes[bit / 8] ^= u8(1) << (bit % 8)
+  }
+}
+
+test "it agrees on levels that are longer than a run" {
+  var rng = random.new(1), box = BallotBox(25)
+  everyone: List<Candidate> = List.filled_by(25, candidate => candidate)
+  for _ in 0..12_000 { box.add(rng.sample(everyone, 4), 1 + rng.below(2)) }
+  var bytes = samples.build(box).bytes
+  for _ in 0..12 {
+    bit = rng.below(8 * bytes.size)
+    bytes[bit / 8] ^= u8(1) << (bit % 8)
+    expect_plain_verdict(bytes, 25)
+    bytes[bit / 8] ^= u8(1) << (bit % 8)
+  }
+}
+
+test "a repeat that would overflow a total is refused, and doesn't crash" {
+  var box = BallotBox(40)
+  box.add([0, 35, 35], Int.max_value() - each(0, Int.max_value() / 2))
+  expect Tree.read(samples.build(box).bytes, 40, _ => {}) is none
 }

@@ -7,8 +7,23 @@
 part of tree
 
 // Returns none unless the bytes are a tree that some real ballots would give, and then
-// `bits.spare_bytes` more.
-pub fn Tree.read(bytes: [u8], candidate_count: Size) -> Tree? {
+// `bits.spare_bytes` more. The walk that checks this also gives the head-to-head totals, which go
+// to `add_totals`.
+pub fn Tree.read(bytes: [u8], candidate_count: Size, add_totals: fn(Tally)) -> Tree? {
+  from bytes
+
+  tree = try Tree.read_shape(bytes, candidate_count)
+  {
+    for first in 0..candidate_count by head_to_head.column_count { add_totals(tree.walk(first)) }
+  } catch _ {
+    return none
+  }
+
+  tree
+}
+
+// The tree can be walked, but its candidates and counts could be anything.
+fn Tree.read_shape(bytes: [u8], candidate_count: Size) -> Tree? {
   require candidate_count > 0
 
   var input = cursor.new(bytes), arrays = List<Arrays>()
@@ -21,10 +36,7 @@ pub fn Tree.read(bytes: [u8], candidate_count: Size) -> Tree? {
 
   if input.remaining() != bits.spare_bytes { return none }
   levels = parallel.map(arrays, each => each.indexed())
-  if not fit_together(levels) { return none }
-  tree = Tree { candidate_count, cast, levels }
-  tree.check_ballots() catch _ { return none }
-  tree
+  if fit_together(levels) { Tree { candidate_count, cast, levels } } else { none }
 }
 
 fn read_number(edit input: Cursor) -> Int? {
@@ -71,39 +83,4 @@ fn fit_together(levels: [Level]) -> Bool {
   }
 
   levels.is_empty() or parent_count == 0
-}
-
-type Impossible {}
-
-fn Tree.check_ballots(self) {
-  var first_choices = Family { ballots_left: @cast }
-  @each_child(@root(), (candidate, limb) => first_choices.admit(candidate, limb.ballots))
-  _ = parallel.filled_by(@limb_count(), limb => @check_limb(limb))
-}
-
-fn Tree.check_limb(self, limb: Size) {
-  var families = List.filled(@levels.size + 1, Family { ballots_left: @cast })
-  var latest_depths = List.filled(@candidate_count, @levels.size)
-  @each_node(limb, (path, ballots) => {
-    depth = path.size - 1
-    candidate = path[depth]
-    if candidate >= @candidate_count { fail Impossible {} }
-
-    // If the candidate is already on the path, that's where the walk last met them.
-    met_at = latest_depths[candidate]
-    if met_at < depth and path[met_at] == candidate { fail Impossible {} }
-    latest_depths[candidate] = depth
-
-    families[depth].admit(candidate, ballots)
-    families[depth + 1] = Family { ballots_left: ballots }
-  })
-}
-
-// Children come in order of their candidates, and hold no more ballots than their parent does.
-type Family { ballots_left: Int, latest_candidate: Int = -1 }
-
-inline fn Family.admit(edit self, candidate: Candidate, ballots: Int) {
-  if candidate <= @latest_candidate or not 1 <= ballots <= @ballots_left { fail Impossible {} }
-  @latest_candidate = candidate
-  @ballots_left -= ballots
 }

@@ -1,0 +1,118 @@
+// Reads the arrays eight entries at a time, into and out of the lanes of a vector.
+part of bits
+
+const lanes = 8
+
+// Each list that's passed here needs this many entries after the real ones, since a word of flags
+// or a vector may run past them.
+pub const overrun = 64 + lanes
+
+// Writes `size` of the numbers, from `start` on. They have to fit in 32 bits.
+pub simd fn Numbers.unpack(self, start: Size, size: Size, edit out: [u32]) {
+  require start + size <= @size, out.size >= size + overrun
+
+  if @width > 6 {
+    for at in 0..size { out[at] = u32(@at(start + at)) }
+    return
+  }
+
+  // Eight numbers take a whole number of bytes, and four fit in 32 bits wherever they start.
+  (first, middle) = (start * @width, (start + 4) * @width)
+  mask = u32(low_bits(@width))
+  var shifts = [u32(0); lanes]
+  for k in 0..lanes {
+    shifts[k] = u32((if k < 4 { first } else { middle }) % 8 + k % 4 * @width)
+  }
+
+  var from = first / 8
+  gap = middle / 8 - from
+  for at in 0..size by lanes {
+    (low, high) = (@bytes.load_le32(from), @bytes.load_le32(from + gap))
+    edit row = out[at..at + lanes]
+    for k in 0..lanes {
+      row[k] = ((if k < 4 { low } else { high }) >> Int(shifts[k] & 31)) & mask
+    }
+
+    from += @width
+  }
+}
+
+// The same, for numbers of any width.
+pub simd fn Numbers.unpack_wide(self, start: Size, size: Size, edit out: [Int]) {
+  require start + size <= @size, out.size >= size + overrun
+
+  if @width > window_size / 4 {
+    for at in 0..size { out[at] = @at(start + at) }
+    return
+  }
+
+  mask = low_bits(@width)
+  var shifts = [0; 4], from = start * @width
+  for k in 0..4 { shifts[k] = k * @width }
+  for at in 0..size by 4 {
+    word = @bytes.load_le64(from >> 3) >> (from & 7)
+    edit row = out[at..at + 4]
+    for k in 0..4 { row[k] = Int((word >> (shifts[k] & 63)) & mask) }
+    from += 4 * @width
+  }
+}
+
+// For each byte, the positions of its set bits.
+const set_positions: List<[u32; lanes]> = List.filled_by(256, byte => {
+  var row = [u32(0); lanes]
+  for k in 0..byte.count_ones() { row[k] = select_in_byte[8 * byte + k] }
+  row
+})
+
+// For each byte, how many of its bits are set below each position.
+const set_below: List<[u32; lanes]> = List.filled_by(256, byte => {
+  var row = [u32(0); lanes]
+  for k in 0..lanes { row[k] = u32((byte % (1 << k)).count_ones()) }
+  row
+})
+
+// There's a value for each of `size` flags from `start` on. Copies those whose flag is set, and
+// returns how many they are.
+pub simd fn Flags.keep(self, start: Size, size: Size, values: [u32], edit out: [u32]) -> Size {
+  var kept: Size = 0
+  for at in 0..size by window_size {
+    word = @between(start + at, start + size)
+    from = values[at..at + window_size]
+    edit to = out[kept..kept + overrun]
+    for k in 0..window_size / 8 {
+      place = (word & low_bits(8 * k)).count_ones()
+      order = set_positions[u8.wrap(word >> (8 * k))]
+      shuffle(from.chunk(k, lanes), order, edit to[place..place + lanes])
+    }
+
+    kept += word.count_ones()
+  }
+
+  kept
+}
+
+// Writes a value for each of `size` flags from `start` on, going on to the next value after each
+// flag that's set.
+pub simd fn Flags.spread(self, start: Size, size: Size, values: [u32], edit out: [u32]) {
+  var used: Size = 0
+  for at in 0..size by window_size {
+    word = @between(start + at, start + size)
+    from = values[used..used + overrun]
+    edit to = out[at..at + window_size]
+    for k in 0..window_size / 8 {
+      place = (word & low_bits(8 * k)).count_ones()
+      order = set_below[u8.wrap(word >> (8 * k))]
+      shuffle(from[place..place + lanes], order, edit to.chunk(k, lanes))
+    }
+
+    used += word.count_ones()
+  }
+}
+
+inline fn shuffle(values: [u32], order: [u32; lanes], edit out: [u32]) {
+  require values.size == lanes, out.size == lanes
+
+  var row = [u32(0); lanes]
+  for k in 0..lanes { row[k] = values[k] }
+  for k in 0..lanes { out[k] = row[Int(order[k] & 7)] }
+}

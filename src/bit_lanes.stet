@@ -116,3 +116,66 @@ inline fn shuffle(values: [u32], order: [u32; lanes], edit out: [u32]) {
   for k in 0..lanes { row[k] = values[k] }
   for k in 0..lanes { out[k] = row[Int(order[k] & 7)] }
 }
+
+pub const skip_count = 256
+
+// Many calls of `Flags.skip` at once, each of which skips as many bits as are set in a word.
+pub type Skips {
+  pub positions: [Int; skip_count] = [0; skip_count],
+  pub to_skip: [u64; skip_count] = [0; skip_count],
+  words: [u64; skip_count] = [0; skip_count],
+  next_words: [u64; skip_count] = [0; skip_count],
+}
+
+pub fn Skips.new() -> Skips { Skips {} }
+
+pub inline fn Skips.set(edit self, at: Size, flags: Flags, start: Size, to_skip: u64) {
+  @positions[at] = start
+  @to_skip[at] = to_skip
+  @words[at] = flags.bytes.load_le64(start >> 3)
+
+  // If the row ends before the next word, the skip does too.
+  @next_words[at] = flags.bytes.load_le64(min((start >> 3) + 8, flags.bytes.size - 8))
+}
+
+// Moves the first `size` positions. One that would go beyond two words is left as `~start`.
+pub simd fn Skips.run(edit self, size: Size) {
+  require size <= skip_count
+
+  for row in 0..size.ceil_div(lanes) {
+    for k in 0..lanes {
+      at = lanes * row + k
+      (start, count) = (@positions[at], Int(@to_skip[at].count_ones()))
+      first = @words[at] & ~low_bits(start & 7)
+      in_first = first.count_ones()
+      word = if count > in_first { @next_words[at] } else { first }
+      rank = count - 1 - (if count > in_first { in_first } else { 0 })
+      offset = select_by_halves(word, rank) +% (if count > in_first { 65 } else { 1 })
+      found = if rank < word.count_ones() { (start & ~7) +% offset } else { ~start }
+      @positions[at] = if count == 0 { start } else { found }
+    }
+  }
+}
+
+// This is `select_in_word` with no table and no multiplying, which vectors can't do quickly.
+inline fn select_by_halves(word: u64, rank: Int) -> Int {
+  pairs = word -% ((word >> 1) & (0x55 * each_byte))
+  nibbles = (pairs & (0x33 * each_byte)) +% ((pairs >> 2) & (0x33 * each_byte))
+  bytes = (nibbles +% (nibbles >> 4)) & (0x0f * each_byte)
+  quarters = bytes +% (bytes >> 8)
+  var position = 0, left = rank
+  pass_over((quarters +% (quarters >> 16)), 32, edit position, edit left)
+  pass_over(quarters, 16, edit position, edit left)
+  pass_over(bytes, 8, edit position, edit left)
+  pass_over(nibbles, 4, edit position, edit left)
+  pass_over(pairs, 2, edit position, edit left)
+  pass_over(word, 1, edit position, edit left)
+  position
+}
+
+// `counts` has the number of set bits in each group of `size` bits.
+inline fn pass_over(counts: u64, size: Int, edit position: Int, edit left: Int) {
+  count = Int((counts >> (position & 63)) & low_bits(min(size, 8)))
+  position |= if count <= left { size } else { 0 }
+  left -%= if count <= left { count } else { 0 }
+}

@@ -1,6 +1,6 @@
 // The arrays that the tree is made of: numbers of one narrow width, and single bits that can be
-// counted (rank) or searched (select) without reading those before them. They're read in place,
-// from the bytes of a packed file.
+// counted (rank) and searched (select). They're read in place, from
+// the bytes of a packed file.
 part bit_lanes
 
 import cursor { Cursor }
@@ -39,6 +39,8 @@ pub inline fn Numbers.at(self, index: Int) -> Int {
   Int(word & low_bits(@width))
 }
 
+pub inline fn Numbers.prefetch(self, index: Int) { @bytes.prefetch((index *% @width) >> 3) }
+
 // A row of bits.
 pub type Flags { pub readonly size: Size, bytes: [u8] }
 
@@ -53,7 +55,7 @@ pub inline fn Flags.is_set(self, index: Int) -> Bool {
 }
 
 // Returns 64 bits. Those past the end of the row could be anything.
-inline fn Flags.word(self, number: Int) -> u64 { @bytes.load_le64(8 * number) }
+pub inline fn Flags.word(self, number: Int) -> u64 { @bytes.load_le64(8 * number) }
 
 // Returns the bits from `index` on, of which at least `window_size` are real unless the row ends.
 pub inline fn Flags.window(self, index: Int) -> u64 { @bytes.load_le64(index >> 3) >> (index & 7) }
@@ -74,17 +76,26 @@ pub inline fn each_set<E>(word: u64, visit: fn(Width) fails E) {
   }
 }
 
-// Calls `visit` with each word and its number. The last has fewer than 64 bits, and then zeros.
-inline fn Flags.each_word(self, visit: fn(Int, u64)) {
-  last = @size >> 6
-  for number in 0..last { visit(number, @word(number)) }
-  visit(last, @word(last) & low_bits(@size & 63))
+pub simd fn Flags.set_count(self) -> Size {
+  var set_count = (@word(@size >> 6) & low_bits(@size & 63)).count_ones()
+  for number in 0..@size >> 6 { set_count += @word(number).count_ones() }
+  set_count
 }
 
-pub simd fn Flags.set_count(self) -> Size {
-  var set_count = 0
-  @each_word((_, word) => { set_count += word.count_ones() })
-  set_count
+// Returns the position just after `count` set bits, looking from `start` on. There have to be that
+// many.
+pub inline fn Flags.skip(self, start: Size, count: Size) -> Size {
+  if count == 0 { return start }
+
+  var at = start >> 3, rank = count - 1
+  var word = @bytes.load_le64(at) & ~low_bits(start & 7)
+  while rank >= word.count_ones() {
+    rank -= word.count_ones()
+    at += 8
+    word = @bytes.load_le64(at)
+  }
+
+  8 * at + select_in_word(word, rank) + 1
 }
 
 // Flags with an index for `rank`.
@@ -120,46 +131,6 @@ pub inline fn Counted.rank(self, index: Int) -> Int {
   // For a block's first word, this reads the top bit of `within`, which is always 0.
   within = (block.within >> (9 * ((word + 7) & 7))) & 511
   block.set_before + Int(within) + (@flags.word(word) & low_bits(index & 63)).count_ones()
-}
-
-pub fn Counted.set_count(self) -> Size { @rank(@flags.size) }
-
-// Flags with an index for `select`.
-pub type Searchable {
-  pub readonly flags: Flags,
-  pub readonly set_count: Size,
-  samples: List<Int>,  // The position of every 64th set bit.
-}
-
-pub fn Searchable.new(flags: Flags) -> Searchable {
-  var samples = List<Int>(), set_count = 0
-  samples.reserve_exact(flags.set_count().ceil_div(64))
-  flags.each_word((number, word) => {
-    until_sample = 64 * samples.size - set_count
-    if until_sample < word.count_ones() {
-      samples.push(64 * number + select_in_word(word, until_sample))
-    }
-
-    set_count += word.count_ones()
-  })
-
-  Searchable { flags, set_count, samples }
-}
-
-// Returns the position of the set bit that has `rank` set bits before it.
-pub inline fn Searchable.select(self, rank: Int) -> Int {
-  require 0 <= rank < @set_count
-
-  sample = @samples[rank >> 6]
-  var number = sample >> 6, to_skip = rank & 63
-  var word = @flags.word(number) & ~low_bits(sample & 63)
-  while to_skip >= word.count_ones() {
-    to_skip -= word.count_ones()
-    number += 1
-    word = @flags.word(number)
-  }
-
-  64 * number + select_in_word(word, to_skip)
 }
 
 // Writes what `Numbers` and `Flags` read.

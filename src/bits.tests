@@ -32,18 +32,29 @@ test "numbers of every width read back as they were pushed" {
 fn expect_plain_answers(plain: [Bool]) {
   bytes = written(plain.map(is_set => Int(is_set)), 1)
   flags = Flags { size: plain.size, bytes }
-  (counted, searchable) = (Counted(flags), Searchable(flags))
-  var set_count = 0
+  counted = Counted(flags)
+  var set_at = List<Size>()
   for index, is_set in plain {
-    expect flags.is_set(index) == is_set and counted.rank(index) == set_count
+    expect flags.is_set(index) == is_set and counted.rank(index) == set_at.size
     if is_set {
-      expect searchable.select(set_count) == index
-      set_count += 1
+      set_at.push(index)
+      expect flags.skip(0, set_at.size) == index + 1
     }
   }
 
-  expect flags.set_count() == set_count and searchable.set_count == set_count
-  expect counted.set_count() == set_count and counted.rank(plain.size) == set_count
+  expect flags.set_count() == set_at.size and counted.rank(plain.size) == set_at.size
+
+  var skips = Skips()
+  for start in 0..min(plain.size, 300) {
+    before = counted.rank(start)
+    count = min(start % 64, set_at.size - before)
+    expected = if count == 0 { start } else { set_at[before + count - 1] + 1 }
+    expect flags.skip(start, count) == expected
+
+    skips.set(0, flags, start, low_bits(count))
+    skips.run(1)
+    expect skips.positions[0] == if expected <= start - start % 8 + 128 { expected } else { ~start }
+  }
 }
 
 test "rank and select agree with counting one bit at a time" (plain: List<Bool>) {

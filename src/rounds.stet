@@ -5,7 +5,7 @@
 // still standing. So no node of the tree is visited twice in a whole count.
 import ./ballots { Candidate }
 import ./decision { Decision }
-import ./tree { Branch, Tree }
+import ./tree { Bundle, Tree }
 
 pub data Round {
   votes: List<Int?>,  // This is none for a candidate who has withdrawn or been dropped.
@@ -16,23 +16,23 @@ pub data Round {
 
 // Returns the rounds in order. Each but the last drops one candidate.
 pub fn count(tree: Tree, withdrawn: [Candidate], tie_order: [Candidate]) -> List<Round> {
-  claim every round in result { decision.total(round.votes) + round.exhausted == tree.cast }
-  claim every round in result {
+  tested claim every round in result { decision.total(round.votes) + round.exhausted == tree.cast }
+  tested claim every round in result {
     decision.follows_rules(round.decision, round.votes, tie_order)
   }
 
-  claim result.size > 0 and result[result.size - 1].decision is :stop(_)
-  claim opens_without(result[0].votes, withdrawn, tree.candidate_count)
-  claim every at in 1..result.size { leads_to(result[at - 1], result[at].votes) }
+  tested claim result.size > 0 and result[result.size - 1].decision is :stop(_)
+  tested claim opens_without(result[0].votes, withdrawn, tree.candidate_count)
+  tested claim every at in 1..result.size { leads_to(result[at - 1], result[at].votes) }
 
   // Nobody who has withdrawn ever gets a vote.
-  claim every round in result { excludes(round.votes, withdrawn) }
+  tested claim every round in result { excludes(round.votes, withdrawn) }
 
   var piles = List.filled_by(tree.candidate_count, candidate => {
     if withdrawn.has(candidate) { none } else { some(Pile {}) }
   })
 
-  var exhausted = hand_on(tree, [tree.root()], edit piles)
+  var exhausted = hand_on(tree, Pile { bundles: [Bundle.root()], votes: tree.cast }, edit piles)
   var rounds = List<Round>()
   loop {
     invariant held(piles) + exhausted == tree.cast
@@ -59,50 +59,38 @@ pub fn count(tree: Tree, withdrawn: [Candidate], tie_order: [Candidate]) -> List
     }
 
     pile = piles[drop.loser].take() else panic("only a standing candidate is dropped")
-    rounds.push(Round { votes, exhausted, decision: decided, branches_moved: pile.branches.size })
-    exhausted += hand_on(tree, take pile.branches, edit piles)
+    branches_moved = pile.bundles.sum(bundle => bundle.size())
+    rounds.push(Round { votes, exhausted, decision: decided, branches_moved })
+    exhausted += hand_on(tree, pile, edit piles)
   }
 }
 
-type Pile { branches: List<Branch> = [], votes: Int = 0 }
-  claim @votes == @branches.sum(branch => branch.ballots)
+type Pile { bundles: List<Bundle> = [], votes: Int = 0 }
 
-inline fn Pile.add(edit self, branch: Branch) {
-  @branches.push(branch)
-  @votes += branch.ballots
-}
+// Moves a pile's ballots to the piles of their next choices, passing over candidates who have no
+// pile. Returns how many of them have no choice left.
+fn hand_on(tree: Tree, take dropped: Pile, edit piles: List<Pile?>) -> Int {
+  tested claim held(piles) + result == held(old piles) + old dropped.votes
+  tested claim has_same_owners(piles, old piles)
 
-// Moves the ballots of these branches to the piles of their next choices, passing over candidates
-// who have no pile. Returns how many of them have no choice left.
-fn hand_on(tree: Tree, take branches: List<Branch>, edit piles: List<Pile?>) -> Int {
-  claim held(piles) + result == held(old piles) + ballots_in(old branches)
-  claim has_same_owners(piles, old piles)
-
-  spec all_ballots = held(piles) + ballots_in(branches)
-  var pending = branches, exhausted = 0
-  while pending.pop() is some(branch) {
-    invariant held(piles) + ballots_in(pending) + exhausted == all_ballots
+  spec all_ballots = held(piles) + dropped.votes
+  var exhausted: NotNegative = dropped.votes
+  for share in take tree.open(take dropped.bundles, piles.map(pile => pile is not none)) {
+    invariant held(piles) + exhausted == all_ballots
     invariant has_same_owners(piles, old piles)
 
-    var ending_here: NotNegative = branch.ballots
-    tree.each_child(branch, (next, child) => {
-      invariant held(piles) + ballots_in(pending) + exhausted + ending_here == all_ballots
-
-      ending_here -= child.ballots
-      if edit piles[next] is some(pile) { pile.add(child) } else { pending.push(child) }
-    })
-
-    exhausted += ending_here
+    edit pile = piles[share.candidate] else panic("only a standing candidate gets a share")
+    exhausted -= share.ballots
+    pile.votes += share.ballots
+    pile.bundles.push(take share.bundle)
   }
 
   exhausted
 }
 
-// The totals would still add up if a branch's children held more ballots than it does, so that's
-// checked as the count runs.
+// The totals would still add up if a pile handed on more ballots than it held, so that's checked as
+// the count runs.
 type NotNegative = Int where it >= 0
-
-spec fn ballots_in(branches: [Branch]) -> Int { branches.sum(branch => branch.ballots) }
 
 spec fn votes_in(piles: [Pile?]) -> [Int?] { piles.map(pile => pile?.votes) }
 

@@ -46,3 +46,12 @@ test "they match in long counts too" {
   out = rng.sample(order, seed)
   expect count(sample.built().tree(), out, order) == by_hand.count(sample, out, order)
 }
+
+test "they match when a pile takes several batches to open" {
+  var rng = random.new(1)
+  everyone: List<Candidate> = List.filled_by(12, candidate => candidate)
+  ballots = List.filled_by(30_000, _ => rng.sample(everyone, rng.between(0, 12)))
+  sample = samples.Sample { candidate_count: 12, ballots }
+  out = copy everyone[..9]
+  expect count(sample.built().tree(), out, everyone) == by_hand.count(sample, out, everyone)
+}

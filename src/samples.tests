@@ -3,7 +3,7 @@ import random
 import ./ballots { BallotBox, Candidate }
 import ./bits
 import ./builder
-import ./tree { Branch, Tree }
+import ./tree { Bundle, Tree }
 
 pub data Sample { candidate_count: Size, ballots: List<List<Candidate>> }
 
@@ -65,13 +65,20 @@ pub fn Built.tree(self) -> Tree {
 }
 
 // Returns the ballots that a tree holds, in dictionary order.
-pub fn unpack(tree: Tree) -> List<List<Candidate>> { ballots_below(tree, tree.root(), []) }
+pub fn unpack(tree: Tree) -> List<List<Candidate>> {
+  ballots_below(tree, Bundle.root(), tree.cast, [])
+}
 
-fn ballots_below(tree: Tree, branch: Branch, opening: List<Candidate>) -> List<List<Candidate>> {
+fn ballots_below(
+  tree: Tree,
+  branch: Bundle,
+  count: Int,
+  opening: List<Candidate>,
+) -> List<List<Candidate>> {
   var longer = List<List<Candidate>>()
-  tree.each_child(branch, (next, child) => {
-    longer.append(ballots_below(tree, child, opening + [next]))
-  })
+  for child in tree.open([branch], is_standing: List.filled(tree.candidate_count, true)) {
+    longer.append(ballots_below(tree, child.bundle, child.ballots, opening + [child.candidate]))
+  }
 
-  List.filled(branch.ballots - longer.size, opening) + longer
+  List.filled(count - longer.size, opening) + longer
 }

@@ -17,10 +17,10 @@ test "a small tree, worked by hand" {
 
   (first, second) = (tree.levels[0], tree.levels[1])
   expect first.candidates.list() == [0, 1, 2] and first.candidates.width == 2
-  expect first.has_children.flags.text() == "101" and first.ends_family.flags.text() == "001"
+  expect first.has_children.text() == "101" and first.ends_family.text() == "001"
   expect first.is_shared.flags.text() == "100" and first.shared_counts.list() == [4]
   expect second.candidates.list() == [1, 2, 0]
-  expect second.has_children.flags.text() == "000" and second.ends_family.flags.text() == "011"
+  expect second.has_children.text() == "000" and second.ends_family.text() == "011"
   expect second.is_shared.flags.text() == "100" and second.shared_counts.list() == [2]
 }
 
@@ -96,27 +96,37 @@ test "whatever byte is changed, a tree is refused or else holds possible ballots
   }
 }
 
-// The plain version of the check, which goes a node at a time.
-fn Tree.is_possible(self, branch: Branch, path: List<Candidate>) -> Bool {
-  var ballots_left = branch.ballots, latest = -1, is_sound = true
-  @each_child(branch, (next, child) => {
-    is_sound = is_sound
-      and latest < next < @candidate_count
-      and not path.has(next)
-      and 1 <= child.ballots <= ballots_left
-      and @is_possible(child, path + [next])
-    if is_sound {
-      (ballots_left, latest) = (ballots_left - child.ballots, next)
+// The plain version of the check. It goes a node at a time in dictionary order, which reads each
+// level from left to right, so `done` has the nodes and the shared nodes that it has met in each.
+fn Tree.is_possible(self, ballots: Int, path: List<Candidate>, edit done: [(Size, Size)]) -> Bool {
+  depth = path.size
+  level = @levels[depth]
+  var ballots_left = ballots, latest = -1
+  loop {
+    (node, shared) = done[depth]
+    (next, is_shared) = (level.candidates.at(node), level.is_shared.flags.is_set(node))
+    count = if is_shared { level.shared_counts.at(shared) } else { 1 }
+    done[depth] = (node + 1, shared + Int(is_shared))
+    if not (latest < next < @candidate_count and 1 <= count <= ballots_left) { return false }
+    if path.has(next) { return false }
+    if level.has_children.is_set(node) and not @is_possible(count, path + [next], edit done) {
+      return false
     }
-  })
 
-  is_sound
+    if level.ends_family.is_set(node) { return true }
+    (ballots_left, latest) = (ballots_left - count, next)
+  }
+}
+
+fn plain_verdict(bytes: [u8], candidate_count: Size) -> Bool {
+  tree = Tree.read_shape(bytes, candidate_count) else return false
+  var done = List<(Size, Size)>.filled(tree.levels.size, (0, 0))
+  done.is_empty() or tree.is_possible(tree.cast, [], edit done)
 }
 
 fn expect_plain_verdict(bytes: [u8], candidate_count: Size) {
-  is_possible =
-    Tree.read_shape(bytes, candidate_count) is some(tree) and tree.is_possible(tree.root(), [])
-  expect (Tree.read(bytes, candidate_count, _ => {}) is not none) == is_possible
+  is_accepted = Tree.read(bytes, candidate_count, _ => {}) is not none
+  expect is_accepted == plain_verdict(bytes, candidate_count)
 }
 
 test "the check agrees with a plain one, whichever bit is flipped" {

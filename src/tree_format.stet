@@ -35,8 +35,12 @@ fn Tree.read_shape(bytes: [u8], candidate_count: Size) -> Tree? {
   }
 
   if input.remaining() != bits.spare_bytes { return none }
-  levels = parallel.map(arrays, each => each.indexed())
-  if fit_together(levels) { Tree { candidate_count, cast, levels } } else { none }
+  if not fit_together(arrays) { return none }
+  levels = parallel.filled_by(arrays.size, depth => {
+    arrays[depth].indexed(arrays.get(depth + 1)?.ends_family)
+  })
+
+  Tree { candidate_count, cast, levels }
 }
 
 fn read_number(edit input: Cursor) -> Int? {
@@ -63,22 +67,33 @@ fn Arrays.read(edit input: Cursor, candidate_width: bits.Width) -> Arrays? {
   Arrays { candidates, has_children, ends_family, is_shared, shared_counts }
 }
 
-fn Arrays.indexed(self) -> Level {
+fn Arrays.indexed(self, ends_below: Flags?) -> Level {
+  var first_children: List<Size> = [0]
+  if ends_below is some(ends) {
+    first_children.reserve_exact(@has_children.size >> 6)
+    var start: Size = 0
+    for number in 0..@has_children.size >> 6 {
+      start = ends.skip(start, @has_children.word(number).count_ones())
+      first_children.push(start)
+    }
+  }
+
   Level {
     candidates: @candidates,
-    has_children: Counted(@has_children),
-    ends_family: Searchable(@ends_family),
+    has_children: @has_children,
+    ends_family: @ends_family,
     is_shared: Counted(@is_shared),
     shared_counts: @shared_counts,
+    first_children,
   }
 }
 
 // Whether each level has one whole family for each parent above it, so that the tree can be walked.
-fn fit_together(levels: [Level]) -> Bool {
+fn fit_together(levels: [Arrays]) -> Bool {
   var parent_count = 1
   for level in levels {
-    if parent_count == 0 or level.ends_family.set_count != parent_count { return false }
-    if not level.ends_family.flags.is_set(level.size() - 1) { return false }
+    if parent_count == 0 or level.ends_family.set_count() != parent_count { return false }
+    if not level.ends_family.is_set(level.ends_family.size - 1) { return false }
     parent_count = level.has_children.set_count()
   }
 

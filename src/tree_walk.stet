@@ -16,8 +16,8 @@ type Impossible {}
 // the end for a vector or a word to run over.
 type Run {
   depth: Size,
-  first: Size,
-  size: Size,
+  start: Size,  // The first node.
+  size: Size,   // The number of families.
   paths: List<u32>,
   spare: List<Int>,  // How many ballots the parent holds beyond one.
 }
@@ -35,15 +35,15 @@ fn Tree.walk(self, first: Candidate) -> Tally {
   if @cast == 0 { fail Impossible {} }
 
   (paths, spare) = (List.filled(1 + overrun, u32(0)), List.filled(1 + overrun, @cast - 1))
-  var top = Run { depth: 0, first: 0, size: 1, paths, spare }
+  var top = Run { depth: 0, start: 0, size: 1, paths, spare }
   while 0 < top.size < 8 * part_count { top = walker.descend(self, top) }
 
-  parts = parallel.map(top.cut(top.size / part_count + 1), part => {
-    var each = Walker { tally: Tally(@candidate_count, first) }, runs = part.cut(max_run_size)
+  parts = parallel.map(top.cut(self, top.size / part_count + 1), part => {
+    var each = Walker { tally: Tally(@candidate_count, first) }, runs = part.cut(self, max_run_size)
     while runs.pop() is some(run) {
       below = each.descend(self, run)
       if below.size > max_run_size {
-        runs.append(below.cut(max_run_size))
+        runs.append(below.cut(self, max_run_size))
       } else if below.size > 0 {
         runs.push(below)
       }
@@ -58,19 +58,18 @@ fn Tree.walk(self, first: Candidate) -> Tally {
 }
 
 // Returns pieces of even size, with the first one last.
-fn Run.cut(self, max_size: Size) -> List<Run> {
+fn Run.cut(self, tree: Tree, max_size: Size) -> List<Run> {
   count = @size.ceil_div(max_size)
-  List.filled_by(count, from_last => {
-    (start, end) = ((count - from_last - 1) * @size / count, (count - from_last) * @size / count)
-    size = end - start
-    Run {
-      depth: @depth,
-      first: @first + start,
-      size,
-      paths: copy @paths[start..end + overrun],
-      spare: copy @spare[start..end + overrun],
-    }
-  })
+  var pieces = List<Run>(), start = @start
+  for piece in 0..count {
+    (first, end) = (piece * @size / count, (piece + 1) * @size / count)
+    (paths, spare) = (copy @paths[first..end + overrun], copy @spare[first..end + overrun])
+    pieces.push(Run { depth: @depth, start, size: end - first, paths, spare })
+    start = tree.levels[@depth].ends_family.skip(start, end - first)
+  }
+
+  pieces.reverse()
+  pieces
 }
 
 // The lists are scratch space, for the nodes of one run.
@@ -85,22 +84,20 @@ type Walker {
 // Checks and tallies the nodes of a run, and returns the run of their children.
 fn Walker.descend(edit self, tree: Tree, take run: Run) -> Run {
   level = tree.levels[run.depth]
-  (start, end) = (level.family_start(run.first), level.family_start(run.first + run.size))
+  (start, end) = (run.start, level.ends_family.skip(run.start, run.size))
   size = end - start
   @candidates.grow_to(size + overrun, 0)
   @paths.grow_to(size + overrun, 0)
   level.candidates.unpack(start, size, edit @candidates)
-  check_candidates(@candidates, level.ends_family.flags, start, size, tree.candidate_count)
+  check_candidates(@candidates, level.ends_family, start, size, tree.candidate_count)
 
-  level.ends_family.flags.spread(start, size, run.paths, edit @paths)
+  level.ends_family.spread(start, size, run.paths, edit @paths)
   extend_paths(edit @paths[..size], @candidates[..size], u32(@tally.first))
   @tally.add_one_each(@candidates[..size], @paths[..size])
 
-  first = level.has_children.rank(start)
-  parent_count = level.has_children.rank(end) - first
   var paths = take run.paths
-  paths.grow_to(parent_count + overrun, 0)
-  _ = level.has_children.flags.keep(start, size, @paths, edit paths)
+  paths.grow_to(size + overrun, 0)
+  parent_count = level.has_children.keep(start, size, @paths, edit paths)
 
   first_shared = level.is_shared.rank(start)
   shared_count = level.is_shared.rank(end) - first_shared
@@ -109,10 +106,16 @@ fn Walker.descend(edit self, tree: Tree, take run: Run) -> Run {
   level.shared_counts.unpack_wide(first_shared, shared_count, edit @counts)
 
   var spare = List.filled(parent_count + overrun, 0)
-  charge_siblings(level.ends_family.flags, start, end, edit run.spare)
+  charge_siblings(level.ends_family, start, end, edit run.spare)
   level.charge_shared(start, end, @counts, edit run.spare, edit spare, edit @shared_nodes)
   @tally.add_the_rest(@shared_nodes[..shared_count], @counts[..shared_count], @candidates, @paths)
-  Run { depth: run.depth + 1, first, size: parent_count, paths, spare }
+  first_child = if parent_count == 0 {
+    0
+  } else {
+    level.first_child(start, tree.levels[run.depth + 1])
+  }
+
+  Run { depth: run.depth + 1, start: first_child, size: parent_count, paths, spare }
 }
 
 simd fn check_candidates(candidates: [u32], ends: Flags, start: Size, size: Size, limit: Size) {
@@ -172,7 +175,7 @@ fn Level.charge_shared(
   hint.no_inline()
   var family: Size = 0, parent: Size = 0, shared: Size = 0
   for at in start..end by bits.window_size {
-    (ends, parents) = (@ends_family.flags.between(at, end), @has_children.flags.between(at, end))
+    (ends, parents) = (@ends_family.between(at, end), @has_children.between(at, end))
     edit above = spare_above[family..family + overrun]
     edit own = spare[parent..parent + overrun]
     bits.each_set(@is_shared.flags.between(at, end), offset => {

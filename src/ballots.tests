@@ -2,11 +2,22 @@ import ./samples
 
 fn contents(take box: BallotBox) -> List<List<Candidate>> {
   var found = List<List<Candidate>>()
-  box.each_in_order((ranking, copies) => {
-    for _ in 0..copies { found.push(copy ranking) }
-  })
+  (digits, cast) = (box.digits, box.cast)
+  for limb in take box.into_limbs() {
+    limb.each_in_order((head, tail, copies) => {
+      var ranking = List<Candidate>()
+      for word in [head].list() + copy tail {
+        for at in 1..=digits.per_word {
+          digit = (word >> (64 - at * digits.width)) & bits.low_bits(digits.width)
+          if digit > 0 { ranking.push(Int(digit) - 1) }
+        }
+      }
 
-  found
+      found.grow_by(copies, ranking)
+    })
+  }
+
+  List.filled(cast - found.size, List<Candidate>()) + found
 }
 
 test "ballots come back in dictionary order" (marks: List<List<samples.OneOfFive>>) {
@@ -28,15 +39,15 @@ test "a total that's too large to count is refused" {
   expect box.cast == Int.max_value()
 }
 
-test "repeats of a ranking take no more room" {
+test "repeats of a short ranking take no more room" {
   var box = BallotBox(3)
   for i in 0..30_000 { box.add([i % 3], 1) }
-  expect box.entries.is_empty() and contents(box).size == 30_000
+  expect box.buckets.all(bucket => bucket.size() == 0) and contents(box).size == 30_000
 }
 
-test "no ballot is lost when there are more rankings than slots" {
+test "no ballot is lost when there are many different rankings" {
   ballots: List<List<Candidate>> = List.filled_by(50_000, i => [i % 101, 101 + i % 199])
   sample = samples.Sample { candidate_count: 300, ballots }
-  expect Set.of(ballots).size > 1 << recent_bits
+  expect Set.of(ballots).size > 1 << 14
   expect contents(sample.box()) == ballots.sorted()
 }

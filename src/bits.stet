@@ -134,25 +134,77 @@ pub inline fn Counted.rank(self, index: Int) -> Int {
 }
 
 // Writes what `Numbers` and `Flags` read.
-pub type Writer { words: List<u64> = [0, 0], bit_count: Size = 0 }
+pub type Writer { words: List<u64> = [], latest: u64 = 0, pub readonly bit_count: Size = 0 }
 
 pub fn Writer.new() -> Writer { Writer {} }
 
-pub inline fn Writer.push(edit self, number: Int, width: Width) {
-  require number >> width == 0
+// Adds the lowest `width` bits. The others have to be zeros.
+pub inline fn Writer.push(edit self, number: u64, width: Int) {
+  require 0 <= width <= 64
 
-  (word, shift) = (@bit_count >> 6, @bit_count & 63)
-  if word + 1 == @words.size { @words.push(0) }
-  @words[word] |= u64(number) <<% shift
-  @words[word + 1] |= (u64(number) >> 1) >> (63 - shift)
+  shift = @bit_count & 63
+  @latest |= number <<% shift
+  if shift + width >= 64 {
+    @words.push(@latest)
+    @latest = (number >> 1) >> (63 - shift)
+  }
+
   @bit_count += width
 }
 
-// Writes just the bits, with zeros to fill the last byte.
-pub fn Writer.write(self, edit out: List<u8>) {
-  end = out.size + @bit_count.ceil_div(8)
-  out.put_le64s(@words, word => word)
-  out.truncate(end)
+// Adds the first `size` of the numbers.
+pub inline fn Writer.push_all(edit self, numbers: [u32; 64], size: Size, width: Width) {
+  if size < 64 or width > 8 {
+    for number in numbers[..size] { @push(number, width) }
+    return
+  }
+
+  var pairs = [u64(0); 32], fours = [u64(0); 16], eights = [u64(0); 8]
+  for k in 0..32 {
+    pairs[k] = u64(numbers[2 * k]) | (u64(numbers[2 * k + 1]) <<% width)
+  }
+
+  for k in 0..16 { fours[k] = pairs[2 * k] | (pairs[2 * k + 1] <<% (2 * width)) }
+  for k in 0..8 {
+    eights[k] = fours[2 * k] | (fours[2 * k + 1] <<% (4 * width))
+  }
+
+  for eight in eights { @push(eight, 8 * width) }
+}
+
+pub fn Writer.shrink(edit self) { @words.shrink_to_fit() }
+
+// Returns the same numbers with a width that's no less.
+pub fn Writer.widened(self, width: Width, new_width: Width) -> Writer {
+  if new_width == width or @bit_count == 0 { return self }
+
+  var wider = Writer()
+  words = @words + [@latest, 0]
+  for start in 0..@bit_count by width {
+    (at, shift) = (start >> 6, start & 63)
+    both = (words[at] >> shift) | ((words[at + 1] <<% 1) <<% (63 - shift))
+    wider.push(both & low_bits(width), new_width)
+  }
+
+  wider
+}
+
+// Copies the bits to `position`, and moves that past them. `out` has to be zeros from there on.
+pub fn Writer.copy_to(self, edit out: [u8], edit position: Int) {
+  if @bit_count == 0 { return }
+
+  (start, shift) = (position >> 3, position & 7)
+  var carry = u64(out[start])
+  for at, word in @words {
+    out.store_le64(start + 8 * at, carry | (word <<% shift))
+    carry = (word >> 1) >> (63 - shift)
+  }
+
+  position += @bit_count
+  rest = [carry | (@latest <<% shift), (@latest >> 1) >> (63 - shift)]
+  for at, edit byte in out[start + 8 * @words.size..position.ceil_div(8)] {
+    byte = u8.wrap(rest[at / 8] >> (at % 8 * 8))
+  }
 }
 
 pub inline fn low_bits(width: Width) -> u64 { (u64(1) << width) - 1 }

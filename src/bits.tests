@@ -2,9 +2,10 @@ import random
 import ./samples
 
 fn written(numbers: [Int], width: Width) -> List<u8> {
-  var writer = Writer(), bytes = List<u8>()
-  for number in numbers { writer.push(number, width) }
-  writer.write(edit bytes)
+  var writer = Writer(), position = 0
+  for number in numbers { writer.push(u64(number), width) }
+  var bytes = List.filled(writer.bit_count.ceil_div(8), u8(0))
+  writer.copy_to(edit bytes, edit position)
   samples.with_spare(bytes)
 }
 

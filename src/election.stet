@@ -8,7 +8,7 @@
 import cursor
 import xxh
 import ./ballots { BallotBox }
-import ./builder
+import ./builder { Built }
 import ./head_to_head { Tally }
 import ./roster { Roster }
 import ./tree { Tree }
@@ -34,10 +34,11 @@ pub table Unreadable | message: LogLine {
 
 pub fn Poll.pack(take self) -> Packed {
   cast = @box.cast
-  var file = copy signature[..]
-  cursor.put_length_prefixed(edit file, @roster.names.join(","))
-  node_count = builder.write_tree(take @box, edit file)
-  file.put_le64(xxh.xxh64(file))
+  var header = copy signature[..]
+  cursor.put_length_prefixed(edit header, @roster.names.join(","))
+  Built { bytes, node_count } = builder.build(take @box, header)
+  var file = bytes
+  file.store_le64(file.size - 8, xxh.xxh64(file[..file.size - 8]))
   Packed { file, cast, node_count }
 }
 

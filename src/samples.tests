@@ -49,10 +49,9 @@ pub fn Sample.box(self) -> BallotBox {
 pub data Built { candidate_count: Size, bytes: List<u8> }
 
 pub fn build(take box: BallotBox) -> Built {
-  var built = Built { candidate_count: box.candidate_count, bytes: [] }
-  _ = builder.write_tree(box, edit built.bytes)
-  built.bytes = with_spare(built.bytes)
-  built
+  candidate_count = box.candidate_count
+  bytes = builder.build(box, header: []).bytes
+  Built { candidate_count, bytes: with_spare(bytes[..bytes.size - bits.spare_bytes]) }
 }
 
 // The spare bytes aren't zeros, so that a test notices if they're taken as part of an array.

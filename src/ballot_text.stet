@@ -10,6 +10,7 @@
 // stand for that many copies, so the last line is three blank ballots.
 import ./ballots { BallotBox, Candidate, TooManyBallots }
 import ./election { Poll }
+import ./quick_lines { QuickLines, margin, max_block_size }
 import ./roster { NameError, Roster }
 
 pub type Problem = no_candidates | not_utf8 | name(NameError) | bad_copies | too_many_ballots
@@ -28,7 +29,7 @@ Problem is Shown {
 
 pub data BadLine { number: Int, problem: Problem }
 
-pub type Parser { line_count: Int = 0, body: Body? = none }
+pub type Parser { line_count: Int = 0, body: Body? = none, quick: QuickLines? = none }
 
 // What's needed to read the lines that follow the candidates.
 type Body {
@@ -39,6 +40,52 @@ type Body {
 }
 
 pub fn Parser.new() -> Parser { Parser {} }
+
+// Reads whole lines. Only the input's last may lack its line feed.
+pub fn Parser.add_lines(edit self, text: [u8]) {
+  var at = 0
+  while at < text.size {
+    limit = min(at + max_block_size, text.size - margin)
+    if at >= margin
+        and at < limit
+        and @body is not none
+        and text[at..limit].find_last('\n') is some(last) {
+      @add_block(text[at - margin..at + last + 1 + margin])
+      at += last + 1
+    } else {
+      size = text[at..].find_or_end('\n')
+      @add_line(text[at..at + size])
+      at += size + 1
+    }
+  }
+}
+
+// Each line is added in its turn, so that an error names the right one.
+fn Parser.add_block(edit self, with_margins: [u8]) {
+  var quick = @quick.take() else QuickLines(@ready().roster.names, @ready().box.digits)
+  quick.scan(with_margins)
+  var rest = with_margins[margin..with_margins.size - margin], line: Size = 0
+  while line < quick.line_count and @ready().box.cast <= Int.max_value() - max_block_size {
+    odd = quick.add_lines(line, edit @ready().box) catch _ { panic("there's room for a block") }
+    @line_count += odd - line
+    rest = rest[quick.size_of(line, odd)..]
+    if odd == quick.line_count { break }
+
+    size = quick.size_of(odd, odd + 1)
+    @add_slowly(rest[..size])
+    (rest, line) = (rest[size..], odd + 1)
+  }
+
+  @add_slowly(rest)
+  @quick = quick
+}
+
+fn Parser.ready(self) -> edit Body { @body else panic("the candidates have been read") }
+
+fn Parser.add_slowly(edit self, lines: [u8]) {
+  if lines.is_empty() { return }
+  for line in lines[..lines.size - 1].split('\n') { @add_line(line) }
+}
 
 pub fn Parser.add_line(edit self, line: [u8]) {
   @line_count += 1

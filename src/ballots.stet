@@ -15,7 +15,9 @@ pub data TooManyBallots {}
 // How a ranking is spelled in words. Each choice is a digit, which is the candidate plus 1, with
 // the first choice highest and zeros after the last. So words sort as their rankings do. The first
 // word is the head, and any others are the tail.
-pub data Digits { width: Int where 1 <= it <= 62, per_word: Int where 1 <= it <= 62 }
+pub data Digits { width: BitCount, per_word: Int where 1 <= it <= 62 }
+
+pub type BitCount = Int where 1 <= it <= 62
 
 // The lowest two bits of a word are flags.
 pub const goes_on: u64 = 2  // The ranking has another word.
@@ -25,10 +27,11 @@ pub type BallotBox {
   pub readonly candidate_count: Size,
   pub readonly digits: Digits,
   pub readonly cast: Int,
-  short_bits: bits.Width,   // Rankings that fit in this many bits are only counted,
+  short_bits: BitCount,     // Rankings that fit in this many bits are only counted,
   short_counts: List<Int>,  // and these are their counts.
-  bucket_bits: bits.Width,  // How much of a head picks its bucket.
+  bucket_bits: BitCount,    // How much of a head picks its bucket.
   buckets: List<Bucket>,
+  kinds: Box<[[u64; 256]; 3]> = Box.of([[0; 256]; 3]),  // Scratch space for `add_heads`.
 }
 
 type Bucket {
@@ -63,16 +66,17 @@ pub fn BallotBox.new(candidate_count: Size) -> BallotBox {
 pub fn BallotBox.add(edit self, ranking: [Candidate], copies: Int) {
   require copies > 0, ranking.all(choice => choice < @candidate_count)
 
-  var words = List<u64>()
-  for choices in ranking.chunks(@digits.per_word) {
-    if not words.is_empty() { words[words.size - 1] |= goes_on }
-    var word: u64 = 0
-    for at, choice in choices { word |= u64(choice + 1) << (64 - (at + 1) * @digits.width) }
-    words.push(word)
-  }
+  if ranking.size <= @digits.per_word { return @add_words([@digits.spell(ranking)], copies) }
 
-  if words.is_empty() { words.push(0) }
+  var words = ranking.chunks(@digits.per_word).map(choices => @digits.spell(choices) | goes_on)
+  words[words.size - 1] &= ~goes_on
   @add_words(words, copies)
+}
+
+inline fn Digits.spell(self, choices: [Candidate]) -> u64 {
+  var word: u64 = 0
+  for at, choice in choices { word |= u64(choice + 1) << (64 - (at + 1) * @width) }
+  word
 }
 
 // The same, for a ranking that's already spelled in words.
@@ -81,22 +85,63 @@ pub fn BallotBox.add_words(edit self, words: [u64], copies: Int) {
 
   @cast = @cast.checked_add(copies) else fail TooManyBallots {}
   head = words[0]
-  if head <<% @short_bits == 0 {
+  if ends_within(head, @short_bits) {
     @short_counts[top_bits(head, @short_bits)] += copies
     return
   }
 
-  edit bucket = @buckets[top_bits(head, @bucket_bits)]
+  bucket_bits = @bucket_bits
+  edit bucket = @buckets[top_bits(head, bucket_bits)]
   if words.size > 1 or copies > 1 {
     bucket.add_long(words, copies)
-  } else if (head <<% @bucket_bits) <<% 32 == 0 {
-    bucket.narrow.push(u32((head <<% @bucket_bits) >> 32), 4)
+  } else if is_narrow(head, bucket_bits) {
+    bucket.add_narrow(head, bucket_bits)
   } else {
     bucket.wide.push(head, 8)
   }
 }
 
-inline fn top_bits(word: u64, count: bits.Width) -> Int { Int((word >> 1) >> (63 - count)) }
+// Adds one ballot for each head. Their lengths are hard to predict, so they're first sorted by kind
+// with no branches.
+pub fn BallotBox.add_heads(edit self, heads: [u64]) {
+  require heads.size <= max_heads
+
+  hint.no_inline()
+  @cast = @cast.checked_add(heads.size) else fail TooManyBallots {}
+  (short_bits, bucket_bits) = (@short_bits, @bucket_bits)
+  edit kinds = @kinds
+  var short: u8 = 0, narrow: u8 = 0, wide: u8 = 0
+  for head in heads {
+    (kinds[0][short], kinds[1][narrow], kinds[2][wide]) = (head, head, head)
+    (is_short, is_wide) =
+      (u8(Int(ends_within(head, short_bits))), u8(Int(not is_narrow(head, bucket_bits))))
+    short +%= is_short
+    wide +%= is_wide
+    narrow +%= 1 -% is_short -% is_wide
+  }
+
+  for head in kinds[0][..short] { @short_counts[top_bits(head, short_bits)] += 1 }
+  edit buckets = @buckets[..]
+  for head in kinds[1][..narrow] {
+    buckets[top_bits(head, bucket_bits)].add_narrow(head, bucket_bits)
+  }
+
+  for head in kinds[2][..wide] { buckets[top_bits(head, bucket_bits)].wide.push(head, 8) }
+}
+
+pub const max_heads = 255
+
+inline fn ends_within(head: u64, count: BitCount) -> Bool { head <<% count == 0 }
+
+inline fn is_narrow(head: u64, bucket_bits: BitCount) -> Bool {
+  u32.wrap(head <<% bucket_bits) == 0
+}
+
+inline fn Bucket.add_narrow(edit self, head: u64, bucket_bits: BitCount) {
+  @narrow.push(u32((head <<% bucket_bits) >> 32), 4)
+}
+
+inline fn top_bits(word: u64, count: BitCount) -> Int { Int(word >> (64 - count)) }
 
 inline fn Bucket.add_long(edit self, words: [u64], copies: Int) {
   @long.make_room(words.size + Int(copies > 1), 8)
@@ -128,7 +173,7 @@ fn Blocks.into_list(take self) -> List<List<T>> {
 }
 
 // The ballots with one first choice, as each bucket's bits in a head, and the bucket.
-pub type Limb { bucket_bits: bits.Width, buckets: List<(u64, Bucket)> }
+pub type Limb { bucket_bits: BitCount, buckets: List<(u64, Bucket)> }
 
 // Returns the limbs that have ballots, in order. A blank ballot is in none.
 pub fn BallotBox.into_limbs(take self) -> List<Limb> {
@@ -190,7 +235,7 @@ pub inline fn Limb.each_in_order(take self, visit: fn(u64, [u64], Int)) {
 // Returns the different heads in order, and how many ballots come before each and after the last.
 simd fn sort_singles(
   opening: u64,
-  bucket_bits: bits.Width,
+  bucket_bits: BitCount,
   take narrow: Blocks<u32>,
   take wide: Blocks<u64>,
 ) -> (List<u64>, List<Int>) {
@@ -217,7 +262,7 @@ simd fn sort_singles(
 
 type Entry { head: u64, tail: [u64], copies: Int }
 
-fn sort_long(blocks: [List<u64>], bucket_bits: bits.Width) -> List<Entry> {
+fn sort_long(blocks: [List<u64>], bucket_bits: BitCount) -> List<Entry> {
   var entries = List<Entry>()
   for block in blocks {
     var at = 0

@@ -67,6 +67,23 @@ fn open_ballots(file: cli.FileOrDash, out: Path?) -> io.Reader {
   redirected.into_reader()
 }
 
+fn read_in_order(take input: io.Reader, edit parser: Parser) {
+  // The reader drops a byte-order mark from the first line.
+  if input.read_line() is some(line) { parser.add_line(line) }
+
+  var searched = 0
+  while input.fill(searched + 1) > searched {
+    if input.buffered()[searched..].find_last('\n') is some(last) {
+      parser.add_lines(input.buffered()[..searched + last + 1])
+      input.skip(searched + last + 1)
+    }
+
+    searched = input.buffered().size
+  }
+
+  parser.add_lines(input.buffered())
+}
+
 type Ballots = listed(Poll) | packed(List<u8>)
 
 fn read_ballots(file: cli.FileOrDash, out: Path? = none) -> Ballots {
@@ -76,7 +93,7 @@ fn read_ballots(file: cli.FileOrDash, out: Path? = none) -> Ballots {
       return :packed(input.read_all())
     }
 
-    input.each_line(line => parser.add_line(line))
+    read_in_order(input, edit parser)
     Ballots.listed(parser.finish())
   } catch e {
     fail match e {

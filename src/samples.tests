@@ -81,3 +81,42 @@ fn ballots_below(
 
   List.filled(count - longer.size, opening) + longer
 }
+
+pub fn rosters() -> List<List<Text>> {
+  [
+    List.filled_by(25, at => "Candidate {"x".repeat(at % 9)}{at}"),
+    ["A"],
+    ["A", "AA", "7", "A A", "Zoë", "1234567", "12345678", "123456789"],
+    List.filled_by(5, at => "The same at first {at} and at last"),
+    List.filled_by(12, at => "n".repeat(26 + at)) + ["n".repeat(62), "n".repeat(90)],
+    List.filled_by(36, at => "c{at}"),
+    List.filled_by(400, at => "c{at}"),
+  ]
+}
+
+// A valid list of ballots, in which some lines are written in unusual ways.
+pub fn list_text(names: [Text], line_count: Size, odd_chance: F64, seed: Int) -> Text {
+  var rng = random.new(seed), text = "candidates: {names.join(", ")}\n"
+  for _ in 0..line_count {
+    longest = min(names.size, if rng.chance(0.2) { 40 } else { 5 })
+    ranking = rng.sample(names, rng.between(1, longest))
+    line = ranking.join(", ")
+    odd_ones: List<Text> = [
+      "",
+      "1:",
+      "# {line}",
+      "{rng.below(300)}: {line}",
+      "{line}\r",
+      "{line}, {ranking[0]}",
+      "{line},",
+      ", {line}",
+      " {line} ",
+      ranking.join(","),
+      ranking.join(" ,\t"),
+    ]
+    text.add(if rng.chance(odd_chance) { odd_ones[rng.below(odd_ones.size)] } else { line })
+    text.push('\n')
+  }
+
+  text
+}

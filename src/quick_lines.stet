@@ -1,0 +1,251 @@
+// Reads the usual kind of ballot quickly: one copy, with different names, and at most a space
+// before each. Any other line is left for ballot_text.stet, which alone decides what's an error.
+//
+// A token is the text up to and including a comma or a line feed. Every way to write a name as a
+// token is in a hash table. A block of lines is read in three passes, which find the tokens, look
+// them up, and make ballots of them. Few of their branches depend on the text.
+import hint
+import masks
+import random
+import ./ballots { BallotBox, Digits }
+import ./bits
+
+pub const max_block_size = 1 << 14
+
+// A block needs this many bytes of anything before and after it, since reads run past its tokens.
+pub const margin = 128
+
+const max_token_size = 32
+const entry_size = 64
+const max_entries = (1 << 16) / entry_size - 1
+
+type Table {
+  // For each size of token, what its first and last eight bytes are multiplied by for its hash.
+  multipliers: [[u64; 2]; 256] = [[0; 2]; 256],
+
+  // For each hash, where its entry is. The first entry is for tokens that aren't known.
+  slots: [u16; 1 << 16] = [0; 1 << 16],
+
+  // An entry is a token filled out with zeros, then its digit, its mark, and 1 if it ends a line.
+  entries: [u8; (1 << 16) + entry_size] = [0; (1 << 16) + entry_size],
+}
+
+// The marks of a line's tokens are added up. Each has a 1 at `count_shift`, which counts them, and
+// a known token has a bit for its candidate below that. So if the sum has as many of those bits as
+// tokens, they were all known and all different.
+const count_shift = 49
+const mark_bits = 36  // This leaves room for the carries of a whole block.
+
+pub type QuickLines {
+  digits: Digits,
+  known: Box<Table>,
+  scratch: Box<Scratch>,
+  pub readonly line_count: Size = 0,
+}
+
+const room = max_block_size + 128
+
+type Scratch {
+  offsets: [u8; room] = [0; room],  // Where each token ends, within its 64 bytes.
+  sizes: [u8; room] = [0; room],
+  windows: [u64; room] = [0; room],       // The digits up to each token, with its own lowest.
+  sums: [u64; room / 2] = [0; room / 2],  // The sum of the marks before each line.
+}
+
+pub fn QuickLines.new(names: [Text], digits: Digits) -> QuickLines {
+  var known = Box.of(Table {})
+  known.fill(names)
+  QuickLines { digits, known, scratch: Box.of(Scratch {}) }
+}
+
+type Token { text: List<u8>, candidate: Size }
+
+// A token that's too long or finds no room is left out, which only makes its lines slower.
+fn Table.fill(edit self, names: [Text]) {
+  var tokens = List<Token>()
+  for ending in [",", "\n", "\r\n"] {
+    for candidate, name in names.first_items(max_entries) {
+      for space in [" ", ""] {
+        text = concat([space, name, ending])
+        if text.size <= max_token_size { tokens.push(Token { text, candidate }) }
+      }
+    }
+  }
+
+  tokens.truncate(max_entries)
+  @entries.store_le64(max_token_size + 8, 1 << count_shift)
+  var rng = random.new(1), at = 0
+  for size, alike in tokens.group_by(token => token.text.size) {
+    for _ in 0..16 {
+      // Shifting a multiplier left drops the bytes after a short token.
+      first = (rng.next() | 1) <<% (8 * max(8 - size, 0))
+      @multipliers[size] = [first, if size > 8 { rng.next() | 1 } else { 0 }]
+      hashes = alike.map(token => @hash_of(token))
+      if hashes.all(hash => @is_free(hash)) and Set.of(hashes).size == hashes.size { break }
+    }
+
+    for token in alike {
+      hash = @hash_of(token)
+      if not @is_free(hash) { continue }
+      at += entry_size
+      @slots[hash] = u16(at)
+      edit entry = @entries[at..at + entry_size]
+      entry[..size].copy_from(token.text)
+      entry.store_le64(max_token_size, u64(token.candidate + 1))
+      entry.store_le64(
+        max_token_size + 8,
+        (1 << count_shift) | (u64(1) << (token.candidate % mark_bits)),
+      )
+      entry.store_le64(max_token_size + 16, u64(Int(token.text.ends_with("\n"))))
+    }
+  }
+}
+
+// Every token of a size that no name has gets the hash 0.
+fn Table.is_free(self, hash: u16) -> Bool { hash != 0 and @slots[hash] == 0 }
+
+fn Table.hash_of(self, token: Token) -> u16 {
+  @hash(concat([[u8(0); 8], token.text, [u8(0); 256]]), u8(token.text.size))
+}
+
+// The token starts after the first eight bytes of `text`.
+inline fn Table.hash(self, text: [u8], size: u8) -> u16 {
+  by = @multipliers[size]
+  u16((text.load_le64(8) *% by[0] +% text.load_le64(size) *% by[1]) >> 48)
+}
+
+// Finds the lines of a block, which has to end with a line feed. `text` includes its margins. A
+// line that ends with an unknown token is joined to the next, or else is left over at the end.
+pub fn QuickLines.scan(edit self, text: [u8]) {
+  require 2 * margin < text.size <= max_block_size + 2 * margin
+
+  size = text.size - 2 * margin
+  token_count = @scratch.find_tokens(text[margin..], size)
+  @line_count = @scratch.look_up(@known, text[margin - 8..], token_count, size, @digits.width)
+}
+
+// Returns how many there are. A size is only right if it's less than 64.
+simd fn Scratch.find_tokens(edit self, text: [u8], size: Size) -> Size {
+  require size <= max_block_size, size + 64 <= text.size
+
+  var count: Size = 0
+  @offsets[0] = 63
+  for at in 0..size by 64 {
+    row = text[at..at + 64]
+    var ends = masks.bitmask_x64(k => (row[k] == ',') | (row[k] == '\n'))
+    if size - at < 64 { ends &= bits.low_bits(size - at) }
+    edit out = @offsets[count + 1..count + 81]
+    found = ends.count_ones()
+    count += found
+    write_offsets(edit ends, edit out[..6])
+    if found > 6 {
+      write_offsets(edit ends, edit out[6..16])
+      if found > 16 { write_offsets(edit ends, edit out[16..64]) }
+    }
+  }
+
+  for token in 0..count {
+    @sizes[token] = (@offsets[token + 1] -% @offsets[token]) & 63
+  }
+
+  count
+}
+
+// Writing a fixed number is quicker than a loop whose length is hard to predict.
+inline fn write_offsets(edit ends: u64, edit out: [u8]) {
+  for edit offset in out {
+    offset = u8(ends.trailing_zeros())
+    ends &= ends -% 1
+  }
+}
+
+// Returns the number of lines, or 0 if a token wasn't what it seemed.
+simd fn Scratch.look_up(
+  edit self,
+  known: Table,
+  text: [u8],
+  token_count: Size,
+  size: Size,
+  digit_width: bits.Width,
+) -> Size {
+  require token_count <= max_block_size, size + margin <= text.size
+
+  var start = 0, window: u64 = 0, sum: u64 = 0, line: u64 = 1
+  var differences = [u8(0); max_token_size]
+  for token in 0..token_count {
+    token_size = @sizes[token] & 63
+    around = text[start..start + 72]
+    start += token_size
+    at = Int(known.slots[known.hash(around, token_size)])
+    for k in 0..max_token_size {
+      expected = known.entries[at + k]
+      differences[k] |= min(around[8 + k] ^ expected, expected)
+    }
+
+    window = (window <<% digit_width) | known.entries.load_le64(at + max_token_size)
+    sum +%= known.entries.load_le64(at + max_token_size + 8)
+    @windows[token] = window
+    @sums[line] = sum
+    line +%= known.entries.load_le64(at + max_token_size + 16)
+  }
+
+  var any: u8 = 0
+  for difference in differences { any |= difference }
+  if start == size and any == 0 { Int(line) - 1 } else { 0 }
+}
+
+// Adds the lines from `first` on, and returns the first that has to be read slowly, or else
+// `line_count`. The box needs room for them all.
+pub fn QuickLines.add_lines(self, first: Size, edit box: BallotBox) -> Size {
+  Digits { width, per_word } = @digits
+  var heads = [u64(0); ballots.max_heads], line = first
+  while line < @line_count {
+    var count: Size = 0, before = @scratch.sums[line]
+    sums = @scratch.sums[line + 1..min(line + ballots.max_heads, @line_count) + 1]
+    for sum in sums {
+      marks = sum -% before
+      size = Int(marks >> count_shift)
+      if (marks & bits.low_bits(count_shift)).count_ones() != size { break }
+      end = Int(sum >> count_shift)
+      if size <= per_word {
+        heads[count] = @scratch.windows[end - 1] <<% (64 - size * width)
+        count += 1
+      } else {
+        @add_long(end - size, end, edit box)
+      }
+
+      before = sum
+      line += 1
+    }
+
+    box.add_heads(heads[..count])
+    if sums.last() != before { break }
+  }
+
+  line
+}
+
+fn QuickLines.add_long(self, start: Size, end: Size, edit box: BallotBox) {
+  hint.no_inline()
+  Digits { width, per_word } = @digits
+
+  // A line has no more names than there are marks.
+  var words = [u64(0); mark_bits], count = 0, at = start
+  while end - at > per_word {
+    at += per_word
+    words[count] = (@scratch.windows[at - 1] <<% (64 - per_word * width)) | ballots.goes_on
+    count += 1
+  }
+
+  words[count] = @scratch.windows[end - 1] <<% (64 - (end - at) * width)
+  box.add_words(words[..count + 1], 1)
+}
+
+// Returns how many bytes these lines take.
+pub simd fn QuickLines.size_of(self, first: Size, end: Size) -> Size {
+  tokens =
+    @scratch.sizes[Int(@scratch.sums[first] >> count_shift)..Int(@scratch.sums[end] >> count_shift)]
+  var size: u16 = 0
+  for each in tokens { size +%= u16(each) }
+  size
+}

@@ -41,6 +41,11 @@ type Body {
 
 pub fn Parser.new() -> Parser { Parser {} }
 
+pub fn Parser.has_candidates(self) -> Bool { @body is not none }
+
+// Returns a parser for other lines of the same list, which has read just the candidates.
+pub fn Parser.fresh(self) -> Parser { Parser { body: Body(@ready().roster) } }
+
 // Reads whole lines. Only the input's last may lack its line feed.
 pub fn Parser.add_lines(edit self, text: [u8]) {
   var at = 0
@@ -112,7 +117,10 @@ pub fn Parser.finish(take self) -> Poll {
 
 fn read_header(line: [u8]) -> Body {
   list = line.strip_prefix("candidates:") else fail Problem.no_candidates
-  roster = Roster.parse(list.utf8() else fail Problem.not_utf8)
+  Body(Roster.parse(list.utf8() else fail Problem.not_utf8))
+}
+
+fn Body.new(take roster: Roster) -> Body {
   size = roster.size()
   Body { roster, box: BallotBox(size), last_ranked_on: List.filled(size, 0) }
 }

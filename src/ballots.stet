@@ -172,6 +172,28 @@ fn Blocks.into_list(take self) -> List<List<T>> {
   blocks
 }
 
+// Takes the ballots of another box, which is for the same candidates.
+pub fn BallotBox.join(edit self, take other: BallotBox) {
+  require other.candidate_count == @candidate_count
+
+  @cast = @cast.checked_add(other.cast) else fail TooManyBallots {}
+  for ranking, copies in other.short_counts {
+    if copies > 0 { @short_counts[ranking] += copies }
+  }
+
+  for number, more in take other.buckets {
+    edit bucket = @buckets[number]
+    bucket.narrow.join(take more.narrow)
+    bucket.wide.join(take more.wide)
+    bucket.long.join(take more.long)
+  }
+}
+
+fn Blocks.join(edit self, take other: Blocks<T>) {
+  @earlier.append(take other.earlier)
+  if not other.latest.is_empty() { @earlier.push(take other.latest) }
+}
+
 // The ballots with one first choice, as each bucket's bits in a head, and the bucket.
 pub type Limb { bucket_bits: BitCount, buckets: List<(u64, Bucket)> }
 

@@ -1,10 +1,11 @@
-// The command line. Only this module reads or writes anything.
+// The command line. Only this module and input.stet read or write anything.
 import cli
 import io
-import ./ballot_text { BadLine, Parser }
+import ./ballot_text { BadLine }
 import ./ballots { Candidate }
-import ./election { Election, Packed, Poll }
+import ./election { Election, Packed }
 import ./head_to_head { HeadToHead, Tally }
+import ./input { Ballots }
 import ./made_up
 import ./report { Report }
 import ./roster { Roster }
@@ -53,48 +54,28 @@ data Failure { status: Status, message: LogLine }
 
 fn failure(status: Status, take message: LogLine) -> Failure { Failure { status, message } }
 
-// Refuses ballots that saving to `out` would replace, even if they come by `< FILE`.
-fn open_ballots(file: cli.FileOrDash, out: Path?) -> io.Reader {
-  target = out else return io.reader_or_stdin(file.path())
+// Returns none for standard input that isn't a file. Refuses ballots that saving to `out` would
+// replace, even if they come by `< FILE`.
+fn open_ballots(file: cli.FileOrDash, out: Path?) -> io.File? {
   clash = failure(:bad_usage, "--out would replace the ballots")
   if file.path() is some(path) {
-    if io.is_same_file(path, target) { fail clash }
-    return io.reader(path)
+    if out is some(target) and io.is_same_file(path, target) { fail clash }
+    return io.open(path)
   }
 
-  redirected = io.open_stdin() else return io.stdin()
-  if io.stat(target) is some(stat) and stat.is_same_file(redirected.stat()) { fail clash }
-  redirected.into_reader()
-}
-
-fn read_in_order(take input: io.Reader, edit parser: Parser) {
-  // The reader drops a byte-order mark from the first line.
-  if input.read_line() is some(line) { parser.add_line(line) }
-
-  var searched = 0
-  while input.fill(searched + 1) > searched {
-    if input.buffered()[searched..].find_last('\n') is some(last) {
-      parser.add_lines(input.buffered()[..searched + last + 1])
-      input.skip(searched + last + 1)
-    }
-
-    searched = input.buffered().size
+  redirected = try io.open_stdin()
+  if out is some(target)
+      and io.stat(target) is some(stat)
+      and stat.is_same_file(redirected.stat()) {
+    fail clash
   }
 
-  parser.add_lines(input.buffered())
+  redirected
 }
-
-type Ballots = listed(Poll) | packed(List<u8>)
 
 fn read_ballots(file: cli.FileOrDash, out: Path? = none) -> Ballots {
   {
-    var input = open_ballots(file, out), parser = Parser()
-    if input.fill(1) > 0 and input.buffered()[0] == election.first_packed_byte {
-      return :packed(input.read_all())
-    }
-
-    read_in_order(input, edit parser)
-    Ballots.listed(parser.finish())
+    input.read(open_ballots(file, out))
   } catch e {
     fail match e {
       Failure(refusal) => refusal

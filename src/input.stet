@@ -1,0 +1,131 @@
+// Reads a packed file whole, or a list of ballots a piece at a time.
+import cores
+import io
+import ./ballot_text { BadLine, Parser }
+import ./ballots { TooManyBallots }
+import ./election { Poll }
+
+pub type Ballots = listed(Poll) | packed(List<u8>)
+
+// A piece of text should stay in the processor's cache from when it's read until it's parsed.
+pub const usual_piece_size = 1 << 18
+
+// There's no file if the input is standard input, and has to be read in order.
+pub fn read(file: io.File?, piece_size: Size = usual_piece_size) -> Ballots {
+  require piece_size > 0
+
+  var reader = if file is some(opened) { opened.reader() } else { io.stdin() }
+  is_packed = reader.fill(1) > 0 and reader.buffered()[0] == election.first_packed_byte
+  size = reader.size() else 0
+  if is_packed {
+    if file is some(opened) and size > 0 { return :packed(read_whole(opened, size)) }
+    return :packed(reader.read_all())
+  }
+
+  var parser = Parser()
+  while not parser.has_candidates() and reader.read_line() is some(line) { parser.add_line(line) }
+
+  // After a bad line, the list is read again in order, which finds the first and gives its number.
+  start = reader.position()
+  if file is some(opened) and size - start > 4 * piece_size {
+    pieces = Pieces { start, end: size, piece_size }
+    if read_on_all_cores(opened, pieces, parser) is some(poll) { return :listed(poll) }
+  }
+
+  read_in_order(reader, edit parser)
+  :listed(parser.finish())
+}
+
+fn read_whole(file: io.File, size: Size) -> List<u8> {
+  // It takes longer to get fresh memory than to read into it, and the cores can share that.
+  var bytes = List.filled(size, u8(0))
+  bytes.parallel_chunks(1 << 21, (_, edit chunk) => {
+    for at in 0..chunk.size by 4096 { chunk[at] = 1 }
+  })
+
+  fill(file, 0, edit bytes)
+  bytes
+}
+
+// Like a `Reader`, this fails if the file has become shorter.
+fn fill(file: io.File, at: Int, edit bytes: [u8]) {
+  if file.read_at(at, edit bytes) < bytes.size { fail file.error(:busy) }
+}
+
+fn read_in_order(take reader: io.Reader, edit parser: Parser) {
+  var searched = 0
+  while reader.fill(searched + 1) > searched {
+    if reader.buffered()[searched..].find_last('\n') is some(last) {
+      parser.add_lines(reader.buffered()[..searched + last + 1])
+      reader.skip(searched + last + 1)
+    }
+
+    searched = reader.buffered().size
+  }
+
+  parser.add_lines(reader.buffered())
+}
+
+// The part of a file that's still to be dealt out to the cores.
+type Pieces { start: Int, end: Int, piece_size: Size }
+
+fn Pieces.next(edit self) -> (Int, Int)? {
+  if @start == @end { return none }
+  piece = (@start, @start + min(@piece_size, @end - @start))
+  @start = piece.1
+  piece
+}
+
+locked port Unread = Pieces { next }
+
+// `parser` has read just the candidates. Returns none if the list isn't valid.
+fn read_on_all_cores(file: io.File, pieces: Pieces, parser: Parser) -> Poll? {
+  core_count = min(cores.count(), (pieces.end - pieces.start) / pieces.piece_size / 2)
+  {
+    var polls = with Unread = copy pieces {
+      cores.map(List.filled(core_count, 0), _ => {
+        var own = parser.fresh(), buffer = List<u8>()
+        while Unread.next() is some((start, end)) {
+          (first, last) = read_piece(start, end, file, pieces.end, edit buffer)
+          own.add_lines(buffer[first..last])
+        }
+
+        own.finish()
+      })
+    }
+
+    var whole = polls.pop() else panic("there's a core")
+    for poll in take polls { whole.box.join(take poll.box) }
+    some(whole)
+  } catch e {
+    match e {
+      BadLine(_) | TooManyBallots(_) => none
+      io.Error(error) => fail error
+    }
+  }
+}
+
+// A line belongs to the piece that it starts in. Returns where the piece's lines are in `buffer`.
+fn read_piece(
+  start: Int,
+  end: Int,
+  file: io.File,
+  file_size: Int,
+  edit buffer: List<u8>,
+) -> (Int, Int) {
+  // This begins a byte early, to see whether a line ends just before the piece.
+  (offset, size) = (start - 1, end - start)
+  var filled = min(size + size / 256 + 1, file_size - offset)
+  buffer.grow_to(filled, 0)
+  fill(file, offset, edit buffer[..filled])
+  first = (buffer[..size].find('\n') else return (0, 0)) + 1
+
+  var searched = size
+  loop {
+    if buffer[searched..filled].find('\n') is some(at) { return (first, searched + at + 1) }
+    if offset + filled == file_size { return (first, filled) }
+    (searched, filled) = (filled, min(2 * filled, file_size - offset))
+    buffer.grow_to(filled, 0)
+    fill(file, offset + searched, edit buffer[searched..filled])
+  }
+}

@@ -1,0 +1,65 @@
+import sim
+import system { FakeDisk }
+import ./samples
+
+with Fs, Disk, FileInfo, FileControl = FakeDisk.new()
+
+// The packed file, or else the error.
+fn outcome(text: [u8], piece_size: Size) -> List<u8> {
+  Fs.files["ballots"] = copy text
+  ballots = read(io.open("ballots"), piece_size) catch BadLine(line) {
+    return concat(["{line.number}: {line.problem}"])
+  }
+
+  match ballots {
+    :listed(poll) => poll.pack().file
+    :packed(file) => file
+  }
+}
+
+fn plain_outcome(text: [u8]) -> List<u8> {
+  var parser = Parser()
+  {
+    for line in text.lines() { parser.add_line(line) }
+    parser.finish().pack().file
+  } catch e {
+    concat(["{e.number}: {e.problem}"])
+  }
+}
+
+test "wherever the pieces are cut, each line is read once" {
+  text = "candidates: A, B\nA\n\nB, A\r\n2: B\n{" ".repeat(40)}A, B\nB{each("", "\n", "\n\n")}"
+  expect outcome(text, piece_size: each(1..20)) == plain_outcome(text)
+}
+
+test "pieces give what one line at a time does" {
+  names = samples.rosters()[each(0, 2, 4)]
+  text = samples.list_text(names, 3000, odd_chance: 0.05, seed: 1)
+  expect outcome(text, piece_size: each(999, 4096, usual_piece_size)) == plain_outcome(text)
+}
+
+test "of several bad lines, the first is named" {
+  good = "A\n".repeat(500)
+  text = "candidates: A\n{good}B\n{good}C\n{good}"
+  expect outcome(text, piece_size: 64) == "502: there's no candidate named B".bytes
+}
+
+test "a total is refused even if it's only too high once the cores' are added" {
+  lot = "{Int.max_value() / 2}: A\n{"A\n".repeat(500)}"
+  text = "candidates: A\n{lot}{lot}"
+  expect outcome(text, piece_size: 64) == plain_outcome(text)
+  expect plain_outcome(text).starts_with("503: there are more than")
+
+  var box = ballots.BallotBox(1)
+  box.add([0], Int.max_value() / 2 + 1)
+  expect box.join(copy box) fails TooManyBallots {}
+}
+
+test "however the cores take turns, and whichever reads fail, the answer is right or refused" {
+  text = samples.list_text(["A", "B", "C", "D"], 40, odd_chance: 0.2, seed: 1)
+  expected = plain_outcome(text)
+  simulate(() => {
+    found = outcome(text, piece_size: 16) catch io.Error(_) { return }
+    expect found == expected
+  })
+}

@@ -228,93 +228,91 @@ fn Bucket.size(self) -> Int { @narrow.size() + @wide.size() + @long.size() }
 // Roughly how much work the limb is.
 pub fn Limb.size(self) -> Int { @buckets.sum(((_, bucket)) => bucket.size()) }
 
-// Calls `visit` with each ranking's head, its tail and its number of copies. A ranking comes before
-// those that continue it, and may come several times in a row. Memory is freed as it goes.
-pub inline fn Limb.each_in_order(take self, visit: fn(u64, [u64], Int)) {
-  for (opening, bucket) in take @buckets {
-    Bucket { narrow, wide, long } = take bucket
-    (heads, ends) = sort_singles(opening, @bucket_bits, narrow, wide)
-    blocks = long.into_list()
-    entries = sort_long(blocks, @bucket_bits)
+// The ballots of a bucket, in order. A ranking comes before those that continue it.
+pub type Sorted {
+  pub readonly single_heads: List<u64> = [],  // The head of each ballot that was added by itself.
+  stored: List<u64> = [],                     // What was in the bucket's `long`,
+  places: List<u64> = [],                     // and where each of those rankings starts.
+}
 
-    // There's just one call of `visit`, since it's inlined.
-    var at = 0, next_entry = 0
-    while at < heads.size or next_entry < entries.size {
-      var entry = Entry { head: 0, tail: [], copies: 0 }
-      if next_entry < entries.size and (at == heads.size or entries[next_entry].head < heads[at]) {
-        entry = entries[next_entry]
-        next_entry += 1
-      } else {
-        entry = Entry { head: heads[at], tail: [], copies: ends[at + 1] - ends[at] }
-        at += 1
-      }
-
-      visit(entry.head, entry.tail, entry.copies)
-    }
+// Calls `visit` with the words and copies of each ranking that has a tail or several copies. It may
+// also get some that have neither.
+pub inline fn Sorted.each_long(self, visit: fn(u64, [u64], Int)) {
+  for at, place in @places {
+    @stored.prefetch(Int(@places.get(at + 8) else 0))
+    start = Int(place)
+    end = ranking_end(@stored, start)
+    head = @stored[start]
+    copies = if head & has_copies != 0 { Int(@stored[end]) } else { 1 }
+    visit(head & ~has_copies, @stored[start + 1..end], copies)
   }
 }
 
-// Returns the different heads in order, and how many ballots come before each and after the last.
-simd fn sort_singles(
-  opening: u64,
-  bucket_bits: BitCount,
-  take narrow: Blocks<u32>,
-  take wide: Blocks<u64>,
-) -> (List<u64>, List<Int>) {
-  var heads = List<u64>()
-  heads.reserve_exact(narrow.size() + wide.size())
-  for block in take narrow.into_list() {
+inline fn ranking_end(stored: [u64], start: Size) -> Size {
+  var end = start + 1
+  while stored[end - 1] & goes_on != 0 { end += 1 }
+  end
+}
+
+// Sorts a bucket at a time, and frees its memory.
+pub inline fn Limb.each_bucket(take self, visit: fn(Sorted)) {
+  var bucket_ballots = Sorted {}
+  for (opening, bucket) in take @buckets {
+    bucket_ballots.refill(bucket, opening, @bucket_bits)
+    visit(bucket_ballots)
+  }
+}
+
+simd fn Sorted.refill(edit self, take bucket: Bucket, opening: u64, bucket_bits: BitCount) {
+  edit heads = @single_heads
+  heads.clear()
+  heads.reserve_exact(bucket.size())
+  for block in take bucket.narrow.into_list() {
     for rest in block { heads.push(opening | ((u64(rest) << 32) >> bucket_bits)) }
   }
 
-  for block in take wide.into_list() { heads.extend(block) }
-  numbers.sort_u64s(edit heads)
+  for block in take bucket.wide.into_list() { heads.extend(block) }
+  @stored.clear()
+  @stored.reserve_exact(bucket.long.size())
+  for block in take bucket.long.into_list() { @stored.extend(block) }
 
-  var ends = List.filled(heads.size + 1, 0), count: Size = 0, latest: u64 = 0
-  for at in 0..heads.size {
-    head = heads[at]
-    (heads[count], ends[count]) = (head, at)
-    count += Int(replace(edit latest, head) != head)
+  // Plain numbers sort fastest, so each place is sorted with as much of its head as fits above it.
+  place_mask = bits.low_bits(bits.width_for(@stored.size))
+  @places.clear()
+  var start: Size = 0
+  while start < @stored.size {
+    head = @stored[start]
+    @places.push((((head & ~has_copies) <<% bucket_bits) & ~place_mask) | u64(start))
+    if head & has_copies == 0 { heads.push(head) }
+    start = ranking_end(@stored, start) + Int(head & has_copies)
   }
 
-  ends[count] = heads.size
-  heads.truncate(count)
-  (heads, ends)
+  numbers.sort_u64s(edit heads)
+  numbers.sort_u64s(edit @places)
+  sort_ties(edit @places, place_mask, @stored)
+  for edit place in @places { place &= place_mask }
 }
 
-type Entry { head: u64, tail: [u64], copies: Int }
-
-fn sort_long(blocks: [List<u64>], bucket_bits: BitCount) -> List<Entry> {
-  var entries = List<Entry>()
-  for block in blocks {
-    var at = 0
-    while at < block.size {
-      var end = at + 1
-      while block[end - 1] & goes_on != 0 { end += 1 }
-      is_counted = block[at] & has_copies != 0
-      copies = if is_counted { Int(block[end]) } else { 1 }
-      entries.push(Entry { head: block[at] & ~has_copies, tail: block[at + 1..end], copies })
-      at = end + Int(is_counted)
-    }
-  }
-
-  // Plain numbers sort fastest, so each is as much of a head as leaves room for its entry's place.
-  // That does nearly all the work, and the rest of a ranking only matters where those are equal.
-  place_mask = bits.low_bits(bits.width_for(entries.size))
-  var keys =
-    List.filled_by(entries.size, at => ((entries[at].head <<% bucket_bits) & ~place_mask) | u64(at))
-  numbers.sort_u64s(edit keys)
-  var in_order = keys.map(key => entries[Int(key & place_mask)]), start = 0
-  for end in 1..=keys.size {
-    if end < keys.size and (keys[end] ^ keys[start]) <= place_mask { continue }
+// The rest of a ranking only matters where the bits above the places are equal.
+fn sort_ties(edit places: [u64], place_mask: u64, stored: [u64]) {
+  var start = 0
+  for end in 1..=places.size {
+    if end < places.size and (places[end] ^ places[start]) <= place_mask { continue }
     if end - start > 1 {
-      in_order[start..end].sort_with(
-        (a, b) => a.head < b.head or (a.head == b.head and a.tail < b.tail)
-      )
+      places[start..end].sort_with((a, b) => {
+        is_before(stored, Int(a & place_mask), Int(b & place_mask))
+      })
     }
 
     start = end
   }
+}
 
-  in_order
+fn is_before(stored: [u64], a: Size, b: Size) -> Bool {
+  var at = 0
+  loop {
+    (word, other) = (stored[a + at] & ~has_copies, stored[b + at] & ~has_copies)
+    if word != other or word & goes_on == 0 { return word < other }
+    at += 1
+  }
 }

@@ -4,20 +4,35 @@ fn contents(take box: BallotBox) -> List<List<Candidate>> {
   var found = List<List<Candidate>>()
   (digits, cast) = (box.digits, box.cast)
   for limb in take box.into_limbs() {
-    limb.each_in_order((head, tail, copies) => {
-      var ranking = List<Candidate>()
-      for word in [head].list() + copy tail {
-        for at in 1..=digits.per_word {
-          digit = (word >> (64 - at * digits.width)) & bits.low_bits(digits.width)
-          if digit > 0 { ranking.push(Int(digit) - 1) }
-        }
-      }
+    limb.each_bucket(bucket => {
+      var long = List<List<Candidate>>(), long_heads = List<u64>()
+      bucket.each_long((head, tail, copies) => {
+        long.grow_by(copies, digits.ranking([head].list() + copy tail))
+        if copies == 1 and not tail.is_empty() { long_heads.push(head) }
+        if copies == 1 and tail.is_empty() { long.pop() }
+      })
 
-      found.grow_by(copies, ranking)
+      heads = bucket.single_heads
+      expect long.is_sorted() and heads.is_sorted()
+      expect heads.filter(head => head & goes_on != 0) == long_heads
+      whole = heads.filter(head => head & goes_on == 0).map(head => digits.ranking([head]))
+      found.append((whole + long).sorted())
     })
   }
 
   List.filled(cast - found.size, List<Candidate>()) + found
+}
+
+fn Digits.ranking(self, words: [u64]) -> List<Candidate> {
+  var ranking = List<Candidate>()
+  for word in words {
+    for at in 1..=@per_word {
+      digit = (word >> (64 - at * @width)) & bits.low_bits(@width)
+      if digit > 0 { ranking.push(Int(digit) - 1) }
+    }
+  }
+
+  ranking
 }
 
 test "ballots come back in dictionary order" (marks: List<List<samples.OneOfFive>>) {

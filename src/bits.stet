@@ -152,9 +152,9 @@ pub inline fn Writer.push(edit self, number: u64, width: Int) {
   @bit_count += width
 }
 
-// Adds the first `size` of the numbers.
+// Adds the first `size` of the numbers. The next eight have to be zeros.
 pub inline fn Writer.push_all(edit self, numbers: [u32; 64], size: Size, width: Width) {
-  if size < 64 or width > 8 {
+  if width > 8 {
     for number in numbers[..size] { @push(number, width) }
     return
   }
@@ -169,7 +169,7 @@ pub inline fn Writer.push_all(edit self, numbers: [u32; 64], size: Size, width: 
     eights[k] = fours[2 * k] | (fours[2 * k + 1] <<% (4 * width))
   }
 
-  for eight in eights { @push(eight, 8 * width) }
+  for at in 0..size by 8 { @push(eights[at / 8], min(size - at, 8) * width) }
 }
 
 pub fn Writer.shrink(edit self) { @words.shrink_to_fit() }

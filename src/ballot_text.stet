@@ -73,9 +73,12 @@ fn Parser.add_block(edit self, with_margins: [u8]) {
   while line < quick.line_count and @ready().box.cast <= Int.max_value() - max_block_size {
     odd = quick.add_lines(line, edit @ready().box) catch _ { panic("there's room for a block") }
     @line_count += odd - line
-    rest = rest[quick.size_of(line, odd)..]
-    if odd == quick.line_count { break }
+    if odd == quick.line_count {
+      rest = rest.last_items(quick.size_left())
+      break
+    }
 
+    rest = rest[quick.size_of(line, odd)..]
     size = quick.size_of(odd, odd + 1)
     @add_slowly(rest[..size])
     (rest, line) = (rest[size..], odd + 1)

@@ -3,6 +3,7 @@
 // Each ballot goes to the bucket for its first few choices, in as few bytes as its length allows.
 // A bucket is then usually small enough to be sorted inside the processor's cache.
 import hint
+import masks
 import sorted/numbers
 import ./bits
 
@@ -31,7 +32,6 @@ pub type BallotBox {
   short_counts: List<Int>,  // and these are their counts.
   bucket_bits: BitCount,    // How much of a head picks its bucket.
   buckets: List<Bucket>,
-  kinds: Box<[[u64; 256]; 3]> = Box.of([[0; 256]; 3]),  // Scratch space for `add_heads`.
 }
 
 type Bucket {
@@ -79,8 +79,7 @@ inline fn Digits.spell(self, choices: [Candidate]) -> u64 {
   word
 }
 
-// The same, for a ranking that's already spelled in words.
-pub fn BallotBox.add_words(edit self, words: [u64], copies: Int) {
+fn BallotBox.add_words(edit self, words: [u64], copies: Int) {
   require copies > 0, words.size > 0
 
   @cast = @cast.checked_add(copies) else fail TooManyBallots {}
@@ -101,35 +100,38 @@ pub fn BallotBox.add_words(edit self, words: [u64], copies: Int) {
   }
 }
 
-// Adds one ballot for each head. Their lengths are hard to predict, so they're first sorted by kind
-// with no branches.
-pub fn BallotBox.add_heads(edit self, heads: [u64]) {
-  require heads.size <= max_heads
-
-  hint.no_inline()
-  @cast = @cast.checked_add(heads.size) else fail TooManyBallots {}
+// Adds one ballot for each head whose bit is set in `chosen`. Their lengths are hard to predict, so
+// each kind has its own loop.
+pub inline fn BallotBox.add_heads(edit self, heads: [u64; 64], chosen: u64) {
+  @cast = @cast.checked_add(chosen.count_ones()) else fail TooManyBallots {}
   (short_bits, bucket_bits) = (@short_bits, @bucket_bits)
-  edit kinds = @kinds
-  var short: u8 = 0, narrow: u8 = 0, wide: u8 = 0
-  for head in heads {
-    (kinds[0][short], kinds[1][narrow], kinds[2][wide]) = (head, head, head)
-    (is_short, is_wide) =
-      (u8(Int(ends_within(head, short_bits))), u8(Int(not is_narrow(head, bucket_bits))))
-    short +%= is_short
-    wide +%= is_wide
-    narrow +%= 1 -% is_short -% is_wide
-  }
+  short = masks.bitmask_x64(k => ends_within(heads[k], short_bits))
+  narrow = masks.bitmask_x64(k => is_narrow(heads[k], bucket_bits))
+  edit counts = @short_counts[..]
+  bits.each_set(chosen & short, k => { counts[top_bits(heads[k], short_bits)] += 1 })
 
-  for head in kinds[0][..short] { @short_counts[top_bits(head, short_bits)] += 1 }
   edit buckets = @buckets[..]
-  for head in kinds[1][..narrow] {
-    buckets[top_bits(head, bucket_bits)].add_narrow(head, bucket_bits)
-  }
+  bits.each_set(chosen & narrow & ~short, k => {
+    buckets[top_bits(heads[k], bucket_bits)].add_narrow(heads[k], bucket_bits)
+  })
 
-  for head in kinds[2][..wide] { buckets[top_bits(head, bucket_bits)].wide.push(head, 8) }
+  bits.each_set(
+    chosen & ~narrow,
+    k => buckets[top_bits(heads[k], bucket_bits)].wide.push(heads[k], 8),
+  )
 }
 
-pub const max_heads = 255
+// Adds one ballot that has a tail. `next_word` gives each of its words in turn.
+pub inline fn BallotBox.add_long(edit self, word_count: Size, next_word: fn() -> u64) {
+  require word_count > 1
+
+  @cast = @cast.checked_add(1) else fail TooManyBallots {}
+  head = next_word()
+  edit long = @buckets[top_bits(head, @bucket_bits)].long
+  long.make_room(word_count, 8)
+  long.latest.push(head)
+  for _ in 1..word_count { long.latest.push(next_word()) }
+}
 
 inline fn ends_within(head: u64, count: BitCount) -> Bool { head <<% count == 0 }
 

@@ -4,7 +4,6 @@
 // A token is the text up to and including a comma or a line feed. Every way to write a name as a
 // token is in a hash table. A block of lines is read in three passes, which find the tokens, look
 // them up, and make ballots of them. Few of their branches depend on the text.
-import hint
 import masks
 import random
 import ./ballots { BallotBox, Digits }
@@ -13,7 +12,10 @@ import ./bits
 pub const max_block_size = 1 << 14
 
 // A block needs this many bytes of anything before and after it, since reads run past its tokens.
-pub const margin = 128
+pub const margin = 64 * group_size + 16
+
+// How many tokens are looked up with one check of the text's bounds.
+const group_size = 4
 
 const max_token_size = 32
 const entry_size = 64
@@ -40,6 +42,7 @@ pub type QuickLines {
   digits: Digits,
   known: Box<Table>,
   scratch: Box<Scratch>,
+  token_count: Size = 0,
   pub readonly line_count: Size = 0,
 }
 
@@ -48,8 +51,8 @@ const room = max_block_size + 128
 type Scratch {
   offsets: [u8; room] = [0; room],  // Where each token ends, within its 64 bytes.
   sizes: [u8; room] = [0; room],
-  windows: [u64; room] = [0; room],       // The digits up to each token, with its own lowest.
-  sums: [u64; room / 2] = [0; room / 2],  // The sum of the marks before each line.
+  windows: [u64; room] = [0; room],  // The digits before each token, with the latest lowest.
+  sums: [u64; room / 2 + 64] = [0; room / 2 + 64],  // The sum of the marks before each line.
 }
 
 pub fn QuickLines.new(names: [Text], digits: Digits) -> QuickLines {
@@ -120,8 +123,8 @@ pub fn QuickLines.scan(edit self, text: [u8]) {
   require 2 * margin < text.size <= max_block_size + 2 * margin
 
   size = text.size - 2 * margin
-  token_count = @scratch.find_tokens(text[margin..], size)
-  @line_count = @scratch.look_up(@known, text[margin - 8..], token_count, size, @digits.width)
+  @token_count = @scratch.find_tokens(text[margin..], size)
+  @line_count = @scratch.look_up(@known, text[margin - 8..], @token_count, size, @digits.width)
 }
 
 // Returns how many there are. A size is only right if it's less than 64.
@@ -172,21 +175,30 @@ simd fn Scratch.look_up(
 
   var start = 0, window: u64 = 0, sum: u64 = 0, line: u64 = 1
   var differences = [u8(0); max_token_size]
-  for token in 0..token_count {
-    token_size = @sizes[token] & 63
-    around = text[start..start + 72]
-    start += token_size
-    at = Int(known.slots[known.hash(around, token_size)])
-    for k in 0..max_token_size {
-      expected = known.entries[at + k]
-      differences[k] |= min(around[8 + k] ^ expected, expected)
+
+  // This goes on to a whole number of groups. A size of 0 makes an unknown token of no bytes.
+  @sizes[token_count..token_count + group_size].fill(0)
+  for first in 0..token_count by group_size {
+    around = text[start..start + margin]
+    var offset = 0
+    for step in 0..group_size {
+      token = first + step
+      token_size = @sizes[token] & 63
+      at = Int(known.slots[known.hash(around[offset..], token_size)])
+      for k in 0..max_token_size {
+        expected = known.entries[at + k]
+        differences[k] |= min(around[offset + 8 + k] ^ expected, expected)
+      }
+
+      offset += token_size
+      window = (window <<% digit_width) | known.entries.load_le64(at + max_token_size)
+      sum +%= known.entries.load_le64(at + max_token_size + 8)
+      @windows[token + 1] = window
+      @sums[line] = sum
+      line +%= known.entries.load_le64(at + max_token_size + 16)
     }
 
-    window = (window <<% digit_width) | known.entries.load_le64(at + max_token_size)
-    sum +%= known.entries.load_le64(at + max_token_size + 8)
-    @windows[token] = window
-    @sums[line] = sum
-    line +%= known.entries.load_le64(at + max_token_size + 16)
+    start += offset
   }
 
   var any: u8 = 0
@@ -196,56 +208,58 @@ simd fn Scratch.look_up(
 
 // Adds the lines from `first` on, and returns the first that has to be read slowly, or else
 // `line_count`. The box needs room for them all.
-pub fn QuickLines.add_lines(self, first: Size, edit box: BallotBox) -> Size {
+pub simd fn QuickLines.add_lines(self, first: Size, edit box: BallotBox) -> Size {
+  require @line_count <= max_block_size / 2
+
   Digits { width, per_word } = @digits
-  var heads = [u64(0); ballots.max_heads], line = first
-  while line < @line_count {
-    var count: Size = 0, before = @scratch.sums[line]
-    sums = @scratch.sums[line + 1..min(line + ballots.max_heads, @line_count) + 1]
-    for sum in sums {
-      marks = sum -% before
-      size = Int(marks >> count_shift)
-      if (marks & bits.low_bits(count_shift)).count_ones() != size { break }
-      end = Int(sum >> count_shift)
-      if size <= per_word {
-        heads[count] = @scratch.windows[end - 1] <<% (64 - size * width)
-        count += 1
-      } else {
-        @add_long(end - size, end, edit box)
-      }
+  var heads = [u64(0); 64], sizes = [u64(0); 64]
+  for line in first..@line_count by 64 {
+    sums = @scratch.sums[line..line + 65]
+    for k in 0..64 { sizes[k] = (sums[k + 1] -% sums[k]) >> count_shift }
+    is_odd = masks.bitmask_x64(k => {
+      u64(((sums[k + 1] -% sums[k]) & bits.low_bits(count_shift)).count_ones()) != sizes[k]
+    })
 
-      before = sum
-      line += 1
-    }
+    count = min(is_odd.trailing_zeros(), @line_count - line)
+    if count == 0 { return line }
+    for k in 0..count { heads[k] = @scratch.windows[sums[k + 1] >> count_shift] }
+    for k in 0..64 { heads[k] <<%= Int((64 -% sizes[k] *% u64(width)) & 63) }
 
-    box.add_heads(heads[..count])
-    if sums.last() != before { break }
+    usual = ~u64(0) >> (64 - count)
+    is_long = masks.bitmask_x64(k => sizes[k] > u64(per_word)) & usual
+    box.add_heads(heads, usual & ~is_long)
+    bits.each_set(is_long, k => {
+      @add_long(Int(sums[k] >> count_shift), Int(sums[k + 1] >> count_shift), edit box)
+    })
+
+    if count < 64 { return line + count }
   }
 
-  line
+  @line_count
 }
 
-fn QuickLines.add_long(self, start: Size, end: Size, edit box: BallotBox) {
-  hint.no_inline()
+inline fn QuickLines.add_long(self, start: Size, end: Size, edit box: BallotBox) {
   Digits { width, per_word } = @digits
-
-  // A line has no more names than there are marks.
-  var words = [u64(0); mark_bits], count = 0, at = start
-  while end - at > per_word {
-    at += per_word
-    words[count] = (@scratch.windows[at - 1] <<% (64 - per_word * width)) | ballots.goes_on
-    count += 1
-  }
-
-  words[count] = @scratch.windows[end - 1] <<% (64 - (end - at) * width)
-  box.add_words(words[..count + 1], 1)
+  var at = start
+  box.add_long((end - start).ceil_div(per_word), () => {
+    size = min(end - at, per_word)
+    at += size
+    (@scratch.windows[at] <<% (64 - size * width)) | if at < end { ballots.goes_on } else { 0 }
+  })
 }
 
 // Returns how many bytes these lines take.
-pub simd fn QuickLines.size_of(self, first: Size, end: Size) -> Size {
-  tokens =
-    @scratch.sizes[Int(@scratch.sums[first] >> count_shift)..Int(@scratch.sums[end] >> count_shift)]
+pub fn QuickLines.size_of(self, first: Size, end: Size) -> Size {
+  @scratch.size_of(@scratch.sums[first] >> count_shift, @scratch.sums[end] >> count_shift)
+}
+
+// Returns how many bytes are left over after the last line, if there's a line.
+pub fn QuickLines.size_left(self) -> Size {
+  @scratch.size_of(@scratch.sums[@line_count] >> count_shift, u64(@token_count))
+}
+
+simd fn Scratch.size_of(self, first: u64, end: u64) -> Size {
   var size: u16 = 0
-  for each in tokens { size +%= u16(each) }
+  for each in @sizes[Int(first)..Int(end)] { size +%= u16(each) }  // A block's size fits.
   size
 }

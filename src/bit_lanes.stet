@@ -119,19 +119,19 @@ inline fn shuffle(values: [u32], order: [u32; lanes], edit out: [u32]) {
 
 pub const skip_count = 256
 
-// Many calls of `Flags.skip` at once, each of which skips as many bits as are set in a word.
+// Many calls of `Flags.skip` at once.
 pub type Skips {
   pub positions: [Int; skip_count] = [0; skip_count],
-  pub to_skip: [u64; skip_count] = [0; skip_count],
+  pub counts: [Int; skip_count] = [0; skip_count],
   words: [u64; skip_count] = [0; skip_count],
   next_words: [u64; skip_count] = [0; skip_count],
 }
 
 pub fn Skips.new() -> Skips { Skips {} }
 
-pub inline fn Skips.set(edit self, at: Size, flags: Flags, start: Size, to_skip: u64) {
+pub inline fn Skips.set(edit self, at: Size, flags: Flags, start: Size, count: Size) {
   @positions[at] = start
-  @to_skip[at] = to_skip
+  @counts[at] = count
   @words[at] = flags.bytes.load_le64(start >> 3)
 
   // If the row ends before the next word, the skip does too.
@@ -145,12 +145,12 @@ pub simd fn Skips.run(edit self, size: Size) {
   for row in 0..size.ceil_div(lanes) {
     for k in 0..lanes {
       at = lanes * row + k
-      (start, count) = (@positions[at], Int(@to_skip[at].count_ones()))
+      (start, count) = (@positions[at], @counts[at])
       first = @words[at] & ~low_bits(start & 7)
-      in_first = first.count_ones()
-      word = if count > in_first { @next_words[at] } else { first }
-      rank = count - 1 - (if count > in_first { in_first } else { 0 })
-      offset = select_by_halves(word, rank) +% (if count > in_first { 65 } else { 1 })
+      is_past = count > first.count_ones()
+      word = if is_past { @next_words[at] } else { first }
+      rank = count -% 1 -% (if is_past { first.count_ones() } else { 0 })
+      offset = select_by_halves(word, rank) +% (if is_past { 65 } else { 1 })
       found = if rank < word.count_ones() { (start & ~7) +% offset } else { ~start }
       @positions[at] = if count == 0 { start } else { found }
     }
@@ -164,7 +164,7 @@ inline fn select_by_halves(word: u64, rank: Int) -> Int {
   bytes = (nibbles +% (nibbles >> 4)) & (0x0f * each_byte)
   quarters = bytes +% (bytes >> 8)
   var position = 0, left = rank
-  pass_over((quarters +% (quarters >> 16)), 32, edit position, edit left)
+  pass_over(quarters +% (quarters >> 16), 32, edit position, edit left)
   pass_over(quarters, 16, edit position, edit left)
   pass_over(bytes, 8, edit position, edit left)
   pass_over(nibbles, 4, edit position, edit left)
@@ -176,6 +176,7 @@ inline fn select_by_halves(word: u64, rank: Int) -> Int {
 // `counts` has the number of set bits in each group of `size` bits.
 inline fn pass_over(counts: u64, size: Int, edit position: Int, edit left: Int) {
   count = Int((counts >> (position & 63)) & low_bits(min(size, 8)))
-  position |= if count <= left { size } else { 0 }
-  left -%= if count <= left { count } else { 0 }
+  is_past = count <= left
+  position +%= if is_past { size } else { 0 }
+  left -%= if is_past { count } else { 0 }
 }

@@ -54,6 +54,8 @@ pub inline fn Flags.is_set(self, index: Int) -> Bool {
   (@bytes[index >> 3] >> (index & 7)) & 1 == 1
 }
 
+pub inline fn Flags.prefetch(self, index: Int) { @bytes.prefetch(index >> 3) }
+
 // Returns 64 bits. Those past the end of the row could be anything.
 pub inline fn Flags.word(self, number: Int) -> u64 { @bytes.load_le64(8 * number) }
 
@@ -119,6 +121,11 @@ pub fn Counted.new(flags: Flags) -> Counted {
   })
 
   Counted { flags, blocks }
+}
+
+pub inline fn Counted.prefetch(self, index: Int) {
+  @blocks.prefetch(index >> 9)
+  @flags.prefetch(index)
 }
 
 // Returns how many bits before `index` are set.

@@ -52,7 +52,7 @@ fn expect_plain_answers(plain: [Bool]) {
     expected = if count == 0 { start } else { set_at[before + count - 1] + 1 }
     expect flags.skip(start, count) == expected
 
-    skips.set(0, flags, start, low_bits(count))
+    skips.set(0, flags, start, count)
     skips.run(1)
     expect skips.positions[0] == if expected <= start - start % 8 + 128 { expected } else { ~start }
   }

@@ -38,6 +38,9 @@ pub type Tally {
   pub readonly first: Candidate,
   totals: List<[Int; column_count]>,
   recent: List<[u32; 16]>,
+
+  // Each lane's own number. With constants here, the compiler adds a shuffle to each shift.
+  shifts: [u32; 16],
   room: Int where 0 <= it <= counter_limit,  // How much more any counter is sure to hold.
 }
 
@@ -48,6 +51,7 @@ pub fn Tally.new(candidate_count: Size, first: Candidate) -> Tally {
     first,
     totals: List.filled(candidate_count, [0; column_count]),
     recent: List.filled(candidate_count, [0; 16]),
+    shifts: [0, 1, 2, 3, 4, 5, 6, 7, 8, 9, 10, 11, 12, 13, 14, 15],
     room: counter_limit,
   }
 }
@@ -56,7 +60,8 @@ pub fn Tally.new(candidate_count: Size, first: Candidate) -> Tally {
 pub simd fn Tally.add_one_each(edit self, candidates: [u32], paths: [u32]) {
   require candidates.size == paths.size
 
-  var at: Size = 0
+  var at: Size = 0, shifts = [u32(0); 16]
+  for k in 0..16 { shifts[k] = @shifts[k] }
   while at < paths.size {
     if @room == 0 { @carry() }
     end = min(at + @room, paths.size)
@@ -64,12 +69,12 @@ pub simd fn Tally.add_one_each(edit self, candidates: [u32], paths: [u32]) {
     edit recent = @recent[..]
     while at + 8 <= end {
       (eight, their_paths) = (candidates[at..at + 8], paths[at..at + 8])
-      for k in 0..8 { count_in(edit recent[eight[k]], their_paths[k], 1) }
+      for k in 0..8 { count_in(edit recent[eight[k]], their_paths[k], shifts, 1) }
       at += 8
     }
 
     while at < end {
-      count_in(edit recent[candidates[at]], paths[at], 1)
+      count_in(edit recent[candidates[at]], paths[at], shifts, 1)
       at += 1
     }
   }
@@ -85,12 +90,13 @@ pub simd fn Tally.add_the_rest(
 ) {
   require nodes.size == counts.size, candidates.size == paths.size
 
-  var room = @room
+  var room = @room, shifts = [u32(0); 16]
+  for k in 0..16 { shifts[k] = @shifts[k] }
   for at, node in nodes {
     (candidate, path, ballots) = (candidates[node], paths[node], counts[at] - 1)
     if 0 <= ballots <= room {
       room -= ballots
-      count_in(edit @recent[candidate], path, u32(ballots))
+      count_in(edit @recent[candidate], path, shifts, u32(ballots))
     } else {
       hint.cold_path()
       bits.each_set(path, column => add_to(edit @totals[candidate][column], ballots))
@@ -104,8 +110,10 @@ pub simd fn Tally.add_the_rest(
   @room = room
 }
 
-inline fn count_in(edit row: [u32; 16], path: u32, ballots: u32) {
-  for k in 0..16 { row[k] +%= ((path >> k) & 0x1_0001) *% ballots }
+inline fn count_in(edit row: [u32; 16], path: u32, shifts: [u32; 16], ballots: u32) {
+  for k in 0..16 {
+    row[k] +%= ((path >> Int(shifts[k] & 31)) & 0x1_0001) *% ballots
+  }
 }
 
 // This has to be called before the totals are read.

@@ -37,10 +37,10 @@ fn Level.size(self) -> Size { @candidates.size }
 
 // Returns where a node's family starts in the level below, or would if it had one.
 inline fn Level.first_child(self, node: Size, below: Level) -> Size {
-  below.ends_family.skip(@first_children[node >> 6], @parents_near(node).count_ones())
+  below.ends_family.skip(@first_children[node >> 6], @parents_near(node))
 }
 
-// The `has_children` flags from the latest 64th node up to this one.
-inline fn Level.parents_near(self, node: Size) -> u64 {
-  @has_children.word(node >> 6) & bits.low_bits(node & 63)
+// How many nodes have children, from the latest 64th node up to this one.
+inline fn Level.parents_near(self, node: Size) -> Size {
+  (@has_children.word(node >> 6) & bits.low_bits(node & 63)).count_ones()
 }

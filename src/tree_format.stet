@@ -67,7 +67,7 @@ fn Arrays.read(edit input: Cursor, candidate_width: bits.Width) -> Arrays? {
   Arrays { candidates, has_children, ends_family, is_shared, shared_counts }
 }
 
-fn Arrays.indexed(self, ends_below: Flags?) -> Level {
+simd fn Arrays.indexed(self, ends_below: Flags?) -> Level {
   var first_children: List<Size> = [0]
   if ends_below is some(ends) {
     first_children.reserve_exact(@has_children.size >> 6)

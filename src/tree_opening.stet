@@ -16,7 +16,7 @@ pub fn Bundle.size(self) -> Size { @nodes.size }
 pub data Share { candidate: Candidate, ballots: Int, bundle: Bundle }
 
 // How many branches one core opens at a time.
-const batch_size = 2048
+const max_batch_size = 2048
 
 // Finds each node below these branches that names a standing candidate, and has none above it
 // there.
@@ -41,6 +41,7 @@ pub fn Tree.open(self, take bundles: List<Bundle>, is_standing: [Bool]) -> List<
 // Each batch is some pieces of the bundles, with `batch_size` nodes in all or else the last of
 // them.
 fn batches_of(bundles: [Bundle]) -> List<List<[Size]>> {
+  batch_size = (bundles.sum(bundle => bundle.size()) / 8).clamp(bits.skip_count, max_batch_size)
   var batches = List<List<[Size]>>(), room = 0
   for bundle in bundles {
     var rest = bundle.nodes[..]
@@ -96,6 +97,12 @@ simd fn Level.add_children(
   ends = below.ends_family
   var size: Size = 0
   for node in nodes {
+    @first_children.prefetch(node >> 6)
+    @has_children.prefetch(node)
+  }
+
+  for node in nodes { ends.prefetch(@first_children[node >> 6]) }
+  for node in nodes {
     skips.set(size, ends, @first_children[node >> 6], @parents_near(node))
     size += Int((@has_children.word(node >> 6) >> (node & 63)) & 1)
   }
@@ -104,11 +111,7 @@ simd fn Level.add_children(
   var filled = children.size
   children.grow_by(4 * size, 0)
   for at, position in skips.positions[..size] {
-    start = if position >= 0 {
-      position
-    } else {
-      ends.skip(~position, skips.to_skip[at].count_ones())
-    }
+    start = if position >= 0 { position } else { ends.skip(~position, skips.counts[at]) }
 
     below.candidates.prefetch(start)
 
@@ -164,7 +167,11 @@ fn Level.share_out(
   hint.no_inline()
   if nodes.is_empty() { return [] }
   var places = List<Size>.filled(candidate_count, 0), shares = List<Share>()
-  for candidate in candidates { places[candidate] += 1 }
+  for at, candidate in candidates {
+    places[candidate] += 1
+    @is_shared.prefetch(nodes[at])
+  }
+
   for candidate, edit place in places {
     if place == 0 { continue }
     var bundle = Bundle { depth, nodes: [] }

@@ -86,6 +86,8 @@ fn Walker.descend(edit self, tree: Tree, take run: Run) -> Run {
   level = tree.levels[run.depth]
   (start, end) = (run.start, level.ends_family.skip(run.start, run.size))
   size = end - start
+  level.first_children.prefetch(start >> 6)
+  level.is_shared.prefetch(start)
   @candidates.grow_to(size + overrun, 0)
   @paths.grow_to(size + overrun, 0)
   level.candidates.unpack(start, size, edit @candidates)

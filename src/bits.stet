@@ -181,21 +181,6 @@ pub inline fn Writer.push_all(edit self, numbers: [u32; 64], size: Size, width: 
 
 pub fn Writer.shrink(edit self) { @words.shrink_to_fit() }
 
-// Returns the same numbers with a width that's no less.
-pub fn Writer.widened(self, width: Width, new_width: Width) -> Writer {
-  if new_width == width or @bit_count == 0 { return self }
-
-  var wider = Writer()
-  words = @words + [@latest, 0]
-  for start in 0..@bit_count by width {
-    (at, shift) = (start >> 6, start & 63)
-    both = (words[at] >> shift) | ((words[at + 1] <<% 1) <<% (63 - shift))
-    wider.push(both & low_bits(width), new_width)
-  }
-
-  wider
-}
-
 // Copies the bits to `position`, and moves that past them. `out` has to be zeros from there on.
 pub fn Writer.copy_to(self, edit out: [u8], edit position: Int) {
   if @bit_count == 0 { return }

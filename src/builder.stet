@@ -4,7 +4,7 @@
 import leb128
 import parallel
 import ./ballots { BallotBox, Digits, Limb }
-import ./bits
+import ./bits { Writer }
 import ./storey { Piece, Storey }
 
 pub data Built { bytes: List<u8>, node_count: Int }
@@ -53,7 +53,7 @@ fn level_opening(pieces: [Piece]) -> List<u8> {
 }
 
 fn count_width(pieces: [Piece]) -> bits.Width {
-  pieces.map(piece => piece.count_width).max() else panic("a level has a piece")
+  bits.width_for(pieces.map(piece => piece.largest_count).max() else panic("a level has a piece"))
 }
 
 fn level_bytes(pieces: [Piece]) -> Int {
@@ -76,7 +76,9 @@ fn write_level(pieces: [Piece], edit out: [u8]) {
 
   width = count_width(pieces)
   for piece in pieces {
-    piece.shared_counts.widened(piece.count_width, width).copy_to(edit out, edit position)
+    var counts = Writer(), at = 0
+    while leb128.read(piece.shared_counts, edit at) is some(count) { counts.push(count, width) }
+    counts.copy_to(edit out, edit position)
   }
 }
 

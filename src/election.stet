@@ -6,6 +6,7 @@
 //   the tree  as in tree_format.stet
 //   8 bytes   the XXH64 of all of the above, lowest byte first
 import cursor
+import parallel
 import xxh
 import ./ballots { BallotBox }
 import ./builder { Built }
@@ -49,11 +50,18 @@ pub fn Election.unpack(file: [u8], add_totals: fn(Tally)) -> Election {
 
   if not file.starts_with(signature) { fail Unreadable.other_format }
   end = file.size - 8
-  if end < signature.size or file.load_le64(end) != xxh.xxh64(file[..end]) {
-    fail Unreadable.damaged
-  }
+  if end < signature.size { fail Unreadable.damaged }
 
-  read_contents(file[signature.size..], add_totals) else fail Unreadable.impossible
+  // The contents can safely be read even if they're damaged, so one core works out the checksum
+  // while the others start on them.
+  var contents: Election? = none
+  (_, checksum) = parallel.both_complete(
+    () => { contents = read_contents(file[signature.size..], add_totals) },
+    () => xxh.xxh64(file[..end]),
+  )
+
+  if file.load_le64(end) != checksum { fail Unreadable.damaged }
+  contents else fail Unreadable.impossible
 }
 
 // The checksum serves as the spare bytes that have to follow a tree.

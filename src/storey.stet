@@ -3,6 +3,7 @@
 // In sorted order, the words below one node are neighbors. So a node opens at a word that differs
 // from the one before it by that depth, and closes at one that differs from the next. Those places
 // are found for a whole batch of words at once, a level at a time.
+import leb128
 import masks
 import ./ballots { Digits, goes_on }
 import ./bits { Writer }
@@ -12,8 +13,8 @@ pub data Piece {
   size: Size = 0,
   arrays: [Writer; 4] = [Writer(); 4],  // The candidates, and the three kinds of flag.
   shared_count: Size = 0,
-  count_width: bits.Width = 0,
-  shared_counts: Writer = Writer(),
+  largest_count: Int = 0,
+  shared_counts: List<u8> = [],  // In LEB128, since their width depends on the other limbs too.
 }
 
 // How many different words wait before their nodes are made.
@@ -48,7 +49,6 @@ const room = batch_size + 128
 // A piece that's still growing.
 type Draft {
   piece: Piece = Piece {},
-  shared_counts: List<Int> = [],
   opened_after: Int? = none,  // If a node is open, the number of ballots before its own.
 }
 
@@ -161,7 +161,11 @@ simd fn Storey.pack_nodes(edit self, depth: Size, count: Size) {
     draft.piece.arrays[1].push(has_children & real, size)
     draft.piece.arrays[2].push(ends_family & real, size)
     draft.piece.arrays[3].push(is_shared, size)
-    bits.each_set(is_shared, k => draft.shared_counts.push(counts[k]))
+    draft.piece.shared_count += is_shared.count_ones()
+    bits.each_set(is_shared, k => {
+      draft.piece.largest_count = max(draft.piece.largest_count, counts[k])
+      leb128.put(edit draft.piece.shared_counts, u64(counts[k]))
+    })
   }
 
   draft.piece.size += count
@@ -182,10 +186,7 @@ pub fn Storey.finish(take self, has_sibling: Bool) -> List<Piece> {
 
 fn Draft.finish(take self) -> Piece {
   var piece = take @piece
-  piece.shared_count = @shared_counts.size
-  piece.count_width = bits.width_for(@shared_counts.max() else 0)
-  for count in @shared_counts { piece.shared_counts.push(u64(count), piece.count_width) }
-  piece.shared_counts.shrink()
+  piece.shared_counts.shrink_to_fit()
   for edit array in piece.arrays { array.shrink() }
   piece
 }

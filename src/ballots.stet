@@ -196,8 +196,14 @@ fn Blocks.join(edit self, take other: Blocks<T>) {
   if not other.latest.is_empty() { @earlier.push(take other.latest) }
 }
 
-// The ballots with one first choice, as each bucket's bits in a head, and the bucket.
-pub type Limb { bucket_bits: BitCount, buckets: List<(u64, Bucket)> }
+// The ballots with one first choice, or with several in a row if they're few.
+pub type Limb {
+  bucket_bits: BitCount,
+  buckets: List<(u64, Bucket)>,  // Each is with its own bits of a head.
+  pub readonly size: Int,        // Roughly how much work it is.
+}
+
+const max_limb_count = 64
 
 // Returns the limbs that have ballots, in order. A blank ballot is in none.
 pub fn BallotBox.into_limbs(take self) -> List<Limb> {
@@ -208,16 +214,21 @@ pub fn BallotBox.into_limbs(take self) -> List<Limb> {
     buckets[top_bits(head, @bucket_bits)].add_long([head], copies)
   }
 
+  least_size = buckets.sum(bucket => bucket.size()) / max_limb_count
   var limbs = List<Limb>(), latest_choice = 0
   for number, bucket in take buckets {
-    if bucket.size() == 0 { continue }
+    size = bucket.size()
+    if size == 0 { continue }
     opening = u64(number) << (64 - @bucket_bits)
     first_choice = top_bits(opening, @digits.width)
-    if replace(edit latest_choice, first_choice) != first_choice {
-      limbs.push(Limb { bucket_bits: @bucket_bits, buckets: [] })
+    is_new_choice = replace(edit latest_choice, first_choice) != first_choice
+    if limbs.is_empty() or (is_new_choice and limbs[limbs.size - 1].size > least_size) {
+      limbs.push(Limb { bucket_bits: @bucket_bits, buckets: [], size: 0 })
     }
 
-    limbs[limbs.size - 1].buckets.push((opening, bucket))
+    edit limb = limbs[limbs.size - 1]
+    limb.buckets.push((opening, bucket))
+    limb.size += size
   }
 
   limbs
@@ -226,9 +237,6 @@ pub fn BallotBox.into_limbs(take self) -> List<Limb> {
 fn Blocks.size(self) -> Int { @latest.size + @earlier.sum(block => block.size) }
 
 fn Bucket.size(self) -> Int { @narrow.size() + @wide.size() + @long.size() }
-
-// Roughly how much work the limb is.
-pub fn Limb.size(self) -> Int { @buckets.sum(((_, bucket)) => bucket.size()) }
 
 // The ballots of a bucket, in order. A ranking comes before those that continue it.
 pub type Sorted {

@@ -17,7 +17,7 @@ pub fn build(take box: BallotBox, header: [u8]) -> Built {
 
   // The largest go first, so that no core is left with one at the end.
   last_place = jobs.size - 1
-  jobs.sort_by_int(job => -(job.limb?.size() else 0))
+  jobs.sort_by_int(job => -(job.limb?.size else 0))
   jobs.threaded_each((_, edit job) => {
     limb = job.limb.take() else panic("each job is done once")
     job.pieces = pack_limb(limb, digits, candidate_width, is_last: job.place == last_place)

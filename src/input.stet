@@ -8,7 +8,7 @@ import ./election { Poll }
 pub type Ballots = listed(Poll) | packed(List<u8>)
 
 // A piece of text should stay in the processor's cache from when it's read until it's parsed.
-pub const usual_piece_size = 1 << 18
+pub const usual_piece_size = 1 << 19
 
 // There's no file if the input is standard input, and has to be read in order.
 pub fn read(file: io.File?, piece_size: Size = usual_piece_size) -> Ballots {

@@ -16,17 +16,17 @@ pub data Round {
 
 // Returns the rounds in order. Each but the last drops one candidate.
 pub fn count(tree: Tree, withdrawn: [Candidate], tie_order: [Candidate]) -> List<Round> {
-  tested claim every round in result { decision.total(round.votes) + round.exhausted == tree.cast }
-  tested claim every round in result {
+  claim every round in result { decision.total(round.votes) + round.exhausted == tree.cast }
+  claim every round in result {
     decision.follows_rules(round.decision, round.votes, tie_order)
   }
 
-  tested claim result.size > 0 and result[result.size - 1].decision is :stop(_)
-  tested claim opens_without(result[0].votes, withdrawn, tree.candidate_count)
-  tested claim every at in 1..result.size { leads_to(result[at - 1], result[at].votes) }
+  claim result.size > 0 and result[result.size - 1].decision is :stop(_)
+  claim opens_without(result[0].votes, withdrawn, tree.candidate_count)
+  claim every at in 1..result.size { leads_to(result[at - 1], result[at].votes) }
 
   // Nobody who has withdrawn ever gets a vote.
-  tested claim every round in result { excludes(round.votes, withdrawn) }
+  claim every round in result { excludes(round.votes, withdrawn) }
 
   var piles = List.filled_by(tree.candidate_count, candidate => {
     if withdrawn.has(candidate) { none } else { some(Pile {}) }
@@ -70,8 +70,8 @@ type Pile { bundles: List<Bundle> = [], votes: Int = 0 }
 // Moves a pile's ballots to the piles of their next choices, passing over candidates who have no
 // pile. Returns how many of them have no choice left.
 fn hand_on(tree: Tree, take dropped: Pile, edit piles: List<Pile?>) -> Int {
-  tested claim held(piles) + result == held(old piles) + old dropped.votes
-  tested claim has_same_owners(piles, old piles)
+  claim held(piles) + result == held(old piles) + old dropped.votes
+  claim has_same_owners(piles, old piles)
 
   spec all_ballots = held(piles) + dropped.votes
   var exhausted: NotNegative = dropped.votes

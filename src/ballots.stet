@@ -2,7 +2,6 @@
 //
 // Each ballot goes to the bucket for its first few choices, in as few bytes as its length allows.
 // A bucket is then usually small enough to be sorted inside the processor's cache.
-import hint
 import masks
 import sorted/numbers
 import ./bits
@@ -163,7 +162,6 @@ inline fn Blocks.make_room(edit self, count: Size, item_bytes: Size) {
 }
 
 fn Blocks.start_block(edit self, size: Size) {
-  hint.no_inline()
   @earlier.push(@latest.take())
   @latest.reserve_exact(size)
 }

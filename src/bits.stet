@@ -1,6 +1,5 @@
 // The arrays that the tree is made of: numbers of one narrow width, and single bits that can be
-// counted (rank) and searched (select). They're read in place, from
-// the bytes of a packed file.
+// counted (rank) and searched (select). They're read in place, from the bytes of a packed file.
 part bit_lanes
 
 import cursor { Cursor }

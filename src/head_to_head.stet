@@ -1,5 +1,4 @@
 // How each candidate would do against each other one alone.
-import hint
 import ./ballots { Candidate, TooManyBallots }
 import ./bits
 
@@ -10,6 +9,7 @@ pub type HeadToHead { candidate_count: Size, cells: List<Int> }
 // It has no candidates until a tally is added.
 pub fn HeadToHead.new() -> HeadToHead { HeadToHead { candidate_count: 0, cells: [] } }
 
+// The tally has to have been carried.
 pub fn HeadToHead.add(edit self, tally: Tally) {
   @candidate_count = tally.totals.size
   @cells.grow_to(@candidate_count * @candidate_count, 0)
@@ -57,57 +57,72 @@ pub fn Tally.new(candidate_count: Size, first: Candidate) -> Tally {
 }
 
 // Adds one ballot for each node.
-pub simd fn Tally.add_one_each(edit self, candidates: [u32], paths: [u32]) {
+pub fn Tally.add_one_each(edit self, candidates: [u32], paths: [u32]) {
   require candidates.size == paths.size
 
-  var at: Size = 0, shifts = [u32(0); 16]
-  for k in 0..16 { shifts[k] = @shifts[k] }
+  var at: Size = 0
   while at < paths.size {
     if @room == 0 { @carry() }
     end = min(at + @room, paths.size)
-    @room -= end - at
-    edit recent = @recent[..]
-    while at + 8 <= end {
-      (eight, their_paths) = (candidates[at..at + 8], paths[at..at + 8])
-      for k in 0..8 { count_in(edit recent[eight[k]], their_paths[k], shifts, 1) }
-      at += 8
-    }
+    @count_one_each(candidates[at..end], paths[at..end])
+    at = end
+  }
+}
 
-    while at < end {
-      count_in(edit recent[candidates[at]], paths[at], shifts, 1)
-      at += 1
-    }
+// This and `count_while_room` leave out the rare cases, so that they get a version for AVX-512.
+simd fn Tally.count_one_each(edit self, candidates: [u32], paths: [u32]) {
+  require candidates.size == paths.size, paths.size <= @room
+
+  @room -= paths.size
+  var at: Size = 0, shifts = [u32(0); 16]
+  for k in 0..16 { shifts[k] = @shifts[k] }
+  edit recent = @recent[..]
+  while at + 8 <= paths.size {
+    (eight, their_paths) = (candidates[at..at + 8], paths[at..at + 8])
+    for k in 0..8 { count_in(edit recent[eight[k]], their_paths[k], shifts, 1) }
+    at += 8
+  }
+
+  for node in at..paths.size {
+    count_in(edit recent[candidates[node]], paths[node], shifts, 1)
   }
 }
 
 // Adds the ballots that some of those nodes hold beyond the first.
-pub simd fn Tally.add_the_rest(
+pub fn Tally.add_the_rest(edit self, nodes: [u32], counts: [Int], candidates: [u32], paths: [u32]) {
+  require nodes.size == counts.size
+
+  var at = @count_while_room(nodes, counts, candidates, paths)
+  while at < nodes.size {
+    (candidate, ballots) = (candidates[nodes[at]], counts[at] - 1)
+    bits.each_set(paths[nodes[at]], column => add_to(edit @totals[candidate][column], ballots))
+    if @room < counter_limit / 16 { @carry() }
+    at += 1 + @count_while_room(nodes[at + 1..], counts[at + 1..], candidates, paths)
+  }
+}
+
+// Returns how many of the nodes it counted.
+simd fn Tally.count_while_room(
   edit self,
   nodes: [u32],
   counts: [Int],
   candidates: [u32],
   paths: [u32],
-) {
+) -> Size {
   require nodes.size == counts.size, candidates.size == paths.size
 
-  var room = @room, shifts = [u32(0); 16]
+  var at: Size = 0, room = @room, shifts = [u32(0); 16]
   for k in 0..16 { shifts[k] = @shifts[k] }
-  for at, node in nodes {
-    (candidate, path, ballots) = (candidates[node], paths[node], counts[at] - 1)
-    if 0 <= ballots <= room {
-      room -= ballots
-      count_in(edit @recent[candidate], path, shifts, u32(ballots))
-    } else {
-      hint.cold_path()
-      bits.each_set(path, column => add_to(edit @totals[candidate][column], ballots))
-      if room < counter_limit / 16 {
-        @carry()
-        room = counter_limit
-      }
-    }
+  edit recent = @recent[..]
+  while at < nodes.size and 0 <= counts[at] - 1 <= room {
+    (node, ballots) = (nodes[at], counts[at] - 1)
+    room -= ballots
+    count_in(edit recent[candidates[node]], paths[node], shifts, u32(ballots))
+    at += 1
   }
 
   @room = room
+  at
 }
 
 inline fn count_in(edit row: [u32; 16], path: u32, shifts: [u32; 16], ballots: u32) {
@@ -118,7 +133,6 @@ inline fn count_in(edit row: [u32; 16], path: u32, shifts: [u32; 16], ballots: u
 
 // This has to be called before the totals are read.
 pub fn Tally.carry(edit self) {
-  hint.no_inline()
   add_counters(edit @totals, @recent)
   @recent.fill([0; 16])
   @room = counter_limit

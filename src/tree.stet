@@ -8,7 +8,6 @@
 part tree_format, tree_opening, tree_walk
 
 import cursor { Cursor }
-import hint
 import masks
 import parallel
 import ./ballots { Candidate }

@@ -18,17 +18,14 @@ pub data Share { candidate: Candidate, ballots: Int, bundle: Bundle }
 // How many branches one core opens at a time.
 const max_batch_size = 2048
 
-// Finds each node below these branches that names a standing candidate, and has none above it
-// there.
+// Finds the first node that names a standing candidate, on each path down from these branches.
 pub fn Tree.open(self, take bundles: List<Bundle>, is_standing: [Bool]) -> List<Share> {
   bundles.sort_by_int(bundle => -bundle.depth)
   var shares = List<Share>()
   while bundles.last()?.depth is some(depth) and depth < @levels.size {
-    level = bundles.split_off(bundles.partition_point(bundle => bundle.depth > depth))
-    for opened in take parallel.map(
-      batches_of(level),
-      batch => @open_batch(depth, batch, is_standing),
-    ) {
+    same_depth = bundles.split_off(bundles.partition_point(bundle => bundle.depth > depth))
+    batches = batches_of(same_depth)
+    for opened in take parallel.map(batches, batch => @open_batch(depth, batch, is_standing)) {
       Opened { found, passed } = take opened
       shares.append(found)
       if not passed.is_empty() { bundles.push(Bundle { depth: depth + 1, nodes: passed }) }
@@ -38,8 +35,7 @@ pub fn Tree.open(self, take bundles: List<Bundle>, is_standing: [Bool]) -> List<
   shares
 }
 
-// Each batch is some pieces of the bundles, with `batch_size` nodes in all or else the last of
-// them.
+// Cuts the bundles into batches of equal size. A batch may have pieces of several.
 fn batches_of(bundles: [Bundle]) -> List<List<[Size]>> {
   batch_size = (bundles.sum(bundle => bundle.size()) / 8).clamp(bits.skip_count, max_batch_size)
   var batches = List<List<[Size]>>(), room = 0
@@ -85,6 +81,7 @@ fn Tree.open_batch(self, depth: Size, batch: [[Size]], is_standing: [Bool]) -> O
   }
 }
 
+// Adds the children of these nodes, in order.
 simd fn Level.add_children(
   self,
   nodes: [Size],
@@ -95,13 +92,15 @@ simd fn Level.add_children(
   require nodes.size <= bits.skip_count
 
   ends = below.ends_family
-  var size: Size = 0
   for node in nodes {
     @first_children.prefetch(node >> 6)
     @has_children.prefetch(node)
   }
 
   for node in nodes { ends.prefetch(@first_children[node >> 6]) }
+
+  // A node with no children is overwritten by the next.
+  var size: Size = 0
   for node in nodes {
     skips.set(size, ends, @first_children[node >> 6], @parents_near(node))
     size += Int((@has_children.word(node >> 6) >> (node & 63)) & 1)
@@ -112,7 +111,6 @@ simd fn Level.add_children(
   children.grow_by(4 * size, 0)
   for at, position in skips.positions[..size] {
     start = if position >= 0 { position } else { ends.skip(~position, skips.counts[at]) }
-
     below.candidates.prefetch(start)
 
     // Writing four for each family is quicker than a loop whose length is hard to predict.
@@ -133,19 +131,18 @@ simd fn Level.add_children(
 }
 
 // Removes the nodes whose candidates are standing, and returns them with those candidates.
-fn Level.take_standing(
+simd fn Level.take_standing(
   self,
   edit nodes: List<Size>,
   is_standing: [Bool],
 ) -> (List<Size>, List<u32>) {
-  hint.no_inline()
   var standing = List<Size>.filled(nodes.size, 0), named = List<u32>.filled(nodes.size, 0)
   var taken: Size = 0
   candidates = @candidates
   for at in 0..nodes.size {
     node = nodes[at]
     candidate = candidates.at(node)
-    (standing[taken], named[taken], nodes[at - taken]) = (node, u32.wrap(candidate), node)
+    (standing[taken], named[taken], nodes[at - taken]) = (node, u32(candidate), node)
     taken += Int(is_standing[candidate])
   }
 
@@ -155,7 +152,8 @@ fn Level.take_standing(
   (standing, named)
 }
 
-fn Level.share_out(
+// Makes one share for each candidate that these nodes name, in order of the candidates.
+simd fn Level.share_out(
   self,
   depth: Size,
   nodes: [Size],
@@ -164,8 +162,9 @@ fn Level.share_out(
 ) -> List<Share> {
   require nodes.size == candidates.size
 
-  hint.no_inline()
   if nodes.is_empty() { return [] }
+
+  // Each place has its candidate's number of nodes at first, and then the position of their share.
   var places = List<Size>.filled(candidate_count, 0), shares = List<Share>()
   for at, candidate in candidates {
     places[candidate] += 1

@@ -8,8 +8,6 @@
 // on them with vectors.
 part of tree
 
-import hint
-
 type Impossible {}
 
 // Some neighboring families, with what the walk knows of each one's parent. Each list has room at
@@ -150,8 +148,7 @@ simd fn extend_paths(edit paths: [u32], candidates: [u32], first: u32) {
 
 // Most families are one node with one ballot, which any parent can hold. So only the further
 // siblings and the further ballots are visited, and charged to what the parent has to spare.
-fn charge_siblings(ends: Flags, start: Size, end: Size, edit spare: [Int]) {
-  hint.no_inline()
+simd fn charge_siblings(ends: Flags, start: Size, end: Size, edit spare: [Int]) {
   var family: Size = 0
   for at in start..end by bits.window_size {
     last_ones = ends.between(at, end)
@@ -165,7 +162,7 @@ fn charge_siblings(ends: Flags, start: Size, end: Size, edit spare: [Int]) {
 }
 
 // This also finds what the shared nodes have to spare for their own children, and lists them.
-fn Level.charge_shared(
+simd fn Level.charge_shared(
   self,
   start: Size,
   end: Size,
@@ -174,7 +171,6 @@ fn Level.charge_shared(
   edit spare: [Int],
   edit nodes: [u32],
 ) {
-  hint.no_inline()
   var family: Size = 0, parent: Size = 0, shared: Size = 0
   for at in start..end by bits.window_size {
     (ends, parents) = (@ends_family.between(at, end), @has_children.between(at, end))

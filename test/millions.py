@@ -46,6 +46,11 @@ def check(ballot_count, candidate_count):
     run("pack", "ballots", "-o", "tree")
     assert os.path.getsize("tree") < os.path.getsize("ballots") / 5
 
+    # A pipe is read in order, and a file by all cores at once.
+    with open("ballots", "rb") as text, open("tree", "rb") as tree:
+        piped = run("pack", "-", "-o", "/dev/stdout", input=text.read(), capture_output=True)
+        assert piped.stdout == tree.read()
+
     names, ballots = read_ballots("ballots")
     options = ["--withdrawn", names[1], "--tie-order", ",".join(reversed(names))]
     report = run("count", "tree", *options, capture_output=True).stdout

@@ -50,26 +50,33 @@ After the candidates, each line is a ranking, with the first choice first. A num
 ## The tree
 There's one node for each opening that some ballot has, and no pointers. A node takes two bits for the tree's shape, just enough bits to name a candidate, and one bit that says whether it holds more than one ballot. Only those that do store a count. Children are found by rank and select on the shape's bits. src/tree.stet describes the tree, src/rounds.stet the count, and src/election.stet the packed file.
 
-These times are from one four-core machine. A recount includes checking the packed file and working out the head-to-head totals.
+## Speed
+
+These times are from one four-core machine with AVX-512, with the input in the system's cache. A recount includes checking the packed file and working out the head-to-head totals.
 
 | Ballots | Candidates | As text | Packed | Packing | Recount |
 |-|-:|-:|-:|-:|-:|
-| 10 million, made up | 5 | 152 MB | 852 bytes | 0.7 s | under 0.01 s |
-| 10 million, made up | 12 | 225 MB | 1.6 MB | 1.2 s | 0.02 s |
-| 10 million, made up | 40 | 275 MB | 18 MB | 2.0 s | 0.5 s |
-| 2 million, each ranking everyone at random | 30 | 220 MB | 53 MB | 2.2 s | 2.3 s |
+| 10 million, made up | 5 | 152 MB | 852 bytes | 0.07 s | under 0.01 s |
+| 10 million, made up | 12 | 225 MB | 1.6 MB | 0.12 s | 0.01 s |
+| 10 million, made up | 40 | 275 MB | 18 MB | 0.3 s | 0.1 s |
+| 20 million, made up, with full names | 25 | 1.45 GB | 24 MB | 0.46 s | 0.08 s |
+| 2 million, each ranking everyone at random | 30 | 320 MB | 53 MB | 0.3 s | 0.2 s |
 
-The last row is the worst kind of input, since its ballots share almost nothing.
+The last row is the worst kind of input, since its ballots share almost nothing. The 20 million take about 105 MB of memory to pack or to count from the text, and 55 MB to recount. slow/large_election.py makes and times them.
+
+- A file is read by all cores, and a pipe by one.
+- The quickest lines have one ballot each, with different names of up to 29 bytes and at most a space before each. Others take a few times as long.
+- Until the tree is built, a line that ranks more than a few candidates takes 4 bytes of memory or more, even if it repeats another. Repeats of a short ranking take none.
 
 ## What's proved
 These hold for the rounds that are worked out from any tree, with any withdrawals and any tie order.
-- In every round, the candidates' votes plus the exhausted ballots equal the tree's number of ballots cast.
+- In every round, the candidates' votes plus the exhausted ballots equal the tree's number of ballots cast. The exhausted ballots are whatever a transfer leaves over, and finding the branches to transfer is only tested.
 - A candidate wins exactly when they have more than half of the votes in a round.
 - Otherwise one with the fewest votes is dropped. If several have the fewest, the round records them all, and drops the one who comes first in the tie order. The count only stops without a winner if nobody has a vote, or if the tie order leaves out someone in such a tie.
 - Everyone who hasn't withdrawn stands in the first round, and stays until they're dropped. A withdrawn or dropped candidate has no votes in any later round, and can't win.
 
 ## What's only tested, or checked as it runs
 - **That each ballot counts for its highest remaining choice,** and the head-to-head totals, are tested against a count that reads every ballot in every round. A second recount, in Python, checks the built program's report on five million ballots.
-- Reading ballots and options, building the tree, the packed format and the report's wording, including its disclosure of ties, are tested. So is that the count finishes without a crash.
+- Reading ballots and options, building the tree, the packed format and the report's wording, including its disclosure of ties, are tested. So is that the count finishes without a crash. The quick reader, the builder and the check of a packed file are each compared with a plain version.
 - Each time a packed file is read, its checksum is checked, and so is that real ballots could give its tree. The checksum catches accidents, and not tampering.
-- Each time a branch is opened, the count checks that its children hold no more ballots than it does.
+- In each transfer, the count checks that it hands on no more ballots than the dropped candidate held.

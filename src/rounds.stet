@@ -73,12 +73,8 @@ fn hand_on(tree: Tree, take dropped: Pile, edit piles: List<Pile?>) -> Int {
   claim held(piles) + result == held(old piles) + old dropped.votes
   claim has_same_owners(piles, old piles)
 
-  spec all_ballots = held(piles) + dropped.votes
   var exhausted: NotNegative = dropped.votes
   for share in take tree.open(take dropped.bundles, piles.map(pile => pile is not none)) {
-    invariant held(piles) + exhausted == all_ballots
-    invariant has_same_owners(piles, old piles)
-
     edit pile = piles[share.candidate] else panic("only a standing candidate gets a share")
     exhausted -= share.ballots
     pile.votes += share.ballots

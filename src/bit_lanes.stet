@@ -121,15 +121,38 @@ pub const skip_count = 256
 
 // Many calls of `Flags.skip` at once.
 pub type Skips {
-  pub positions: [Int; skip_count] = [0; skip_count],
-  pub counts: [Int; skip_count] = [0; skip_count],
+  pub readonly positions: [Int; skip_count] = [0; skip_count],
+  pub readonly counts: [Int; skip_count] = [0; skip_count],
   words: [u64; skip_count] = [0; skip_count],
   next_words: [u64; skip_count] = [0; skip_count],
 }
 
 pub fn Skips.new() -> Skips { Skips {} }
 
+// Whether the entry is ready to skip `count` of these flags, from `start` on.
+pub spec fn Skips.is_ready(self, at: Int, flags: Flags, start: Int, count: Int) -> Bool {
+  0 <= at < skip_count
+    and @positions[at] == start
+    and @counts[at] == count
+    and flags.is_loaded(start, @words[at], @next_words[at])
+}
+
+spec fn Flags.is_loaded(self, start: Int, word: u64, next_word: u64) -> Bool {
+  opaque
+  0 <= start <= 1 << 56
+    and (start >> 3) + 8 <= @bytes.size
+    and word == @bytes.load_le64(start >> 3)
+    and next_word == @bytes.load_le64(min((start >> 3) + 8, @bytes.size - 8))
+}
+
+// Whether `position` is where the skip ends, or else is `~start`.
+pub spec fn Flags.is_skip_answer(self, start: Int, count: Int, position: Int) -> Bool {
+  if position >= 0 { @skips_to(start, count, position) } else { position == -1 - start }
+}
+
 pub inline fn Skips.set(edit self, at: Size, flags: Flags, start: Size, count: Size) {
+  claim @is_ready(at, flags, start, count)
+
   @positions[at] = start
   @counts[at] = count
   @words[at] = flags.bytes.load_le64(start >> 3)
@@ -141,42 +164,117 @@ pub inline fn Skips.set(edit self, at: Size, flags: Flags, start: Size, count: S
 // Moves the first `size` positions. One that would go beyond two words is left as `~start`.
 pub simd fn Skips.run(edit self, size: Size) {
   require size <= skip_count
+  claim @counts == old @counts
+  claim every at in 0..size { @positions[at] == (old self).answer(at) }
 
   for row in 0..size.ceil_div(lanes) {
-    for k in 0..lanes {
-      at = lanes * row + k
-      (start, count) = (@positions[at], @counts[at])
-      first = @words[at] & ~low_bits(start & 7)
-      is_past = count > first.count_ones()
-      word = if is_past { @next_words[at] } else { first }
-      rank = count -% 1 -% (if is_past { first.count_ones() } else { 0 })
-      offset = select_by_halves(word, rank) +% (if is_past { 65 } else { 1 })
-      found = if rank < word.count_ones() { (start & ~7) +% offset } else { ~start }
-      @positions[at] = if count == 0 { start } else { found }
+    invariant every at in 0..skip_count {
+      @positions[at] == if at < lanes * row { (old self).answer(at) } else { (old @positions)[at] }
     }
+
+    for k in 0..lanes {
+      invariant every at in 0..skip_count {
+        @positions[at]
+          == if at < lanes * row + k { (old self).answer(at) } else { (old @positions)[at] }
+      }
+
+      at = lanes * row + k
+      @positions[at] = skip_in_words(@positions[at], @counts[at], @words[at], @next_words[at])
+    }
+  }
+}
+
+pub spec fn Skips.answer(self, at: Int) -> Int {
+  require 0 <= at < skip_count
+
+  skip_in_words(@positions[at], @counts[at], @words[at], @next_words[at])
+}
+
+inline fn skip_in_words(start: Int, count: Int, first_word: u64, next_word: u64) -> Int {
+  first = first_word & ~low_bits(start & 7)
+  is_past = count > first.count_ones()
+  word = if is_past { next_word } else { first }
+  rank = count -% 1 -% (if is_past { first.count_ones() } else { 0 })
+  offset = select_by_halves(word, rank) +% (if is_past { 65 } else { 1 })
+  found = if rank < word.count_ones() { (start & ~7) +% offset } else { ~start }
+  if count == 0 { start } else { found }
+}
+
+// An entry's answer is right, as long as the row has that many set bits.
+pub proof fn Skips.answer_is_right(self, at: Int, flags: Flags, start: Int, count: Int) {
+  require @is_ready(at, flags, start, count), 0 <= count, flags.has_spare()
+  require flags.set_before(start) + count <= flags.set_before(flags.size)
+  claim flags.is_skip_answer(start, count, @answer(at))
+
+  prove 0 <= start <= 1 << 56 and (start >> 3) + 8 <= flags.bytes.size
+
+  first = @words[at] & ~low_bits(start & 7)
+  base = 8 * (start >> 3)
+  prove start & ~7 == base
+  flags.masked_load_counts(start)
+  if count > first.count_ones() {
+    prove flags.set_before(start) + first.count_ones() == flags.set_before(base + 64)
+    if flags.size <= base + 64 { flags.rank_grows(flags.size, base + 64) }
+    prove @next_words[at] == flags.bytes.load_le64((start >> 3) + 8)
+    flags.load_counts((start >> 3) + 8, start)
+    rank = count - 1 - first.count_ones()
+    if rank < @next_words[at].count_ones() {
+      flags.select_skips(
+        @next_words[at],
+        base + 64,
+        rank,
+        select_by_halves(@next_words[at], rank),
+        start,
+        count,
+      )
+    }
+  } else if count > 0 {
+    flags.select_skips(first, base, count - 1, select_by_halves(first, count - 1), start, count)
   }
 }
 
 // This is `select_in_word` with no table and no multiplying, which vectors can't do quickly.
 inline fn select_by_halves(word: u64, rank: Int) -> Int {
+  claim if 0 <= rank < word.count_ones() { is_nth(word, rank, result) }
+
   pairs = word -% ((word >> 1) & (0x55 * each_byte))
   nibbles = (pairs & (0x33 * each_byte)) +% ((pairs >> 2) & (0x33 * each_byte))
   bytes = (nibbles +% (nibbles >> 4)) & (0x0f * each_byte)
   quarters = bytes +% (bytes >> 8)
   var position = 0, left = rank
+  spec is_valid = 0 <= rank < word.count_ones()
+  prove if is_valid { narrows(word, rank, position, left, 64) }
+  proof groups_are_counted(word)
+  proof halving_narrows(word, rank, position, left, quarters +% (quarters >> 16), 32)
   pass_over(quarters +% (quarters >> 16), 32, edit position, edit left)
+  prove if is_valid { narrows(word, rank, position, left, 32) }
+  proof halving_narrows(word, rank, position, left, quarters, 16)
   pass_over(quarters, 16, edit position, edit left)
+  prove if is_valid { narrows(word, rank, position, left, 16) }
+  proof halving_narrows(word, rank, position, left, bytes, 8)
   pass_over(bytes, 8, edit position, edit left)
+  prove if is_valid { narrows(word, rank, position, left, 8) }
+  proof halving_narrows(word, rank, position, left, nibbles, 4)
   pass_over(nibbles, 4, edit position, edit left)
+  prove if is_valid { narrows(word, rank, position, left, 4) }
+  proof halving_narrows(word, rank, position, left, pairs, 2)
   pass_over(pairs, 2, edit position, edit left)
+  prove if is_valid { narrows(word, rank, position, left, 2) }
+  proof halving_narrows(word, rank, position, left, word, 1)
   pass_over(word, 1, edit position, edit left)
+  prove if is_valid { narrows(word, rank, position, left, 1) }
+  proof if is_valid { ones_below_step(word, position) }
   position
 }
 
 // `counts` has the number of set bits in each group of `size` bits.
 inline fn pass_over(counts: u64, size: Int, edit position: Int, edit left: Int) {
-  count = Int((counts >> (position & 63)) & low_bits(min(size, 8)))
+  count = group_count(counts, position, size)
   is_past = count <= left
   position +%= if is_past { size } else { 0 }
   left -%= if is_past { count } else { 0 }
+}
+
+inline fn group_count(counts: u64, position: Int, size: Int) -> Int {
+  Int((counts >> (position & 63)) & low_bits(min(size, 8)))
 }

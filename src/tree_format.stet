@@ -25,6 +25,7 @@ pub fn Tree.read(bytes: [u8], candidate_count: Size, add_totals: fn(Tally)) -> T
 // The tree can be walked, but its candidates and counts could be anything.
 fn Tree.read_shape(bytes: [u8], candidate_count: Size) -> Tree? {
   require candidate_count > 0
+  claim if result is some(tree) { tree.candidate_count == candidate_count }
 
   var input = cursor.new(bytes), arrays = List<Arrays>()
   cast = try read_number(edit input)
@@ -55,6 +56,10 @@ type Arrays {
   is_shared: Flags,
   shared_counts: Numbers,
 }
+  claim @has_children.size == @candidates.size and @ends_family.size == @candidates.size
+  claim @ends_family.has_spare()
+
+spec fn Arrays.parent_count(self) -> Int { @has_children.set_before(@has_children.size) }
 
 fn Arrays.read(edit input: Cursor, candidate_width: bits.Width) -> Arrays? {
   size = try Size.of(try read_number(edit input))
@@ -68,13 +73,32 @@ fn Arrays.read(edit input: Cursor, candidate_width: bits.Width) -> Arrays? {
 }
 
 simd fn Arrays.indexed(self, ends_below: Flags?) -> Level {
+  claim identical(result.has_children, @has_children)
+    and identical(result.ends_family, @ends_family)
+  claim if ends_below is some(ends) and has_families(ends, @parent_count()) {
+    result.leads_to(ends)
+  }
+
   var first_children: List<Size> = [0]
   if ends_below is some(ends) {
     first_children.reserve_exact(@has_children.size >> 6)
     var start: Size = 0
     for number in 0..@has_children.size >> 6 {
-      start = ends.skip(start, @has_children.word(number).count_ones())
+      invariant first_children.size == number + 1 and start == first_children[number]
+      invariant if has_families(ends, @parent_count()) {
+        every done, each in first_children {
+          each == ends.after(@has_children.set_before(64 * done))
+        }
+      }
+
+      count = @has_children.word(number).count_ones()
+      start = ends.skip(start, count)
       first_children.push(start)
+      proof if has_families(ends, @parent_count()) {
+        @has_children.word_counts(@has_children.word(number), 64 * number, 64)
+        @has_children.rank_grows(64 * number + 64, @has_children.size)
+        ends.skip_selects(@has_children.set_before(64 * number), count, start)
+      }
     }
   }
 
@@ -90,8 +114,24 @@ simd fn Arrays.indexed(self, ends_below: Flags?) -> Level {
 
 // Whether each level has one whole family for each parent above it, so that the tree can be walked.
 fn fit_together(levels: [Arrays]) -> Bool {
+  claim if result and levels.size > 0 {
+    has_families(levels[0].ends_family, 1) and levels[levels.size - 1].parent_count() == 0
+  }
+
+  claim if result {
+    every depth in 1..levels.size {
+      has_families(levels[depth].ends_family, levels[depth - 1].parent_count())
+    }
+  }
+
   var parent_count = 1
-  for level in levels {
+  for at, level in levels {
+    invariant parent_count == if at == 0 { 1 } else { levels[at - 1].parent_count() }
+    invariant at == 0 or has_families(levels[0].ends_family, 1)
+    invariant every depth in 1..at {
+      has_families(levels[depth].ends_family, levels[depth - 1].parent_count())
+    }
+
     if parent_count == 0 or level.ends_family.set_count() != parent_count { return false }
     if not level.ends_family.is_set(level.ends_family.size - 1) { return false }
     parent_count = level.has_children.set_count()

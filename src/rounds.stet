@@ -3,9 +3,12 @@
 // Each standing candidate has a pile of branches, which hold just the ballots that count for them.
 // Dropping a candidate opens the branches of that one pile, as far as the next choices that are
 // still standing. So no node of the tree is visited twice in a whole count.
+part proofs/rounds
+
 import ./ballots { Candidate }
 import ./decision { Decision }
-import ./tree { Bundle, Tree }
+import ./lots { Lot }
+import ./tree { Bundle, Query, Tree }
 
 pub data Round {
   votes: List<Int?>,  // This is none for a candidate who has withdrawn or been dropped.
@@ -16,6 +19,9 @@ pub data Round {
 
 // Returns the rounds in order. Each but the last drops one candidate.
 pub fn count(tree: Tree, withdrawn: [Candidate], tie_order: [Candidate]) -> List<Round> {
+  // Each ballot counts for its highest remaining choice, and is only exhausted if it has none.
+  claim every round in result { is_count_of(tree.ballots(), round.votes, round.exhausted) }
+
   claim every round in result { decision.total(round.votes) + round.exhausted == tree.cast }
   claim every round in result {
     decision.follows_rules(round.decision, round.votes, tie_order)
@@ -32,9 +38,12 @@ pub fn count(tree: Tree, withdrawn: [Candidate], tie_order: [Candidate]) -> List
     if withdrawn.has(candidate) { none } else { some(Pile {}) }
   })
 
+  prove every query: Query { votes_piled(tree, piles, query) == 0 }
   var exhausted = hand_on(tree, Pile { bundles: [Bundle.root()], votes: tree.cast }, edit piles)
   var rounds = List<Round>()
   loop {
+    invariant are_sound(piles, tree) and have_all_votes(tree, piles)
+    invariant every round in rounds { is_count_of(tree.ballots(), round.votes, round.exhausted) }
     invariant held(piles) + exhausted == tree.cast
     invariant excludes(votes_in(piles), withdrawn)
     invariant every round in rounds { decision.total(round.votes) + round.exhausted == tree.cast }
@@ -51,6 +60,7 @@ pub fn count(tree: Tree, withdrawn: [Candidate], tie_order: [Candidate]) -> List
       tree.candidate_count,
     )
 
+    proof piles_are_the_count(tree, piles, exhausted)
     votes = piles.map(pile => pile?.votes)
     decided = decision.decide(votes, tie_order)
     :drop(drop) = decided else {
@@ -58,7 +68,10 @@ pub fn count(tree: Tree, withdrawn: [Candidate], tie_order: [Candidate]) -> List
       return rounds
     }
 
+    spec before = piles
     pile = piles[drop.loser].take() else panic("only a standing candidate is dropped")
+    proof dropping_frees_branches(tree, before, drop.loser, pile)
+    prove identical(piles, before.with_item_at(drop.loser, none))
     branches_moved = pile.bundles.sum(bundle => bundle.size())
     rounds.push(Round { votes, exhausted, decision: decided, branches_moved })
     exhausted += hand_on(tree, pile, edit piles)
@@ -67,26 +80,65 @@ pub fn count(tree: Tree, withdrawn: [Candidate], tie_order: [Candidate]) -> List
 
 type Pile { bundles: List<Bundle> = [], votes: Int = 0 }
 
+// Whether each of the pile's branches names its owner, and its votes are the sum of their ballots.
+spec fn Pile.belongs_to(self, owner: Int, tree: Tree) -> Bool {
+  (every bundle in @bundles { tree.names(bundle, owner) })
+    and @votes == @bundles.sum(bundle => tree.held_in(bundle))
+}
+
+spec fn are_sound(piles: [Pile?], tree: Tree) -> Bool {
+  every owner, each in piles {
+    if each is some(pile) { pile.belongs_to(owner, tree) }
+  }
+}
+
 // Moves a pile's ballots to the piles of their next choices, passing over candidates who have no
 // pile. Returns how many of them have no choice left.
 fn hand_on(tree: Tree, take dropped: Pile, edit piles: List<Pile?>) -> Int {
+  proved require are_sound(piles, tree), lack_only(tree, piles, dropped.bundles)
+  proved require every bundle in dropped.bundles { tree.has_bundle(bundle) }
+  claim are_sound(piles, tree), have_all_votes(tree, piles)
   claim held(piles) + result == held(old piles) + old dropped.votes
   claim has_same_owners(piles, old piles)
 
   var exhausted: NotNegative = dropped.votes
-  for share in take tree.open(take dropped.bundles, piles.map(pile => pile is not none)) {
+  spec all_ballots = held(piles) + dropped.votes
+  shares = tree.open(take dropped.bundles, piles.map(pile => pile is not none))
+  spec opened = shares
+  for at, share in take shares {
+    invariant are_sound(piles, tree) and has_same_owners(piles, old piles)
+    invariant held(piles) + exhausted == all_ballots
+    invariant every query: Query {
+      votes_piled(tree, piles, query)
+        == votes_piled(tree, old piles, query) + tree.votes_shared(opened[..at], query)
+    }
+
     edit pile = piles[share.candidate] else panic("only a standing candidate gets a share")
     exhausted -= share.ballots
     pile.votes += share.ballots
     pile.bundles.push(take share.bundle)
   }
 
+  prove owners(piles) == owners(old piles)
   exhausted
 }
 
 // The totals would still add up if a pile handed on more ballots than it held, so that's checked as
 // the count runs.
 type NotNegative = Int where it >= 0
+
+// Whether these are the totals that reading each ballot would give.
+pub spec fn is_count_of(ballots: [Lot], votes: [Int?], exhausted: Int) -> Bool {
+  exhausted == lots.exhausted(ballots, standing_in(votes)) and every candidate, each in votes {
+    if each is some(count) {
+      count == lots.votes_for(ballots, standing_in(votes), candidate)
+    }
+  }
+}
+
+spec fn standing_in(votes: [Int?]) -> List<Bool> { votes.map(each => each is not none) }
+
+spec fn owners(piles: [Pile?]) -> List<Bool> { piles.map(pile => pile is not none) }
 
 spec fn votes_in(piles: [Pile?]) -> [Int?] { piles.map(pile => pile?.votes) }
 

@@ -76,3 +76,27 @@ spec fn are_linked(levels: [Level]) -> Bool {
       or (has_families(levels[0].ends_family, 1) and levels[levels.size - 1].parent_count() == 0))
     and every depth in 1..levels.size { levels[depth - 1].leads_to(levels[depth].ends_family) }
 }
+
+spec fn Tree.size_at(self, depth: Int) -> Int {
+  if 0 < depth <= @levels.size { @levels[depth - 1].size() } else { Int(depth == 0) }
+}
+
+pub spec fn Tree.has_bundle(self, bundle: Bundle) -> Bool {
+  every node in bundle.nodes { node < @size_at(bundle.depth) }
+}
+
+// How many ballots are in a bundle's branches.
+pub spec fn Tree.held_in(self, bundle: Bundle) -> Int {
+  bundle.nodes.sum(node => @held(bundle.depth, node))
+}
+
+// Whether each branch of the bundle starts at a node that names this candidate.
+pub spec fn Tree.names(self, bundle: Bundle, candidate: Int) -> Bool {
+  @has_bundle(bundle) and every node in bundle.nodes { @choice(bundle.depth, node) == candidate }
+}
+
+pub spec fn Tree.is_share(self, share: Share, is_standing: [Bool]) -> Bool {
+  lots.stands(is_standing, share.candidate)
+    and @names(share.bundle, share.candidate)
+    and share.ballots == @held_in(share.bundle)
+}

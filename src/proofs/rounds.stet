@@ -1,0 +1,111 @@
+// Lemmas about the piles.
+part of rounds
+
+// A query's answer for the ballots in the piles.
+spec fn votes_piled(tree: Tree, piles: [Pile?], query: Query) -> Int {
+  piles.sum(each => if each is some(pile) {
+    pile.bundles.sum(bundle => tree.votes_in(bundle, query))
+  } else {
+    0
+  })
+}
+
+// Whether the piles have every ballot that could still count for someone, once each.
+spec fn have_all_votes(tree: Tree, piles: [Pile?]) -> Bool {
+  every query: Query {
+    if query.is_within(owners(piles)) { votes_piled(tree, piles, query) == tree.votes(query) }
+  }
+}
+
+proof fn pile_votes(tree: Tree, pile: Pile, owner: Int, query: Query) {
+  require pile.belongs_to(owner, tree)
+  claim pile.bundles.sum(bundle => tree.votes_in(bundle, query))
+    == if not lots.stands(query.is_standing, owner) {
+      tree.votes_waiting(pile.bundles, query)
+    } else if owner == query.candidate {
+      pile.votes
+    } else {
+      0
+    }
+
+  prove every bundle in pile.bundles {
+    tree.votes_in(bundle, query)
+      == if not lots.stands(query.is_standing, owner) {
+        tree.votes_past(bundle, query)
+      } else if owner == query.candidate {
+        tree.held_in(bundle)
+      } else {
+        0
+      }
+  } by {
+    tree.bundle_votes(bundle, owner, query)
+  }
+}
+
+proof fn only_own_pile_counts(tree: Tree, piles: [Pile?], count: Int, query: Query) {
+  require are_sound(piles, tree), query.is_standing == owners(piles), 0 <= count <= piles.size
+  decreases count
+  claim votes_piled(tree, piles[..count], query)
+    == if 0 <= query.candidate < count { piles[query.candidate]?.votes else 0 } else { 0 }
+
+  if count > 0 {
+    only_own_pile_counts(tree, piles, count - 1, query)
+    if piles[count - 1] is some(pile) { pile_votes(tree, pile, count - 1, query) }
+  }
+}
+
+proof fn pile_is_the_votes(tree: Tree, piles: [Pile?], candidate: Int) {
+  require are_sound(piles, tree), have_all_votes(tree, piles), 0 <= candidate < piles.size
+  claim (piles[candidate]?.votes else 0) == lots.votes_for(tree.ballots(), owners(piles), candidate)
+
+  query = Query { is_standing: owners(piles), candidate }
+  prove query.is_within(owners(piles))
+  only_own_pile_counts(tree, piles, piles.size, query)
+  tree.votes_are_the_ballots(query)
+}
+
+proof fn piles_are_the_count(tree: Tree, piles: [Pile?], exhausted: Int) {
+  require are_sound(piles, tree), have_all_votes(tree, piles), held(piles) + exhausted == tree.cast
+  claim is_count_of(tree.ballots(), votes_in(piles), exhausted)
+
+  prove standing_in(votes_in(piles)) == owners(piles)
+  prove every candidate in 0..piles.size {
+    (piles[candidate]?.votes else 0) == lots.votes_for(tree.ballots(), owners(piles), candidate)
+  } by {
+    pile_is_the_votes(tree, piles, candidate)
+  }
+
+  prove every count in 0..piles.size + 1 {
+    held(piles[..count])
+      == range_list(0, count).sum(each => lots.votes_for(tree.ballots(), owners(piles), each))
+  }
+
+  lots.each_counts_once(tree.ballots(), owners(piles))
+  tree.holds_all_cast()
+}
+
+// Whether the piles would have every ballot that could still count, along with these branches.
+spec fn lack_only(tree: Tree, piles: [Pile?], bundles: [Bundle]) -> Bool {
+  every query: Query {
+    if query.is_within(owners(piles)) {
+      votes_piled(tree, piles, query) + tree.votes_waiting(bundles, query) == tree.votes(query)
+    }
+  }
+}
+
+proof fn dropping_frees_branches(tree: Tree, piles: [Pile?], loser: Int, pile: Pile) {
+  require are_sound(piles, tree), have_all_votes(tree, piles), 0 <= loser < piles.size
+  require identical(piles[loser], some(pile))
+  claim lack_only(tree, piles.with_item_at(loser, none), pile.bundles)
+
+  rest = piles.with_item_at(loser, none)
+  prove every query: Query {
+    if query.is_within(owners(rest)) {
+      votes_piled(tree, rest, query) + tree.votes_waiting(pile.bundles, query) == tree.votes(query)
+    }
+  } by {
+    prove not lots.stands(query.is_standing, loser)
+    prove query.is_within(owners(piles))
+    pile_votes(tree, pile, loser, query)
+  }
+}

@@ -10,6 +10,7 @@ pub const overrun = 64 + lanes
 // Writes `size` of the numbers, from `start` on. They have to fit in 32 bits.
 pub simd fn Numbers.unpack(self, start: Size, size: Size, edit out: [u32]) {
   require start + size <= @size, out.size >= size + overrun
+  claim every at in 0..size { out[at] == @item(start + at) }
 
   if @width > 6 {
     for at in 0..size { out[at] = u32(@at(start + at)) }
@@ -27,10 +28,23 @@ pub simd fn Numbers.unpack(self, start: Size, size: Size, edit out: [u32]) {
   var from = first / 8
   gap = middle / 8 - from
   for at in 0..size by lanes {
+    invariant 8 * from + first % 8 == (start + at) * @width
+    invariant every done in 0..at { out[done] == @item(start + done) }
+
     (low, high) = (@bytes.load_le32(from), @bytes.load_le32(from + gap))
     edit row = out[at..at + lanes]
     for k in 0..lanes {
+      invariant every done in 0..k { row[done] == @item(start + at + done) }
+
       row[k] = ((if k < 4 { low } else { high }) >> Int(shifts[k] & 31)) & mask
+      prove shifts[k] == (if k < 4 { first } else { middle }) % 8 + k % 4 * @width
+      prove 8 * (if k < 4 { from } else { from + gap }) + shifts[k]
+          == (start + at + k) * @width by {
+        cases k
+      }
+
+      prove shifts[k] + @width <= 32 by { cases k }
+      proof @half_word_has_item(if k < 4 { from } else { from + gap }, shifts[k], start + at + k)
     }
 
     from += @width
@@ -40,6 +54,7 @@ pub simd fn Numbers.unpack(self, start: Size, size: Size, edit out: [u32]) {
 // The same, for numbers of any width.
 pub simd fn Numbers.unpack_wide(self, start: Size, size: Size, edit out: [Int]) {
   require start + size <= @size, out.size >= size + overrun
+  claim every at in 0..size { out[at] == @item(start + at) }
 
   if @width > window_size / 4 {
     for at in 0..size { out[at] = @at(start + at) }
@@ -50,9 +65,19 @@ pub simd fn Numbers.unpack_wide(self, start: Size, size: Size, edit out: [Int]) 
   var shifts = [0; 4], from = start * @width
   for k in 0..4 { shifts[k] = k * @width }
   for at in 0..size by 4 {
+    invariant from == (start + at) * @width
+    invariant every done in 0..at { out[done] == @item(start + done) }
+
     word = @bytes.load_le64(from >> 3) >> (from & 7)
     edit row = out[at..at + 4]
-    for k in 0..4 { row[k] = Int((word >> (shifts[k] & 63)) & mask) }
+    for k in 0..4 {
+      invariant every done in 0..k { row[done] == @item(start + at + done) }
+
+      row[k] = Int((word >> (shifts[k] & 63)) & mask)
+      prove shifts[k] == k * @width and 0 <= shifts[k] <= 42
+      proof @window_has_item(from, shifts[k], start + at + k)
+    }
+
     from += 4 * @width
   }
 }
@@ -74,15 +99,30 @@ const set_below: List<[u32; lanes]> = List.filled_by(256, byte => {
 // There's a value for each of `size` flags from `start` on. Copies those whose flag is set, and
 // returns how many they are.
 pub simd fn Flags.keep(self, start: Size, size: Size, values: [u32], edit out: [u32]) -> Size {
+  claim result == @set_in(start, size)
+  claim @are_kept(start, size, values, out)
+
   var kept: Size = 0
   for at in 0..size by window_size {
+    invariant kept == @set_in(start, min(at, size)) and @are_kept(start, min(at, size), values, out)
+
     word = @between(start + at, start + size)
-    from = values[at..at + window_size]
-    edit to = out[kept..kept + overrun]
-    for k in 0..window_size / 8 {
-      place = (word & low_bits(8 * k)).count_ones()
-      order = set_positions[u8.wrap(word >> (8 * k))]
-      shuffle(from.chunk(k, lanes), order, edit to[place..place + lanes])
+    spec before = out
+    keep_in_word(word, values[at..at + window_size], edit out[kept..kept + overrun])
+    prove every k in 0..at {
+      if @has(start + k) { @set_in(start, k) < kept }
+    } by {
+      @rank_grows(start + k + 1, start + at)
+    }
+
+    prove every k in 0..at {
+      if @has(start + k) { out[@set_in(start, k)] == before[@set_in(start, k)] }
+    }
+
+    prove every k in at..min(at + window_size, size) {
+      if @has(start + k) {
+        has_bit(word, k - at) and @set_in(start, k) == kept + ones_below(word, k - at)
+      }
     }
 
     kept += word.count_ones()
@@ -91,26 +131,105 @@ pub simd fn Flags.keep(self, start: Size, size: Size, values: [u32], edit out: [
   kept
 }
 
+// How many of `size` flags from `start` on are set.
+pub spec fn Flags.set_in(self, start: Int, size: Int) -> Int {
+  @set_before(start + size) - @set_before(start)
+}
+
+pub spec fn Flags.are_kept(self, start: Int, size: Int, values: [u32], out: [u32]) -> Bool {
+  every at in 0..size {
+    if @has(start + at) {
+      0 <= @set_in(start, at) < out.size
+        and at < values.size
+        and out[@set_in(start, at)] == values[at]
+    }
+  }
+}
+
+inline fn keep_in_word(word: u64, from: [u32], edit to: [u32]) {
+  require from.size == window_size, to.size == overrun
+  claim every at in 0..window_size {
+    if has_bit(word, at) { to[ones_below(word, at)] == from[at] }
+  }
+
+  for k in 0..window_size / 8 {
+    invariant every at in 0..8 * k {
+      if has_bit(word, at) { to[ones_below(word, at)] == from[at] }
+    }
+
+    place = (word & low_bits(8 * k)).count_ones()
+    order = set_positions[u8.wrap(word >> (8 * k))]
+    prove place == ones_below(word, 8 * k)
+    prove every at in 0..8 * k {
+      if has_bit(word, at) { ones_below(word, at) < place }
+    } by {
+      set_bit_is_counted(word, at, 8 * k)
+    }
+
+    prove every at in 8 * k..8 * k + 8 {
+      if has_bit(word, at) {
+        0 <= ones_below(word, at) - place < 8
+          and order[ones_below(word, at) - place] & 7 == at - 8 * k
+      }
+    } by {
+      tables_find_bit(word, 8 * k, at - 8 * k)
+    }
+
+    shuffle(from.chunk(k, lanes), order, edit to[place..place + lanes])
+  }
+}
+
 // Writes a value for each of `size` flags from `start` on, going on to the next value after each
 // flag that's set.
 pub simd fn Flags.spread(self, start: Size, size: Size, values: [u32], edit out: [u32]) {
+  claim @are_spread(start, size, values, out)
+
   var used: Size = 0
   for at in 0..size by window_size {
+    invariant used == @set_in(start, min(at, size))
+      and @are_spread(start, min(at, size), values, out)
+
     word = @between(start + at, start + size)
-    from = values[used..used + overrun]
-    edit to = out[at..at + window_size]
-    for k in 0..window_size / 8 {
-      place = (word & low_bits(8 * k)).count_ones()
-      order = set_below[u8.wrap(word >> (8 * k))]
-      shuffle(from[place..place + lanes], order, edit to.chunk(k, lanes))
+    spread_in_word(word, values[used..used + overrun], edit out[at..at + window_size])
+    prove every k in at..min(at + window_size, size) {
+      @set_in(start, k) == used + ones_below(word, k - at)
     }
 
     used += word.count_ones()
   }
 }
 
+pub spec fn Flags.are_spread(self, start: Int, size: Int, values: [u32], out: [u32]) -> Bool {
+  every at in 0..size {
+    0 <= @set_in(start, at) < values.size
+      and at < out.size
+      and out[at] == values[@set_in(start, at)]
+  }
+}
+
+inline fn spread_in_word(word: u64, from: [u32], edit to: [u32]) {
+  require from.size == overrun, to.size == window_size
+  claim every at in 0..window_size { to[at] == from[ones_below(word, at)] }
+
+  for k in 0..window_size / 8 {
+    invariant every at in 0..8 * k { to[at] == from[ones_below(word, at)] }
+
+    place = (word & low_bits(8 * k)).count_ones()
+    order = set_below[u8.wrap(word >> (8 * k))]
+    prove place == ones_below(word, 8 * k)
+    prove every at in 8 * k..8 * k + 8 {
+      order[at - 8 * k] & 7 == ones_below(word, at) - place
+    } by {
+      tables_find_bit(word, 8 * k, at - 8 * k)
+    }
+
+    shuffle(from[place..place + lanes], order, edit to.chunk(k, lanes))
+  }
+}
+
 inline fn shuffle(values: [u32], order: [u32; lanes], edit out: [u32]) {
   require values.size == lanes, out.size == lanes
+  claim every k in 0..lanes { out[k] == values[Int(order[k] & 7)] }
 
   var row = [u32(0); lanes]
   for k in 0..lanes { row[k] = values[k] }

@@ -132,8 +132,20 @@ pub inline fn Flags.window(self, index: Int) -> u64 {
 
 pub const window_size = 56
 
+// Whether the word has just `size` flags from `start` on, and so can be used to count them.
+pub spec fn Flags.are_in(self, word: u64, start: Int, size: Int) -> Bool {
+  word.count_ones() == @set_before(start + size) - @set_before(start)
+    and (every k in 0..64 { has_bit(word, k) == (k < size and @has(start + k)) })
+    and every k in 0..size {
+      ones_below(word, k) == @set_before(start + k) - @set_before(start)
+    }
+}
+
 // Returns the flags from `start` up to `end`, or the first `window_size` of them, and then zeros.
 pub inline fn Flags.between(self, start: Int, end: Int) -> u64 {
+  claim @are_in(result, start, min(end - start, window_size))
+
+  proof @window_counts(@window(start), start, min(end - start, window_size))
   @window(start) & low_bits(min(end - start, window_size))
 }
 

@@ -317,3 +317,106 @@ proof fn halving_narrows(word: u64, rank: Int, position: Int, left: Int, counts:
 
   if narrows(word, rank, position, left, 2 * size) { ones_below_splits(word, position, size) }
 }
+
+proof fn Flags.window_counts(self, window: u64, start: Int, size: Int) {
+  require 0 <= start, size <= window_size, @matches(window, start, window_size)
+  claim if size >= 0 { @are_in(window & low_bits(size), start, size) }
+
+  if size >= 0 {
+    word = window & low_bits(size)
+    prove every k in 0..64 { has_bit(word, k) == (k < size and has_bit(window, k)) }
+    prove every k in 0..size { ones_below(word, k) == @set_in(start, k) } by {
+      @word_counts(word, start, k)
+    }
+
+    @word_counts(window, start, size)
+  }
+}
+
+proof fn Numbers.half_word_has_item(self, at: Int, shift: Int, index: Int) {
+  require 0 <= at,
+    at + 4 <= @bytes.size,
+    0 <= shift < 32,
+    shift + @width <= 32,
+    8 * at + shift == index * @width
+  claim (@bytes.load_le32(at) >> shift) & u32(low_bits(@width)) == @item(index)
+
+  word = u64(@bytes.load_le32(at))
+  loads_32(@bytes, at)
+  prove every k in 0..4 { byte_of(word, k) == @bytes[at + k] } by { cases k }
+  prove every k in 0..32 { Int(has_bit(word, k)) == stream.bit_at(@bytes, 8 * at + k) } by {
+    prove byte_of(word, k / 8) == @bytes[at + k / 8]
+    cases k
+  }
+
+  stream.field_is_number(word, @bytes, 8 * at, shift, @width)
+}
+
+proof fn Numbers.window_has_item(self, from: Int, shift: Int, index: Int) {
+  require 0 <= from,
+    (from >> 3) + 8 <= @bytes.size,
+    0 <= shift,
+    shift + @width <= window_size,
+    from + shift == index * @width
+  claim ((@bytes.load_le64(from >> 3) >> (from & 7)) >> shift) & low_bits(@width) == @item(index)
+
+  stream.shifted_load_matches(@bytes, from)
+  stream.field_is_number(@bytes.load_le64(from >> 3) >> (from & 7), @bytes, from, shift, @width)
+}
+
+proof fn set_bit_is_counted(word: u64, at: Int, size: Int) {
+  require 0 <= at < size <= 64, has_bit(word, at)
+  decreases size
+  claim ones_below(word, at) < ones_below(word, size)
+
+  ones_below_step(word, size - 1)
+  if at < size - 1 { set_bit_is_counted(word, at, size - 1) }
+}
+
+// The build works this out, since the tables are too large for a proof to search.
+const are_tables_right: Bool = check_tables(set_positions, set_below)
+
+fn check_tables(positions: [[u32; lanes]], below: [[u32; lanes]]) -> Bool {
+  claim if result { are_byte_tables(positions, below) }
+
+  positions.size == 256 and below.size == 256 and every byte in 0..256 {
+    every k in 0..lanes {
+      below[byte][k] == (u64(byte) & low_bits(k)).count_ones()
+        and below[byte][k] < 8
+        and ((byte >> k) & 1 == 0 or positions[byte][below[byte][k]] == k)
+    }
+  }
+}
+
+spec fn are_byte_tables(positions: [[u32; lanes]], below: [[u32; lanes]]) -> Bool {
+  opaque
+  positions.size == 256 and below.size == 256 and every byte in 0..256 {
+    every k in 0..lanes {
+      below[byte][k] == ones_below(u64(byte), k)
+        and below[byte][k] < 8
+        and (not has_bit(u64(byte), k) or positions[byte][below[byte][k]] == k)
+    }
+  }
+}
+
+proof fn tables_count_byte(positions: [[u32; lanes]], below: [[u32; lanes]], byte: u8, k: Int) {
+  require 0 <= k < 8, are_byte_tables(positions, below)
+  claim ones_below(u64(byte), k) < 8 and below[byte][k] == ones_below(u64(byte), k)
+  claim if has_bit(u64(byte), k) { positions[byte][ones_below(u64(byte), k)] == k }
+}
+
+proof fn tables_find_bit(word: u64, shift: Int, k: Int) {
+  byte = u8.wrap(word >> shift)
+  rank = ones_below(word, shift + k) - ones_below(word, shift)
+
+  require 0 <= shift <= 56, 0 <= k < 8
+
+  claim 0 <= rank < 8 and set_below[byte][k] == rank
+  claim if has_bit(word, shift + k) { set_positions[byte][rank] == k }
+
+  ones_below_splits(word, shift, k)
+  prove ones_below(word >> shift, k) == ones_below(u64(byte), k)
+  prove has_bit(word, shift + k) == has_bit(u64(byte), k)
+  prove are_tables_right
+  tables_count_byte(set_positions, set_below, byte, k)
+}

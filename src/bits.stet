@@ -152,10 +152,18 @@ pub inline fn Flags.between(self, start: Int, end: Int) -> u64 {
 // Calls `visit` with the position of each of a word's set bits, lowest first.
 pub inline fn each_set<E>(word: u64, visit: fn(Width) fails E) {
   var rest = word
-  while rest != 0 {
-    visit(rest.trailing_zeros())
-    rest &= rest - 1
-  }
+  while rest != 0 { visit(take_lowest(edit rest)) }
+}
+
+// Clears the lowest bit that's set, and returns its position.
+pub inline fn take_lowest(edit word: u64) -> Width {
+  require word != 0
+  claim has_bit(old word, result) and every k in 0..result { not has_bit(old word, k) }
+  claim every k in 0..64 { has_bit(word, k) == (k > result and has_bit(old word, k)) }
+
+  position = word.trailing_zeros()
+  word &= word - 1
+  position
 }
 
 pub simd fn Flags.set_count(self) -> Size {

@@ -5,7 +5,8 @@
 // family) sit together, and the nth node that has children owns the nth family of the next level.
 // That takes two bits a node, beside its candidate and its count. Most nodes of a large tree hold
 // one ballot, and then the count takes one bit too.
-part tree_format, tree_meaning, tree_opening, tree_walk, proofs/tree, proofs/tree_opening
+part tree_format, tree_meaning, tree_opening, tree_walk
+part proofs/tree, proofs/tree_counts, proofs/tree_opening
 
 import cursor { Cursor }
 import masks

@@ -119,26 +119,64 @@ fn Walker.descend(edit self, tree: Tree, take run: Run) -> Run {
 }
 
 simd fn check_candidates(candidates: [u32], ends: Flags, start: Size, size: Size, limit: Size) {
+  claim if succeeds {
+    every at in 0..size { candidates[at] < limit }
+  }
+
+  claim if succeeds {
+    every at in 0..size {
+      ends.has(start + at) or (at + 1 < candidates.size and candidates[at] < candidates[at + 1])
+    }
+  }
+
   var highest: u32 = 0
   for candidate in candidates[..size] { highest = max(highest, candidate) }
   if highest >= limit { fail Impossible {} }
 
   for at in 0..size by 32 {
+    invariant every done in 0..min(at, size) {
+      ends.has(start + done)
+        or (done + 1 < candidates.size and candidates[done] < candidates[done + 1])
+    }
+
     row = candidates[at..at + 33]
     falls = masks.bitmask_x32(k => row[k] >= row[k + 1])
     has_sibling = ~ends.window(start + at) & bits.low_bits(min(size - at, 32))
     if falls & has_sibling != 0 { fail Impossible {} }
+    prove every k in 0..min(size - at, 32) {
+      has_bit(ends.window(start + at), k) or not has_bit(falls, k)
+    }
+
+    prove every done in at..min(at + 32, size) {
+      ends.has(start + done) or row[done - at] < row[done - at + 1]
+    } by {
+      prove has_bit(ends.window(start + at), done - at) or not has_bit(falls, done - at)
+    }
   }
 }
 
 // Adds each node's own candidate to the path above it, and fails if it's there already.
 simd fn extend_paths(edit paths: [u32], candidates: [u32], first: u32) {
   require paths.size == candidates.size
+  claim if succeeds and first % 32 == 0 {
+    every at in 0..paths.size { extends((old paths)[at], paths[at], candidates[at] - first) }
+  }
 
   var repeats: u32 = 0
   for at in 0..paths.size {
+    invariant every later in at..paths.size { paths[later] == (old paths)[later] }
+    invariant if repeats == 0 and first % 32 == 0 {
+      every done in 0..at {
+        extends((old paths)[done], paths[done], candidates[done] - first)
+      }
+    }
+
     column = candidates[at] -% first  // An earlier candidate wraps to a large number.
     bit = if column < 32 { u32(1) << Int(column & 31) } else { 0 }
+    prove if first % 32 == 0 and paths[at] & bit == 0 {
+      extends(paths[at], paths[at] | bit, candidates[at] - first)
+    }
+
     repeats |= paths[at] & bit
     paths[at] |= bit
   }
@@ -146,17 +184,51 @@ simd fn extend_paths(edit paths: [u32], candidates: [u32], first: u32) {
   if repeats != 0 { fail Impossible {} }
 }
 
+// Whether the column is new to the path, and is all that was added.
+spec fn extends(before: u32, after: u32, column: Int) -> Bool {
+  not has_bit(before, column)
+    and every k in 0..32 { has_bit(after, k) == (k == column or has_bit(before, k)) }
+}
+
 // Most families are one node with one ballot, which any parent can hold. So only the further
 // siblings and the further ballots are visited, and charged to what the parent has to spare.
 simd fn charge_siblings(ends: Flags, start: Size, end: Size, edit spare: [Int]) {
+  proved require start <= end
+  claim if succeeds { are_siblings_charged(ends, start, end, old spare, spare) }
+
   var family: Size = 0
   for at in start..end by bits.window_size {
-    last_ones = ends.between(at, end)
-    edit nearby = spare[family..family + overrun]
-    bits.each_set(last_ones ^ bits.low_bits(min(end - at, bits.window_size)), offset => {
-      charge(edit nearby[(last_ones & bits.low_bits(offset)).count_ones()], 1)
-    })
+    invariant family == ends.set_before(min(at, end)) - ends.set_before(start)
+    invariant are_siblings_charged(ends, start, min(at, end), old spare, spare)
 
+    (last_ones, size) = (ends.between(at, end), min(end - at, bits.window_size))
+    var rest = last_ones ^ bits.low_bits(size)
+    spec var from = 0
+    prove every k in 0..64 { has_bit(rest, k) == (k < size and not has_bit(last_ones, k)) }
+    while rest != 0 {
+      invariant 0 <= from <= size and every k in 0..64 {
+        has_bit(rest, k) == (from <= k < size and not ends.has(at + k))
+      }
+
+      invariant are_siblings_charged(ends, start, at + from, old spare, spare)
+
+      spec bits_before = rest
+      offset = bits.take_lowest(edit rest)
+      prove every node in at + from..at + offset { ends.has(node) } by {
+        prove not has_bit(bits_before, node - at)
+      }
+
+      proof last_ones_are_free(ends, at + from, at + offset)
+      prove (last_ones & bits.low_bits(offset)).count_ones() == bits.ones_below(last_ones, offset)
+      charge(edit spare[family + (last_ones & bits.low_bits(offset)).count_ones()], 1)
+      spec from = offset + 1
+    }
+
+    prove every node in at + from..at + size { ends.has(node) } by {
+      prove not has_bit(rest, node - at)
+    }
+
+    proof last_ones_are_free(ends, at + from, at + size)
     family += last_ones.count_ones()
   }
 }
@@ -171,23 +243,88 @@ simd fn Level.charge_shared(
   edit spare: [Int],
   edit nodes: [u32],
 ) {
+  proved require start <= end, every each in spare { each == 0 }
+  proved require @are_counts(start, end, counts)
+  claim if succeeds {
+    @are_extras_charged(start, end, old spare_above, spare_above)
+  }
+
+  claim if succeeds {
+    @have_spare(start, end, spare) and @are_listed(start, end, nodes)
+  }
+
   var family: Size = 0, parent: Size = 0, shared: Size = 0
   for at in start..end by bits.window_size {
+    invariant family == @ends_family.set_before(min(at, end)) - @ends_family.set_before(start)
+    invariant parent == @has_children.set_before(min(at, end)) - @has_children.set_before(start)
+    invariant shared == @shared_in(start, min(at, end))
+    invariant @are_extras_charged(start, min(at, end), old spare_above, spare_above)
+    invariant @have_spare(start, min(at, end), spare) and @are_listed(start, min(at, end), nodes)
+
     (ends, parents) = (@ends_family.between(at, end), @has_children.between(at, end))
-    edit above = spare_above[family..family + overrun]
-    edit own = spare[parent..parent + overrun]
-    bits.each_set(@is_shared.flags.between(at, end), offset => {
+    var rest = @is_shared.flags.between(at, end)
+    spec size = min(end - at, bits.window_size)
+    spec var from = 0
+    while rest != 0 {
+      invariant 0 <= from <= size and every k in 0..64 {
+        has_bit(rest, k) == (from <= k < size and @is_shared.flags.has(at + k))
+      }
+
+      invariant shared == @shared_in(start, at + from)
+      invariant @are_extras_charged(start, at + from, old spare_above, spare_above)
+      invariant @have_spare(start, at + from, spare) and @are_listed(start, at + from, nodes)
+
+      spec bits_before = rest
+      offset = bits.take_lowest(edit rest)
+      spec node = at + offset
+      prove every each in at + from..node { not @is_shared.flags.has(each) } by {
+        prove not has_bit(bits_before, each - at)
+      }
+
+      proof @singles_change_nothing(
+        start,
+        at + from,
+        node,
+        old spare_above,
+        spare_above,
+        spare,
+        nodes,
+      )
+      proof @count_is_held(start, end, counts, node)
+      spec (above_before, spare_before, nodes_before) = (spare_above, spare, nodes)
+
       ballots = counts[shared]
       if ballots < 1 { fail Impossible {} }
-      charge(edit above[(ends & bits.low_bits(offset)).count_ones()], ballots - 1)
+      prove (ends & bits.low_bits(offset)).count_ones() == bits.ones_below(ends, offset)
+      charge(edit spare_above[family + (ends & bits.low_bits(offset)).count_ones()], ballots - 1)
+      proof @extra_is_charged(start, node, old spare_above, above_before, spare_above)
 
       // A node with no children writes a 0 in the place of the next parent, who comes later.
-      own[(parents & bits.low_bits(offset)).count_ones()] =
+      prove (parents & bits.low_bits(offset)).count_ones() == bits.ones_below(parents, offset)
+      prove (ballots - 1) & -Int((parents >> offset) & 1)
+        == if has_bit(parents, offset) { ballots - 1 } else { 0 }
+      spare[parent + (parents & bits.low_bits(offset)).count_ones()] =
         (ballots - 1) & -Int((parents >> offset) & 1)
+      proof @spare_is_written(start, node, spare_before, spare)
       nodes[shared] = u32(at - start + offset)
+      proof @node_is_listed(start, node, nodes_before, nodes)
       shared += 1
-    })
+      spec from = offset + 1
+    }
 
+    prove every each in at + from..at + size { not @is_shared.flags.has(each) } by {
+      prove not has_bit(rest, each - at)
+    }
+
+    proof @singles_change_nothing(
+      start,
+      at + from,
+      at + size,
+      old spare_above,
+      spare_above,
+      spare,
+      nodes,
+    )
     family += ends.count_ones()
     parent += parents.count_ones()
   }

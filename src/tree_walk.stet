@@ -14,8 +14,9 @@ type Impossible {}
 // the end for a vector or a word to run over.
 type Run {
   depth: Size,
-  start: Size,  // The first node.
-  size: Size,   // The number of families.
+  start: Size,             // The first node.
+  family: ProofOnly<Int>,  // How many families come before it.
+  size: Size,              // The number of families.
   paths: List<u32>,
   spare: List<Int>,  // How many ballots the parent holds beyond one.
 }
@@ -28,42 +29,113 @@ const max_run_size = 4096
 
 // Covers 32 candidates from `first` on.
 fn Tree.walk(self, first: Candidate) -> Tally {
+  proved require first % 32 == 0
+  claim if succeeds {
+    result.first == first and result.row_count() == @candidate_count and result.is_carried()
+  }
+
+  claim if succeeds {
+    every measure: Measure {
+      measured(result, measure) == @scored_before(0, 1, first, measure)
+    }
+  }
+
   var walker = Walker { tally: Tally(@candidate_count, first) }
   if @levels.is_empty() { return take walker.tally }
-  if @cast == 0 { fail Impossible {} }
+  if @cast < 1 { fail Impossible {} }
 
   (paths, spare) = (List.filled(1 + overrun, u32(0)), List.filled(1 + overrun, @cast - 1))
-  var top = Run { depth: 0, start: 0, size: 1, paths, spare }
-  while 0 < top.size < 8 * part_count { top = walker.descend(self, top) }
+  var top = Run { depth: 0, start: 0, family: proof_only(0), size: 1, paths, spare }
+  prove every measure: Measure { @scored_before(0, 0, first, measure) == 0 } by {
+    @nothing_is_before_first(0, first, measure)
+  }
 
-  parts = parallel.map(top.cut(self, top.size / part_count + 1), part => {
-    var each = Walker { tally: Tally(@candidate_count, first) }, runs = part.cut(self, max_run_size)
-    while runs.pop() is some(run) {
-      below = each.descend(self, run)
-      if below.size > max_run_size {
-        runs.append(below.cut(self, max_run_size))
-      } else if below.size > 0 {
-        runs.push(below)
-      }
+  prove @has_run(top, first)
+  while 0 < top.size < 8 * part_count {
+    invariant walker.tally.first == first
+      and walker.tally.row_count() == @candidate_count
+      and @has_run(top, first)
+    invariant every measure: Measure {
+      measured(walker.tally, measure) + @scored_in(top, first, measure)
+        == @scored_before(0, 1, first, measure)
     }
 
-    take each.tally
-  })
+    top = walker.descend(self, top)
+  }
 
-  for part in parts { walker.tally.join(part) }
+  runs = top.cut(self, top.size / part_count + 1, proof_only(first))
+  parts = parallel.map(runs, run => @walk_below(run, first))
+  prove every at, part in parts { @is_tally_of(part, runs[at], first) }
+  for at, part in parts {
+    invariant walker.tally.first == first and walker.tally.row_count() == @candidate_count
+    invariant every measure: Measure {
+      measured(walker.tally, measure) + @scored_in_all(runs, first, measure)
+        == @scored_before(0, 1, first, measure) + @scored_in_all(runs[..at], first, measure)
+    }
+
+    prove @is_tally_of(part, runs[at], first)
+    walker.tally.join(part)
+  }
+
   walker.tally.carry()
   take walker.tally
 }
 
+// Checks and tallies a run, and all that's below it.
+fn Tree.walk_below(self, top: Run, first: Candidate) -> Tally {
+  proved require first % 32 == 0, @has_run(top, first)
+  claim if succeeds { @is_tally_of(result, top, first) }
+
+  var walker = Walker { tally: Tally(@candidate_count, first) }
+  var runs = top.cut(self, max_run_size, proof_only(first))
+  while runs.pop() is some(run) {
+    invariant walker.tally.first == first
+      and every each in runs { each.size > 0 and @has_run(each, first) }
+    invariant every measure: Measure {
+      measured(walker.tally, measure) + @scored_in_all(runs, first, measure)
+        == @scored_in(top, first, measure)
+    }
+
+    below = walker.descend(self, run)
+    if below.size > max_run_size {
+      runs.append(below.cut(self, max_run_size, proof_only(first)))
+    } else if below.size > 0 {
+      runs.push(below)
+    }
+  }
+
+  take walker.tally
+}
+
 // Returns pieces of even size, with the first one last.
-fn Run.cut(self, tree: Tree, max_size: Size) -> List<Run> {
-  count = @size.ceil_div(max_size)
-  var pieces = List<Run>(), start = @start
-  for piece in 0..count {
-    (first, end) = (piece * @size / count, (piece + 1) * @size / count)
-    (paths, spare) = (copy @paths[first..end + overrun], copy @spare[first..end + overrun])
-    pieces.push(Run { depth: @depth, start, size: end - first, paths, spare })
-    start = tree.levels[@depth].ends_family.skip(start, end - first)
+fn Run.cut(self, tree: Tree, max_size: Size, first: ProofOnly<Candidate>) -> List<Run> {
+  proved require tree.has_run(self, first), max_size > 0
+  claim every piece in result { piece.size > 0 and tree.has_run(piece, first) }
+  claim every measure: Measure {
+    tree.scored_in_all(result, first, measure) == tree.scored_in(self, first, measure)
+  }
+
+  var pieces = List<Run>(), start = @start, done: Size = 0
+  while done < @size {
+    invariant done <= @size
+    invariant @size == 0 or start == tree.levels[@depth].ends_family.after(@family + done)
+    invariant every piece in pieces { piece.size > 0 and tree.has_run(piece, first) }
+    invariant every measure: Measure {
+      tree.scored_in_all(pieces, first, measure)
+        == tree.scored_before(@depth, @family + done, first, measure)
+          - tree.scored_before(@depth, @family, first, measure)
+    }
+
+    size = (@size - done).ceil_div((@size - done).ceil_div(max_size))
+    prove 0 < size <= @size - done
+    end = done + size
+    (paths, spare) = (copy @paths[done..end + overrun], copy @spare[done..end + overrun])
+    piece = Run { depth: @depth, start, family: proof_only(@family + done), size, paths, spare }
+    prove tree.has_run(piece, first)
+    pieces.push(piece)
+    start = tree.levels[@depth].ends_family.skip(start, size)
+    proof tree.levels[@depth].ends_family.skip_selects(@family + done, size, start)
+    done = end
   }
 
   pieces.reverse()
@@ -81,33 +153,39 @@ type Walker {
 
 // Checks and tallies the nodes of a run, and returns the run of their children.
 fn Walker.descend(edit self, tree: Tree, take run: Run) -> Run {
+  spec first = old @tally.first
+  proved require first % 32 == 0, run.size > 0, tree.has_run(run, first)
+  claim if succeeds {
+    @tally.first == first
+      and @tally.row_count() == (old @tally).row_count()
+      and tree.has_run(result, first)
+  }
+
+  claim if succeeds {
+    every measure: Measure {
+      measured(@tally, measure) + tree.scored_in(result, first, measure)
+        == measured(old @tally, measure) + tree.scored_in(run, first, measure)
+    }
+  }
+
+  spec given = run
   level = tree.levels[run.depth]
   (start, end) = (run.start, level.ends_family.skip(run.start, run.size))
+  proof level.ends_family.skip_selects(run.family, run.size, end)
+  prove tree.spans(run, start, end)
   size = end - start
   level.first_children.prefetch(start >> 6)
   level.is_shared.prefetch(start)
-  @candidates.grow_to(size + overrun, 0)
-  @paths.grow_to(size + overrun, 0)
-  level.candidates.unpack(start, size, edit @candidates)
-  check_candidates(@candidates, level.ends_family, start, size, tree.candidate_count)
-
-  level.ends_family.spread(start, size, run.paths, edit @paths)
-  extend_paths(edit @paths[..size], @candidates[..size], u32(@tally.first))
+  tree.check_paths(run, end, @tally.first, edit @candidates, edit @paths)
   @tally.add_one_each(@candidates[..size], @paths[..size])
 
-  var paths = take run.paths
+  var paths = take run.paths, spare_above = take run.spare
   paths.grow_to(size + overrun, 0)
   parent_count = level.has_children.keep(start, size, @paths, edit paths)
 
-  first_shared = level.is_shared.rank(start)
-  shared_count = level.is_shared.rank(end) - first_shared
-  @counts.grow_to(shared_count + overrun, 0)
-  @shared_nodes.grow_to(shared_count + overrun, 0)
-  level.shared_counts.unpack_wide(first_shared, shared_count, edit @counts)
-
   var spare = List.filled(parent_count + overrun, 0)
-  charge_siblings(level.ends_family, start, end, edit run.spare)
-  level.charge_shared(start, end, @counts, edit run.spare, edit spare, edit @shared_nodes)
+  shared_count =
+    level.check_counts(start, end, edit spare_above, edit spare, edit @counts, edit @shared_nodes)
   @tally.add_the_rest(@shared_nodes[..shared_count], @counts[..shared_count], @candidates, @paths)
   first_child = if parent_count == 0 {
     0
@@ -115,7 +193,119 @@ fn Walker.descend(edit self, tree: Tree, take run: Run) -> Run {
     level.first_child(start, tree.levels[run.depth + 1])
   }
 
-  Run { depth: run.depth + 1, start: first_child, size: parent_count, paths, spare }
+  below = Run {
+    depth: run.depth + 1,
+    start: first_child,
+    family: proof_only(level.has_children.set_before(start)),
+    size: parent_count,
+    paths,
+    spare,
+  }
+
+  proof tree.children_are_run(given.depth, start, end, first, @candidates, @paths, below)
+  prove every node in start..end { tree.is_sound(given.depth + 1, node, first) } by {
+    tree.checks_show_sound(given, end, first, @candidates, @paths, spare_above, node)
+  }
+
+  prove every measure: Measure {
+    measured(@tally, measure) - measured(old @tally, measure)
+      == tree.scores(given.depth + 1, end, first, measure)
+        - tree.scores(given.depth + 1, start, first, measure)
+  } by {
+    if measure is :ballots(cell) {
+      tree.tally_is_scores(
+        given.depth,
+        start,
+        end,
+        first,
+        cell,
+        @candidates,
+        @paths,
+        @shared_nodes[..shared_count],
+        @counts[..shared_count],
+        end,
+      )
+    } else {
+      tree.sound_nodes_score_nothing(given.depth + 1, start, end, first)
+    }
+  }
+
+  below
+}
+
+// Writes the candidate and the path of each node of the run, which ends at `end`.
+inline fn Tree.check_paths(
+  self,
+  run: Run,
+  end: Size,
+  first: Candidate,
+  edit candidates: List<u32>,
+  edit paths: List<u32>,
+) {
+  proved require first % 32 == 0, @has_run(run, first), @spans(run, run.start, end)
+  claim if succeeds {
+    @are_paths(run.depth, run.start, end, first, candidates, paths)
+  }
+
+  (level, start, size) = (@levels[run.depth], run.start, end - run.start)
+  candidates.grow_to(size + overrun, 0)
+  paths.grow_to(size + overrun, 0)
+  level.candidates.unpack(start, size, edit candidates)
+  check_candidates(candidates, level.ends_family, start, size, @candidate_count)
+
+  level.ends_family.spread(start, size, run.paths, edit paths)
+  spec above = paths
+  extend_paths(edit paths[..size], candidates[..size], u32(first))
+  prove every node in start..end {
+    @is_path_node(run.depth + 1, node, first, candidates[node - start], paths[node - start])
+  } by {
+    @run_has_parent(run, end, first, node)
+    prove above[node - start] == run.paths[level.ends_family.set_in(start, node - start)]
+    prove extends(above[node - start], paths[node - start], candidates[node - start] - first)
+    prove candidates[node - start] == @choice(run.depth + 1, node)
+    prove level.ends_family.has(node)
+      or (node + 1 < end and candidates[node - start] < candidates[node + 1 - start])
+  }
+}
+
+// Charges the nodes to their parents. Lists the shared ones with their counts, and returns how many
+// they are.
+inline fn Level.check_counts(
+  self,
+  start: Size,
+  end: Size,
+  edit spare_above: [Int],
+  edit spare: [Int],
+  edit counts: List<Int>,
+  edit nodes: List<u32>,
+) -> Size {
+  proved require start <= end, every each in spare { each == 0 }
+  claim if succeeds {
+    @are_all_charged(start, end, old spare_above, spare_above) and @have_spare(start, end, spare)
+  }
+
+  claim if succeeds {
+    result == @shared_in(start, end) and result <= counts.size and result <= nodes.size
+  }
+
+  claim if succeeds {
+    @are_counts(start, end, counts[..result]) and @are_listed(start, end, nodes[..result])
+  }
+
+  first_shared = @is_shared.rank(start)
+  shared_count = @is_shared.rank(end) - first_shared
+  counts.grow_to(shared_count + overrun, 0)
+  nodes.grow_to(shared_count + overrun, 0)
+  @shared_counts.unpack_wide(first_shared, shared_count, edit counts)
+  charge_siblings(@ends_family, start, end, edit spare_above)
+  @charge_shared(start, end, counts, edit spare_above, edit spare, edit nodes)
+  prove every node in start..end {
+    if @is_shared.flags.has(node) { @shared_in(start, node) < shared_count }
+  } by {
+    @count_is_held(start, end, counts, node)
+  }
+
+  shared_count
 }
 
 simd fn check_candidates(candidates: [u32], ends: Flags, start: Size, size: Size, limit: Size) {

@@ -183,3 +183,35 @@ proof fn Level.node_is_listed(self, start: Int, node: Int, before: [u32], after:
     @is_shared.flags.rank_grows(each + 1, node)
   }
 }
+
+spec fn Level.are_all_charged(self, start: Int, end: Int, before: [Int], after: [Int]) -> Bool {
+  after.size == before.size and every at in 0..after.size {
+    is_charged(
+      before[at],
+      after[at],
+      @charges(end, @ends_family.set_before(start) + at)
+        - @charges(start, @ends_family.set_before(start) + at),
+    )
+  }
+}
+
+spec fn Level.charges(self, end: Int, family: Int) -> Int {
+  siblings(@ends_family, end, family) + @extras(end, family)
+}
+
+// A family is charged for all its ballots but one, once its last node has been passed.
+proof fn Level.charges_add_up(self, end: Int, family: Int) {
+  (low, high) = (@ends_family.after(family), @ends_family.after(family + 1))
+
+  require 0 <= family, 0 <= end <= @size()
+  decreases end
+
+  claim @charges(end, family) + Int(@ends_family.set_before(end) > family)
+    == range_list(low, min(high, end)).sum(node => @held(node))
+
+  if end > 0 {
+    @charges_add_up(end - 1, family)
+    @ends_family.select_undoes_rank(family, end - 1)
+    @ends_family.select_undoes_rank(family + 1, end - 1)
+  }
+}

@@ -10,7 +10,8 @@ import parallel
 import xxh
 import ./ballots { BallotBox }
 import ./builder { Built }
-import ./head_to_head { Tally }
+import ./head_to_head { HeadToHead }
+import ./lots
 import ./roster { Roster }
 import ./tree { Tree }
 
@@ -20,7 +21,13 @@ pub data Poll { roster: Roster, box: BallotBox }
 pub data Packed { file: List<u8>, cast: Int, node_count: Int }
 
 // This borrows a packed file.
-pub data Election { roster: Roster, tree: Tree } where roster.size() == tree.candidate_count
+pub type Election {
+  pub readonly roster: Roster,
+  pub readonly tree: Tree,
+  pub readonly head_to_head: HeadToHead?,
+} where roster.size() == tree.candidate_count
+  claim lots.are_possible(@tree.ballots(), @tree.candidate_count)
+  claim if @head_to_head is some(totals) { totals.is_of(@tree.ballots(), @tree.candidate_count) }
 
 // No UTF-8 text starts with this byte, so it's enough to tell a packed file from a list of ballots.
 pub const first_packed_byte: u8 = 0x89
@@ -43,10 +50,12 @@ pub fn Poll.pack(take self) -> Packed {
   Packed { file, cast, node_count }
 }
 
-// Checks a packed file, and passes the head-to-head totals that it finds on the way to
-// `add_totals`.
-pub fn Election.unpack(file: [u8], add_totals: fn(Tally)) -> Election {
+// Checks a packed file, which can also give the head-to-head totals.
+pub fn Election.unpack(file: [u8], with_totals: Bool = false) -> Election {
   from file
+  claim if succeeds {
+    file.size >= 8 and file.load_le64(file.size - 8) == xxh.xxh64(file[..file.size - 8])
+  }
 
   if not file.starts_with(signature) { fail Unreadable.other_format }
   end = file.size - 8
@@ -56,7 +65,9 @@ pub fn Election.unpack(file: [u8], add_totals: fn(Tally)) -> Election {
   // while the others start on them.
   var contents: Election? = none
   (_, checksum) = parallel.both_complete(
-    () => { contents = read_contents(file[signature.size..], add_totals) },
+    () => {
+      contents = read_contents(file[signature.size..], with_totals)
+    },
     () => xxh.xxh64(file[..end]),
   )
 
@@ -65,12 +76,12 @@ pub fn Election.unpack(file: [u8], add_totals: fn(Tally)) -> Election {
 }
 
 // The checksum serves as the spare bytes that have to follow a tree.
-fn read_contents(bytes: [u8], add_totals: fn(Tally)) -> Election? {
+fn read_contents(bytes: [u8], with_totals: Bool) -> Election? {
   from bytes
 
   var input = cursor.new(bytes)
   names = input.length_prefixed() catch _ { return none }
   roster = Roster.parse(try names.utf8()) catch _ { return none }
-  tree = try Tree.read(input.rest, roster.size(), add_totals)
-  Election { roster, tree }
+  (tree, head_to_head) = try Tree.read(input.rest, roster.size(), with_totals)
+  Election { roster, tree, head_to_head }
 }

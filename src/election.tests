@@ -1,8 +1,6 @@
 import ./samples { Sample }
 
-fn unpack(file: [u8]) -> Election {
-  Election.unpack(file, _ => {})
-}
+fn unpack(file: [u8]) -> Election { Election.unpack(file) }
 
 fn sample() -> Sample { samples.forking(3, 40, seed: 8) }
 

@@ -1,29 +1,63 @@
 // How each candidate would do against each other one alone.
 import ./ballots { Candidate, TooManyBallots }
+import ./lots { Lot }
 
 // Row a, column b, has the number of ballots that rank a, and rank b no lower. So row a, column a,
-// has all that rank a.
-pub type HeadToHead { candidate_count: Size, cells: List<Int> }
+// has all that rank a. The columns are in bands, which each come from one tally.
+pub type HeadToHead { bands: List<List<[Int; column_count]>> }
 
 // It has no candidates until a tally is added.
-pub fn HeadToHead.new() -> HeadToHead { HeadToHead { candidate_count: 0, cells: [] } }
+pub fn HeadToHead.new() -> HeadToHead { HeadToHead { bands: [] } }
 
-// The tally has to have been carried.
-pub fn HeadToHead.add(edit self, tally: Tally) {
-  @candidate_count = tally.totals.size
-  @cells.grow_to(@candidate_count * @candidate_count, 0)
-  for candidate in 0..@candidate_count {
-    edit row = @cells.chunk(candidate, @candidate_count)[tally.first..].first_items(column_count)
-    for column in 0..row.size { row[column] = tally.totals[candidate][column] }
+// Adds the next band.
+pub fn HeadToHead.add(edit self, take tally: Tally) {
+  proved require tally.is_carried()
+  claim @band_count() == (old self).band_count() + 1
+  claim every candidate in 0..tally.row_count() {
+    every rival in 0..32 * @band_count() {
+      @cell(candidate, rival)
+        == if rival < 32 * (old self).band_count() {
+          (old self).cell(candidate, rival)
+        } else {
+          tally.value(cell_for(candidate, rival))
+        }
+    }
   }
+
+  @bands.push(take tally.totals)
 }
 
 // Returns how many ballots rank `candidate` above `rival`, or rank `candidate` and not `rival`.
 pub fn HeadToHead.preferring(self, candidate: Candidate, rival: Candidate) -> Int {
-  require candidate < @candidate_count, rival < @candidate_count
+  claim result == @cell(candidate, candidate) - @cell(candidate, rival)
 
-  row = candidate * @candidate_count
-  @cells[row + candidate] - @cells[row + rival]
+  @bands[candidate / column_count][candidate][candidate % column_count]
+    - @bands[rival / column_count][candidate][rival % column_count]
+}
+
+// Whether `preferring` gives the totals of these ballots, for every two candidates.
+pub spec fn HeadToHead.is_of(self, ballots: [Lot], candidate_count: Int) -> Bool {
+  every candidate in 0..candidate_count {
+    every rival in 0..candidate_count {
+      candidate == rival
+        or @cell(candidate, candidate) - @cell(candidate, rival)
+          == lots.preferring(ballots, candidate, rival)
+    }
+  }
+}
+
+pub spec fn HeadToHead.band_count(self) -> Int { @bands.size }
+
+pub spec fn HeadToHead.cell(self, candidate: Int, rival: Int) -> Int {
+  if 0 <= rival and rival / column_count < @bands.size {
+    carried(@bands[rival / column_count], cell_for(candidate, rival))
+  } else {
+    0
+  }
+}
+
+pub spec fn cell_for(candidate: Int, rival: Int) -> Cell {
+  Cell { row: candidate, column: max(rival, 0) % column_count }
 }
 
 pub const column_count = 32

@@ -5,8 +5,8 @@ import ./samples { Built, Sample }
 import ./tree { Tree }
 
 fn totals_of(built: Built) -> HeadToHead {
-  var totals = HeadToHead()
-  expect Tree.read(built.bytes, built.candidate_count, tally => totals.add(tally)) is not none
+  found = Tree.read(built.bytes, built.candidate_count, with_totals: true)
+  some((_, some(totals))) = found else panic("the builder's tree was refused")
   totals
 }
 

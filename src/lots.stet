@@ -51,3 +51,48 @@ pub proof fn each_counts_once(ballots: [Lot], is_standing: [Bool]) {
     }
   }
 }
+
+// How many ballots rank `candidate` above `rival`, or rank `candidate` and not `rival`.
+pub spec fn preferring(ballots: [Lot], candidate: Int, rival: Int) -> Int {
+  ballots.sum(
+    lot => if lot.ranking.first_where(choice => choice == candidate or choice == rival)
+        == candidate {
+      lot.copies
+    } else {
+      0
+    }
+  )
+}
+
+// Whether voters could have cast these. No lot has fewer than no ballots, and each ranks only real
+// candidates, once each.
+pub spec fn are_possible(ballots: [Lot], candidate_count: Int) -> Bool {
+  every lot in ballots { lot.copies >= 0 and is_ranking(lot.ranking, candidate_count) }
+}
+
+pub spec fn is_ranking(ranking: [Int], candidate_count: Int) -> Bool {
+  every at, choice in ranking {
+    0 <= choice < candidate_count and every earlier in 0..at { ranking[earlier] != choice }
+  }
+}
+
+pub spec fn just_two(candidate_count: Int, candidate: Int, rival: Int) -> List<Bool> {
+  range_list(0, candidate_count).map(each => each == candidate or each == rival)
+}
+
+// A head-to-head total is a candidate's votes with only the rival left.
+pub proof fn preferring_is_a_count(
+  ballots: [Lot],
+  candidate_count: Int,
+  candidate: Int,
+  rival: Int,
+) {
+  require 0 <= candidate < candidate_count, 0 <= rival < candidate_count
+  claim preferring(ballots, candidate, rival)
+    == votes_for(ballots, just_two(candidate_count, candidate, rival), candidate)
+
+  prove every lot in ballots {
+    top_choice(lot.ranking, just_two(candidate_count, candidate, rival))
+      == lot.ranking.first_where(choice => choice == candidate or choice == rival)
+  }
+}

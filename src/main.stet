@@ -4,7 +4,6 @@ import io
 import ./ballot_text { BadLine }
 import ./ballots { Candidate }
 import ./election { Election, Packed }
-import ./head_to_head { HeadToHead, Tally }
 import ./input { Ballots }
 import ./made_up
 import ./report { Report }
@@ -85,10 +84,10 @@ fn read_ballots(file: cli.FileOrDash, out: Path? = none) -> Ballots {
   }
 }
 
-fn unpack(file: [u8], add_totals: fn(Tally)) -> Election {
+fn unpack(file: [u8], with_totals: Bool) -> Election {
   from file
 
-  Election.unpack(file, add_totals) catch e { fail failure(:bad_ballots, e.message) }
+  Election.unpack(file, with_totals) catch e { fail failure(:bad_ballots, e.message) }
 }
 
 fn named_by(option: LogLine, lists: [Text], roster: Roster) -> List<Candidate> {
@@ -102,8 +101,8 @@ fn count(file: cli.FileOrDash, options: CountOptions) {
     :packed(bytes) => bytes
   }
 
-  var totals = HeadToHead()
-  Election { roster, tree } = unpack(packed, tally => totals.add(tally))
+  unpacked = unpack(packed, with_totals: true)
+  (roster, tree) = (unpacked.roster, unpacked.tree)
   withdrawn = named_by("--withdrawn", options.withdrawn, roster)
   tie_order = named_by("--tie-order", options.tie_order, roster)
   report = Report {
@@ -112,7 +111,7 @@ fn count(file: cli.FileOrDash, options: CountOptions) {
     withdrawn,
     tie_order,
     rounds: rounds.count(tree, withdrawn, tie_order),
-    head_to_head: totals,
+    head_to_head: unpacked.head_to_head else panic("the totals were asked for"),
   }
 
   io.with_stdout(add => add(report.text())) catch e { fail failure(:output_lost, "{e}") }
@@ -128,8 +127,8 @@ fn pack(file: cli.FileOrDash, out: cli.File) {
   packed = match read_ballots(file, out.path()) {
     :listed(poll) => poll.pack()
     :packed(bytes) => {
-      tree = unpack(bytes, _ => {}).tree
-      Packed { cast: tree.cast, node_count: tree.node_count(), file: bytes }
+      unpacked = unpack(bytes, with_totals: false)
+      Packed { cast: unpacked.tree.cast, node_count: unpacked.tree.node_count(), file: bytes }
     }
   }
 

@@ -60,7 +60,8 @@ pub fn with_spare(bytes: [u8]) -> List<u8> { concat([bytes, [u8(0xff); bits.spar
 pub fn Sample.built(self) -> Built { build(@box()) }
 
 pub fn Built.tree(self) -> Tree {
-  Tree.read(@bytes, @candidate_count, _ => {}) else panic("the builder's tree was refused")
+  (tree, _) = Tree.read(@bytes, @candidate_count) else panic("the builder's tree was refused")
+  tree
 }
 
 // Returns the ballots that a tree holds, in dictionary order.

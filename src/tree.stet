@@ -6,14 +6,14 @@
 // That takes two bits a node, beside its candidate and its count. Most nodes of a large tree hold
 // one ballot, and then the count takes one bit too.
 part tree_format, tree_meaning, tree_opening, tree_walk
-part proofs/tree, proofs/tree_counts, proofs/tree_opening, proofs/tree_walk
+part proofs/tree, proofs/tree_check, proofs/tree_counts, proofs/tree_opening, proofs/tree_walk
 
 import cursor { Cursor }
 import masks
 import parallel
 import ./ballots { Candidate }
 import ./bits { Counted, Flags, Numbers, Skips, overrun }
-import ./head_to_head { Cell, Tally }
+import ./head_to_head { Cell, HeadToHead, Tally }
 import ./lots { Lot }
 
 // A tree borrows its bytes, which builder.stet writes.

@@ -72,11 +72,9 @@ test "so do trees whose levels end at or near the end of a word" {
 
 test "a tree that's cut short, or has more after it, is refused" {
   bytes = samples.forking(5, 30, seed: 5).built().bytes
-  for size in 0..bytes.size {
-    expect Tree.read(bytes[..size], 5, _ => {}) is none
-  }
+  for size in 0..bytes.size { expect Tree.read(bytes[..size], 5) is none }
 
-  expect Tree.read(bytes + [0], 5, _ => {}) is none
+  expect Tree.read(bytes + [0], 5) is none
 }
 
 // This is what's left to stop a forged file, whose checksum is right.
@@ -86,7 +84,7 @@ test "whatever byte is changed, a tree is refused or else holds possible ballots
     for byte in 0..256 {
       var bytes = copy original
       bytes[at] = u8(byte)
-      tree = Tree.read(bytes, 5, _ => {}) else continue
+      (tree, _) = Tree.read(bytes, 5) else continue
       found = samples.unpack(tree)
       expect found.size == tree.cast and found.is_sorted()
       expect found.all(ballot => ballot.all(c => c < 5) and Set.of(ballot).size == ballot.size)
@@ -125,7 +123,7 @@ fn plain_verdict(bytes: [u8], candidate_count: Size) -> Bool {
 }
 
 fn expect_plain_verdict(bytes: [u8], candidate_count: Size) {
-  is_accepted = Tree.read(bytes, candidate_count, _ => {}) is not none
+  is_accepted = Tree.read(bytes, candidate_count) is not none
   expect is_accepted == plain_verdict(bytes, candidate_count)
 }
 
@@ -155,5 +153,5 @@ test "it agrees on levels that are longer than a run" {
 test "a repeat that would overflow a total is refused, and doesn't crash" {
   var box = BallotBox(40)
   box.add([0, 35, 35], Int.max_value() - each(0, Int.max_value() / 2))
-  expect Tree.read(samples.build(box).bytes, 40, _ => {}) is none
+  expect Tree.read(samples.build(box).bytes, 40) is none
 }

@@ -7,25 +7,58 @@
 part of tree
 
 // Returns none unless the bytes are a tree that some real ballots would give, and then
-// `bits.spare_bytes` more. The walk that checks this also gives the head-to-head totals, which go
-// to `add_totals`.
-pub fn Tree.read(bytes: [u8], candidate_count: Size, add_totals: fn(Tally)) -> Tree? {
+// `bits.spare_bytes` more. The walk that checks this also gives the head-to-head totals, which take
+// a lot of memory if there are very many candidates.
+pub fn Tree.read(
+  bytes: [u8],
+  candidate_count: Size,
+  with_totals: Bool = false,
+) -> (Tree, HeadToHead?)? {
   from bytes
-
-  tree = try Tree.read_shape(bytes, candidate_count)
-  {
-    for first in 0..candidate_count by head_to_head.column_count { add_totals(tree.walk(first)) }
-  } catch _ {
-    return none
+  claim if result is some((tree, totals)) {
+    tree.candidate_count == candidate_count and (totals is not none) == with_totals
   }
 
-  tree
+  // No branch hands on more ballots than it holds, and no ballot ranks anyone twice.
+  claim if result is some((tree, _)) { lots.are_possible(tree.ballots(), candidate_count) }
+
+  // A head-to-head total is the number of ballots that rank one candidate above the other.
+  claim if result is some((tree, some(totals))) { totals.is_of(tree.ballots(), candidate_count) }
+
+  tree = try Tree.read_shape(bytes, candidate_count)
+  var totals = HeadToHead()
+  for band in 0..(candidate_count + 31) / head_to_head.column_count {
+    invariant every done in 0..band { tree.scored_below(0, 0, 32 * done, :faults) == 0 }
+    invariant if with_totals { tree.has_cells(totals, band) }
+
+    tally = tree.walk(band * head_to_head.column_count) catch _ { return none }
+    prove every measure: Measure {
+      measured(tally, measure) == tree.scored_below(0, 0, 32 * band, measure)
+    } by {
+      tree.nothing_is_before_first(0, 32 * band, measure)
+    }
+
+    prove tree.scored_below(0, 0, 32 * band, :faults) == measured(tally, :faults)
+    prove every candidate in 0..candidate_count {
+      every rival in 32 * band..32 * band + 32 {
+        tree.cell_below(0, 0, candidate, rival)
+          == measured(tally, :ballots(head_to_head.cell_for(candidate, rival)))
+      }
+    }
+
+    if with_totals { totals.add(tally) }
+  }
+
+  prove tree.is_clean(0, 0)
+  proof tree.clean_branch_is_possible(0, 0, [])
+  proof if with_totals { tree.cells_are_all_totals(totals) }
+  (tree, if with_totals { some(totals) } else { none })
 }
 
 // The tree can be walked, but its candidates and counts could be anything.
 fn Tree.read_shape(bytes: [u8], candidate_count: Size) -> Tree? {
   require candidate_count > 0
-  claim if result is some(tree) { tree.candidate_count == candidate_count }
+  claim if result is some(tree) { tree.candidate_count == candidate_count and tree.cast >= 0 }
 
   var input = cursor.new(bytes), arrays = List<Arrays>()
   cast = try read_number(edit input)

@@ -8,7 +8,6 @@ import ./input { Ballots }
 import ./made_up
 import ./report { Report }
 import ./roster { Roster }
-import ./rounds
 
 // Rechecks a ranked-choice count.
 type Command =
@@ -96,24 +95,20 @@ fn named_by(option: LogLine, lists: [Text], roster: Roster) -> List<Candidate> {
 }
 
 fn count(file: cli.FileOrDash, options: CountOptions) {
+  // It prints the whole report and nothing else, even if the count stops at a tie.
+  claim if succeeds or fails Failure { status: :unbroken_tie, .. } {
+    any Report.text(_) returned text { io.printed() == text.bytes }
+  }
+
   packed = match read_ballots(file) {
     :listed(poll) => poll.pack().file
     :packed(bytes) => bytes
   }
 
   unpacked = unpack(packed, with_totals: true)
-  (roster, tree) = (unpacked.roster, unpacked.tree)
-  withdrawn = named_by("--withdrawn", options.withdrawn, roster)
-  tie_order = named_by("--tie-order", options.tie_order, roster)
-  report = Report {
-    roster,
-    cast: tree.cast,
-    withdrawn,
-    tie_order,
-    rounds: rounds.count(tree, withdrawn, tie_order),
-    head_to_head: unpacked.head_to_head else panic("the totals were asked for"),
-  }
-
+  withdrawn = named_by("--withdrawn", options.withdrawn, unpacked.roster)
+  tie_order = named_by("--tie-order", options.tie_order, unpacked.roster)
+  report = Report(unpacked, withdrawn, tie_order)
   io.with_stdout(add => add(report.text())) catch e { fail failure(:output_lost, "{e}") }
   if report.rounds.any(round => round.decision is :stop(:unbroken_tie(_))) {
     fail failure(

@@ -1,110 +1,178 @@
 // Words a count for the people who check it.
+part report_wording
+
 import unicode
 import ./ballots { Candidate }
 import ./decision { Drop, Outcome }
-import ./head_to_head { HeadToHead }
-import ./roster { Roster }
+import ./election { Election }
 import ./rounds { Round }
 
-pub data Report {
-  roster: Roster,
-  cast: Int,
+pub type Report {
+  election: read Election,
   withdrawn: List<Candidate>,
   tie_order: List<Candidate>,
-  rounds: List<Round>,
-  head_to_head: HeadToHead,
+  pub readonly rounds: List<Round>,
+}
+  // Its rounds are a count of the election's ballots, with the options that its heading gives.
+  claim every round in @rounds {
+    rounds.is_count_of(@election.tree.ballots(), round.votes, round.exhausted)
+  }
+  claim every round in @rounds {
+    decision.follows_rules(round.decision, round.votes, @tie_order)
+  }
+  claim @rounds.size > 0
+    and rounds.opens_without(@rounds[0].votes, @withdrawn, @election.roster.size())
+
+// The election has to have its head-to-head totals.
+pub fn Report.new(
+  election: Election,
+  take withdrawn: List<Candidate>,
+  take tie_order: List<Candidate>,
+) -> Report {
+  from election
+
+  counted = rounds.count(election.tree, withdrawn, tie_order)
+  Report { election, withdrawn, tie_order, rounds: counted }
 }
 
 pub fn Report.text(self) -> Text {
-  var sections: List<Text> = [@heading()]
+  // Every tie for last place is disclosed.
+  claim every round in @rounds { @discloses_tie(result, round) }
+
+  var text = @heading()
   for at, round in @rounds {
-    votes = "Round {at + 1}\n{@votes_table(round)}"
-    match round.decision {
-      :drop(drop) => sections.push(votes + @transfer(drop, round, @rounds[at + 1]))
-      :stop(outcome) => sections.extend([votes, @conclusion(outcome, round)])
+    invariant every done in @rounds[..at] { @discloses_tie(text, done) }
+
+    section = @section(at)
+    prove every done in @rounds[..at] { @discloses_tie(text.bytes + "\n" + section, done) } by {
+      @disclosure_stays("", text, "\n".bytes + section, done)
     }
+
+    proof @disclosure_stays(text.bytes + "\n", section, "", round)
+    text.add("\n{section}")
   }
 
-  if @head_to_head_table() is some(pairs) { sections.push("Head to head\n{pairs}") }
-  sections.join("\n")
+  pairs = @head_to_head_rows()
+  if pairs.is_empty() { return text }
+  ending = "\nHead to head\n{indented_table("  ", pairs)}"
+  prove every round in @rounds { @discloses_tie(text.bytes + ending, round) } by {
+    @disclosure_stays("", text, ending, round)
+  }
+
+  text + ending
 }
 
 fn Report.heading(self) -> Text {
-  var text = "Ballots cast: {@cast.with_commas()}\n"
-  if not @withdrawn.is_empty() { text.add("Withdrawn: {@roster.list(@withdrawn)}\n") }
-  if not @tie_order.is_empty() { text.add("Tie order: {@roster.list(@tie_order)}\n") }
+  var text = "Ballots cast: {@election.tree.cast.with_commas()}\n"
+  if not @withdrawn.is_empty() { text.add("Withdrawn: {@election.roster.list(@withdrawn)}\n") }
+  if not @tie_order.is_empty() { text.add("Tie order: {@election.roster.list(@tie_order)}\n") }
   text
 }
 
-fn Report.votes_table(self, round: Round) -> Text {
+fn Report.section(self, at: Size) -> Text {
+  require at < @rounds.size
+  claim @discloses_tie(result, @rounds[at])
+
+  round = @rounds[at]
+  votes = "Round {at + 1}\n{indented_table("  ", @votes_rows(round))}"
+  (notice, rest) = match round.decision {
+    :drop(drop) => (@broken_tie(drop, round), @transfer(drop, round, @rounds[at + 1]))
+    :stop(outcome) => ("\n{@conclusion(outcome, round)}", "")
+  }
+
+  proof if round.decision is :stop(outcome) {
+    @disclosure_stays("\n", @conclusion(outcome, round), "", round)
+  }
+
+  proof @disclosure_stays(votes, notice, rest, round)
+  votes + notice + rest
+}
+
+fn Report.votes_rows(self, round: Round) -> List<List<Text>> {
   var rows = List<List<Text>>(), total = round.exhausted
   for candidate, each in round.votes {
     votes = each else continue
-    rows.push([@roster.names[candidate], votes.with_commas()])
+    rows.push([@election.roster.names[candidate], votes.with_commas()])
     total += votes
   }
 
   rows.push(["(exhausted)", round.exhausted.with_commas()])
   rows.push(["(total)", total.with_commas()])
-  indented_table("  ", rows)
+  rows
+}
+
+// This is empty if there was no tie.
+fn Report.broken_tie(self, drop: Drop, round: Round) -> Text {
+  proved require round.decision == :drop(drop),
+    decision.follows_rules(round.decision, round.votes, @tie_order)
+  claim @discloses_tie(result, round)
+  claim result.is_empty() == (drop.last_place.size == 1)
+
+  if drop.last_place.size == 1 { return "" }
+  notice = "{@tie(drop.last_place, round)} Of these, the tie order names {@election.roster.names[drop.loser]} first."
+  proof contains_middle("  ", notice, "\n")
+  "  {notice}\n"
 }
 
 // What each candidate received is the difference between this round and the next.
 fn Report.transfer(self, drop: Drop, round: Round, next: Round) -> Text {
-  (name, moved) = (@roster.names[drop.loser], votes_of(round, drop.loser))
-  var text = ""
-  if drop.last_place.size > 1 {
-    text.add("  {@tie(drop.last_place, round)} Of these, the tie order names {name} first.\n")
-  }
-
-  if moved == 0 {
-    return text + "  {name} is dropped, with no ballots to transfer.\n"
-  }
+  (name, moved) = (@election.roster.names[drop.loser], votes_of(round, drop.loser))
+  if moved == 0 { return "  {name} is dropped, with no ballots to transfer.\n" }
 
   var rows = List<List<Text>>()
   for candidate, each in next.votes {
     gain = (each else continue) - votes_of(round, candidate)
-    rows.push(["to {@roster.names[candidate]}", gain.with_commas()])
+    rows.push(["to {@election.roster.names[candidate]}", gain.with_commas()])
   }
 
   rows.push(["(exhausted)", (next.exhausted - round.exhausted).with_commas()])
   branches = round.branches_moved.with_noun("branch", "branches")
-  text.add("  {name} is dropped. Transfer of {moved.with_noun("ballot")}, in {branches}:\n")
-  text + indented_table("    ", rows)
+  "  {name} is dropped. Transfer of {moved.with_noun("ballot")}, in {branches}:\n"
+    + indented_table("    ", rows)
 }
 
 fn Report.tie(self, tied: [Candidate], round: Round) -> Text {
+  claim result == @tie_words(tied, round)
+
   votes = votes_of(round, tied[0]).with_noun("vote")
-  "Tie for last place, with {votes} each: {@roster.list(tied)}."
+  "Tie for last place, with {votes} each: {@election.roster.list(tied)}."
 }
 
 fn Report.conclusion(self, outcome: Outcome, round: Round) -> Text {
+  claim if outcome is :unbroken_tie(tied) { result.bytes.contains(@tie_words(tied, round)) }
+
   match outcome {
     :winner(winner) => {
-      live = (@cast - round.exhausted).with_noun("ballot")
+      live = (@election.tree.cast - round.exhausted).with_noun("ballot")
       votes = votes_of(round, winner).with_commas()
-      "Winner: {@roster.names[winner]}, with {votes} of the {live} not exhausted.\n"
+      "Winner: {@election.roster.names[winner]}, with {votes} of the {live} not exhausted.\n"
     }
     :no_votes => "No winner: no ballot ranks a candidate who is standing.\n"
     :unbroken_tie(tied) => {
-      "{@tie(tied, round)}\nNo winner yet: the count needs a tie order that names each of them.\n"
+      (notice, request) = (
+        @tie(tied, round),
+        "\nNo winner yet: the count needs a tie order that names each of them.\n",
+      )
+      proof contains_middle("", notice, request)
+      notice + request
     }
   }
 }
 
-// Returns none if fewer than two candidates stood.
-fn Report.head_to_head_table(self) -> Text? {
+// There's a row for each two candidates who stood.
+fn Report.head_to_head_rows(self) -> List<List<Text>> {
+  totals = @election.head_to_head else panic("the election has its totals")
   var rows = List<List<Text>>()
   stood = @rounds[0].votes.map(votes => votes is not none)
-  for a, a_name in @roster.names {
-    for b in a + 1..@roster.size() {
+  for a, a_name in @election.roster.names {
+    for b in a + 1..@election.roster.size() {
       if not (stood[a] and stood[b]) { continue }
-      (for_a, for_b) = (@head_to_head.preferring(a, b), @head_to_head.preferring(b, a))
-      neither = @cast - for_a - for_b
+      (for_a, for_b) = (totals.preferring(a, b), totals.preferring(b, a))
+      neither = @election.tree.cast - for_a - for_b
       rows.push([
         a_name,
         for_a.with_commas(),
-        @roster.names[b],
+        @election.roster.names[b],
         for_b.with_commas(),
         "(neither)",
         neither.with_commas(),
@@ -112,7 +180,7 @@ fn Report.head_to_head_table(self) -> Text? {
     }
   }
 
-  if rows.is_empty() { none } else { indented_table("  ", rows) }
+  rows
 }
 
 fn votes_of(round: Round, candidate: Candidate) -> Int {

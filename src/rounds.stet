@@ -155,7 +155,7 @@ spec fn excludes(votes: [Int?], withdrawn: [Candidate]) -> Bool {
 }
 
 // Whether everyone is standing who hasn't withdrawn, and nobody else.
-spec fn opens_without(votes: [Int?], withdrawn: [Candidate], candidate_count: Int) -> Bool {
+pub spec fn opens_without(votes: [Int?], withdrawn: [Candidate], candidate_count: Int) -> Bool {
   votes.size == candidate_count
     and every candidate in 0..votes.size { (votes[candidate] is none) == withdrawn.has(candidate) }
 }

@@ -96,3 +96,23 @@ pub proof fn preferring_is_a_count(
       == lot.ranking.first_where(choice => choice == candidate or choice == rival)
   }
 }
+
+// Dropping others never takes a vote from a candidate, or brings an exhausted ballot back.
+pub proof fn dropping_takes_nothing(ballots: [Lot], before: [Bool], after: [Bool]) {
+  require every lot in ballots { lot.copies >= 0 }
+  require every candidate in 0..after.size { not after[candidate] or stands(before, candidate) }
+  claim 0 <= exhausted(ballots, before) <= exhausted(ballots, after)
+  claim every candidate in 0..after.size {
+    if after[candidate] {
+      0 <= votes_for(ballots, before, candidate) <= votes_for(ballots, after, candidate)
+    }
+  }
+
+  prove every lot in ballots {
+    if top_choice(lot.ranking, before) is some(top) {
+      not stands(after, top) or top_choice(lot.ranking, after) == top
+    } else {
+      top_choice(lot.ranking, after) is none
+    }
+  }
+}

@@ -5,6 +5,7 @@ import unicode
 import ./ballots { Candidate }
 import ./decision { Drop, Outcome }
 import ./election { Election }
+import ./lots
 import ./rounds { Round }
 
 pub type Report {
@@ -89,8 +90,17 @@ fn Report.section(self, at: Size) -> Text {
 }
 
 fn Report.votes_rows(self, round: Round) -> List<List<Text>> {
+  claim result
+    == @rows_of_votes(round.votes, round.votes.size) + [
+      ["(exhausted)".bytes, decimal_with_commas(round.exhausted)],
+      ["(total)".bytes, decimal_with_commas(decision.total(round.votes) + round.exhausted)],
+    ]
+
   var rows = List<List<Text>>(), total = round.exhausted
   for candidate, each in round.votes {
+    invariant total == round.exhausted + decision.total(round.votes[..candidate])
+    invariant rows == @rows_of_votes(round.votes, candidate)
+
     votes = each else continue
     rows.push([@election.roster.names[candidate], votes.with_commas()])
     total += votes
@@ -141,6 +151,12 @@ fn Report.tie(self, tied: [Candidate], round: Round) -> Text {
 fn Report.conclusion(self, outcome: Outcome, round: Round) -> Text {
   claim if outcome is :unbroken_tie(tied) { result.bytes.contains(@tie_words(tied, round)) }
 
+  claim if outcome is :winner(winner) {
+    result.bytes.starts_with("Winner: ".bytes + @name(winner) + ", ")
+  }
+
+  claim outcome is :winner(_) or not result.starts_with("Winner")
+
   match outcome {
     :winner(winner) => {
       live = (@election.tree.cast - round.exhausted).with_noun("ballot")
@@ -161,11 +177,19 @@ fn Report.conclusion(self, outcome: Outcome, round: Round) -> Text {
 
 // There's a row for each two candidates who stood.
 fn Report.head_to_head_rows(self) -> List<List<Text>> {
+  spec size = @election.roster.size()
+  claim result == range_list(0, size).flat_map(a => @rows_of_pairs(a, size))
+
   totals = @election.head_to_head else panic("the election has its totals")
   var rows = List<List<Text>>()
   stood = @rounds[0].votes.map(votes => votes is not none)
   for a, a_name in @election.roster.names {
+    invariant rows == range_list(0, a).flat_map(done => @rows_of_pairs(done, size))
+
     for b in a + 1..@election.roster.size() {
+      invariant rows
+        == range_list(0, a).flat_map(done => @rows_of_pairs(done, size)) + @rows_of_pairs(a, b)
+
       if not (stood[a] and stood[b]) { continue }
       (for_a, for_b) = (totals.preferring(a, b), totals.preferring(b, a))
       neither = @election.tree.cast - for_a - for_b

@@ -59,3 +59,38 @@ proof fn Report.disclosure_stays(self, before: [u8], text: [u8], after: [u8], ro
     contains_more(before, text, after, @tie_words(tied, round))
   }
 }
+
+// A row for each candidate before `end` who's standing, in the order of the list.
+spec fn Report.rows_of_votes(self, votes: [Int?], end: Int) -> List<List<[u8]>> {
+  range_list(0, end).flat_map(candidate => {
+    if votes.get(candidate) is some(some(count)) {
+      [[@name(candidate), decimal_with_commas(count)]]
+    } else {
+      []
+    }
+  })
+}
+
+spec fn Report.stood(self, candidate: Int) -> Bool {
+  every each in @withdrawn { each != candidate }
+}
+
+// A row for each rival before `end` who's listed after the candidate, if neither withdrew.
+spec fn Report.rows_of_pairs(self, candidate: Int, end: Int) -> List<List<[u8]>> {
+  range_list(candidate + 1, end).flat_map(rival => {
+    if @stood(candidate) and @stood(rival) { [@row_of_pair(candidate, rival)] } else { [] }
+  })
+}
+
+spec fn Report.row_of_pair(self, a: Int, b: Int) -> List<[u8]> {
+  ballots = @election.tree.ballots()
+  (for_a, for_b) = (lots.preferring(ballots, a, b), lots.preferring(ballots, b, a))
+  [
+    @name(a),
+    decimal_with_commas(for_a),
+    @name(b),
+    decimal_with_commas(for_b),
+    "(neither)",
+    decimal_with_commas(@election.tree.cast - for_a - for_b),
+  ]
+}

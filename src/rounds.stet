@@ -31,6 +31,15 @@ pub fn count(tree: Tree, withdrawn: [Candidate], tie_order: [Candidate]) -> List
   claim opens_without(result[0].votes, withdrawn, tree.candidate_count)
   claim every at in 1..result.size { leads_to(result[at - 1], result[at].votes) }
 
+  // No transfer takes a vote from a candidate who's still standing, or revives an exhausted ballot.
+  claim every at in 1..result.size {
+    if lots.are_possible(tree.ballots(), tree.candidate_count) {
+      only_gains(result[at - 1], result[at])
+    }
+  } by {
+    counts_only_gain(tree, result[at - 1], result[at])
+  }
+
   // Nobody who has withdrawn ever gets a vote.
   claim every round in result { excludes(round.votes, withdrawn) }
 
@@ -132,6 +141,14 @@ pub spec fn is_count_of(ballots: [Lot], votes: [Int?], exhausted: Int) -> Bool {
   exhausted == lots.exhausted(ballots, standing_in(votes)) and every candidate, each in votes {
     if each is some(count) {
       count == lots.votes_for(ballots, standing_in(votes), candidate)
+    }
+  }
+}
+
+spec fn only_gains(round: Round, next: Round) -> Bool {
+  0 <= round.exhausted <= next.exhausted and every candidate, each in next.votes {
+    if each is some(later) {
+      round.votes.get(candidate) is some(some(earlier)) and 0 <= earlier <= later
     }
   }
 }

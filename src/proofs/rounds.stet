@@ -109,3 +109,12 @@ proof fn dropping_frees_branches(tree: Tree, piles: [Pile?], loser: Int, pile: P
     pile_votes(tree, pile, loser, query)
   }
 }
+
+proof fn counts_only_gain(tree: Tree, round: Round, next: Round) {
+  require lots.are_possible(tree.ballots(), tree.candidate_count), leads_to(round, next.votes)
+  require is_count_of(tree.ballots(), round.votes, round.exhausted),
+    is_count_of(tree.ballots(), next.votes, next.exhausted)
+  claim only_gains(round, next)
+
+  lots.dropping_takes_nothing(tree.ballots(), standing_in(round.votes), standing_in(next.votes))
+}

@@ -5,6 +5,7 @@
 import masks
 import sorted/numbers
 import ./bits
+import ./fingerprint { key_of, mark_of }
 
 // A candidate's position in the list of candidates.
 pub type Candidate = Size
@@ -27,6 +28,7 @@ pub type BallotBox {
   pub readonly candidate_count: Size,
   pub readonly digits: Digits,
   pub readonly cast: Int,
+  pub readonly fingerprint: u64,
   short_bits: BitCount,     // Rankings that fit in this many bits are only counted,
   short_counts: List<Int>,  // and these are their counts.
   bucket_bits: BitCount,    // How much of a head picks its bucket.
@@ -54,6 +56,7 @@ pub fn BallotBox.new(candidate_count: Size) -> BallotBox {
     candidate_count,
     digits: Digits { width, per_word: 62 / width },
     cast: 0,
+    fingerprint: 0,
     short_bits,
     short_counts: List.filled(1 << short_bits, 0),
     bucket_bits,
@@ -82,6 +85,10 @@ fn BallotBox.add_words(edit self, words: [u64], copies: Int) {
   require copies > 0, words.size > 0
 
   @cast = @cast.checked_add(copies) else fail TooManyBallots {}
+  var key: u32 = 0
+  for number, word in words { key +%= key_of(word, number) }
+  @fingerprint +%= mark_of(key) *% u64(copies)
+
   head = words[0]
   if ends_within(head, @short_bits) {
     @short_counts[top_bits(head, @short_bits)] += copies
@@ -103,6 +110,13 @@ fn BallotBox.add_words(edit self, words: [u64], copies: Int) {
 // each kind has its own loop.
 pub inline fn BallotBox.add_heads(edit self, heads: [u64; 64], chosen: u64) {
   @cast = @cast.checked_add(chosen.count_ones()) else fail TooManyBallots {}
+  var marks: u64 = 0
+  for k in 0..64 {
+    marks +%= mark_of(key_of(heads[k], 0)) & (0 -% ((chosen >> k) & 1))
+  }
+
+  @fingerprint +%= marks
+
   (short_bits, bucket_bits) = (@short_bits, @bucket_bits)
   short = masks.bitmask_x64(k => ends_within(heads[k], short_bits))
   narrow = masks.bitmask_x64(k => is_narrow(heads[k], bucket_bits))
@@ -129,7 +143,14 @@ pub inline fn BallotBox.add_long(edit self, word_count: Size, next_word: fn() ->
   edit long = @buckets[top_bits(head, @bucket_bits)].long
   long.make_room(word_count, 8)
   long.latest.push(head)
-  for _ in 1..word_count { long.latest.push(next_word()) }
+  var key = key_of(head, 0)
+  for number in 1..word_count {
+    word = next_word()
+    long.latest.push(word)
+    key +%= key_of(word, number)
+  }
+
+  @fingerprint +%= mark_of(key)
 }
 
 inline fn ends_within(head: u64, count: BitCount) -> Bool { head <<% count == 0 }
@@ -177,6 +198,7 @@ pub fn BallotBox.join(edit self, take other: BallotBox) {
   require other.candidate_count == @candidate_count
 
   @cast = @cast.checked_add(other.cast) else fail TooManyBallots {}
+  @fingerprint +%= other.fingerprint
   for ranking, copies in other.short_counts {
     if copies > 0 { @short_counts[ranking] += copies }
   }

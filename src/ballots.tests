@@ -1,3 +1,7 @@
+import sim
+import tasks
+import ./election { Poll }
+import ./roster { Roster }
 import ./samples
 
 fn contents(take box: BallotBox) -> List<List<Candidate>> {
@@ -65,4 +69,14 @@ test "no ballot is lost when there are many different rankings" {
   sample = samples.Sample { candidate_count: 300, ballots }
   expect Set.of(ballots).size > 1 << 14
   expect contents(sample.box()) == ballots.sorted()
+}
+
+test "nothing is packed if a ballot goes missing after it was collected" {
+  var box = BallotBox(2)
+  box.add([1, 0], 3)
+  box.short_counts[box.short_counts.find(3) else panic("they were counted")] = 2
+  sim.allow_panics(1)
+  expect tasks.isolated(
+    () => Poll { roster: Roster.parse("A, B"), box }.pack()
+  ) fails tasks.StopReport { .. }
 }

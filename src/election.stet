@@ -41,12 +41,18 @@ pub table Unreadable | message: LogLine {
 }
 
 pub fn Poll.pack(take self) -> Packed {
-  cast = @box.cast
+  (cast, digits, collected) = (@box.cast, @box.digits, @box.fingerprint)
   var header = copy signature[..]
   cursor.put_length_prefixed(edit header, @roster.names.join(","))
   Built { bytes, node_count } = builder.build(take @box, header)
   var file = bytes
-  file.store_le64(file.size - 8, xxh.xxh64(file[..file.size - 8]))
+  (found, checksum) = parallel.both_complete(
+    () => tree.fingerprint_of(file[header.size..], @roster.size(), digits),
+    () => xxh.xxh64(file[..file.size - 8]),
+  )
+
+  if found != (cast, collected) { panic("the tree doesn't hold the ballots that were read") }
+  file.store_le64(file.size - 8, checksum)
   Packed { file, cast, node_count }
 }
 

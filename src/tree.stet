@@ -5,15 +5,16 @@
 // family) sit together, and the nth node that has children owns the nth family of the next level.
 // That takes two bits a node, beside its candidate and its count. Most nodes of a large tree hold
 // one ballot, and then the count takes one bit too.
-part tree_format, tree_meaning, tree_opening, tree_walk
+part tree_fingerprint, tree_format, tree_meaning, tree_opening, tree_walk
 part proofs/tree, proofs/tree_check, proofs/tree_counts, proofs/tree_opening, proofs/tree_walk
 
 import cursor { Cursor }
 import masks
 import parallel
-import ./ballots { Candidate }
+import ./ballots { Candidate, Digits }
 import ./bits { Counted, Flags, Numbers, Skips, overrun }
 import ./head_to_head { Cell, HeadToHead, Tally }
+import ./fingerprint
 import ./lots { Lot }
 
 // A tree borrows its bytes, which builder.stet writes.

@@ -49,6 +49,12 @@ fn read_whole(file: io.File, size: Size) -> List<u8> {
 
 // Like a `Reader`, this fails if the file has become shorter.
 fn fill(file: io.File, at: Int, edit bytes: [u8]) {
+  claim every contents: List<u8> {
+    if succeeds and io.holds(file.name, contents) and bytes.size > 0 {
+      appears_at(contents, bytes, at)
+    }
+  }
+
   if file.read_at(at, edit bytes) < bytes.size { fail file.error(:busy) }
 }
 
@@ -67,9 +73,13 @@ fn read_in_order(take reader: io.Reader, edit parser: Parser) {
 }
 
 // The part of a file that's still to be dealt out to the cores.
-type Pieces { start: Int, end: Int, piece_size: Size }
+type Pieces { start: Int, end: Int, piece_size: Size } where start <= end
 
 fn Pieces.next(edit self) -> (Int, Int)? {
+  // Each piece starts where the one before it ended, until the last ends with the file.
+  claim @end == old @end and (result is none) == (old @start == @end)
+  claim if result is some((start, end)) { start == old @start and end == @start }
+
   if @start == @end { return none }
   piece = (@start, @start + min(@piece_size, @end - @start))
   @start = piece.1
@@ -105,6 +115,47 @@ fn read_on_all_cores(file: io.File, pieces: Pieces, parser: Parser) -> Poll? {
   }
 }
 
+// Whether `cut` is the first place from `at` on where a line starts, or else the end of the file.
+spec fn is_cut(contents: [u8], at: Int, cut: Int) -> Bool {
+  0 < at <= cut <= contents.size
+    and (cut == contents.size or contents[cut - 1] == '\n')
+    and every earlier in at - 1..cut - 1 { contents[earlier] != '\n' }
+}
+
+spec fn cut_at(contents: [u8], at: Int) -> Int {
+  require 0 < at <= contents.size
+  decreases contents.size - at
+  claim is_cut(contents, at, result)
+
+  if at == contents.size or contents[at - 1] == '\n' { at } else { cut_at(contents, at + 1) }
+}
+
+// The lines that start from `start` up to `end`, each of them whole.
+spec fn lines_between(contents: [u8], start: Int, end: Int) -> [u8] {
+  require 0 < start <= end <= contents.size
+
+  contents[cut_at(contents, start)..cut_at(contents, end)]
+}
+
+proof fn first_feed_is_cut(contents: [u8], bytes: [u8], start: Int) {
+  require 0 < start, start + bytes.size <= contents.size, appears_at(contents, bytes, start - 1)
+  decreases bytes.size
+  claim cut_at(contents, start)
+    == if bytes.find('\n') is some(at) { start + at } else { cut_at(contents, start + bytes.size) }
+
+  if bytes.size > 0 { first_feed_is_cut(contents, bytes[1..], start + 1) }
+}
+
+// Wherever a file is cut, no byte is left out or read twice.
+pub proof fn pieces_fit_together(contents: [u8], start: Int, middle: Int, end: Int) {
+  require 0 < start <= middle <= end <= contents.size
+  claim lines_between(contents, start, middle) + lines_between(contents, middle, end)
+    == lines_between(contents, start, end)
+  claim if contents[start - 1] == '\n' {
+    lines_between(contents, start, contents.size) == contents[start..]
+  }
+}
+
 // A line belongs to the piece that it starts in. Returns where the piece's lines are in `buffer`.
 fn read_piece(
   start: Int,
@@ -113,15 +164,44 @@ fn read_piece(
   file_size: Int,
   edit buffer: List<u8>,
 ) -> (Int, Int) {
+  require 0 < start <= end <= file_size
+  claim never uses files except [files.read]
+  claim every contents: List<u8> {
+    if succeeds and io.holds(file.name, contents) and contents.size == file_size {
+      0 <= result.0 <= result.1 <= buffer.size
+        and buffer[result.0..result.1] == lines_between(contents, start, end)
+    }
+  }
+
   // This begins a byte early, to see whether a line ends just before the piece.
   (offset, size) = (start - 1, end - start)
   var filled = min(size + size / 256 + 1, file_size - offset)
   buffer.grow_to(filled, 0)
   fill(file, offset, edit buffer[..filled])
-  first = (buffer[..size].find('\n') else return (0, 0)) + 1
+  line_end = buffer[..size].find('\n')
+  prove every contents: List<u8> {
+    if io.holds(file.name, contents) and contents.size == file_size {
+      appears_at(contents, buffer[..filled], offset)
+        and cut_at(contents, start)
+          == if line_end is some(at) { start + at } else { cut_at(contents, end) }
+    }
+  } by {
+    first_feed_is_cut(contents, buffer[..size], start)
+  }
+
+  first = (line_end else return (0, 0)) + 1
 
   var searched = size
   loop {
+    invariant first <= size <= searched <= filled <= buffer.size and offset + filled <= file_size
+    invariant every contents: List<u8> {
+      if io.holds(file.name, contents) and contents.size == file_size {
+        appears_at(contents, buffer[..filled], offset)
+          and cut_at(contents, start) == offset + first
+          and every at in offset + size..offset + searched { contents[at] != '\n' }
+      }
+    }
+
     if buffer[searched..filled].find('\n') is some(at) { return (first, searched + at + 1) }
     if offset + filled == file_size { return (first, filled) }
     (searched, filled) = (filled, min(2 * filled, file_size - offset))

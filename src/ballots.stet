@@ -2,6 +2,8 @@
 //
 // Each ballot goes to the bucket for its first few choices, in as few bytes as its length allows.
 // A bucket is then usually small enough to be sorted inside the processor's cache.
+part ballots_added
+
 import masks
 import sorted/numbers
 import ./bits
@@ -16,7 +18,7 @@ pub data TooManyBallots {}
 // How a ranking is spelled in words. Each choice is a digit, which is the candidate plus 1, with
 // the first choice highest and zeros after the last. So words sort as their rankings do. The first
 // word is the head, and any others are the tail.
-pub data Digits { width: BitCount, per_word: Int where 1 <= it <= 62 }
+pub data Digits { width: BitCount, per_word: Int where 1 <= it <= 62 } where per_word * width <= 62
 
 pub type BitCount = Int where 1 <= it <= 62
 
@@ -33,7 +35,11 @@ pub type BallotBox {
   short_counts: List<Int>,  // and these are their counts.
   bucket_bits: BitCount,    // How much of a head picks its bucket.
   buckets: List<Bucket>,
+  added: ProofOnly<List<Spelled>>,
 }
+  // That the buckets keep these ballots isn't proved. It's what the fingerprint checks.
+  claim @cast == @added.sum(lot => lot.copies) and @fingerprint == fingerprint_of(@added)
+  claim every method { @digits == old @digits }
 
 type Bucket {
   narrow: Blocks<u32> = Blocks {},  // Single ballots with no more than 32 bits after the bucket's.
@@ -61,33 +67,59 @@ pub fn BallotBox.new(candidate_count: Size) -> BallotBox {
     short_counts: List.filled(1 << short_bits, 0),
     bucket_bits,
     buckets: List.filled(1 << bucket_bits, Bucket {}),
+    added: proof_only([]),
   }
 }
 
 // Adds some ballots with this ranking, which mustn't name a candidate twice.
 pub fn BallotBox.add(edit self, ranking: [Candidate], copies: Int) {
   require copies > 0, ranking.all(choice => choice < @candidate_count)
+  claim if succeeds {
+    @added == old @added + [Spelled { words: @digits.words_of(ranking), copies }]
+  }
 
-  if ranking.size <= @digits.per_word { return @add_words([@digits.spell(ranking)], copies) }
+  if ranking.size <= @digits.per_word {
+    prove @digits.words_of(ranking) == [@digits.word_at(ranking, 0)]
+    return @add_words([@digits.spell(ranking, 0)], copies)
+  }
 
-  var words = ranking.chunks(@digits.per_word).map(choices => @digits.spell(choices) | goes_on)
-  words[words.size - 1] &= ~goes_on
+  words = List.filled_by(
+    (ranking.size - 1) / @digits.per_word + 1,
+    number => @digits.spell(ranking, number * @digits.per_word),
+  )
+  prove words == @digits.words_of(ranking)
   @add_words(words, copies)
 }
 
-inline fn Digits.spell(self, choices: [Candidate]) -> u64 {
+// Returns the word that begins with the choice at `start`.
+inline fn Digits.spell(self, ranking: [Candidate], start: Size) -> u64 {
+  claim result == @word_at(ranking, start)
+
+  choices = ranking[start..].first_items(@per_word)
   var word: u64 = 0
-  for at, choice in choices { word |= u64(choice + 1) << (64 - (at + 1) * @width) }
-  word
+  for at, choice in choices {
+    invariant word == @spelling(ranking, start, at)
+
+    word |= u64(choice + 1) << (64 - (at + 1) * @width)
+  }
+
+  if start + @per_word < ranking.size { word | goes_on } else { word }
 }
 
 fn BallotBox.add_words(edit self, words: [u64], copies: Int) {
   require copies > 0, words.size > 0
+  claim if succeeds { @added == old @added + [Spelled { words, copies }] }
+
+  var key: u32 = 0
+  for number, word in words {
+    invariant key == key_in(words[..number])
+
+    key +%= key_of(word, number)
+  }
 
   @cast = @cast.checked_add(copies) else fail TooManyBallots {}
-  var key: u32 = 0
-  for number, word in words { key +%= key_of(word, number) }
   @fingerprint +%= mark_of(key) *% u64(copies)
+  @added = proof_only(@added + [Spelled { words, copies }])
 
   head = words[0]
   if ends_within(head, @short_bits) {
@@ -109,13 +141,25 @@ fn BallotBox.add_words(edit self, words: [u64], copies: Int) {
 // Adds one ballot for each head whose bit is set in `chosen`. Their lengths are hard to predict, so
 // each kind has its own loop.
 pub inline fn BallotBox.add_heads(edit self, heads: [u64; 64], chosen: u64) {
-  @cast = @cast.checked_add(chosen.count_ones()) else fail TooManyBallots {}
-  var marks: u64 = 0
-  for k in 0..64 {
-    marks +%= mark_of(key_of(heads[k], 0)) & (0 -% ((chosen >> k) & 1))
+  claim if succeeds {
+    every words: List<u64> {
+      @copies_of(words) == (old self).copies_of(words) + heads_like(heads, chosen, 64, words)
+    }
   }
 
+  var marks: u64 = 0
+  for k in 0..64 {
+    invariant marks == fingerprint_of(chosen_heads(heads, chosen, k))
+
+    prove key_in([heads[k]]) == key_of(heads[k], 0)
+    marks +%= if (chosen >> k) & 1 == 1 { mark_of(key_of(heads[k], 0)) } else { 0 }
+  }
+
+  proof chosen_heads_add_up(heads, chosen, 64)
+  proof fingerprints_add(@added, chosen_heads(heads, chosen, 64))
+  @cast = @cast.checked_add(chosen.count_ones()) else fail TooManyBallots {}
   @fingerprint +%= marks
+  @added = proof_only(@added + chosen_heads(heads, chosen, 64))
 
   (short_bits, bucket_bits) = (@short_bits, @bucket_bits)
   short = masks.bitmask_x64(k => ends_within(heads[k], short_bits))
@@ -134,23 +178,40 @@ pub inline fn BallotBox.add_heads(edit self, heads: [u64; 64], chosen: u64) {
   )
 }
 
-// Adds one ballot that has a tail. `next_word` gives each of its words in turn.
-pub inline fn BallotBox.add_long(edit self, word_count: Size, next_word: fn() -> u64) {
+// Adds one ballot that has a tail. `word_at` gives each of its words.
+pub inline fn BallotBox.add_long(edit self, word_count: Size, word_at: fn(Size) -> u64) {
   require word_count > 1
+  claim if succeeds {
+    @added.size == old @added.size + 1
+      and @added[..@added.size - 1] == old @added
+      and @added[@added.size - 1].copies == 1
+  }
+
+  claim if succeeds {
+    @latest_words().size == word_count
+      and every number in 0..word_count { @latest_words()[number] == word_at(number) }
+  }
 
   @cast = @cast.checked_add(1) else fail TooManyBallots {}
-  head = next_word()
+  head = word_at(0)
   edit long = @buckets[top_bits(head, @bucket_bits)].long
   long.make_room(word_count, 8)
   long.latest.push(head)
   var key = key_of(head, 0)
+  spec var words = List<u64>() + [head]
   for number in 1..word_count {
-    word = next_word()
+    invariant key == key_in(words)
+      and words.size == number
+      and every done in 0..number { words[done] == word_at(done) }
+
+    word = word_at(number)
+    spec words = words + [word]
     long.latest.push(word)
     key +%= key_of(word, number)
   }
 
   @fingerprint +%= mark_of(key)
+  @added = proof_only(@added + [Spelled { words, copies: 1 }])
 }
 
 inline fn ends_within(head: u64, count: BitCount) -> Bool { head <<% count == 0 }
@@ -196,9 +257,12 @@ fn Blocks.into_list(take self) -> List<List<T>> {
 // Takes the ballots of another box, which is for the same candidates.
 pub fn BallotBox.join(edit self, take other: BallotBox) {
   require other.candidate_count == @candidate_count
+  claim if succeeds { @added == old @added + other.added }
 
+  proof fingerprints_add(@added, other.added)
   @cast = @cast.checked_add(other.cast) else fail TooManyBallots {}
   @fingerprint +%= other.fingerprint
+  @added = proof_only(@added + other.added)
   for ranking, copies in other.short_counts {
     if copies > 0 { @short_counts[ranking] += copies }
   }

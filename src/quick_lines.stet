@@ -239,13 +239,15 @@ pub simd fn QuickLines.add_lines(self, first: Size, edit box: BallotBox) -> Size
 }
 
 inline fn QuickLines.add_long(self, start: Size, end: Size, edit box: BallotBox) {
-  Digits { width, per_word } = @digits
-  var at = start
-  box.add_long((end - start).ceil_div(per_word), () => {
-    size = min(end - at, per_word)
-    at += size
-    (@scratch.windows[at] <<% (64 - size * width)) | if at < end { ballots.goes_on } else { 0 }
-  })
+  count = (end - start - 1) / @digits.per_word + 1
+  box.add_long(count, number => @word_from(start + number * @digits.per_word, end))
+}
+
+// Returns the word that begins with the token at `start`, in a line whose tokens stop at `end`.
+inline fn QuickLines.word_from(self, start: Size, end: Size) -> u64 {
+  size = min(end - start, @digits.per_word)
+  (@scratch.windows[start + size] <<% (64 - size * @digits.width))
+    | if start + size < end { ballots.goes_on } else { 0 }
 }
 
 // Returns how many bytes these lines take.

@@ -4,6 +4,8 @@
 // A token is the text up to and including a comma or a line feed. Every way to write a name as a
 // token is in a hash table. A block of lines is read in three passes, which find the tokens, look
 // them up, and make ballots of them. Few of their branches depend on the text.
+part proofs/quick_tokens
+
 import masks
 import random
 import ./ballots { BallotBox, Digits }
@@ -30,6 +32,7 @@ type Table {
 
   // An entry is a token filled out with zeros, then its digit, its mark, and 1 if it ends a line.
   entries: [u8; (1 << 16) + entry_size] = [0; (1 << 16) + entry_size],
+  tokens: ProofOnly<List<Token>> = proof_only([]),  // Those that have entries, in order.
 }
 
 // The marks of a line's tokens are added up. Each has a 1 at `count_shift`, which counts them, and
@@ -56,15 +59,12 @@ type Scratch {
 }
 
 pub fn QuickLines.new(names: [Text], digits: Digits) -> QuickLines {
-  var known = Box.of(Table {})
-  known.fill(names)
-  QuickLines { digits, known, scratch: Box.of(Scratch {}) }
+  QuickLines { digits, known: Table.of_names(names), scratch: Box.of(Scratch {}) }
 }
 
 type Token { text: List<u8>, candidate: Size }
 
-// A token that's too long or finds no room is left out, which only makes its lines slower.
-fn Table.fill(edit self, names: [Text]) {
+fn tokens_for(names: [Text]) -> List<Token> {
   var tokens = List<Token>()
   for ending in [",", "\n", "\r\n"] {
     for candidate, name in names.first_items(max_entries) {
@@ -76,32 +76,90 @@ fn Table.fill(edit self, names: [Text]) {
   }
 
   tokens.truncate(max_entries)
-  @entries.store_le64(max_token_size + 8, 1 << count_shift)
-  var rng = random.new(1), at = 0
-  for size, alike in tokens.group_by(token => token.text.size) {
-    for _ in 0..16 {
-      // Shifting a multiplier left drops the bytes after a short token.
-      first = (rng.next() | 1) <<% (8 * max(8 - size, 0))
-      @multipliers[size] = [first, if size > 8 { rng.next() | 1 } else { 0 }]
-      hashes = alike.map(token => @hash_of(token))
-      if hashes.all(hash => @is_free(hash)) and Set.of(hashes).size == hashes.size { break }
-    }
+  tokens
+}
 
+// A token that's too long or finds no room is left out, which only makes its lines slower.
+fn Table.of_names(names: [Text]) -> Box<Table> {
+  claim result.is_for(names)
+
+  var table = Box.of(Table {}), rng = random.new(1), count: Size = 0
+  write_entry(edit table.entries, 0, none)
+  for size, alike in tokens_for(names).group_by(token => token.text.size) {
+    invariant table.is_for(names) and count == table.tokens.size
+
+    table.choose_multipliers(size, alike, edit rng)
     for token in alike {
-      hash = @hash_of(token)
-      if not @is_free(hash) { continue }
-      at += entry_size
-      @slots[hash] = u16(at)
-      edit entry = @entries[at..at + entry_size]
-      entry[..size].copy_from(token.text)
-      entry.store_le64(max_token_size, u64(token.candidate + 1))
-      entry.store_le64(
-        max_token_size + 8,
-        (1 << count_shift) | (u64(1) << (token.candidate % mark_bits)),
-      )
-      entry.store_le64(max_token_size + 16, u64(Int(token.text.ends_with("\n"))))
+      invariant table.is_for(names) and count == table.tokens.size
+
+      hash = table.hash_of(token)
+      if not (table.is_free(hash) and token.spells_name(names)) { continue }
+      count += 1
+      table.add(token, hash, count, proof_only(names))
     }
   }
+
+  table
+}
+
+fn Table.choose_multipliers(edit self, size: Size, alike: [Token], edit rng: random.Rng) {
+  require size > 0
+  claim identical(self, Table { ..old self, multipliers: @multipliers })
+    and @multipliers[0] == (old @multipliers)[0]
+
+  for _ in 0..16 {
+    // Shifting a multiplier left drops the bytes after a short token.
+    first = (rng.next() | 1) <<% (8 * max(8 - size, 0))
+    @multipliers[size] = [first, if size > 8 { rng.next() | 1 } else { 0 }]
+    hashes = alike.map(token => @hash_of(token))
+    if hashes.all(hash => @is_free(hash)) and Set.of(hashes).size == hashes.size { break }
+  }
+}
+
+// This is true of every name that a roster allows. Testing it means that the reader needn't rely on
+// that.
+fn Token.spells_name(self, names: [Text]) -> Bool {
+  claim if result { @is_for(names) }
+
+  if not (2 <= @text.size <= max_token_size) { return false }
+  (body, ending) = (@text[..@text.size - 1], @text[@text.size - 1])
+  (ending == ',' or ending == '\n')
+    and body.all(byte => byte != 0 and byte != ',' and byte != '\n')
+    and body.trim() == names[@candidate].bytes
+}
+
+fn Table.add(edit self, token: Token, hash: u16, number: Size, names: ProofOnly<List<Text>>) {
+  proved require @is_for(names), token.is_for(names), hash != 0, number == @tokens.size + 1
+  claim @is_for(names) and @tokens.size == number
+
+  @slots[hash] = u16(number * entry_size)
+  write_entry(edit @entries, number * entry_size, token)
+  @tokens = proof_only(@tokens + [token])
+  prove every each in 0..number {
+    is_entry(@entries, entry_size * each, @tokens.get(each - 1))
+  } by {
+    entry_stays(old @entries, @entries, entry_size * each, (old @tokens).get(each - 1))
+  }
+}
+
+fn write_entry(edit entries: [u8], at: Size, found: Token?) {
+  require entries.size <= 1 << 20,
+    at + entry_size <= entries.size,
+    (found?.text.size else 0) <= max_token_size
+  claim is_entry(entries, at, found)
+    and every each in 0..at { entries[each] == (old entries)[each] }
+
+  var digit: u64 = 0, mark: u64 = 1 << count_shift, is_last = false
+  if found is some(token) {
+    entries[at..at + token.text.size].copy_from(token.text)
+    digit = u64(token.candidate + 1)
+    mark += u64(1) << (token.candidate % mark_bits)
+    is_last = token.text.last() == '\n'
+  }
+
+  entries.store_le64(at + max_token_size, digit)
+  entries.store_le64(at + max_token_size + 8, mark)
+  entries.store_le64(at + max_token_size + 16, u64(Int(is_last)))
 }
 
 // Every token of a size that no name has gets the hash 0.
@@ -130,24 +188,28 @@ pub fn QuickLines.scan(edit self, text: [u8]) {
 // Returns how many there are. A size is only right if it's less than 64.
 simd fn Scratch.find_tokens(edit self, text: [u8], size: Size) -> Size {
   require size <= max_block_size, size + 64 <= text.size
+  claim are_sizes(@sizes, text[..size], result) and @sums == old @sums
 
   var count: Size = 0
   @offsets[0] = 63
   for at in 0..size by 64 {
+    invariant are_offsets(@offsets, text[..size], min(at, size), count)
+
     row = text[at..at + 64]
     var ends = masks.bitmask_x64(k => (row[k] == ',') | (row[k] == '\n'))
     if size - at < 64 { ends &= bits.low_bits(size - at) }
-    edit out = @offsets[count + 1..count + 81]
-    found = ends.count_ones()
-    count += found
-    write_offsets(edit ends, edit out[..6])
-    if found > 6 {
-      write_offsets(edit ends, edit out[6..16])
-      if found > 16 { write_offsets(edit ends, edit out[16..64]) }
-    }
+    prove every k in 0..64 { has_bit(ends, k) == (k < size - at and is_delimiter(row[k])) }
+    spec before = @offsets
+    write_all_offsets(ends, edit @offsets[count + 1..count + 81])
+    proof row_adds_offsets(before, @offsets, text[..size], at, count, ends)
+    count += ends.count_ones()
   }
 
   for token in 0..count {
+    invariant are_sizes(@sizes, text[..size], token)
+
+    prove @offsets[token] == (token_end(text[..size], token) + 63) % 64
+      and @offsets[token + 1] == (token_end(text[..size], token + 1) + 63) % 64
     @sizes[token] = (@offsets[token + 1] -% @offsets[token]) & 63
   }
 
@@ -155,10 +217,37 @@ simd fn Scratch.find_tokens(edit self, text: [u8], size: Size) -> Size {
 }
 
 // Writing a fixed number is quicker than a loop whose length is hard to predict.
-inline fn write_offsets(edit ends: u64, edit out: [u8]) {
-  for edit offset in out {
-    offset = u8(ends.trailing_zeros())
-    ends &= ends -% 1
+inline fn write_all_offsets(ends: u64, edit out: [u8]) {
+  require out.size >= 64
+  claim every k in 0..ends.count_ones() { out[k] == cleared(ends, k).trailing_zeros() }
+
+  var rest = ends
+  write_offsets(edit rest, edit out, 0, 6, proof_only(ends))
+  if ends.count_ones() > 6 {
+    write_offsets(edit rest, edit out, 6, 16, proof_only(ends))
+    if ends.count_ones() > 16 { write_offsets(edit rest, edit out, 16, 64, proof_only(ends)) }
+  }
+}
+
+inline fn write_offsets(
+  edit rest: u64,
+  edit out: [u8],
+  start: Size,
+  end: Size,
+  ends: ProofOnly<u64>,
+) {
+  require start <= end <= out.size
+  proved require rest == cleared(ends, start),
+    every k in 0..start { out[k] == cleared(ends, k).trailing_zeros() }
+  claim rest == cleared(ends, end),
+    every k in 0..end { out[k] == cleared(ends, k).trailing_zeros() }
+
+  for at in start..end {
+    invariant rest == cleared(ends, at),
+      every k in 0..at { out[k] == cleared(ends, k).trailing_zeros() }
+
+    out[at] = u8(rest.trailing_zeros())
+    rest &= rest -% 1
   }
 }
 

@@ -4,7 +4,7 @@
 // A token is the text up to and including a comma or a line feed. Every way to write a name as a
 // token is in a hash table. A block of lines is read in three passes, which find the tokens, look
 // them up, and make ballots of them. Few of their branches depend on the text.
-part proofs/quick_tokens
+part proofs/quick_lookup, proofs/quick_tokens
 
 import masks
 import random
@@ -47,7 +47,13 @@ pub type QuickLines {
   scratch: Box<Scratch>,
   token_count: Size = 0,
   pub readonly line_count: Size = 0,
+  pub readonly names: ProofOnly<List<Text>>,
+  pub readonly block: ProofOnly<List<u8>> = proof_only([]),  // The latest, without its margins.
+  trace: ProofOnly<Trace> = proof_only(Trace {}),
 }
+  claim @known.is_for(@names) and @scratch.sums[0] == 0
+  claim @line_count == 0
+    or @scratch.has_lines(@trace, @block, @names, @digits.width, @token_count, @line_count)
 
 const room = max_block_size + 128
 
@@ -58,8 +64,32 @@ type Scratch {
   sums: [u64; room / 2 + 64] = [0; room / 2 + 64],  // The sum of the marks before each line.
 }
 
+spec fn Scratch.has_lines(
+  self,
+  trace: Trace,
+  block: [u8],
+  names: [Text],
+  width: bits.Width,
+  token_count: Int,
+  line_count: Int,
+) -> Bool {
+  block.size <= max_block_size
+    and line_count == trace.firsts.size - 1
+    and trace.follows(@sizes, width, names, token_count)
+    and trace.has_lines()
+    and trace.is_stored(@windows, @sums)
+    and trace.is_exact(block, token_count)
+}
+
 pub fn QuickLines.new(names: [Text], digits: Digits) -> QuickLines {
-  QuickLines { digits, known: Table.of_names(names), scratch: Box.of(Scratch {}) }
+  claim result.names == names
+
+  QuickLines {
+    digits,
+    known: Table.of_names(names),
+    scratch: Box.of(Scratch {}),
+    names: proof_only(names),
+  }
 }
 
 type Token { text: List<u8>, candidate: Size }
@@ -178,17 +208,30 @@ inline fn Table.hash(self, text: [u8], size: u8) -> u16 {
 // Finds the lines of a block, which has to end with a line feed. `text` includes its margins. A
 // line that ends with an unknown token is joined to the next, or else is left over at the end.
 pub fn QuickLines.scan(edit self, text: [u8]) {
-  require 2 * margin < text.size <= max_block_size + 2 * margin
+  require 2 * margin < text.size <= max_block_size + 2 * margin,
+    text[text.size - margin - 1] == '\n'
+  claim @block == text[margin..text.size - margin] and @names == old @names
 
   size = text.size - 2 * margin
   @token_count = @scratch.find_tokens(text[margin..], size)
-  @line_count = @scratch.look_up(@known, text[margin - 8..], @token_count, size, @digits.width)
+  prove text[margin..][..size] == text[margin - 8..][8..8 + size]
+  @block = proof_only(text[margin - 8..][8..8 + size])
+  @line_count = @scratch.look_up(
+    @known,
+    text[margin - 8..],
+    @token_count,
+    size,
+    @digits.width,
+    @names,
+    edit @trace,
+  )
 }
 
 // Returns how many there are. A size is only right if it's less than 64.
 simd fn Scratch.find_tokens(edit self, text: [u8], size: Size) -> Size {
   require size <= max_block_size, size + 64 <= text.size
   claim are_sizes(@sizes, text[..size], result) and @sums == old @sums
+  claim every token in 0..result { token_end(text[..size], token) < size }
 
   var count: Size = 0
   @offsets[0] = 63
@@ -259,40 +302,108 @@ simd fn Scratch.look_up(
   token_count: Size,
   size: Size,
   digit_width: bits.Width,
+  names: ProofOnly<List<Text>>,
+  edit result_trace: ProofOnly<Trace>,
 ) -> Size {
+  spec block = text[8..8 + size]
   require token_count <= max_block_size, size + margin <= text.size
+  proved require known.is_for(names), @sums[0] == 0, size <= max_block_size, block.last() == '\n'
+  proved require are_sizes(@sizes, block, token_count),
+    every token in 0..token_count { token_end(block, token) < size }
+  claim @sums[0] == 0
+  claim result == 0 or @has_lines(result_trace, block, names, digit_width, token_count, result)
 
   var start = 0, window: u64 = 0, sum: u64 = 0, line: u64 = 1
   var differences = [u8(0); max_token_size]
 
   // This goes on to a whole number of groups. A size of 0 makes an unknown token of no bytes.
   @sizes[token_count..token_count + group_size].fill(0)
+  spec var trace = Trace {}
   for first in 0..token_count by group_size {
+    invariant trace.count() == first and trace.is_at(start, window, sum, line) and @sums[0] == 0
+    invariant trace.follows(@sizes, digit_width, names, token_count)
+      and trace.has_lines()
+      and trace.is_stored(@windows, @sums)
+    invariant if are_zeros(differences) { trace.is_seen_in(text) }
+
     around = text[start..start + margin]
     var offset = 0
     for step in 0..group_size {
+      invariant trace.count() == first + step
+        and trace.is_at(start + offset, window, sum, line)
+        and @sums[0] == 0
+        and 0 <= offset <= 64 * step
+      invariant trace.follows(@sizes, digit_width, names, token_count)
+        and trace.has_lines()
+        and trace.is_stored(@windows, @sums)
+      invariant if are_zeros(differences) { trace.is_seen_in(text) }
+
       token = first + step
       token_size = @sizes[token] & 63
-      at = Int(known.slots[known.hash(around[offset..], token_size)])
-      for k in 0..max_token_size {
-        expected = known.entries[at + k]
-        differences[k] |= min(around[offset + 8 + k] ^ expected, expected)
+      hash = known.hash(around[offset..], token_size)
+      at = Int(known.slots[hash])
+      spec found = known.token_at(at)
+      proof known.slot_has_entry(names, hash)
+      prove token < token_count or hash == 0
+      compare(
+        around[offset + 8..offset + 8 + max_token_size],
+        known.entries[at..at + max_token_size],
+        edit differences,
+      )
+      proof if are_zeros(differences) {
+        if found is some(each) {
+          match_is_token(text, start + offset + 8, known.entries, at, each, names)
+        }
+
+        trace.step_is_seen(found, @sizes[token], digit_width, text)
       }
 
+      spec (windows, sums) = (@windows, @sums)
       offset += token_size
       window = (window <<% digit_width) | known.entries.load_le64(at + max_token_size)
       sum +%= known.entries.load_le64(at + max_token_size + 8)
       @windows[token + 1] = window
       @sums[line] = sum
       line +%= known.entries.load_le64(at + max_token_size + 16)
+      proof trace.step_follows(found, @sizes, digit_width, names, token_count)
+      proof trace.step_is_stored(found, @sizes[token], digit_width, windows, sums, @windows, @sums)
+      spec trace = trace.after(found, @sizes[token], digit_width)
     }
 
     start += offset
   }
 
   var any: u8 = 0
-  for difference in differences { any |= difference }
-  if start == size and any == 0 { Int(line) - 1 } else { 0 }
+  for at, difference in differences {
+    invariant if any == 0 { are_zeros(differences[..at]) }
+
+    any |= difference
+  }
+
+  if start != size or any != 0 { return 0 }
+  proof trace.sizes_are_exact(block, text, @sizes, digit_width, names, token_count)
+  result_trace = proof_only(trace)
+  Int(line) - 1
+}
+
+// Notes any byte of the text that isn't the one that's expected. A zero there matches anything.
+inline fn compare(text: [u8], expected: [u8], edit differences: [u8; max_token_size]) {
+  require text.size == max_token_size, expected.size == max_token_size
+  claim if are_zeros(differences) {
+    are_zeros(old differences)
+      and every k in 0..max_token_size { expected[k] == 0 or text[k] == expected[k] }
+  }
+
+  for k in 0..max_token_size {
+    invariant every later in k..max_token_size { differences[later] == (old differences)[later] }
+    invariant every done in 0..k {
+      if differences[done] == 0 {
+        (old differences)[done] == 0 and (expected[done] == 0 or text[done] == expected[done])
+      }
+    }
+
+    differences[k] |= min(text[k] ^ expected[k], expected[k])
+  }
 }
 
 // Adds the lines from `first` on, and returns the first that has to be read slowly, or else

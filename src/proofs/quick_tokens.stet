@@ -31,6 +31,7 @@ spec fn are_offsets(offsets: [u8], text: [u8], end: Int, count: Int) -> Bool {
   opaque
   0 <= count < offsets.size
     and token_end(text, count) <= end <= text.size
+    and (every token in 0..count { token_end(text, token) < text.size })
     and (every at in token_end(text, count)..end { not is_delimiter(text[at]) })
     and every token in 0..count + 1 { offsets[token] == (token_end(text, token) + 63) % 64 }
 }
@@ -112,6 +113,11 @@ proof fn row_adds_offsets(before: [u8], after: [u8], text: [u8], at: Int, count:
     set_bits_end_tokens(text, at, count, ends, token - count)
     prove after[count + 1 + (token - count - 1)]
       == cleared(ends, token - count - 1).trailing_zeros()
+  }
+
+  prove every token in count..count + found { token_end(text, token) < text.size } by {
+    set_bits_end_tokens(text, at, count, ends, token - count)
+    clearing_takes_lowest(cleared(ends, token - count))
   }
 
   set_bits_end_tokens(text, at, count, ends, found)

@@ -182,9 +182,9 @@ pub inline fn BallotBox.add_heads(edit self, heads: [u64; 64], chosen: u64) {
 pub inline fn BallotBox.add_long(edit self, word_count: Size, word_at: fn(Size) -> u64) {
   require word_count > 1
   claim if succeeds {
-    @added.size == old @added.size + 1
-      and @added[..@added.size - 1] == old @added
-      and @added[@added.size - 1].copies == 1
+    every words: List<u64> {
+      @copies_of(words) == (old self).copies_of(words) + Int(words == @latest_words())
+    }
   }
 
   claim if succeeds {

@@ -4,12 +4,13 @@
 // A token is the text up to and including a comma or a line feed. Every way to write a name as a
 // token is in a hash table. A block of lines is read in three passes, which find the tokens, look
 // them up, and make ballots of them. Few of their branches depend on the text.
-part proofs/quick_lookup, proofs/quick_tokens
+part quick_lines_meaning, proofs/quick_ballots, proofs/quick_lookup, proofs/quick_tokens
 
 import masks
 import random
 import ./ballots { BallotBox, Digits }
 import ./bits
+import ./lots
 
 pub const max_block_size = 1 << 14
 
@@ -78,6 +79,7 @@ spec fn Scratch.has_lines(
     and trace.follows(@sizes, width, names, token_count)
     and trace.has_lines()
     and trace.is_stored(@windows, @sums)
+    and are_sizes(@sizes, block, token_count)
     and trace.is_exact(block, token_count)
 }
 
@@ -265,32 +267,27 @@ inline fn write_all_offsets(ends: u64, edit out: [u8]) {
   claim every k in 0..ends.count_ones() { out[k] == cleared(ends, k).trailing_zeros() }
 
   var rest = ends
-  write_offsets(edit rest, edit out, 0, 6, proof_only(ends))
+  write_offsets(edit rest, edit out[..6])
   if ends.count_ones() > 6 {
-    write_offsets(edit rest, edit out, 6, 16, proof_only(ends))
-    if ends.count_ones() > 16 { write_offsets(edit rest, edit out, 16, 64, proof_only(ends)) }
+    write_offsets(edit rest, edit out[6..16])
+    prove every k in 0..11 { cleared(cleared(ends, 6), k) == cleared(ends, 6 + k) }
+    if ends.count_ones() > 16 {
+      write_offsets(edit rest, edit out[16..64])
+      prove every k in 0..48 { cleared(cleared(ends, 16), k) == cleared(ends, 16 + k) }
+    }
   }
 }
 
-inline fn write_offsets(
-  edit rest: u64,
-  edit out: [u8],
-  start: Size,
-  end: Size,
-  ends: ProofOnly<u64>,
-) {
-  require start <= end <= out.size
-  proved require rest == cleared(ends, start),
-    every k in 0..start { out[k] == cleared(ends, k).trailing_zeros() }
-  claim rest == cleared(ends, end),
-    every k in 0..end { out[k] == cleared(ends, k).trailing_zeros() }
+inline fn write_offsets(edit ends: u64, edit out: [u8]) {
+  claim ends == cleared(old ends, out.size)
+  claim every k in 0..out.size { out[k] == cleared(old ends, k).trailing_zeros() }
 
-  for at in start..end {
-    invariant rest == cleared(ends, at),
-      every k in 0..at { out[k] == cleared(ends, k).trailing_zeros() }
+  for at, edit offset in out {
+    invariant ends == cleared(old ends, at)
+    invariant every k in 0..at { out[k] == cleared(old ends, k).trailing_zeros() }
 
-    out[at] = u8(rest.trailing_zeros())
-    rest &= rest -% 1
+    offset = u8(ends.trailing_zeros())
+    ends &= ends -% 1
   }
 }
 
@@ -409,59 +406,211 @@ inline fn compare(text: [u8], expected: [u8], edit differences: [u8; max_token_s
 // Adds the lines from `first` on, and returns the first that has to be read slowly, or else
 // `line_count`. The box needs room for them all.
 pub simd fn QuickLines.add_lines(self, first: Size, edit box: BallotBox) -> Size {
-  require @line_count <= max_block_size / 2
+  require first <= @line_count <= max_block_size / 2, box.digits == @digits
+  claim if succeeds { first <= result <= @line_count }
 
-  Digits { width, per_word } = @digits
+  // Each of those lines lists different candidates by their exact names, and adds one ballot that
+  // ranks just them, in that order.
+  claim if succeeds {
+    every line in first..result { is_written(@line_text(line), @ranking(line), @names) }
+  }
+
+  claim if succeeds {
+    every words: List<u64> {
+      box.copies_of(words) == (old box).copies_of(words) + @lines_like(first, result, words)
+    }
+  }
+
   var heads = [u64(0); 64], sizes = [u64(0); 64]
   for line in first..@line_count by 64 {
-    sums = @scratch.sums[line..line + 65]
-    for k in 0..64 { sizes[k] = (sums[k + 1] -% sums[k]) >> count_shift }
-    is_odd = masks.bitmask_x64(k => {
-      u64(((sums[k + 1] -% sums[k]) & bits.low_bits(count_shift)).count_ones()) != sizes[k]
-    })
+    invariant every done in first..min(line, @line_count) {
+      is_written(@line_text(done), @ranking(done), @names)
+    }
 
-    count = min(is_odd.trailing_zeros(), @line_count - line)
+    invariant every words: List<u64> {
+      box.copies_of(words)
+        == (old box).copies_of(words) + @lines_like(first, min(line, @line_count), words)
+    }
+
+    count = @count_usual(line, edit sizes)
     if count == 0 { return line }
-    for k in 0..count { heads[k] = @scratch.windows[sums[k + 1] >> count_shift] }
-    for k in 0..64 { heads[k] <<%= Int((64 -% sizes[k] *% u64(width)) & 63) }
+    prove every done in line..line + count {
+      is_written(@line_text(done), @ranking(done), @names)
+    } by {
+      prove @is_usual(line + (done - line), sizes[done - line])
+      @usual_line_is_written(done, sizes[done - line])
+    }
 
-    usual = ~u64(0) >> (64 - count)
-    is_long = masks.bitmask_x64(k => sizes[k] > u64(per_word)) & usual
-    box.add_heads(heads, usual & ~is_long)
-    bits.each_set(is_long, k => {
-      @add_long(Int(sums[k] >> count_shift), Int(sums[k + 1] >> count_shift), edit box)
-    })
-
+    @add_usual(line, count, sizes, edit heads, edit box)
+    proof @lines_add_up(first, line, line + count)
     if count < 64 { return line + count }
   }
 
   @line_count
 }
 
-inline fn QuickLines.add_long(self, start: Size, end: Size, edit box: BallotBox) {
+// Returns how many of the next 64 lines come before an odd one, and writes their numbers of tokens.
+inline fn QuickLines.count_usual(self, line: Size, edit sizes: [u64; 64]) -> Size {
+  proved require line < @line_count
+  claim result <= 64 and line + result <= @line_count
+  claim every k in 0..result { @is_usual(line + k, sizes[k]) }
+
+  sums = @scratch.sums[line..line + 65]
+  for k in 0..64 { sizes[k] = (sums[k + 1] -% sums[k]) >> count_shift }
+  is_odd = masks.bitmask_x64(k => {
+    u64(((sums[k + 1] -% sums[k]) & bits.low_bits(count_shift)).count_ones()) != sizes[k]
+  })
+
+  count = min(is_odd.trailing_zeros(), @line_count - line)
+  prove every k in 0..count { @is_usual(line + k, sizes[k]) } by {
+    prove not has_bit(is_odd, k)
+    @sums_show_usual(line + k, sums[k + 1] -% sums[k])
+  }
+
+  count
+}
+
+// `heads` is scratch space.
+inline fn QuickLines.add_usual(
+  self,
+  line: Size,
+  count: Size,
+  sizes: [u64; 64],
+  edit heads: [u64; 64],
+  edit box: BallotBox,
+) {
+  require 0 < count <= 64
+  proved require every k in 0..count { @is_usual(line + k, sizes[k]) }
+  claim if succeeds {
+    every words: List<u64> {
+      box.copies_of(words) == (old box).copies_of(words) + @lines_like(line, line + count, words)
+    }
+  }
+
+  Digits { width, per_word } = @digits
+  sums = @scratch.sums[line..line + 65]
+  for k in 0..count {
+    invariant every done in 0..k {
+      @scratch.windows.get(@trace.first_token(line + done + 1)) == heads[done]
+    }
+
+    prove @is_usual(line + k, sizes[k])
+    proof @sum_has_count(line + k + 1)
+    heads[k] = @scratch.windows[sums[k + 1] >> count_shift]
+  }
+
+  for k in 0..64 { heads[k] <<%= Int((64 -% sizes[k] *% u64(width)) & 63) }
+
+  usual = ~u64(0) >> (64 - count)
+  is_long = masks.bitmask_x64(k => sizes[k] > u64(per_word)) & usual
+  prove every k in 0..64 { has_bit(usual, k) == (k < count) }
+  prove every k in 0..64 { has_bit(is_long, k) == (k < count and sizes[k] > per_word) }
+  prove every k in 0..64 {
+    has_bit(usual & ~is_long, k) == (k < count and sizes[k] <= per_word)
+  }
+
+  prove every k in 0..64 {
+    if has_bit(usual & ~is_long, k) { @digits.words_of(@ranking(line + k)) == [heads[k]] }
+  } by {
+    @head_is_ranking(line + k, sizes[k])
+  }
+
+  box.add_heads(heads, usual & ~is_long)
+
+  var rest = is_long
+  spec with_short = box
+  spec var from = 0
+  while rest != 0 {
+    invariant 0 <= from <= 64
+      and every k in 0..64 { has_bit(rest, k) == (from <= k and has_bit(is_long, k)) }
+    invariant every words: List<u64> {
+      box.copies_of(words) == with_short.copies_of(words) + @chosen_like(line, is_long, from, words)
+    }
+
+    k = bits.take_lowest(edit rest)
+    proof @unchosen_add_nothing(line, is_long, from, k)
+    prove @is_usual(line + k, sizes[k])
+    @add_long(line + k, edit box)
+    spec from = k + 1
+  }
+
+  proof @unchosen_add_nothing(line, is_long, from, 64)
+  prove every words: List<u64> {
+    ballots.heads_like(heads, usual & ~is_long, 64, words) + @chosen_like(line, is_long, 64, words)
+      == @lines_like(line, line + count, words)
+  } by {
+    @short_and_long_are_all(line, count, heads, usual & ~is_long, is_long, 64, words)
+  }
+}
+
+inline fn QuickLines.add_long(self, line: Size, edit box: BallotBox) {
+  proved require @is_usual(line, @ranking(line).size)
+  claim if succeeds {
+    every words: List<u64> {
+      box.copies_of(words)
+        == (old box).copies_of(words) + Int(words == @digits.words_of(@ranking(line)))
+    }
+  }
+
+  (start, end) =
+    (Int(@scratch.sums[line] >> count_shift), Int(@scratch.sums[line + 1] >> count_shift))
+  proof @sum_has_count(line)
+  proof @sum_has_count(line + 1)
   count = (end - start - 1) / @digits.per_word + 1
-  box.add_long(count, number => @word_from(start + number * @digits.per_word, end))
+  its_line: ProofOnly<Int> = proof_only(line)
+  box.add_long(count, number => @word_from(start + number * @digits.per_word, end, its_line))
+  prove every number in 0..count { 0 <= number * @digits.per_word < end - start }
+  prove box.latest_words() == @digits.words_of(@ranking(line))
 }
 
 // Returns the word that begins with the token at `start`, in a line whose tokens stop at `end`.
-inline fn QuickLines.word_from(self, start: Size, end: Size) -> u64 {
+inline fn QuickLines.word_from(self, start: Size, end: Size, line: ProofOnly<Int>) -> u64 {
+  spec first = @trace.first_token(line)
+  claim if @is_usual(line, end - first) and first <= start < end {
+    result == @digits.word_at(@ranking(line), start - first)
+  }
+
   size = min(end - start, @digits.per_word)
-  (@scratch.windows[start + size] <<% (64 - size * @digits.width))
-    | if start + size < end { ballots.goes_on } else { 0 }
+  proof if @is_usual(line, end - first) and first <= start < end {
+    @window_spells(line, end - first, start - first, size)
+    @window_is_stored(start + size)
+  }
+
+  word = @scratch.windows[start + size] <<% (64 - size * @digits.width)
+  if start + size < end { word | ballots.goes_on } else { word }
 }
 
 // Returns how many bytes these lines take.
 pub fn QuickLines.size_of(self, first: Size, end: Size) -> Size {
-  @scratch.size_of(@scratch.sums[first] >> count_shift, @scratch.sums[end] >> count_shift)
+  require first <= end <= @line_count, @line_count > 0
+  claim result == @line_start(end) - @line_start(first)
+
+  proof @sum_has_count(first)
+  proof @sum_has_count(end)
+  @size_of_tokens(@scratch.sums[first] >> count_shift, @scratch.sums[end] >> count_shift)
 }
 
-// Returns how many bytes are left over after the last line, if there's a line.
+// Returns how many bytes are left over after the last line.
 pub fn QuickLines.size_left(self) -> Size {
-  @scratch.size_of(@scratch.sums[@line_count] >> count_shift, u64(@token_count))
+  require @line_count > 0
+  claim result == @block.size - @line_start(@line_count)
+
+  proof @sum_has_count(@line_count)
+  @size_of_tokens(@scratch.sums[@line_count] >> count_shift, u64(@token_count))
 }
 
-simd fn Scratch.size_of(self, first: u64, end: u64) -> Size {
+simd fn QuickLines.size_of_tokens(self, first: u64, end: u64) -> Size {
+  proved require @is_scanned(), end <= @token_count
+  claim result == token_end(@block, end) - token_end(@block, first)
+
   var size: u16 = 0
-  for each in @sizes[Int(first)..Int(end)] { size +%= u16(each) }  // A block's size fits.
+  sizes = @scratch.sizes[Int(first)..Int(end)]
+  for at, each in sizes {
+    invariant size == sizes[..at].sum() % (1 << 16)
+
+    size +%= u16(each)  // A block's size fits.
+  }
+
+  proof @sizes_add_up(first, end)
   size
 }

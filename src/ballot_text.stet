@@ -8,8 +8,11 @@
 //
 // After the candidates, each line is a ranking, with the first choice first. A number and a colon
 // stand for that many copies, so the last line is three blank ballots.
-import ./ballots { BallotBox, Candidate, TooManyBallots }
+part ballot_text_meaning, proofs/ballot_text
+
+import ./ballots { BallotBox, Candidate, Digits, TooManyBallots }
 import ./election { Poll }
+import ./lots
 import ./quick_lines { QuickLines, margin, max_block_size }
 import ./roster { NameError, Roster }
 
@@ -30,6 +33,11 @@ Problem is Shown {
 pub data BadLine { number: Int, problem: Problem }
 
 pub type Parser { line_count: Int = 0, body: Body? = none, quick: QuickLines? = none }
+  claim if @body is some(body) {
+    every line in body.last_ranked_on { line <= @line_count }
+  }
+  claim @line_count >= 0
+  claim if @quick is some(quick) { @body is some(body) and quick.names == body.roster.names }
 
 // What's needed to read the lines that follow the candidates.
 type Body {
@@ -48,60 +56,122 @@ pub fn Parser.fresh(self) -> Parser { Parser { body: Body(@ready().roster) } }
 
 // Reads whole lines. Only the input's last may lack its line feed.
 pub fn Parser.add_lines(edit self, text: [u8]) {
+  // After the candidates, it fails if any line can't be read. Otherwise it collects just the
+  // ballots that the lines stand for, whether it reads them quickly or slowly.
+  claim if succeeds { @has_read(old self, text) }
+
   var at = 0
+  proof nothing_is_read(@body)
   while at < text.size {
+    invariant has_read_to(@body, old @body, text, at)
+
+    spec before = @body
     limit = min(at + max_block_size, text.size - margin)
+    var end = text.size
     if at >= margin
         and at < limit
         and @body is not none
         and text[at..limit].find_last('\n') is some(last) {
-      @add_block(text[at - margin..at + last + 1 + margin])
-      at += last + 1
+      end = at + last + 1
+      prove text[at - margin..end + margin][margin..margin + end - at] == text[at..end]
+      @add_block(text[at - margin..end + margin])
     } else {
-      size = text[at..].find_or_end('\n')
-      @add_line(text[at..at + size])
-      at += size + 1
+      end = min(at + text[at..].find_or_end('\n') + 1, end)
+      @add_slowly(text[at..end])
     }
+
+    proof reading_goes_on(old @body, before, @body, text, at, end)
+    at = end
   }
 }
 
 // Each line is added in its turn, so that an error names the right one.
 fn Parser.add_block(edit self, with_margins: [u8]) {
-  var quick = @quick.take() else QuickLines(@ready().roster.names, @ready().box.digits)
-  quick.scan(with_margins)
-  var rest = with_margins[margin..with_margins.size - margin], line: Size = 0
-  while line < quick.line_count and @ready().box.cast <= Int.max_value() - max_block_size {
-    odd = quick.add_lines(line, edit @ready().box) catch _ { panic("there's room for a block") }
-    @line_count += odd - line
-    if odd == quick.line_count {
-      rest = rest.last_items(quick.size_left())
-      break
-    }
-
-    rest = rest[quick.size_of(line, odd)..]
-    size = quick.size_of(odd, odd + 1)
-    @add_slowly(rest[..size])
-    (rest, line) = (rest[size..], odd + 1)
+  require with_margins.size > 2 * margin
+  claim if succeeds {
+    @has_read(old self, with_margins[margin..with_margins.size - margin])
   }
 
-  @add_slowly(rest)
+  var quick = @quick.take() else QuickLines(@ready().roster.names, @ready().box.digits)
+  quick.scan(with_margins)
+  block = with_margins[margin..with_margins.size - margin]
+  var at: Size = 0, line: Size = 0
+  proof nothing_is_read(@body)
+  proof if quick.line_count > 0 { quick.line_follows_feed(0) }
+  while line < quick.line_count and @ready().box.cast <= Int.max_value() - max_block_size {
+    invariant has_read_to(@body, old @body, block, at) and @quick is none
+    invariant @body is some(body) and quick.names == body.roster.names
+    invariant line <= quick.line_count and (quick.line_count == 0 or at == quick.line_start(line))
+
+    spec before = @body
+    odd = @add_quickly(quick, line)
+    slow_start = at + quick.size_of(line, odd)
+    proof quick.line_follows_feed(odd)
+    proof reading_goes_on(old @body, before, @body, block, at, slow_start)
+    (at, line) = (slow_start, odd)
+    if odd == quick.line_count { break }
+
+    spec quickly = @body
+    end = at + quick.size_of(odd, odd + 1)
+    @add_slowly(block[at..end])
+    proof quick.line_follows_feed(odd + 1)
+    proof reading_goes_on(old @body, quickly, @body, block, at, end)
+    (at, line) = (end, odd + 1)
+  }
+
+  spec before_rest = @body
+  @add_slowly(block[at..])
+  proof reading_goes_on(old @body, before_rest, @body, block, at, block.size)
   @quick = quick
+}
+
+// Adds the lines from `first` on, and returns the first that has to be read slowly.
+fn Parser.add_quickly(edit self, quick: QuickLines, first: Size) -> Size {
+  proved require first < quick.line_count, @body is some(body) and quick.names == body.roster.names
+  claim first <= result <= quick.line_count and quick.line_start(first) <= quick.line_start(result)
+  claim @has_read(old self, quick.block[quick.line_start(first)..quick.line_start(result)])
+  claim has_same_roster(self, old self)
+
+  odd = quick.add_lines(first, edit @ready().box) catch _ { panic("there's room for a block") }
+  @line_count += odd - first
+  proof quick_lines_add_up(quick, @ready().roster, first, odd)
+  odd
 }
 
 fn Parser.ready(self) -> edit Body { @body else panic("the candidates have been read") }
 
 fn Parser.add_slowly(edit self, lines: [u8]) {
-  if lines.is_empty() { return }
-  for line in lines[..lines.size - 1].split('\n') { @add_line(line) }
+  claim if succeeds {
+    @has_read(old self, lines) and has_same_roster(self, old self)
+  }
+
+  var at: Size = 0
+  proof nothing_is_read(@body)
+  while at < lines.size {
+    invariant has_read_to(@body, old @body, lines, at) and has_same_roster(self, old self)
+
+    spec before = @body
+    line = lines[at..at + lines[at..].find_or_end('\n')]
+    @add_line(line)
+    end = min(at + line.size + 1, lines.size)
+    proof last_feed_adds_nothing(@body, before, line)
+    prove lines[at..end] == line or lines[at..end] == line + ['\n']
+    proof reading_goes_on(old @body, before, @body, lines, at, end)
+    at = end
+  }
 }
 
 pub fn Parser.add_line(edit self, line: [u8]) {
+  claim if succeeds and not line.has('\n') { @has_read(old self, line) }
+  claim if succeeds { has_same_roster(self, old self) }
+
+  proof if not line.has('\n') { parts_one(line, '\n') }
   @line_count += 1
   text = line.trim()
   if text.is_empty() or text[0] == '#' { return }
 
   {
-    if edit @body is some(body) { body.add(text, @line_count) } else { @body = read_header(text) }
+    if edit @body is some(body) { body.add(line, @line_count) } else { @body = read_header(text) }
   } catch e {
     problem: Problem = match e {
       Problem(problem) => problem
@@ -129,6 +199,10 @@ fn Body.new(take roster: Roster) -> Body {
 }
 
 fn Body.add(edit self, line: [u8], line_number: Int) {
+  proved require not is_ignored(line), every each in @last_ranked_on { each < line_number }
+  claim identical(@roster, old @roster) and every each in @last_ranked_on { each <= line_number }
+  claim if succeeds { @has_read(old self, [line]) }
+
   var copies = 1, choices = line
   if line.cut(':') is (digits, some(rest)) {
     copies = digits.trim().parse_digits(10) else fail Problem.bad_copies
@@ -136,8 +210,19 @@ fn Body.add(edit self, line: [u8], line_number: Int) {
   }
 
   @ranking.clear()
+  spec marks = marks_on(line)
+  spec var done = 0
   for part in choices.split(',') {
+    invariant 0 <= done <= marks.size and _rest.remaining() == choices.parts(',')[done..]
+    invariant @ranking == ranking_of(marks[..done], @roster)
+    invariant every mark in marks[..done] { mark.is_empty() or @roster.position(mark) is not none }
+    invariant every candidate, each in @last_ranked_on {
+      each <= line_number and (each == line_number) == @ranking.has(candidate)
+    }
+
     name = part.trim()
+    prove name == marks[done] and marks[..done + 1][..done] == marks[..done]
+    spec done += 1
     if name.is_empty() { continue }
     candidate = @roster.find(name)
     if @last_ranked_on[candidate] == line_number { continue }
@@ -145,5 +230,6 @@ fn Body.add(edit self, line: [u8], line_number: Int) {
     @ranking.push(candidate)
   }
 
+  prove @ranking == ranking_of(marks, @roster) and copies_on(line) == copies
   if copies > 0 { @box.add(@ranking, copies) }
 }

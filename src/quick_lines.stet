@@ -43,7 +43,7 @@ const count_shift = 49
 const mark_bits = 36  // This leaves room for the carries of a whole block.
 
 pub type QuickLines {
-  digits: Digits,
+  pub readonly digits: Digits,
   known: Box<Table>,
   scratch: Box<Scratch>,
   token_count: Size = 0,
@@ -156,7 +156,7 @@ fn Token.spells_name(self, names: [Text]) -> Bool {
   if not (2 <= @text.size <= max_token_size) { return false }
   (body, ending) = (@text[..@text.size - 1], @text[@text.size - 1])
   (ending == ',' or ending == '\n')
-    and body.all(byte => byte != 0 and byte != ',' and byte != '\n')
+    and body.all(byte => byte != 0 and byte != ':' and byte != ',' and byte != '\n')
     and body.trim() == names[@candidate].bytes
 }
 
@@ -588,15 +588,6 @@ pub fn QuickLines.size_of(self, first: Size, end: Size) -> Size {
   proof @sum_has_count(first)
   proof @sum_has_count(end)
   @size_of_tokens(@scratch.sums[first] >> count_shift, @scratch.sums[end] >> count_shift)
-}
-
-// Returns how many bytes are left over after the last line.
-pub fn QuickLines.size_left(self) -> Size {
-  require @line_count > 0
-  claim result == @block.size - @line_start(@line_count)
-
-  proof @sum_has_count(@line_count)
-  @size_of_tokens(@scratch.sums[@line_count] >> count_shift, u64(@token_count))
 }
 
 simd fn QuickLines.size_of_tokens(self, first: u64, end: u64) -> Size {

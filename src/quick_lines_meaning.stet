@@ -5,6 +5,7 @@ part of quick_lines
 pub spec fn is_written(line: [u8], ranking: [Int], names: [Text]) -> Bool {
   line.last() == '\n'
     and not line[..line.size - 1].has('\n')
+    and not line[..line.size - 1].has(':')
     and lots.is_ranking(ranking, names.size)
     and line[..line.size - 1].parts(',').map(part => part.trim())
       == ranking.map(choice => name_of(choice, names))

@@ -4,6 +4,24 @@ import ./ballots { Candidate }
 
 pub type Roster { pub readonly names: List<Text>, by_name: Map<List<u8>, Candidate> }
   where names.size > 0
+  claim are_listed(@names, @by_name)
+
+// Whether each name leads to its own position, nothing else leads anywhere, and no name looks like
+// a skipped rank or a comment.
+spec fn are_listed(names: [Text], by_name: Map<List<u8>, Candidate>) -> Bool {
+  (every at, name in names {
+    by_name.get(name.bytes) == at and name.size > 0 and name[0] != '#'
+  }) and every name, at in by_name { at < names.size and names[at].bytes == name }
+}
+
+pub spec fn Roster.position(self, name: [u8]) -> Int? {
+  @names.find_where(each => each.bytes == name)
+}
+
+pub proof fn Roster.name_has_position(self, candidate: Int) {
+  require 0 <= candidate < @names.size
+  claim @position(@names[candidate].bytes) == candidate
+}
 
 pub type NameError = empty | unusable(Text) | repeated(Text) | unknown(Text)
 
@@ -22,12 +40,17 @@ NameError is Shown {
 pub fn Roster.parse(list: Str) -> Roster {
   var names = List<Text>(), by_name = Map<List<u8>, Candidate>(), keys = Set<Text>()
   for part in list.split(',') {
+    invariant are_listed(names, by_name)
+
     name = part.trim()
-    if unicode.trim(name).is_empty() { fail NameError.empty }
+    if name.is_empty() or unicode.trim(name).is_empty() { fail NameError.empty }
     if not is_usable(name) { fail NameError.unusable(name) }
 
     // Nobody could tell two names apart in the report if they differed only in their encoding.
-    if not keys.add(unicode.name_key(name)) { fail NameError.repeated(name) }
+    if by_name.has(name.bytes) or not keys.add(unicode.name_key(name)) {
+      fail NameError.repeated(name)
+    }
+
     by_name[copy name.bytes] = names.size
     names.push(name)
   }
@@ -43,6 +66,8 @@ fn is_usable(name: Str) -> Bool {
 pub fn Roster.size(self) -> Size { @names.size }
 
 pub inline fn Roster.find(self, name: [u8]) -> Candidate {
+  claim if succeeds { @position(name) == result } else { @position(name) is none }
+
   @by_name.get(name) else fail NameError.unknown(name.utf8_lossy())
 }
 

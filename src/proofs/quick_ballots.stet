@@ -150,6 +150,7 @@ proof fn QuickLines.tokens_list_names(self, start: Int, end: Int) {
   require every count in start + 1..end { not ends_line(@trace.at(count).token) }
   decreases end - start
 
+  claim not @block[from..max(from, to - 1)].has(':')
   claim from < to
     and not @block[from..to - 1].has('\n')
     and @block[to - 1] == if ends_line(@trace.at(end).token) { '\n' } else { ',' }
@@ -161,6 +162,7 @@ proof fn QuickLines.tokens_list_names(self, start: Int, end: Int) {
   prove @trace.choice(end - 1) >= 0
   body = @block[middle..to - 1]
   if @trace.at(end).token is some(found) { prove body == found.text[..found.text.size - 1] }
+  prove not body.has(':')
   prove not body.has(',')
     and not body.has('\n')
     and body.trim() == name_of(@trace.choice(end - 1), @names)
@@ -305,5 +307,20 @@ proof fn QuickLines.sizes_add_up(self, start: Int, end: Int) {
   if start < end {
     @sizes_add_up(start, end - 1)
     @token_is_step(end - 1)
+  }
+}
+
+pub proof fn QuickLines.line_follows_feed(self, line: Int) {
+  require @line_count > 0, 0 <= line <= @line_count
+  claim if line == 0 {
+    @line_start(line) == 0
+  } else {
+    @line_start(line) > 0 and @block[@line_start(line) - 1] == '\n'
+  }
+
+  @sum_has_count(line)
+  if line > 0 {
+    @sum_has_count(line - 1)
+    @token_is_step(@trace.first_token(line) - 1)
   }
 }

@@ -135,7 +135,9 @@ spec fn Token.is_for(self, names: [Text]) -> Bool {
   @candidate < names.size
     and 2 <= @text.size <= max_token_size
     and is_delimiter(@text[@text.size - 1])
-    and (every at in 0..@text.size - 1 { @text[at] != 0 and not is_delimiter(@text[at]) })
+    and (every at in 0..@text.size - 1 {
+      @text[at] != 0 and @text[at] != ':' and not is_delimiter(@text[at])
+    })
     and @text[..@text.size - 1].trim() == names[@candidate].bytes
 }
 

@@ -218,7 +218,7 @@ pub type Counted { pub readonly flags: Flags, blocks: List<Block> }
 type Block { set_before: Int, within: u64 }
 
 // For a block's first word, this reads the top bit of `within`, which is always 0.
-inline fn Block.set_within(self, word: Int) -> Int {
+inline fn Block.set_within(self, word: Size) -> Int {
   Int((@within >> (9 * ((word + 7) & 7))) & 511)
 }
 

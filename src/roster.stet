@@ -73,8 +73,16 @@ pub inline fn Roster.find(self, name: [u8]) -> Candidate {
 
 // Reads some of the candidates' names, separated by commas.
 pub fn Roster.find_all(self, list: Str) -> List<Candidate> {
+  spec parts = list.bytes.parts(',')
+  claim if succeeds {
+    result.size == parts.size and every at, each in result { @position(parts[at].trim()) == each }
+  }
+
   var found = List<Candidate>()
   for part in list.split(',') {
+    invariant found.size <= parts.size and _rest.remaining() == parts[found.size..]
+    invariant every at, each in found { @position(parts[at].trim()) == each }
+
     name = part.trim()
     if name.is_empty() { fail NameError.empty }
     candidate = @find(name)

@@ -38,7 +38,7 @@ pub fn fingerprint_of(bytes: [u8], candidate_count: Size, digits: Digits) -> (In
   (tree.cast, marker.sum)
 }
 
-fn Stretch.cut(self, tree: Tree, max_size: Size) -> List<Stretch> {
+simd fn Stretch.cut(self, tree: Tree, max_size: Size) -> List<Stretch> {
   var pieces = List<Stretch>(), start = @start
   for done in 0..@size by max_size {
     size = min(@size - done, max_size)
@@ -67,7 +67,7 @@ type Marker {
 }
 
 // Adds the marks of a stretch's nodes, and returns the stretch of their children.
-fn Marker.descend(edit self, tree: Tree, take stretch: Stretch) -> Stretch {
+simd fn Marker.descend(edit self, tree: Tree, take stretch: Stretch) -> Stretch {
   (depth, start, level) = (stretch.depth, stretch.start, tree.levels[stretch.depth])
   size = level.ends_family.skip(start, stretch.size) - start
   @above.grow_to(size + overrun, 0)

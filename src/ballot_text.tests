@@ -43,6 +43,11 @@ test "a bad list of candidates is refused" {
   expect problem_in("candidates:") == "1: a candidate's name is missing"
   expect problem_in("candidates: A,, B") == "1: a candidate's name is missing"
   expect problem_in("candidates: Ada, ADA") == "1: the name ADA is listed twice"
+  expect parse("candidates: Zo\u{eb}, Zoe\u{308}") fails BadLine {
+    number: 1,
+    problem: :name(:repeated(_)),
+  }
+
   expect problem_in(concat(["candidates: ", [0xff]])) == "1: the names aren't UTF-8"
   for name in ["#1", "2: B", "A\tB", "\u{1b}[2J"] {
     expect parse("candidates: {name}") fails BadLine { number: 1, problem: :name(:unusable(_)) }

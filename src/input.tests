@@ -63,3 +63,14 @@ test "however the cores take turns, and whichever reads fail, the answer is righ
     expect found == expected
   })
 }
+
+test "a file that has become shorter is refused, and isn't filled out with zeros" {
+  Fs.files["ballots"] = concat(["candidates: A\nA\nA\n"])
+  var buffer = List<u8>()
+  expect read_piece(14, 20, io.open("ballots"), 20, edit buffer) fails io.Error {
+    reason: :busy,
+    ..,
+  }
+
+  expect read_whole(io.open("ballots"), 20) fails io.Error { reason: :busy, .. }
+}

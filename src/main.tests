@@ -199,3 +199,25 @@ test "a second --tie-order continues the first, and can't overrule it" with scen
       == refused(2, "--tie-order: the name Eli is listed twice")
   })
 }
+
+test "packing a packed file checks it, and saves the same bytes" with scenarios {
+  with_tool(() => {
+    first = run_command("pack library -o tree")
+    expect run_command("pack tree -o again") == first
+    var packed = read_file_bytes("tree") else panic("it was saved")
+    expect read_file_bytes("again") == packed
+
+    packed[40] ^= 1
+    write_file("tree", packed)
+    expect run_command("pack tree -o other")
+      == refused(1, "the packed file is damaged or incomplete")
+    expect read_file_bytes("other") is none
+  })
+}
+
+test "a line from a pipe may be longer than any buffer" with scenarios {
+  with_tool(() => {
+    expect run_command("count -", input: "candidates: A, B\nA\nB,{" ".repeat(300_000)}A\nB")
+      == run_command("count -", input: "candidates: A, B\nA\nB, A\nB")
+  })
+}

@@ -55,6 +55,7 @@ def check(ballot_count, candidate_count):
     options = ["--withdrawn", names[1], "--tie-order", ",".join(reversed(names))]
     report = run("count", "tree", *options, capture_output=True).stdout
     assert report == run("count", "ballots", *options, capture_output=True).stdout
+    assert report == run("count", "-", *options, input=piped.stdout, capture_output=True).stdout
 
     _, *rounds, conclusion, pairs = report.decode().split("\n\n")
     standing = names[:1] + names[2:]

@@ -63,8 +63,6 @@ pub fn Parser.add_lines(edit self, text: [u8]) {
   var at = 0
   proof nothing_is_read(@body)
   while at < text.size {
-    invariant has_read_to(@body, old @body, text, at)
-
     spec before = @body
     limit = min(at + max_block_size, text.size - margin)
     var end = text.size
@@ -73,7 +71,6 @@ pub fn Parser.add_lines(edit self, text: [u8]) {
         and @body is not none
         and text[at..limit].find_last('\n') is some(last) {
       end = at + last + 1
-      prove text[at - margin..end + margin][margin..margin + end - at] == text[at..end]
       @add_block(text[at - margin..end + margin])
     } else {
       end = min(at + text[at..].find_or_end('\n') + 1, end)
@@ -99,23 +96,17 @@ fn Parser.add_block(edit self, with_margins: [u8]) {
   proof nothing_is_read(@body)
   proof if quick.line_count > 0 { quick.line_follows_feed(0) }
   while line < quick.line_count and @ready().box.cast <= Int.max_value() - max_block_size {
-    invariant has_read_to(@body, old @body, block, at) and @quick is none
-    invariant @body is some(body) and quick.names == body.roster.names
     invariant line <= quick.line_count and (quick.line_count == 0 or at == quick.line_start(line))
 
     spec before = @body
     odd = @add_quickly(quick, line)
     slow_start = at + quick.size_of(line, odd)
-    proof quick.line_follows_feed(odd)
     proof reading_goes_on(old @body, before, @body, block, at, slow_start)
     (at, line) = (slow_start, odd)
     if odd == quick.line_count { break }
 
-    spec quickly = @body
     end = at + quick.size_of(odd, odd + 1)
     @add_slowly(block[at..end])
-    proof quick.line_follows_feed(odd + 1)
-    proof reading_goes_on(old @body, quickly, @body, block, at, end)
     (at, line) = (end, odd + 1)
   }
 
@@ -148,14 +139,11 @@ fn Parser.add_slowly(edit self, lines: [u8]) {
   var at: Size = 0
   proof nothing_is_read(@body)
   while at < lines.size {
-    invariant has_read_to(@body, old @body, lines, at) and has_same_roster(self, old self)
-
     spec before = @body
     line = lines[at..at + lines[at..].find_or_end('\n')]
     @add_line(line)
     end = min(at + line.size + 1, lines.size)
     proof last_feed_adds_nothing(@body, before, line)
-    prove lines[at..end] == line or lines[at..end] == line + ['\n']
     proof reading_goes_on(old @body, before, @body, lines, at, end)
     at = end
   }

@@ -78,16 +78,12 @@ pub fn BallotBox.add(edit self, ranking: [Candidate], copies: Int) {
     @added == old @added + [Spelled { words: @digits.words_of(ranking), copies }]
   }
 
-  if ranking.size <= @digits.per_word {
-    prove @digits.words_of(ranking) == [@digits.word_at(ranking, 0)]
-    return @add_words([@digits.spell(ranking, 0)], copies)
-  }
+  if ranking.size <= @digits.per_word { return @add_words([@digits.spell(ranking, 0)], copies) }
 
   words = List.filled_by(
     (ranking.size - 1) / @digits.per_word + 1,
     number => @digits.spell(ranking, number * @digits.per_word),
   )
-  prove words == @digits.words_of(ranking)
   @add_words(words, copies)
 }
 

@@ -37,13 +37,8 @@ pub simd fn Numbers.unpack(self, start: Size, size: Size, edit out: [u32]) {
       invariant every done in 0..k { row[done] == @item(start + at + done) }
 
       row[k] = ((if k < 4 { low } else { high }) >> Int(shifts[k] & 31)) & mask
-      prove shifts[k] == (if k < 4 { first } else { middle }) % 8 + k % 4 * @width
-      prove 8 * (if k < 4 { from } else { from + gap }) + shifts[k]
-          == (start + at + k) * @width by {
-        cases k
-      }
+      prove 8 * (if k < 4 { from } else { from + gap }) + shifts[k] == (start + at + k) * @width
 
-      prove shifts[k] + @width <= 32 by { cases k }
       proof @half_word_has_item(if k < 4 { from } else { from + gap }, shifts[k], start + at + k)
     }
 
@@ -74,7 +69,6 @@ pub simd fn Numbers.unpack_wide(self, start: Size, size: Size, edit out: [Int]) 
       invariant every done in 0..k { row[done] == @item(start + at + done) }
 
       row[k] = Int((word >> (shifts[k] & 63)) & mask)
-      prove shifts[k] == k * @width and 0 <= shifts[k] <= 42
       proof @window_has_item(from, shifts[k], start + at + k)
     }
 
@@ -191,9 +185,6 @@ pub simd fn Flags.spread(self, start: Size, size: Size, values: [u32], edit out:
 
     word = @between(start + at, start + size)
     spread_in_word(word, values[used..used + overrun], edit out[at..at + window_size])
-    prove every k in at..min(at + window_size, size) {
-      @set_in(start, k) == used + ones_below(word, k - at)
-    }
 
     used += word.count_ones()
   }
@@ -212,8 +203,6 @@ inline fn spread_in_word(word: u64, from: [u32], edit to: [u32]) {
   claim every at in 0..window_size { to[at] == from[ones_below(word, at)] }
 
   for k in 0..window_size / 8 {
-    invariant every at in 0..8 * k { to[at] == from[ones_below(word, at)] }
-
     place = (word & low_bits(8 * k)).count_ones()
     order = set_below[u8.wrap(word >> (8 * k))]
     prove place == ones_below(word, 8 * k)
@@ -292,11 +281,6 @@ pub simd fn Skips.run(edit self, size: Size) {
     }
 
     for k in 0..lanes {
-      invariant every at in 0..skip_count {
-        @positions[at]
-          == if at < lanes * row + k { (old self).answer(at) } else { (old @positions)[at] }
-      }
-
       at = lanes * row + k
       @positions[at] = skip_in_words(@positions[at], @counts[at], @words[at], @next_words[at])
     }
@@ -325,16 +309,12 @@ pub proof fn Skips.answer_is_right(self, at: Int, flags: Flags, start: Int, coun
   require flags.set_before(start) + count <= flags.set_before(flags.size)
   claim flags.is_skip_answer(start, count, @answer(at))
 
-  prove 0 <= start <= 1 << 56 and (start >> 3) + 8 <= flags.bytes.size
-
   first = @words[at] & ~low_bits(start & 7)
   base = 8 * (start >> 3)
   prove start & ~7 == base
   flags.masked_load_counts(start)
   if count > first.count_ones() {
-    prove flags.set_before(start) + first.count_ones() == flags.set_before(base + 64)
     if flags.size <= base + 64 { flags.rank_grows(flags.size, base + 64) }
-    prove @next_words[at] == flags.bytes.load_le64((start >> 3) + 8)
     flags.load_counts((start >> 3) + 8, start)
     rank = count - 1 - first.count_ones()
     if rank < @next_words[at].count_ones() {
@@ -372,7 +352,6 @@ inline fn select_by_halves(word: u64, rank: Int) -> Int {
   prove if is_valid { narrows(word, rank, position, left, 16) }
   proof halving_narrows(word, rank, position, left, bytes, 8)
   pass_over(bytes, 8, edit position, edit left)
-  prove if is_valid { narrows(word, rank, position, left, 8) }
   proof halving_narrows(word, rank, position, left, nibbles, 4)
   pass_over(nibbles, 4, edit position, edit left)
   prove if is_valid { narrows(word, rank, position, left, 4) }
@@ -381,7 +360,6 @@ inline fn select_by_halves(word: u64, rank: Int) -> Int {
   prove if is_valid { narrows(word, rank, position, left, 2) }
   proof halving_narrows(word, rank, position, left, word, 1)
   pass_over(word, 1, edit position, edit left)
-  prove if is_valid { narrows(word, rank, position, left, 1) }
   proof if is_valid { ones_below_step(word, position) }
   position
 }

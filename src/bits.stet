@@ -49,7 +49,6 @@ pub inline fn Numbers.at(self, index: Int) -> Int {
   var word = @bytes.load_le64(at) >> shift
   if @width > 57 { word |= (u64(@bytes[at + 8]) << 56) <<% (8 - shift) }
   proof stream.shifted_load_matches(@bytes, start)
-  prove stream.word_matches(word, @bytes, start, 0, @width)
   proof stream.field_is_number(word, @bytes, start, 0, @width)
   Int(word & low_bits(@width))
 }
@@ -118,7 +117,7 @@ pub inline fn Flags.prefetch(self, index: Int) { @bytes.prefetch(index >> 3) }
 
 // Returns 64 bits. Those past the end of the row could be anything.
 pub inline fn Flags.word(self, number: Int) -> u64 {
-  claim @matches(result, 64 * number, 64) by { @load_matches(8 * number) }
+  claim @matches(result, 64 * number, 64)
 
   @bytes.load_le64(8 * number)
 }
@@ -193,7 +192,6 @@ pub inline fn Flags.skip(self, start: Size, count: Size) -> Size {
   var word = @bytes.load_le64(at) & ~low_bits(start & 7)
   proof @masked_load_counts(start)
   while rank >= word.count_ones() {
-    invariant rank >= 0 and at >= 0
     invariant @counts_from(word, 8 * at, @set_before(start) + count - 1 - rank, start)
 
     rank -= word.count_ones()
@@ -203,7 +201,6 @@ pub inline fn Flags.skip(self, start: Size, count: Size) -> Size {
   }
 
   offset = select_in_word(word, rank)
-  proof @select_skips(word, 8 * at, rank, offset, start, count)
   8 * at + offset + 1
 }
 
@@ -237,12 +234,6 @@ pub fn Counted.new(flags: Flags) -> Counted {
   var blocks = List<Block>(), set_count = 0
   blocks.reserve_exact((flags.size >> 9) + 1)
   for number in 0..(flags.size >> 9) + 1 {
-    invariant blocks.size == number
-    invariant number > flags.size >> 9 or set_count == flags.set_before(512 * number)
-    invariant every done, block in blocks {
-      block.indexes(flags, done, min(8, (flags.size >> 6) - 8 * done))
-    }
-
     blocks.push(
       Block.of_words(flags, number, min(8, (flags.size >> 6) - 8 * number), edit set_count)
     )
@@ -263,10 +254,8 @@ inline fn Block.of_words(
 
   var block = Block { set_before: set_count, within: 0 }, in_block = 0
   for word in 0..word_count {
-    invariant block.set_before == set_count and block.within >> (9 * min(word, 7)) == 0
     invariant 0 <= in_block <= 64 * word
       and set_count + in_block == flags.set_before(512 * number + 64 * word)
-    invariant block.indexes(flags, number, word)
 
     in_block += flags.word(8 * number + word).count_ones()
     proof flags.word_counts(flags.word(8 * number + word), 512 * number + 64 * word, 64)
@@ -386,8 +375,6 @@ inline fn select_in_word(word: u64, rank: Int) -> Int {
   prove totals == byte_counts(word) *% each_byte
   proof totals_are_counted(word)
   (shift, before) = first_byte_above(totals, rank)
-  prove before == ones_below(word, shift)
-  prove rank < ones_below(word, shift + 8)
   proof byte_selects(word, shift, rank - before)
   shift + select_in_byte[8 * Int(u8.wrap(word >> shift)) + rank - before]
 }
@@ -406,8 +393,6 @@ inline fn first_byte_above(totals: u64, rank: Int) -> (Int, Int) {
   proof subtracting_compares_bytes(totals, u8(rank))
   proof lowest_mark_is_first(is_past)
   prove 0 <= shift <= 56 and shift % 8 == 0
-  prove has_bit(is_past, 8 * (shift / 8) + 7)
-  prove shift == 0 or not has_bit(is_past, 8 * (shift / 8 - 1) + 7)
   prove shift == 0 or u8.wrap((totals <<% 8) >> shift) == byte_of(totals, shift / 8 - 1)
   (shift, Int(u8.wrap((totals <<% 8) >> shift)))
 }

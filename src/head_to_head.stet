@@ -165,11 +165,6 @@ pub fn Tally.add_one_each(edit self, candidates: [u32], paths: [u32]) {
 
   var at: Size = 0
   while at < paths.size {
-    invariant at <= paths.size
-    invariant every cell: Cell {
-      @value(cell) == (old self).value(cell) + cell.ones(candidates, paths, at)
-    }
-
     if @room == 0 { @carry() }
     end = min(at + @room, paths.size)
     @count_one_each(candidates, paths, at, end)
@@ -191,10 +186,6 @@ simd fn Tally.count_one_each(edit self, candidates: [u32], paths: [u32], start: 
   edit recent = @recent[..]
   while at + 8 <= end {
     invariant start <= at <= end and have_room(recent, @room + end - at)
-    invariant every cell: Cell {
-      counted(recent, cell) - cell.ones(candidates, paths, at)
-        == counted(old @recent, cell) - cell.ones(candidates, paths, start)
-    }
 
     (eight, their_paths) = (candidates[at..at + 8], paths[at..at + 8])
     for k in 0..8 {
@@ -233,7 +224,6 @@ pub fn Tally.add_the_rest(edit self, nodes: [u32], counts: [Int], candidates: [u
 
   var at = @count_while_room(nodes, counts, candidates, paths, 0)
   while at < nodes.size {
-    invariant at <= nodes.size
     invariant every cell: Cell {
       @value(cell) == (old self).value(cell) + cell.rest(nodes, counts, candidates, paths, at)
     }
@@ -289,10 +279,6 @@ simd fn Tally.count_while_room(
   edit recent = @recent[..]
   while at < nodes.size and 0 <= counts[at] - 1 <= room {
     invariant start <= at <= nodes.size and have_room(recent, room)
-    invariant every cell: Cell {
-      counted(recent, cell) - cell.rest(nodes, counts, candidates, paths, at)
-        == counted(old @recent, cell) - cell.rest(nodes, counts, candidates, paths, start)
-    }
 
     (node, ballots) = (nodes[at], counts[at] - 1)
     room -= ballots
@@ -338,11 +324,8 @@ inline fn count_in_row(edit row: [u32; 16], path: u32, shifts: [u32; 16], ballot
   }
 
   for k in 0..16 {
-    invariant every lane in k..16 { row[lane] == (old row)[lane] }
     invariant every lane in 0..k { adds_pair((old row)[lane], row[lane], path, lane, ballots) }
 
-    prove counter(old row, k) + ballots <= counter_limit
-      and counter(old row, k + 16) + ballots <= counter_limit
     proof product_adds_pair(row[k], path, k, ballots)
     row[k] +%= ((path >> Int(shifts[k] & 31)) & 0x1_0001) *% ballots
   }
@@ -361,8 +344,6 @@ proof fn product_adds_pair(pair: u32, path: u32, lane: Int, ballots: u32) {
 
   prove (path >> lane) & 0x1_0001
     == Int(has_bit(path, lane)) + 0x1_0000 * Int(has_bit(path, lane + 16))
-
-  cases has_bit(path, lane), has_bit(path, lane + 16)
 }
 
 // This has to be called before the totals are read.
@@ -384,12 +365,6 @@ pub fn Tally.join(edit self, other: Tally) {
   add_counters(edit @totals, other.recent)
   spec before = @totals
   for candidate, row in other.totals {
-    invariant every cell: Cell {
-      carried(@totals, cell)
-        == carried(before, cell)
-          + if cell.row < candidate { carried(other.totals, cell) } else { 0 }
-    }
-
     for column, ballots in row {
       invariant every cell: Cell {
         carried(@totals, cell)
@@ -414,12 +389,6 @@ fn add_counters(edit totals: [[Int; column_count]], counters: [[u32; 16]]) {
   }
 
   for candidate, row in counters {
-    invariant every cell: Cell {
-      carried(totals, cell)
-        == carried(old totals, cell)
-          + if cell.row < candidate { counted(counters, cell) } else { 0 }
-    }
-
     for k, pair in row {
       invariant every cell: Cell {
         carried(totals, cell)

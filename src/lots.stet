@@ -42,12 +42,6 @@ pub proof fn each_counts_once(ballots: [Lot], is_standing: [Bool]) {
         each => votes_for(ballots, is_standing, each),
         each => votes_for(rest, is_standing, each),
       )
-    } else {
-      sum_same(
-        everyone,
-        each => votes_for(ballots, is_standing, each),
-        each => votes_for(rest, is_standing, each),
-      )
     }
   }
 }
@@ -90,11 +84,6 @@ pub proof fn preferring_is_a_count(
   require 0 <= candidate < candidate_count, 0 <= rival < candidate_count
   claim preferring(ballots, candidate, rival)
     == votes_for(ballots, just_two(candidate_count, candidate, rival), candidate)
-
-  prove every lot in ballots {
-    top_choice(lot.ranking, just_two(candidate_count, candidate, rival))
-      == lot.ranking.first_where(choice => choice == candidate or choice == rival)
-  }
 }
 
 // Dropping others never takes a vote from a candidate, or brings an exhausted ballot back.
@@ -105,14 +94,6 @@ pub proof fn dropping_takes_nothing(ballots: [Lot], before: [Bool], after: [Bool
   claim every candidate in 0..after.size {
     if after[candidate] {
       0 <= votes_for(ballots, before, candidate) <= votes_for(ballots, after, candidate)
-    }
-  }
-
-  prove every lot in ballots {
-    if top_choice(lot.ranking, before) is some(top) {
-      not stands(after, top) or top_choice(lot.ranking, after) == top
-    } else {
-      top_choice(lot.ranking, after) is none
     }
   }
 }

@@ -118,12 +118,8 @@ fn Table.of_names(names: [Text]) -> Box<Table> {
   var table = Box.of(Table {}), rng = random.new(1), count: Size = 0
   write_entry(edit table.entries, 0, none)
   for size, alike in tokens_for(names).group_by(token => token.text.size) {
-    invariant table.is_for(names) and count == table.tokens.size
-
     table.choose_multipliers(size, alike, edit rng)
     for token in alike {
-      invariant table.is_for(names) and count == table.tokens.size
-
       hash = table.hash_of(token)
       if not (table.is_free(hash) and token.spells_name(names)) { continue }
       count += 1
@@ -167,11 +163,6 @@ fn Table.add(edit self, token: Token, hash: u16, number: Size, names: ProofOnly<
   @slots[hash] = u16(number * entry_size)
   write_entry(edit @entries, number * entry_size, token)
   @tokens = proof_only(@tokens + [token])
-  prove every each in 0..number {
-    is_entry(@entries, entry_size * each, @tokens.get(each - 1))
-  } by {
-    entry_stays(old @entries, @entries, entry_size * each, (old @tokens).get(each - 1))
-  }
 }
 
 fn write_entry(edit entries: [u8], at: Size, found: Token?) {
@@ -216,7 +207,6 @@ pub fn QuickLines.scan(edit self, text: [u8]) {
 
   size = text.size - 2 * margin
   @token_count = @scratch.find_tokens(text[margin..], size)
-  prove text[margin..][..size] == text[margin - 8..][8..8 + size]
   @block = proof_only(text[margin - 8..][8..8 + size])
   @line_count = @scratch.look_up(
     @known,
@@ -243,7 +233,6 @@ simd fn Scratch.find_tokens(edit self, text: [u8], size: Size) -> Size {
     row = text[at..at + 64]
     var ends = masks.bitmask_x64(k => (row[k] == ',') | (row[k] == '\n'))
     if size - at < 64 { ends &= bits.low_bits(size - at) }
-    prove every k in 0..64 { has_bit(ends, k) == (k < size - at and is_delimiter(row[k])) }
     spec before = @offsets
     write_all_offsets(ends, edit @offsets[count + 1..count + 81])
     proof row_adds_offsets(before, @offsets, text[..size], at, count, ends)
@@ -251,8 +240,6 @@ simd fn Scratch.find_tokens(edit self, text: [u8], size: Size) -> Size {
   }
 
   for token in 0..count {
-    invariant are_sizes(@sizes, text[..size], token)
-
     prove @offsets[token] == (token_end(text[..size], token) + 63) % 64
       and @offsets[token + 1] == (token_end(text[..size], token + 1) + 63) % 64
     @sizes[token] = (@offsets[token + 1] -% @offsets[token]) & 63
@@ -284,7 +271,6 @@ inline fn write_offsets(edit ends: u64, edit out: [u8]) {
 
   for at, edit offset in out {
     invariant ends == cleared(old ends, at)
-    invariant every k in 0..at { out[k] == cleared(old ends, k).trailing_zeros() }
 
     offset = u8(ends.trailing_zeros())
     ends &= ends -% 1
@@ -318,9 +304,6 @@ simd fn Scratch.look_up(
   spec var trace = Trace {}
   for first in 0..token_count by group_size {
     invariant trace.count() == first and trace.is_at(start, window, sum, line) and @sums[0] == 0
-    invariant trace.follows(@sizes, digit_width, names, token_count)
-      and trace.has_lines()
-      and trace.is_stored(@windows, @sums)
     invariant if are_zeros(differences) { trace.is_seen_in(text) }
 
     around = text[start..start + margin]
@@ -333,7 +316,6 @@ simd fn Scratch.look_up(
       invariant trace.follows(@sizes, digit_width, names, token_count)
         and trace.has_lines()
         and trace.is_stored(@windows, @sums)
-      invariant if are_zeros(differences) { trace.is_seen_in(text) }
 
       token = first + step
       token_size = @sizes[token] & 63
@@ -341,7 +323,6 @@ simd fn Scratch.look_up(
       at = Int(known.slots[hash])
       spec found = known.token_at(at)
       proof known.slot_has_entry(names, hash)
-      prove token < token_count or hash == 0
       compare(
         around[offset + 8..offset + 8 + max_token_size],
         known.entries[at..at + max_token_size],
@@ -391,16 +372,7 @@ inline fn compare(text: [u8], expected: [u8], edit differences: [u8; max_token_s
       and every k in 0..max_token_size { expected[k] == 0 or text[k] == expected[k] }
   }
 
-  for k in 0..max_token_size {
-    invariant every later in k..max_token_size { differences[later] == (old differences)[later] }
-    invariant every done in 0..k {
-      if differences[done] == 0 {
-        (old differences)[done] == 0 and (expected[done] == 0 or text[done] == expected[done])
-      }
-    }
-
-    differences[k] |= min(text[k] ^ expected[k], expected[k])
-  }
+  for k in 0..max_token_size { differences[k] |= min(text[k] ^ expected[k], expected[k]) }
 }
 
 // Adds the lines from `first` on, and returns the first that has to be read slowly, or else
@@ -423,21 +395,11 @@ pub simd fn QuickLines.add_lines(self, first: Size, edit box: BallotBox) -> Size
 
   var heads = [u64(0); 64], sizes = [u64(0); 64]
   for line in first..@line_count by 64 {
-    invariant every done in first..min(line, @line_count) {
-      is_written(@line_text(done), @ranking(done), @names)
-    }
-
-    invariant every words: List<u64> {
-      box.copies_of(words)
-        == (old box).copies_of(words) + @lines_like(first, min(line, @line_count), words)
-    }
-
     count = @count_usual(line, edit sizes)
     if count == 0 { return line }
     prove every done in line..line + count {
       is_written(@line_text(done), @ranking(done), @names)
     } by {
-      prove @is_usual(line + (done - line), sizes[done - line])
       @usual_line_is_written(done, sizes[done - line])
     }
 
@@ -494,7 +456,6 @@ inline fn QuickLines.add_usual(
       @scratch.windows.get(@trace.first_token(line + done + 1)) == heads[done]
     }
 
-    prove @is_usual(line + k, sizes[k])
     proof @sum_has_count(line + k + 1)
     heads[k] = @scratch.windows[sums[k + 1] >> count_shift]
   }
@@ -503,8 +464,6 @@ inline fn QuickLines.add_usual(
 
   usual = ~u64(0) >> (64 - count)
   is_long = masks.bitmask_x64(k => sizes[k] > u64(per_word)) & usual
-  prove every k in 0..64 { has_bit(usual, k) == (k < count) }
-  prove every k in 0..64 { has_bit(is_long, k) == (k < count and sizes[k] > per_word) }
   prove every k in 0..64 {
     has_bit(usual & ~is_long, k) == (k < count and sizes[k] <= per_word)
   }
@@ -529,7 +488,6 @@ inline fn QuickLines.add_usual(
 
     k = bits.take_lowest(edit rest)
     proof @unchosen_add_nothing(line, is_long, from, k)
-    prove @is_usual(line + k, sizes[k])
     @add_long(line + k, edit box)
     spec from = k + 1
   }
@@ -559,8 +517,6 @@ inline fn QuickLines.add_long(self, line: Size, edit box: BallotBox) {
   count = (end - start - 1) / @digits.per_word + 1
   its_line: ProofOnly<Int> = proof_only(line)
   box.add_long(count, number => @word_from(start + number * @digits.per_word, end, its_line))
-  prove every number in 0..count { 0 <= number * @digits.per_word < end - start }
-  prove box.latest_words() == @digits.words_of(@ranking(line))
 }
 
 // Returns the word that begins with the token at `start`, in a line whose tokens stop at `end`.

@@ -45,20 +45,13 @@ pub fn Report.text(self) -> Text {
     invariant every done in @rounds[..at] { @discloses_tie(text, done) }
 
     section = @section(at)
-    prove every done in @rounds[..at] { @discloses_tie(text.bytes + "\n" + section, done) } by {
-      @disclosure_stays("", text, "\n".bytes + section, done)
-    }
 
-    proof @disclosure_stays(text.bytes + "\n", section, "", round)
     text.add("\n{section}")
   }
 
   pairs = @head_to_head_rows()
   if pairs.is_empty() { return text }
   ending = "\nHead to head\n{indented_table("  ", pairs)}"
-  prove every round in @rounds { @discloses_tie(text.bytes + ending, round) } by {
-    @disclosure_stays("", text, ending, round)
-  }
 
   text + ending
 }
@@ -81,11 +74,6 @@ fn Report.section(self, at: Size) -> Text {
     :stop(outcome) => ("\n{@conclusion(outcome, round)}", "")
   }
 
-  proof if round.decision is :stop(outcome) {
-    @disclosure_stays("\n", @conclusion(outcome, round), "", round)
-  }
-
-  proof @disclosure_stays(votes, notice, rest, round)
   votes + notice + rest
 }
 
@@ -120,7 +108,6 @@ fn Report.broken_tie(self, drop: Drop, round: Round) -> Text {
 
   if drop.last_place.size == 1 { return "" }
   notice = "{@tie(drop.last_place, round)} Of these, the tie order names {@election.roster.names[drop.loser]} first."
-  proof contains_middle("  ", notice, "\n")
   "  {notice}\n"
 }
 
@@ -169,7 +156,6 @@ fn Report.conclusion(self, outcome: Outcome, round: Round) -> Text {
         @tie(tied, round),
         "\nNo winner yet: the count needs a tie order that names each of them.\n",
       )
-      proof contains_middle("", notice, request)
       notice + request
     }
   }

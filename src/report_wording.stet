@@ -34,32 +34,6 @@ spec fn Report.tie_words(self, tied: [Candidate], round: Round) -> [u8] {
 
 spec fn Report.name(self, candidate: Int) -> [u8] { @election.roster.names.get(candidate) else "" }
 
-proof fn contains_middle(before: [u8], part: [u8], after: [u8]) {
-  claim (before + part + after).contains(part)
-
-  prove appears_at(before + part + after, part, before.size)
-}
-
-proof fn contains_more(before: [u8], text: [u8], after: [u8], part: [u8]) {
-  claim if text.contains(part) { (before + text + after).contains(part) }
-
-  prove every at in 0..text.size + 1 {
-    if appears_at(text, part, at) { appears_at(before + text + after, part, before.size + at) }
-  }
-}
-
-proof fn Report.disclosure_stays(self, before: [u8], text: [u8], after: [u8], round: Round) {
-  claim if @discloses_tie(text, round) { @discloses_tie(before + text + after, round) }
-
-  if round.decision is :drop(drop) {
-    contains_more(before, text, after, @broken_tie_words(drop, round))
-  }
-
-  if round.decision is :stop(:unbroken_tie(tied)) {
-    contains_more(before, text, after, @tie_words(tied, round))
-  }
-}
-
 // A row for each candidate before `end` who's standing, in the order of the list.
 spec fn Report.rows_of_votes(self, votes: [Int?], end: Int) -> List<List<[u8]>> {
   range_list(0, end).flat_map(candidate => {

@@ -81,7 +81,6 @@ pub fn Roster.find_all(self, list: Str) -> List<Candidate> {
   var found = List<Candidate>()
   for part in list.split(',') {
     invariant found.size <= parts.size and _rest.remaining() == parts[found.size..]
-    invariant every at, each in found { @position(parts[at].trim()) == each }
 
     name = part.trim()
     if name.is_empty() { fail NameError.empty }

@@ -51,6 +51,8 @@ pub fn count(tree: Tree, withdrawn: [Candidate], tie_order: [Candidate]) -> List
   var exhausted = hand_on(tree, Pile { bundles: [Bundle.root()], votes: tree.cast }, edit piles)
   var rounds = List<Round>()
   loop {
+    // The piles would give the right votes whoever else were dropped, so a transfer keeps this
+    // true.
     invariant are_sound(piles, tree) and have_all_votes(tree, piles)
     invariant every round in rounds { is_count_of(tree.ballots(), round.votes, round.exhausted) }
     invariant held(piles) + exhausted == tree.cast

@@ -28,6 +28,7 @@ pub fn Tree.read(
   tree = try Tree.read_shape(bytes, candidate_count)
   var totals = HeadToHead()
   for band in 0..(candidate_count + 31) / head_to_head.column_count {
+    // Each walk so far has found no fault, and has given its band of the totals.
     invariant every done in 0..band { tree.scored_below(0, 0, 32 * done, :faults) == 0 }
     invariant if with_totals { tree.has_cells(totals, band) }
 
@@ -38,18 +39,9 @@ pub fn Tree.read(
       tree.nothing_is_before_first(0, 32 * band, measure)
     }
 
-    prove tree.scored_below(0, 0, 32 * band, :faults) == measured(tally, :faults)
-    prove every candidate in 0..candidate_count {
-      every rival in 32 * band..32 * band + 32 {
-        tree.cell_below(0, 0, candidate, rival)
-          == measured(tally, :ballots(head_to_head.cell_for(candidate, rival)))
-      }
-    }
-
     if with_totals { totals.add(tally) }
   }
 
-  prove tree.is_clean(0, 0)
   proof tree.clean_branch_is_possible(0, 0, [])
   proof if with_totals { tree.cells_are_all_totals(totals) }
   (tree, if with_totals { some(totals) } else { none })

@@ -36,7 +36,6 @@ pub fn Tree.open(self, take bundles: List<Bundle>, is_standing: [Bool]) -> List<
   while bundles.last()?.depth is some(depth) and depth < @levels.size {
     invariant are_deepest_first(bundles)
     invariant every bundle in bundles { @has_bundle(bundle) }
-    invariant every share in shares { @is_share(share, is_standing) }
     invariant every query: Query {
       if query.is_within(is_standing) {
         @votes_shared(shares, query) + @votes_waiting(bundles, query)
@@ -44,18 +43,11 @@ pub fn Tree.open(self, take bundles: List<Bundle>, is_standing: [Bool]) -> List<
       }
     }
 
-    spec before = bundles
     same_depth = bundles.split_off(bundles.partition_point(bundle => bundle.depth > depth))
-    prove before == bundles + same_depth
-    prove every bundle in bundles { bundle.depth > depth }
-    prove every bundle in same_depth { bundle.depth == depth and @has_bundle(bundle) }
     @open_level(depth, same_depth, is_standing, edit shares, edit bundles)
   }
 
-  prove every bundle in bundles { bundle.depth >= @levels.size }
-  prove every query: Query { @votes_waiting(bundles, query) == 0 } by {
-    prove every bundle in bundles { @votes_past(bundle, query) == 0 }
-  }
+  prove every query: Query { @votes_waiting(bundles, query) == 0 }
 
   shares
 }
@@ -92,20 +84,15 @@ fn Tree.open_level(
   }
 
   batches = batches_of(bundles)
-  prove every node in bundles.flat_map(bundle => bundle.nodes) { node < @size_at(depth) }
   prove every batch in batches {
     every node in joined(batch) { node < @size_at(depth) }
   }
 
   results = parallel.map(batches, batch => @open_batch(depth, batch, is_standing))
-  prove every at in 0..batches.size {
-    @opens_to(depth, joined(batches[at]), is_standing, results[at])
-  }
 
   for at, opened in take results {
     invariant are_deepest_first(deeper),
       every bundle in deeper { bundle.depth > depth and @has_bundle(bundle) }
-    invariant every share in shares { @is_share(share, is_standing) }
     invariant every query: Query {
       if query.is_within(is_standing) {
         @votes_shared(shares, query) + @votes_waiting(deeper, query)
@@ -115,7 +102,6 @@ fn Tree.open_level(
       }
     }
 
-    prove @opens_to(depth, joined(batches[at]), is_standing, opened)
     Opened { found, passed } = take opened
     shares.append(found)
     if not passed.is_empty() { deeper.push(Bundle { depth: depth + 1, nodes: passed }) }
@@ -301,7 +287,6 @@ inline fn write_family(ends: Flags, start: Size, filled: Size, edit children: Li
   // Writing four for each family is quicker than a loop whose length is hard to predict.
   var count = ends.window(start).trailing_zeros() + 1
   if count <= 4 {
-    prove has_bit(ends.window(start), count - 1) and bits.ones_below(ends.window(start), count) == 1
     proof ends.word_counts(ends.window(start), start, count)
     edit row = children[filled..filled + 4]
     for k in 0..4 { row[k] = start +% k }
@@ -333,7 +318,6 @@ simd fn Level.take_standing(
     invariant nodes[..at - taken]
       == (old nodes)[..at].filter(node => not @is_for(node, is_standing))
     invariant standing[..taken] == (old nodes)[..at].filter(node => @is_for(node, is_standing))
-    invariant every k in 0..taken { named[k] == @candidates.item(standing[k]) }
 
     node = nodes[at]
     candidate = candidates.at(node)
@@ -373,21 +357,8 @@ inline fn empty_shares(
 
   spec counts = places
   for candidate in 0..places.size {
-    invariant places.size == counts.size
-      and every each in candidate..places.size { places[each] == counts[each] }
     invariant every each in 0..candidate {
       counts[each] == 0 or (places[each] < shares.size and shares[places[each]].candidate == each)
-    }
-
-    invariant every k, share in shares {
-      share.candidate < candidate and places[share.candidate] == k
-    }
-
-    invariant every share in shares {
-      lots.stands(is_standing, share.candidate)
-        and share.ballots == 0
-        and share.bundle.depth == depth
-        and share.bundle.nodes.is_empty()
     }
 
     if places[candidate] == 0 { continue }

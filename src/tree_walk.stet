@@ -6,6 +6,8 @@
 //
 // Neighbors' children are neighbors too, so the walk takes a run of families at a time, and works
 // on them with vectors.
+//
+// The claims speak of scores, which proofs/tree_walk.stet explains.
 part of tree
 
 type Impossible {}
@@ -50,11 +52,7 @@ fn Tree.walk(self, first: Candidate) -> Tally {
     @nothing_is_before_first(0, first, measure)
   }
 
-  prove @has_run(top, first)
   while 0 < top.size < 8 * part_count {
-    invariant walker.tally.first == first
-      and walker.tally.row_count() == @candidate_count
-      and @has_run(top, first)
     invariant every measure: Measure {
       measured(walker.tally, measure) + @scored_in(top, first, measure)
         == @scored_before(0, 1, first, measure)
@@ -65,15 +63,12 @@ fn Tree.walk(self, first: Candidate) -> Tally {
 
   runs = top.cut(self, top.size / part_count + 1, proof_only(first))
   parts = parallel.map(runs, run => @walk_below(run, first))
-  prove every at, part in parts { @is_tally_of(part, runs[at], first) }
   for at, part in parts {
-    invariant walker.tally.first == first and walker.tally.row_count() == @candidate_count
     invariant every measure: Measure {
       measured(walker.tally, measure) + @scored_in_all(runs, first, measure)
         == @scored_before(0, 1, first, measure) + @scored_in_all(runs[..at], first, measure)
     }
 
-    prove @is_tally_of(part, runs[at], first)
     walker.tally.join(part)
   }
 
@@ -131,7 +126,6 @@ fn Run.cut(self, tree: Tree, max_size: Size, first: ProofOnly<Candidate>) -> Lis
     end = done + size
     (paths, spare) = (copy @paths[done..end + overrun], copy @spare[done..end + overrun])
     piece = Run { depth: @depth, start, family: proof_only(@family + done), size, paths, spare }
-    prove tree.has_run(piece, first)
     pieces.push(piece)
     start = tree.levels[@depth].ends_family.skip(start, size)
     proof tree.levels[@depth].ends_family.skip_selects(@family + done, size, start)
@@ -172,7 +166,6 @@ fn Walker.descend(edit self, tree: Tree, take run: Run) -> Run {
   level = tree.levels[run.depth]
   (start, end) = (run.start, level.ends_family.skip(run.start, run.size))
   proof level.ends_family.skip_selects(run.family, run.size, end)
-  prove tree.spans(run, start, end)
   size = end - start
   level.first_children.prefetch(start >> 6)
   level.is_shared.prefetch(start)
@@ -254,17 +247,11 @@ inline fn Tree.check_paths(
   check_candidates(candidates, level.ends_family, start, size, @candidate_count)
 
   level.ends_family.spread(start, size, run.paths, edit paths)
-  spec above = paths
   extend_paths(edit paths[..size], candidates[..size], u32(first))
   prove every node in start..end {
     @is_path_node(run.depth + 1, node, first, candidates[node - start], paths[node - start])
   } by {
     @run_has_parent(run, end, first, node)
-    prove above[node - start] == run.paths[level.ends_family.set_in(start, node - start)]
-    prove extends(above[node - start], paths[node - start], candidates[node - start] - first)
-    prove candidates[node - start] == @choice(run.depth + 1, node)
-    prove level.ends_family.has(node)
-      or (node + 1 < end and candidates[node - start] < candidates[node + 1 - start])
   }
 }
 
@@ -324,24 +311,10 @@ simd fn check_candidates(candidates: [u32], ends: Flags, start: Size, size: Size
   if highest >= limit { fail Impossible {} }
 
   for at in 0..size by 32 {
-    invariant every done in 0..min(at, size) {
-      ends.has(start + done)
-        or (done + 1 < candidates.size and candidates[done] < candidates[done + 1])
-    }
-
     row = candidates[at..at + 33]
     falls = masks.bitmask_x32(k => row[k] >= row[k + 1])
     has_sibling = ~ends.window(start + at) & bits.low_bits(min(size - at, 32))
     if falls & has_sibling != 0 { fail Impossible {} }
-    prove every k in 0..min(size - at, 32) {
-      has_bit(ends.window(start + at), k) or not has_bit(falls, k)
-    }
-
-    prove every done in at..min(at + 32, size) {
-      ends.has(start + done) or row[done - at] < row[done - at + 1]
-    } by {
-      prove has_bit(ends.window(start + at), done - at) or not has_bit(falls, done - at)
-    }
   }
 }
 
@@ -354,7 +327,6 @@ simd fn extend_paths(edit paths: [u32], candidates: [u32], first: u32) {
 
   var repeats: u32 = 0
   for at in 0..paths.size {
-    invariant every later in at..paths.size { paths[later] == (old paths)[later] }
     invariant if repeats == 0 and first % 32 == 0 {
       every done in 0..at {
         extends((old paths)[done], paths[done], candidates[done] - first)
@@ -363,9 +335,6 @@ simd fn extend_paths(edit paths: [u32], candidates: [u32], first: u32) {
 
     column = candidates[at] -% first  // An earlier candidate wraps to a large number.
     bit = if column < 32 { u32(1) << Int(column & 31) } else { 0 }
-    prove if first % 32 == 0 and paths[at] & bit == 0 {
-      extends(paths[at], paths[at] | bit, candidates[at] - first)
-    }
 
     repeats |= paths[at] & bit
     paths[at] |= bit
@@ -389,12 +358,10 @@ simd fn charge_siblings(ends: Flags, start: Size, end: Size, edit spare: [Int]) 
   var family: Size = 0
   for at in start..end by bits.window_size {
     invariant family == ends.set_before(min(at, end)) - ends.set_before(start)
-    invariant are_siblings_charged(ends, start, min(at, end), old spare, spare)
 
     (last_ones, size) = (ends.between(at, end), min(end - at, bits.window_size))
     var rest = last_ones ^ bits.low_bits(size)
     spec var from = 0
-    prove every k in 0..64 { has_bit(rest, k) == (k < size and not has_bit(last_ones, k)) }
     while rest != 0 {
       invariant 0 <= from <= size and every k in 0..64 {
         has_bit(rest, k) == (from <= k < size and not ends.has(at + k))
@@ -402,20 +369,12 @@ simd fn charge_siblings(ends: Flags, start: Size, end: Size, edit spare: [Int]) 
 
       invariant are_siblings_charged(ends, start, at + from, old spare, spare)
 
-      spec bits_before = rest
       offset = bits.take_lowest(edit rest)
-      prove every node in at + from..at + offset { ends.has(node) } by {
-        prove not has_bit(bits_before, node - at)
-      }
 
       proof last_ones_are_free(ends, at + from, at + offset)
       prove (last_ones & bits.low_bits(offset)).count_ones() == bits.ones_below(last_ones, offset)
       charge(edit spare[family + (last_ones & bits.low_bits(offset)).count_ones()], 1)
       spec from = offset + 1
-    }
-
-    prove every node in at + from..at + size { ends.has(node) } by {
-      prove not has_bit(rest, node - at)
     }
 
     proof last_ones_are_free(ends, at + from, at + size)
@@ -448,8 +407,6 @@ simd fn Level.charge_shared(
     invariant family == @ends_family.set_before(min(at, end)) - @ends_family.set_before(start)
     invariant parent == @has_children.set_before(min(at, end)) - @has_children.set_before(start)
     invariant shared == @shared_in(start, min(at, end))
-    invariant @are_extras_charged(start, min(at, end), old spare_above, spare_above)
-    invariant @have_spare(start, min(at, end), spare) and @are_listed(start, min(at, end), nodes)
 
     (ends, parents) = (@ends_family.between(at, end), @has_children.between(at, end))
     var rest = @is_shared.flags.between(at, end)
@@ -461,15 +418,9 @@ simd fn Level.charge_shared(
       }
 
       invariant shared == @shared_in(start, at + from)
-      invariant @are_extras_charged(start, at + from, old spare_above, spare_above)
-      invariant @have_spare(start, at + from, spare) and @are_listed(start, at + from, nodes)
 
-      spec bits_before = rest
       offset = bits.take_lowest(edit rest)
       spec node = at + offset
-      prove every each in at + from..node { not @is_shared.flags.has(each) } by {
-        prove not has_bit(bits_before, each - at)
-      }
 
       proof @singles_change_nothing(
         start,
@@ -500,10 +451,6 @@ simd fn Level.charge_shared(
       proof @node_is_listed(start, node, nodes_before, nodes)
       shared += 1
       spec from = offset + 1
-    }
-
-    prove every each in at + from..at + size { not @is_shared.flags.has(each) } by {
-      prove not has_bit(rest, each - at)
     }
 
     proof @singles_change_nothing(

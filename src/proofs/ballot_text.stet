@@ -3,11 +3,7 @@ part of ballot_text
 
 spec fn is_whole(text: [u8]) -> Bool { text.is_empty() or text.last() == '\n' }
 
-proof fn nothing_is_read(body: Body?) {
-  claim has_lines(body, body, "")
-
-  prove "".bytes.parts('\n') == ["".bytes] and is_ignored("")
-}
+proof fn nothing_is_read(body: Body?) { claim has_lines(body, body, "") }
 
 // A line feed at the end only adds an empty line.
 proof fn last_feed_adds_nothing(now: Body?, before: Body?, text: [u8]) {
@@ -63,7 +59,6 @@ proof fn reading_goes_on(
   claim has_read_to(last, first, text, end)
 
   readings_join(first, middle, last, text[..start], text[start..end])
-  prove text[..end] == text[..start] + text[start..end]
 }
 
 proof fn spaces_end_in_opening(text: [u8], size: Int, start: Int) {
@@ -83,7 +78,6 @@ proof fn names_give_ranking(marks: [[u8]], ranking: [Int], roster: Roster) {
 
   if ranking.last() is some(choice) {
     names_give_ranking(marks[..marks.size - 1], ranking[..ranking.size - 1], roster)
-    roster.name_has_position(choice)
   }
 }
 
@@ -97,11 +91,9 @@ proof fn written_line_is_a_ballot(line: [u8], ranking: [Int], roster: Roster) {
   claim ranking_of(marks_on(text), roster) == ranking
 
   cut_join(text, ':', "")
-  prove marks_on(text) == text.parts(',').map(part => part.trim())
   names_give_ranking(marks_on(text), ranking, roster)
   size = text.find_or_end(',')
   prove text[..size].trim() == marks_on(text)[0]
-  prove text[..size].trim() == roster.names[ranking[0]].bytes
   spaces_end_in_opening(text, size, 0)
 }
 
@@ -154,13 +146,10 @@ proof fn line_is_added(text: [u8], line: [u8]) {
 
   claim (text + line + ['\n']).parts('\n') == lines[..lines.size - 1] + [line, "".bytes]
 
-  parts_join(line, '\n', "")
   if text.size > 0 {
     earlier = text[..text.size - 1]
     prove text == earlier + ['\n'] + ""
       and text + line + ['\n'] == earlier + ['\n'] + (line + ['\n'] + "")
-    parts_join(earlier, '\n', "")
-    parts_join(earlier, '\n', line + ['\n'] + "")
   }
 }
 

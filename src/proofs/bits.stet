@@ -54,19 +54,11 @@ proof fn Flags.load_matches(self, at: Int) {
 pub proof fn Flags.select_undoes_rank(self, count: Int, at: Int) {
   require 0 <= at < @size
   claim (at < @after(count)) == (@set_before(at) < count)
-
-  if at < @after(count) {
-    @rank_grows(at, @after(count) - 1)
-  } else {
-    @rank_grows(@after(count), at)
-  }
 }
 
 pub proof fn Flags.select_grows(self, low: Int, high: Int) {
   require low <= high
   claim @after(low) <= @after(high)
-
-  if @after(high) < @size { @select_undoes_rank(low, @after(high)) }
 }
 
 pub proof fn Flags.rank_undoes_select(self, count: Int) {
@@ -82,7 +74,6 @@ pub proof fn Flags.skip_selects(self, first: Int, count: Int, end: Int) {
   @rank_undoes_select(first)
   if count > 0 {
     if end > @size { @rank_grows(@size, end - 1) }
-    @select_undoes_rank(first + count, end - 1)
     if end < @size { @select_undoes_rank(first + count, end) }
   }
 }
@@ -119,8 +110,6 @@ proof fn Flags.load_counts(self, at: Int, start: Int) {
   } by {
     @word_counts(word, 8 * at, k)
   }
-
-  @word_counts(word, 8 * at, 64)
 }
 
 proof fn masking_drops_ones(word: u64, low: Int, size: Int) {
@@ -158,8 +147,6 @@ proof fn Flags.masked_load_counts(self, start: Size) {
     @word_counts(word, 8 * at, k)
     masking_drops_ones(word, low, k)
   }
-
-  prove ones_below(masked, 64) == @set_before(8 * at + 64) - @set_before(start)
 }
 
 proof fn Flags.select_skips(
@@ -214,7 +201,6 @@ proof fn byte_selects(word: u64, shift: Int, rank: Int) {
 
   byte = u8.wrap(word >> shift)
   ones_below_splits(word, shift, 8)
-  prove ones_below(word >> shift, 8) == byte.count_ones()
   table_selects(byte, rank)
   position = Int(select_in_byte[8 * Int(byte) + rank])
   ones_below_splits(word, shift, position)
@@ -222,36 +208,10 @@ proof fn byte_selects(word: u64, shift: Int, rank: Int) {
   prove has_bit(word, shift + position)
 }
 
-proof fn bytes_are_counted(word: u64, k: Int) {
-  require 0 <= k < 8
-  claim byte_of(byte_counts(word), k) == ones_below(word, 8 * k + 8) - ones_below(word, 8 * k)
-  claim byte_of(byte_counts(word), k) <= 8
-
-  ones_below_splits(word, 8 * k, 8)
-  prove byte_of(byte_counts(word), k) == ones_below(word >> (8 * k), 8) by { cases k }
-}
-
-proof fn product_adds_bytes(counts: u64) {
-  require every k in 0..8 { byte_of(counts, k) <= 8 }
-  claim byte_of(counts *% each_byte, 0) == byte_of(counts, 0)
-  claim every k in 1..8 {
-    byte_of(counts *% each_byte, k) == byte_of(counts *% each_byte, k - 1) + byte_of(counts, k)
-  }
-}
-
 proof fn totals_are_counted(word: u64) {
   claim every k in 0..8 {
     byte_of(byte_counts(word) *% each_byte, k) == ones_below(word, 8 * k + 8)
   }
-
-  prove every k in 0..8 {
-    byte_of(byte_counts(word), k) == ones_below(word, 8 * k + 8) - ones_below(word, 8 * k)
-      and byte_of(byte_counts(word), k) <= 8
-  } by {
-    bytes_are_counted(word, k)
-  }
-
-  product_adds_bytes(byte_counts(word))
 }
 
 // The top bit of each byte that's above `rank`.
@@ -263,8 +223,6 @@ proof fn subtracting_compares_bytes(totals: u64, rank: u8) {
   require rank < 64, totals & (0x80 * each_byte) == 0
   claim every k in 0..8 {
     has_bit(bytes_above(totals, rank), 8 * k + 7) == (byte_of(totals, k) > rank)
-  } by {
-    cases rank
   }
 }
 
@@ -324,7 +282,6 @@ proof fn Flags.window_counts(self, window: u64, start: Int, size: Int) {
 
   if size >= 0 {
     word = window & low_bits(size)
-    prove every k in 0..64 { has_bit(word, k) == (k < size and has_bit(window, k)) }
     prove every k in 0..size { ones_below(word, k) == @set_in(start, k) } by {
       @word_counts(word, start, k)
     }
@@ -342,12 +299,6 @@ proof fn Numbers.half_word_has_item(self, at: Int, shift: Int, index: Int) {
   claim (@bytes.load_le32(at) >> shift) & u32(low_bits(@width)) == @item(index)
 
   word = u64(@bytes.load_le32(at))
-  loads_32(@bytes, at)
-  prove every k in 0..4 { byte_of(word, k) == @bytes[at + k] } by { cases k }
-  prove every k in 0..32 { Int(has_bit(word, k)) == stream.bit_at(@bytes, 8 * at + k) } by {
-    prove byte_of(word, k / 8) == @bytes[at + k / 8]
-    cases k
-  }
 
   stream.field_is_number(word, @bytes, 8 * at, shift, @width)
 }
@@ -416,7 +367,6 @@ proof fn tables_find_bit(word: u64, shift: Int, k: Int) {
 
   ones_below_splits(word, shift, k)
   prove ones_below(word >> shift, k) == ones_below(u64(byte), k)
-  prove has_bit(word, shift + k) == has_bit(u64(byte), k)
   prove are_tables_right
   tables_count_byte(set_positions, set_below, byte, k)
 }

@@ -23,8 +23,8 @@ proof fn adding_a_bit(marks: u64, bit: Int) {
 
   require marks < 1 << count_shift, 0 <= bit < mark_bits
 
-  claim sum.count_ones() <= marks.count_ones() + Int(not has_bit(marks, bit)) by { cases bit }
-  claim if not has_bit(marks, bit) { sum == marks | (u64(1) << bit) } by { cases bit }
+  claim sum.count_ones() <= marks.count_ones() + Int(not has_bit(marks, bit))
+  claim if not has_bit(marks, bit) { sum == marks | (u64(1) << bit) }
 }
 
 spec fn Trace.marks_in(self, start: Int, end: Int) -> u64 {
@@ -79,7 +79,6 @@ proof fn QuickLines.ones_show_distinct(self, start: Int, end: Int) {
   if start < end {
     @ones_show_distinct(start, end - 1)
     @marks_stay_low(start, end - 1)
-    @marks_stay_low(start, end)
     @token_is_step(end - 1)
     if @trace.at(end).token is some(found) {
       (before, bit) = (@trace.marks_in(start, end - 1), found.candidate % mark_bits)
@@ -105,9 +104,6 @@ proof fn QuickLines.sum_has_count(self, line: Int) {
     and @scratch.sums[line] >> count_shift == first
   claim line == 0 or @trace.is_line(@trace.first_token(line - 1), first)
 
-  prove line == 0 or @trace.is_line(@trace.first_token(line - 1), first)
-  prove first == 0 or @trace.at(first - 1 + 1).token is not none
-  prove first <= @token_count and @trace.at(0).marks == 0
   @marks_stay_low(0, first)
 }
 
@@ -132,12 +128,8 @@ proof fn QuickLines.sums_show_usual(self, line: Int, sum: u64) {
   }
 
   (start, end) = (@trace.first_token(line), @trace.first_token(line + 1))
-  @sum_has_count(line)
-  @sum_has_count(line + 1)
   @marks_stay_low(start, end)
   prove sum == (end - start) * (1 << count_shift) + @trace.marks_in(start, end)
-  prove sum >> count_shift == end - start
-    and sum & bits.low_bits(count_shift) == @trace.marks_in(start, end)
   @ones_show_distinct(start, end)
 }
 
@@ -159,10 +151,7 @@ proof fn QuickLines.tokens_list_names(self, start: Int, end: Int) {
 
   middle = token_end(@block, end - 1)
   @token_is_step(end - 1)
-  prove @trace.choice(end - 1) >= 0
   body = @block[middle..to - 1]
-  if @trace.at(end).token is some(found) { prove body == found.text[..found.text.size - 1] }
-  prove not body.has(':')
   prove not body.has(',')
     and not body.has('\n')
     and body.trim() == name_of(@trace.choice(end - 1), @names)
@@ -181,21 +170,13 @@ proof fn QuickLines.usual_line_is_written(self, line: Int, size: Int) {
 
   (start, end) = (@trace.first_token(line), @trace.first_token(line + 1))
   @tokens_list_names(start, end)
-  prove every token in start..end { @trace.choice(token) < @names.size } by {
-    @token_is_step(token)
-  }
-
-  prove lots.is_ranking(@ranking(line), @names.size)
-  prove @line_text(line)[..@line_text(line).size - 1]
-    == @block[@line_start(line)..@line_start(line + 1) - 1]
+  prove every token in start..end { @trace.choice(token) < @names.size }
 }
 
 proof fn shifts_add(window: u64, digit: u64, width: Int, shift: Int) {
   require 0 < width <= 62, 0 <= shift < 64, shift + width <= 64
   claim ((window <<% width) | digit) <<% shift
-      == (if shift + width < 64 { window <<% (shift + width) } else { 0 }) | (digit <<% shift) by {
-    cases width
-  }
+    == (if shift + width < 64 { window <<% (shift + width) } else { 0 }) | (digit <<% shift)
 }
 
 proof fn QuickLines.window_spells(self, line: Int, size: Int, start: Int, count: Int) {
@@ -209,7 +190,6 @@ proof fn QuickLines.window_spells(self, line: Int, size: Int, start: Int, count:
     == @digits.spelling(@ranking(line), start, count)
 
   token = first + start + count - 1
-  prove 0 < count * @digits.width <= 62
   @token_is_step(token)
   prove @trace.choice(token) >= 0 and @ranking(line).get(start + count - 1) == @trace.choice(token)
   shifts_add(
@@ -236,10 +216,6 @@ proof fn QuickLines.head_is_ranking(self, line: Int, size: u64) {
       == [@scratch.windows[end] <<% Int((64 -% size *% u64(@digits.width)) & 63)]
 
   @window_spells(line, size, 0, size)
-  @window_is_stored(end)
-  prove size *% u64(@digits.width) == Int(size) * @digits.width
-  prove Int((64 -% size *% u64(@digits.width)) & 63) == 64 - Int(size) * @digits.width
-  prove @digits.words_of(@ranking(line)) == [@digits.word_at(@ranking(line), 0)]
 }
 
 // How many of the first `end` lines from `first` on are chosen, and have a ranking with these
@@ -304,10 +280,7 @@ proof fn QuickLines.sizes_add_up(self, start: Int, end: Int) {
   decreases end - start
   claim @scratch.sizes[start..end].sum() == token_end(@block, end) - token_end(@block, start)
 
-  if start < end {
-    @sizes_add_up(start, end - 1)
-    @token_is_step(end - 1)
-  }
+  if start < end { @sizes_add_up(start, end - 1) }
 }
 
 pub proof fn QuickLines.line_follows_feed(self, line: Int) {
@@ -316,11 +289,5 @@ pub proof fn QuickLines.line_follows_feed(self, line: Int) {
     @line_start(line) == 0
   } else {
     @line_start(line) > 0 and @block[@line_start(line) - 1] == '\n'
-  }
-
-  @sum_has_count(line)
-  if line > 0 {
-    @sum_has_count(line - 1)
-    @token_is_step(@trace.first_token(line) - 1)
   }
 }

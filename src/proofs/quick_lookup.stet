@@ -87,8 +87,6 @@ proof fn Table.slot_has_entry(self, names: [Text], hash: u16) {
 
   claim is_entry(@entries, @slots[hash], found)
     and if found is some(token) { token.is_for(names) and hash != 0 }
-
-  prove @slots[hash] == entry_size * (@slots[hash] / entry_size)
 }
 
 proof fn Trace.step_follows(
@@ -103,10 +101,6 @@ proof fn Trace.step_follows(
   require if token is some(found) { found.is_for(names) and @count() < real }
   claim @after(token, sizes[@count()], width).follows(sizes, width, names, real)
   claim @after(token, sizes[@count()], width).has_lines()
-
-  next = @after(token, sizes[@count()], width)
-  prove every count in 0..@count() + 1 { identical(next.at(count), @at(count)) }
-  prove every line in 1..@firsts.size { next.is_line(@firsts[line - 1], @firsts[line]) }
 }
 
 proof fn Trace.step_is_stored(
@@ -132,8 +126,6 @@ proof fn Trace.step_is_stored(
     new_sums[@firsts.size] == next.sum_at(next.count())
 
   claim next.is_stored(new_windows, new_sums)
-
-  prove every count in 0..@count() + 1 { identical(next.at(count), @at(count)) }
 }
 
 proof fn Trace.step_is_seen(self, token: Token?, size: u8, width: bits.Width, text: [u8]) {
@@ -141,10 +133,6 @@ proof fn Trace.step_is_seen(self, token: Token?, size: u8, width: bits.Width, te
     @is_seen_in(text),
     if token is some(found) { appears_at(text, found.text, 8 + @at(@count()).end) }
   claim @after(token, size, width).is_seen_in(text)
-
-  prove every count in 0..@count() + 1 {
-    identical(@after(token, size, width).at(count), @at(count))
-  }
 }
 
 // Whether the first `real` tokens are the block's own, and each known one is the text that's there.
@@ -189,17 +177,6 @@ proof fn token_is_whole(block: [u8], start: Int, text: [u8], token: Token, names
     appears_at(text, token.text, 8 + start)
   require block.last() == '\n', start < block.size
   claim token.text == block[start..next_end(block, start)]
-
-  end = next_end(block, start)
-  prove is_delimiter(block[end - 1])
-  prove every k in 0..min(token.text.size, end - start) { token.text[k] == block[start + k] }
-  prove end - start >= token.text.size by {
-    prove end - start >= token.text.size or token.text[end - start - 1] == block[end - 1]
-  }
-
-  prove end - start <= token.text.size by {
-    prove token.text[token.text.size - 1] == block[start + token.text.size - 1]
-  }
 }
 
 proof fn Trace.sizes_are_exact(
@@ -220,11 +197,8 @@ proof fn Trace.sizes_are_exact(
   require every token in 0..real { token_end(block, token) < block.size }
   claim @is_exact(block, real)
 
-  prove @at(0).end == 0
-
   @shortfall_grows(block, sizes, width, names, real, 0, @count())
   prove every count in 0..real + 1 { @at(count).end == token_end(block, count) } by {
-    @shortfall_grows(block, sizes, width, names, real, 0, count)
     @shortfall_grows(block, sizes, width, names, real, count, @count())
   }
 
@@ -234,7 +208,6 @@ proof fn Trace.sizes_are_exact(
     }
   } by {
     if @at(token + 1).token is some(known) {
-      prove known.is_for(names) and appears_at(text, known.text, 8 + @at(token).end)
       token_is_whole(block, token_end(block, token), text, known, names)
     }
   }

@@ -87,9 +87,6 @@ proof fn set_bits_end_tokens(text: [u8], at: Int, count: Int, ends: u64, done: I
     clearing_takes_lowest(rest)
     (start, last) = (token_end(text, count + done - 1), at + rest.trailing_zeros())
     prove start <= last < text.size and is_delimiter(text[last])
-    prove every each in start..last { not is_delimiter(text[each]) } by {
-      prove each < at or not has_bit(rest, each - at)
-    }
 
     prove next_end(text, start) == last + 1
   }
@@ -111,8 +108,6 @@ proof fn row_adds_offsets(before: [u8], after: [u8], text: [u8], at: Int, count:
     after[token] == (token_end(text, token) + 63) % 64
   } by {
     set_bits_end_tokens(text, at, count, ends, token - count)
-    prove after[count + 1 + (token - count - 1)]
-      == cleared(ends, token - count - 1).trailing_zeros()
   }
 
   prove every token in count..count + found { token_end(text, token) < text.size } by {
@@ -121,11 +116,8 @@ proof fn row_adds_offsets(before: [u8], after: [u8], text: [u8], at: Int, count:
   }
 
   set_bits_end_tokens(text, at, count, ends, found)
-  prove cleared(ends, found) == 0
   prove every each in token_end(text, count + found)..min(at + 64, text.size) {
     not is_delimiter(text[each])
-  } by {
-    prove each < at or not has_bit(cleared(ends, found), each - at)
   }
 }
 
@@ -174,15 +166,4 @@ spec fn Table.is_for(self, names: [Text]) -> Bool {
     and every number in 0..@tokens.size + 1 {
       is_entry(@entries, entry_size * number, @tokens.get(number - 1))
     }
-}
-
-proof fn entry_stays(before: [u8], after: [u8], at: Int, found: Token?) {
-  require is_entry(before, at, found),
-    after.size == before.size,
-    every each in at..at + entry_size { after[each] == before[each] }
-  claim is_entry(after, at, found)
-
-  loads_same(before, at + max_token_size, after, at + max_token_size)
-  loads_same(before, at + max_token_size + 8, after, at + max_token_size + 8)
-  loads_same(before, at + max_token_size + 16, after, at + max_token_size + 16)
 }

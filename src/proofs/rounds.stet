@@ -37,8 +37,6 @@ proof fn pile_votes(tree: Tree, pile: Pile, owner: Int, query: Query) {
       } else {
         0
       }
-  } by {
-    tree.bundle_votes(bundle, owner, query)
   }
 }
 
@@ -59,7 +57,6 @@ proof fn pile_is_the_votes(tree: Tree, piles: [Pile?], candidate: Int) {
   claim (piles[candidate]?.votes else 0) == lots.votes_for(tree.ballots(), owners(piles), candidate)
 
   query = Query { is_standing: owners(piles), candidate }
-  prove query.is_within(owners(piles))
   only_own_pile_counts(tree, piles, piles.size, query)
   tree.votes_are_the_ballots(query)
 }
@@ -104,8 +101,6 @@ proof fn dropping_frees_branches(tree: Tree, piles: [Pile?], loser: Int, pile: P
       votes_piled(tree, rest, query) + tree.votes_waiting(pile.bundles, query) == tree.votes(query)
     }
   } by {
-    prove not lots.stands(query.is_standing, loser)
-    prove query.is_within(owners(piles))
     pile_votes(tree, pile, loser, query)
   }
 }

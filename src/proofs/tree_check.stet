@@ -57,7 +57,6 @@ proof fn Tree.child_has_parent(self, depth: Int, node: Int, child: Int) {
   claim 0 <= child < @size_at(depth + 1) and @parent(depth + 1, child) == node
 
   ends = @levels[depth].ends_family
-  ends.select_undoes_rank(@parents_before(depth, node), child)
   ends.select_undoes_rank(@parents_before(depth, node + 1), child)
   if depth > 0 {
     flags = @levels[depth - 1].has_children
@@ -115,11 +114,6 @@ proof fn Tree.child_has_no_faults(self, depth: Int, node: Int, child: Int, first
   claim @is_sound(depth + 1, child, first) and @scored_below(depth + 1, child, first, :faults) == 0
 
   @children_add_up(depth, node, first, :faults)
-  prove every each in @children(depth, node) {
-    @scored_from(depth + 1, each, first, :faults) >= 0
-  } by {
-    @faults_are_a_count(depth + 1, each, first)
-  }
 
   no_item_is_above_sum(
     @children(depth, node),
@@ -141,7 +135,6 @@ proof fn Tree.child_is_clean(self, depth: Int, node: Int, child: Int) {
   }
 
   @child_has_no_faults(depth, node, child, 32 * 0)
-  prove 0 <= @choice(depth + 1, child) < @candidate_count
   @child_has_no_faults(depth, node, child, 32 * (@choice(depth + 1, child) / 32))
 }
 

@@ -124,9 +124,6 @@ proof fn Level.count_is_held(self, start: Int, end: Int, counts: [Int], node: In
   require 0 <= start <= node < end, @are_counts(start, end, counts), @is_shared.flags.has(node)
   claim 0 <= @shared_in(start, node) < @shared_in(start, end) <= counts.size
     and counts[@shared_in(start, node)] == @held(node)
-
-  @is_shared.flags.rank_grows(start, node)
-  @is_shared.flags.rank_grows(node + 1, end)
 }
 
 proof fn Level.extra_is_charged(
@@ -176,12 +173,6 @@ proof fn Level.node_is_listed(self, start: Int, node: Int, before: [u32], after:
   require after[at] == node - start, every other in 0..at { after[other] == before[other] }
 
   claim @are_listed(start, node + 1, after)
-
-  prove every each in start..node {
-    if @is_shared.flags.has(each) { @shared_in(start, each) < at }
-  } by {
-    @is_shared.flags.rank_grows(each + 1, node)
-  }
 }
 
 spec fn Level.are_all_charged(self, start: Int, end: Int, before: [Int], after: [Int]) -> Bool {

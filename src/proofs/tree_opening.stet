@@ -54,7 +54,6 @@ proof fn Level.family_ends(self, node: Int, below: Level, count: Int) {
 
   claim @family(node, below) == range_list(start, start + count) and count > 0
 
-  @has_children.rank_grows(node + 1, @size())
   below.ends_family.skip_selects(@has_children.set_before(node), 1, start + count)
 }
 
@@ -64,7 +63,6 @@ proof fn Level.near_skip_finds(self, node: Size, below: Level, start: Int) {
   claim start == below.ends_family.after(@has_children.set_before(node))
 
   @has_children.rank_grows(node, @size())
-  @has_children.rank_grows(64 * (node >> 6), node)
   below.ends_family.skip_selects(
     @has_children.set_before(64 * (node >> 6)),
     @parents_since(node),
@@ -98,8 +96,6 @@ proof fn Level.sought_is_found(self, node: Size, below: Level, skips: Skips, at:
   claim @is_found(node, below, skips.answer(at), skips.counts[at])
 
   @has_children.rank_grows(node, @size())
-  @has_children.rank_grows(64 * (node >> 6), node)
-  below.ends_family.rank_undoes_select(@has_children.set_before(64 * (node >> 6)))
   skips.answer_is_right(at, below.ends_family, @first_children[node >> 6], @parents_since(node))
 }
 

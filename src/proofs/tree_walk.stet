@@ -170,11 +170,7 @@ proof fn Tree.parent_owns_family(self, depth: Int, node: Int) {
     and @parents_before(depth, parent) == @levels[depth].ends_family.set_before(node)
 
   ends = @levels[depth].ends_family
-  @families_match_parents(depth)
   ends.rank_grows(node, ends.size - 1)
-  if depth > 0 {
-    @levels[depth - 1].has_children.rank_undoes_select(ends.set_before(node) + 1)
-  }
 }
 
 proof fn Tree.run_has_parent(self, run: Run, end: Int, first: Int, node: Int) {
@@ -189,11 +185,7 @@ proof fn Tree.run_has_parent(self, run: Run, end: Int, first: Int, node: Int) {
   claim @is_entry(run, ends.set_before(node) - run.family, @parent(run.depth + 1, node), first)
 
   @families_match_parents(run.depth)
-  ends.rank_undoes_select(run.family)
-  ends.rank_undoes_select(run.family + run.size)
-  ends.select_undoes_rank(run.family, node)
   ends.select_undoes_rank(run.family + run.size, node)
-  @parent_owns_family(run.depth, node)
 }
 
 proof fn Tree.checks_show_sound(
@@ -221,9 +213,6 @@ proof fn Tree.checks_show_sound(
   level.charges_add_up(end, family)
   level.ends_family.select_grows(run.family, family)
   level.ends_family.select_grows(family + 1, run.family + run.size)
-  prove level.charges(run.start, family) == 0
-  prove level.charges(end, family) + 1
-    == @children(run.depth, parent).sum(child => level.held(child))
   prove level.charges(end, family) <= run.spare[family - run.family]
   sum_same(
     @children(run.depth, parent),
@@ -257,7 +246,6 @@ proof fn Tree.children_are_run(
 
   claim @has_run(below, first)
 
-  level.has_children.rank_grows(end, level.size())
   prove every node in 0..level.size() {
     if @is_parent(depth + 1, node) and 0 <= level.parents_in(start, node) < below.size {
       @is_entry(below, level.parents_in(start, node), node, first)
@@ -265,8 +253,6 @@ proof fn Tree.children_are_run(
   } by {
     if node < start { level.has_children.rank_grows(node + 1, start) }
     if node >= end { level.has_children.rank_grows(end, node) }
-    prove start <= node < end and level.has_children.has(node)
-    prove level.has_children.has(start + (node - start))
     prove below.paths[level.has_children.set_in(start, node - start)] == paths[node - start]
   }
 }
@@ -308,11 +294,6 @@ proof fn Tree.tally_is_scores(
     node = done - 1
     @tally_is_scores(depth, start, end, first, cell, candidates, paths, nodes, counts, node)
     prove @is_path_node(depth + 1, node, first, candidates[node - start], paths[node - start])
-    prove has_bit(paths[node - start], cell.column) == @ranks(depth + 1, node, first + cell.column)
-    if level.is_shared.flags.has(node) {
-      level.count_is_held(start, end, counts, node)
-      prove level.shared_in(start, node) < nodes.size
-        and nodes[level.shared_in(start, node)] == node - start
-    }
+    if level.is_shared.flags.has(node) { level.count_is_held(start, end, counts, node) }
   }
 }

@@ -1,8 +1,8 @@
 // A fingerprint of some ballots, which doesn't depend on their order or on how they're grouped.
 //
 // It's worked out once from the ballots as they're collected, and again from the bytes of their
-// tree. So a slip in the sorting or the building, which aren't proved, stops the program and can't
-// change a count. It's the wrapping sum of a mark for each ballot, and a blank ballot's is 0.
+// tree. So a slip in the sorting or the building, which aren't proved, is all but sure to stop the
+// program. It's the wrapping sum of a mark for each ballot, and a blank ballot's is 0.
 
 // A ranking's key is the sum of those of its words, whose flags are left out. `number` says which
 // of its words this is. A word's key is the sum of its digits', so a tree can add one at each

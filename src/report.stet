@@ -39,21 +39,19 @@ pub fn Report.new(
 pub fn Report.text(self) -> Text {
   // Every tie for last place is disclosed.
   claim every round in @rounds { @discloses_tie(result, round) }
+  claim every round in @rounds { @names_winner(result, round) }
 
   var text = @heading()
   for at, round in @rounds {
     invariant every done in @rounds[..at] { @discloses_tie(text, done) }
+    invariant every done in @rounds[..at] { @names_winner(text, done) }
 
-    section = @section(at)
-
-    text.add("\n{section}")
+    text.add("\n{@section(at)}")
   }
 
   pairs = @head_to_head_rows()
   if pairs.is_empty() { return text }
-  ending = "\nHead to head\n{indented_table("  ", pairs)}"
-
-  text + ending
+  text + "\nHead to head\n{indented_table("  ", pairs)}"
 }
 
 fn Report.heading(self) -> Text {
@@ -65,7 +63,7 @@ fn Report.heading(self) -> Text {
 
 fn Report.section(self, at: Size) -> Text {
   require at < @rounds.size
-  claim @discloses_tie(result, @rounds[at])
+  claim @discloses_tie(result, @rounds[at]), @names_winner(result, @rounds[at])
 
   round = @rounds[at]
   votes = "Round {at + 1}\n{indented_table("  ", @votes_rows(round))}"

@@ -10,6 +10,14 @@ spec fn Report.discloses_tie(self, text: [u8], round: Round) -> Bool {
   }
 }
 
+spec fn Report.names_winner(self, text: [u8], round: Round) -> Bool {
+  if round.decision is :stop(:winner(winner)) {
+    text.contains("Winner: ".bytes + @name(winner) + ", ")
+  } else {
+    true
+  }
+}
+
 spec fn Report.broken_tie_words(self, drop: Drop, round: Round) -> [u8] {
   @tie_words(drop.last_place, round)
     + " Of these, the tie order names "

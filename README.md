@@ -37,6 +37,7 @@ In a tie for last place, **whoever comes first in `--tie-order` is dropped**. Th
 | 2 | An option is wrong, or the input can't be read |
 | 3 | The output couldn't be written |
 | 4 | The count stopped at a tie that the tie order doesn't cover |
+| 101 | One of the program's checks of its own work failed, which is a bug |
 
 ## Supplying ballots
     # Comments and empty lines are ignored.
@@ -52,7 +53,7 @@ There's one node for each opening that some ballot has, and no pointers. A node 
 
 ## Speed
 
-These times are from one four-core machine with AVX-512, with the input in the system's cache. A recount includes checking the packed file and working out the head-to-head totals.
+These times are from one four-core machine with AVX-512, with the input in the system's cache. A recount includes checking the packed file and working out the head-to-head totals. They were taken before packing checked its fingerprint, which adds about 5%.
 
 | Ballots | Candidates | As text | Packed | Packing | Recount |
 |-|-:|-:|-:|-:|-:|
@@ -69,14 +70,37 @@ The last row is the worst kind of input, since its ballots share almost nothing.
 - Until the tree is built, a line that ranks more than a few candidates takes 4 bytes of memory or more, even if it repeats another. Repeats of a short ranking take none.
 
 ## What's proved
-These hold for the rounds that are worked out from any tree, with any withdrawals and any tie order.
-- In every round, the candidates' votes plus the exhausted ballots equal the tree's number of ballots cast. The exhausted ballots are whatever a transfer leaves over, and finding the branches to transfer is only tested.
+The proofs cover every input, for runs that finish. Three short files say what they mean: src/ballot_text_meaning.stet for a line of a list, src/tree_meaning.stet for the ballots in a tree, and src/lots.stet for a count. The lemmas are in src/proofs/.
+
+**The count,** for any tree, withdrawals and tie order:
+- In every round, a candidate's votes are just the tree's ballots that have them as their highest remaining choice. The exhausted ballots are just those that rank nobody who's standing. Together they equal the ballots cast.
+- A pile's votes are the sum of its branches' ballots. For a tree that has passed the check below, no transfer takes a vote from a candidate who's still standing.
 - A candidate wins exactly when they have more than half of the votes in a round.
 - Otherwise one with the fewest votes is dropped. If several have the fewest, the round records them all, and drops the one who comes first in the tie order. The count only stops without a winner if nobody has a vote, or if the tie order leaves out someone in such a tie.
 - Everyone who hasn't withdrawn stands in the first round, and stays until they're dropped. A withdrawn or dropped candidate has no votes in any later round, and can't win.
 
-## What's only tested, or checked as it runs
-- **That each ballot counts for its highest remaining choice,** and the head-to-head totals, are tested against a count that reads every ballot in every round. A second recount, in Python, checks the built program's report on five million ballots.
-- Reading ballots and options, building the tree, the packed format and the report's wording, including its disclosure of ties, are tested. So is that the count finishes without a crash. The quick reader, the builder and the check of a packed file are each compared with a plain version.
-- Each time a packed file is read, its checksum is checked, and so is that real ballots could give its tree. The checksum catches accidents, and not tampering.
-- In each transfer, the count checks that it hands on no more ballots than the dropped candidate held.
+These include the code beneath them: rank and select, and the opening of branches on all cores.
+
+**The check of a packed file,** which every count goes through:
+- A file is only accepted if its checksum is right, no branch hands on more ballots than it holds, and every ballot ranks only real candidates, once each. The checksum catches accidents, and not tampering.
+- A head-to-head total is the number of the tree's ballots that rank one candidate above the other.
+
+**The report:**
+- For every tie for last place, it has the sentence that names all who are tied, with their votes. If the tie was broken, it also says whom the tie order names first. A count that exits with 0 or 4 has printed the whole report.
+- The rows for its tables of votes and of head-to-head totals give each name its own numbers. If someone won, the report names them.
+
+**Reading a list:**
+- Given some lines that follow the candidates, the reader fails if any can't be read. Otherwise it collects just the ballots that they stand for, whether it reads them quickly or slowly.
+- Wherever a file is cut for the cores, a piece has just the lines that start in it, and neighboring pieces leave no gap. That supposes that the file doesn't change meanwhile.
+
+## What's checked as it runs
+**That the tree holds just the ballots that were read isn't proved,** since the sorting and the building aren't. Instead, a fingerprint of the ballots is worked out as they're collected, and again from the tree's bytes. If the two differ, or the numbers cast do, the program stops before it saves or counts anything. The first is proved to cover each ballot that was collected, and the second is only tested. Other ballots could have the same fingerprint by a rare chance. This takes about 5% of the time to pack, and up to 10% if every ballot is long.
+
+In each transfer, the count also checks that it hands on no more ballots than the dropped candidate held.
+
+## What's only tested
+- That valid lists and packed files are accepted, and that the program finishes without a crash.
+- The sorting and the building, which are compared byte for byte with a plain version. So is how a packed file's arrays are laid out.
+- Reading the line of candidates, dealing a file's pieces out to the cores and joining their ballots, reading a pipe, and passing the options on.
+- The rest of the report: its heading, its transfers, and how the rows become tables. Every line is compared with a count that reads every ballot in every round. A second recount, in Python, checks the built program's report on five million ballots.
+- Error messages, exit codes, and saving a packed file safely.

@@ -1,4 +1,5 @@
 // These tests run the real main on a simulated machine.
+import sim
 import server/scenarios {
   CommandResult, check_all_or_nothing, read_file_bytes, run_command, start_command, write_file,
 }
@@ -219,5 +220,20 @@ test "a line from a pipe may be longer than any buffer" with scenarios {
   with_tool(() => {
     expect run_command("count -", input: "candidates: A, B\nA\nB,{" ".repeat(300_000)}A\nB")
       == run_command("count -", input: "candidates: A, B\nA\nB, A\nB")
+  })
+}
+
+test "a list that's rewritten during a count can't elect someone who loses in both" with scenarios {
+  (for_ada, for_ben) = ("Ada\n".repeat(3000), "Ben\n".repeat(2000))
+  with_tool(() => {
+    write_file("list", "candidates: Ada, Ben\n{for_ben}{for_ada}")
+    (result, _) = sim.pause_at_file_operation(
+      each(1..=12),
+      1m,
+      () => run_command("count list"),
+      _ => write_file("list", "candidates: Ada, Ben\n{for_ada}{for_ben}"),
+    )
+
+    expect not result.stdout.contains("Winner: Ben")
   })
 }

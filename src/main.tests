@@ -237,3 +237,30 @@ test "a list that's rewritten during a count can't elect someone who loses in bo
     expect not result.stdout.contains("Winner: Ben")
   })
 }
+
+test "however a list changes as it's read, it's counted as it ends up, or refused" with scenarios {
+  start = "candidates: A, B\n{"A\n".repeat(3000)}"
+  whole = "{start}{"B, A\n".repeat(2000)}"
+  (before, after) = each(
+    (start, whole),
+    ("{start}B", whole),
+    ("{start}C", whole),
+    (whole, start),
+    (whole, "candidates: A, B\n{"B, A\n".repeat(2000)}{"A\n".repeat(3000)}"),
+  )
+
+  with_tool(() => {
+    write_file("list", before)
+    operation = each(1..=12)
+    (result, change) = sim.pause_at_file_operation(
+      operation,
+      1m,
+      () => run_command("count list"),
+      _ => write_file("list", after),
+    )
+
+    if operation == 12 { expect change is none }  // So no operation was left out.
+    expect result == run_command("count list")
+      or result == refused(2, "\"list\": it has changed since it was read")
+  })
+}

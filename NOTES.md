@@ -13,7 +13,7 @@
 4. A withdrawn or dropped candidate gets no votes, and can't win.
 5. Nobody wins without more than half of the ballots that aren't exhausted.
 6. A head-to-head total is the number of ballots that rank one candidate above the other.
-7. Packing changes no ballot. A damaged packed file, or a list with a line that can't be read, is refused whole.
+7. Packing changes no ballot. A damaged packed file, a list with a line that can't be read, or a file that changes while it's read, is refused whole.
 
 ## Other rules
 - One candidate is dropped in each round, even if several have no votes.

@@ -34,7 +34,7 @@ In a tie for last place, **whoever comes first in `--tie-order` is dropped**. Th
 |-|-|
 | 0 | Done |
 | 1 | The ballots or the packed file are invalid, and nothing was counted |
-| 2 | An option is wrong, or the input can't be read |
+| 2 | An option is wrong, or the input can't be read, or changed while it was being read |
 | 3 | The output couldn't be written |
 | 4 | The count stopped at a tie that the tie order doesn't cover |
 | 101 | One of the program's checks of its own work failed, which is a bug |
@@ -103,4 +103,5 @@ In each transfer, the count also checks that it hands on no more ballots than th
 - The sorting and the building, which are compared byte for byte with a plain version. So is how a packed file's arrays are laid out.
 - Reading the line of candidates, dealing a file's pieces out to the cores and joining their ballots, reading a pipe, and passing the options on.
 - The rest of the report: its heading, its transfers, and how the rows become tables. Every line is compared with a count that reads every ballot in every round. A second recount, in Python, checks the built program's report on five million ballots.
+- Refusing a file that changes while it's read. That goes by its size and the time that it was last written.
 - Error messages, exit codes, and saving a packed file safely.

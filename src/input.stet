@@ -14,6 +14,27 @@ pub const usual_piece_size = 1 << 19
 pub fn read(file: io.File?, piece_size: Size = usual_piece_size) -> Ballots {
   require piece_size > 0
 
+  opened = file else return read_contents(none, piece_size)
+  before = opened.stat()
+  ballots = read_contents(file, piece_size) catch e {
+    // A line that's half written isn't a mistake in the ballots.
+    check_unchanged(opened, before)
+    fail e
+  }
+
+  check_unchanged(opened, before)
+  ballots
+}
+
+// What's read from a file while it's being written could be part of a list, or a mix of two. A
+// named pipe is meant to be written meanwhile.
+fn check_unchanged(file: io.File, before: io.Stat) {
+  if before.kind == :file and file.stat() != before { fail file.error(:changed) }
+}
+
+fn read_contents(file: io.File?, piece_size: Size) -> Ballots {
+  require piece_size > 0
+
   var reader = if file is some(opened) { opened.reader() } else { io.stdin() }
   is_packed = reader.fill(1) > 0 and reader.buffered()[0] == election.first_packed_byte
   size = reader.size() else 0

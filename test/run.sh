@@ -31,6 +31,12 @@ cat ballots | "$PROGRAM" pack - -o /dev/stdout 2> err | cmp - tree
 cat tree | "$PROGRAM" count - > out
 expect_text out 'Winner: Ben, with 5 of the 9 ballots'
 
+# A named pipe is written while it's read, which isn't a change to the ballots.
+mkfifo named_pipe
+{ head -n 2 ballots; sleep 0.2; tail -n +3 ballots; } > named_pipe &
+expect_exit 0 "$PROGRAM" count named_pipe
+expect_text out 'Winner: Ben, with 5 of the 9 ballots'
+
 expect_exit 2 "$PROGRAM" count missing
 expect_text err 'no such file or folder'
 

@@ -165,6 +165,13 @@ test "packing never replaces the ballots, and saves nothing from bad ones" with 
   })
 }
 
+test "packing never replaces ballots that come through a pipe" with scenarios {
+  with_tool(() => {
+    expect run_command("pack - -o library", input: library).exit_code == 2
+    expect read_file_bytes("library") == copy library
+  })
+}
+
 test "whatever fails, a packed file is the old one or the new one" with scenarios {
   with_tool(() => {
     expect run_command("pack - -o tree", input: "candidates: A\nA").exit_code == 0

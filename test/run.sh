@@ -37,6 +37,37 @@ mkfifo named_pipe
 expect_exit 0 "$PROGRAM" count named_pipe
 expect_text out 'Winner: Ben, with 5 of the 9 ballots'
 
+# However a list reaches `pack`, and however --out names it, it's left as it was. Any of those ways
+# can still save a new tree, or replace an old one or an empty file.
+cp ballots list
+ln -s list soft_link
+ln list hard_link
+for command in \
+  '"$PROGRAM" pack list -o $1' \
+  '"$PROGRAM" pack soft_link -o $1' \
+  '"$PROGRAM" pack - -o $1 < list' \
+  '"$PROGRAM" pack - -o $1 <> list' \
+  '"$PROGRAM" pack /dev/stdin -o $1 < list' \
+  '{ read comment; "$PROGRAM" pack - -o $1; } < list' \
+  'cat list | "$PROGRAM" pack - -o $1' \
+  'cat list | "$PROGRAM" pack /dev/stdin -o $1' \
+  'cat list > named_pipe & "$PROGRAM" pack named_pipe -o $1; code=$?; wait; exit $code'
+do
+  { echo '# The only copy.'; cat ballots; } | tee original > list
+  for name in list ./list soft_link hard_link; do
+    expect_exit 2 sh -c "$command" sh "$name"
+    cmp list original
+  done
+
+  rm -f new_tree
+  : > empty_file
+  echo 'candidates: Zed' | "$PROGRAM" pack - -o old_tree 2> err
+  for name in new_tree empty_file old_tree; do
+    expect_exit 0 sh -c "$command" sh "$name"
+    cmp "$name" tree
+  done
+done
+
 expect_exit 2 "$PROGRAM" count missing
 expect_text err 'no such file or folder'
 

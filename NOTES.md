@@ -26,4 +26,5 @@
 - `--withdrawn` and `--tie-order` may be repeated, and their lists are joined. Naming someone twice in either is refused.
 - A list of ballots has no checksum, so one that was cut short may still be counted. Compare the report's "Ballots cast" with the official figure.
 - There can be at most 2^63 - 1 ballots.
-- `pack` never saves over its input. A packed file doesn't keep the ballots' order, or the comments.
+- `pack` never saves over a list that it's reading. A pipe could come from any file, so then `--out` has to be new, empty or a packed file.
+- A packed file doesn't keep the ballots' order, or the comments.

@@ -52,23 +52,27 @@ data Failure { status: Status, message: LogLine }
 
 fn failure(status: Status, take message: LogLine) -> Failure { Failure { status, message } }
 
-// Returns none for standard input that isn't a file. Refuses ballots that saving to `out` would
-// replace, even if they come by `< FILE`.
+// Returns none for standard input that has to be read in order.
 fn open_ballots(file: cli.FileOrDash, out: Path?) -> io.File? {
-  clash = failure(:bad_usage, "--out would replace the ballots")
-  if file.path() is some(path) {
-    if out is some(target) and io.is_same_file(path, target) { fail clash }
-    return io.open(path)
+  opened = if file.path() is some(path) { some(io.open(path)) } else { io.open_stdin() }
+  if out is some(target) { check_out(target, opened?.stat()) }
+  opened
+}
+
+// Refuses to save where the ballots are, or might be. A stream could have come from any file.
+fn check_out(out: Path, source: io.Stat?) {
+  existing = io.stat(out) else return
+  if source is some(stat) and stat.is_same_file(existing) {
+    fail failure(:bad_usage, "--out would replace the ballots")
   }
 
-  redirected = try io.open_stdin()
-  if out is some(target)
-      and io.stat(target) is some(stat)
-      and stat.is_same_file(redirected.stat()) {
-    fail clash
+  if source?.kind != :file and existing.kind == :file and might_be_list(out) {
+    fail failure(:bad_usage, "--out isn't a packed file, and the ballots might be coming from it")
   }
+}
 
-  redirected
+fn might_be_list(path: Path) -> Bool {
+  io.open(path).read_exact(0, 1) is some(start) and start[0] != election.first_packed_byte
 }
 
 fn read_ballots(file: cli.FileOrDash, out: Path? = none) -> Ballots {

@@ -46,6 +46,7 @@ type Body {
   ranking: List<Candidate> = [],
   last_ranked_on: List<Int>,  // For each candidate, the number of the latest line that ranked them.
 }
+  claim @box.digits.have_room_for(@roster.size())
 
 pub fn Parser.new() -> Parser { Parser {} }
 

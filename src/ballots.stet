@@ -2,7 +2,7 @@
 //
 // Each ballot goes to the bucket for its first few choices, in as few bytes as its length allows.
 // A bucket is then usually small enough to be sorted inside the processor's cache.
-part ballots_added
+part ballots_added, proofs/ballots
 
 import masks
 import sorted/numbers
@@ -54,6 +54,7 @@ const block_bytes = 1024
 
 pub fn BallotBox.new(candidate_count: Size) -> BallotBox {
   require candidate_count > 0
+  claim result.digits.have_room_for(candidate_count)
 
   width = bits.width_for(candidate_count)
   short_bits = width * (15 / width).clamp(1, candidate_count)

@@ -11,6 +11,11 @@ spec fn copies_in(added: [Spelled], words: [u64]) -> Int {
   added.sum(lot => if lot.words == words { lot.copies } else { 0 })
 }
 
+// Whether each candidate has a digit of their own, so that no two rankings have the same words.
+pub spec fn Digits.have_room_for(self, candidate_count: Int) -> Bool {
+  candidate_count < 1 << @width and candidate_count <= 1 << 56
+}
+
 // The words of a ranking, as `Digits` describes them.
 pub spec fn Digits.words_of(self, ranking: [Int]) -> List<u64> {
   range_list(0, max(ranking.size - 1, 0) / @per_word + 1)

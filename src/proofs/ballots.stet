@@ -1,0 +1,140 @@
+// Lemmas about how rankings are spelled.
+part of ballots
+
+// The claims about reading count ballots by their words, which is only enough because of this.
+pub proof fn Digits.words_tell_apart(self, candidate_count: Int, a: [Int], b: [Int]) {
+  require @have_room_for(candidate_count)
+  require are_candidates(a, candidate_count), are_candidates(b, candidate_count)
+  require @words_of(a) == @words_of(b)
+  claim a == b
+
+  prove every at in 0..max(a.size, b.size) { (a.get(at) else -1) == (b.get(at) else -1) } by {
+    @rank_is_same(candidate_count, a, b, at)
+  }
+
+  prove a.size == b.size by {
+    if a.size != b.size { @rank_is_same(candidate_count, a, b, min(a.size, b.size)) }
+  }
+}
+
+spec fn are_candidates(ranking: [Int], candidate_count: Int) -> Bool {
+  every choice in ranking { 0 <= choice < candidate_count }
+}
+
+proof fn Digits.rank_is_same(self, candidate_count: Int, a: [Int], b: [Int], at: Int) {
+  require @have_room_for(candidate_count)
+  require are_candidates(a, candidate_count), are_candidates(b, candidate_count)
+  require @words_of(a) == @words_of(b), 0 <= at < max(a.size, b.size)
+  claim (a.get(at) else -1) == (b.get(at) else -1)
+
+  number = at / @per_word
+  start = number * @per_word
+  prove number <= max(max(a.size, b.size) - 1, 0) / @per_word
+  prove number < @words_of(a).size and number < @words_of(b).size
+  prove @words_of(a)[number] == @word_at(a, start) and @words_of(b)[number] == @word_at(b, start)
+  @word_is_spelling(candidate_count, a, start)
+  @word_is_spelling(candidate_count, b, start)
+  @spellings_tell_apart(candidate_count, a, b, start, @per_word, at)
+}
+
+proof fn Digits.word_is_spelling(self, candidate_count: Int, ranking: [Int], start: Int) {
+  require @have_room_for(candidate_count), are_candidates(ranking, candidate_count), start >= 0
+  claim @word_at(ranking, start) & ~goes_on == @spelling(ranking, start, @per_word)
+
+  @spelling_ends_within(candidate_count, ranking, start, @per_word)
+  if start + @per_word >= ranking.size { @spelling_stops(ranking, start, @per_word) }
+}
+
+proof fn Digits.spelling_stops(self, ranking: [Int], start: Int, count: Int) {
+  require start >= 0, count >= 0, ranking.size - start <= count
+  decreases count
+  claim @spelling(ranking, start, count) == @spelling(ranking, start, ranking.size - start)
+
+  if count > 0 and ranking.size - start < count { @spelling_stops(ranking, start, count - 1) }
+}
+
+proof fn Digits.spelling_ends_within(
+  self,
+  candidate_count: Int,
+  ranking: [Int],
+  start: Int,
+  count: Int,
+) {
+  require @have_room_for(candidate_count), are_candidates(ranking, candidate_count)
+  require 0 <= count <= @per_word
+  decreases count
+  claim 0 <= count * @width <= 62 and @spelling(ranking, start, count) <<% (count * @width) == 0
+
+  if count > 0 {
+    @spelling_ends_within(candidate_count, ranking, start, count - 1)
+    digit_ends_word(
+      @spelling(ranking, start, count - 1),
+      ranking.get(start + count - 1) else -1,
+      (count - 1) * @width,
+      count * @width,
+    )
+  }
+}
+
+proof fn digit_ends_word(word: u64, choice: Int, start: Int, end: Int) {
+  require 0 <= start < end <= 62, word <<% start == 0
+  claim (word | digit_at(choice, end)) <<% end == 0 by bits
+}
+
+proof fn Digits.spellings_tell_apart(
+  self,
+  candidate_count: Int,
+  a: [Int],
+  b: [Int],
+  start: Int,
+  count: Int,
+  at: Int,
+) {
+  require @have_room_for(candidate_count)
+  require are_candidates(a, candidate_count), are_candidates(b, candidate_count)
+  require count <= @per_word, start <= at < start + count
+  require @spelling(a, start, count) == @spelling(b, start, count)
+  decreases count
+  claim (a.get(at) else -1) == (b.get(at) else -1)
+
+  (mine, theirs) = (a.get(start + count - 1) else -1, b.get(start + count - 1) else -1)
+  (before, end) = ((count - 1) * @width, count * @width)
+  @spelling_ends_within(candidate_count, a, start, count - 1)
+  @spelling_ends_within(candidate_count, b, start, count - 1)
+  prove end == before + @width and end <= 62
+  digit_fits(mine, end, @width)
+  digit_fits(theirs, end, @width)
+  halves_are_same(
+    @spelling(a, start, count - 1),
+    digit_at(mine, end),
+    @spelling(b, start, count - 1),
+    digit_at(theirs, end),
+    before,
+  )
+
+  if at < start + count - 1 {
+    @spellings_tell_apart(candidate_count, a, b, start, count - 1, at)
+  }
+}
+
+// A digit that fits its width leaves the digits before it alone, and can be read back.
+proof fn digit_fits(choice: Int, end: Int, width: Int) {
+  require 0 < width <= end <= 62, -1 <= choice <= 1 << 56, choice + 1 < 1 << width
+  claim digit_at(choice, end) >> (64 - end) == u64(choice + 1)
+  claim digit_at(choice, end) <= ~u64(0) >> (end - width)
+
+  number_fits(u64(choice + 1), end, width)
+}
+
+proof fn number_fits(number: u64, end: Int, width: Int) {
+  require 0 < width <= end <= 62, number >> width == 0
+  claim (number <<% (64 - end)) >> (64 - end) == number by bits
+  claim number <<% (64 - end) <= ~u64(0) >> (end - width) by bits
+}
+
+proof fn halves_are_same(high: u64, low: u64, other_high: u64, other_low: u64, split: Int) {
+  require 0 <= split <= 62, high <<% split == 0, other_high <<% split == 0
+  require low <= ~u64(0) >> split, other_low <= ~u64(0) >> split
+  require high | low == other_high | other_low
+  claim high == other_high and low == other_low by bits
+}

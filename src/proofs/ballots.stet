@@ -11,10 +11,6 @@ pub proof fn Digits.words_tell_apart(self, candidate_count: Int, a: [Int], b: [I
   prove every at in 0..max(a.size, b.size) { (a.get(at) else -1) == (b.get(at) else -1) } by {
     @rank_is_same(candidate_count, a, b, at)
   }
-
-  prove a.size == b.size by {
-    if a.size != b.size { @rank_is_same(candidate_count, a, b, min(a.size, b.size)) }
-  }
 }
 
 spec fn are_candidates(ranking: [Int], candidate_count: Int) -> Bool {
@@ -29,9 +25,9 @@ proof fn Digits.rank_is_same(self, candidate_count: Int, a: [Int], b: [Int], at:
 
   number = at / @per_word
   start = number * @per_word
-  prove number <= max(max(a.size, b.size) - 1, 0) / @per_word
-  prove number < @words_of(a).size and number < @words_of(b).size
   prove @words_of(a)[number] == @word_at(a, start) and @words_of(b)[number] == @word_at(b, start)
+
+  // Without their flags, the two words are the two spellings.
   @word_is_spelling(candidate_count, a, start)
   @word_is_spelling(candidate_count, b, start)
   @spellings_tell_apart(candidate_count, a, b, start, @per_word, at)
@@ -99,9 +95,10 @@ proof fn Digits.spellings_tell_apart(
 
   (mine, theirs) = (a.get(start + count - 1) else -1, b.get(start + count - 1) else -1)
   (before, end) = ((count - 1) * @width, count * @width)
+
+  // Each spelling is its earlier digits and its last, which don't overlap.
   @spelling_ends_within(candidate_count, a, start, count - 1)
   @spelling_ends_within(candidate_count, b, start, count - 1)
-  prove end == before + @width and end <= 62
   digit_fits(mine, end, @width)
   digit_fits(theirs, end, @width)
   halves_are_same(

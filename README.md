@@ -87,14 +87,15 @@ These include the code beneath them: rank and select, and the opening of branche
 
 **The report:**
 - For every tie for last place, it has the sentence that names all who are tied, with their votes. If the tie was broken, it also says whom the tie order names first. A count that exits with 0 or 4 has printed the whole report.
-- The rows for its tables of votes and of head-to-head totals give each name its own numbers. If someone won, the report names them.
+- If someone won, the report names them.
+- The rows that are made for a round's votes, and for the head-to-head totals, give each name its own numbers. That the right rows are printed under each heading is only tested.
 
 **Reading a list:**
-- Given some lines that follow the candidates, the reader fails if any can't be read. Otherwise it collects just the ballots that they stand for, whether it reads them quickly or slowly.
+- If the reader accepts some lines that follow the candidates, each of them is valid, and it has collected just the ballots that they stand for, whether it read them quickly or slowly. No two rankings are collected as the same one.
 - Wherever a file is cut for the cores, a piece has just the lines that start in it, and neighboring pieces leave no gap. That supposes that the file doesn't change meanwhile.
 
 ## What's checked as it runs
-**That the tree holds just the ballots that were read isn't proved,** since the sorting and the building aren't. Instead, a fingerprint of the ballots is worked out as they're collected, and again from the tree's bytes. If the two differ, or the numbers cast do, the program stops before it saves or counts anything. The first is proved to cover each ballot that was collected, and the second is only tested. Other ballots could have the same fingerprint by a rare chance. This takes about 5% of the time to pack, and up to 10% if every ballot is long.
+**That the tree holds just the ballots that were read isn't proved,** since the storing, the sorting and the building aren't. Instead, a fingerprint of the ballots is worked out as they're collected, and again from the tree's bytes. If the two differ, or the numbers cast do, the program stops before it saves or counts anything. The first is proved to cover each ballot that was collected, and the second is only tested. Other ballots could have the same fingerprint by a rare chance, and the check wouldn't notice if a whole part of the file were left out. This takes about 5% of the time to pack, and up to 10% if every ballot is long.
 
 In each transfer, the count also checks that it hands on no more ballots than the dropped candidate held.
 

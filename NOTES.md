@@ -5,6 +5,9 @@
 - **What if there's a tie for last place, and no tie order was supplied?** The program doesn't make one up. It prints the rounds up to the tie, names no winner, and asks for one.
 - **When does the count end?** Here it ends as soon as a candidate has more than half of the ballots that aren't exhausted. Some rules go on until two are left, which gives the same winner after more rounds.
 - **What of a ballot that's marked oddly?** A skipped rank is passed over, and a candidate who is ranked twice keeps the higher rank. Two candidates can't share a rank, so whoever supplies the ballots has to apply the local rule on overvotes first.
+- **Should a list have to state its number of ballots, or end with a closing line?** Today one that was cut short is counted without warning, as is one whose writer has stalled or died, so compare the report's "Ballots cast" with the official figure. Even that misses a cut in the last line: `2: Cy, Ben` cut to `2: Cy,` can change the winner. Requiring either would refuse today's lists.
+- **Should a comment need a space after its `#`?** Today every line that starts with `#` is ignored. So a spreadsheet's row `#N/A, Ben` is left out without warning, though `Ben, #N/A` is refused.
+- **Should quoted names be read, or refused?** Today quotes are part of a name, and every comma separates. So a spreadsheet's `"Smith, Jo"` becomes two candidates, `"Smith` and `Jo"`, and the report shows both.
 
 ## Rules that must always hold
 1. No ballot is lost or counted twice: in every round, the candidates' votes plus the exhausted ballots equal the ballots cast.
@@ -24,7 +27,6 @@
 - A name on a ballot or in an option has to match the list of candidates exactly, apart from spaces around it.
 - A name can't contain a comma, a colon or a control character, or start with `#`. Two names can't differ only in case, or in how an accent is encoded.
 - `--withdrawn` and `--tie-order` may be repeated, and their lists are joined. Naming someone twice in either is refused.
-- A list of ballots has no checksum, so one that was cut short may still be counted. Compare the report's "Ballots cast" with the official figure.
 - There can be at most 2^63 - 1 ballots.
 - `pack` never saves over a list that it's reading. A pipe could come from any file, so then `--out` has to be new, empty or a packed file.
 - A packed file doesn't keep the ballots' order, or the comments.

@@ -1,10 +1,6 @@
 # Notes
 
 ## Open questions
-- **Which end of the tie order loses?** SPEC.md doesn't say. Here the tied candidate who is named first is dropped, and the report says so.
-- **What if there's a tie for last place, and no tie order was supplied?** The program doesn't make one up. It prints the rounds up to the tie, names no winner, and asks for one.
-- **When does the count end?** Here it ends as soon as a candidate has more than half of the ballots that aren't exhausted. Some rules go on until two are left, which gives the same winner after more rounds.
-- **What of a ballot that's marked oddly?** A skipped rank is passed over, and a candidate who is ranked twice keeps the higher rank. Two candidates can't share a rank, so whoever supplies the ballots has to apply the local rule on overvotes first.
 - **Should a list have to state its number of ballots, or end with a closing line?** Today one that was cut short is counted without warning, as is one whose writer has stalled or died, so compare the report's "Ballots cast" with the official figure. Even that misses a cut in the last line: `2: Cy, Ben` cut to `2: Cy,` can change the winner. Requiring either would refuse today's lists.
 - **Should a comment need a space after its `#`?** Today every line that starts with `#` is ignored. So a spreadsheet's row `#N/A, Ben` is left out without warning, though `Ben, #N/A` is refused.
 - **Should quoted names be read, or refused?** Today quotes are part of a name, and every comma separates. So a spreadsheet's `"Smith, Jo"` becomes two candidates, `"Smith` and `Jo"`, and the report shows both.
@@ -19,6 +15,10 @@
 7. Packing changes no ballot. A damaged packed file, a list with a line that can't be read, or a file that changes while it's read, is refused whole.
 
 ## Other rules
+- Of those who are tied for last place, the one who is named first in the tie order is dropped, and the report says so.
+- A tie for last place that the tie order doesn't cover stops the count. The program prints the rounds up to the tie, names no winner, and asks for an order.
+- The count ends as soon as a candidate has more than half of the ballots that aren't exhausted.
+- In a list, a skipped rank is passed over, and a candidate who is ranked twice keeps the higher rank. Two candidates can't share a rank, so whoever supplies the ballots has to apply the local rule on overvotes first.
 - One candidate is dropped in each round, even if several have no votes.
 - A tie between the last two is a tie for last place, so the tie order settles it.
 - A blank ballot, or one that ranks only withdrawn candidates, is cast, and is exhausted from round 1.

@@ -271,3 +271,12 @@ test "however a list changes as it's read, it's counted as it ends up, or refuse
       or result == refused(2, "\"list\": it has changed since it was read")
   })
 }
+
+test "a spreadsheet's failed lookup isn't taken for a comment" with scenarios {
+  with_tool(() => {
+    write_file("list", "candidates: Ada, Ben\nAda\nAda\nBen\n#N/A, Ben\n#N/A, Ben\n")
+    expect run_command(each("count list", "pack list -o tree"))
+      == refused(1, "line 5: a comment needs a space after its #")
+    expect read_file_bytes("tree") is none
+  })
+}

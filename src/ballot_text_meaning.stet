@@ -2,7 +2,16 @@
 // NOTES.md, and none of it runs.
 part of ballot_text
 
-spec fn is_ignored(line: [u8]) -> Bool { line.trim().is_empty() or line.trim()[0] == '#' }
+spec fn is_ignored(line: [u8]) -> Bool { line.trim().is_empty() or is_comment(line) }
+
+// After any spaces there's a #, and then a space, a tab or the line's end, which may be a CR LF.
+spec fn is_comment(line: [u8]) -> Bool {
+  at = spaces_from(line, 0)
+  line.get(at) == '#' and match line.get(at + 1) {
+    none | some(' ' | '\t') => true
+    some(next) => next == '\r' and at + 2 == line.size
+  }
+}
 
 // This is none if what's before the colon isn't a number.
 spec fn copies_on(line: [u8]) -> Int? {

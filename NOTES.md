@@ -2,7 +2,6 @@
 
 ## Open questions
 - **Should a list have to state its number of ballots, or end with a closing line?** Today one that was cut short is counted without warning, as is one whose writer has stalled or died, so compare the report's "Ballots cast" with the official figure. Even that misses a cut in the last line: `2: Cy, Ben` cut to `2: Cy,` can change the winner. Requiring either would refuse today's lists.
-- **Should a comment need a space after its `#`?** Today every line that starts with `#` is ignored. So a spreadsheet's row `#N/A, Ben` is left out without warning, though `Ben, #N/A` is refused.
 - **Should quoted names be read, or refused?** Today quotes are part of a name, and every comma separates. So a spreadsheet's `"Smith, Jo"` becomes two candidates, `"Smith` and `Jo"`, and the report shows both.
 
 ## Rules that must always hold
@@ -13,6 +12,7 @@
 5. Nobody wins without more than half of the ballots that aren't exhausted.
 6. A head-to-head total is the number of ballots that rank one candidate above the other.
 7. Packing changes no ballot. A damaged packed file, a list with a line that can't be read, or a file that changes while it's read, is refused whole.
+8. Every line after the candidates is counted, is empty, is a comment, or gets the whole list refused. There, a comment's `#` is followed by a space, a tab or the end of the line.
 
 ## Other rules
 - Of those who are tied for last place, the one who is named first in the tie order is dropped, and the report says so.

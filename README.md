@@ -48,6 +48,8 @@ In a tie for last place, **whoever comes first in `--tie-order` is dropped**. Th
 
 After the candidates, each line is a ranking, with the first choice first. A number and a colon stand for that many copies, so the last line is three blank ballots.
 
+After the candidates, a comment's `#` has to be followed by a space, a tab or the end of the line. Any other line there that starts with `#`, such as a spreadsheet's `#N/A, Ben`, gets the list refused. Before the candidates, every line that starts with `#` is a comment. Spaces may come before the `#`.
+
 ## The tree
 There's one node for each opening that some ballot has, and no pointers. A node takes two bits for the tree's shape, just enough bits to name a candidate, and one bit that says whether it holds more than one ballot. Only those that do store a count. Children are found by rank and select on the shape's bits. src/tree.stet describes the tree, src/rounds.stet the count, and src/election.stet the packed file.
 
@@ -91,7 +93,7 @@ These include the code beneath them: rank and select, and the opening of branche
 - The rows that are made for a round's votes, and for the head-to-head totals, give each name its own numbers. That the right rows are printed under each heading is only tested.
 
 **Reading a list:**
-- If the reader accepts some lines that follow the candidates, each of them is valid, and it has collected just the ballots that they stand for, whether it read them quickly or slowly. No two rankings are collected as the same one.
+- If the reader accepts some lines that follow the candidates, each of them is empty, a comment as described above, or a valid ranking, and it has collected just the ballots that they stand for, whether it read them quickly or slowly. No two rankings are collected as the same one.
 - Wherever a file is cut for the cores, a piece has just the lines that start in it, and neighboring pieces leave no gap. That supposes that the file doesn't change meanwhile.
 
 ## What's checked as it runs

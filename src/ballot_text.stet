@@ -7,7 +7,8 @@
 //     3:
 //
 // After the candidates, each line is a ranking, with the first choice first. A number and a colon
-// stand for that many copies, so the last line is three blank ballots.
+// stand for that many copies, so the last line is three blank ballots. A comment there needs a
+// space after its #, since a spreadsheet's row can start with #N/A.
 part ballot_text_meaning, proofs/ballot_text
 
 import ./ballots { BallotBox, Candidate, Digits, TooManyBallots }
@@ -16,7 +17,13 @@ import ./lots
 import ./quick_lines { QuickLines, margin, max_block_size }
 import ./roster { NameError, Roster }
 
-pub type Problem = no_candidates | not_utf8 | name(NameError) | bad_copies | too_many_ballots
+pub type Problem =
+  | no_candidates
+  | not_utf8
+  | name(NameError)
+  | bad_comment
+  | bad_copies
+  | too_many_ballots
 
 Problem is Shown {
   fn text(self) -> LogLine {
@@ -24,6 +31,7 @@ Problem is Shown {
       :no_candidates => "expected a line such as `candidates: Ada, Ben`"
       :not_utf8 => "the names aren't UTF-8"
       :name(error) => error.text()
+      :bad_comment => "a comment needs a space after its #"
       :bad_copies => "expected a number of ballots before the colon"
       :too_many_ballots => "there are more than {Int.max_value()} ballots"
     }
@@ -157,7 +165,11 @@ pub fn Parser.add_line(edit self, line: [u8]) {
   proof if not line.has('\n') { parts_one(line, '\n') }
   @line_count += 1
   text = line.trim()
-  if text.is_empty() or text[0] == '#' { return }
+  if text.is_empty() { return }
+  if text[0] == '#' {
+    if @body is none or line.trim_start()[1..] is [] | ['\r'] | [' ' | '\t', ..] { return }
+    fail BadLine { number: @line_count, problem: :bad_comment }
+  }
 
   {
     if edit @body is some(body) { body.add(line, @line_count) } else { @body = read_header(text) }

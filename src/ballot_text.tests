@@ -31,6 +31,19 @@ test "a skipped rank is passed over, and a candidate keeps their highest rank" {
   expect ballots_in(",B,,A,\nC, A, C, B\n,,") == [[], [1, 0], [2, 0, 1]]
 }
 
+test "after the candidates, a # needs a space, a tab or the line's end" {
+  indent = each("", "  ", "\t")
+  for comment in ["#", "#\r", "# A", "#\tA", "# 2: A"] {
+    expect ballots_in("A\n{indent}{comment}\nB") == [[0], [1]]
+  }
+
+  for line in ["#N/A, A", "#REF!", "#2: A", "## A", "#,A", "#\rA", "#\u{c}", "#\u{a0}A"] {
+    expect problem_in("candidates: A\nA\n{indent}{line}\nA")
+      == "3: a comment needs a space after its #"
+    expect problem_in("{indent}{line}\ncandidates: A\nA") == "none"
+  }
+}
+
 test "written ballots read back" (marks: List<List<samples.OneOfFive>>) {
   lines = marks.map(ballot => "1: " + ballot.map(mark => "c{mark}").join(", "))
   poll = parse("candidates: c0, c1, c2, c3, c4\n" + lines.join("\n"))

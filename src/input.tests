@@ -44,6 +44,13 @@ test "of several bad lines, the first is named" {
   expect outcome(text, piece_size: 64) == "502: there's no candidate named B".bytes
 }
 
+test "a row that starts with # is refused, whichever core reads it" {
+  before = each(0, 333, 1000)
+  text = "candidates: A\n{"A\n".repeat(before)}#N/A, A\n{"A\n".repeat(1000 - before)}"
+  expect outcome(text, piece_size: each(200, usual_piece_size))
+    == concat(["{before + 2}: a comment needs a space after its #"])
+}
+
 test "a total is refused even if it's only too high once the cores' are added" {
   lot = "{Int.max_value() / 2}: A\n{"A\n".repeat(500)}"
   text = "candidates: A\n{lot}{lot}"

@@ -8,7 +8,7 @@ fn outcome(text: [u8], is_quick: Bool) -> List<u8> {
     if is_quick {
       parser.add_lines(text)
     } else {
-      for line in text.lines() { parser.add_line(line) }
+      for line in text.split_inclusive('\n') { parser.add_line(line.strip_suffix("\n") else line) }
     }
 
     parser.finish().pack().file

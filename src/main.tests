@@ -280,3 +280,14 @@ test "a spreadsheet's failed lookup isn't taken for a comment" with scenarios {
     expect read_file_bytes("tree") is none
   })
 }
+
+test "a quoted name with a comma doesn't become two candidates" with scenarios {
+  with_tool(() => {
+    write_file("list", "candidates: \"Smith, Jo\", Ben\n3: \"Smith, Jo\"\n2: Ben\n")
+    expect run_command(each("count list", "pack list -o tree")) == refused(
+      1,
+      "line 1: a name has an odd number of \" marks. A name in a list can't hold a comma, even in quotes",
+    )
+    expect read_file_bytes("tree") is none
+  })
+}

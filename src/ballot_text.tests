@@ -1,3 +1,4 @@
+import csv
 import ./samples
 
 fn parse(text: [u8]) -> Poll {
@@ -64,6 +65,32 @@ test "a bad list of candidates is refused" {
   expect problem_in(concat(["candidates: ", [0xff]])) == "1: the names aren't UTF-8"
   for name in ["#1", "2: B", "A\tB", "\u{1b}[2J"] {
     expect parse("candidates: {name}") fails BadLine { number: 1, problem: :name(:unusable(_)) }
+  }
+}
+
+table Stroke | text: Str {
+  letter     | "a"
+  space      | " "
+  comma      | ","
+  quote      | "\""
+}
+
+test "each cell of a spreadsheet is one candidate, unless it has a comma and is refused" (
+  first: List<Stroke>,
+  others: List<List<Stroke>>,
+) {
+  var cells = List<Text>()
+  for at, strokes in [first] + others {
+    cells.push("{strokes.map(stroke => stroke.text).join("")}{at}")
+  }
+
+  var sheet = csv.Writer.for_programs(',')
+  sheet.write_row(cells)
+  text = "candidates: {sheet.take_text()}"
+  if cells.any(cell => cell.has(',')) {
+    expect problem_in(text).ends_with("can't hold a comma, even in quotes")
+  } else {
+    expect parse(text).roster.size() == cells.size
   }
 }
 

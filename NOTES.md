@@ -2,7 +2,7 @@
 
 ## Open questions
 - **Should a list have to state its number of ballots, or end with a closing line?** Today one that was cut short is counted without warning, as is one whose writer has stalled or died, so compare the report's "Ballots cast" with the official figure. Even that misses a cut in the last line: `2: Cy, Ben` cut to `2: Cy,` can change the winner. Requiring either would refuse today's lists.
-- **Should quoted names be read, or refused?** Today quotes are part of a name, and every comma separates. So a spreadsheet's `"Smith, Jo"` becomes two candidates, `"Smith` and `Jo"`, and the report shows both.
+- **Should other kinds of quotes be refused around a comma too?** Only `"` is looked at. So `“Smith, Jo”` from a word processor, or `'Smith, Jo'`, still becomes two candidates, and the report shows both.
 
 ## Rules that must always hold
 1. No ballot is lost or counted twice: in every round, the candidates' votes plus the exhausted ballots equal the ballots cast.
@@ -26,6 +26,7 @@
 - Head to head, a ranked candidate is above an unranked one. Dropped candidates are included, and withdrawn ones aren't.
 - A name on a ballot or in an option has to match the list of candidates exactly, apart from spaces around it.
 - A name can't contain a comma, a colon or a control character, or start with `#`. Two names can't differ only in case, or in how an accent is encoded.
+- In a list, a name can't have an odd number of `"` marks. A packed file's names can.
 - `--withdrawn` and `--tie-order` may be repeated, and their lists are joined. Naming someone twice in either is refused.
 - There can be at most 2^63 - 1 ballots.
 - `pack` never saves over a list that it's reading. A pipe could come from any file, so then `--out` has to be new, empty or a packed file.

@@ -50,6 +50,8 @@ After the candidates, each line is a ranking, with the first choice first. A num
 
 After the candidates, a comment's `#` has to be followed by a space, a tab or the end of the line. Any other line there that starts with `#`, such as a spreadsheet's `#N/A, Ben`, gets the list refused. Before the candidates, every line that starts with `#` is a comment. Spaces may come before the `#`.
 
+Every comma separates, so a name can't hold one, even in quotes. A list is refused if a candidate's name has an odd number of `"` marks, as both halves of `"Smith, Jo"` do. `Robert "Bob" Lee` is fine.
+
 ## The tree
 There's one node for each opening that some ballot has, and no pointers. A node takes two bits for the tree's shape, just enough bits to name a candidate, and one bit that says whether it holds more than one ballot. Only those that do store a count. Children are found by rank and select on the shape's bits. src/tree.stet describes the tree, src/rounds.stet the count, and src/election.stet the packed file.
 

@@ -21,6 +21,7 @@ pub type Problem =
   | no_candidates
   | not_utf8
   | name(NameError)
+  | odd_quotes
   | bad_comment
   | bad_copies
   | too_many_ballots
@@ -31,6 +32,7 @@ Problem is Shown {
       :no_candidates => "expected a line such as `candidates: Ada, Ben`"
       :not_utf8 => "the names aren't UTF-8"
       :name(error) => error.text()
+      :odd_quotes => "unpaired quote: a name in a list can't hold a comma, even in quotes"
       :bad_comment => "a comment needs a space after its #"
       :bad_copies => "expected a number of ballots before the colon"
       :too_many_ballots => "there are more than {Int.max_value()} ballots"
@@ -191,7 +193,11 @@ pub fn Parser.finish(take self) -> Poll {
 
 fn read_header(line: [u8]) -> Body {
   list = line.strip_prefix("candidates:") else fail Problem.no_candidates
-  Body(Roster.parse(list.utf8() else fail Problem.not_utf8))
+  names = list.utf8() else fail Problem.not_utf8
+
+  // This isn't Roster's rule, since a file that's already packed may have such a name.
+  if names.split(',').any(name => name.count("\"") % 2 == 1) { fail Problem.odd_quotes }
+  Body(Roster.parse(names))
 }
 
 fn Body.new(take roster: Roster) -> Body {

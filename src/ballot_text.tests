@@ -68,6 +68,13 @@ test "a bad list of candidates is refused" {
   }
 }
 
+test "a name's quotes have to come in pairs" {
+  expect parse(`candidates: Robert "Bob" Lee, "Cy"`).roster.names == [`Robert "Bob" Lee`, `"Cy"`]
+  for names in [`A"`, `A, "B" "C`, `"Smith, Jo", "Smith, Al"`, `Robert "Bob, Jr" Lee`] {
+    expect parse("#\ncandidates: {names}") fails BadLine { number: 2, problem: :odd_quotes }
+  }
+}
+
 table Stroke | text: Str {
   letter     | "a"
   space      | " "

@@ -1,4 +1,5 @@
 // These tests run the real main on a simulated machine.
+import codec
 import sim
 import server/scenarios {
   CommandResult, check_all_or_nothing, read_file_bytes, run_command, start_command, write_file,
@@ -284,10 +285,44 @@ test "a spreadsheet's failed lookup isn't taken for a comment" with scenarios {
 test "a quoted name with a comma doesn't become two candidates" with scenarios {
   with_tool(() => {
     write_file("list", "candidates: \"Smith, Jo\", Ben\n3: \"Smith, Jo\"\n2: Ben\n")
-    expect run_command(each("count list", "pack list -o tree")) == refused(
-      1,
-      "line 1: a name has an odd number of \" marks. A name in a list can't hold a comma, even in quotes",
-    )
+    expect run_command(each("count list", "pack list -o tree"))
+      == refused(1, "line 1: unpaired quote: a name in a list can't hold a comma, even in quotes")
     expect read_file_bytes("tree") is none
+  })
+}
+
+test "quotes in pairs, and comments of each kind, are still accepted" with scenarios {
+  bob = `Robert "Bob" Lee`
+  report = """
+    Ballots cast: 5
+
+    Round 1
+      Robert "Bob" Lee  3
+      Ben               2
+      (exhausted)       0
+      (total)           5
+
+    Winner: Robert "Bob" Lee, with 3 of the 5 ballots not exhausted.
+
+    Head to head
+      Robert "Bob" Lee  3  Ben  2  (neither)  0
+
+    """
+
+  with_tool(() => {
+    write_file("list", "#ward 4\ncandidates: {bob}, Ben\n#\n3: {bob}\n  # box 2\n#\tsealed\n2: Ben")
+    expect run_command("count list") == CommandResult { stdout: report }
+  })
+}
+
+test "a file that an earlier version packed with odd quotes still opens" with scenarios {
+  packed = codec.from_hex(
+    "8942414c4c4f54010e22536d6974682c4a6f222c42656e05020202080102030b01020100010103feeb7aee3020cb28"
+  ) else panic("it's hex")
+
+  with_tool(() => {
+    write_file("tree", packed)
+    expect run_command("count tree").stdout.contains(`Winner: "Smith, with 3 of the 5 ballots`)
+    expect run_command("pack tree -o again").exit_code == 0 and read_file_bytes("again") == packed
   })
 }

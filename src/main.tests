@@ -326,3 +326,12 @@ test "a file that an earlier version packed with odd quotes still opens" with sc
     expect run_command("pack tree -o again").exit_code == 0 and read_file_bytes("again") == packed
   })
 }
+
+test "a list that states its total can't elect someone else by being cut short" with scenarios {
+  whole = "ballots: 9\ncandidates: Ada, Ben, Cy\n4: Ada\n3: Ben\n2: Cy, Ben\n"
+  with_tool(() => {
+    expect run_command("count -", input: whole).stdout.contains("Winner: Ben")
+    expect run_command("count -", input: whole.trim_suffix(" Ben\n"))
+      == refused(1, "the list doesn't end with a line feed, so it may have been cut short")
+  })
+}

@@ -1,6 +1,7 @@
 // Reads ballots from text:
 //
 //     # Comments and empty lines are ignored.
+//     ballots: 124
 //     candidates: Ada, Ben, Cy
 //     Ben, Ada
 //     120: Cy, Ada, Ben
@@ -19,6 +20,9 @@ import ./roster { NameError, Roster }
 
 pub type Problem =
   | no_candidates
+  | bad_total
+  | second_total
+  | late_total
   | not_utf8
   | name(NameError)
   | odd_quotes
@@ -30,6 +34,9 @@ Problem is Shown {
   fn text(self) -> LogLine {
     match self {
       :no_candidates => "expected a line such as `candidates: Ada, Ben`"
+      :bad_total => "expected a number after `ballots:`"
+      :second_total => "the number of ballots is stated twice"
+      :late_total => "the number of ballots has to be stated before the candidates"
       :not_utf8 => "the names aren't UTF-8"
       :name(error) => error.text()
       :odd_quotes => "unpaired quote: a name in a list can't hold a comma, even in quotes"
@@ -42,7 +49,14 @@ Problem is Shown {
 
 pub data BadLine { number: Int, problem: Problem }
 
-pub type Parser { line_count: Int = 0, body: Body? = none, quick: QuickLines? = none }
+const total_label = "ballots:"
+
+pub type Parser {
+  line_count: Int = 0,
+  total: Int? = none,  // How many ballots the list says that it has.
+  body: Body? = none,
+  quick: QuickLines? = none,
+}
   claim if @body is some(body) {
     every line in body.last_ranked_on { line <= @line_count }
   }
@@ -174,7 +188,14 @@ pub fn Parser.add_line(edit self, line: [u8]) {
   }
 
   {
-    if edit @body is some(body) { body.add(line, @line_count) } else { @body = read_header(text) }
+    if edit @body is some(body) {
+      body.add(line, @line_count)
+    } else if text.strip_prefix(total_label) is some(digits) {
+      if @total is not none { fail Problem.second_total }
+      @total = digits.trim().parse_digits(10) else fail Problem.bad_total
+    } else {
+      @body = read_header(text)
+    }
   } catch e {
     problem: Problem = match e {
       Problem(problem) => problem
@@ -212,7 +233,14 @@ fn Body.add(edit self, line: [u8], line_number: Int) {
 
   var copies = 1, choices = line
   if line.cut(':') is (digits, some(rest)) {
-    copies = digits.trim().parse_digits(10) else fail Problem.bad_copies
+    copies = digits.trim().parse_digits(10) else {
+      fail if line.trim().starts_with(total_label) {
+        Problem.late_total
+      } else {
+        Problem.bad_copies
+      }
+    }
+
     choices = rest
   }
 

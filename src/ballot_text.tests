@@ -112,3 +112,23 @@ test "a bad ballot is refused, with its line" {
   expect problem_in("candidates: A\n9223372036854775807: A\nA")
     == "3: there are more than 9223372036854775807 ballots"
 }
+
+test "a total is written as a number of copies is, and may be 0" {
+  for total in ["2", " 2", "\t002 \r"] {
+    expect problem_in("# Ward 4\n ballots:{total}\n\n#x\ncandidates: A\n2: A\n") == "none"
+  }
+
+  expect problem_in("ballots: 0\ncandidates: A\n") == "none"
+  for total in ["", "-1", "+1", "1.5", "1,000", "1 2", "1: A", "one", "9223372036854775808"] {
+    expect problem_in("ballots: {total}\ncandidates: A\nA\n")
+      == "1: expected a number after `ballots:`"
+  }
+}
+
+test "a total is stated once, before the candidates" {
+  expect problem_in("ballots: 1\nballots: 1\ncandidates: A\nA\n")
+    == "2: the number of ballots is stated twice"
+  expect problem_in("{each("", "ballots: 1")}\ncandidates: A\nA\n ballots: 1\n")
+    == "4: the number of ballots has to be stated before the candidates"
+  expect parse("ballots: 1\ncandidates: ballots\nballots\n").ballots() == [[0]]
+}

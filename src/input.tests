@@ -81,3 +81,57 @@ test "a file that has become shorter is refused, and isn't filled out with zeros
 
   expect read_whole(io.open("ballots"), 20) fails io.Error { reason: :busy, .. }
 }
+
+type FewCopies = Int where 0 <= it <= 12
+
+type Line =
+  | one(List<samples.OneOfFive>)
+  | many(FewCopies, List<samples.OneOfFive>)
+  | comment
+  | empty
+
+type Lines = List<Line> where it.size <= 6
+
+// Each name is the start of the next, so that a cut can turn one into another.
+const nested_names: List<Text> = ["1", "11", "111", "1111", "11111"]
+
+fn written(marks: [samples.OneOfFive]) -> Text {
+  samples.without_repeats(marks).map(mark => nested_names[mark]).join(",")
+}
+
+// Returns a list with no total, and how many ballots it has.
+fn list_of(lines: [Line], ending: Str) -> (Text, Int) {
+  var text = "candidates: {nested_names.join(",")}{ending}", cast = 0
+  for line in lines {
+    (words, copies): (Text, Int) = match line {
+      :one(marks) => ("{written(marks)},", 1)
+      :many(count, marks) => ("{count}: {written(marks)}", count)
+      :comment => ("# 1", 0)
+      :empty => ("", 0)
+    }
+
+    text.add(words + ending)
+    cast += copies
+  }
+
+  (text, cast)
+}
+
+fn is_packed(file: [u8]) -> Bool { file.first() == election.first_packed_byte }
+
+test "cut at any byte, a list with a total is refused or has the same ballots" (
+  lines: Lines,
+  has_returns: Bool,
+  is_shared_out: Bool,
+) {
+  ending = if has_returns { "\r\n" } else { "\n" }
+  piece_size = if is_shared_out { 3 } else { usual_piece_size }
+  (list, cast) = list_of(lines, ending)
+  packed = plain_outcome(list)
+  whole = "ballots: {cast}{ending}{list}"
+  expect is_packed(packed) and outcome(whole, piece_size) == packed
+  for size in 0..whole.size {
+    found = outcome(whole[..size], piece_size)
+    expect not is_packed(found) or found == packed
+  }
+}

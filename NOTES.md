@@ -1,7 +1,6 @@
 # Notes
 
 ## Open questions
-- **Should a list have to state its number of ballots, or end with a closing line?** Today one that was cut short is counted without warning, as is one whose writer has stalled or died, so compare the report's "Ballots cast" with the official figure. Even that misses a cut in the last line: `2: Cy, Ben` cut to `2: Cy,` can change the winner. Requiring either would refuse today's lists.
 - **Should other kinds of quotes be refused around a comma too?** Only `"` is looked at. So `“Smith, Jo”` from a word processor, or `'Smith, Jo'`, still becomes two candidates, and the report shows both.
 
 ## Rules that must always hold
@@ -13,6 +12,7 @@
 6. A head-to-head total is the number of ballots that rank one candidate above the other.
 7. Packing changes no ballot. A damaged packed file, a list with a line that can't be read, or a file that changes while it's read, is refused whole.
 8. Every line after the candidates is counted, is empty, is a comment, or gets the whole list refused. There, a comment's `#` is followed by a space, a tab or the end of the line.
+9. If a list is accepted and states its total, then cut at any byte it's either refused or gives the same report.
 
 ## Other rules
 - Of those who are tied for last place, the one who is named first in the tie order is dropped, and the report says so.
@@ -28,6 +28,7 @@
 - A name can't contain a comma, a colon or a control character, or start with `#`. Two names can't differ only in case, or in how an accent is encoded.
 - In a list, a name can't have an odd number of `"` marks. A packed file's names can.
 - `--withdrawn` and `--tie-order` may be repeated, and their lists are joined. Naming someone twice in either is refused.
+- A list with a total and no line of candidates is refused for lacking that line, whatever its total and its last byte.
 - There can be at most 2^63 - 1 ballots.
 - `pack` never saves over a list that it's reading. A pipe could come from any file, so then `--out` has to be new, empty or a packed file.
-- A packed file doesn't keep the ballots' order, or the comments.
+- A packed file doesn't keep the ballots' order, the comments, or whether a total was stated.

@@ -41,12 +41,15 @@ In a tie for last place, **whoever comes first in `--tie-order` is dropped**. Th
 
 ## Supplying ballots
     # Comments and empty lines are ignored.
+    ballots: 124
     candidates: Ada, Ben, Cy
     Ben, Ada
     120: Cy, Ada, Ben
     3:
 
 After the candidates, each line is a ranking, with the first choice first. A number and a colon stand for that many copies, so the last line is three blank ballots.
+
+**State the total,** in one line such as `ballots: 124` before the candidates. The list is then refused unless just that many ballots are cast, blank ones included, and it ends with a line feed. The total is optional, and changes neither the report nor the packed file. But without it, a cut in a list can't be seen: what's left is counted, and may elect someone else. `make` doesn't write one.
 
 After the candidates, a comment's `#` has to be followed by a space, a tab or the end of the line. Any other line there that starts with `#`, such as a spreadsheet's `#N/A, Ben`, gets the list refused. Before the candidates, every line that starts with `#` is a comment. Spaces may come before the `#`.
 

@@ -10,6 +10,8 @@
 // After the candidates, each line is a ranking, with the first choice first. A number and a colon
 // stand for that many copies, so the last line is three blank ballots. A comment there needs a
 // space after its #, since a spreadsheet's row can start with #N/A.
+//
+// The total is optional. A list that states one has to match it, and end with a line feed.
 part ballot_text_meaning, proofs/ballot_text
 
 import ./ballots { BallotBox, Candidate, Digits, TooManyBallots }
@@ -49,11 +51,24 @@ Problem is Shown {
 
 pub data BadLine { number: Int, problem: Problem }
 
+// A list that states its total, and has another number of ballots or an unfinished last line.
+pub data NotAsStated { total: Int, cast: Int, lacks_last_feed: Bool }
+
+NotAsStated is Shown {
+  fn text(self) -> LogLine {
+    numbers: LogLine = "the list's total is {@total}, but its ballots add up to {@cast}"
+    cut: LogLine = "doesn't end with a line feed, so it may have been cut short"
+    if not @lacks_last_feed { return numbers }
+    if @cast == @total { "the list {cut}" } else { "{numbers}, and it {cut}" }
+  }
+}
+
 const total_label = "ballots:"
 
 pub type Parser {
   line_count: Int = 0,
   total: Int? = none,  // How many ballots the list says that it has.
+  lacks_last_feed: Bool = false,
   body: Body? = none,
   quick: QuickLines? = none,
 }
@@ -77,13 +92,22 @@ pub fn Parser.new() -> Parser { Parser {} }
 pub fn Parser.has_candidates(self) -> Bool { @body is not none }
 
 // Returns a parser for other lines of the same list, which has read just the candidates.
-pub fn Parser.fresh(self) -> Parser { Parser { body: Body(@ready().roster) } }
+pub fn Parser.fresh(self) -> Parser { Parser { total: @total, body: Body(@ready().roster) } }
+
+// Adds what another parser has read of the same list.
+pub fn Parser.join(edit self, take other: Parser) {
+  if other.lacks_last_feed { @lacks_last_feed = true }
+  body = take other.body else panic("the candidates have been read")
+  @ready().box.join(take body.box)
+}
 
 // Reads whole lines. Only the input's last may lack its line feed.
 pub fn Parser.add_lines(edit self, text: [u8]) {
   // After the candidates, it fails if any line can't be read. Otherwise it collects just the
   // ballots that the lines stand for, whether it reads them quickly or slowly.
   claim if succeeds { @has_read(old self, text) }
+
+  if text.size > 0 and text.last() != '\n' { @lacks_last_feed = true }
 
   var at = 0
   proof nothing_is_read(@body)
@@ -174,6 +198,7 @@ fn Parser.add_slowly(edit self, lines: [u8]) {
   }
 }
 
+// Reads a line whose line feed has been taken off. Only `add_lines` notices one that had none.
 pub fn Parser.add_line(edit self, line: [u8]) {
   claim if succeeds and not line.has('\n') { @has_read(old self, line) }
   claim if succeeds { has_same_roster(self, old self) }
@@ -209,6 +234,10 @@ pub fn Parser.add_line(edit self, line: [u8]) {
 
 pub fn Parser.finish(take self) -> Poll {
   body = take @body else fail BadLine { number: @line_count + 1, problem: :no_candidates }
+  if @total is some(total) and (body.box.cast != total or @lacks_last_feed) {
+    fail NotAsStated { total, cast: body.box.cast, lacks_last_feed: @lacks_last_feed }
+  }
+
   Poll { roster: take body.roster, box: take body.box }
 }
 

@@ -14,7 +14,7 @@ fn ballots_in(lines: Str) -> List<List<Candidate>> {
 }
 
 fn problem_in(text: [u8]) -> Text {
-  _ = parse(text) catch e { return "{e.number}: {e.problem}" }
+  _ = parse(text) catch BadLine(e) { return "{e.number}: {e.problem}" }
   "none"
 }
 

@@ -10,6 +10,8 @@ pub type Ballots = listed(Poll) | packed(List<u8>)
 // A piece of text should stay in the processor's cache from when it's read until it's parsed.
 pub const usual_piece_size = 1 << 19
 
+const byte_order_mark = "\u{feff}"
+
 // There's no file if the input is standard input, and has to be read in order.
 pub fn read(file: io.File?, piece_size: Size = usual_piece_size) -> Ballots {
   require piece_size > 0
@@ -43,14 +45,13 @@ fn read_contents(file: io.File?, piece_size: Size) -> Ballots {
     return :packed(reader.read_all())
   }
 
-  var parser = Parser()
-  while not parser.has_candidates() and reader.read_line() is some(line) { parser.add_line(line) }
+  var parser = read_to_candidates(edit reader)
 
   // After a bad line, the list is read again in order, which finds the first and gives its number.
   start = reader.position()
   if file is some(opened) and size - start > 4 * piece_size {
     pieces = Pieces { start, end: size, piece_size }
-    if read_on_all_cores(opened, pieces, parser) is some(poll) { return :listed(poll) }
+    if read_on_all_cores(opened, pieces, parser) is some(whole) { return :listed(whole.finish()) }
   }
 
   read_in_order(reader, edit parser)
@@ -77,6 +78,22 @@ fn fill(file: io.File, at: Int, edit bytes: [u8]) {
   }
 
   if file.read_at(at, edit bytes) < bytes.size { fail file.error(:busy) }
+}
+
+// `read_line` wouldn't do, since it hides whether the line of candidates has its line feed.
+fn read_to_candidates(edit reader: io.Reader) -> Parser {
+  _ = reader.fill(byte_order_mark.size)
+  if reader.buffered().starts_with(byte_order_mark) { reader.skip(byte_order_mark.size) }
+
+  var parser = Parser()
+  while not parser.has_candidates() {
+    start = reader.position()
+    var line = reader.read_until('\n') else break
+    if reader.position() - start > line.size { line.push('\n') }
+    parser.add_lines(line)
+  }
+
+  parser
 }
 
 fn read_in_order(take reader: io.Reader, edit parser: Parser) {
@@ -109,11 +126,11 @@ fn Pieces.next(edit self) -> (Int, Int)? {
 
 locked port Unread = Pieces { next }
 
-// `parser` has read just the candidates. Returns none if the list isn't valid.
-fn read_on_all_cores(file: io.File, pieces: Pieces, parser: Parser) -> Poll? {
+// `parser` has read just the candidates. Returns none if the list has a bad line.
+fn read_on_all_cores(file: io.File, pieces: Pieces, parser: Parser) -> Parser? {
   core_count = min(cores.count(), (pieces.end - pieces.start) / pieces.piece_size / 2)
   {
-    var polls = with Unread = copy pieces {
+    var shares = with Unread = copy pieces {
       cores.map(List.filled(core_count, 0), _ => {
         var own = parser.fresh(), buffer = List<u8>()
         while Unread.next() is some((start, end)) {
@@ -121,12 +138,12 @@ fn read_on_all_cores(file: io.File, pieces: Pieces, parser: Parser) -> Poll? {
           own.add_lines(buffer[first..last])
         }
 
-        own.finish()
+        own
       })
     }
 
-    var whole = polls.pop() else panic("there's a core")
-    for poll in take polls { whole.box.join(take poll.box) }
+    var whole = shares.pop() else panic("there's a core")
+    for share in take shares { whole.join(share) }
     some(whole)
   } catch e {
     match e {

@@ -1,5 +1,6 @@
 import sim
 import system { FakeDisk }
+import ./ballot_text { NotAsStated }
 import ./samples
 
 with Fs, Disk, FileInfo, FileControl = FakeDisk.new()
@@ -7,8 +8,12 @@ with Fs, Disk, FileInfo, FileControl = FakeDisk.new()
 // The packed file, or else the error.
 fn outcome(text: [u8], piece_size: Size) -> List<u8> {
   Fs.files["ballots"] = copy text
-  ballots = read(io.open("ballots"), piece_size) catch BadLine(line) {
-    return concat(["{line.number}: {line.problem}"])
+  ballots = read(io.open("ballots"), piece_size) catch e {
+    return match e {
+      BadLine(line) => concat(["{line.number}: {line.problem}"])
+      NotAsStated(list) => concat(["{list}"])
+      io.Error(error) => fail error
+    }
   }
 
   match ballots {
@@ -22,7 +27,7 @@ fn plain_outcome(text: [u8]) -> List<u8> {
   {
     for line in text.lines() { parser.add_line(line) }
     parser.finish().pack().file
-  } catch e {
+  } catch BadLine(e) {
     concat(["{e.number}: {e.problem}"])
   }
 }
@@ -134,4 +139,29 @@ test "cut at any byte, a list with a total is refused or has the same ballots" (
     found = outcome(whole[..size], piece_size)
     expect not is_packed(found) or found == packed
   }
+}
+
+test "a total has to be that of all the cores' ballots, blank ones included" {
+  list = "candidates: A, B\n{"A\n2: B, A\n0: A\n1:\n,\n".repeat(200)}"
+  piece_size = each(64, usual_piece_size)
+  expect outcome("ballots: 1000\n{list}", piece_size) == plain_outcome(list)
+  for total in [0, 999, 1001, Int.max_value()] {
+    expect outcome("ballots: {total}\n{list}", piece_size)
+      == concat(["the list's total is {total}, but its ballots add up to 1000"])
+  }
+}
+
+test "whichever core reads the last line, its line feed is needed, but only with a total" {
+  list = "candidates: A, B\n{"A\n".repeat(39)}{each("B", "B\r", "B\n ", "B\n# The end.")}"
+  expect outcome(list, piece_size: 8) == plain_outcome(list + "\n")
+  simulate(() => {
+    found = outcome("ballots: 40\n{list}", piece_size: 8) catch io.Error(_) { return }
+    expect found == "the list doesn't end with a line feed, so it may have been cut short".bytes
+  })
+}
+
+test "a bad line is reported before a wrong total or a missing line feed" {
+  text = "ballots: 7\ncandidates: Ada\n{"Ada\n".repeat(500)}Ad{each("", "\n", "\nAda")}"
+  expect outcome(text, piece_size: each(64, usual_piece_size))
+    == "503: there's no candidate named Ad".bytes
 }

@@ -1,7 +1,7 @@
 // The command line. Only this module and input.stet read or write anything.
 import cli
 import io
-import ./ballot_text { BadLine }
+import ./ballot_text { BadLine, NotAsStated }
 import ./ballots { Candidate }
 import ./election { Election, Packed }
 import ./input { Ballots }
@@ -82,6 +82,7 @@ fn read_ballots(file: cli.FileOrDash, out: Path? = none) -> Ballots {
     fail match e {
       Failure(refusal) => refusal
       BadLine(line) => failure(:bad_ballots, "line {line.number}: {line.problem}")
+      NotAsStated(list) => failure(:bad_ballots, "{list}")
       io.Error(error) => failure(:bad_usage, "{error}")
     }
   }

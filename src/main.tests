@@ -335,3 +335,67 @@ test "a list that states its total can't elect someone else by being cut short" 
       == refused(1, "the list doesn't end with a line feed, so it may have been cut short")
   })
 }
+
+test "a total changes neither the report nor the packed file" with scenarios {
+  list = "candidates: Ada, Ben, Cy\r\n#\r\n1:\r\n4: Ada\r\n3: Ben\r\n2: Cy, Ben\r\n"
+  stated = "{each("# Ward 4\r\n", "\u{feff}")}ballots: 10\r\n{list}"
+  report = """
+    Ballots cast: 10
+
+    Round 1
+      Ada           4
+      Ben           3
+      Cy            2
+      (exhausted)   1
+      (total)      10
+      Cy is dropped. Transfer of 2 ballots, in 1 branch:
+        to Ada       0
+        to Ben       2
+        (exhausted)  0
+
+    Round 2
+      Ada           4
+      Ben           5
+      (exhausted)   1
+      (total)      10
+
+    Winner: Ben, with 5 of the 9 ballots not exhausted.
+
+    Head to head
+      Ada  4  Ben  5  (neither)  1
+      Ada  4  Cy   2  (neither)  4
+      Ben  3  Cy   2  (neither)  5
+
+    """
+
+  with_tool(() => {
+    expect run_command("count -", input: stated) == CommandResult { stdout: report }
+    expect run_command("count -", input: list) == CommandResult { stdout: report }
+    expect run_command("pack - -o stated", input: stated).exit_code == 0
+    expect run_command("pack - -o plain", input: list).exit_code == 0
+    expect read_file_bytes("stated") == read_file_bytes("plain")
+  })
+}
+
+test "a list that misses its total isn't counted, and saves or replaces nothing" with scenarios {
+  (rest, reason) = each(
+    ("", "700"),
+    ("200: Cy, Ben\n200: Cy, Ben\n", "1100"),
+    ("20:", "720, and it doesn't end with a line feed, so it may have been cut short"),
+  )
+
+  list = "ballots: 900\ncandidates: Ada, Ben, Cy\n400: Ada\n300: Ben\n{rest}"
+  refusal = refused(1, "the list's total is 900, but its ballots add up to {reason}")
+  with_tool(() => {
+    write_file("list", list)
+    expect run_command("pack library -o old").exit_code == 0
+    packed = read_file_bytes("old")
+    for command in ["count", "pack -o new", "pack -o old"] {
+      expect run_command("{command} list") == refusal
+      expect run_command("{command} -", input: list) == refusal
+    }
+
+    expect run_command("count new") == refused(2, "\"new\": no such file or folder")
+    expect read_file_bytes("old") == packed
+  })
+}

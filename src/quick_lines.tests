@@ -12,7 +12,7 @@ fn outcome(text: [u8], is_quick: Bool) -> List<u8> {
     }
 
     parser.finish().pack().file
-  } catch e {
+  } catch ballot_text.BadLine(e) {
     concat(["{e.number}: {e.problem}"])
   }
 }

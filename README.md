@@ -99,6 +99,7 @@ These include the code beneath them: rank and select, and the opening of branche
 
 **Reading a list:**
 - If the reader accepts some lines that follow the candidates, each of them is empty, a comment as described above, or a valid ranking, and it has collected just the ballots that they stand for, whether it read them quickly or slowly. No two rankings are collected as the same one.
+- If a list states its total, and the reader accepts it both whole and cut at some byte after the line of candidates, it has collected the same ballots from each. That's for one reader, so joining the cores' shares is only tested, as are cuts in the earlier lines.
 - Wherever a file is cut for the cores, a piece has just the lines that start in it, and neighboring pieces leave no gap. That supposes that the file doesn't change meanwhile.
 
 ## What's checked as it runs
@@ -109,7 +110,7 @@ In each transfer, the count also checks that it hands on no more ballots than th
 ## What's only tested
 - That valid lists and packed files are accepted, and that the program finishes without a crash.
 - The sorting and the building, which are compared byte for byte with a plain version. So is how a packed file's arrays are laid out.
-- Reading the line of candidates, dealing a file's pieces out to the cores and joining their ballots, reading a pipe, and passing the options on.
+- Reading the total and the line of candidates, with its rule on quotes, dealing a file's pieces out to the cores and joining their ballots, reading a pipe, and passing the options on.
 - The rest of the report: its heading, its transfers, and how the rows become tables. Every line is compared with a count that reads every ballot in every round. A second recount, in Python, checks the built program's report on five million ballots.
 - Refusing a file that changes while it's read. That goes by its size and the time that it was last written.
 - Error messages, exit codes, and saving a packed file safely.

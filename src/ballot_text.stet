@@ -12,7 +12,7 @@
 // space after its #, since a spreadsheet's row can start with #N/A.
 //
 // The total is optional. A list that states one has to match it, and end with a line feed.
-part ballot_text_meaning, proofs/ballot_text
+part ballot_text_meaning, proofs/ballot_text, proofs/cut_lists
 
 import ./ballots { BallotBox, Candidate, Digits, TooManyBallots }
 import ./election { Poll }
@@ -106,6 +106,10 @@ pub fn Parser.add_lines(edit self, text: [u8]) {
   // After the candidates, it fails if any line can't be read. Otherwise it collects just the
   // ballots that the lines stand for, whether it reads them quickly or slowly.
   claim if succeeds { @has_read(old self, text) }
+  claim if succeeds {
+    has_same_total(self, old self)
+      and @lacks_last_feed == (old @lacks_last_feed or not is_whole(text))
+  }
 
   if text.size > 0 and text.last() != '\n' { @lacks_last_feed = true }
 
@@ -136,6 +140,7 @@ fn Parser.add_block(edit self, with_margins: [u8]) {
   require with_margins.size > 2 * margin
   claim if succeeds {
     @has_read(old self, with_margins[margin..with_margins.size - margin])
+      and has_same_total(self, old self)
   }
 
   var quick = @quick.take() else QuickLines(@ready().roster.names, @ready().box.digits)
@@ -233,6 +238,13 @@ pub fn Parser.add_line(edit self, line: [u8]) {
 }
 
 pub fn Parser.finish(take self) -> Poll {
+  // A list with a total is accepted just if it has that many ballots and ends with a line feed.
+  claim succeeds
+    == ((old self).body is some(read)
+      and if (old self).total is some(total) {
+        read.box.cast == total and not (old self).lacks_last_feed
+      })
+
   body = take @body else fail BadLine { number: @line_count + 1, problem: :no_candidates }
   if @total is some(total) and (body.box.cast != total or @lacks_last_feed) {
     fail NotAsStated { total, cast: body.box.cast, lacks_last_feed: @lacks_last_feed }

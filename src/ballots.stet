@@ -39,6 +39,7 @@ pub type BallotBox {
 }
   // That the buckets keep these ballots isn't proved. It's what the fingerprint checks.
   claim @cast == @added.sum(lot => lot.copies) and @fingerprint == fingerprint_of(@added)
+  claim could_be_held(@added)
   claim every method { @digits == old @digits }
 
 type Bucket {

@@ -11,6 +11,11 @@ spec fn copies_in(added: [Spelled], words: [u64]) -> Int {
   added.sum(lot => if lot.words == words { lot.copies } else { 0 })
 }
 
+// `every words: List<u64>` only covers lists that fit in a machine. This says that it misses none.
+spec fn could_be_held(added: [Spelled]) -> Bool {
+  every lot in added { lot.words.size <= 1 << 48 }
+}
+
 // Whether each candidate has a digit of their own, so that no two rankings have the same words.
 pub spec fn Digits.have_room_for(self, candidate_count: Int) -> Bool {
   candidate_count < 1 << @width and candidate_count <= 1 << 56

@@ -155,7 +155,12 @@ proof fn line_is_added(text: [u8], line: [u8]) {
 
 spec fn has_same_roster(now: Parser, before: Parser) -> Bool {
   (now.quick is none) == (before.quick is none)
+    and has_same_total(now, before)
     and if before.body is some(earlier) {
       now.body is some(body) and identical(body.roster, earlier.roster)
     }
+}
+
+spec fn has_same_total(now: Parser, before: Parser) -> Bool {
+  if before.body is not none { now.body is not none and now.total == before.total }
 }

@@ -135,3 +135,48 @@ proof fn halves_are_same(high: u64, low: u64, other_high: u64, other_low: u64, s
   require high | low == other_high | other_low
   claim high == other_high and low == other_low by bits
 }
+
+// If a box has no ballot that another lacks, and as many in all, then they have the same ones.
+pub proof fn BallotBox.equal_cast_leaves_none_out(self, other: BallotBox) {
+  require @cast == other.cast,
+    every words: List<u64> { @copies_of(words) <= other.copies_of(words) }
+  claim every words: List<u64> { @copies_of(words) == other.copies_of(words) }
+
+  prove every words: List<u64> { @copies_of(words) == other.copies_of(words) } by {
+    ranking_is_taken_out(@added, words)
+    ranking_is_taken_out(other.added, words)
+    fewer_of_each_is_fewer(without(@added, words), without(other.added, words))
+  }
+}
+
+spec fn without(added: [Spelled], words: [u64]) -> List<Spelled> {
+  added.filter(lot => lot.words != words)
+}
+
+proof fn ranking_is_taken_out(added: [Spelled], words: [u64]) {
+  rest = without(added, words)
+
+  decreases added.size
+
+  claim added.sum(lot => lot.copies) == copies_in(added, words) + rest.sum(lot => lot.copies)
+  claim rest.size <= added.size and if added.last()?.words == words { rest.size < added.size }
+  claim every each: List<u64> {
+    copies_in(rest, each) == if each == words { 0 } else { copies_in(added, each) }
+  }
+
+  if added.size > 0 { ranking_is_taken_out(added[..added.size - 1], words) }
+}
+
+proof fn fewer_of_each_is_fewer(fewer: [Spelled], more: [Spelled]) {
+  require could_be_held(fewer), could_be_held(more)
+  require every words: List<u64> { copies_in(fewer, words) <= copies_in(more, words) }
+  decreases fewer.size + more.size
+  claim fewer.sum(lot => lot.copies) <= more.sum(lot => lot.copies)
+
+  if (fewer.last() else more.last()) is some(lot) {
+    ranking_is_taken_out(fewer, lot.words)
+    ranking_is_taken_out(more, lot.words)
+    prove copies_in(fewer, lot.words) <= copies_in(more, lot.words)
+    fewer_of_each_is_fewer(without(fewer, lot.words), without(more, lot.words))
+  }
+}

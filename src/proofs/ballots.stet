@@ -176,7 +176,6 @@ proof fn fewer_of_each_is_fewer(fewer: [Spelled], more: [Spelled]) {
   if (fewer.last() else more.last()) is some(lot) {
     ranking_is_taken_out(fewer, lot.words)
     ranking_is_taken_out(more, lot.words)
-    prove copies_in(fewer, lot.words) <= copies_in(more, lot.words)
     fewer_of_each_is_fewer(without(fewer, lot.words), without(more, lot.words))
   }
 }

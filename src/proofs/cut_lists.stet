@@ -42,7 +42,6 @@ proof fn opening_has_no_more(text: [u8], size: Int, roster: Roster, digits: Digi
   if size > 0 {
     lines = text[..size - 1]
     prove text[..size] == lines + ['\n'] + "" and text == lines + ['\n'] + text[size..]
-    parts_join(lines, '\n', "")
     parts_join(lines, '\n', text[size..])
   }
 }

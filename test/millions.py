@@ -78,5 +78,28 @@ def check(ballot_count, candidate_count):
         assert table_numbers(text) == expected, text
 
 
+def check_total(ballot_count):
+    """Gives a total to the list that `check` left, and then spoils it in each way."""
+    with open("ballots", "rb") as file, open("tree", "rb") as tree:
+        whole, packed = b"ballots: %d\n" % ballot_count + file.read(), tree.read()
+    last_line = whole.rindex(b"\n", 0, -1) + 1
+
+    for text, exit_code, message in [
+        (whole, 0, "Packed"),
+        (whole[:-1], 1, "cut short"),
+        (whole[:last_line], 1, f"is {ballot_count}, but its ballots add up to {ballot_count - 1}"),
+        (whole[:last_line] + b"#N/A\n", 1, f"line {ballot_count + 3}: a comment needs a space"),
+    ]:
+        with open("stated", "wb") as file:
+            file.write(text)
+        for source, piped in [("stated", b""), ("-", text)]:
+            command = [os.environ["PROGRAM"], "pack", source, "-o", "tree"]
+            result = subprocess.run(command, input=piped, capture_output=True)
+            assert result.returncode == exit_code and message in result.stderr.decode(), result
+            with open("tree", "rb") as tree:
+                assert tree.read() == packed
+
+
 check(5_000_000, 9)
+check_total(5_000_000)
 check(30_000, 30)  # Some of these rankings are too long for one word.

@@ -38,7 +38,8 @@ expect_exit 0 "$PROGRAM" count named_pipe
 expect_text out 'Winner: Ben, with 5 of the 9 ballots'
 
 # However a list reaches `pack`, and however --out names it, it's left as it was. Any of those ways
-# can still save a new tree, or replace an old one or an empty file.
+# can still save a new tree, or replace an old one or an empty file. A refusal can come before `cat`
+# has opened the named pipe, so `wait` holds that open, or `cat` would wait for a reader forever.
 cp ballots list
 ln -s list soft_link
 ln list hard_link
@@ -51,7 +52,7 @@ for command in \
   '{ read comment; "$PROGRAM" pack - -o $1; } < list' \
   'cat list | "$PROGRAM" pack - -o $1' \
   'cat list | "$PROGRAM" pack /dev/stdin -o $1' \
-  'cat list > named_pipe & "$PROGRAM" pack named_pipe -o $1; code=$?; wait; exit $code'
+  'cat list > named_pipe & "$PROGRAM" pack named_pipe -o $1; got=$?; wait <> named_pipe; exit $got'
 do
   { echo '# The only copy.'; cat ballots; } | tee original > list
   for name in list ./list soft_link hard_link; do

@@ -94,9 +94,8 @@ fn unpack(file: [u8], with_totals: Bool) -> Election {
   Election.unpack(file, with_totals) catch e { fail failure(:bad_ballots, e.message) }
 }
 
-fn named_by(option: LogLine, lists: [Text], roster: Roster) -> List<Candidate> {
-  if lists.is_empty() { return [] }
-  roster.find_all(lists.join(",")) catch e { fail failure(:bad_usage, "{option}: {e}") }
+fn named_by(option: LogLine, values: [Text], roster: Roster) -> List<Candidate> {
+  roster.find_all(values) catch e { fail failure(:bad_usage, "{option}: {e}") }
 }
 
 fn count(file: cli.FileOrDash, options: CountOptions) {

@@ -144,7 +144,7 @@ fn Table.choose_multipliers(edit self, size: Size, alike: [Token], edit rng: ran
   }
 }
 
-// This is true of every name that a roster allows. Testing it means that the reader needn't rely on
+// This is true of every name that a list allows. Testing it means that the reader needn't rely on
 // that.
 fn Token.spells_name(self, names: [Text]) -> Bool {
   claim if result { @is_for(names) }

@@ -36,8 +36,12 @@ spec fn Report.tie_words(self, tied: [Candidate], round: Round) -> [u8] {
     + decimal_with_commas(votes)
     + (if votes == 1 { " vote" } else { " votes" })
     + " each: "
-    + tied.map(candidate => @name(candidate)).join(", ")
+    + tied.map(candidate => @name(candidate)).join(@separator())
     + "."
+}
+
+spec fn Report.separator(self) -> [u8] {
+  if (any name in @election.roster.names { name.bytes.has(',') }) { "; " } else { ", " }
 }
 
 spec fn Report.name(self, candidate: Int) -> [u8] { @election.roster.names.get(candidate) else "" }

@@ -36,26 +36,36 @@ NameError is Shown {
   }
 }
 
-// Reads names that are separated by commas.
-pub fn Roster.parse(list: Str) -> Roster {
-  var names = List<Text>(), by_name = Map<List<u8>, Candidate>(), keys = Set<Text>()
-  for part in list.split(',') {
-    invariant are_listed(names, by_name)
+// Reads names that have this separator between them.
+pub fn Roster.parse(list: Str, separator: Ascii = ',') -> Roster {
+  var draft = Draft()
+  for part in list.split(separator) { draft.add(part) }
+  draft.finish()
+}
 
-    name = part.trim()
-    if name.is_empty() or unicode.trim(name).is_empty() { fail NameError.empty }
-    if not is_usable(name) { fail NameError.unusable(name) }
+// A roster that's given one name at a time.
+pub type Draft { names: List<Text>, by_name: Map<List<u8>, Candidate>, keys: Set<Text> }
+  claim are_listed(@names, @by_name)
 
-    // Nobody could tell two names apart in the report if they differed only in their encoding.
-    if by_name.has(name.bytes) or not keys.add(unicode.name_key(name)) {
-      fail NameError.repeated(name)
-    }
+pub fn Draft.new() -> Draft { Draft { names: [], by_name: Map(), keys: Set() } }
 
-    by_name[copy name.bytes] = names.size
-    names.push(name)
+pub fn Draft.add(edit self, text: Str) {
+  name = text.trim()
+  if name.is_empty() or unicode.trim(name).is_empty() { fail NameError.empty }
+  if not is_usable(name) { fail NameError.unusable(name) }
+
+  // Nobody could tell two names apart in the report if they differed only in their encoding.
+  if @by_name.has(name.bytes) or not @keys.add(unicode.name_key(name)) {
+    fail NameError.repeated(name)
   }
 
-  Roster { names, by_name }
+  @by_name[copy name.bytes] = @names.size
+  @names.push(name)
+}
+
+pub fn Draft.finish(take self) -> Roster {
+  if @names.is_empty() { fail NameError.empty }
+  Roster { names: take @names, by_name: take @by_name }
 }
 
 // A ballot's line mustn't look like a comment or a number of copies because of its first choice.
@@ -71,17 +81,15 @@ pub inline fn Roster.find(self, name: [u8]) -> Candidate {
   @by_name.get(name) else fail NameError.unknown(name.utf8_lossy())
 }
 
-// Reads some of the candidates' names, separated by commas.
-pub fn Roster.find_all(self, list: Str) -> List<Candidate> {
-  spec parts = list.bytes.parts(',')
+// Reads some of the candidates' names. Each value is one name, or else several with commas between.
+pub fn Roster.find_all(self, values: [Text]) -> List<Candidate> {
+  spec parts = values.flat_map(value => @parts_of(value))
   claim if succeeds {
     result.size == parts.size and every at, each in result { @position(parts[at].trim()) == each }
   }
 
   var found = List<Candidate>()
-  for part in list.split(',') {
-    invariant found.size <= parts.size and _rest.remaining() == parts[found.size..]
-
+  for part in values.flat_map(value => @split(value)) {
     name = part.trim()
     if name.is_empty() { fail NameError.empty }
     candidate = @find(name)
@@ -92,6 +100,17 @@ pub fn Roster.find_all(self, list: Str) -> List<Candidate> {
   found
 }
 
+fn Roster.split(self, value: Str) -> List<Str> {
+  from value
+
+  if @by_name.has(value.trim().bytes) { [value] } else { value.split(',').list() }
+}
+
+spec fn Roster.parts_of(self, value: [u8]) -> List<[u8]> {
+  if @position(value.trim()) is none { value.parts(',') } else { [value] }
+}
+
 pub fn Roster.list(self, candidates: [Candidate]) -> Text {
-  candidates.map(candidate => @names[candidate]).join(", ")
+  separator = if @names.any(name => name.has(',')) { "; " } else { ", " }
+  candidates.map(candidate => @names[candidate]).join(separator)
 }

@@ -3,6 +3,7 @@
 import ./ballots { Candidate }
 import ./decision { Decision, Drop }
 import ./rounds { Round }
+import ./rules { Cause }
 import ./samples { Sample }
 
 pub fn count(sample: Sample, withdrawn: [Candidate], tie_order: [Candidate]) -> List<Round> {
@@ -21,6 +22,7 @@ pub fn count(sample: Sample, withdrawn: [Candidate], tie_order: [Candidate]) -> 
       }
     })
 
+    causes = exhausted_by_cause(sample, standing)
     decided = decide(standing, choices, tie_order)
     var openings = Set<List<Candidate>>()
     if decided is :drop(drop) {
@@ -33,9 +35,26 @@ pub fn count(sample: Sample, withdrawn: [Candidate], tie_order: [Candidate]) -> 
     }
 
     exhausted = sample.ballots.size - choices.size
-    counted.push(Round { votes, exhausted, decision: decided, branches_moved: openings.size })
+    counted.push(Round {
+      votes,
+      exhausted,
+      causes,
+      decision: decided,
+      branches_moved: openings.size,
+    })
+
     if decided is :stop(_) { return counted }
   }
+}
+
+fn exhausted_by_cause(sample: Sample, standing: [Candidate]) -> List<Int> {
+  causes = sample.causes else return []
+  var found = List<Cause>()
+  for at, ballot in sample.ballots {
+    if not ballot.any(choice => standing.has(choice)) { found.push(causes[at]) }
+  }
+
+  Cause.all.map(cause => found.count(each => each == cause))
 }
 
 // `choices` has the highest remaining choice of each ballot that has one.

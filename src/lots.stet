@@ -1,4 +1,5 @@
 // What it means to count ballots, for the claims. It's written from SPEC.md, and none of it runs.
+import ./rules { Cause }
 
 // Some ballots with one ranking.
 pub spec data Lot { ranking: List<Int>, copies: Int }
@@ -22,6 +23,32 @@ pub spec fn votes_for(ballots: [Lot], is_standing: [Bool], candidate: Int) -> In
 // How many ballots rank nobody who's standing.
 pub spec fn exhausted(ballots: [Lot], is_standing: [Bool]) -> Int {
   ballots.sum(lot => if top_choice(lot.ranking, is_standing) is none { lot.copies } else { 0 })
+}
+
+// The cause that a loaded ballot's ending gives.
+pub spec fn cause_of(ranking: [Int], candidate_count: Int) -> Cause {
+  last = ranking.last() else return :out_of_choices
+  match last - candidate_count {
+    0 => :blank
+    1 => :overvote
+    2 => :skipped_ranks
+    else => :out_of_choices
+  }
+}
+
+// Whether nothing ever follows an ending.
+pub spec fn endings_are_last(ballots: [Lot], candidate_count: Int) -> Bool {
+  every lot in ballots {
+    every at in 0..lot.ranking.size - 1 { lot.ranking[at] < candidate_count }
+  }
+}
+
+// How many ballots with this cause rank nobody who's standing.
+pub spec fn exhausted_by(ballots: [Lot], is_standing: [Bool], cause: Cause) -> Int {
+  ballots.sum(lot => {
+    is_exhausted = top_choice(lot.ranking, is_standing) is none
+    if is_exhausted and cause_of(lot.ranking, is_standing.size) == cause { lot.copies } else { 0 }
+  })
 }
 
 // Each ballot counts for one candidate, or else is exhausted.

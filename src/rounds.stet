@@ -3,24 +3,44 @@
 // Each standing candidate has a pile of branches, which hold just the ballots that count for them.
 // Dropping a candidate opens the branches of that one pile, as far as the next choices that are
 // still standing. So no node of the tree is visited twice in a whole count.
+//
+// In a loaded tree, each ending has a pile too, which is never dropped. It collects the exhausted
+// ballots with its cause.
 part proofs/rounds
 
 import ./ballots { Candidate }
 import ./decision { Decision }
 import ./lots { Lot }
+import ./rules { Cause, ending_count }
 import ./tree { Bundle, Query, Tree }
 
 pub data Round {
   votes: List<Int?>,  // This is none for a candidate who has withdrawn or been dropped.
   exhausted: Int,
+  // The exhausted ballots with each `Cause`. It's empty unless they were loaded.
+  causes: List<Int>,
   decision: Decision,
   branches_moved: Size,  // The size of the pile that this round's decision broke up, if any.
 }
 
 // Returns the rounds in order. Each but the last drops one candidate.
-pub fn count(tree: Tree, withdrawn: [Candidate], tie_order: [Candidate]) -> List<Round> {
+pub fn count(
+  tree: Tree,
+  withdrawn: [Candidate],
+  tie_order: [Candidate],
+  is_loaded: Bool = false,
+) -> List<Round> {
+  spec roster_size = tree.candidate_count - if is_loaded { ending_count } else { 0 }
+  require not is_loaded or tree.candidate_count >= ending_count
+  proved require if is_loaded { lots.endings_are_last(tree.ballots(), roster_size) }
+
   // Each ballot counts for its highest remaining choice, and is only exhausted if it has none.
   claim every round in result { is_count_of(tree.ballots(), round.votes, round.exhausted) }
+
+  // Each exhausted ballot is shown under its own cause, and under no other.
+  claim every round in result {
+    if is_loaded { are_causes_of(tree.ballots(), round) } else { round.causes.is_empty() }
+  }
 
   claim every round in result { decision.total(round.votes) + round.exhausted == tree.cast }
   claim every round in result {
@@ -28,7 +48,7 @@ pub fn count(tree: Tree, withdrawn: [Candidate], tie_order: [Candidate]) -> List
   }
 
   claim result.size > 0 and result[result.size - 1].decision is :stop(_)
-  claim opens_without(result[0].votes, withdrawn, tree.candidate_count)
+  claim opens_without(result[0].votes, withdrawn, roster_size)
   claim every at in 1..result.size { leads_to(result[at - 1], result[at].votes) }
 
   // No transfer takes a vote from a candidate who's still standing, or revives an exhausted ballot.
@@ -43,20 +63,21 @@ pub fn count(tree: Tree, withdrawn: [Candidate], tie_order: [Candidate]) -> List
   // Nobody who has withdrawn ever gets a vote.
   claim every round in result { excludes(round.votes, withdrawn) }
 
+  candidate_count = tree.candidate_count - if is_loaded { ending_count } else { 0 }
   var piles = List.filled_by(tree.candidate_count, candidate => {
-    if withdrawn.has(candidate) { none } else { some(Pile {}) }
+    if candidate < candidate_count and withdrawn.has(candidate) { none } else { some(Pile {}) }
   })
 
   prove every query: Query { votes_piled(tree, piles, query) == 0 }
-  var exhausted = hand_on(tree, Pile { bundles: [Bundle.root()], votes: tree.cast }, edit piles)
+  var unpiled = hand_on(tree, Pile { bundles: [Bundle.root()], votes: tree.cast }, edit piles)
   var rounds = List<Round>()
   loop {
     // The piles would give the right votes whoever else were dropped, so a transfer keeps this
     // true.
     invariant are_sound(piles, tree) and have_all_votes(tree, piles)
     invariant every round in rounds { is_count_of(tree.ballots(), round.votes, round.exhausted) }
-    invariant held(piles) + exhausted == tree.cast
-    invariant excludes(votes_in(piles), withdrawn)
+    invariant held(piles) + unpiled == tree.cast
+    invariant excludes(votes_in(piles[..candidate_count]), withdrawn)
     invariant every round in rounds { decision.total(round.votes) + round.exhausted == tree.cast }
     invariant every round in rounds {
       decision.follows_rules(round.decision, round.votes, tie_order)
@@ -64,18 +85,24 @@ pub fn count(tree: Tree, withdrawn: [Candidate], tie_order: [Candidate]) -> List
 
     invariant every round in rounds { excludes(round.votes, withdrawn) }
     invariant every at in 1..rounds.size { leads_to(rounds[at - 1], rounds[at].votes) }
-    invariant if rounds.size > 0 { leads_to(rounds[rounds.size - 1], votes_in(piles)) }
+    invariant if rounds.size > 0 {
+      leads_to(rounds[rounds.size - 1], votes_in(piles[..candidate_count]))
+    }
+
     invariant opens_without(
-      if rounds.size > 0 { rounds[0].votes[..] } else { votes_in(piles) },
+      if rounds.size > 0 { rounds[0].votes[..] } else { votes_in(piles[..candidate_count]) },
       withdrawn,
-      tree.candidate_count,
+      candidate_count,
     )
 
-    proof piles_are_the_count(tree, piles, exhausted)
-    votes = piles.map(pile => pile?.votes)
+    proof piles_are_the_count(tree, piles, unpiled)
+    votes = piles[..candidate_count].map(pile => pile?.votes)
+    ended = piles[candidate_count..].map(pile => pile?.votes else panic("no ending is dropped"))
+    exhausted = ended.sum() + unpiled
+    causes: List<Int> = if is_loaded { ended + [unpiled] } else { [] }
     decided = decision.decide(votes, tie_order)
     :drop(drop) = decided else {
-      rounds.push(Round { votes, exhausted, decision: decided, branches_moved: 0 })
+      rounds.push(Round { votes, exhausted, causes, decision: decided, branches_moved: 0 })
       return rounds
     }
 
@@ -84,8 +111,8 @@ pub fn count(tree: Tree, withdrawn: [Candidate], tie_order: [Candidate]) -> List
     proof dropping_frees_branches(tree, before, drop.loser, pile)
     prove identical(piles, before.with_item_at(drop.loser, none))
     branches_moved = pile.bundles.sum(bundle => bundle.size())
-    rounds.push(Round { votes, exhausted, decision: decided, branches_moved })
-    exhausted += hand_on(tree, pile, edit piles)
+    rounds.push(Round { votes, exhausted, causes, decision: decided, branches_moved })
+    unpiled += hand_on(tree, pile, edit piles)
   }
 }
 
@@ -145,6 +172,13 @@ pub spec fn is_count_of(ballots: [Lot], votes: [Int?], exhausted: Int) -> Bool {
       count == lots.votes_for(ballots, standing_in(votes), candidate)
     }
   }
+}
+
+// Whether the round divides its exhausted ballots by cause, as reading each of them would.
+pub spec fn are_causes_of(ballots: [Lot], round: Round) -> Bool {
+  round.causes.sum() == round.exhausted
+    and round.causes
+      == Cause.all.map(cause => lots.exhausted_by(ballots, standing_in(round.votes), cause))
 }
 
 spec fn only_gains(round: Round, next: Round) -> Bool {

@@ -55,3 +55,25 @@ test "they match when a pile takes several batches to open" {
   out = copy everyone[..9]
   expect count(sample.built().tree(), out, everyone) == by_hand.count(sample, out, everyone)
 }
+
+test "a loaded count matches too, with each exhausted ballot under its cause" (
+  marks: List<List<OneOfFive>>,
+  withdrawn: List<OneOfFive>,
+  seed: Int,
+) {
+  sample = samples.of_five(marks).loaded(seed)
+  (out, order) = (samples.without_repeats(withdrawn), samples.without_repeats([3, 0, 4, 1, 2]))
+  expect count(sample.built().tree(), out, order, is_loaded: true)
+    == by_hand.count(sample, out, order)
+}
+
+test "so does a long one, where the endings need another bit or another walk" {
+  (candidate_count, ballot_count) = each((1, 20), (7, 2000), (14, 500), (31, 300), (62, 150))
+  seed = each(0..4)
+  sample = samples.forking(candidate_count, ballot_count, seed).loaded(seed)
+  var rng = random.new(seed), order: List<Candidate> = List.filled_by(candidate_count, i => i)
+  rng.shuffle(edit order)
+  out = rng.sample(order, seed)
+  expect count(sample.built().tree(), out, order, is_loaded: true)
+    == by_hand.count(sample, out, order)
+}

@@ -16,6 +16,14 @@ pub table Cause  | label: Str {
   out_of_choices | "out of choices"
 }
 
+// In a tree, a loaded ballot's choices are followed by an ending, which gives its cause. Endings
+// are numbered after the candidates. The last cause is the commonest, and has none.
+pub const ending_count = 3
+
+pub fn Cause.add_ending(self, edit ranking: List<Candidate>, candidate_count: Size) {
+  if self != :out_of_choices { ranking.push(candidate_count + Int(self)) }
+}
+
 // The options that give these rules.
 pub fn Rules.options(self) -> Text {
   limit = if @max_skips is some(count) { " --max-skips {count}" } else { "" }

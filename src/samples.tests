@@ -3,9 +3,21 @@ import random
 import ./ballots { BallotBox, Candidate }
 import ./bits
 import ./builder
+import ./rules { Cause }
 import ./tree { Bundle, Tree }
 
-pub data Sample { candidate_count: Size, ballots: List<List<Candidate>> }
+pub data Sample {
+  candidate_count: Size,
+  ballots: List<List<Candidate>>,
+  causes: List<Cause>? = none,  // If the ballots were loaded, each has one.
+}
+
+// Gives each ballot a cause at random.
+pub fn Sample.loaded(self, seed: Int) -> Sample {
+  var rng = random.new(seed)
+  causes = @ballots.map(ballot => Cause.all[rng.between(Int(not ballot.is_empty()), 3)])
+  Sample { ..self, causes }
+}
 
 // With so few candidates, generated ballots often share their openings, and candidates often tie.
 pub type OneOfFive = Int where 0 <= it < 5
@@ -40,8 +52,13 @@ pub fn forking(candidate_count: Size, ballot_count: Size, seed: Int) -> Sample {
 }
 
 pub fn Sample.box(self) -> BallotBox {
-  var box = BallotBox(@candidate_count)
-  for ballot in @ballots { box.add(ballot, 1) }
+  var box = BallotBox(@candidate_count + if @causes is none { 0 } else { rules.ending_count })
+  for at, ballot in @ballots {
+    var ranking = copy ballot
+    if @causes is some(causes) { causes[at].add_ending(edit ranking, @candidate_count) }
+    box.add(ranking, 1)
+  }
+
   box
 }
 

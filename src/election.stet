@@ -5,7 +5,14 @@
 //   the names in UTF-8, with commas between them
 //   the tree  as in tree_format.stet
 //   8 bytes   the XXH64 of all of the above, lowest byte first
-import cursor
+//
+// That's version 1. A loaded file is version 2. Its names have line feeds between them, its tree
+// has the endings of rules.stet, and its rules come before the tree:
+//
+//   1 byte    0 if an overvote stops a ballot, and 1 if it's passed over
+//   LEB128    0 if there's no limit on skipped ranks, or else 1 more than the limit
+import cursor { Cursor }
+import leb128
 import parallel
 import xxh
 import ./ballots { BallotBox }
@@ -13,19 +20,22 @@ import ./builder { Built }
 import ./head_to_head { HeadToHead }
 import ./lots
 import ./roster { Roster }
+import ./rules { OvervoteRule, Rules, SkipCount, ending_count }
 import ./tree { Tree }
 
-// Ballots that haven't been packed yet.
-pub data Poll { roster: Roster, box: BallotBox }
+// Ballots that haven't been packed yet. Only loaded ones have rules.
+pub data Poll { roster: Roster, box: BallotBox, rules: Rules? = none }
 
 pub data Packed { file: List<u8>, cast: Int, node_count: Int }
 
 // This borrows a packed file.
 pub type Election {
   pub readonly roster: Roster,
+  pub readonly rules: Rules?,
   pub readonly tree: Tree,
   pub readonly head_to_head: HeadToHead?,
-} where roster.size() == tree.candidate_count
+} where roster.size() == tree.candidate_count - if rules is none { 0 } else { ending_count }
+  claim if @rules is not none { lots.endings_are_last(@tree.ballots(), @roster.size()) }
   claim lots.are_possible(@tree.ballots(), @tree.candidate_count)
   claim if @head_to_head is some(totals) { totals.is_of(@tree.ballots(), @tree.candidate_count) }
 
@@ -33,6 +43,7 @@ pub type Election {
 pub const first_packed_byte: u8 = 0x89
 
 const signature: [u8; 8] = [first_packed_byte, 'B', 'A', 'L', 'L', 'O', 'T', 1]
+const loaded_signature: [u8; 8] = [first_packed_byte, 'B', 'A', 'L', 'L', 'O', 'T', 2]
 
 pub table Unreadable | message: LogLine {
   other_format       | "this isn't a packed file that this version can read"
@@ -42,18 +53,29 @@ pub table Unreadable | message: LogLine {
 
 pub fn Poll.pack(take self) -> Packed {
   (cast, digits, collected) = (@box.cast, @box.digits, @box.fingerprint)
-  var header = copy signature[..]
-  cursor.put_length_prefixed(edit header, @roster.names.join(","))
+  (header, candidate_count) = (@header(), @box.candidate_count)
   Built { bytes, node_count } = builder.build(take @box, header)
   var file = bytes
   (found, checksum) = parallel.both_complete(
-    () => tree.fingerprint_of(file[header.size..], @roster.size(), digits),
+    () => tree.fingerprint_of(file[header.size..], candidate_count, digits),
     () => xxh.xxh64(file[..file.size - 8]),
   )
 
   if found != (cast, collected) { panic("the tree doesn't hold the ballots that were read") }
   file.store_le64(file.size - 8, checksum)
   Packed { file, cast, node_count }
+}
+
+fn Poll.header(self) -> List<u8> {
+  (opening, separator) = if @rules is none { (signature, ",") } else { (loaded_signature, "\n") }
+  var header = copy opening[..]
+  cursor.put_length_prefixed(edit header, @roster.names.join(separator))
+  if @rules is some(rules) {
+    header.push(u8(Int(rules.overvote)))
+    leb128.put(edit header, if rules.max_skips is some(limit) { u64(limit) + 1 } else { 0 })
+  }
+
+  header
 }
 
 // Checks a packed file, which can also give the head-to-head totals.
@@ -63,7 +85,8 @@ pub fn Election.unpack(file: [u8], with_totals: Bool = false) -> Election {
     file.size >= 8 and file.load_le64(file.size - 8) == xxh.xxh64(file[..file.size - 8])
   }
 
-  if not file.starts_with(signature) { fail Unreadable.other_format }
+  is_loaded = file.starts_with(loaded_signature)
+  if not (is_loaded or file.starts_with(signature)) { fail Unreadable.other_format }
   end = file.size - 8
   if end < signature.size { fail Unreadable.damaged }
 
@@ -72,7 +95,7 @@ pub fn Election.unpack(file: [u8], with_totals: Bool = false) -> Election {
   var contents: Election? = none
   (_, checksum) = parallel.both_complete(
     () => {
-      contents = read_contents(file[signature.size..], with_totals)
+      contents = read_contents(file[signature.size..], is_loaded, with_totals)
     },
     () => xxh.xxh64(file[..end]),
   )
@@ -82,12 +105,24 @@ pub fn Election.unpack(file: [u8], with_totals: Bool = false) -> Election {
 }
 
 // The checksum serves as the spare bytes that have to follow a tree.
-fn read_contents(bytes: [u8], with_totals: Bool) -> Election? {
+fn read_contents(bytes: [u8], is_loaded: Bool, with_totals: Bool) -> Election? {
   from bytes
 
   var input = cursor.new(bytes)
   names = input.length_prefixed() catch _ { return none }
-  roster = Roster.parse(try names.utf8()) catch _ { return none }
-  (tree, head_to_head) = try Tree.read(input.rest, roster.size(), with_totals)
-  Election { roster, tree, head_to_head }
+  roster = Roster.parse(try names.utf8(), if is_loaded { '\n' } else { ',' }) catch _ {
+    return none
+  }
+
+  rules = if is_loaded { some(try read_rules(edit input)) } else { none }
+  candidate_count = roster.size() + if is_loaded { ending_count } else { 0 }
+  (tree, head_to_head) = try Tree.read(input.rest, candidate_count, with_totals)
+  if is_loaded and not tree.has_endings_last(roster.size()) { return none }
+  Election { roster, rules, tree, head_to_head }
+}
+
+fn read_rules(edit input: Cursor) -> Rules? {
+  overvote = try OvervoteRule.all.get(input.u8() catch _ { return none })
+  limit = input.varint() catch _ { return none }
+  Rules { overvote, max_skips: if limit == 0 { none } else { some(try SkipCount.of(limit - 1)) } }
 }

@@ -15,8 +15,20 @@ test "a packed file has the same names and ballots" {
   expect samples.unpack(unpacked.tree) == sample().ballots.sorted()
 }
 
+fn loaded_example(rules: Rules) -> List<u8> {
+  roster = Roster.parse("Ode, Ben\n\"Cy\nZoë", '\n')
+  Poll { roster, box: sample().loaded(seed: 1).box(), rules }.pack().file
+}
+
+test "a loaded file keeps its names and its rules" {
+  rules = Rules { overvote: each(:stop, :skip), max_skips: each(none, 0, 127, Int.max_value()) }
+  file = loaded_example(rules)
+  unpacked = unpack(file)
+  expect unpacked.roster.names == ["Ode, Ben", "\"Cy", "Zoë"] and unpacked.rules == rules
+}
+
 test "any flipped bit is noticed, and so is a file that's cut short" {
-  file = example()
+  file = each(example(), loaded_example(Rules { overvote: :skip, max_skips: 1 }))
   for at in 0..file.size {
     problem: Unreadable = if at < signature.size { :other_format } else { :damaged }
     expect unpack(file[..at]) fails problem
@@ -28,8 +40,8 @@ test "any flipped bit is noticed, and so is a file that's cut short" {
   }
 }
 
-fn with_checksum(contents: [u8]) -> List<u8> {
-  var file = concat([signature, contents])
+fn with_checksum(contents: [u8], is_loaded: Bool = false) -> List<u8> {
+  var file = concat([if is_loaded { loaded_signature } else { signature }, contents])
   file.put_le64(xxh.xxh64(file))
   file
 }
@@ -44,4 +56,25 @@ test "no contents make it panic" (tree_bytes: List<u8>) {
   _ = unpack(with_checksum(concat([[3, 'A', ',', 'B'], tree_bytes]))) catch e {
     expect e == :impossible
   }
+}
+
+test "nor do a loaded file's" (rest: List<u8>) {
+  _ = unpack(with_checksum(concat([[3, 'A', '\n', 'B'], rest]), is_loaded: true)) catch e {
+    expect e == :impossible
+  }
+}
+
+test "a right checksum doesn't excuse bad rules" {
+  expect unpack(with_checksum([1, 'A', 1, 0, 9, 0], is_loaded: true)).tree.cast == 9
+  expect unpack(with_checksum([1, 'A', 2, 0, 9, 0], is_loaded: true)) fails :impossible
+  too_high = concat([[1, 'A', 1], [u8(0xff); 9], [1, 9, 0]])
+  expect unpack(with_checksum(too_high, is_loaded: true)) fails :impossible
+}
+
+test "a file is refused if anything follows a ballot's ending" {
+  var box = BallotBox(2 + ending_count)
+  box.add([0, 1, 3], 5)
+  box.add(each([2, 0], [0, 3, 1], [1, 0, 4, 3]), 1)
+  rules = Rules { overvote: :stop, max_skips: 1 }
+  expect unpack(Poll { roster: Roster.parse("A, B"), box, rules }.pack().file) fails :impossible
 }

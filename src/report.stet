@@ -7,6 +7,7 @@ import ./decision { Drop, Outcome }
 import ./election { Election }
 import ./lots
 import ./rounds { Round }
+import ./rules { Cause }
 
 pub type Report {
   election: read Election,
@@ -17,6 +18,13 @@ pub type Report {
   // Its rounds are a count of the election's ballots, with the options that its heading gives.
   claim every round in @rounds {
     rounds.is_count_of(@election.tree.ballots(), round.votes, round.exhausted)
+  }
+  claim every round in @rounds {
+    if @election.rules is none {
+      round.causes.is_empty()
+    } else {
+      rounds.are_causes_of(@election.tree.ballots(), round)
+    }
   }
   claim every round in @rounds {
     decision.follows_rules(round.decision, round.votes, @tie_order)
@@ -32,7 +40,7 @@ pub fn Report.new(
 ) -> Report {
   from election
 
-  counted = rounds.count(election.tree, withdrawn, tie_order)
+  counted = rounds.count(election.tree, withdrawn, tie_order, is_loaded: election.rules is not none)
   Report { election, withdrawn, tie_order, rounds: counted }
 }
 
@@ -56,6 +64,7 @@ pub fn Report.text(self) -> Text {
 
 fn Report.heading(self) -> Text {
   var text = "Ballots cast: {@election.tree.cast.with_commas()}\n"
+  if @election.rules is some(rules) { text.add("Loaded with: {rules.options()}\n") }
   if not @withdrawn.is_empty() { text.add("Withdrawn: {@election.roster.list(@withdrawn)}\n") }
   if not @tie_order.is_empty() { text.add("Tie order: {@election.roster.list(@tie_order)}\n") }
   text
@@ -77,10 +86,10 @@ fn Report.section(self, at: Size) -> Text {
 
 fn Report.votes_rows(self, round: Round) -> List<List<Text>> {
   claim result
-    == @rows_of_votes(round.votes, round.votes.size) + [
-      ["(exhausted)".bytes, decimal_with_commas(round.exhausted)],
-      ["(total)".bytes, decimal_with_commas(decision.total(round.votes) + round.exhausted)],
-    ]
+    == @rows_of_votes(round.votes, round.votes.size)
+      + [["(exhausted)".bytes, decimal_with_commas(round.exhausted)]]
+      + rows_of_causes(round.causes)
+      + [["(total)".bytes, decimal_with_commas(decision.total(round.votes) + round.exhausted)]]
 
   var rows = List<List<Text>>(), total = round.exhausted
   for candidate, each in round.votes {
@@ -93,6 +102,7 @@ fn Report.votes_rows(self, round: Round) -> List<List<Text>> {
   }
 
   rows.push(["(exhausted)", round.exhausted.with_commas()])
+  for at, count in round.causes { rows.push(["  {Cause.all[at].label}", count.with_commas()]) }
   rows.push(["(total)", total.with_commas()])
   rows
 }

@@ -2,6 +2,7 @@ import random
 import ./by_hand
 import ./election { Poll }
 import ./roster { Roster }
+import ./rules { Rules }
 import ./samples { OneOfFive, Sample }
 
 fn names_of(candidates: [Candidate]) -> Text { candidates.map(each => "c{each}").join(", ") }
@@ -11,6 +12,7 @@ fn names_of(candidates: [Candidate]) -> Text { candidates.map(each => "c{each}")
 fn lines_by_hand(sample: Sample, withdrawn: [Candidate], tie_order: [Candidate]) -> List<Text> {
   cast = sample.ballots.size
   var lines: List<Text> = ["Ballots cast: {cast.with_commas()}"]
+  if sample.causes is not none { lines.push("Loaded with: --overvote stop --max-skips 1000") }
   if withdrawn.size > 0 { lines.push("Withdrawn: {names_of(withdrawn)}") }
   if tie_order.size > 0 { lines.push("Tie order: {names_of(tie_order)}") }
 
@@ -22,7 +24,10 @@ fn lines_by_hand(sample: Sample, withdrawn: [Candidate], tie_order: [Candidate])
       standing.push(candidate)
     }
 
-    lines.extend(["(exhausted) {round.exhausted.with_commas()}", "(total) {cast.with_commas()}"])
+    lines.push("(exhausted) {round.exhausted.with_commas()}")
+    labels = ["blank", "overvote", "skipped ranks", "out of choices"]
+    for cause, count in round.causes { lines.push("{labels[cause]} {count.with_commas()}") }
+    lines.push("(total) {cast.with_commas()}")
     lines.append(decision_by_hand(sample, round, standing))
   }
 
@@ -100,7 +105,8 @@ fn transfer_by_hand(
 
 fn expect_report_by_hand(sample: Sample, withdrawn: [Candidate], tie_order: [Candidate]) {
   roster = Roster.parse(names_of(List<Candidate>.filled_by(sample.candidate_count, c => c)))
-  file = Poll { roster, box: sample.box() }.pack().file
+  rules = sample.causes.map(_ => Rules { overvote: :stop, max_skips: 1000 })
+  file = Poll { roster, box: sample.box(), rules }.pack().file
   unpacked = Election.unpack(file, with_totals: true)
   lines =
     Report(unpacked, withdrawn, tie_order).text().lines().map(line => line.words().list().join(" "))
@@ -128,5 +134,18 @@ test "so does that of a long count, with any number of withdrawals" {
     samples.forking(candidate_count, ballot_count, seed),
     rng.sample(order, seed),
     order,
+  )
+}
+
+test "so does that of loaded ballots, whoever has withdrawn" (
+  marks: List<List<OneOfFive>>,
+  withdrawn: List<OneOfFive>,
+  tie_order: List<OneOfFive>,
+  seed: Int,
+) {
+  expect_report_by_hand(
+    samples.of_five(marks).loaded(seed),
+    samples.without_repeats(withdrawn),
+    samples.without_repeats(tie_order),
   )
 }

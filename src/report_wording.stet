@@ -57,6 +57,16 @@ spec fn Report.rows_of_votes(self, votes: [Int?], end: Int) -> List<List<[u8]>> 
   })
 }
 
+spec fn rows_of_causes(causes: [Int]) -> List<List<[u8]>> {
+  [blank, overvote, skipped_ranks, out_of_choices] = causes else return []
+  [
+    ["  blank".bytes, decimal_with_commas(blank)],
+    ["  overvote".bytes, decimal_with_commas(overvote)],
+    ["  skipped ranks".bytes, decimal_with_commas(skipped_ranks)],
+    ["  out of choices".bytes, decimal_with_commas(out_of_choices)],
+  ]
+}
+
 spec fn Report.stood(self, candidate: Int) -> Bool {
   every each in @withdrawn { each != candidate }
 }

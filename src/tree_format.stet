@@ -47,6 +47,21 @@ pub fn Tree.read(
   (tree, if with_totals { some(totals) } else { none })
 }
 
+// Whether only real candidates have anything below them, so that nothing counts after an ending.
+pub fn Tree.has_endings_last(self, candidate_count: Size) -> Bool {
+  claim if result { lots.endings_are_last(@ballots(), candidate_count) }
+
+  parallel.map(@levels, level => level.has_endings_last(candidate_count)).all(each => each)
+}
+
+fn Level.has_endings_last(self, candidate_count: Size) -> Bool {
+  for node in 0..@size() {
+    if @candidates.at(node) >= candidate_count and @has_children.is_set(node) { return false }
+  }
+
+  true
+}
+
 // The tree can be walked, but its candidates and counts could be anything.
 fn Tree.read_shape(bytes: [u8], candidate_count: Size) -> Tree? {
   require candidate_count > 0

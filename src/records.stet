@@ -1,0 +1,164 @@
+// Reads cast vote records, and the names of their candidates:
+//
+//     Id,Choice 1,Choice 2,Choice 3
+//     1,"Smith, Jo",undervote,Ben
+//     2,Ben,overvote,
+//
+// The first row of each file has headings, and each other row is a ballot.
+import ./ballots { BallotBox, Candidate }
+import ./csv_rows { Rows, TextAfterQuote }
+import ./election { Poll }
+import ./roster { Draft, NameError, Roster }
+import ./rules { Rank, Rules, ending_count }
+
+pub type Problem =
+  | not_utf8
+  | name(NameError)
+  | reserved_name(Text)
+  | no_headings
+  | return_in_heading
+  | too_few_ranks(Text)
+  | other_ranks
+  | unclosed_quote
+  | text_after_quote
+  | cell_count(found: Size, expected: Size)
+
+Problem is Shown {
+  fn text(self) -> LogLine {
+    match self {
+      :not_utf8 => "the text isn't UTF-8"
+      :name(error) => error.text()
+      :reserved_name(name) => "a candidate can't be named {name}"
+      :no_headings => "expected a row of headings"
+      :return_in_heading => "a heading has a stray CR, but lines have to end with LF or CR LF"
+      :too_few_ranks(text) => "expected at least two headings that contain {text}"
+      :other_ranks => "the ranks don't have the first file's headings, in the same order"
+      :unclosed_quote => "a quote isn't closed"
+      :text_after_quote => "there's text after a closing quote"
+      :cell_count(found, expected) => {
+        "expected {expected} cells, one for each heading, but found {found}"
+      }
+    }
+  }
+}
+
+// `line` is where the row starts.
+pub data BadRow { line: Int, problem: Problem }
+
+// Reads a name from each line that isn't empty.
+pub fn read_names(text: [u8]) -> Roster {
+  var draft = Draft(), line = 0
+  for part in text.split('\n') {
+    line += 1
+    name = part.trim().utf8() else fail BadRow { line, problem: :not_utf8 }
+    if name.is_empty() { continue }
+    if read_word(name) is not none { fail BadRow { line, problem: :reserved_name(name) } }
+    draft.add(name) catch e { fail BadRow { line, problem: :name(e) } }
+  }
+
+  draft.finish() catch e { fail BadRow { line: 1, problem: :name(e) } }
+}
+
+fn read_word(word: [u8]) -> Rank? {
+  if word.is_empty() or word.equals_no_case_ascii("undervote") { return :skipped }
+  if word.equals_no_case_ascii("overvote") { :overvote } else { none }
+}
+
+fn read_rank(cell: [u8], roster: Roster) -> Rank {
+  text = cell.trim()
+  read_word(text) else :name(roster.find(text))
+}
+
+// Collects the ballots of one file after another.
+pub type Loader {
+  roster: Roster,
+  rules: Rules,
+  rank_text: Text,                    // What the heading of a rank contains.
+  rank_headings: List<Text>? = none,  // Those of the first file.
+  box: BallotBox,
+
+  // These are for the file that's being read.
+  rows: Rows = Rows(),
+  layout: Layout? = none,
+
+  // Scratch space, for one ballot.
+  ranks: List<Rank> = [],
+  ranking: List<Candidate> = [],
+}
+
+type Layout { cell_count: Size, rank_columns: List<Size> }
+
+pub fn Loader.new(take roster: Roster, rules: Rules, take rank_text: Text) -> Loader {
+  box = BallotBox(roster.size() + ending_count)
+  Loader { roster, rules, rank_text, box }
+}
+
+// Reads whole lines. Only a file's last may lack its line feed.
+pub fn Loader.add_lines(edit self, text: [u8]) {
+  var rest = text
+  while not rest.is_empty() {
+    (line, after) = rest.cut('\n')
+    @add_line(line) catch e {
+      problem: Problem = match e {
+        Problem(problem) => problem
+        NameError(error) => :name(error)
+        TextAfterQuote(_) => :text_after_quote
+      }
+
+      fail BadRow { line: @rows.first_line, problem }
+    }
+
+    rest = after else return
+  }
+}
+
+fn Loader.add_line(edit self, line: [u8]) {
+  if not @rows.add_line(line) { return }
+  if @layout is none { @layout = @read_headings() } else { @add_ballot() }
+}
+
+fn Loader.read_headings(edit self) -> Layout {
+  var rank_columns = List<Size>(), headings = List<Text>()
+  for column in 0..@rows.cell_count() {
+    heading = @rows.cell(column).utf8() else fail Problem.not_utf8
+
+    // If a file's lines ended with just a CR, all of its ballots would pass for headings.
+    if heading.has('\r') { fail Problem.return_in_heading }
+    if not heading.contains(@rank_text) { continue }
+    rank_columns.push(column)
+    headings.push(heading)
+  }
+
+  if headings.size < 2 { fail Problem.too_few_ranks(@rank_text) }
+  if @rank_headings is some(first) and headings != first { fail Problem.other_ranks }
+  @rank_headings = headings
+  Layout { cell_count: @rows.cell_count(), rank_columns }
+}
+
+fn Loader.add_ballot(edit self) {
+  layout = @layout else panic("the headings have been read")
+  if @rows.cell_count() != layout.cell_count {
+    fail Problem.cell_count(found: @rows.cell_count(), expected: layout.cell_count)
+  }
+
+  // Every rank has to be valid, even after the ballot's stop.
+  @ranks.clear()
+  for column in layout.rank_columns { @ranks.push(read_rank(@rows.cell(column), @roster)) }
+  cause = @rules.read(@ranks, edit @ranking)
+  cause.add_ending(edit @ranking, @roster.size())
+  @box.add(@ranking, 1) catch _ { panic("no files have more rows than an Int can count") }
+}
+
+// This has to be called after each file's last line.
+pub fn Loader.end_file(edit self) {
+  if @rows.is_in_quotes {
+    fail BadRow { line: @rows.first_line, problem: :unclosed_quote }
+  }
+
+  if @layout is none { fail BadRow { line: 1, problem: :no_headings } }
+  (@rows, @layout) = (Rows(), none)
+}
+
+pub fn Loader.finish(take self) -> Poll {
+  Poll { roster: take @roster, box: take @box, rules: @rules }
+}

@@ -1,0 +1,80 @@
+import ./samples
+
+fn load(files: [Str], rules: Rules = Rules { overvote: :stop, max_skips: 1 }) -> Poll {
+  var loader = Loader(read_names("Smith, Jo\nBen\n\"Cy"), rules, "Choice")
+  for file in files {
+    loader.add_lines(file)
+    loader.end_file()
+  }
+
+  loader.finish()
+}
+
+// These are in dictionary order. After the three candidates, 3 is blank, 4 is an overvote and 5 is
+// skipped ranks.
+fn Poll.ballots(self) -> List<List<Candidate>> { samples.unpack(samples.build(@box).tree()) }
+
+test "each line of the names is one candidate" {
+  expect read_names("\n Smith, Jo \r\n \r\n\"Cy\nOvervoted").names
+    == ["Smith, Jo", "\"Cy", "Overvoted"]
+}
+
+test "a bad name is refused with its line" {
+  (name, problem): (List<u8>, Problem) = each(
+    (concat(["ben"]), :name(:repeated("ben"))),
+    (concat(["# Ward 4"]), :name(:unusable("# Ward 4"))),
+    (concat(["Jo: Smith"]), :name(:unusable("Jo: Smith"))),
+    (concat(["Jo\rCy"]), :name(:unusable("Jo\rCy"))),
+    (concat([" OverVote "]), :reserved_name("OverVote")),
+    (concat(["undervote"]), :reserved_name("undervote")),
+    ([0xe9], :not_utf8),
+  )
+
+  expect read_names(concat(["Ben\n\n", name, "\nAda\n"])) fails BadRow { line: 3, problem }
+  expect read_names("\n") fails BadRow { line: 1, problem: :name(:empty) }
+}
+
+test "each row is a ballot, wherever its file has the ranks" {
+  first = "\nId,Choice 1,choice,Choice 2\n1, Ben ,x,\"Smith, Jo\"\n\n2,,\"a\nb\",UNDERVOTE\n"
+  second = "\"Choice 1\",Choice 2\r\n\"\"\"Cy\",Overvote\r\n,\r\nBen,Ben"
+  expect load([first, second, "Choice 1,Choice 2"]).ballots() == [[1], [1, 0], [2, 4], [3], [3]]
+}
+
+test "what's in an ignored cell isn't checked" {
+  var loader = Loader(read_names("A"), Rules { overvote: :stop, max_skips: none }, "C")
+  loader.add_lines(concat(["C1,C2,Note\nA,, \"a\rb", [0xe9, 0], "\n"]))
+  expect loader.finish().ballots() == [[0]]
+}
+
+test "bad headings are refused" {
+  (headings, problem): (Str, Problem) = each(
+    ("Choice 1,choice 2", :too_few_ranks("Choice")),
+    ("Ben,Ben", :too_few_ranks("Choice")),
+    ("Choice 2,Choice 1", :other_ranks),
+    ("Choice 1,Choice 2 ", :other_ranks),
+    ("Choice 1,Choice 2,Choice 3", :other_ranks),
+    ("Choice 1,Choice 2,Id\rBen,,1\rBen,,2", :return_in_heading),
+    ("Choice 1,\"Choice 2", :unclosed_quote),
+  )
+
+  expect load(["Choice 1,Choice 2\nBen,\n", "\n{headings}\n"]) fails BadRow { line: 2, problem }
+  expect load([each("", "\r\n\n")]) fails BadRow { line: 1, problem: :no_headings }
+}
+
+test "the first bad row is refused, with the line where it starts" {
+  (row, problem): (Str, Problem) = each(
+    ("\"a\nb\",overvote,Bne", :name(:unknown("Bne"))),
+    (",ben,", :name(:unknown("ben"))),
+    ("Note,Choice 1,Choice 2", :name(:unknown("Choice 1"))),
+    (",Smith, Jo,", :cell_count(found: 4, expected: 3)),
+    ("\"a\nb\",Ben", :cell_count(found: 2, expected: 3)),
+    (" ", :cell_count(found: 1, expected: 3)),
+    ("\"a\nb\" ,Ben,", :text_after_quote),
+    ("\"a,Ben,", :unclosed_quote),
+  )
+
+  expect load(["Note,Choice 1,Choice 2\n\"two\nlines\",Ben,\n\n{row}\n,Nobody,\n"]) fails BadRow {
+    line: 5,
+    problem,
+  }
+}

@@ -1,4 +1,4 @@
-// Reads a packed file whole, or a list of ballots a piece at a time.
+// Reads a packed file whole, or a list of ballots or other text a piece at a time.
 import cores
 import io
 import ./ballot_text { BadLine, Parser }
@@ -28,6 +28,21 @@ pub fn read(file: io.File?, piece_size: Size = usual_piece_size) -> Ballots {
   ballots
 }
 
+// Passes on a file's lines, several at a time, and fails unless it stays as it was `before`.
+pub fn read_lines<E>(path: Path, before: io.Stat, add_lines: fn([u8]) fails E) {
+  file = io.open(path)
+  {
+    var reader = file.reader()
+    skip_byte_order_mark(edit reader)
+    read_in_order(reader, add_lines)
+  } catch e {
+    check_unchanged(file, before)
+    fail e
+  }
+
+  check_unchanged(file, before)
+}
+
 // What's read from a file while it's being written could be part of a list, or a mix of two. A
 // named pipe is meant to be written meanwhile.
 fn check_unchanged(file: io.File, before: io.Stat) {
@@ -54,7 +69,7 @@ fn read_contents(file: io.File?, piece_size: Size) -> Ballots {
     if read_on_all_cores(opened, pieces, parser) is some(whole) { return :listed(whole.finish()) }
   }
 
-  read_in_order(reader, edit parser)
+  read_in_order(reader, lines => parser.add_lines(lines))
   :listed(parser.finish())
 }
 
@@ -80,11 +95,14 @@ fn fill(file: io.File, at: Int, edit bytes: [u8]) {
   if file.read_at(at, edit bytes) < bytes.size { fail file.error(:busy) }
 }
 
-// `read_line` wouldn't do, since it hides whether the line of candidates has its line feed.
-fn read_to_candidates(edit reader: io.Reader) -> Parser {
+fn skip_byte_order_mark(edit reader: io.Reader) {
   _ = reader.fill(byte_order_mark.size)
   if reader.buffered().starts_with(byte_order_mark) { reader.skip(byte_order_mark.size) }
+}
 
+// `read_line` wouldn't do, since it hides whether the line of candidates has its line feed.
+fn read_to_candidates(edit reader: io.Reader) -> Parser {
+  skip_byte_order_mark(edit reader)
   var parser = Parser()
   while not parser.has_candidates() {
     start = reader.position()
@@ -96,18 +114,18 @@ fn read_to_candidates(edit reader: io.Reader) -> Parser {
   parser
 }
 
-fn read_in_order(take reader: io.Reader, edit parser: Parser) {
+fn read_in_order<E>(take reader: io.Reader, add_lines: fn([u8]) fails E) {
   var searched = 0
   while reader.fill(searched + 1) > searched {
     if reader.buffered()[searched..].find_last('\n') is some(last) {
-      parser.add_lines(reader.buffered()[..searched + last + 1])
+      add_lines(reader.buffered()[..searched + last + 1])
       reader.skip(searched + last + 1)
     }
 
     searched = reader.buffered().size
   }
 
-  parser.add_lines(reader.buffered())
+  add_lines(reader.buffered())
 }
 
 // The part of a file that's still to be dealt out to the cores.

@@ -6,13 +6,16 @@ import ./ballots { Candidate }
 import ./election { Election, Packed }
 import ./input { Ballots }
 import ./made_up
+import ./records { BadRow, Loader }
 import ./report { Report }
 import ./roster { Roster }
+import ./rules { OvervoteRule, Rules, SkipCount }
 
 // Rechecks a ranked-choice count.
 type Command =
   | count(ballots: cli.FileOrDash, CountOptions)  // print the rounds and the head-to-head totals
   | pack(ballots: cli.FileOrDash, PackOptions)    // save the ballots as a tree, for quick recounts
+  | load(records: Files, LoadOptions)             // pack cast vote records, from CSV files
   | make(MakeOptions)                             // print made-up ballots
 
 data CountOptions {
@@ -24,18 +27,35 @@ data PackOptions {
   out: cli.File,  // where to save the tree
 }
 
+data LoadOptions {
+  names: cli.File,                 // the candidates, one on each line
+  ranks: Text,                     // the ranks are the columns whose headings contain this
+  out: cli.File,                   // where to save the tree
+  overvote: OvervoteRule = :stop,  // whether an overvote stops a ballot, or is passed over
+  max_skips: SkipCount?,           // stop a ballot after more than this many skipped ranks in a row
+}
+
 data MakeOptions {
   ballots: BallotCount = 1000,     // how many ballots to make
   candidates: CandidateCount = 5,  // how many candidates stand
   seed: Int = 1,                   // the same seed gives the same ballots
 }
 
+type Files = List<cli.File> where it.size > 0
 type BallotCount = Int where it >= 0
 type CandidateCount = Size where it >= 1
 
 Command is cli.Cli
 MakeOptions is cli.Cli
 PackOptions is cli.Cli { out as "-o --out FILE" }
+
+LoadOptions is cli.Cli {
+  names as "--names FILE",
+  ranks as "--ranks TEXT",
+  out as "-o --out FILE",
+  overvote as "--overvote",
+  max_skips as "--max-skips N"
+}
 
 CountOptions is cli.Cli {
   withdrawn as "--withdrawn NAMES", tie_order as "--tie-order NAMES"
@@ -55,23 +75,23 @@ fn failure(status: Status, take message: LogLine) -> Failure { Failure { status,
 // Returns none for standard input that has to be read in order.
 fn open_ballots(file: cli.FileOrDash, out: Path?) -> io.File? {
   opened = if file.path() is some(path) { some(io.open(path)) } else { io.open_stdin() }
-  if out is some(target) { check_out(target, opened?.stat()) }
+  if out is some(target) { check_out(target, opened?.stat(), "the ballots") }
   opened
 }
 
-// Refuses to save where the ballots are, or might be. A stream could have come from any file.
-fn check_out(out: Path, source: io.Stat?) {
+// Refuses to save where an input is, or might be. A stream could have come from any file.
+fn check_out(out: Path, source: io.Stat?, what: LogLine) {
   existing = io.stat(out) else return
   if source is some(stat) and stat.is_same_file(existing) {
-    fail failure(:bad_usage, "--out would replace the ballots")
+    fail failure(:bad_usage, "--out would replace {what}")
   }
 
-  if source?.kind != :file and existing.kind == :file and might_be_list(out) {
-    fail failure(:bad_usage, "--out isn't a packed file, and the ballots might be coming from it")
+  if source?.kind != :file and existing.kind == :file and might_be_input(out) {
+    fail failure(:bad_usage, "--out isn't a packed file, and {what} might be coming from it")
   }
 }
 
-fn might_be_list(path: Path) -> Bool {
+fn might_be_input(path: Path) -> Bool {
   io.open(path).read_exact(0, 1) is some(start) and start[0] != election.first_packed_byte
 }
 
@@ -122,8 +142,8 @@ fn count(file: cli.FileOrDash, options: CountOptions) {
   }
 }
 
-fn pack(file: cli.FileOrDash, out: cli.File) {
-  packed = match read_ballots(file, out.path()) {
+fn pack(file: cli.FileOrDash, out: Path) {
+  packed = match read_ballots(file, out) {
     :listed(poll) => poll.pack()
     :packed(bytes) => {
       unpacked = unpack(bytes, with_totals: false)
@@ -131,10 +151,65 @@ fn pack(file: cli.FileOrDash, out: cli.File) {
     }
   }
 
-  io.save_or_print(out.path(), add => add(packed.file)) catch e {
-    fail failure(:output_lost, "{e}")
+  save(packed, out)
+}
+
+fn load(files: [cli.File], options: LoadOptions) {
+  out = options.out.path()
+  names_stat = look_at(options.names, out)
+  stats = files.map(file => look_at(file, out))
+  var seen = Set<(Int, Int)>()
+  for at, stat in stats {
+    if not seen.add((stat.device, stat.inode)) {
+      fail failure(:bad_usage, "{files[at].text()}: these records are given twice")
+    }
   }
 
+  roster = read_names(options.names, names_stat)
+  rules = Rules { overvote: options.overvote, max_skips: options.max_skips }
+  var loader = Loader(roster, rules, options.ranks)
+  for at, file in files { read_records(file, stats[at], edit loader) }
+  save(loader.finish().pack(), out)
+}
+
+// This doesn't open the file, since there may be thousands, and a pipe can only be opened once.
+fn look_at(file: cli.File, out: Path) -> io.Stat {
+  {
+    stat = io.stat(file.path()) else fail io.error(file.path(), :missing)
+    check_out(out, stat, "the input {file.text()}")
+    stat
+  } catch io.Error(error) {
+    fail failure(:bad_usage, "{error}")
+  }
+}
+
+fn read_names(file: cli.File, before: io.Stat) -> Roster {
+  var text = List<u8>()
+  input.read_lines(file.path(), before, lines => text.extend(lines)) catch e {
+    fail failure(:bad_usage, "{e}")
+  }
+
+  records.read_names(text) catch e { fail bad_row(file, e) }
+}
+
+fn read_records(file: cli.File, before: io.Stat, edit loader: Loader) {
+  {
+    input.read_lines(file.path(), before, lines => loader.add_lines(lines))
+    loader.end_file()
+  } catch e {
+    fail match e {
+      BadRow(row) => bad_row(file, row)
+      io.Error(error) => failure(:bad_usage, "{error}")
+    }
+  }
+}
+
+fn bad_row(file: cli.File, row: BadRow) -> Failure {
+  failure(:bad_ballots, "{file.text()}: line {row.line}: {row.problem}")
+}
+
+fn save(packed: Packed, out: Path) {
+  io.save_or_print(out, add => add(packed.file)) catch e { fail failure(:output_lost, "{e}") }
   ballots = packed.cast.with_noun("ballot")
   nodes = packed.node_count.with_noun("node")
   io.print_error("Packed {ballots} into {nodes} and {packed.file.size.with_noun("byte")}.")
@@ -153,7 +228,8 @@ fn main() -> u8 {
   {
     match command {
       :count(ballots, options) => count(ballots, options)
-      :pack(ballots, options) => pack(ballots, options.out)
+      :pack(ballots, options) => pack(ballots, options.out.path())
+      :load(files, options) => load(files, options)
       :make(options) => make(options)
     }
   } catch e {

@@ -399,3 +399,295 @@ test "a list that misses its total isn't counted, and saves or replaces nothing"
     expect read_file_bytes("old") == packed
   })
 }
+
+const precinct_1 = "\u{feff}Choice 1,Choice 2,Choice 3,Choice 4,Note\r\n"
+  + "\"Smith, Jo\",Ben,,,\r\n"
+  + "\"Smith, Jo\",overvote,Cy,,\r\n"
+  + "\"Smith, Jo\",,,Ben,\"torn,\r\nmarked \"\"copy\"\"\"\r\n"
+  + "\"Smith, Jo\",\"Smith, Jo\",Cy,,\r\n"
+  + "undervote,\"Smith, Jo\",undervote,Undervote,\r\n"
+  + "Ben, Cy ,,,\r\n"
+  + "Ben,,,,\r\n\r\n"
+
+const precinct_2 = """
+  Id,Choice 1,Choice 2,Choice 3,Choice 4
+  8,Ben,"Smith, Jo",,
+  9,Cy,OVERVOTE,Ben,
+  10,Cy,,Cy,Ben
+  11,Write-in,,undervote,Ben
+  12,overvote,Ben,,
+  13,,,,
+  14,,,overvote,Ben
+  15,Cy,,,
+
+  """
+
+const load_both = "load p1.csv p2.csv --names names.txt --ranks Choice"
+
+fn with_records(scene: fn()) {
+  with_tool(() => {
+    write_file("names.txt", "Smith, Jo\nBen\nCy\nWrite-in\n")
+    write_file("p1.csv", precinct_1)
+    write_file("p2.csv", precinct_2)
+    scene()
+  })
+}
+
+const loaded_report = """
+  Ballots cast: 15
+  Loaded with: --overvote stop --max-skips 1
+  Tie order: Cy; Ben; Smith, Jo
+
+  Round 1
+    Smith, Jo          5
+    Ben                3
+    Cy                 3
+    Write-in           1
+    (exhausted)        3
+      blank            1
+      overvote         1
+      skipped ranks    1
+      out of choices   0
+    (total)           15
+    Write-in is dropped. Transfer of 1 ballot, in 1 branch:
+      to Smith, Jo  0
+      to Ben        0
+      to Cy         0
+      (exhausted)   1
+
+  Round 2
+    Smith, Jo          5
+    Ben                3
+    Cy                 3
+    (exhausted)        4
+      blank            1
+      overvote         1
+      skipped ranks    2
+      out of choices   0
+    (total)           15
+    Tie for last place, with 3 votes each: Ben; Cy. Of these, the tie order names Cy first.
+    Cy is dropped. Transfer of 3 ballots, in 1 branch:
+      to Smith, Jo  0
+      to Ben        1
+      (exhausted)   2
+
+  Round 3
+    Smith, Jo          5
+    Ben                4
+    (exhausted)        6
+      blank            1
+      overvote         2
+      skipped ranks    2
+      out of choices   1
+    (total)           15
+
+  Winner: Smith, Jo, with 5 of the 9 ballots not exhausted.
+
+  Head to head
+    Smith, Jo  5  Ben       4  (neither)  6
+    Smith, Jo  6  Cy        4  (neither)  5
+    Smith, Jo  6  Write-in  1  (neither)  8
+    Ben        4  Cy        4  (neither)  7
+    Ben        5  Write-in  1  (neither)  9
+    Cy         5  Write-in  1  (neither)  9
+
+  """
+
+const report_without_smith = """
+  Ballots cast: 15
+  Loaded with: --overvote stop --max-skips 1
+  Withdrawn: Smith, Jo; Write-in
+
+  Round 1
+    Ben                4
+    Cy                 4
+    (exhausted)        7
+      blank            1
+      overvote         2
+      skipped ranks    3
+      out of choices   1
+    (total)           15
+
+  Tie for last place, with 4 votes each: Ben; Cy.
+  No winner yet: the count needs a tie order that names each of them.
+
+  Head to head
+    Ben  4  Cy  4  (neither)  7
+
+  """
+
+test "records are loaded, and each exhausted ballot is shown under its cause" with scenarios {
+  with_records(() => {
+    loaded = run_command("{load_both} --max-skips 1 -o a.tree")
+    expect loaded.exit_code == 0 and loaded.stdout == ""
+    expect run_command(`count a.tree --tie-order "Cy, Ben" --tie-order "Smith, Jo"`)
+      == CommandResult { stdout: loaded_report }
+
+    tied = run_command(`count a.tree --withdrawn "Smith, Jo" --withdrawn Write-in`)
+    expect tied.exit_code == 4 and tied.stdout == report_without_smith
+
+    expect run_command("pack a.tree -o again") == loaded
+    expect read_file_bytes("again") == read_file_bytes("a.tree")
+  })
+}
+
+const report_with_skipped_overvotes = """
+  Ballots cast: 15
+  Loaded with: --overvote skip
+
+  Round 1
+    Smith, Jo          5
+    Ben                5
+    Cy                 3
+    Write-in           1
+    (exhausted)        1
+      blank            1
+      overvote         0
+      skipped ranks    0
+      out of choices   0
+    (total)           15
+    Write-in is dropped. Transfer of 1 ballot, in 1 branch:
+      to Smith, Jo  0
+      to Ben        1
+      to Cy         0
+      (exhausted)   0
+
+  Round 2
+    Smith, Jo          5
+    Ben                6
+    Cy                 3
+    (exhausted)        1
+      blank            1
+      overvote         0
+      skipped ranks    0
+      out of choices   0
+    (total)           15
+    Cy is dropped. Transfer of 3 ballots, in 1 branch:
+      to Smith, Jo  0
+      to Ben        2
+      (exhausted)   1
+
+  Round 3
+    Smith, Jo          5
+    Ben                8
+    (exhausted)        2
+      blank            1
+      overvote         0
+      skipped ranks    0
+      out of choices   1
+    (total)           15
+
+  Winner: Ben, with 8 of the 13 ballots not exhausted.
+
+  Head to head
+    Smith, Jo  5  Ben       8  (neither)  2
+    Smith, Jo  6  Cy        4  (neither)  5
+    Smith, Jo  6  Write-in  1  (neither)  8
+    Ben        8  Cy        5  (neither)  2
+    Ben        9  Write-in  1  (neither)  5
+    Cy         6  Write-in  1  (neither)  8
+
+  """
+
+test "overvotes can be passed over, with no limit on skipped ranks" with scenarios {
+  with_records(() => {
+    loaded = run_command("{load_both} --overvote skip -o b.tree")
+    expect loaded.exit_code == 0 and loaded.stdout == ""
+    expect run_command("count b.tree") == CommandResult { stdout: report_with_skipped_overvotes }
+  })
+}
+
+test "a bad row or name is refused with its file and line, and nothing is saved" with scenarios {
+  with_records(() => {
+    write_file(
+      "p.csv",
+      "Id,Choice 1,Choice 2,Note\n1,Ben,Cy,\"two\nlines\"\n2,overvote,Bne,\n3,Ben\n",
+    )
+    expect run_command("load p.csv --names names.txt --ranks Choice -o a.tree")
+      == refused(1, "\"p.csv\": line 4: there's no candidate named Bne")
+    expect run_command("{load_both} p.csv -o a.tree") == refused(
+      1,
+      "\"p.csv\": line 1: the ranks don't have the first file's headings, in the same order",
+    )
+
+    write_file("names.txt", "\u{feff}Ben\r\nOvervote\r\n")
+    expect run_command("{load_both} -o a.tree")
+      == refused(1, "\"names.txt\": line 2: a candidate can't be named Overvote")
+    expect read_file_bytes("a.tree") is none
+  })
+}
+
+test "records can't be given twice, and no input can be replaced" with scenarios {
+  with_records(() => {
+    expect run_command("{load_both} ./p1.csv -o c.tree")
+      == refused(2, "\"./p1.csv\": these records are given twice")
+    expect run_command("{load_both} p3.csv -o c.tree")
+      == refused(2, "\"p3.csv\": no such file or folder")
+    expect read_file_bytes("c.tree") is none
+
+    name = each("p1.csv", "p2.csv", "names.txt")
+    before = read_file_bytes(name)
+    expect run_command("{load_both} -o ./{name}")
+      == refused(2, "--out would replace the input {name}")
+    expect read_file_bytes(name) == before
+  })
+}
+
+test "a wrong option of load is refused" with scenarios {
+  command = each(
+    "{load_both} -o tree --overvote ignore",
+    "{load_both} -o tree --max-skips -1",
+    "{load_both} -o tree .",
+    "{load_both}",
+    "load --names names.txt --ranks Choice -o tree",
+    "load p1.csv --ranks Choice -o tree",
+    "load p1.csv --names names.txt -o tree",
+  )
+
+  with_records(() => {
+    expect run_command(command).exit_code == 2 and read_file_bytes("tree") is none
+  })
+}
+
+test "however an input changes as it's loaded, it's read whole as one version, or refused"
+    with scenarios {
+  rows = "{precinct_2}{"1,Ben,Cy,,\n".repeat(1000)}"
+  (name, before, after): (Text, Text, Text) = each(
+    ("p2.csv", rows, rows.replace("Ben,Cy", "Cy,Ben")),
+    ("p2.csv", rows, precinct_2),
+    ("p2.csv", rows + "2,\"Smi", rows + "2,\"Smith, Jo\",,,\n"),
+    ("p2.csv", rows + "2,B\n", rows + "2,Ben,,,\n"),
+    ("names.txt", "Smith, Jo\nBen\nCy\nWrite-in\n", "Write-in\nCy\nBen\nSmith, Jo\n"),
+  )
+
+  with_records(() => {
+    outcomes = [after, before].map(text => {
+      write_file(name, text)
+      (run_command("{load_both} -o whole"), read_file_bytes("whole"))
+    })
+
+    operation = each(1..=40)
+    (result, change) = sim.pause_at_file_operation(
+      operation,
+      1m,
+      () => run_command("{load_both} -o tree"),
+      _ => write_file(name, after),
+    )
+
+    if operation == 40 { expect change is none }  // So no operation was left out.
+    if result.exit_code == 0 {
+      expect outcomes.has((result, read_file_bytes("tree")))
+    } else {
+      expect result == refused(2, "\"{name}\": it has changed since it was read")
+        or (change is none and result == outcomes[1].0)
+      expect read_file_bytes("tree") is none
+    }
+  })
+}
+
+test "whatever fails, a loaded file is the old one or the new one" with scenarios {
+  with_records(() => {
+    expect run_command("{load_both} -o tree").exit_code == 0
+    check_all_or_nothing("{load_both} --overvote skip -o tree", reads: ["count tree"])
+  })
+}

@@ -33,6 +33,7 @@ data LoadOptions {
   out: cli.File,                   // where to save the tree
   overvote: OvervoteRule = :stop,  // whether an overvote stops a ballot, or is passed over
   max_skips: SkipCount?,           // stop a ballot after more than this many skipped ranks in a row
+  ballots: BallotCount?,           // refuse the records unless they have just this many ballots
 }
 
 data MakeOptions {
@@ -54,7 +55,8 @@ LoadOptions is cli.Cli {
   ranks as "--ranks TEXT",
   out as "-o --out FILE",
   overvote as "--overvote",
-  max_skips as "--max-skips N"
+  max_skips as "--max-skips N",
+  ballots as "--ballots N"
 }
 
 CountOptions is cli.Cli {
@@ -169,7 +171,8 @@ fn load(files: [cli.File], options: LoadOptions) {
   rules = Rules { overvote: options.overvote, max_skips: options.max_skips }
   var loader = Loader(roster, rules, options.ranks)
   for at, file in files { read_records(file, stats[at], edit loader) }
-  save(loader.finish().pack(), out)
+  poll = loader.finish(options.ballots) catch e { fail failure(:bad_ballots, "{e}") }
+  save(poll.pack(), out)
 }
 
 // This doesn't open the file, since there may be thousands, and a pipe can only be opened once.
@@ -195,7 +198,7 @@ fn read_names(file: cli.File, before: io.Stat) -> Roster {
 fn read_records(file: cli.File, before: io.Stat, edit loader: Loader) {
   {
     input.read_lines(file.path(), before, lines => loader.add_lines(lines))
-    loader.end_file()
+    loader.end_file(file.text())
   } catch e {
     fail match e {
       BadRow(row) => bad_row(file, row)

@@ -518,7 +518,7 @@ const report_without_smith = """
 
 test "records are loaded, and each exhausted ballot is shown under its cause" with scenarios {
   with_records(() => {
-    loaded = run_command("{load_both} --max-skips 1 -o a.tree")
+    loaded = run_command("{load_both} --max-skips 1 --ballots 15 -o a.tree")
     expect loaded.exit_code == 0 and loaded.stdout == ""
     expect run_command(`count a.tree --tie-order "Cy, Ben" --tie-order "Smith, Jo"`)
       == CommandResult { stdout: loaded_report }
@@ -637,6 +637,7 @@ test "a wrong option of load is refused" with scenarios {
   command = each(
     "{load_both} -o tree --overvote ignore",
     "{load_both} -o tree --max-skips -1",
+    "{load_both} -o tree --ballots -1",
     "{load_both} -o tree .",
     "{load_both}",
     "load --names names.txt --ranks Choice -o tree",
@@ -689,5 +690,22 @@ test "whatever fails, a loaded file is the old one or the new one" with scenario
   with_records(() => {
     expect run_command("{load_both} -o tree").exit_code == 0
     check_all_or_nothing("{load_both} --overvote skip -o tree", reads: ["count tree"])
+  })
+}
+
+test "records that miss their total, or may be cut short, save or replace nothing" with scenarios {
+  cut = "\"p.csv\": line 3: the file doesn't end with a line feed, so it may have been cut short"
+  with_records(() => {
+    write_file("p.csv", "Id,Choice 1,Choice 2\n1,Ben,Cy\n2,Cy,")
+    command = "load p.csv --names names.txt --ranks Choice -o a.tree"
+    expect run_command(command).exit_code == 0
+    packed = read_file_bytes("a.tree")
+
+    expect run_command("{command} --ballots 2") == refused(1, cut)
+    expect run_command("{command} --ballots 3")
+      == refused(1, "{cut}, and --ballots is 3, but the records' ballots add up to 2")
+    expect run_command("{load_both} --ballots 14 -o a.tree")
+      == refused(1, "--ballots is 14, but the records' ballots add up to 15")
+    expect read_file_bytes("a.tree") == packed
   })
 }

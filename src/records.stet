@@ -45,6 +45,20 @@ Problem is Shown {
 // `line` is where the row starts.
 pub data BadRow { line: Int, problem: Problem }
 
+// The records have another number of ballots than was stated, or a file's last line is unfinished.
+pub data NotAsStated { total: Int, cast: Int, unfinished: LastLine? }
+pub data LastLine { file: Text, number: Int }
+
+NotAsStated is Shown {
+  fn text(self) -> LogLine {
+    numbers: LogLine = "--ballots is {@total}, but the records' ballots add up to {@cast}"
+    last = @unfinished else return numbers
+    place: LogLine = "{last.file}: line {last.number}"
+    cut: LogLine = "{place}: the file doesn't end with a line feed, so it may have been cut short"
+    if @cast == @total { cut } else { "{cut}, and {numbers}" }
+  }
+}
+
 // Reads a name from each line that isn't empty.
 pub fn read_names(text: [u8]) -> Roster {
   var draft = Draft(), line = 0
@@ -76,10 +90,12 @@ pub type Loader {
   rank_text: Text,                    // What the heading of a rank contains.
   rank_headings: List<Text>? = none,  // Those of the first file.
   box: BallotBox,
+  unfinished: LastLine? = none,  // The first that lacked its line feed.
 
   // These are for the file that's being read.
   rows: Rows = Rows(),
   layout: Layout? = none,
+  lacks_last_feed: Bool = false,
 
   // Scratch space, for one ballot.
   ranks: List<Rank> = [],
@@ -95,6 +111,8 @@ pub fn Loader.new(take roster: Roster, rules: Rules, take rank_text: Text) -> Lo
 
 // Reads whole lines. Only a file's last may lack its line feed.
 pub fn Loader.add_lines(edit self, text: [u8]) {
+  if text.size > 0 and text.last() != '\n' { @lacks_last_feed = true }
+
   var rest = text
   while not rest.is_empty() {
     (line, after) = rest.cut('\n')
@@ -150,15 +168,29 @@ fn Loader.add_ballot(edit self) {
 }
 
 // This has to be called after each file's last line.
-pub fn Loader.end_file(edit self) {
+pub fn Loader.end_file(edit self, file: Str) {
   if @rows.is_in_quotes {
     fail BadRow { line: @rows.first_line, problem: :unclosed_quote }
   }
 
   if @layout is none { fail BadRow { line: 1, problem: :no_headings } }
-  (@rows, @layout) = (Rows(), none)
+  if @lacks_last_feed and @unfinished is none {
+    @unfinished = LastLine { file, number: @rows.line_count }
+  }
+
+  (@rows, @layout, @lacks_last_feed) = (Rows(), none, false)
 }
 
-pub fn Loader.finish(take self) -> Poll {
+pub fn Loader.finish(take self, stated_total: Int? = none) -> Poll {
+  // With a total, records are accepted just if they have that many ballots, and no unfinished line.
+  claim succeeds
+    == if stated_total is some(total) {
+      (old self).box.cast == total and (old self).unfinished is none
+    }
+
+  if stated_total is some(total) and (@box.cast != total or @unfinished is not none) {
+    fail NotAsStated { total, cast: @box.cast, unfinished: @unfinished }
+  }
+
   Poll { roster: take @roster, box: take @box, rules: @rules }
 }

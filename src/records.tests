@@ -1,13 +1,14 @@
 import ./samples
 
-fn load(files: [Str], rules: Rules = Rules { overvote: :stop, max_skips: 1 }) -> Poll {
+fn load(files: [Str], total: Int? = none) -> Poll {
+  rules = Rules { overvote: :stop, max_skips: 1 }
   var loader = Loader(read_names("Smith, Jo\nBen\n\"Cy"), rules, "Choice")
-  for file in files {
+  for at, file in files {
     loader.add_lines(file)
-    loader.end_file()
+    loader.end_file("p{at}")
   }
 
-  loader.finish()
+  loader.finish(total)
 }
 
 // These are in dictionary order. After the three candidates, 3 is blank, 4 is an overvote and 5 is
@@ -76,5 +77,51 @@ test "the first bad row is refused, with the line where it starts" {
   expect load(["Note,Choice 1,Choice 2\n\"two\nlines\",Ben,\n\n{row}\n,Nobody,\n"]) fails BadRow {
     line: 5,
     problem,
+  }
+}
+
+test "a total is that of all the files' rows, blank ones included" {
+  files = [
+    "Choice 1,Choice 2\n,\n\nBen,\n",
+    "Choice 1,Choice 2\n",
+    "Choice 1,Choice 2\novervote,\n",
+  ]
+  expect load(files, total: 3).ballots() == load(files).ballots()
+  total = each(0, 2, 4)
+  expect load(files, total) fails NotAsStated { total, cast: 3, unfinished: none }
+}
+
+test "with a total, each file has to end with a line feed" {
+  var files = List<Str>.filled(3, "Choice 1,Choice 2\nBen,\n")
+  at = each(0..3)
+  files[at] = each("Choice 1,Choice 2\nBen,", "Choice 1,Choice 2\r\nBen,\r")
+  expect load(files).box.cast == 3
+  unfinished = LastLine { file: "p{at}", number: 2 }
+  expect load(files, total: 3) fails NotAsStated { total: 3, cast: 3, unfinished }
+}
+
+table Cell  | text: Str {
+  empty     | ""
+  ben       | "Ben"
+  smith     | "\"Smith, Jo\""
+  overvote  | "overvote"
+  two_lines | "\"Ben\r\n\""
+}
+
+type FewRows = List<(Cell, Cell)> where it.size <= 4
+
+test "cut at any byte, records with a total are refused or have the same ballots" (
+  rows: FewRows,
+  has_returns: Bool,
+  is_first: Bool,
+) {
+  ending = if has_returns { "\r\n" } else { "\n" }
+  lines = rows.map(((left, right)) => "{left.text},{right.text}{ending}")
+  whole = "Choice 1,Choice 2{ending}{lines.join("")}{ending}"
+  expected = load([whole, whole], total: 2 * rows.size).ballots()
+  for size in 0..whole.size {
+    files = if is_first { [whole[..size], whole[..]] } else { [whole[..], whole[..size]] }
+    found = load(files, total: 2 * rows.size) catch _ { continue }
+    expect found.ballots() == expected
   }
 }

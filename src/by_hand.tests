@@ -47,14 +47,16 @@ pub fn count(sample: Sample, withdrawn: [Candidate], tie_order: [Candidate]) -> 
   }
 }
 
-fn exhausted_by_cause(sample: Sample, standing: [Candidate]) -> List<Int> {
-  causes = sample.causes else return []
+fn exhausted_by_cause(sample: Sample, standing: [Candidate]) -> [Int; 4]? {
+  causes = try sample.causes
   var found = List<Cause>()
   for at, ballot in sample.ballots {
     if not ballot.any(choice => standing.has(choice)) { found.push(causes[at]) }
   }
 
-  Cause.all.map(cause => found.count(each => each == cause))
+  var counts = [0; 4]
+  for cause in found { counts[Int(cause)] += 1 }
+  counts
 }
 
 // `choices` has the highest remaining choice of each ballot that has one.

@@ -73,6 +73,40 @@ pub proof fn each_counts_once(ballots: [Lot], is_standing: [Bool]) {
   }
 }
 
+// If the endings stood too, they'd get just the exhausted ballots, and no candidate would lose one.
+pub proof fn endings_take_the_exhausted(ballots: [Lot], is_standing: [Bool]) {
+  size = is_standing.size
+  with_endings = is_standing + [true, true, true]
+
+  require endings_are_last(ballots, size)
+
+  claim every candidate in 0..size {
+    votes_for(ballots, with_endings, candidate) == votes_for(ballots, is_standing, candidate)
+  }
+
+  claim votes_for(ballots, with_endings, size) == exhausted_by(ballots, is_standing, :blank)
+  claim votes_for(ballots, with_endings, size + 1) == exhausted_by(ballots, is_standing, :overvote)
+  claim votes_for(ballots, with_endings, size + 2)
+    == exhausted_by(ballots, is_standing, :skipped_ranks)
+  claim exhausted(ballots, with_endings) == exhausted_by(ballots, is_standing, :out_of_choices)
+  claim exhausted(ballots, is_standing)
+    == exhausted_by(ballots, is_standing, :blank)
+      + exhausted_by(ballots, is_standing, :overvote)
+      + exhausted_by(ballots, is_standing, :skipped_ranks)
+      + exhausted_by(ballots, is_standing, :out_of_choices)
+
+  prove every lot in ballots {
+    top_choice(lot.ranking, with_endings)
+      == if top_choice(lot.ranking, is_standing) is some(top) {
+        some(top)
+      } else if lot.ranking.last() is some(last) and size <= last < size + 3 {
+        some(last)
+      } else {
+        none
+      }
+  }
+}
+
 // How many ballots rank `candidate` above `rival`, or rank `candidate` and not `rival`.
 pub spec fn preferring(ballots: [Lot], candidate: Int, rival: Int) -> Int {
   ballots.sum(

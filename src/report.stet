@@ -20,11 +20,7 @@ pub type Report {
     rounds.is_count_of(@election.tree.ballots(), round.votes, round.exhausted)
   }
   claim every round in @rounds {
-    if @election.rules is none {
-      round.causes.is_empty()
-    } else {
-      rounds.are_causes_of(@election.tree.ballots(), round)
-    }
+    rounds.has_causes_of(@election.tree.ballots(), round, @election.rules is not none)
   }
   claim every round in @rounds {
     decision.follows_rules(round.decision, round.votes, @tie_order)
@@ -102,7 +98,12 @@ fn Report.votes_rows(self, round: Round) -> List<List<Text>> {
   }
 
   rows.push(["(exhausted)", round.exhausted.with_commas()])
-  for at, count in round.causes { rows.push(["  {Cause.all[at].label}", count.with_commas()]) }
+  if round.causes is some(counts) {
+    for cause in Cause.all {
+      rows.push(["  {cause.label}", counts[Int(cause)].with_commas()])
+    }
+  }
+
   rows.push(["(total)", total.with_commas()])
   rows
 }

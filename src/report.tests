@@ -25,8 +25,12 @@ fn lines_by_hand(sample: Sample, withdrawn: [Candidate], tie_order: [Candidate])
     }
 
     lines.push("(exhausted) {round.exhausted.with_commas()}")
-    labels = ["blank", "overvote", "skipped ranks", "out of choices"]
-    for cause, count in round.causes { lines.push("{labels[cause]} {count.with_commas()}") }
+    if round.causes is some(counts) {
+      for cause, label in ["blank", "overvote", "skipped ranks", "out of choices"] {
+        lines.push("{label} {counts[cause].with_commas()}")
+      }
+    }
+
     lines.push("(total) {cast.with_commas()}")
     lines.append(decision_by_hand(sample, round, standing))
   }

@@ -57,8 +57,8 @@ spec fn Report.rows_of_votes(self, votes: [Int?], end: Int) -> List<List<[u8]>> 
   })
 }
 
-spec fn rows_of_causes(causes: [Int]) -> List<List<[u8]>> {
-  [blank, overvote, skipped_ranks, out_of_choices] = causes else return []
+spec fn rows_of_causes(causes: [Int; 4]?) -> List<List<[u8]>> {
+  some([blank, overvote, skipped_ranks, out_of_choices]) = causes else return []
   [
     ["  blank".bytes, decimal_with_commas(blank)],
     ["  overvote".bytes, decimal_with_commas(overvote)],

@@ -89,7 +89,11 @@ pub fn Roster.find_all(self, values: [Text]) -> List<Candidate> {
   }
 
   var found = List<Candidate>()
-  for part in values.flat_map(value => @split(value)) {
+  given = values.flat_map(value => @split(value))
+  prove given.size == parts.size and every at, part in given { part.bytes == parts[at] }
+  for done, part in given {
+    invariant found.size == done and every at, each in found { @position(parts[at].trim()) == each }
+
     name = part.trim()
     if name.is_empty() { fail NameError.empty }
     candidate = @find(name)
@@ -102,6 +106,7 @@ pub fn Roster.find_all(self, values: [Text]) -> List<Candidate> {
 
 fn Roster.split(self, value: Str) -> List<Str> {
   from value
+  claim result.map(part => part.bytes) == @parts_of(value)
 
   if @by_name.has(value.trim().bytes) { [value] } else { value.split(',').list() }
 }

@@ -11,14 +11,13 @@ part proofs/rounds
 import ./ballots { Candidate }
 import ./decision { Decision }
 import ./lots { Lot }
-import ./rules { Cause, ending_count }
+import ./rules { ending_count }
 import ./tree { Bundle, Query, Tree }
 
 pub data Round {
   votes: List<Int?>,  // This is none for a candidate who has withdrawn or been dropped.
   exhausted: Int,
-  // The exhausted ballots with each `Cause`. It's empty unless they were loaded.
-  causes: List<Int>,
+  causes: [Int; 4]?,  // If they were loaded, how many of those have each `Cause`.
   decision: Decision,
   branches_moved: Size,  // The size of the pile that this round's decision broke up, if any.
 }
@@ -38,9 +37,7 @@ pub fn count(
   claim every round in result { is_count_of(tree.ballots(), round.votes, round.exhausted) }
 
   // Each exhausted ballot is shown under its own cause, and under no other.
-  claim every round in result {
-    if is_loaded { are_causes_of(tree.ballots(), round) } else { round.causes.is_empty() }
-  }
+  claim every round in result { has_causes_of(tree.ballots(), round, is_loaded) }
 
   claim every round in result { decision.total(round.votes) + round.exhausted == tree.cast }
   claim every round in result {
@@ -76,7 +73,9 @@ pub fn count(
     // true.
     invariant are_sound(piles, tree) and have_all_votes(tree, piles)
     invariant every round in rounds { is_count_of(tree.ballots(), round.votes, round.exhausted) }
-    invariant held(piles) + unpiled == tree.cast
+    invariant every round in rounds { has_causes_of(tree.ballots(), round, is_loaded) }
+    invariant held(piles) + unpiled == tree.cast and piles.size == tree.candidate_count
+    invariant every ending in candidate_count..piles.size { piles[ending] is not none }
     invariant excludes(votes_in(piles[..candidate_count]), withdrawn)
     invariant every round in rounds { decision.total(round.votes) + round.exhausted == tree.cast }
     invariant every round in rounds {
@@ -97,9 +96,16 @@ pub fn count(
 
     proof piles_are_the_count(tree, piles, unpiled)
     votes = piles[..candidate_count].map(pile => pile?.votes)
-    ended = piles[candidate_count..].map(pile => pile?.votes else panic("no ending is dropped"))
-    exhausted = ended.sum() + unpiled
-    causes: List<Int> = if is_loaded { ended + [unpiled] } else { [] }
+    causes = if is_loaded { some(causes_in(piles[candidate_count..], unpiled)) } else { none }
+    exhausted = if causes is some(counts) {
+      counts[0] + counts[1] + counts[2] + unpiled
+    } else {
+      unpiled
+    }
+
+    proof if is_loaded { endings_are_the_causes(tree, piles, unpiled) }
+    prove is_count_of(tree.ballots(), votes, exhausted)
+    prove decision.total(votes) + exhausted == tree.cast
     decided = decision.decide(votes, tie_order)
     :drop(drop) = decided else {
       rounds.push(Round { votes, exhausted, causes, decision: decided, branches_moved: 0 })
@@ -114,6 +120,12 @@ pub fn count(
     rounds.push(Round { votes, exhausted, causes, decision: decided, branches_moved })
     unpiled += hand_on(tree, pile, edit piles)
   }
+}
+
+// A ballot that's in no pile has no ending, and is out of choices.
+fn causes_in(endings: [Pile?], unpiled: Int) -> [Int; 4] {
+  [some(blank), some(overvote), some(skipped_ranks)] = endings else panic("no ending is dropped")
+  [blank.votes, overvote.votes, skipped_ranks.votes, unpiled]
 }
 
 type Pile { bundles: List<Bundle> = [], votes: Int = 0 }
@@ -174,11 +186,16 @@ pub spec fn is_count_of(ballots: [Lot], votes: [Int?], exhausted: Int) -> Bool {
   }
 }
 
-// Whether the round divides its exhausted ballots by cause, as reading each of them would.
-pub spec fn are_causes_of(ballots: [Lot], round: Round) -> Bool {
-  round.causes.sum() == round.exhausted
-    and round.causes
-      == Cause.all.map(cause => lots.exhausted_by(ballots, standing_in(round.votes), cause))
+// Whether the round has causes just if it should, and they're what reading each ballot would give.
+pub spec fn has_causes_of(ballots: [Lot], round: Round, is_loaded: Bool) -> Bool {
+  some([blank, overvote, skipped_ranks, out_of_choices]) = round.causes else return not is_loaded
+  is_standing = standing_in(round.votes)
+  is_loaded
+    and blank + overvote + skipped_ranks + out_of_choices == round.exhausted
+    and blank == lots.exhausted_by(ballots, is_standing, :blank)
+    and overvote == lots.exhausted_by(ballots, is_standing, :overvote)
+    and skipped_ranks == lots.exhausted_by(ballots, is_standing, :skipped_ranks)
+    and out_of_choices == lots.exhausted_by(ballots, is_standing, :out_of_choices)
 }
 
 spec fn only_gains(round: Round, next: Round) -> Bool {

@@ -51,10 +51,15 @@ pub fn Tree.read(
 pub fn Tree.has_endings_last(self, candidate_count: Size) -> Bool {
   claim if result { lots.endings_are_last(@ballots(), candidate_count) }
 
-  parallel.map(@levels, level => level.has_endings_last(candidate_count)).all(each => each)
+  answers = parallel.map(@levels, level => level.has_endings_last(candidate_count))
+  if answers.has(false) { return false }
+  proof @branch_has_endings_last(0, 0, [], candidate_count)
+  true
 }
 
 fn Level.has_endings_last(self, candidate_count: Size) -> Bool {
+  claim result == @has_no_parent_from(candidate_count)
+
   for node in 0..@size() {
     if @candidates.at(node) >= candidate_count and @has_children.is_set(node) { return false }
   }

@@ -81,6 +81,31 @@ proof fn piles_are_the_count(tree: Tree, piles: [Pile?], exhausted: Int) {
   tree.holds_all_cast()
 }
 
+// Without the endings' piles, the others still have the right votes.
+proof fn endings_are_the_causes(tree: Tree, piles: [Pile?], unpiled: Int) {
+  size = piles.size - ending_count
+
+  require size >= 0, every ending in size..piles.size { piles[ending] is not none }
+  require lots.endings_are_last(tree.ballots(), size)
+  require is_count_of(tree.ballots(), votes_in(piles), unpiled)
+
+  votes = votes_in(piles[..size])
+  blank = piles[size]?.votes else 0
+  overvote = piles[size + 1]?.votes else 0
+  skipped_ranks = piles[size + 2]?.votes else 0
+
+  claim is_count_of(tree.ballots(), votes, blank + overvote + skipped_ranks + unpiled)
+  claim decision.total(votes) + blank + overvote + skipped_ranks == held(piles)
+  claim blank == lots.exhausted_by(tree.ballots(), standing_in(votes), :blank)
+  claim overvote == lots.exhausted_by(tree.ballots(), standing_in(votes), :overvote)
+  claim skipped_ranks == lots.exhausted_by(tree.ballots(), standing_in(votes), :skipped_ranks)
+  claim unpiled == lots.exhausted_by(tree.ballots(), standing_in(votes), :out_of_choices)
+
+  prove standing_in(votes_in(piles)) == standing_in(votes) + [true, true, true]
+  prove piles == piles[..size] + [piles[size], piles[size + 1], piles[size + 2]]
+  lots.endings_take_the_exhausted(tree.ballots(), standing_in(votes))
+}
+
 // Whether the piles would have every ballot that could still count, along with these branches.
 spec fn lack_only(tree: Tree, piles: [Pile?], bundles: [Bundle]) -> Bool {
   every query: Query {

@@ -249,3 +249,42 @@ proof fn Tree.cells_are_all_totals(self, totals: HeadToHead) {
     @cells_are_totals(totals, candidate, rival)
   }
 }
+
+spec fn Level.has_no_parent_from(self, first: Int) -> Bool {
+  every node in 0..@size() {
+    @candidates.item(node) < first or not @has_children.has(node)
+  }
+}
+
+proof fn Tree.branch_has_endings_last(
+  self,
+  depth: Int,
+  node: Int,
+  ranking: List<Int>,
+  candidate_count: Int,
+) {
+  require every level in @levels { level.has_no_parent_from(candidate_count) }
+  require 0 <= depth, 0 <= node < @size_at(depth), ranking.size == depth
+  require every at in 0..depth - 1 { ranking[at] < candidate_count }
+  require depth == 0 or ranking[depth - 1] == @choice(depth, node)
+  decreases @levels.size - depth
+  claim lots.endings_are_last(@ballots_in(depth, node, ranking), candidate_count)
+
+  if depth < @levels.size {
+    prove every child in @children(depth, node) {
+      lots.endings_are_last(
+        @ballots_in(depth + 1, child, ranking + [@choice(depth + 1, child)]),
+        candidate_count,
+      )
+    } by {
+      @child_has_parent(depth, node, child)
+      prove depth == 0 or @levels[depth - 1].has_children.has(node)
+      @branch_has_endings_last(
+        depth + 1,
+        child,
+        ranking + [@choice(depth + 1, child)],
+        candidate_count,
+      )
+    }
+  }
+}

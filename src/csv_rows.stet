@@ -19,7 +19,15 @@ pub fn Rows.new() -> Rows { Rows {} }
 pub fn Rows.cell_count(self) -> Size { @ends.size }
 
 pub fn Rows.cell(self, column: Size) -> [u8] {
+  claim result == @cells()[column]
+
   @text[if column == 0 { 0 } else { @ends[column - 1] }..@ends[column]]
+}
+
+pub spec fn Rows.cells(self) -> List<[u8]> {
+  range_list(0, @ends.size).map(column => {
+    @text.slice(if column == 0 { 0 } else { @ends[column - 1] }, @ends[column]) else []
+  })
 }
 
 // Reads a line whose line feed has been taken off. Returns true if a row ends with it.

@@ -79,6 +79,8 @@ fn read_word(word: [u8]) -> Rank? {
 }
 
 fn read_rank(cell: [u8], roster: Roster) -> Rank {
+  claim if succeeds { result == rank_in(cell, roster) } else { rank_in(cell, roster) is none }
+
   text = cell.trim()
   read_word(text) else :name(roster.find(text))
 }
@@ -101,6 +103,7 @@ pub type Loader {
   ranks: List<Rank> = [],
   ranking: List<Candidate> = [],
 }
+  claim @box.digits.have_room_for(@roster.size() + ending_count)
 
 type Layout { cell_count: Size, rank_columns: List<Size> }
 
@@ -154,6 +157,9 @@ fn Loader.read_headings(edit self) -> Layout {
 }
 
 fn Loader.add_ballot(edit self) {
+  // The row is refused, or else it adds just its own ballot, once.
+  claim if succeeds { @has_added_row(old self) }
+
   layout = @layout else panic("the headings have been read")
   if @rows.cell_count() != layout.cell_count {
     fail Problem.cell_count(found: @rows.cell_count(), expected: layout.cell_count)
@@ -161,7 +167,14 @@ fn Loader.add_ballot(edit self) {
 
   // Every rank has to be valid, even after the ballot's stop.
   @ranks.clear()
-  for column in layout.rank_columns { @ranks.push(read_rank(@rows.cell(column), @roster)) }
+  for done, column in layout.rank_columns {
+    invariant @ranks.size == done
+      and every at, rank in @ranks { rank == @rank_at(layout.rank_columns[at]) }
+
+    @ranks.push(read_rank(@rows.cell(column), @roster))
+  }
+
+  prove @ranks == layout.rank_columns.map(column => @rank_at(column) else :skipped)
   cause = @rules.read(@ranks, edit @ranking)
   cause.add_ending(edit @ranking, @roster.size())
   @box.add(@ranking, 1) catch _ { panic("no files have more rows than an Int can count") }
@@ -193,4 +206,30 @@ pub fn Loader.finish(take self, stated_total: Int? = none) -> Poll {
   }
 
   Poll { roster: take @roster, box: take @box, rules: @rules }
+}
+
+// The rest is for the claims, and none of it runs.
+
+spec fn rank_in(cell: [u8], roster: Roster) -> Rank? {
+  text = cell.trim()
+  if text.is_empty() or text.equals_no_case_ascii("undervote") { return :skipped }
+  if text.equals_no_case_ascii("overvote") { return :overvote }
+  :name(try roster.position(text))
+}
+
+spec fn Loader.rank_at(self, column: Int) -> Rank? {
+  rank_in(try @rows.cells().get(column), @roster)
+}
+
+// Whether the row that had been read is valid, and its ballot is all that has been collected since.
+spec fn Loader.has_added_row(self, before: Loader) -> Bool {
+  layout = before.layout else return false
+  ranks = layout.rank_columns.map(column => before.rank_at(column) else :skipped)
+  ballot = before.box.digits.words_of(before.rules.ballot_of(ranks, before.roster.size()))
+  before.rows.cells().size == layout.cell_count
+    and (every column in layout.rank_columns { before.rank_at(column) is not none })
+    and @box.cast == before.box.cast + 1
+    and every words: List<u64> {
+      @box.copies_of(words) == before.box.copies_of(words) + Int(words == ballot)
+    }
 }

@@ -1,5 +1,6 @@
 // The local rules that turn the ranks of a cast vote record into a ballot.
 import ./ballots { Candidate }
+import ./lots
 
 // What one rank of a record holds. A name and an overvote are both marks.
 pub type Rank = name(Candidate) | overvote | skipped
@@ -21,6 +22,8 @@ pub table Cause  | label: Str {
 pub const ending_count = 3
 
 pub fn Cause.add_ending(self, edit ranking: List<Candidate>, candidate_count: Size) {
+  claim ranking == old ranking + @ending(candidate_count)
+
   if self != :out_of_choices { ranking.push(candidate_count + Int(self)) }
 }
 
@@ -57,11 +60,57 @@ pub fn Rules.read(self, ranks: [Rank], edit choices: List<Candidate>) -> Cause {
 
 // The rest is for the claims. It's written from the rules in README.md, and none of it runs.
 
-pub spec fn Rules.choices_of(self, ranks: [Rank]) -> List<Int> {
-  names_in(ranks[..@stop(ranks, 0)])
+// A record's ballot, as a tree holds it.
+pub spec fn Rules.ballot_of(self, ranks: [Rank], candidate_count: Int) -> List<Int> {
+  @choices_of(ranks) + @cause_of(ranks).ending(candidate_count)
 }
 
-pub spec fn Rules.cause_of(self, ranks: [Rank]) -> Cause {
+// A count finds the record's own cause on its ballot, and only the choices that it had before it
+// stopped, whoever is standing.
+pub proof fn Rules.ballot_is_true_to_record(self, ranks: [Rank], is_standing: [Bool]) {
+  ballot = @ballot_of(ranks, is_standing.size)
+
+  require every rank in ranks {
+    if rank is :name(candidate) { candidate < is_standing.size }
+  }
+
+  claim lots.cause_of(ballot, is_standing.size) == @cause_of(ranks)
+  claim lots.top_choice(ballot, is_standing) == lots.top_choice(@choices_of(ranks), is_standing)
+}
+
+// Whatever is written after a ballot's stop, it makes no difference.
+pub proof fn Rules.nothing_counts_after_stop(self, ranks: [Rank], later: [Rank]) {
+  require @cause_of(ranks) is :overvote | :skipped_ranks
+  claim @choices_of(ranks + later) == @choices_of(ranks)
+    and @cause_of(ranks + later) == @cause_of(ranks)
+
+  @stop_stays(ranks, later, 0)
+}
+
+proof fn Rules.stop_stays(self, ranks: [Rank], later: [Rank], start: Int) {
+  require 0 <= start <= ranks.size, @stop(ranks, start) < ranks.size
+  decreases ranks.size - start
+  claim @stop(ranks + later, start) == @stop(ranks, start)
+  claim @reason_to_stop(ranks + later, @stop(ranks, start))
+    == @reason_to_stop(ranks, @stop(ranks, start))
+
+  prove @reason_to_stop(ranks + later, start) == @reason_to_stop(ranks, start)
+
+  if @reason_to_stop(ranks, start) is none { @stop_stays(ranks, later, start + 1) }
+}
+
+spec fn Cause.ending(self, candidate_count: Int) -> List<Int> {
+  match self {
+    :blank => [candidate_count]
+    :overvote => [candidate_count + 1]
+    :skipped_ranks => [candidate_count + 2]
+    :out_of_choices => []
+  }
+}
+
+spec fn Rules.choices_of(self, ranks: [Rank]) -> List<Int> { names_in(ranks[..@stop(ranks, 0)]) }
+
+spec fn Rules.cause_of(self, ranks: [Rank]) -> Cause {
   if are_skipped(ranks, 0, ranks.size) { return :blank }
   @reason_to_stop(ranks, @stop(ranks, 0)) else :out_of_choices
 }
@@ -89,6 +138,10 @@ spec fn are_skipped(ranks: [Rank], start: Int, end: Int) -> Bool {
 
 // Each candidate is at the highest of their ranks.
 spec fn names_in(ranks: [Rank]) -> List<Int> {
+  claim every choice in result {
+    any rank in ranks { rank is :name(candidate) and candidate == choice }
+  }
+
   rank = ranks.last() else return []
   higher = names_in(ranks[..ranks.size - 1])
   if rank is :name(candidate) and not higher.has(candidate) { higher + [candidate] } else { higher }

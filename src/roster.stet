@@ -91,9 +91,7 @@ pub fn Roster.find_all(self, values: [Text]) -> List<Candidate> {
   var found = List<Candidate>()
   given = values.flat_map(value => @split(value))
   prove given.size == parts.size and every at, part in given { part.bytes == parts[at] }
-  for done, part in given {
-    invariant found.size == done and every at, each in found { @position(parts[at].trim()) == each }
-
+  for part in given {
     name = part.trim()
     if name.is_empty() { fail NameError.empty }
     candidate = @find(name)

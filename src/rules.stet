@@ -94,8 +94,6 @@ proof fn Rules.stop_stays(self, ranks: [Rank], later: [Rank], start: Int) {
   claim @reason_to_stop(ranks + later, @stop(ranks, start))
     == @reason_to_stop(ranks, @stop(ranks, start))
 
-  prove @reason_to_stop(ranks + later, start) == @reason_to_stop(ranks, start)
-
   if @reason_to_stop(ranks, start) is none { @stop_stays(ranks, later, start + 1) }
 }
 

@@ -12,7 +12,7 @@
 6. A head-to-head total is the number of ballots that rank one candidate above the other.
 7. Packing changes no ballot, and keeps a loaded file's rules and causes. A damaged packed file, a list with a line that can't be read, or a file that changes while it's read, is refused whole.
 8. Every line after the candidates is counted, is empty, is a comment, or gets the whole list refused. There, a comment's `#` is followed by a space, a tab or the end of the line.
-9. If a list is accepted and states its total, then cut at any byte it's either refused or gives the same report. So are records that are loaded with `--ballots`.
+9. If a list is accepted and states its total, then cut at any byte it's either refused or gives the same report. The same goes for records that are loaded with `--ballots`.
 10. In every round of a loaded file, each exhausted ballot is shown under its one true cause, whoever has withdrawn.
 11. Every row of the records after the headings is exactly one ballot, or the whole load is refused.
 12. Nothing after a ballot's stop counts, even head to head.
@@ -42,4 +42,4 @@
 - In records, a quote is ordinary text unless it starts its cell. A space after a closing quote is text, and a line of spaces is a row.
 - Headings are matched and compared exactly, with their case and spaces. They have to be UTF-8, and can't hold a CR that has no LF after it, since a file whose lines end that way would be all headings. What's in an ignored cell isn't checked.
 - A file of records with no headings is refused. One with just its headings has no ballots.
-- `load` looks for missing files, repeats and an `-o` that's an input before it reads anything. A bad row is reported before a wrong total or a missing line feed.
+- `load` looks for missing files, repeats and an `-o` that's an input before it reads anything. It also refuses a file that changes while it waits its turn. A bad row is reported before a wrong total or a missing line feed.

@@ -12,7 +12,7 @@ Build it with `stet build -o tmp/ballot-tree`, and then:
     tmp/ballot-tree count tmp/ballots.tree
     tmp/ballot-tree count tmp/ballots.tree --withdrawn "Ada, Gus"
 
-`count` takes a list of ballots or a packed file, and `-` is standard input. A round of the first example looks like this:
+`count` takes a list of ballots or a packed file from `pack` or `load`, and `-` is standard input. A round of the first example looks like this:
 
     Round 1
       Ada           8
@@ -33,8 +33,8 @@ In a tie for last place, **whoever comes first in `--tie-order` is dropped**. Th
 | Exit code | Meaning |
 |-|-|
 | 0 | Done |
-| 1 | The ballots or the packed file are invalid, and nothing was counted |
-| 2 | An option is wrong, or the input can't be read, or changed while it was being read |
+| 1 | The ballots, the records, their names or the packed file are invalid, and nothing was counted or saved |
+| 2 | An option is wrong, or the input can't be read, or changed while it was being read, or is given twice, or would be replaced by `-o` |
 | 3 | The output couldn't be written |
 | 4 | The count stopped at a tie that the tie order doesn't cover |
 | 101 | One of the program's checks of its own work failed, which is a bug |
@@ -55,8 +55,39 @@ After the candidates, a comment's `#` has to be followed by a space, a tab or th
 
 Every comma separates, so a name can't hold one, even in quotes. A list is refused if a candidate's name has an odd number of `"` marks, as both halves of `"Smith, Jo"` do. `Robert "Bob" Lee` is fine.
 
+## Loading cast vote records
+    tmp/ballot-tree load p1.csv p2.csv --names names.txt --ranks Choice --max-skips 1 --ballots 15 -o tmp/a.tree
+    tmp/ballot-tree count tmp/a.tree --withdrawn "Smith, Jo" --withdrawn Write-in
+
+All the files are UTF-8, perhaps with a byte order mark, and their lines end with LF or CR LF. Empty lines are ignored. `--names` has one candidate on each line, write-ins included, in the report's order. The records are CSV:
+
+    Id,Choice 1,Choice 2,Choice 3
+    1,"Smith, Jo",undervote,Ben
+    2,Ben,overvote,
+
+The first row has headings, and each other row is one ballot. The ranks are the columns whose headings contain the text in `--ranks`, highest first. There have to be at least two, with the same headings in every file, in the same order. Other columns are ignored. A cell that starts with a quote may hold commas, line breaks and doubled quotes.
+
+Apart from spaces around it, a rank holds a mark, which is a listed name or `overvote`, or else it's skipped, and is empty or `undervote`. The two words may be in any case. Anything else gets the whole load refused, even after the ballot has stopped, with the file and the line where the row starts.
+
+A ballot is read from its highest rank until it stops, and keeps its earlier choices.
+- An overvote stops it, unless `--overvote skip` passes over that.
+- With `--max-skips N`, it stops just before a mark that follows more than N skipped ranks in a row. Every mark ends such a run, even a repeated name, a withdrawn candidate or an overvote that's passed over.
+
+The report's second line gives those rules, and each round divides the exhausted ballots by cause:
+
+| Row | The ballot |
+|-|-|
+| `blank` | has no marks |
+| `overvote` | was stopped by an overvote |
+| `skipped ranks` | was stopped by too many skipped ranks |
+| `out of choices` | is any other |
+
+**Give `--ballots N`,** which is the total of all the records. They're then refused unless they have just that many ballots, and each of their files ends with a line feed. Without it, a precinct that's cut short or left out can't be seen, and nor can a copy of one. The same file given twice is always refused, under any path.
+
+These names may have commas. A value of `--withdrawn` or `--tie-order` that is one whole name means that candidate, so give such a name an option of its own. If any name has a comma, the report puts `; ` between the names that it lists.
+
 ## The tree
-There's one node for each opening that some ballot has, and no pointers. A node takes two bits for the tree's shape, just enough bits to name a candidate, and one bit that says whether it holds more than one ballot. Only those that do store a count. Children are found by rank and select on the shape's bits. src/tree.stet describes the tree, src/rounds.stet the count, and src/election.stet the packed file.
+There's one node for each opening that some ballot has, and no pointers. A node takes two bits for the tree's shape, just enough bits to name a candidate, and one bit that says whether it holds more than one ballot. Only those that do store a count. Children are found by rank and select on the shape's bits. A loaded ballot that's blank or was stopped ends with one more node, which gives its cause. src/tree.stet describes the tree, src/rounds.stet the count, and src/election.stet the packed file.
 
 ## Speed
 
@@ -72,15 +103,17 @@ These times are from one four-core machine with AVX-512, with the input in the s
 
 The last row is the worst kind of input, since its ballots share almost nothing. The 20 million take about 105 MB of memory to pack or to count from the text, and 55 MB to recount. slow/large_election.py makes and times them.
 
-- A file is read by all cores, and a pipe by one.
+- A list in a file is read by all cores, and a pipe by one.
+- Records are read by one core. Five million rows with 10 ranks and 9 other columns (1.2 GB) load in 3.5 s and 50 MB, and recount in 0.1 s.
 - The quickest lines have one ballot each, with different names of up to 29 bytes and at most a space before each. Others take a few times as long.
 - Until the tree is built, a line that ranks more than a few candidates takes 4 bytes of memory or more, even if it repeats another. Repeats of a short ranking take none.
 
 ## What's proved
-The proofs cover every input, for runs that finish. Three short files say what they mean: src/ballot_text_meaning.stet for a line of a list, src/tree_meaning.stet for the ballots in a tree, and src/lots.stet for a count. The lemmas are in src/proofs/.
+The proofs cover every input, for runs that finish. A few short files say what they mean: src/ballot_text_meaning.stet for a line of a list, the ends of src/records.stet and src/rules.stet for a row of records, src/tree_meaning.stet for the ballots in a tree, and src/lots.stet for a count. The lemmas are in src/proofs/.
 
 **The count,** for any tree, withdrawals and tie order:
 - In every round, a candidate's votes are just the tree's ballots that have them as their highest remaining choice. The exhausted ballots are just those that rank nobody who's standing. Together they equal the ballots cast.
+- In every round of a loaded file, each cause has just the exhausted ballots that the tree gives that cause, and the four add up to the exhausted ballots.
 - A pile's votes are the sum of its branches' ballots. For a tree that has passed the check below, no transfer takes a vote from a candidate who's still standing.
 - A candidate wins exactly when they have more than half of the votes in a round.
 - Otherwise one with the fewest votes is dropped. If several have the fewest, the round records them all, and drops the one who comes first in the tie order. The count only stops without a winner if nobody has a vote, or if the tie order leaves out someone in such a tie.
@@ -89,18 +122,23 @@ The proofs cover every input, for runs that finish. Three short files say what t
 These include the code beneath them: rank and select, and the opening of branches on all cores.
 
 **The check of a packed file,** which every count goes through:
-- A file is only accepted if its checksum is right, no branch hands on more ballots than it holds, and every ballot ranks only real candidates, once each. The checksum catches accidents, and not tampering.
+- A file is only accepted if its checksum is right, no branch hands on more ballots than it holds, and every ballot ranks only real candidates, once each. In a loaded file it may then give a cause, and nothing follows that. The checksum catches accidents, and not tampering.
 - A head-to-head total is the number of the tree's ballots that rank one candidate above the other.
 
 **The report:**
 - For every tie for last place, it has the sentence that names all who are tied, with their votes. If the tie was broken, it also says whom the tie order names first. A count that exits with 0 or 4 has printed the whole report.
 - If someone won, the report names them.
-- The rows that are made for a round's votes, and for the head-to-head totals, give each name its own numbers. That the right rows are printed under each heading is only tested.
+- The rows that are made for a round's votes, and for the head-to-head totals, give each name and each cause its own numbers. That the right rows are printed under each heading is only tested.
 
 **Reading a list:**
 - If the reader accepts some lines that follow the candidates, each of them is empty, a comment as described above, or a valid ranking, and it has collected just the ballots that they stand for, whether it read them quickly or slowly. No two rankings are collected as the same one.
 - If a list states its total, and the reader accepts it both whole and cut at some byte after the line of candidates, it has collected the same ballots from each. That's for one reader, so joining the cores' shares is only tested, as are cuts in the earlier lines.
 - Wherever a file is cut for the cores, a piece has just the lines that start in it, and neighboring pieces leave no gap. That supposes that the file doesn't change meanwhile.
+
+**Loading a row of records,** once it has been split into cells and the ranks' columns are known:
+- It's only accepted if it has as many cells as the headings, and every rank is valid. Then just one ballot is collected, with the choices before its stop and the cause that the rules above give. That every row gets this far, once, is only tested.
+- A count finds that same cause on the ballot, whoever is standing. Further ranks after a stop change neither its choices nor its cause.
+- With `--ballots`, records are only accepted if just that many ballots were collected.
 
 ## What's checked as it runs
 **That the tree holds just the ballots that were read isn't proved,** since the storing, the sorting and the building aren't. Instead, a fingerprint of the ballots is worked out as they're collected, and again from the tree's bytes. If the two differ, or the numbers cast do, the program stops before it saves or counts anything. The first is proved to cover each ballot that was collected, and the second is only tested. Other ballots could have the same fingerprint by a rare chance, and the check wouldn't notice if a whole part of the file were left out. This takes about 5% of the time to pack, and up to 10% if every ballot is long.
@@ -108,9 +146,10 @@ These include the code beneath them: rank and select, and the opening of branche
 In each transfer, the count also checks that it hands on no more ballots than the dropped candidate held.
 
 ## What's only tested
-- That valid lists and packed files are accepted, and that the program finishes without a crash.
+- That valid lists, records and packed files are accepted, and that the program finishes without a crash.
 - The sorting and the building, which are compared byte for byte with a plain version. So is how a packed file's arrays are laid out.
 - Reading the total and the line of candidates, with its rule on quotes, dealing a file's pieces out to the cores and joining their ballots, reading a pipe, and passing the options on.
+- Splitting records into rows and cells, reading their headings and `--names`, noticing a missing last line feed, refusing a file that's given twice, and keeping the rules in a loaded file. The splitting is compared with a plain version on every short text, and generated records are cut at every byte. A reading in Python checks the built program's report on five million rows.
 - The rest of the report: its heading, its transfers, and how the rows become tables. Every line is compared with a count that reads every ballot in every round. A second recount, in Python, checks the built program's report on five million ballots.
 - Refusing a file that changes while it's read. That goes by its size and the time that it was last written.
 - Error messages, exit codes, and saving a packed file safely.

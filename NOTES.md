@@ -1,12 +1,12 @@
 # Notes
 
 ## Open questions
-- **Is a ballot `blank` if its only marks are overvotes that were passed over?** The ticket calls an overvote a mark, so it's shown as `out of choices`. Some official reports may call it blank.
+- **Should the table from `--csv` show ties too?** The ticket gives it no place for them, but rule 3 says that a tie is disclosed. So the table is just as the ticket has it, and the report's sentence on each tie goes to standard error. Someone who is only handed the saved table won't see those. A `(tie)` row would reach them.
 
 ## Rules that must always hold
 1. No ballot is lost or counted twice: in every round, the candidates' votes plus the exhausted ballots equal the ballots cast.
 2. A ballot always counts for its highest remaining choice.
-3. Only a candidate in last place is dropped. A tie for last place follows the supplied tie order, and is disclosed.
+3. Only a candidate in last place is dropped. A tie for last place follows the supplied tie order, and is disclosed, even with `--csv`.
 4. A withdrawn or dropped candidate gets no votes, and can't win.
 5. Nobody wins without more than half of the ballots that aren't exhausted.
 6. A head-to-head total is the number of ballots that rank one candidate above the other.
@@ -17,10 +17,12 @@
 11. Every row of the records after the headings is exactly one ballot, or the whole load is refused.
 12. Nothing after a ballot's stop counts, even head to head.
 13. Lists and older packed files give the same reports and packed bytes as they did before `load` was added, as quickly.
+14. Every number in the table from `--csv` is the one that the report gives for the same ballots and options.
+15. A CSV reader gets the same number of cells in every row of that table, and each name exactly as it was given.
 
 ## Other rules
 - Of those who are tied for last place, the one who is named first in the tie order is dropped, and the report says so.
-- A tie for last place that the tie order doesn't cover stops the count. The program prints the rounds up to the tie, names no winner, and asks for an order.
+- A tie for last place that the tie order doesn't cover stops the count. The program prints the rounds up to the tie, names no winner, and asks for an order. With `--csv`, that round's result is `no winner`.
 - The count ends as soon as a candidate has more than half of the ballots that aren't exhausted.
 - In a list, a skipped rank is passed over, and a candidate who is ranked twice keeps the higher rank. Two candidates can't share a rank, so whoever supplies a list has to apply the local rule on overvotes first.
 - One candidate is dropped in each round, even if several have no votes.
@@ -38,8 +40,10 @@
 - `pack` and `load` never save over a file that they're reading. A pipe could come from any file, so then `--out` has to be new, empty or a packed file.
 - A packed file doesn't keep the ballots' order, the comments, or whether a total was stated.
 - Skipped ranks before a ballot's first mark count toward `--max-skips`, and those after its last mark stop nothing. If an overvote follows too many skipped ranks, the cause is `skipped ranks`.
+- A ballot whose only marks are overvotes that were passed over is `out of choices`, and not `blank`.
 - In records, a candidate who is ranked twice keeps the higher rank.
 - In records, a quote is ordinary text unless it starts its cell. A space after a closing quote is text, and a line of spaces is a row.
 - Headings are matched and compared exactly, with their case and spaces. They have to be UTF-8, and can't hold a CR that has no LF after it, since a file whose lines end that way would be all headings. What's in an ignored cell isn't checked.
 - A file of records with no headings is refused. One with just its headings has no ballots.
 - `load` looks for missing files, repeats and an `-o` that's an input before it reads anything. It also refuses a file that changes while it waits its turn. A bad row is reported before a wrong total or a missing line feed.
+- In the table from `--csv`, a name is left as it is even if it looks like a formula, a number or a row's label, such as `(total)`.

@@ -1,9 +1,9 @@
 // Words a count for the people who check it.
-part report_wording
+part report_grid, report_wording
 
 import unicode
 import ./ballots { Candidate }
-import ./decision { Drop, Outcome }
+import ./decision { Decision, Drop, Outcome }
 import ./election { Election }
 import ./lots
 import ./rounds { Round }
@@ -28,7 +28,6 @@ pub type Report {
   claim @rounds.size > 0
     and rounds.opens_without(@rounds[0].votes, @withdrawn, @election.roster.size())
 
-// The election has to have its head-to-head totals.
 pub fn Report.new(
   election: Election,
   take withdrawn: List<Candidate>,
@@ -40,6 +39,7 @@ pub fn Report.new(
   Report { election, withdrawn, tie_order, rounds: counted }
 }
 
+// The election has to have its head-to-head totals.
 pub fn Report.text(self) -> Text {
   // Every tie for last place is disclosed.
   claim every round in @rounds { @discloses_tie(result, round) }

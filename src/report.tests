@@ -1,3 +1,4 @@
+import csv
 import random
 import ./by_hand
 import ./election { Poll }
@@ -107,14 +108,53 @@ fn transfer_by_hand(
   lines
 }
 
+// The table's cells, from a count by hand and README.md's example. It's filled a column at a time.
+fn grid_by_hand(
+  sample: Sample,
+  withdrawn: [Candidate],
+  tie_order: [Candidate],
+) -> List<List<Text>> {
+  var columns = List<List<(Text, Text)>>()
+  for at, round in by_hand.count(sample, withdrawn, tie_order) {
+    var column: List<(Text, Text)> = [("Candidate", "Round {at + 1}")]
+    for candidate, votes in round.votes {
+      if withdrawn.has(candidate) { continue }
+      column.push(("c{candidate}", votes.map(count => "{count}") else ""))
+    }
+
+    column.push(("(exhausted)", "{round.exhausted}"))
+    if round.causes is some(counts) {
+      for cause, label in ["blank", "overvote", "skipped ranks", "out of choices"] {
+        column.push(("(exhausted: {label})", "{counts[cause]}"))
+      }
+    }
+
+    column.push(("(total)", "{sample.ballots.size}"))
+    column.push(
+      (
+        "(result)",
+        match round.decision {
+          :drop(drop) => "c{drop.loser} is dropped"
+          :stop(:winner(winner)) => "c{winner} wins"
+          else => "no winner"
+        },
+      )
+    )
+    columns.push(column)
+  }
+
+  List.filled_by(columns[0].size, row => [columns[0][row].0] + columns.map(each => each[row].1))
+}
+
 fn expect_report_by_hand(sample: Sample, withdrawn: [Candidate], tie_order: [Candidate]) {
   roster = Roster.parse(names_of(List<Candidate>.filled_by(sample.candidate_count, c => c)))
   rules = sample.causes.map(_ => Rules { overvote: :stop, max_skips: 1000 })
   file = Poll { roster, box: sample.box(), rules }.pack().file
   unpacked = Election.unpack(file, with_totals: true)
-  lines =
-    Report(unpacked, withdrawn, tie_order).text().lines().map(line => line.words().list().join(" "))
+  report = Report(unpacked, withdrawn, tie_order)
+  lines = report.text().lines().map(line => line.words().list().join(" "))
   expect lines.filter(line => not line.is_empty()) == lines_by_hand(sample, withdrawn, tie_order)
+  expect csv.rows(report.csv(), ',') == grid_by_hand(sample, withdrawn, tie_order)
 }
 
 test "every line of the report matches a count by hand" (
@@ -152,4 +192,34 @@ test "so does that of loaded ballots, whoever has withdrawn" (
     samples.without_repeats(withdrawn),
     samples.without_repeats(tie_order),
   )
+}
+
+// The first candidate is dropped, and the second wins.
+fn csv_with_names(loser: Str, winner: Str) -> Text {
+  ballots: List<List<Candidate>> = [[0, 1], [1], [1], [2], [2]]
+  sample = Sample { candidate_count: 3, ballots, causes: List.filled(5, Cause.out_of_choices) }
+  roster = Roster.parse("{loser}\n{winner}\nCy", '\n')
+  rules = Rules { overvote: :stop, max_skips: none }
+  file = Poll { roster, box: sample.box(), rules }.pack().file
+  unpacked = Election.unpack(file)
+  Report(unpacked, withdrawn: [], tie_order: []).csv()
+}
+
+test "a CSV reader gets every short name back, in rows of one length" {
+  var names: List<Text> = [""]
+  for _ in 0..4 {
+    names = names.flat_map(name => [",", "\"", " ", "é", "\\"].map(next => name + next))
+    for name in names.filter(name => name == name.trim()) {
+      rows = csv.rows(csv_with_names(name, "{name}2"), ',')
+      expect rows.size == 11 and rows.all(row => row.size == 3)
+      expect rows[1..3] == [[name, "1", ""], ["{name}2", "2", "3"]]
+      expect rows[10] == ["(result)", "{name} is dropped", "{name}2 wins"]
+    }
+  }
+}
+
+test "a name with no comma or quote is neither quoted nor changed" {
+  name = each("\u{feff}Ada", "=1+1", "-Ada", "@ada", "007", "O'Neil; Jo", "\\.", "(total)")
+  lines = csv_with_names(name, "Ben").lines()
+  expect lines[1] == "{name},1," and lines[10] == "(result),{name} is dropped,Ben wins"
 }

@@ -23,6 +23,7 @@
 ## Other rules
 - Of those who are tied for last place, the one who is named first in the tie order is dropped, and the report says so.
 - A tie for last place that the tie order doesn't cover stops the count. The program prints the rounds up to the tie, names no winner, and asks for an order. With `--csv`, that round's result is `no winner`.
+- With `--csv`, the ties are written to standard error first. If they can't be, no table is printed, and the exit code is 3.
 - The count ends as soon as a candidate has more than half of the ballots that aren't exhausted.
 - In a list, a skipped rank is passed over, and a candidate who is ranked twice keeps the higher rank. Two candidates can't share a rank, so whoever supplies a list has to apply the local rule on overvotes first.
 - One candidate is dropped in each round, even if several have no votes.

@@ -21,6 +21,7 @@ type Command =
 data CountOptions {
   withdrawn: List<Text>,  // skip these candidates, as in "Ada, Ben"
   tie_order: List<Text>,  // in a tie for last place, drop whoever comes first in this list
+  csv: Bool,              // print the rounds as one CSV table, and any ties on standard error
 }
 
 data PackOptions {
@@ -121,9 +122,13 @@ fn named_by(option: LogLine, values: [Text], roster: Roster) -> List<Candidate> 
 }
 
 fn count(file: cli.FileOrDash, options: CountOptions) {
-  // It prints the whole report and nothing else, even if the count stops at a tie.
+  // It prints the whole report or table and nothing else, even if the count stops at a tie.
   claim if succeeds or fails Failure { status: :unbroken_tie, .. } {
-    any Report.text(_) returned text { io.printed() == text.bytes }
+    if options.csv {
+      any Report.csv(_) returned text { io.printed() == text.bytes }
+    } else {
+      any Report.text(_) returned text { io.printed() == text.bytes }
+    }
   }
 
   packed = match read_ballots(file) {
@@ -131,16 +136,26 @@ fn count(file: cli.FileOrDash, options: CountOptions) {
     :packed(bytes) => bytes
   }
 
-  unpacked = unpack(packed, with_totals: true)
+  unpacked = unpack(packed, with_totals: not options.csv)
   withdrawn = named_by("--withdrawn", options.withdrawn, unpacked.roster)
   tie_order = named_by("--tie-order", options.tie_order, unpacked.roster)
   report = Report(unpacked, withdrawn, tie_order)
-  io.with_stdout(add => add(report.text())) catch e { fail failure(:output_lost, "{e}") }
+  if options.csv { disclose_ties(report) }
+  output = if options.csv { report.csv() } else { report.text() }
+  io.with_stdout(add => add(output)) catch e { fail failure(:output_lost, "{e}") }
   if report.rounds.any(round => round.decision is :stop(:unbroken_tie(_))) {
     fail failure(
       :unbroken_tie,
       "there's a tie for last place, so give a --tie-order that covers it",
     )
+  }
+}
+
+// This fails where `io.print_error` wouldn't, so that no table is printed with a tie undisclosed.
+fn disclose_ties(report: Report) {
+  ties = report.ties()
+  if not ties.is_empty() and Stderr.write(ties) is not :done {
+    fail failure(:output_lost, "the ties for last place couldn't be written to standard error")
   }
 }
 

@@ -116,8 +116,14 @@ fn Report.broken_tie(self, drop: Drop, round: Round) -> Text {
   claim result.is_empty() == (drop.last_place.size == 1)
 
   if drop.last_place.size == 1 { return "" }
-  notice = "{@tie(drop.last_place, round)} Of these, the tie order names {@election.roster.names[drop.loser]} first."
-  "  {notice}\n"
+  "  {@tie_with_loser(drop, round)}\n"
+}
+
+fn Report.tie_with_loser(self, drop: Drop, round: Round) -> Text {
+  claim result == @broken_tie_words(drop, round)
+
+  loser = @election.roster.names[drop.loser]
+  "{@tie(drop.last_place, round)} Of these, the tie order names {loser} first."
 }
 
 // What each candidate received is the difference between this round and the next.

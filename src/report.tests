@@ -146,6 +146,17 @@ fn grid_by_hand(
   List.filled_by(columns[0].size, row => [columns[0][row].0] + columns.map(each => each[row].1))
 }
 
+// A report's lines about ties, each after the heading of its round.
+fn ties_among(lines: [Text]) -> Text {
+  var ties = "", heading = ""
+  for line in lines {
+    if line.starts_with("Round ") { heading = line }
+    if line.starts_with("Tie for last place") { ties.add("{heading}: {line}\n") }
+  }
+
+  ties
+}
+
 fn expect_report_by_hand(sample: Sample, withdrawn: [Candidate], tie_order: [Candidate]) {
   roster = Roster.parse(names_of(List<Candidate>.filled_by(sample.candidate_count, c => c)))
   rules = sample.causes.map(_ => Rules { overvote: :stop, max_skips: 1000 })
@@ -155,6 +166,7 @@ fn expect_report_by_hand(sample: Sample, withdrawn: [Candidate], tie_order: [Can
   lines = report.text().lines().map(line => line.words().list().join(" "))
   expect lines.filter(line => not line.is_empty()) == lines_by_hand(sample, withdrawn, tie_order)
   expect csv.rows(report.csv(), ',') == grid_by_hand(sample, withdrawn, tie_order)
+  expect report.ties() == ties_among(lines)
 }
 
 test "every line of the report matches a count by hand" (

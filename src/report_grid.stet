@@ -3,6 +3,26 @@ part of report
 
 pub fn Report.csv(self) -> Text { @grid().map(row => csv_line(row)).join("") }
 
+// The table has no place for ties, so this has a line for each. It's empty if there were none.
+pub fn Report.ties(self) -> Text {
+  claim every round in @rounds { @discloses_tie(result, round) }
+
+  var text = ""
+  for at, round in @rounds {
+    invariant every done in @rounds[..at] { @discloses_tie(text, done) }
+
+    notice = match round.decision {
+      :drop(drop) if drop.last_place.size > 1 => @tie_with_loser(drop, round)
+      :stop(:unbroken_tie(tied)) => @tie(tied, round)
+      else => continue
+    }
+
+    text.add("Round {at + 1}: {notice}\n")
+  }
+
+  text
+}
+
 fn Report.grid(self) -> List<List<Text>> {
   var rows: List<List<Text>> = [
     ["Candidate"] + List.filled_by(@rounds.size, at => "Round {at + 1}"),

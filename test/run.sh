@@ -69,6 +69,14 @@ do
   done
 done
 
+# A table isn't printed if its ties can't be disclosed. One with no ties needs no standard error.
+printf 'candidates: Ada, Ben\nAda\nBen\n' > tied
+expect_exit 3 sh -c '"$PROGRAM" count tied --tie-order Ada,Ben --csv 2> /dev/full'
+cmp out /dev/null
+expect_exit 0 sh -c '"$PROGRAM" count ballots --csv 2> /dev/full'
+expect_text out '(result),Cy is dropped,Ben wins'
+expect_exit 3 sh -c '"$PROGRAM" count ballots --csv > /dev/full'
+
 expect_exit 2 "$PROGRAM" count missing
 expect_text err 'no such file or folder'
 

@@ -90,6 +90,25 @@ def table_numbers(text):
     return [int(cell.replace(",", "")) for row in rows for cell in row[1::2]]
 
 
+def check_grid(options, standing, rounds):
+    """Python's reader finds the report's own names and numbers in the table from --csv."""
+    output = run("count", "tree", *options, "--csv").stdout.decode()
+    labels = [*standing, "(exhausted)", *[f"(exhausted: {cause})" for cause in CAUSES], "(total)"]
+    columns = [["Candidate", *labels, "(result)"]]
+    for text in rounds:
+        heading, *lines = text.splitlines()
+        count = 1 + next(at for at, line in enumerate(lines) if "(total)" in line)
+        shown = dict(re.split(r" {2,}", line.strip()) for line in lines[:count])
+        shown |= {f"(exhausted: {cause})": shown[cause] for cause in CAUSES}
+        cells = [shown.get(label, "").replace(",", "") for label in labels]
+        leader = max(zip(standing, cells), key=lambda pair: int(pair[1] or 0))[0]
+        drop = re.search(r"^  (.* is dropped)", text, re.MULTILINE)
+        columns.append([heading, *cells, drop[1] if drop else f"{leader} wins"])
+    rows = [list(row) for row in zip(*columns)]
+    assert list(csv.reader(io.StringIO(output), strict=True)) == rows, output
+    assert output == "".join(csv_row(row, "\n") for row in rows), output
+
+
 def check(files, records, overvote, max_skips, withdrawn):
     rules = ["--overvote", overvote] + ([] if max_skips is None else ["--max-skips", str(max_skips)])
     cast = sum(records.values())
@@ -102,6 +121,7 @@ def check(files, records, overvote, max_skips, withdrawn):
     for cells, copies in records.items():
         ballots[ballot(cells, overvote, max_skips)] += copies
     standing = [name for name in NAMES if name not in withdrawn]
+    check_grid(options, standing, rounds)
     duels = [tally(ballots, pair) for pair in combinations(standing, 2)]
     assert table_numbers(pairs) == [n for votes, causes in duels for n in [*votes, sum(causes)]]
 

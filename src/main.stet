@@ -131,6 +131,9 @@ fn count(file: cli.FileOrDash, options: CountOptions) {
     }
   }
 
+  // No table is printed until its ties have been disclosed.
+  claim before Stdout.write(_) { not options.csv or disclose_ties returned _ }
+
   packed = match read_ballots(file) {
     :listed(poll) => poll.pack().file
     :packed(bytes) => bytes
@@ -153,6 +156,10 @@ fn count(file: cli.FileOrDash, options: CountOptions) {
 
 // This fails where `io.print_error` wouldn't, so that no table is printed with a tie undisclosed.
 fn disclose_ties(report: Report) {
+  claim if succeeds {
+    any Report.ties(_) returned text { text.is_empty() or Stderr.write(text.bytes) returned :done }
+  }
+
   ties = report.ties()
   if not ties.is_empty() and Stderr.write(ties) is not :done {
     fail failure(:output_lost, "the ties for last place couldn't be written to standard error")

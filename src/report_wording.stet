@@ -90,3 +90,68 @@ spec fn Report.row_of_pair(self, a: Int, b: Int) -> List<[u8]> {
     decimal_with_commas(@election.tree.cast - for_a - for_b),
   ]
 }
+
+// The cells of the table from `--csv`. The first of each row is its label.
+spec fn Report.rows_of_grid(self) -> List<List<[u8]>> {
+  [@row_of_headings()] + @rows_of_candidates(@election.roster.size()) + @rows_after_candidates()
+}
+
+spec fn Report.rows_after_candidates(self) -> List<List<[u8]>> {
+  [["(exhausted)".bytes] + @rounds.map(round => signed_decimal(round.exhausted))]
+    + @rows_of_each_cause()
+    + [
+      ["(total)".bytes]
+        + @rounds.map(round => signed_decimal(decision.total(round.votes) + round.exhausted)),
+      ["(result)".bytes] + @rounds.map(round => @result_words(round.decision)),
+    ]
+}
+
+spec fn Report.row_of_headings(self) -> List<[u8]> {
+  ["Candidate".bytes]
+    + range_list(0, @rounds.size).map(at => "Round ".bytes + signed_decimal(at + 1))
+}
+
+// A row for each candidate before `end` who hasn't withdrawn, in the order of the list.
+spec fn Report.rows_of_candidates(self, end: Int) -> List<List<[u8]>> {
+  range_list(0, end).flat_map(candidate => {
+    if @stood(candidate) { [@row_of_candidate(candidate)] } else { [] }
+  })
+}
+
+spec fn Report.row_of_candidate(self, candidate: Int) -> List<[u8]> {
+  [@name(candidate)] + @rounds.map(round => {
+    if round.votes.get(candidate) is some(some(count)) { signed_decimal(count) } else { [] }
+  })
+}
+
+spec fn Report.rows_of_each_cause(self) -> List<List<[u8]>> {
+  if @election.rules is none { return [] }
+  [
+    ["(exhausted: blank)".bytes] + @cells_of_cause(0),
+    ["(exhausted: overvote)".bytes] + @cells_of_cause(1),
+    ["(exhausted: skipped ranks)".bytes] + @cells_of_cause(2),
+    ["(exhausted: out of choices)".bytes] + @cells_of_cause(3),
+  ]
+}
+
+spec fn Report.cells_of_cause(self, at: Int) -> List<[u8]> {
+  @rounds.map(round => {
+    if round.causes is some(counts) and counts.get(at) is some(count) {
+      signed_decimal(count)
+    } else {
+      []
+    }
+  })
+}
+
+spec fn Report.result_words(self, decided: Decision) -> [u8] {
+  if decided is :drop(drop) { return @name(drop.loser) + " is dropped" }
+  if decided is :stop(:winner(winner)) { @name(winner) + " wins" } else { "no winner" }
+}
+
+spec fn line_of(cells: [[u8]]) -> [u8] { cells.map(cell => written(cell)).join(",") + "\n" }
+
+spec fn written(cell: [u8]) -> [u8] {
+  if (every byte in cell { byte != ',' and byte != '"' }) { return cell }
+  "\"".bytes + cell.replace("\"", "\"\"") + "\""
+}

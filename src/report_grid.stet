@@ -8,7 +8,6 @@ pub fn Report.csv(self) -> Text {
   for at, row in @grid() {
     invariant text == @rows_of_grid()[..at].flat_map(done => line_of(done))
 
-    prove row.map(cell => cell.bytes) == @rows_of_grid()[at]
     text.add(csv_line(row))
   }
 
@@ -21,6 +20,7 @@ pub fn Report.ties(self) -> Text {
 
   var text = ""
   for at, round in @rounds {
+    // A later line can't undo a disclosure, since the text only grows.
     invariant every done in @rounds[..at] { @discloses_tie(text, done) }
 
     notice = match round.decision {

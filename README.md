@@ -39,6 +39,31 @@ In a tie for last place, **whoever comes first in `--tie-order` is dropped**. Th
 | 4 | The count stopped at a tie that the tie order doesn't cover |
 | 101 | One of the program's checks of its own work failed, which is a bug |
 
+## A table for a spreadsheet
+    tmp/ballot-tree count examples/library.txt --withdrawn Eli --tie-order Dee,Cy,Ben,Ada --csv > tmp/rounds.csv
+
+With `--csv`, `count` prints one table in place of the report:
+
+    Candidate,Round 1,Round 2,Round 3
+    Ada,8,8,8
+    Ben,6,7,10
+    Cy,3,5,
+    Dee,3,,
+    (exhausted),2,2,4
+    (total),22,22,22
+    (result),Dee is dropped,Cy is dropped,Ben wins
+
+- Each candidate who hasn't withdrawn has a row, whose cells are empty once they've been dropped.
+- For a loaded file, four rows follow `(exhausted)` and divide it by cause, from `(exhausted: blank)` to `(exhausted: out of choices)`.
+- `(result)` is `NAME is dropped`, `NAME wins` or `no winner`. A count that stops at a tie ends with `no winner` too, and still exits with 4.
+- The report's opening lines, its transfers and its head-to-head totals are left out.
+
+**Ties are disclosed on standard error,** and not in the table, so keep those lines with it:
+
+    Round 1: Tie for last place, with 3 votes each: Cy, Dee. Of these, the tie order names Dee first.
+
+The table is UTF-8, and each row ends with a line feed. Only a cell with a comma or a `"` is put in quotes, with each `"` doubled. Names are never altered, so a spreadsheet may take one that starts with `=`, `+`, `-` or `@` for a formula. If the names came from someone else, import the table as text.
+
 ## Supplying ballots
     # Comments and empty lines are ignored.
     ballots: 124
@@ -126,9 +151,14 @@ These include the code beneath them: rank and select, and the opening of branche
 - A head-to-head total is the number of the tree's ballots that rank one candidate above the other.
 
 **The report:**
-- For every tie for last place, it has the sentence that names all who are tied, with their votes. If the tie was broken, it also says whom the tie order names first. A count that exits with 0 or 4 has printed the whole report.
+- For every tie for last place, it has the sentence that names all who are tied, with their votes. If the tie was broken, it also says whom the tie order names first. A count that exits with 0 or 4 has printed the whole report, or with `--csv` the whole table.
 - If someone won, the report names them.
 - The rows that are made for a round's votes, and for the head-to-head totals, give each name and each cause its own numbers. That the right rows are printed under each heading is only tested.
+
+**The table from `--csv`:**
+- It has just the rows described above, in order, each with a label and one cell for every round. A cell has that round's own number or result, from the same count that the report is made from.
+- Each cell is written as it is, or in quotes by the rule above. That a CSV reader then gets the same cells back is only tested.
+- Nothing is printed until the report's sentence on each tie has been written to standard error. The round's number before that sentence is only tested.
 
 **Reading a list:**
 - If the reader accepts some lines that follow the candidates, each of them is empty, a comment as described above, or a valid ranking, and it has collected just the ballots that they stand for, whether it read them quickly or slowly. No two rankings are collected as the same one.
@@ -151,5 +181,6 @@ In each transfer, the count also checks that it hands on no more ballots than th
 - Reading the total and the line of candidates, with its rule on quotes, dealing a file's pieces out to the cores and joining their ballots, reading a pipe, and passing the options on.
 - Splitting records into rows and cells, reading their headings and `--names`, noticing a missing last line feed, refusing a file that's given twice, and keeping the rules in a loaded file. The splitting is compared with a plain version on every short text, and generated records are cut at every byte. A reading in Python checks the built program's report on five million rows.
 - The rest of the report: its heading, its transfers, and how the rows become tables. Every line is compared with a count that reads every ballot in every round. A second recount, in Python, checks the built program's report on five million ballots.
+- Reading the table from `--csv` back, with every short name made of commas, quotes and spaces. Python's reader also finds the report's own names and numbers in the table of five million rows.
 - Refusing a file that changes while it's read. That goes by its size and the time that it was last written.
 - Error messages, exit codes, and saving a packed file safely.

@@ -133,6 +133,7 @@ fn count(file: cli.FileOrDash, options: CountOptions) {
 
   // No table is printed until its ties have been disclosed.
   claim before Stdout.write(_) { not options.csv or disclose_ties returned _ }
+  claim never uses Stdout except [io.with_stdout]
 
   packed = match read_ballots(file) {
     :listed(poll) => poll.pack().file

@@ -134,26 +134,32 @@ The last row is the worst kind of input, since its ballots share almost nothing.
 - Until the tree is built, a line that ranks more than a few candidates takes 4 bytes of memory or more, even if it repeats another. Repeats of a short ranking take none.
 
 ## What's proved
-The proofs cover every input, for runs that finish. A few short files say what they mean: src/ballot_text_meaning.stet for a line of a list, the ends of src/records.stet and src/rules.stet for a row of records, src/tree_meaning.stet for the ballots in a tree, and src/lots.stet for a count. The lemmas are in src/proofs/.
+Reading ballots, counting a tree and wording the result each have their own proofs, which cover every input, for runs that finish. **No proof covers the whole way from your file to the report.** That the tree holds the ballots that were read is checked on every run. That the right names and options reach each step, and that valid input is accepted, are only tested.
+
+A few short files say what the proofs mean: src/ballot_text_meaning.stet for a line of a list, the ends of src/records.stet and src/rules.stet for a row of records, src/tree_meaning.stet for the ballots in a tree, and src/lots.stet for a count. The lemmas are in src/proofs/.
 
 **The count,** for any tree, withdrawals and tie order:
 - In every round, a candidate's votes are just the tree's ballots that have them as their highest remaining choice. The exhausted ballots are just those that rank nobody who's standing. Together they equal the ballots cast.
 - In every round of a loaded file, each cause has just the exhausted ballots that the tree gives that cause, and the four add up to the exhausted ballots.
-- A pile's votes are the sum of its branches' ballots. For a tree that has passed the check below, no transfer takes a vote from a candidate who's still standing.
-- A candidate wins exactly when they have more than half of the votes in a round.
+- No transfer takes a vote from a candidate who's still standing, in a tree that has passed the check below.
+- A candidate wins exactly when they have more than half of the ballots that aren't exhausted.
 - Otherwise one with the fewest votes is dropped. If several have the fewest, the round records them all, and drops the one who comes first in the tie order. The count only stops without a winner if nobody has a vote, or if the tie order leaves out someone in such a tie.
 - Everyone who hasn't withdrawn stands in the first round, and stays until they're dropped. A withdrawn or dropped candidate has no votes in any later round, and can't win.
 
-These include the code beneath them: rank and select, and the opening of branches on all cores.
+These proofs include the bit-level code that finds and moves branches, on all cores.
 
 **The check of a packed file,** which every count goes through:
-- A file is only accepted if its checksum is right, no branch hands on more ballots than it holds, and every ballot ranks only real candidates, once each. In a loaded file it may then give a cause, and nothing follows that. The checksum catches accidents, and not tampering.
+- A file is only accepted if its checksum is right, no branch hands on more ballots than it holds, and every ballot ranks only real candidates, once each. The checksum catches accidents, and not tampering.
+- In a loaded file, a ballot has at most one cause stored, and no choice comes after it.
 - A head-to-head total is the number of the tree's ballots that rank one candidate above the other.
 
 **The report:**
-- For every tie for last place, it has the sentence that names all who are tied, with their votes. If the tie was broken, it also says whom the tie order names first. A count that exits with 0 or 4 has printed the whole report, or with `--csv` the whole table.
+- Whenever a tie for last place has to be broken, the report names all who are tied, with their votes. If the tie order breaks it, the report says whom that names first.
 - If someone won, the report names them.
-- The rows that are made for a round's votes, and for the head-to-head totals, give each name and each cause its own numbers. That the right rows are printed under each heading is only tested.
+- In a round's votes and in the head-to-head totals, each name and each cause is paired with its own numbers.
+- A count that exits with 0 or 4 has printed the whole report, or with `--csv` the whole table.
+
+That those rows are then printed, and that they and the ties come under the right heading, is only tested.
 
 **The table from `--csv`:**
 - It has just the rows described above, in order, each with a label and one cell for every round. A cell has that round's own number or result, from the same count that the report is made from.
@@ -161,9 +167,11 @@ These include the code beneath them: rank and select, and the opening of branche
 - Nothing is printed until the report's sentence on each tie has been written to standard error. The round's number before that sentence is only tested.
 
 **Reading a list:**
-- If the reader accepts some lines that follow the candidates, each of them is empty, a comment as described above, or a valid ranking, and it has collected just the ballots that they stand for, whether it read them quickly or slowly. No two rankings are collected as the same one.
-- If a list states its total, and the reader accepts it both whole and cut at some byte after the line of candidates, it has collected the same ballots from each. That's for one reader, so joining the cores' shares is only tested, as are cuts in the earlier lines.
-- Wherever a file is cut for the cores, a piece has just the lines that start in it, and neighboring pieces leave no gap. That supposes that the file doesn't change meanwhile.
+- A line after the candidates is only accepted if it's empty, a comment or a valid ranking. Just the ballots that those lines stand for are collected, and two different rankings are never taken for the same one.
+- If a list with a total is accepted, a copy that's cut short after the line of candidates is either refused or gives the same ballots. Earlier cuts, and cuts in a file that several cores read, aren't proved.
+- When a large file is divided among the cores, each line falls in just one piece, as long as the file doesn't change meanwhile. That every piece is then read once, and its ballots added to the rest, is only tested.
+
+**In these proofs, only a line feed ends a line.** So ballots that have just a CR between them can be read as one ballot, or as part of a comment, with no warning. Stating the total catches that.
 
 **Loading a row of records,** once it has been split into cells and the ranks' columns are known:
 - It's only accepted if it has as many cells as the headings, and every rank is valid. Then just one ballot is collected, with the choices before its stop and the cause that the rules above give. That every row gets this far, once, is only tested.
@@ -171,16 +179,19 @@ These include the code beneath them: rank and select, and the opening of branche
 - With `--ballots`, records are only accepted if just that many ballots were collected.
 
 ## What's checked as it runs
-**That the tree holds just the ballots that were read isn't proved,** since the storing, the sorting and the building aren't. Instead, a fingerprint of the ballots is worked out as they're collected, and again from the tree's bytes. If the two differ, or the numbers cast do, the program stops before it saves or counts anything. The first is proved to cover each ballot that was collected, and the second is only tested. Other ballots could have the same fingerprint by a rare chance, and the check wouldn't notice if a whole part of the file were left out. This takes about 5% of the time to pack, and up to 10% if every ballot is long.
+**That the tree holds just the ballots that were read isn't proved,** since the storing, the sorting and the building aren't. Instead, a fingerprint of the ballots is worked out as they're collected, and again from the tree's bytes. If the two differ, or the numbers cast do, the program stops before it saves or counts anything. The first fingerprint is proved to cover each ballot that was collected, and the second is only tested.
+
+Other ballots could have the same fingerprint by a rare chance. The check doesn't cover the candidates' names, or any part of the input that was never read. It takes about 5% of the time to pack, and up to 10% if every ballot is long.
 
 In each transfer, the count also checks that it hands on no more ballots than the dropped candidate held.
 
 ## What's only tested
 - That valid lists, records and packed files are accepted, and that the program finishes without a crash.
 - The sorting and the building, which are compared byte for byte with a plain version. So is how a packed file's arrays are laid out.
+- Keeping the candidates' names in a packed file, in their order.
 - Reading the total and the line of candidates, with its rule on quotes, dealing a file's pieces out to the cores and joining their ballots, reading a pipe, and passing the options on.
 - Splitting records into rows and cells, reading their headings and `--names`, noticing a missing last line feed, refusing a file that's given twice, and keeping the rules in a loaded file. The splitting is compared with a plain version on every short text, and generated records are cut at every byte. A reading in Python checks the built program's report on five million rows.
-- The rest of the report: its heading, its transfers, and how the rows become tables. Every line is compared with a count that reads every ballot in every round. A second recount, in Python, checks the built program's report on five million ballots.
+- The rest of the report: its heading, its transfers, the numbers in the winner's sentence, and how the rows become tables. Every line is compared with a count that reads every ballot in every round. A second recount, in Python, checks the built program's report on five million ballots.
 - Reading the table from `--csv` back, with every short name made of commas, quotes and spaces. Python's reader also finds the report's own names and numbers in the table of five million rows.
 - Refusing a file that changes while it's read. That goes by its size and the time that it was last written.
 - Error messages, exit codes, and saving a packed file safely.

@@ -38,3 +38,42 @@ These follow README.md and NOTES.md, or neither rules them out, but each could h
 - A list and records with totals, cut at every byte. A packed file cut at every byte, with each bit flipped, doubled, and damaged at random about 3,000 times.
 - A list that's added to, cut, rewritten or replaced during a count, and records that are replaced while they wait. The same records twice by another path or by standard input, two files joined, and an input named as `-o`.
 - A closed or full standard output or error, 2^63 - 1 ballots and one more, no ballots, everyone withdrawn, a line of 180 MB, 3 million equal rankings of 40, 20,000 ranks, and 10,000 files. None took over 3 s.
+
+## 2027-01-09, a second review, of commit 18f8713
+The code is the same as above, so those two bugs still stand. Two more were found, and both need unusual use. Every count of a valid file that stayed unchanged was right.
+
+### Bugs
+**3. A list that changes during the count isn't refused if it's standard input and a line has been read from it already. The loser can win.**
+
+    { echo Mayor; echo 'candidates: Ada, Ben'; yes Ada | head -n 40000000; yes Ben | head -n 60000000; } > list
+    { read title; tmp/main count -; } < list & sleep 0.05; : > list; wait
+
+That's a script that skips a title, while the list is being exported again. The list is only this long to make the timing easy.
+- Right: exit with 2 and count nothing, as `count - < list` does. NOTES.md's rule 7 says that a file that changes while it's read is refused whole, and README.md's only exception is a change that keeps the size and the time.
+- Seen, in three runs of three: it counts 5 to 7 million of the 100 million ballots, says `Winner: Ada`, exits with 0, and gives no warning. `count - <> list` does the same, and after `read title`, `pack -` saves the part that it read.
+- A stated total catches a cut, but not a rewrite. With `ballots: 100000000` added, the count was paused, and a list with the same ballots, Ben's first, was copied over the file. Both lists elect Ben with 60,000,000, but the report said `Winner: Ada, with 58,519,030`.
+
+**4. Two Turkish names that differ only in case are both accepted.** This is minor, since the user listed both, and the report shows both.
+
+    printf 'candidates: YILMAZ, Yılmaz, Ben\n2: YILMAZ\n3: Yılmaz\n4: Ben\n' | tmp/main count -
+
+- Right: exit with 1, as for `YILMAZ, Yilmaz`. NOTES.md says that two names can't differ only in case, and the capital of `ı` is `I`.
+- Seen: Yılmaz's 5 of the 9 votes are split, and it says `Winner: Ben` and exits with 0. `load` accepts the pair in `--names` too.
+
+### For the owner to decide
+All of these were tried.
+- **Names that look the same are two candidates** if one has a no-break space or a zero-width space. With `Jo Li` written both ways in the example of bug 4, the report has two rows that read `Jo Li`, and Ben wins. That could come of making the list of names from the records. Should such a pair be refused?
+- **`load` accepts ranks with repeated headings,** as two contests side by side would have. With `Id,Choice 1,Choice 2,Choice 1,Choice 2`, a name that's in both, such as `Write-in`, carries over from the second contest as a later choice. It changed the winner of a small count, and `--ballots` can't catch it.
+- **A spreadsheet's trailing `,,` rows, and a row such as `Total,,`, load as blank ballots.** That raises the ballots cast, unless `--ballots` is given.
+- **A comment that lacks its line feed swallows a line when lists are joined.** After `cat`, `# end of box 1500: Ben` loses 500 ballots, unless the total is stated.
+- **Bug 1 can hide the total itself.** In `# Mayor\rballots: 3\n`, the total is taken for part of the comment, and isn't checked. So a stated total doesn't always catch a lone CR, though README.md says that it does.
+- **If a rule or a total is given twice, the last one counts.** `--ballots 9 --ballots 3` accepts 3 ballots, and `--max-skips 0 --max-skips 5` means 5.
+- **Very many names cost memory as well as time.** A report with 10,000 withdrawn names takes 770 MB. `--csv` with 3,000 tied write-ins takes 10 s and 2.3 GB. With 65,536 names, a list packs in 0.1 s, but checking its 700 KB packed file was stopped unfinished after 30 s.
+
+### What else was tried, with no fault found
+- About 750 random lists of 2 to 6 MB, which is enough for several cores to read them. They had 1 to 65,536 candidates, up to 300 ranks, long names, odd lines and comments of a megabyte, and ran on 1 to 9 cores. Each packed to the same bytes from a file and a pipe. With up to 4,096 candidates, each table matched a separate count in Python. 114 reports were the same under Valgrind, which has no AVX-512.
+- 79,000 altered packed files whose checksums were made right again. Each was counted or refused, and none crashed.
+- About 750 failed reads, writes, opens, syncs and renames, by `strace`, and also a limit on file size, a kill during a save, and 16 saves to one file at once. No run exited with 0 and a wrong answer, and the saved file was always the old one or a whole new one.
+- `-o` as a hard link, a dangling or looping link, a folder, a named pipe, or a descriptor that's open on the input. Input from a terminal, a socket, and a pipe that doesn't block, the last two a byte at a time. UTF-16, gzip and semicolons, and many odd ways to write the options.
+- Rule 13, against a build of b58c6ff, from before `load`: the same packed bytes and reports for 1 to 70 candidates, in about the same time.
+- A list of 4.5 GB, with 200 million ballots, which packs in 2 s, and a bad line or an unclosed quote among 20 million.

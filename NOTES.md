@@ -1,7 +1,7 @@
 # Notes
 
 ## Open questions
-- **Should the table from `--csv` show ties too?** The ticket gives it no place for them, but rule 3 says that a tie is disclosed. So the table is just as the ticket has it, and the report's sentence on each tie goes to standard error. Someone who is only handed the saved table won't see those. A `(tie)` row would reach them.
+None.
 
 ## Rules that must always hold
 1. No ballot is lost or counted twice: in every round, the candidates' votes plus the exhausted ballots equal the ballots cast.
@@ -23,7 +23,7 @@
 ## Other rules
 - Of those who are tied for last place, the one who is named first in the tie order is dropped, and the report says so.
 - A tie for last place that the tie order doesn't cover stops the count. The program prints the rounds up to the tie, names no winner, and asks for an order. With `--csv`, that round's result is `no winner`.
-- With `--csv`, the ties are written to standard error first. If they can't be, no table is printed, and the exit code is 3.
+- With `--csv`, the ties are written to standard error first, and aren't in the table. If they can't be, no table is printed, and the exit code is 3.
 - The count ends as soon as a candidate has more than half of the ballots that aren't exhausted.
 - In a list, a skipped rank is passed over, and a candidate who is ranked twice keeps the higher rank. Two candidates can't share a rank, so whoever supplies a list has to apply the local rule on overvotes first.
 - One candidate is dropped in each round, even if several have no votes.

@@ -873,3 +873,20 @@ test "so is one that stops the count, and the table ends there with no winner" w
       == CommandResult { exit_code: 4, stdout, stderr }
   })
 }
+
+test "saving doesn't replace records, another list or a picture" with scenarios {
+  (command, name) = each(
+    ("load --names names.txt --ranks Choice -o p1.csv p2.csv", "p1.csv"),
+    ("pack -o a.txt library", "a.txt"),
+    ("pack - -o scan.png", "scan.png"),
+  )
+
+  with_records(() => {
+    write_file("a.txt", "candidates: Ada\nAda\n")
+    write_file("scan.png", concat([[0x89], "PNG\r\n\u{1a}\n"]))
+    before = read_file_bytes(name)
+    expect run_command(command, input: library)
+      == refused(2, "\"{name}\": --out would replace a file that isn't a packed file")
+    expect read_file_bytes(name) == before
+  })
+}

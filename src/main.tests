@@ -890,3 +890,50 @@ test "saving doesn't replace records, another list or a picture" with scenarios 
     expect read_file_bytes(name) == before
   })
 }
+
+table Saving     | command: Str {
+  pack_list      | "pack library"
+  pack_packed    | "pack tree"
+  pack_from_pipe | "pack -"
+  load           | "load p1.csv p2.csv --names names.txt --ranks Choice"
+}
+
+type Opening = Int where 0 <= it <= 9
+
+test "whatever is saved, and whatever the file holds, only an empty or packed one is replaced" (
+  saving: Saving,
+  is_loaded: Bool,
+  kept: Opening,
+  rest: List<u8>,
+) with scenarios {
+  with_records(() => {
+    signatures = ["{load_both} -o tree", "pack library -o tree"].map(command => {
+      expect run_command(command).exit_code == 0
+      copy (read_file_bytes("tree") else panic("it was saved"))[..8]
+    })
+
+    before = concat([signatures[Int(not is_loaded)].first_items(kept), rest])
+    write_file("out", before)
+    result = run_command("{saving.command} -o out", input: library)
+    if before.is_empty() or signatures.any(signature => before.starts_with(signature)) {
+      expect result.exit_code == 0
+      expect result == run_command("{saving.command} -o new", input: library)
+      expect read_file_bytes("out") == read_file_bytes("new")
+    } else {
+      expect result.exit_code == 2 and result.stderr.contains("\"out\"")
+      expect read_file_bytes("out") == before
+    }
+  })
+}
+
+test "nor is a file replaced that someone else writes while the ballots are read" with scenarios {
+  with_tool(() => {
+    if each(true, false) { expect run_command("pack library -o out").exit_code == 0 }
+    process = start_command("pack - -o out")
+    process.type_bytes(library)
+    expect process.wait_for_exit(1s) is none
+    write_file("out", precinct_2)
+    process.close_input()
+    expect process.wait_for_exit(1m) == 2 and read_file_bytes("out") == copy precinct_2.bytes
+  })
+}

@@ -19,6 +19,7 @@ None.
 13. Lists and older packed files give the same reports and packed bytes as they did before `load` was added, as quickly.
 14. Every number in the table from `--csv` is the one that the report gives for the same ballots and options.
 15. A CSV reader gets the same number of cells in every row of that table, and each name exactly as it was given.
+16. Saving never destroys anything but an earlier packed file.
 
 ## Other rules
 - Of those who are tied for last place, the one who is named first in the tie order is dropped, and the report says so.
@@ -38,7 +39,8 @@ None.
 - `--withdrawn` and `--tie-order` may be repeated, and their lists are joined. Naming someone twice in either is refused. A value that is one whole name, apart from spaces around it, means that candidate, even if its parts are names too.
 - A list with a total and no line of candidates is refused for lacking that line, whatever its total and its last byte.
 - There can be at most 2^63 - 1 ballots.
-- `pack` and `load` never save over a file that they're reading. A pipe could come from any file, so then `--out` has to be new, empty or a packed file.
+- `pack` and `load` never save over a file that they're reading, even a packed one, unless it reaches them as a stream, such as a pipe.
+- A packed file's signature is its first 8 bytes, with a version that this program knows. A file that can't be read isn't replaced, unless it's empty. The rule on `-o` also covers a file that `/dev/stdout` leads to, even by `>>`.
 - A packed file doesn't keep the ballots' order, the comments, or whether a total was stated.
 - Skipped ranks before a ballot's first mark count toward `--max-skips`, and those after its last mark stop nothing. If an overvote follows too many skipped ranks, the cause is `skipped ranks`.
 - A ballot whose only marks are overvotes that were passed over is `out of choices`, and not `blank`.
@@ -46,5 +48,5 @@ None.
 - In records, a quote is ordinary text unless it starts its cell. A space after a closing quote is text, and a line of spaces is a row.
 - Headings are matched and compared exactly, with their case and spaces. They have to be UTF-8, and can't hold a CR that has no LF after it, since a file whose lines end that way would be all headings. What's in an ignored cell isn't checked.
 - A file of records with no headings is refused. One with just its headings has no ballots.
-- `load` looks for missing files, repeats and an `-o` that's an input before it reads anything. It also refuses a file that changes while it waits its turn. A bad row is reported before a wrong total or a missing line feed.
+- `load` looks for missing files, repeats and an `-o` that it mustn't replace before it reads anything. It also refuses a file that changes while it waits its turn. A bad row is reported before a wrong total or a missing line feed.
 - In the table from `--csv`, a name is left as it is even if it looks like a formula, a number or a row's label, such as `(total)`.

@@ -30,11 +30,13 @@ Build it with `stet build -o tmp/ballot-tree`, and then:
 
 In a tie for last place, **whoever comes first in `--tie-order` is dropped**. The order has to name everyone in the tie. If it doesn't, the count stops there and says who is tied.
 
+**`-o` only replaces an empty file or a packed one,** which may be damaged if it still has its whole signature. Any other file is left as it is, and so is an input. A device or a pipe is simply written to.
+
 | Exit code | Meaning |
 |-|-|
 | 0 | Done |
 | 1 | The ballots, the records, their names or the packed file are invalid, and nothing was counted or saved |
-| 2 | An option is wrong, or the input can't be read, or changed while it was being read, or is given twice, or would be replaced by `-o` |
+| 2 | An option is wrong, or the input can't be read, or changed while it was being read, or is given twice, or `-o` names a file that mustn't be replaced |
 | 3 | The output couldn't be written |
 | 4 | The count stopped at a tie that the tie order doesn't cover |
 | 101 | One of the program's checks of its own work failed, which is a bug |
@@ -177,6 +179,8 @@ That those rows are then printed, and that they and the ties come under the righ
 - It's only accepted if it has as many cells as the headings, and every rank is valid. Then just one ballot is collected, with the choices before its stop and the cause that the rules above give. That every row gets this far, once, is only tested.
 - A count finds that same cause on the ballot, whoever is standing. Further ranks after a stop change neither its choices nor its cause.
 - With `--ballots`, records are only accepted if just that many ballots were collected.
+
+**Saving:** no file is written unless the latest check of that file has passed. That the check passes just the right files, and is made again once the ballots have been read, is only tested. It can't see a file that's put there during the save itself.
 
 ## What's checked as it runs
 **That the tree holds just the ballots that were read isn't proved,** since the storing, the sorting and the building aren't. Instead, a fingerprint of the ballots is worked out as they're collected, and again from the tree's bytes. If the two differ, or the numbers cast do, the program stops before it saves or counts anything. The first fingerprint is proved to cover each ballot that was collected, and the second is only tested.

@@ -42,8 +42,14 @@ pub type Election {
 // No UTF-8 text starts with this byte, so it's enough to tell a packed file from a list of ballots.
 pub const first_packed_byte: u8 = 0x89
 
-const signature: [u8; 8] = [first_packed_byte, 'B', 'A', 'L', 'L', 'O', 'T', 1]
-const loaded_signature: [u8; 8] = [first_packed_byte, 'B', 'A', 'L', 'L', 'O', 'T', 2]
+pub const signature_size = 8
+
+const signature: [u8; signature_size] = [first_packed_byte, 'B', 'A', 'L', 'L', 'O', 'T', 1]
+const loaded_signature: [u8; signature_size] = [first_packed_byte, 'B', 'A', 'L', 'L', 'O', 'T', 2]
+
+pub fn has_signature(file: [u8]) -> Bool {
+  file.starts_with(signature) or file.starts_with(loaded_signature)
+}
 
 pub table Unreadable | message: LogLine {
   other_format       | "this isn't a packed file that this version can read"
@@ -85,8 +91,8 @@ pub fn Election.unpack(file: [u8], with_totals: Bool = false) -> Election {
     file.size >= 8 and file.load_le64(file.size - 8) == xxh.xxh64(file[..file.size - 8])
   }
 
+  if not has_signature(file) { fail Unreadable.other_format }
   is_loaded = file.starts_with(loaded_signature)
-  if not (is_loaded or file.starts_with(signature)) { fail Unreadable.other_format }
   end = file.size - 8
   if end < signature.size { fail Unreadable.damaged }
 

@@ -11,6 +11,13 @@ import ./report { Report }
 import ./roster { Roster }
 import ./rules { OvervoteRule, Rules, SkipCount }
 
+// No file is written unless the latest look at it found nothing to lose.
+claim never uses files except [files.read, io.save_or_print]
+
+claim before io.save_or_print(target, _) {
+  target is some(out) and last is_replaceable(out) returned true
+}
+
 // Rechecks a ranked-choice count.
 type Command =
   | count(ballots: cli.FileOrDash, CountOptions)  // print the rounds and the head-to-head totals
@@ -78,24 +85,32 @@ fn failure(status: Status, take message: LogLine) -> Failure { Failure { status,
 // Returns none for standard input that has to be read in order.
 fn open_ballots(file: cli.FileOrDash, out: Path?) -> io.File? {
   opened = if file.path() is some(path) { some(io.open(path)) } else { io.open_stdin() }
-  if out is some(target) { check_out(target, opened?.stat(), "the ballots") }
+  if out is some(target) {
+    if opened is some(source) { check_not_input(target, source.stat(), "the ballots") }
+    check_replaceable(target)
+  }
+
   opened
 }
 
-// Refuses to save where an input is, or might be. A stream could have come from any file.
-fn check_out(out: Path, source: io.Stat?, what: LogLine) {
-  existing = io.stat(out) else return
-  if source is some(stat) and stat.is_same_file(existing) {
-    fail failure(:bad_usage, "--out would replace {what}")
-  }
-
-  if source?.kind != :file and existing.kind == :file and might_be_input(out) {
-    fail failure(:bad_usage, "--out isn't a packed file, and {what} might be coming from it")
+fn check_not_input(out: Path, source: io.Stat, what: LogLine) {
+  if io.stat(out) is some(existing) and existing.is_same_file(source) {
+    fail failure(:bad_usage, "{out.display()}: --out would replace {what}")
   }
 }
 
-fn might_be_input(path: Path) -> Bool {
-  io.open(path).read_exact(0, 1) is some(start) and start[0] != election.first_packed_byte
+fn check_replaceable(out: Path) {
+  if not (is_replaceable(out) catch e { fail failure(:bad_usage, "{e}") }) {
+    fail failure(:bad_usage, "{out.display()}: --out would replace a file that isn't a packed file")
+  }
+}
+
+// A device or a pipe is only written to, so it has nothing to lose.
+fn is_replaceable(path: Path) -> Bool {
+  existing = io.stat(path) else return true
+  if existing.kind != :file or existing.size == 0 { return true }
+  io.open(path).read_exact(0, election.signature_size) is some(start)
+    and election.has_signature(start)
 }
 
 fn read_ballots(file: cli.FileOrDash, out: Path? = none) -> Ballots {
@@ -190,6 +205,7 @@ fn load(files: [cli.File], options: LoadOptions) {
     }
   }
 
+  check_replaceable(out)
   roster = read_names(options.names, names_stat)
   rules = Rules { overvote: options.overvote, max_skips: options.max_skips }
   var loader = Loader(roster, rules, options.ranks)
@@ -202,7 +218,7 @@ fn load(files: [cli.File], options: LoadOptions) {
 fn look_at(file: cli.File, out: Path) -> io.Stat {
   {
     stat = io.stat(file.path()) else fail io.error(file.path(), :missing)
-    check_out(out, stat, "the input {file.text()}")
+    check_not_input(out, stat, "the input {file.text()}")
     stat
   } catch io.Error(error) {
     fail failure(:bad_usage, "{error}")
@@ -235,6 +251,8 @@ fn bad_row(file: cli.File, row: BadRow) -> Failure {
 }
 
 fn save(packed: Packed, out: Path) {
+  // Something may have been put there while the ballots were read.
+  check_replaceable(out)
   io.save_or_print(out, add => add(packed.file)) catch e { fail failure(:output_lost, "{e}") }
   ballots = packed.cast.with_noun("ballot")
   nodes = packed.node_count.with_noun("node")

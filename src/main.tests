@@ -159,7 +159,8 @@ test "a damaged packed file isn't counted" with scenarios {
 
 test "packing never replaces the ballots, and saves nothing from bad ones" with scenarios {
   with_tool(() => {
-    expect run_command("pack library -o ./library") == refused(2, "--out would replace the ballots")
+    expect run_command("pack library -o ./library")
+      == refused(2, "\"./library\": --out would replace the ballots")
     expect run_command("pack - -o tree", input: "candidates: A\nB").exit_code == 1
     expect read_file_bytes("tree") is none
     expect run_command("pack library -o missing/tree").exit_code == 3
@@ -628,7 +629,7 @@ test "records can't be given twice, and no input can be replaced" with scenarios
     name = each("p1.csv", "p2.csv", "names.txt")
     before = read_file_bytes(name)
     expect run_command("{load_both} -o ./{name}")
-      == refused(2, "--out would replace the input {name}")
+      == refused(2, "\"./{name}\": --out would replace the input {name}")
     expect read_file_bytes(name) == before
   })
 }

@@ -146,7 +146,7 @@ def check_paths(path):
     for alias in ["soft_link", "hard_link", os.path.abspath(path)]:
         assert b"given twice" in load(path, alias, "-o", "new", exit_code=2).stderr
         assert b"would replace" in load(path, "-o", alias, exit_code=2).stderr
-    assert b"might be" in load("/dev/stdin", "-o", path, input=text, exit_code=2).stderr
+    assert b"isn't a packed file" in load("/dev/stdin", "-o", path, input=text, exit_code=2).stderr
     assert contents(path) == text and not os.path.exists("new")
 
     load(path, "-o", "from_file")

@@ -69,6 +69,17 @@ do
   done
 done
 
+# Nor is a file lost that isn't an input, even through a link or standard output. A device is saved
+# to as usual.
+for name in list soft_link hard_link '/dev/stdout 1<> list'; do
+  expect_exit 2 sh -c '"$PROGRAM" pack ballots -o '"$name"
+  cmp list original
+done
+
+expect_exit 0 "$PROGRAM" pack ballots -o /dev/null
+expect_exit 0 "$PROGRAM" pack ballots -o /dev/stdout
+cmp out tree
+
 # A table isn't printed if its ties can't be disclosed. One with no ties needs no standard error.
 printf 'candidates: Ada, Ben\nAda\nBen\n' > tied
 expect_exit 3 sh -c '"$PROGRAM" count tied --tie-order Ada,Ben --csv 2> /dev/full'

@@ -938,3 +938,37 @@ test "nor is a file replaced that someone else writes while the ballots are read
     expect process.wait_for_exit(1m) == 2 and read_file_bytes("out") == copy precinct_2.bytes
   })
 }
+
+test "ranks that are out of order, or from two contests, are refused" with scenarios {
+  (records, problem) = each(
+    (
+      "Id,2027 Choice 1,2027 Choice 10,2027 Choice 2\n1,Ada,,\n2,Ada,,\n3,Ben,,\n4,Ben,,\n5,Cy,Ada,Ben\n",
+      `the ranks' numbers go down, from "2027 Choice 10" to "2027 Choice 2"`,
+    ),
+    (
+      "Id,First Choice,Second Choice,First Choice,Second Choice\n1,Ada,,,\n2,Cy,,Ben,\n",
+      `two ranks have the heading "First Choice"`,
+    ),
+  )
+
+  with_tool(() => {
+    write_file("n.txt", "Ada\nBen\nCy\n")
+    write_file("p.csv", records)
+    expect run_command("load p.csv --names n.txt --ranks Choice -o a.tree")
+      == refused(1, "\"p.csv\": line 1: {problem}")
+    expect read_file_bytes("a.tree") is none
+  })
+}
+
+test "a load lists its ranks once, so that a column that's left out can be seen" with scenarios {
+  with_tool(() => {
+    write_file("n.txt", "Ada\nBen\nCy\n")
+    write_file("p1.csv", "Id,Choice 1,Choice 2,Choice 10\n1,Ben,,\n2,Ben,Ada,\n")
+    write_file("p2.csv", "Id,Choice 1,Choice 2,choice 3,Choice 10\n3,Ada,,,\n")
+    loaded = run_command("load p1.csv p2.csv --names n.txt --ranks Choice --ballots 3 -o a.tree")
+    packed = run_command("pack a.tree -o again").stderr
+    expect loaded == CommandResult {
+      stderr: "{packed}Check the ranks, highest first:\n  Choice 1\n  Choice 2\n  Choice 10\n",
+    }
+  })
+}

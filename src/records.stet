@@ -18,6 +18,8 @@ pub type Problem =
   | no_headings
   | return_in_heading
   | too_few_ranks(Text)
+  | repeated_rank(Text)
+  | ranks_go_down(from: Text, to: Text)
   | other_ranks
   | unclosed_quote
   | text_after_quote
@@ -32,6 +34,8 @@ Problem is Shown {
       :no_headings => "expected a row of headings"
       :return_in_heading => "a heading has a stray CR, but lines have to end with LF or CR LF"
       :too_few_ranks(text) => "expected at least two headings that contain {text}"
+      :repeated_rank(heading) => "two ranks have the heading {heading}"
+      :ranks_go_down(from, to) => "the ranks' numbers go down, from {from} to {to}"
       :other_ranks => "the ranks don't have the first file's headings, in the same order"
       :unclosed_quote => "a quote isn't closed"
       :text_after_quote => "there's text after a closing quote"

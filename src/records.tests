@@ -125,3 +125,49 @@ test "cut at any byte, records with a total are refused or have the same ballots
     expect found.ballots() == expected
   }
 }
+
+// These are in order of their values, which isn't the order of their text.
+table Number | digits: Str {
+  zero       | "0"
+  two        | "2"
+  ten        | "10"
+  huge       | "99999999999999999999"
+  huger      | "100000000000000000000"
+}
+
+type Numbers = List<Number> where it.size <= 3
+type ZeroCount = Int where 0 <= it <= 2
+data Heading { numbers: Numbers, zeros: ZeroCount }
+type FewHeadings = List<Heading> where it.size <= 3
+
+fn Heading.text(self) -> Text {
+  @numbers.map(number => "{"0".repeat(@zeros)}{number.digits}").join(".") + " Choice ٣"
+}
+
+fn Heading.goes_down_to(self, next: Heading) -> Bool {
+  shared = min(@numbers.size, next.numbers.size)
+  @numbers[..shared].map(number => Int(number)) > next.numbers[..shared].map(number => Int(number))
+}
+
+test "ranks are accepted just if none is repeated, and their numbers never go down" (
+  first: Heading,
+  second: Heading,
+  others: FewHeadings,
+) {
+  ranks = [first, second] + others
+  headings = ranks.map(rank => rank.text())
+  var faults = List<Problem>()
+  for at in 1..ranks.size {
+    if headings[..at].has(headings[at]) { faults.push(:repeated_rank(headings[at])) }
+    if ranks[at - 1].goes_down_to(ranks[at]) {
+      faults.push(:ranks_go_down(from: headings[at - 1], to: headings[at]))
+    }
+  }
+
+  _ = load([headings.join(",Note 5,")]) catch BadRow(row) {
+    expect faults.has(row.problem)
+    return
+  }
+
+  expect faults == []
+}

@@ -47,6 +47,8 @@ None.
 - In records, a candidate who is ranked twice keeps the higher rank.
 - In records, a quote is ordinary text unless it starts its cell. A space after a closing quote is text, and a line of spaces is a row.
 - Headings are matched and compared exactly, with their case and spaces. They have to be UTF-8, and can't hold a CR that has no LF after it, since a file whose lines end that way would be all headings. What's in an ignored cell isn't checked.
+- Ranks whose headings differ but have equal numbers, such as `Choice 1` and `Choice 01`, are accepted. A sign or a point isn't part of a number. A fault in a file's own order is reported before a difference from the first file.
+- The ranks' headings are listed after the save, one on each line, with any control characters escaped. The load still succeeds if standard error can't be written.
 - A file of records with no headings is refused. One with just its headings has no ballots.
 - `load` looks for missing files, repeats and an `-o` that it mustn't replace before it reads anything. It also refuses a file that changes while it waits its turn. A bad row is reported before a wrong total or a missing line feed.
 - In the table from `--csv`, a name is left as it is even if it looks like a formula, a number or a row's label, such as `(total)`.

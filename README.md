@@ -94,6 +94,15 @@ All the files are UTF-8, perhaps with a byte order mark, and their lines end wit
 
 The first row has headings, and each other row is one ballot. The ranks are the columns whose headings contain the text in `--ranks`, highest first. There have to be at least two, with the same headings in every file, in the same order. Other columns are ignored. A cell that starts with a quote may hold commas, line breaks and doubled quotes.
 
+The records are refused if two ranks have the same heading, or if the numbers go down from one rank's heading to the next, as in `Choice 10,Choice 2`. A number is a run of the digits 0 to 9. Two headings' first numbers are compared, then their second, and so on while both have one, and the first pair that differs decides.
+
+**Check the ranks that `load` lists,** since other mistakes aren't caught, even with `--ballots`. `Second Choice,First Choice` is read in that order, and `--ranks Choice` leaves out a column headed `choice 3`. A load that succeeds ends with this, on standard error:
+
+    Check the ranks, highest first:
+      Choice 1
+      Choice 2
+      Choice 3
+
 Apart from spaces around it, a rank holds a mark, which is a listed name or `overvote`, or else it's skipped, and is empty or `undervote`. The two words may be in any case. Anything else gets the whole load refused, even after the ballot has stopped, with the file and the line where the row starts.
 
 A ballot is read from its highest rank until it stops, and keeps its earlier choices.
@@ -194,7 +203,7 @@ In each transfer, the count also checks that it hands on no more ballots than th
 - The sorting and the building, which are compared byte for byte with a plain version. So is how a packed file's arrays are laid out.
 - Keeping the candidates' names in a packed file, in their order.
 - Reading the total and the line of candidates, with its rule on quotes, dealing a file's pieces out to the cores and joining their ballots, reading a pipe, and passing the options on.
-- Splitting records into rows and cells, reading their headings and `--names`, noticing a missing last line feed, refusing a file that's given twice, and keeping the rules in a loaded file. The splitting is compared with a plain version on every short text, and generated records are cut at every byte. A reading in Python checks the built program's report on five million rows.
+- Splitting records into rows and cells, reading their headings and `--names`, checking and listing the ranks, noticing a missing last line feed, refusing a file that's given twice, and keeping the rules in a loaded file. The splitting is compared with a plain version on every short text, and generated records are cut at every byte. A reading in Python checks the built program's report on five million rows.
 - The rest of the report: its heading, its transfers, the numbers in the winner's sentence, and how the rows become tables. Every line is compared with a count that reads every ballot in every round. A second recount, in Python, checks the built program's report on five million ballots.
 - Reading the table from `--csv` back, with every short name made of commas, quotes and spaces. Python's reader also finds the report's own names and numbers in the table of five million rows.
 - Refusing a file that changes while it's read. That goes by its size and the time that it was last written.

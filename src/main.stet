@@ -1,6 +1,7 @@
 // The command line. Only this module and input.stet read or write anything.
 import cli
 import io
+import system
 import ./ballot_text { BadLine, NotAsStated }
 import ./ballots { Candidate }
 import ./election { Election, Packed }
@@ -210,8 +211,11 @@ fn load(files: [cli.File], options: LoadOptions) {
   rules = Rules { overvote: options.overvote, max_skips: options.max_skips }
   var loader = Loader(roster, rules, options.ranks)
   for at, file in files { read_records(file, stats[at], edit loader) }
+  headings = loader.rank_headings else panic("a file has been read")
   poll = loader.finish(options.ballots) catch e { fail failure(:bad_ballots, "{e}") }
   save(poll.pack(), out)
+  io.print_error("Check the ranks, highest first:")
+  for heading in headings { io.print_error("  {system.unquoted_line(heading)}") }
 }
 
 // This doesn't open the file, since there may be thousands, and a pipe can only be opened once.

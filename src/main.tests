@@ -527,7 +527,9 @@ test "records are loaded, and each exhausted ballot is shown under its cause" wi
     tied = run_command(`count a.tree --withdrawn "Smith, Jo" --withdrawn Write-in`)
     expect tied.exit_code == 4 and tied.stdout == report_without_smith
 
-    expect run_command("pack a.tree -o again") == loaded
+    again = run_command("pack a.tree -o again")
+    ranks = "Check the ranks, highest first:\n  Choice 1\n  Choice 2\n  Choice 3\n  Choice 4\n"
+    expect CommandResult { ..again, stderr: again.stderr + ranks } == loaded
     expect read_file_bytes("again") == read_file_bytes("a.tree")
   })
 }
@@ -970,5 +972,13 @@ test "a load lists its ranks once, so that a column that's left out can be seen"
     expect loaded == CommandResult {
       stderr: "{packed}Check the ranks, highest first:\n  Choice 1\n  Choice 2\n  Choice 10\n",
     }
+  })
+}
+
+test "a heading with a line break or a color code is listed as one plain line" with scenarios {
+  with_records(() => {
+    write_file("p.csv", "\"Choice\n1\",Choice 2\u{1b}[8m\n")
+    expect run_command("load p.csv --names names.txt --ranks Choice -o a.tree").stderr
+      .ends_with("first:\n  Choice\\x0a1\n  Choice 2\\x1b[8m\n")
   })
 }

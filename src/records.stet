@@ -93,8 +93,8 @@ fn read_rank(cell: [u8], roster: Roster) -> Rank {
 pub type Loader {
   roster: Roster,
   rules: Rules,
-  rank_text: Text,                    // What the heading of a rank contains.
-  rank_headings: List<Text>? = none,  // Those of the first file.
+  rank_text: Text,                                 // What the heading of a rank contains.
+  pub readonly rank_headings: List<Text>? = none,  // Those of the first file.
   box: BallotBox,
   unfinished: LastLine? = none,  // The first that lacked its line feed.
 
@@ -155,9 +155,36 @@ fn Loader.read_headings(edit self) -> Layout {
   }
 
   if headings.size < 2 { fail Problem.too_few_ranks(@rank_text) }
+  check_order(headings)
   if @rank_headings is some(first) and headings != first { fail Problem.other_ranks }
   @rank_headings = headings
   Layout { cell_count: @rows.cell_count(), rank_columns }
+}
+
+fn check_order(headings: [Text]) {
+  var seen = Set<Text>()
+  for at, heading in headings {
+    if at > 0 and numbers_go_down(headings[at - 1], heading) {
+      fail Problem.ranks_go_down(from: headings[at - 1], to: heading)
+    }
+
+    if not seen.add(heading) { fail Problem.repeated_rank(heading) }
+  }
+}
+
+// The first pair of numbers that differ decides, and a number with no partner is left out.
+fn numbers_go_down(from: Str, to: Str) -> Bool {
+  (earlier, later) = (numbers_in(from), numbers_in(to))
+  earlier.first_items(later.size) > later.first_items(earlier.size)
+}
+
+// A number may be too long for an Int. Without its leading zeros, it's ordered by its size, and
+// then by its digits.
+fn numbers_in(heading: Str) -> List<(Int, List<u8>)> {
+  heading.bytes.chunks_by(byte => byte.is_digit()).filter(run => run[0].is_digit()).map(run => {
+    digits = run[run.skip(0, "0")..]
+    (digits.size, copy digits)
+  })
 }
 
 fn Loader.add_ballot(edit self) {

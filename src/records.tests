@@ -51,7 +51,8 @@ test "bad headings are refused" {
   (headings, problem): (Str, Problem) = each(
     ("Choice 1,choice 2", :too_few_ranks("Choice")),
     ("Ben,Ben", :too_few_ranks("Choice")),
-    ("Choice 2,Choice 1", :other_ranks),
+    ("Choice 2,Choice 1", :ranks_go_down(from: "Choice 2", to: "Choice 1")),
+    ("Choice 1,Choice 1", :repeated_rank("Choice 1")),
     ("Choice 1,Choice 2 ", :other_ranks),
     ("Choice 1,Choice 2,Choice 3", :other_ranks),
     ("Choice 1,Choice 2,Id\rBen,,1\rBen,,2", :return_in_heading),
@@ -59,6 +60,11 @@ test "bad headings are refused" {
   )
 
   expect load(["Choice 1,Choice 2\nBen,\n", "\n{headings}\n"]) fails BadRow { line: 2, problem }
+  expect load(["Choice A,Choice B\n", "Choice B,Choice A\n"]) fails BadRow {
+    line: 1,
+    problem: :other_ranks,
+  }
+
   expect load([each("", "\r\n\n")]) fails BadRow { line: 1, problem: :no_headings }
 }
 

@@ -982,3 +982,20 @@ test "a heading with a line break or a color code is listed as one plain line" w
       .ends_with("first:\n  Choice\\x0a1\n  Choice 2\\x1b[8m\n")
   })
 }
+
+const lone_return = "a CR is followed by more text, but lines have to end with LF or CR LF"
+
+test "ballots and totals on lines that end with a lone CR aren't lost" with scenarios {
+  (list, line) = each(
+    ("candidates: Ada, Ben\nAda\n# Box 2\rBen\rBen\r", 3),
+    ("candidates: Ada, Ben\r\nAda\r\r\nAda\nBen,\rBen,\rBen,\r", 4),
+    ("# Mayor\rballots: 3\ncandidates: Ada, Ben\nAda\n", 1),
+  )
+
+  with_tool(() => {
+    write_file("b.txt", list)
+    expect run_command(each("count -", "count b.txt", "pack b.txt -o tree"), input: list)
+      == refused(1, "line {line}: {lone_return}")
+    expect read_file_bytes("tree") is none
+  })
+}

@@ -106,6 +106,9 @@ pub fn Parser.add_lines(edit self, text: [u8]) {
   // After the candidates, it fails if any line can't be read. Otherwise it collects just the
   // ballots that the lines stand for, whether it reads them quickly or slowly.
   claim if succeeds { @has_read(old self, text) }
+
+  // No line is hidden behind a CR, even in a comment or before the candidates.
+  claim if succeeds { has_no_lone_return(text) }
   claim if succeeds {
     has_same_total(self, old self)
       and @lacks_last_feed == (old @lacks_last_feed or not is_whole(text))

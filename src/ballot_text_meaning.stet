@@ -1,6 +1,14 @@
-// What the lines after the candidates mean, for the claims. It's written from README.md and
-// NOTES.md, and none of it runs.
+// What a list's lines mean, for the claims. It's written from README.md and NOTES.md, and none of
+// it runs.
 part of ballot_text
+
+// Whether only another CR, an LF or the end follows each CR. Then the text has the same lines,
+// apart from empty ones, for someone who takes a CR to end a line.
+spec fn has_no_lone_return(text: [u8]) -> Bool {
+  every at in 1..text.size {
+    if text[at - 1] == '\r' { text[at] == '\r' or text[at] == '\n' }
+  }
+}
 
 spec fn is_ignored(line: [u8]) -> Bool { line.trim().is_empty() or is_comment(line) }
 

@@ -165,3 +165,18 @@ test "a bad line is reported before a wrong total or a missing line feed" {
   expect outcome(text, piece_size: each(64, usual_piece_size))
     == "503: there's no candidate named Ad".bytes
 }
+
+test "wherever a CR is put, it only ends a line, or the list is refused with that line" {
+  body = "A, B\nB\r\n2: B,\n\n# Box 2\n# \r\n \r\r\n"
+  padding = "B, A\n".repeat(60)  // The quick reader leaves the ends of a text to the slow one.
+  text = "# Mayor\ncandidates: A, B\n{padding}{body}{padding}A"
+  piece_size = each(16, usual_piece_size)
+  for at in 0..=text.size {
+    found = outcome("{text[..at]}\r{text[at..]}", piece_size)
+    if text.get(at) is none | some('\r' | '\n') {
+      expect found == plain_outcome(text) and is_packed(found)
+    } else {
+      expect found.starts_with("{text[..at].count("\n") + 1}: a CR is followed by more text")
+    }
+  }
+}

@@ -20,6 +20,7 @@ None.
 14. Every number in the table from `--csv` is the one that the report gives for the same ballots and options.
 15. A CSV reader gets the same number of cells in every row of that table, and each name exactly as it was given.
 16. Saving never destroys anything but an earlier packed file.
+17. No ballot is lost unseen to a line ending: in a list, only another CR, an LF or the end may follow a CR.
 
 ## Other rules
 - Of those who are tied for last place, the one who is named first in the tie order is dropped, and the report says so.

@@ -80,6 +80,8 @@ After the candidates, each line is a ranking, with the first choice first. A num
 
 After the candidates, a comment's `#` has to be followed by a space, a tab or the end of the line. Any other line there that starts with `#`, such as a spreadsheet's `#N/A, Ben`, gets the list refused. Before the candidates, every line that starts with `#` is a comment. Spaces may come before the `#`.
 
+Lines end with LF or CR LF. Anywhere in a list, even in a comment, only another CR, an LF or the end of the list may follow a CR. Otherwise the list is refused, with the line's number, counted by LFs. No other character, such as a form feed or U+2028, ends a line.
+
 Every comma separates, so a name can't hold one, even in quotes. A list is refused if a candidate's name has an odd number of `"` marks, as both halves of `"Smith, Jo"` do. `Robert "Bob" Lee` is fine.
 
 ## Loading cast vote records
@@ -179,10 +181,9 @@ That those rows are then printed, and that they and the ties come under the righ
 
 **Reading a list:**
 - A line after the candidates is only accepted if it's empty, a comment or a valid ranking. Just the ballots that those lines stand for are collected, and two different rankings are never taken for the same one.
+- No line is accepted in which anything but another CR or the line's end follows a CR, even a comment or a line before the candidates. That the refusal names the right line is only tested.
 - If a list with a total is accepted, a copy that's cut short after the line of candidates is either refused or gives the same ballots. Earlier cuts, and cuts in a file that several cores read, aren't proved.
 - When a large file is divided among the cores, each line falls in just one piece, as long as the file doesn't change meanwhile. That every piece is then read once, and its ballots added to the rest, is only tested.
-
-**In these proofs, only a line feed ends a line.** So ballots that have just a CR between them can be read as one ballot, or as part of a comment, with no warning. Stating the total catches that.
 
 **Loading a row of records,** once it has been split into cells and the ranks' columns are known:
 - It's only accepted if it has as many cells as the headings, and every rank is valid. Then just one ballot is collected, with the choices before its stop and the cause that the rules above give. That every row gets this far, once, is only tested.

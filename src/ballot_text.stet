@@ -28,6 +28,7 @@ pub type Problem =
   | not_utf8
   | name(NameError)
   | odd_quotes
+  | lone_return
   | bad_comment
   | bad_copies
   | too_many_ballots
@@ -42,6 +43,7 @@ Problem is Shown {
       :not_utf8 => "the names aren't UTF-8"
       :name(error) => error.text()
       :odd_quotes => "unpaired quote: a name in a list can't hold a comma, even in quotes"
+      :lone_return => "a CR is followed by more text, but lines have to end with LF or CR LF"
       :bad_comment => "a comment needs a space after its #"
       :bad_copies => "expected a number of ballots before the colon"
       :too_many_ballots => "there are more than {Int.max_value()} ballots"
@@ -119,6 +121,8 @@ pub fn Parser.add_lines(edit self, text: [u8]) {
   var at = 0
   proof nothing_is_read(@body)
   while at < text.size {
+    invariant has_no_lone_return(text[..at])
+
     spec before = @body
     limit = min(at + max_block_size, text.size - margin)
     var end = text.size
@@ -144,6 +148,7 @@ fn Parser.add_block(edit self, with_margins: [u8]) {
   claim if succeeds {
     @has_read(old self, with_margins[margin..with_margins.size - margin])
       and has_same_total(self, old self)
+      and has_no_lone_return(with_margins[margin..with_margins.size - margin])
   }
 
   var quick = @quick.take() else QuickLines(@ready().roster.names, @ready().box.digits)
@@ -154,6 +159,7 @@ fn Parser.add_block(edit self, with_margins: [u8]) {
   proof if quick.line_count > 0 { quick.line_follows_feed(0) }
   while line < quick.line_count and @ready().box.cast <= Int.max_value() - max_block_size {
     invariant line <= quick.line_count and (quick.line_count == 0 or at == quick.line_start(line))
+    invariant has_no_lone_return(block[..at])
 
     spec before = @body
     odd = @add_quickly(quick, line)
@@ -179,10 +185,12 @@ fn Parser.add_quickly(edit self, quick: QuickLines, first: Size) -> Size {
   claim first <= result <= quick.line_count and quick.line_start(first) <= quick.line_start(result)
   claim @has_read(old self, quick.block[quick.line_start(first)..quick.line_start(result)])
   claim has_same_roster(self, old self)
+  claim has_no_lone_return(quick.block[quick.line_start(first)..quick.line_start(result)])
 
   odd = quick.add_lines(first, edit @ready().box) catch _ { panic("there's room for a block") }
   @line_count += odd - first
   proof quick_lines_add_up(quick, @ready().roster, first, odd)
+  proof quick_lines_hide_none(quick, first, odd)
   odd
 }
 
@@ -190,12 +198,14 @@ fn Parser.ready(self) -> edit Body { @body else panic("the candidates have been 
 
 fn Parser.add_slowly(edit self, lines: [u8]) {
   claim if succeeds {
-    @has_read(old self, lines) and has_same_roster(self, old self)
+    @has_read(old self, lines) and has_same_roster(self, old self) and has_no_lone_return(lines)
   }
 
   var at: Size = 0
   proof nothing_is_read(@body)
   while at < lines.size {
+    invariant has_no_lone_return(lines[..at])
+
     spec before = @body
     line = lines[at..at + lines[at..].find_or_end('\n')]
     @add_line(line)
@@ -209,10 +219,14 @@ fn Parser.add_slowly(edit self, lines: [u8]) {
 // Reads a line whose line feed has been taken off. Only `add_lines` notices one that had none.
 pub fn Parser.add_line(edit self, line: [u8]) {
   claim if succeeds and not line.has('\n') { @has_read(old self, line) }
-  claim if succeeds { has_same_roster(self, old self) }
+  claim if succeeds { has_same_roster(self, old self) and has_no_lone_return(line) }
 
   proof if not line.has('\n') { parts_one(line, '\n') }
   @line_count += 1
+  if line.find('\r') is some(at) and line[at..].any(byte => byte != '\r') {
+    fail BadLine { number: @line_count, problem: :lone_return }
+  }
+
   text = line.trim()
   if text.is_empty() { return }
   if text[0] == '#' {

@@ -38,11 +38,17 @@ test "after the candidates, a # needs a space, a tab or the line's end" {
     expect ballots_in("A\n{indent}{comment}\nB") == [[0], [1]]
   }
 
-  for line in ["#N/A, A", "#REF!", "#2: A", "## A", "#,A", "#\rA", "#\u{c}", "#\u{a0}A"] {
+  for line in ["#N/A, A", "#REF!", "#2: A", "## A", "#,A", "#\u{c}", "#\u{a0}A"] {
     expect problem_in("candidates: A\nA\n{indent}{line}\nA")
       == "3: a comment needs a space after its #"
     expect problem_in("{indent}{line}\ncandidates: A\nA") == "none"
   }
+}
+
+test "no text may follow a CR, even in a comment before the candidates" {
+  line = each("#\rA", "# A\r\rA", "\r ", "\rA", "A\r,")
+  expect parse("{line}\ncandidates: A\nA") fails BadLine { number: 1, problem: :lone_return }
+  expect parse("candidates: A\nA\n{line}\nA") fails BadLine { number: 3, problem: :lone_return }
 }
 
 test "written ballots read back" (marks: List<List<samples.OneOfFive>>) {

@@ -153,6 +153,7 @@ fn Token.spells_name(self, names: [Text]) -> Bool {
   (body, ending) = (@text[..@text.size - 1], @text[@text.size - 1])
   (ending == ',' or ending == '\n')
     and body.all(byte => byte != 0 and byte != ':' and byte != ',' and byte != '\n')
+    and not (@text.strip_suffix("\r\n") else @text).has('\r')
     and body.trim() == names[@candidate].bytes
 }
 

@@ -6,9 +6,17 @@ pub spec fn is_written(line: [u8], ranking: [Int], names: [Text]) -> Bool {
   line.last() == '\n'
     and not line[..line.size - 1].has('\n')
     and not line[..line.size - 1].has(':')
+    and has_only_paired_returns(line)
     and lots.is_ranking(ranking, names.size)
     and line[..line.size - 1].parts(',').map(part => part.trim())
       == ranking.map(choice => name_of(choice, names))
+}
+
+// Whether each CR is part of a CR LF.
+pub spec fn has_only_paired_returns(text: [u8]) -> Bool {
+  every at, byte in text {
+    if byte == '\r' { text.get(at + 1) == '\n' }
+  }
 }
 
 spec fn name_of(candidate: Int, names: [Text]) -> [u8] { names.get(candidate) else "" }

@@ -139,6 +139,25 @@ proof fn quick_lines_add_up(quick: QuickLines, roster: Roster, first: Int, end: 
   }
 }
 
+proof fn quick_lines_hide_none(quick: QuickLines, first: Int, end: Int) {
+  require quick.line_count > 0, 0 <= first <= end <= quick.line_count
+  require every line in first..end {
+    quick_lines.is_written(quick.line_text(line), quick.ranking(line), quick.names)
+  }
+
+  decreases end - first
+
+  claim quick.line_start(first) <= quick.line_start(end)
+  claim every at in quick.line_start(first)..quick.line_start(end) {
+    if quick.block.get(at) == '\r' { quick.block.get(at + 1) == '\n' }
+  }
+
+  if first < end {
+    quick_lines_hide_none(quick, first, end - 1)
+    prove quick_lines.is_written(quick.line_text(end - 1), quick.ranking(end - 1), quick.names)
+  }
+}
+
 proof fn line_is_added(text: [u8], line: [u8]) {
   lines = text.parts('\n')
 

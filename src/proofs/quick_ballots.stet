@@ -143,6 +143,7 @@ proof fn QuickLines.tokens_list_names(self, start: Int, end: Int) {
   decreases end - start
 
   claim not @block[from..max(from, to - 1)].has(':')
+  claim has_only_paired_returns(@block[from..max(from, to)])
   claim from < to
     and not @block[from..to - 1].has('\n')
     and @block[to - 1] == if ends_line(@trace.at(end).token) { '\n' } else { ',' }

@@ -130,6 +130,7 @@ spec fn Token.is_for(self, names: [Text]) -> Bool {
     and (every at in 0..@text.size - 1 {
       @text[at] != 0 and @text[at] != ':' and not is_delimiter(@text[at])
     })
+    and has_only_paired_returns(@text)
     and @text[..@text.size - 1].trim() == names[@candidate].bytes
 }
 

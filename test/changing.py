@@ -1,5 +1,6 @@
 #!/usr/bin/env python3
-"""Changes a file while the built program is partway through reading it."""
+"""Changes a file while the built program is partway through reading it, for each way that the
+file can be opened."""
 import os
 import signal
 import subprocess
@@ -7,6 +8,19 @@ import time
 
 TITLE = b"Mayor\n"
 LIST = b"candidates: Ada, Ben\n" + b"1: Ada\n" * 2_000_000 + b"1: Ben\n" * 3_000_000
+RECORDS = b"Rank 1,Rank 2\n" + b"Ada,\n" * 2_000_000 + b"Ben,\n" * 3_000_000
+
+# Each has a command for the shell, and what comes before the ballots in the file.
+OPENINGS = [
+    ("{run} input", b""),
+    ("{run} - < input", b""),
+    ("{run} - <> input", b""),
+    ("{{ read title; {run} -; }} < input", TITLE),
+    ("{{ read title; {run} -; }} <> input", TITLE),
+    ("{run} /dev/stdin < input", b""),
+    ("{run} /dev/stdin <> input", b""),
+    ("{run} /dev/fd/3 3< input", b""),
+]
 
 
 def write(contents):
@@ -55,9 +69,44 @@ def empty():
     os.truncate("input", 0)
 
 
-for command, contents in [
-    ('{ read title; exec "$PROGRAM" count -; } < input', TITLE + LIST),
-    ('exec "$PROGRAM" count - <> input', LIST),
-]:
-    exit_code, output, errors = run_during(empty, command, contents)
-    assert (exit_code, output) == (2, b""), (command, exit_code, output, errors)
+def append():
+    with open("input", "ab") as file:
+        file.write(b"Ad")
+
+
+def rewrite():
+    with open("input", "r+b") as file:
+        end = file.read()[-10_000_000:]
+        file.seek(-len(end), os.SEEK_END)
+        file.write(end.replace(b"Ben", b"Ada"))
+
+
+def replace():
+    with open("other", "wb") as file:
+        file.write(b"candidates: Cy\nCy\n")
+    os.replace("other", "input")
+
+
+def check_refused(command, contents):
+    for change in [empty, append, rewrite]:
+        exit_code, output, errors = run_during(change, command, contents)
+        assert (exit_code, output) == (2, b""), (command, change, exit_code, output, errors)
+        assert b"has changed" in errors and not os.path.exists("tree"), (command, change, errors)
+
+
+with open("names", "w") as file:
+    file.write("Ada\nBen\n")
+count, pack = 'exec "$PROGRAM" count', 'exec "$PROGRAM" pack -o tree'
+load = 'exec "$PROGRAM" load --names names --ranks Rank -o tree'
+report = subprocess.run(f"{count} -", shell=True, input=LIST, capture_output=True).stdout
+assert b"Winner: Ben, with 3,000,000 of the 5,000,000" in report
+
+for opening, title in OPENINGS:
+    check_refused(opening.format(run=count), title + LIST)
+    check_refused(opening.format(run=pack), title + LIST)
+    if "{run} -" not in opening:
+        check_refused(opening.format(run=load), RECORDS)
+
+    # The open file is unchanged even if another takes its name, so it's counted from its position.
+    for change in [lambda: None, replace]:
+        assert run_during(change, opening.format(run=count), title + LIST) == (0, report, b"")

@@ -10,7 +10,7 @@ None.
 4. A withdrawn or dropped candidate gets no votes, and can't win.
 5. Nobody wins without more than half of the ballots that aren't exhausted.
 6. A head-to-head total is the number of ballots that rank one candidate above the other.
-7. Packing changes no ballot, and keeps a loaded file's rules and causes. A damaged packed file, a list with a line that can't be read, or a file that changes while it's read, is refused whole.
+7. Packing changes no ballot, and keeps a loaded file's rules and causes. A damaged packed file, a list with a line that can't be read, or a file that changes while it's read, however it was opened, is refused whole.
 8. Every line after the candidates is counted, is empty, is a comment, or gets the whole list refused. There, a comment's `#` is followed by a space, a tab or the end of the line.
 9. If a list is accepted and states its total, then cut at any byte it's either refused or gives the same report. The same goes for records that are loaded with `--ballots`.
 10. In every round of a loaded file, each exhausted ballot is shown under its one true cause, whoever has withdrawn.

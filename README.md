@@ -207,5 +207,5 @@ In each transfer, the count also checks that it hands on no more ballots than th
 - Splitting records into rows and cells, reading their headings and `--names`, checking and listing the ranks, noticing a missing last line feed, refusing a file that's given twice, and keeping the rules in a loaded file. The splitting is compared with a plain version on every short text, and generated records are cut at every byte. A reading in Python checks the built program's report on five million rows.
 - The rest of the report: its heading, its transfers, the numbers in the winner's sentence, and how the rows become tables. Every line is compared with a count that reads every ballot in every round. A second recount, in Python, checks the built program's report on five million ballots.
 - Reading the table from `--csv` back, with every short name made of commas, quotes and spaces. Python's reader also finds the report's own names and numbers in the table of five million rows.
-- Refusing a file that changes while it's read. That goes by its size and the time that it was last written.
+- Refusing a file that changes while it's read. That goes by its size and the time that it was last written. For standard input that's partly read, or open for writing too, it needs the system's `/dev/stdin`. A file behind a pipe, as in `cat list |`, can't be checked.
 - Error messages, exit codes, and saving a packed file safely.

@@ -16,15 +16,15 @@ const byte_order_mark = "\u{feff}"
 pub fn read(file: io.File?, piece_size: Size = usual_piece_size) -> Ballots {
   require piece_size > 0
 
-  opened = file else return read_contents(none, piece_size)
-  before = opened.stat()
+  name = file?.name else "standard input"
+  before = stat_of(file)
   ballots = read_contents(file, piece_size) catch e {
     // A line that's half written isn't a mistake in the ballots.
-    check_unchanged(opened, before)
+    check_unchanged(name, before, stat_of(file))
     fail e
   }
 
-  check_unchanged(opened, before)
+  check_unchanged(name, before, stat_of(file))
   ballots
 }
 
@@ -36,17 +36,23 @@ pub fn read_lines<E>(path: Path, before: io.Stat, add_lines: fn([u8]) fails E) {
     skip_byte_order_mark(edit reader)
     read_in_order(reader, add_lines)
   } catch e {
-    check_unchanged(file, before)
+    check_unchanged(file.name, before, file.stat())
     fail e
   }
 
-  check_unchanged(file, before)
+  check_unchanged(file.name, before, file.stat())
 }
 
 // What's read from a file while it's being written could be part of a list, or a mix of two. A
 // named pipe is meant to be written meanwhile.
-fn check_unchanged(file: io.File, before: io.Stat) {
-  if before.kind == :file and file.stat() != before { fail file.error(:changed) }
+fn check_unchanged(name: Str, before: io.Stat?, now: io.Stat?) {
+  if before?.kind == :file and now != before { fail io.Error { path: name, reason: :changed } }
+}
+
+// Standard input may be a file even if it has to be read in order, as when some of it has been read
+// already, or it's open for writing too.
+fn stat_of(file: io.File?) -> io.Stat? {
+  if file is some(opened) { opened.stat() } else { io.stat("/dev/stdin") }
 }
 
 fn read_contents(file: io.File?, piece_size: Size) -> Ballots {

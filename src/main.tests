@@ -999,3 +999,17 @@ test "ballots and totals on lines that end with a lone CR aren't lost" with scen
     expect read_file_bytes("tree") is none
   })
 }
+
+test "one person who is listed twice can't have their vote split" with scenarios {
+  with_tool(() => {
+    write_file("b.txt", "candidates: YILMAZ, Yılmaz, Ben\n2: YILMAZ\n3: Yılmaz\n4: Ben\n")
+    expect run_command(each("count b.txt", "pack b.txt -o a.tree"))
+      == refused(1, "line 1: the name \"Yılmaz\" is listed twice")
+
+    write_file("n.txt", "Jo Li\nJo\u{a0}Li\nBen\n")
+    write_file("p.csv", "Id,Choice 1,Choice 2\n1,Jo Li,\n2,Jo\u{a0}Li,\n3,Ben,\n")
+    expect run_command("load p.csv --names n.txt --ranks Choice -o a.tree")
+      == refused(1, "\"n.txt\": line 2: the name \"Jo\u{a0}Li\" is listed twice")
+    expect read_file_bytes("a.tree") is none
+  })
+}

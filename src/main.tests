@@ -1013,3 +1013,24 @@ test "one person who is listed twice can't have their vote split" with scenarios
     expect read_file_bytes("a.tree") is none
   })
 }
+
+test "a file that an earlier version packed with one person listed twice still opens"
+    with scenarios {
+  (hex, winner) = each(
+    (
+      "8942414c4c4f54011b59494c4d415a2c59c4b16c6d617a2c4a6f204c692c4a6fc2a04c6905010202040002030ee48a82cefa8fff9b",
+      "Yılmaz",
+    ),
+    (
+      "8942414c4c4f54020c4a6f204c690a4a6fc2a04c69000001010100010001008db4e2b21316c663",
+      "Jo\u{a0}Li",
+    ),
+  )
+
+  packed = codec.from_hex(hex) else panic("it's hex")
+  with_tool(() => {
+    write_file("tree", packed)
+    expect run_command("count tree").stdout.contains("Winner: {winner}, with")
+    expect run_command("pack tree -o again").exit_code == 0 and read_file_bytes("again") == packed
+  })
+}

@@ -84,6 +84,8 @@ Lines end with LF or CR LF. Anywhere in a list, even in a comment, only another 
 
 Every comma separates, so a name can't hold one, even in quotes. A list is refused if a candidate's name has an odd number of `"` marks, as both halves of `"Smith, Jo"` do. `Robert "Bob" Lee` is fine.
 
+Two names are refused as listed twice, here and in `--names`, if they differ only in case or in how an accent is encoded. For that comparison alone, I, i, İ and ı are one letter, zero-width spaces (U+200B) are ignored, and any run of Unicode spaces is one space. **Other look-alikes aren't caught,** such as a Latin and a Cyrillic `A`, or `O'Neill` and `O’Neill`, and they would split a vote. A file that's already packed with such a pair still opens.
+
 ## Loading cast vote records
     tmp/ballot-tree load p1.csv p2.csv --names names.txt --ranks Choice --max-skips 1 --ballots 15 -o tmp/a.tree
     tmp/ballot-tree count tmp/a.tree --withdrawn "Smith, Jo" --withdrawn Write-in
@@ -202,7 +204,7 @@ In each transfer, the count also checks that it hands on no more ballots than th
 ## What's only tested
 - That valid lists, records and packed files are accepted, and that the program finishes without a crash.
 - The sorting and the building, which are compared byte for byte with a plain version. So is how a packed file's arrays are laid out.
-- Keeping the candidates' names in a packed file, in their order.
+- Refusing a name that's listed twice in different spellings, and keeping the candidates' names in a packed file, in their order.
 - Reading the total and the line of candidates, with its rule on quotes, dealing a file's pieces out to the cores and joining their ballots, reading a pipe, and passing the options on.
 - Splitting records into rows and cells, reading their headings and `--names`, checking and listing the ranks, noticing a missing last line feed, refusing a file that's given twice, and keeping the rules in a loaded file. The splitting is compared with a plain version on every short text, and generated records are cut at every byte. A reading in Python checks the built program's report on five million rows.
 - The rest of the report: its heading, its transfers, the numbers in the winner's sentence, and how the rows become tables. Every line is compared with a count that reads every ballot in every round. A second recount, in Python, checks the built program's report on five million ballots.

@@ -116,7 +116,7 @@ fn read_contents(bytes: [u8], is_loaded: Bool, with_totals: Bool) -> Election? {
 
   var input = cursor.new(bytes)
   names = input.length_prefixed() catch _ { return none }
-  roster = Roster.parse(try names.utf8(), if is_loaded { '\n' } else { ',' }) catch _ {
+  roster = Roster.parse(try names.utf8(), if is_loaded { '\n' } else { ',' }, :packed) catch _ {
     return none
   }
 

@@ -36,18 +36,28 @@ NameError is Shown {
   }
 }
 
+// A file that's already packed may have two names that would be refused if they were supplied now.
+pub type Source = supplied | packed
+
 // Reads names that have this separator between them.
-pub fn Roster.parse(list: Str, separator: Ascii = ',') -> Roster {
-  var draft = Draft()
+pub fn Roster.parse(list: Str, separator: Ascii = ',', source: Source = :supplied) -> Roster {
+  var draft = Draft(source)
   for part in list.split(separator) { draft.add(part) }
   draft.finish()
 }
 
 // A roster that's given one name at a time.
-pub type Draft { names: List<Text>, by_name: Map<List<u8>, Candidate>, keys: Set<Text> }
+pub type Draft {
+  source: Source,
+  names: List<Text>,
+  by_name: Map<List<u8>, Candidate>,
+  keys: Set<Text>,
+}
   claim are_listed(@names, @by_name)
 
-pub fn Draft.new() -> Draft { Draft { names: [], by_name: Map(), keys: Set() } }
+pub fn Draft.new(source: Source = :supplied) -> Draft {
+  Draft { source, names: [], by_name: Map(), keys: Set() }
+}
 
 pub fn Draft.add(edit self, text: Str) {
   name = text.trim()
@@ -55,9 +65,8 @@ pub fn Draft.add(edit self, text: Str) {
   if not is_usable(name) { fail NameError.unusable(name) }
 
   // Nobody could tell two names apart in the report if they differed only in their encoding.
-  if @by_name.has(name.bytes) or not @keys.add(unicode.name_key(name)) {
-    fail NameError.repeated(name)
-  }
+  key = if @source == :packed { unicode.name_key(name) } else { look_alike_key(name) }
+  if @by_name.has(name.bytes) or not @keys.add(key) { fail NameError.repeated(name) }
 
   @by_name[copy name.bytes] = @names.size
   @names.push(name)
@@ -66,6 +75,20 @@ pub fn Draft.add(edit self, text: Str) {
 pub fn Draft.finish(take self) -> Roster {
   if @names.is_empty() { fail NameError.empty }
   Roster { names: take @names, by_name: take @by_name }
+}
+
+// Names have the same key if `name_key` says so, or if they differ only in their kinds of spaces,
+// or in the dot on an i. So names that can be supplied together can be unpacked together.
+fn look_alike_key(name: Str) -> Text {
+  letters = unicode.nfd(unicode.name_key(name).replace("\u{200b}", "").replace("ı", "i"))
+  var key = "", is_on_i = false
+  for char in unicode.words(letters).join(" ").chars {
+    // İ has become an i and a combining dot, which may have another accent between them.
+    if unicode.category(char) != :nonspacing_mark { is_on_i = char == 'i' }
+    if not (is_on_i and char == '\u{307}') { key.push_char(char) }
+  }
+
+  key
 }
 
 // A ballot's line mustn't look like a comment or a number of copies because of its first choice.

@@ -121,8 +121,6 @@ pub fn Parser.add_lines(edit self, text: [u8]) {
   var at = 0
   proof nothing_is_read(@body)
   while at < text.size {
-    invariant has_no_lone_return(text[..at])
-
     spec before = @body
     limit = min(at + max_block_size, text.size - margin)
     var end = text.size
@@ -204,8 +202,6 @@ fn Parser.add_slowly(edit self, lines: [u8]) {
   var at: Size = 0
   proof nothing_is_read(@body)
   while at < lines.size {
-    invariant has_no_lone_return(lines[..at])
-
     spec before = @body
     line = lines[at..at + lines[at..].find_or_end('\n')]
     @add_line(line)

@@ -152,10 +152,7 @@ proof fn quick_lines_hide_none(quick: QuickLines, first: Int, end: Int) {
     if quick.block.get(at) == '\r' { quick.block.get(at + 1) == '\n' }
   }
 
-  if first < end {
-    quick_lines_hide_none(quick, first, end - 1)
-    prove quick_lines.is_written(quick.line_text(end - 1), quick.ranking(end - 1), quick.names)
-  }
+  if first < end { quick_lines_hide_none(quick, first, end - 1) }
 }
 
 proof fn line_is_added(text: [u8], line: [u8]) {

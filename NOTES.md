@@ -1,7 +1,7 @@
 # Notes
 
 ## Open questions
-None.
+- **Should rarer line breaks get a list refused, as a lone CR does?** The ticket names only CR, so a form feed, U+0085 and U+2028 are read as they were. Ballots that have just one of those between them and a comment are part of that comment.
 
 ## Rules that must always hold
 1. No ballot is lost or counted twice: in every round, the candidates' votes plus the exhausted ballots equal the ballots cast.
@@ -34,7 +34,7 @@ None.
 - If no ballot ranks anyone who's standing, there's no winner, and the exit code is 0.
 - Head to head, a ranked candidate is above an unranked one. Dropped candidates are included, and withdrawn ones aren't.
 - A name on a ballot or in an option has to match the list of candidates exactly, apart from spaces around it.
-- A name can't contain a colon or a control character, or start with `#`. Two names can't differ only in case, or in how an accent is encoded. In a list or `--names`, a combining dot above an i is ignored too, and so are Unicode spaces at either end.
+- A name can't contain a colon or a control character, or start with `#`. Two names can't differ only in case, or in how an accent is encoded. In a list or `--names`, that comparison also ignores a combining dot above an i, and Unicode spaces at either end.
 - In a list, a name can't have a comma, or an odd number of `"` marks. Other kinds of quotes are allowed, since names have apostrophes. A packed file's names can have odd quotes, or differ only in their kinds of spaces or of i.
 - In `--names`, a name can have commas and odd quotes, but can't be `overvote` or `undervote` in any case. A line of spaces is empty, and there are no comments.
 - `--withdrawn` and `--tie-order` may be repeated, and their lists are joined. Naming someone twice in either is refused. A value that is one whole name, apart from spaces around it, means that candidate, even if its parts are names too.

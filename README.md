@@ -80,7 +80,7 @@ After the candidates, each line is a ranking, with the first choice first. A num
 
 After the candidates, a comment's `#` has to be followed by a space, a tab or the end of the line. Any other line there that starts with `#`, such as a spreadsheet's `#N/A, Ben`, gets the list refused. Before the candidates, every line that starts with `#` is a comment. Spaces may come before the `#`.
 
-Lines end with LF or CR LF. Anywhere in a list, even in a comment, only another CR, an LF or the end of the list may follow a CR. Otherwise the list is refused, with the line's number, counted by LFs. No other character, such as a form feed or U+2028, ends a line.
+Lines end with LF or CR LF. Anywhere in a list, even in a comment, only another CR, an LF or the end of the list may follow a CR. Otherwise the list is refused, with the line's number, counted by LFs. No other character ends a line. A form feed, U+0085 or U+2028 in a comment doesn't get the list refused, so any ballots after it on that line are part of the comment.
 
 Every comma separates, so a name can't hold one, even in quotes. A list is refused if a candidate's name has an odd number of `"` marks, as both halves of `"Smith, Jo"` do. `Robert "Bob" Lee` is fine.
 

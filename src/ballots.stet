@@ -9,7 +9,9 @@ import sorted/numbers
 import ./bits
 import ./fingerprint { key_of, mark_of }
 
-// A candidate's position in the list of candidates.
+// A candidate's position in the list of candidates. In a box or a tree of loaded ballots, it may
+// also be an ending, since those are numbered after the candidates and stored just as they are.
+// rules.stet describes them. A `symbol_count` includes them, and a `candidate_count` doesn't.
 pub type Candidate = Size
 
 // More ballots were added than an Int can count.
@@ -27,7 +29,7 @@ pub const goes_on: u64 = 2  // The ranking has another word.
 const has_copies: u64 = 1   // In a stored head: the number of copies follows the ranking.
 
 pub type BallotBox {
-  pub readonly candidate_count: Size,
+  pub readonly symbol_count: Size,  // The candidates, and any endings.
   pub readonly digits: Digits,
   pub readonly cast: Int,
   pub readonly fingerprint: u64,
@@ -53,15 +55,15 @@ type Blocks<T> { latest: List<T> = [], earlier: List<List<T>> = [] }
 
 const block_bytes = 1024
 
-pub fn BallotBox.new(candidate_count: Size) -> BallotBox {
-  require candidate_count > 0
-  claim result.digits.have_room_for(candidate_count)
+pub fn BallotBox.new(symbol_count: Size) -> BallotBox {
+  require symbol_count > 0
+  claim result.digits.have_room_for(symbol_count)
 
-  width = bits.width_for(candidate_count)
-  short_bits = width * (15 / width).clamp(1, candidate_count)
-  bucket_bits = width * (10 / width).clamp(1, candidate_count)
+  width = bits.width_for(symbol_count)
+  short_bits = width * (15 / width).clamp(1, symbol_count)
+  bucket_bits = width * (10 / width).clamp(1, symbol_count)
   BallotBox {
-    candidate_count,
+    symbol_count,
     digits: Digits { width, per_word: 62 / width },
     cast: 0,
     fingerprint: 0,
@@ -75,7 +77,7 @@ pub fn BallotBox.new(candidate_count: Size) -> BallotBox {
 
 // Adds some ballots with this ranking, which mustn't name a candidate twice.
 pub fn BallotBox.add(edit self, ranking: [Candidate], copies: Int) {
-  require copies > 0, ranking.all(choice => choice < @candidate_count)
+  require copies > 0, ranking.all(choice => choice < @symbol_count)
   claim if succeeds {
     @added == old @added + [Spelled { words: @digits.words_of(ranking), copies }]
   }
@@ -254,7 +256,7 @@ fn Blocks.into_list(take self) -> List<List<T>> {
 
 // Takes the ballots of another box, which is for the same candidates.
 pub fn BallotBox.join(edit self, take other: BallotBox) {
-  require other.candidate_count == @candidate_count
+  require other.symbol_count == @symbol_count
   claim if succeeds { @added == old @added + other.added }
 
   proof fingerprints_add(@added, other.added)

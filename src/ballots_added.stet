@@ -17,8 +17,8 @@ spec fn could_be_held(added: [Spelled]) -> Bool {
 }
 
 // Whether each candidate has a digit of their own, so that no two rankings have the same words.
-pub spec fn Digits.have_room_for(self, candidate_count: Int) -> Bool {
-  candidate_count < 1 << @width and candidate_count <= 1 << 56
+pub spec fn Digits.have_room_for(self, symbol_count: Int) -> Bool {
+  symbol_count < 1 << @width and symbol_count <= 1 << 56
 }
 
 // The words of a ranking, as `Digits` describes them.

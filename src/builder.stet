@@ -11,7 +11,7 @@ pub data Built { bytes: List<u8>, node_count: Int }
 
 // Returns `header`, then the tree, and then `bits.spare_bytes` zeros.
 pub fn build(take box: BallotBox, header: [u8]) -> Built {
-  (cast, digits, candidate_width) = (box.cast, box.digits, bits.width_for(box.candidate_count - 1))
+  (cast, digits, candidate_width) = (box.cast, box.digits, bits.width_for(box.symbol_count - 1))
   var jobs = List<Job>()
   for place, limb in take box.into_limbs() { jobs.push(Job { place, limb }) }
 

@@ -20,7 +20,7 @@ import ./builder { Built }
 import ./head_to_head { HeadToHead }
 import ./lots
 import ./roster { Roster }
-import ./rules { OvervoteRule, Rules, SkipCount, ending_count }
+import ./rules { OvervoteRule, Rules, SkipCount, symbol_count }
 import ./tree { Tree }
 
 // Ballots that haven't been packed yet. Only loaded ones have rules.
@@ -34,10 +34,10 @@ pub type Election {
   pub readonly rules: Rules?,
   pub readonly tree: Tree,
   pub readonly head_to_head: HeadToHead?,
-} where roster.size() == tree.candidate_count - if rules is none { 0 } else { ending_count }
+} where tree.symbol_count == symbol_count(roster.size(), is_loaded: rules is not none)
   claim if @rules is not none { lots.endings_are_last(@tree.ballots(), @roster.size()) }
-  claim lots.are_possible(@tree.ballots(), @tree.candidate_count)
-  claim if @head_to_head is some(totals) { totals.is_of(@tree.ballots(), @tree.candidate_count) }
+  claim lots.are_possible(@tree.ballots(), @tree.symbol_count)
+  claim if @head_to_head is some(totals) { totals.is_of(@tree.ballots(), @tree.symbol_count) }
 
 // No UTF-8 text starts with this byte, so it's enough to tell a packed file from a list of ballots.
 pub const first_packed_byte: u8 = 0x89
@@ -59,11 +59,11 @@ pub table Unreadable | message: LogLine {
 
 pub fn Poll.pack(take self) -> Packed {
   (cast, digits, collected) = (@box.cast, @box.digits, @box.fingerprint)
-  (header, candidate_count) = (@header(), @box.candidate_count)
+  (header, symbols) = (@header(), @box.symbol_count)
   Built { bytes, node_count } = builder.build(take @box, header)
   var file = bytes
   (found, checksum) = parallel.both_complete(
-    () => tree.fingerprint_of(file[header.size..], candidate_count, digits),
+    () => tree.fingerprint_of(file[header.size..], symbols, digits),
     () => xxh.xxh64(file[..file.size - 8]),
   )
 
@@ -121,8 +121,8 @@ fn read_contents(bytes: [u8], is_loaded: Bool, with_totals: Bool) -> Election? {
   }
 
   rules = if is_loaded { some(try read_rules(edit input)) } else { none }
-  candidate_count = roster.size() + if is_loaded { ending_count } else { 0 }
-  (tree, head_to_head) = try Tree.read(input.rest, candidate_count, with_totals)
+  (tree, head_to_head) =
+    try Tree.read(input.rest, symbol_count(roster.size(), is_loaded), with_totals)
   if is_loaded and not tree.has_endings_last(roster.size()) { return none }
   Election { roster, rules, tree, head_to_head }
 }

@@ -72,7 +72,7 @@ test "a right checksum doesn't excuse bad rules" {
 }
 
 test "a file is refused if anything follows a ballot's ending" {
-  var box = BallotBox(2 + ending_count)
+  var box = BallotBox(symbol_count(2, is_loaded: true))
   box.add([0, 1, 3], 5)
   box.add(each([2, 0], [0, 3, 1], [1, 0, 4, 3]), 1)
   rules = Rules { overvote: :stop, max_skips: 1 }

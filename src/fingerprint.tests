@@ -7,7 +7,7 @@ import ./tree
 fn expect_same_in_tree(take box: BallotBox) {
   (cast, collected, digits) = (box.cast, box.fingerprint, box.digits)
   built = samples.build(box)
-  expect tree.fingerprint_of(built.bytes, built.candidate_count, digits) == (cast, collected)
+  expect tree.fingerprint_of(built.bytes, built.symbol_count, digits) == (cast, collected)
 }
 
 test "a tree has the fingerprint of its ballots" (lots: List<(List<samples.OneOfFive>, u32)>) {

@@ -36,9 +36,9 @@ pub fn HeadToHead.preferring(self, candidate: Candidate, rival: Candidate) -> In
 }
 
 // Whether `preferring` gives the totals of these ballots, for every two candidates.
-pub spec fn HeadToHead.is_of(self, ballots: [Lot], candidate_count: Int) -> Bool {
-  every candidate in 0..candidate_count {
-    every rival in 0..candidate_count {
+pub spec fn HeadToHead.is_of(self, ballots: [Lot], symbol_count: Int) -> Bool {
+  every candidate in 0..symbol_count {
+    every rival in 0..symbol_count {
       candidate == rival
         or @cell(candidate, candidate) - @cell(candidate, rival)
           == lots.preferring(ballots, candidate, rival)
@@ -83,14 +83,14 @@ pub spec fn Tally.row_count(self) -> Int { @totals.size }
 
 const counter_limit = 0xffff
 
-pub fn Tally.new(candidate_count: Size, first: Candidate) -> Tally {
-  claim result.first == first and result.row_count() == candidate_count
+pub fn Tally.new(symbol_count: Size, first: Candidate) -> Tally {
+  claim result.first == first and result.row_count() == symbol_count
   claim result.is_carried() and every cell: Cell { result.value(cell) == 0 }
 
   Tally {
     first,
-    totals: List.filled(candidate_count, [0; column_count]),
-    recent: List.filled(candidate_count, [0; 16]),
+    totals: List.filled(symbol_count, [0; column_count]),
+    recent: List.filled(symbol_count, [0; 16]),
     shifts: [0, 1, 2, 3, 4, 5, 6, 7, 8, 9, 10, 11, 12, 13, 14, 15],
     room: counter_limit,
   }

@@ -5,7 +5,7 @@ import ./samples { Built, Sample }
 import ./tree { Tree }
 
 fn totals_of(built: Built) -> HeadToHead {
-  found = Tree.read(built.bytes, built.candidate_count, with_totals: true)
+  found = Tree.read(built.bytes, built.symbol_count, with_totals: true)
   some((_, some(totals))) = found else panic("the builder's tree was refused")
   totals
 }

@@ -121,30 +121,25 @@ pub spec fn preferring(ballots: [Lot], candidate: Int, rival: Int) -> Int {
 
 // Whether voters could have cast these. No lot has fewer than no ballots, and each ranks only real
 // candidates, once each.
-pub spec fn are_possible(ballots: [Lot], candidate_count: Int) -> Bool {
-  every lot in ballots { lot.copies >= 0 and is_ranking(lot.ranking, candidate_count) }
+pub spec fn are_possible(ballots: [Lot], symbol_count: Int) -> Bool {
+  every lot in ballots { lot.copies >= 0 and is_ranking(lot.ranking, symbol_count) }
 }
 
-pub spec fn is_ranking(ranking: [Int], candidate_count: Int) -> Bool {
+pub spec fn is_ranking(ranking: [Int], symbol_count: Int) -> Bool {
   every at, choice in ranking {
-    0 <= choice < candidate_count and every earlier in 0..at { ranking[earlier] != choice }
+    0 <= choice < symbol_count and every earlier in 0..at { ranking[earlier] != choice }
   }
 }
 
-pub spec fn just_two(candidate_count: Int, candidate: Int, rival: Int) -> List<Bool> {
-  range_list(0, candidate_count).map(each => each == candidate or each == rival)
+pub spec fn just_two(symbol_count: Int, candidate: Int, rival: Int) -> List<Bool> {
+  range_list(0, symbol_count).map(each => each == candidate or each == rival)
 }
 
 // A head-to-head total is a candidate's votes with only the rival left.
-pub proof fn preferring_is_a_count(
-  ballots: [Lot],
-  candidate_count: Int,
-  candidate: Int,
-  rival: Int,
-) {
-  require 0 <= candidate < candidate_count, 0 <= rival < candidate_count
+pub proof fn preferring_is_a_count(ballots: [Lot], symbol_count: Int, candidate: Int, rival: Int) {
+  require 0 <= candidate < symbol_count, 0 <= rival < symbol_count
   claim preferring(ballots, candidate, rival)
-    == votes_for(ballots, just_two(candidate_count, candidate, rival), candidate)
+    == votes_for(ballots, just_two(symbol_count, candidate, rival), candidate)
 }
 
 // Dropping others never takes a vote from a candidate, or brings an exhausted ballot back.

@@ -9,7 +9,7 @@ import ./ballots { BallotBox, Candidate }
 import ./csv_rows { Rows, TextAfterQuote }
 import ./election { Poll }
 import ./roster { Draft, NameError, Roster }
-import ./rules { Rank, Rules, ending_count }
+import ./rules { Rank, Rules, symbol_count }
 
 pub type Problem =
   | not_utf8
@@ -107,12 +107,12 @@ pub type Loader {
   ranks: List<Rank> = [],
   ranking: List<Candidate> = [],
 }
-  claim @box.digits.have_room_for(@roster.size() + ending_count)
+  claim @box.digits.have_room_for(symbol_count(@roster.size(), is_loaded: true))
 
 type Layout { cell_count: Size, rank_columns: List<Size> }
 
 pub fn Loader.new(take roster: Roster, rules: Rules, take rank_text: Text) -> Loader {
-  box = BallotBox(roster.size() + ending_count)
+  box = BallotBox(symbol_count(roster.size(), is_loaded: true))
   Loader { roster, rules, rank_text, box }
 }
 

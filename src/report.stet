@@ -35,7 +35,8 @@ pub fn Report.new(
 ) -> Report {
   from election
 
-  counted = rounds.count(election.tree, withdrawn, tie_order, is_loaded: election.rules is not none)
+  (candidate_count, is_loaded) = (election.roster.size(), election.rules is not none)
+  counted = rounds.count(election.tree, candidate_count, withdrawn, tie_order, is_loaded)
   Report { election, withdrawn, tie_order, rounds: counted }
 }
 

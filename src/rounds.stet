@@ -11,7 +11,7 @@ part proofs/rounds
 import ./ballots { Candidate }
 import ./decision { Decision }
 import ./lots { Lot }
-import ./rules { ending_count }
+import ./rules
 import ./tree { Bundle, Query, Tree }
 
 pub data Round {
@@ -25,13 +25,13 @@ pub data Round {
 // Returns the rounds in order. Each but the last drops one candidate.
 pub fn count(
   tree: Tree,
+  candidate_count: Size,
   withdrawn: [Candidate],
   tie_order: [Candidate],
   is_loaded: Bool = false,
 ) -> List<Round> {
-  spec roster_size = tree.candidate_count - if is_loaded { ending_count } else { 0 }
-  require not is_loaded or tree.candidate_count >= ending_count
-  proved require if is_loaded { lots.endings_are_last(tree.ballots(), roster_size) }
+  require tree.symbol_count == rules.symbol_count(candidate_count, is_loaded)
+  proved require if is_loaded { lots.endings_are_last(tree.ballots(), candidate_count) }
 
   // Each ballot counts for its highest remaining choice, and is only exhausted if it has none.
   claim every round in result { is_count_of(tree.ballots(), round.votes, round.exhausted) }
@@ -45,12 +45,12 @@ pub fn count(
   }
 
   claim result.size > 0 and result[result.size - 1].decision is :stop(_)
-  claim opens_without(result[0].votes, withdrawn, roster_size)
+  claim opens_without(result[0].votes, withdrawn, candidate_count)
   claim every at in 1..result.size { leads_to(result[at - 1], result[at].votes) }
 
   // No transfer takes a vote from a candidate who's still standing, or revives an exhausted ballot.
   claim every at in 1..result.size {
-    if lots.are_possible(tree.ballots(), tree.candidate_count) {
+    if lots.are_possible(tree.ballots(), tree.symbol_count) {
       only_gains(result[at - 1], result[at])
     }
   } by {
@@ -60,8 +60,7 @@ pub fn count(
   // Nobody who has withdrawn ever gets a vote.
   claim every round in result { excludes(round.votes, withdrawn) }
 
-  candidate_count = tree.candidate_count - if is_loaded { ending_count } else { 0 }
-  var piles = List.filled_by(tree.candidate_count, candidate => {
+  var piles = List.filled_by(tree.symbol_count, candidate => {
     if candidate < candidate_count and withdrawn.has(candidate) { none } else { some(Pile {}) }
   })
 
@@ -74,7 +73,7 @@ pub fn count(
     invariant are_sound(piles, tree) and have_all_votes(tree, piles)
     invariant every round in rounds { is_count_of(tree.ballots(), round.votes, round.exhausted) }
     invariant every round in rounds { has_causes_of(tree.ballots(), round, is_loaded) }
-    invariant held(piles) + unpiled == tree.cast and piles.size == tree.candidate_count
+    invariant held(piles) + unpiled == tree.cast and piles.size == tree.symbol_count
     invariant every ending in candidate_count..piles.size { piles[ending] is not none }
     invariant excludes(votes_in(piles[..candidate_count]), withdrawn)
     invariant every round in rounds { decision.total(round.votes) + round.exhausted == tree.cast }
@@ -96,13 +95,9 @@ pub fn count(
 
     proof piles_are_the_count(tree, piles, unpiled)
     votes = piles[..candidate_count].map(pile => pile?.votes)
-    causes = if is_loaded { some(causes_in(piles[candidate_count..], unpiled)) } else { none }
-    exhausted = if causes is some(counts) {
-      counts[0] + counts[1] + counts[2] + unpiled
-    } else {
-      unpiled
-    }
-
+    endings = piles[candidate_count..]
+    exhausted = unpiled + endings.sum(pile => pile?.votes else 0)
+    causes = if is_loaded { some(causes_in(endings, unpiled)) } else { none }
     proof if is_loaded { endings_are_the_causes(tree, piles, unpiled) }
     prove is_count_of(tree.ballots(), votes, exhausted)
     prove decision.total(votes) + exhausted == tree.cast

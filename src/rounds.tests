@@ -1,7 +1,7 @@
 import random
 import ./ballots { BallotBox }
 import ./by_hand
-import ./samples { OneOfFive }
+import ./samples { OneOfFive, Sample }
 
 test "a ballot passes over candidates who have withdrawn or been dropped" {
   var box = BallotBox(5)
@@ -11,7 +11,7 @@ test "a ballot passes over candidates who have withdrawn or been dropped" {
   box.add([4, 2], 1_000_000)
   box.add([3, 2, 0], 1)
   box.add([4], 5)
-  rounds = count(samples.build(box).tree(), withdrawn: [4], tie_order: [])
+  rounds = count(samples.build(box).tree(), 5, withdrawn: [4], tie_order: [])
 
   expect rounds.map(round => round.votes) == [
     [8_000_000, 7_000_000, 4_000_000, 1, none],
@@ -21,6 +21,12 @@ test "a ballot passes over candidates who have withdrawn or been dropped" {
   expect rounds.map(round => round.exhausted) == [5, 5, 1_000_005]
   expect rounds.map(round => round.branches_moved) == [1, 3, 0]
   expect rounds[2].decision == :stop(:winner(1))
+}
+
+fn expect_count_by_hand(sample: Sample, withdrawn: [Candidate], tie_order: [Candidate]) {
+  is_loaded = sample.causes is not none
+  expect count(sample.built().tree(), sample.candidate_count, withdrawn, tie_order, is_loaded)
+    == by_hand.count(sample, withdrawn, tie_order)
 }
 
 test "the rounds match a count by hand" (
@@ -34,7 +40,7 @@ test "the rounds match a count by hand" (
   order = samples.without_repeats(
     if names_everyone { named_first + [3, 0, 4, 1, 2] } else { named_first }
   )
-  expect count(sample.built().tree(), out, order) == by_hand.count(sample, out, order)
+  expect_count_by_hand(sample, out, order)
 }
 
 test "they match in long counts too" {
@@ -44,16 +50,16 @@ test "they match in long counts too" {
   var rng = random.new(seed), order: List<Candidate> = List.filled_by(candidate_count, i => i)
   rng.shuffle(edit order)
   out = rng.sample(order, seed)
-  expect count(sample.built().tree(), out, order) == by_hand.count(sample, out, order)
+  expect_count_by_hand(sample, out, order)
 }
 
 test "they match when a pile takes several batches to open" {
   var rng = random.new(1)
   everyone: List<Candidate> = List.filled_by(12, candidate => candidate)
   ballots = List.filled_by(30_000, _ => rng.sample(everyone, rng.between(0, 12)))
-  sample = samples.Sample { candidate_count: 12, ballots }
+  sample = Sample { candidate_count: 12, ballots }
   out = copy everyone[..9]
-  expect count(sample.built().tree(), out, everyone) == by_hand.count(sample, out, everyone)
+  expect_count_by_hand(sample, out, everyone)
 }
 
 test "a loaded count matches too, with each exhausted ballot under its cause" (
@@ -63,8 +69,7 @@ test "a loaded count matches too, with each exhausted ballot under its cause" (
 ) {
   sample = samples.of_five(marks).loaded(seed)
   (out, order) = (samples.without_repeats(withdrawn), samples.without_repeats([3, 0, 4, 1, 2]))
-  expect count(sample.built().tree(), out, order, is_loaded: true)
-    == by_hand.count(sample, out, order)
+  expect_count_by_hand(sample, out, order)
 }
 
 test "so does a long one, where the endings need another bit or another walk" {
@@ -74,6 +79,5 @@ test "so does a long one, where the endings need another bit or another walk" {
   var rng = random.new(seed), order: List<Candidate> = List.filled_by(candidate_count, i => i)
   rng.shuffle(edit order)
   out = rng.sample(order, seed)
-  expect count(sample.built().tree(), out, order, is_loaded: true)
-    == by_hand.count(sample, out, order)
+  expect_count_by_hand(sample, out, order)
 }

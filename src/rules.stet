@@ -21,6 +21,11 @@ pub table Cause  | label: Str {
 // are numbered after the candidates. The last cause is the commonest, and has none.
 pub const ending_count = 3
 
+// How many different things a stored ranking can name.
+pub fn symbol_count(candidate_count: Size, is_loaded: Bool) -> Int {
+  if is_loaded { candidate_count + ending_count } else { candidate_count }
+}
+
 pub fn Cause.add_ending(self, edit ranking: List<Candidate>, candidate_count: Size) {
   claim ranking == old ranking + @ending(candidate_count)
 

@@ -52,7 +52,7 @@ pub fn forking(candidate_count: Size, ballot_count: Size, seed: Int) -> Sample {
 }
 
 pub fn Sample.box(self) -> BallotBox {
-  var box = BallotBox(@candidate_count + if @causes is none { 0 } else { rules.ending_count })
+  var box = BallotBox(rules.symbol_count(@candidate_count, is_loaded: @causes is not none))
   for at, ballot in @ballots {
     var ranking = copy ballot
     if @causes is some(causes) { causes[at].add_ending(edit ranking, @candidate_count) }
@@ -63,12 +63,12 @@ pub fn Sample.box(self) -> BallotBox {
 }
 
 // The bytes that a tree can borrow.
-pub data Built { candidate_count: Size, bytes: List<u8> }
+pub data Built { symbol_count: Size, bytes: List<u8> }
 
 pub fn build(take box: BallotBox) -> Built {
-  candidate_count = box.candidate_count
+  symbol_count = box.symbol_count
   bytes = builder.build(box, header: []).bytes
-  Built { candidate_count, bytes: with_spare(bytes[..bytes.size - bits.spare_bytes]) }
+  Built { symbol_count, bytes: with_spare(bytes[..bytes.size - bits.spare_bytes]) }
 }
 
 // The spare bytes aren't zeros, so that a test notices if they're taken as part of an array.
@@ -77,7 +77,7 @@ pub fn with_spare(bytes: [u8]) -> List<u8> { concat([bytes, [u8(0xff); bits.spar
 pub fn Sample.built(self) -> Built { build(@box()) }
 
 pub fn Built.tree(self) -> Tree {
-  (tree, _) = Tree.read(@bytes, @candidate_count) else panic("the builder's tree was refused")
+  (tree, _) = Tree.read(@bytes, @symbol_count) else panic("the builder's tree was refused")
   tree
 }
 
@@ -93,7 +93,7 @@ fn ballots_below(
   opening: List<Candidate>,
 ) -> List<List<Candidate>> {
   var longer = List<List<Candidate>>()
-  for child in tree.open([branch], is_standing: List.filled(tree.candidate_count, true)) {
+  for child in tree.open([branch], is_standing: List.filled(tree.symbol_count, true)) {
     longer.append(ballots_below(tree, child.bundle, child.ballots, opening + [child.candidate]))
   }
 

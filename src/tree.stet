@@ -19,7 +19,7 @@ import ./lots { Lot }
 
 // A tree borrows its bytes, which builder.stet writes.
 pub type Tree {
-  pub readonly candidate_count: Size,
+  pub readonly symbol_count: Size,  // The candidates, and any endings.
   pub readonly cast: Int,
   levels: List<Level>,  // First choices are at 0. The root isn't stored.
 }

@@ -105,7 +105,7 @@ fn Tree.is_possible(self, ballots: Int, path: List<Candidate>, edit done: [(Size
     (next, is_shared) = (level.candidates.at(node), level.is_shared.flags.is_set(node))
     count = if is_shared { level.shared_counts.at(shared) } else { 1 }
     done[depth] = (node + 1, shared + Int(is_shared))
-    if not (latest < next < @candidate_count and 1 <= count <= ballots_left) { return false }
+    if not (latest < next < @symbol_count and 1 <= count <= ballots_left) { return false }
     if path.has(next) { return false }
     if level.has_children.is_set(node) and not @is_possible(count, path + [next], edit done) {
       return false

@@ -8,8 +8,8 @@ part of tree
 type Stretch { depth: Size, start: Size, size: Size, keys: List<u32> }
 
 // Returns the number of ballots cast and their fingerprint, or none if the bytes aren't a tree.
-pub fn fingerprint_of(bytes: [u8], candidate_count: Size, digits: Digits) -> (Int, u64)? {
-  tree = try Tree.read_shape(bytes, candidate_count)
+pub fn fingerprint_of(bytes: [u8], symbol_count: Size, digits: Digits) -> (Int, u64)? {
+  tree = try Tree.read_shape(bytes, symbol_count)
   var marker = Marker { digits }
   var top = Stretch {
     depth: 0,

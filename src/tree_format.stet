@@ -11,23 +11,23 @@ part of tree
 // a lot of memory if there are very many candidates.
 pub fn Tree.read(
   bytes: [u8],
-  candidate_count: Size,
+  symbol_count: Size,
   with_totals: Bool = false,
 ) -> (Tree, HeadToHead?)? {
   from bytes
   claim if result is some((tree, totals)) {
-    tree.candidate_count == candidate_count and (totals is not none) == with_totals
+    tree.symbol_count == symbol_count and (totals is not none) == with_totals
   }
 
   // No branch hands on more ballots than it holds, and no ballot ranks anyone twice.
-  claim if result is some((tree, _)) { lots.are_possible(tree.ballots(), candidate_count) }
+  claim if result is some((tree, _)) { lots.are_possible(tree.ballots(), symbol_count) }
 
   // A head-to-head total is the number of ballots that rank one candidate above the other.
-  claim if result is some((tree, some(totals))) { totals.is_of(tree.ballots(), candidate_count) }
+  claim if result is some((tree, some(totals))) { totals.is_of(tree.ballots(), symbol_count) }
 
-  tree = try Tree.read_shape(bytes, candidate_count)
+  tree = try Tree.read_shape(bytes, symbol_count)
   var totals = HeadToHead()
-  for band in 0..(candidate_count + 31) / head_to_head.column_count {
+  for band in 0..(symbol_count + 31) / head_to_head.column_count {
     // Each walk so far has found no fault, and has given its band of the totals.
     invariant every done in 0..band { tree.scored_below(0, 0, 32 * done, :faults) == 0 }
     invariant if with_totals { tree.has_cells(totals, band) }
@@ -68,16 +68,16 @@ fn Level.has_endings_last(self, candidate_count: Size) -> Bool {
 }
 
 // The tree can be walked, but its candidates and counts could be anything.
-fn Tree.read_shape(bytes: [u8], candidate_count: Size) -> Tree? {
-  require candidate_count > 0
-  claim if result is some(tree) { tree.candidate_count == candidate_count and tree.cast >= 0 }
+fn Tree.read_shape(bytes: [u8], symbol_count: Size) -> Tree? {
+  require symbol_count > 0
+  claim if result is some(tree) { tree.symbol_count == symbol_count and tree.cast >= 0 }
 
   var input = cursor.new(bytes), arrays = List<Arrays>()
   cast = try read_number(edit input)
   level_count = try read_number(edit input)
-  if level_count > candidate_count { return none }
+  if level_count > symbol_count { return none }
   for _ in 0..level_count {
-    arrays.push(try Arrays.read(edit input, bits.width_for(candidate_count - 1)))
+    arrays.push(try Arrays.read(edit input, bits.width_for(symbol_count - 1)))
   }
 
   if input.remaining() != bits.spare_bytes { return none }
@@ -86,7 +86,7 @@ fn Tree.read_shape(bytes: [u8], candidate_count: Size) -> Tree? {
     arrays[depth].indexed(arrays.get(depth + 1)?.ends_family)
   })
 
-  Tree { candidate_count, cast, levels }
+  Tree { symbol_count, cast, levels }
 }
 
 fn read_number(edit input: Cursor) -> Int? {

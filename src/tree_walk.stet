@@ -33,7 +33,7 @@ const max_run_size = 4096
 fn Tree.walk(self, first: Candidate) -> Tally {
   proved require first % 32 == 0
   claim if succeeds {
-    result.first == first and result.row_count() == @candidate_count and result.is_carried()
+    result.first == first and result.row_count() == @symbol_count and result.is_carried()
   }
 
   claim if succeeds {
@@ -42,7 +42,7 @@ fn Tree.walk(self, first: Candidate) -> Tally {
     }
   }
 
-  var walker = Walker { tally: Tally(@candidate_count, first) }
+  var walker = Walker { tally: Tally(@symbol_count, first) }
   if @levels.is_empty() { return take walker.tally }
   if @cast < 1 { fail Impossible {} }
 
@@ -81,7 +81,7 @@ fn Tree.walk_below(self, top: Run, first: Candidate) -> Tally {
   proved require first % 32 == 0, @has_run(top, first)
   claim if succeeds { @is_tally_of(result, top, first) }
 
-  var walker = Walker { tally: Tally(@candidate_count, first) }
+  var walker = Walker { tally: Tally(@symbol_count, first) }
   var runs = top.cut(self, max_run_size, proof_only(first))
   while runs.pop() is some(run) {
     invariant walker.tally.first == first
@@ -244,7 +244,7 @@ inline fn Tree.check_paths(
   candidates.grow_to(size + overrun, 0)
   paths.grow_to(size + overrun, 0)
   level.candidates.unpack(start, size, edit candidates)
-  check_candidates(candidates, level.ends_family, start, size, @candidate_count)
+  check_candidates(candidates, level.ends_family, start, size, @symbol_count)
 
   level.ends_family.spread(start, size, run.paths, edit paths)
   extend_paths(edit paths[..size], candidates[..size], u32(first))

@@ -2,24 +2,24 @@
 part of ballots
 
 // The claims about reading count ballots by their words, which is only enough because of this.
-pub proof fn Digits.words_tell_apart(self, candidate_count: Int, a: [Int], b: [Int]) {
-  require @have_room_for(candidate_count)
-  require are_candidates(a, candidate_count), are_candidates(b, candidate_count)
+pub proof fn Digits.words_tell_apart(self, symbol_count: Int, a: [Int], b: [Int]) {
+  require @have_room_for(symbol_count)
+  require are_candidates(a, symbol_count), are_candidates(b, symbol_count)
   require @words_of(a) == @words_of(b)
   claim a == b
 
   prove every at in 0..max(a.size, b.size) { (a.get(at) else -1) == (b.get(at) else -1) } by {
-    @rank_is_same(candidate_count, a, b, at)
+    @rank_is_same(symbol_count, a, b, at)
   }
 }
 
-spec fn are_candidates(ranking: [Int], candidate_count: Int) -> Bool {
-  every choice in ranking { 0 <= choice < candidate_count }
+spec fn are_candidates(ranking: [Int], symbol_count: Int) -> Bool {
+  every choice in ranking { 0 <= choice < symbol_count }
 }
 
-proof fn Digits.rank_is_same(self, candidate_count: Int, a: [Int], b: [Int], at: Int) {
-  require @have_room_for(candidate_count)
-  require are_candidates(a, candidate_count), are_candidates(b, candidate_count)
+proof fn Digits.rank_is_same(self, symbol_count: Int, a: [Int], b: [Int], at: Int) {
+  require @have_room_for(symbol_count)
+  require are_candidates(a, symbol_count), are_candidates(b, symbol_count)
   require @words_of(a) == @words_of(b), 0 <= at < max(a.size, b.size)
   claim (a.get(at) else -1) == (b.get(at) else -1)
 
@@ -28,16 +28,16 @@ proof fn Digits.rank_is_same(self, candidate_count: Int, a: [Int], b: [Int], at:
   prove @words_of(a)[number] == @word_at(a, start) and @words_of(b)[number] == @word_at(b, start)
 
   // Without their flags, the two words are the two spellings.
-  @word_is_spelling(candidate_count, a, start)
-  @word_is_spelling(candidate_count, b, start)
-  @spellings_tell_apart(candidate_count, a, b, start, @per_word, at)
+  @word_is_spelling(symbol_count, a, start)
+  @word_is_spelling(symbol_count, b, start)
+  @spellings_tell_apart(symbol_count, a, b, start, @per_word, at)
 }
 
-proof fn Digits.word_is_spelling(self, candidate_count: Int, ranking: [Int], start: Int) {
-  require @have_room_for(candidate_count), are_candidates(ranking, candidate_count), start >= 0
+proof fn Digits.word_is_spelling(self, symbol_count: Int, ranking: [Int], start: Int) {
+  require @have_room_for(symbol_count), are_candidates(ranking, symbol_count), start >= 0
   claim @word_at(ranking, start) & ~goes_on == @spelling(ranking, start, @per_word)
 
-  @spelling_ends_within(candidate_count, ranking, start, @per_word)
+  @spelling_ends_within(symbol_count, ranking, start, @per_word)
   if start + @per_word >= ranking.size { @spelling_stops(ranking, start, @per_word) }
 }
 
@@ -51,18 +51,18 @@ proof fn Digits.spelling_stops(self, ranking: [Int], start: Int, count: Int) {
 
 proof fn Digits.spelling_ends_within(
   self,
-  candidate_count: Int,
+  symbol_count: Int,
   ranking: [Int],
   start: Int,
   count: Int,
 ) {
-  require @have_room_for(candidate_count), are_candidates(ranking, candidate_count)
+  require @have_room_for(symbol_count), are_candidates(ranking, symbol_count)
   require 0 <= count <= @per_word
   decreases count
   claim 0 <= count * @width <= 62 and @spelling(ranking, start, count) <<% (count * @width) == 0
 
   if count > 0 {
-    @spelling_ends_within(candidate_count, ranking, start, count - 1)
+    @spelling_ends_within(symbol_count, ranking, start, count - 1)
     digit_ends_word(
       @spelling(ranking, start, count - 1),
       ranking.get(start + count - 1) else -1,
@@ -79,15 +79,15 @@ proof fn digit_ends_word(word: u64, choice: Int, start: Int, end: Int) {
 
 proof fn Digits.spellings_tell_apart(
   self,
-  candidate_count: Int,
+  symbol_count: Int,
   a: [Int],
   b: [Int],
   start: Int,
   count: Int,
   at: Int,
 ) {
-  require @have_room_for(candidate_count)
-  require are_candidates(a, candidate_count), are_candidates(b, candidate_count)
+  require @have_room_for(symbol_count)
+  require are_candidates(a, symbol_count), are_candidates(b, symbol_count)
   require count <= @per_word, start <= at < start + count
   require @spelling(a, start, count) == @spelling(b, start, count)
   decreases count
@@ -97,8 +97,8 @@ proof fn Digits.spellings_tell_apart(
   (before, end) = ((count - 1) * @width, count * @width)
 
   // Each spelling is its earlier digits and its last, which don't overlap.
-  @spelling_ends_within(candidate_count, a, start, count - 1)
-  @spelling_ends_within(candidate_count, b, start, count - 1)
+  @spelling_ends_within(symbol_count, a, start, count - 1)
+  @spelling_ends_within(symbol_count, b, start, count - 1)
   digit_fits(mine, end, @width)
   digit_fits(theirs, end, @width)
   halves_are_same(
@@ -110,7 +110,7 @@ proof fn Digits.spellings_tell_apart(
   )
 
   if at < start + count - 1 {
-    @spellings_tell_apart(candidate_count, a, b, start, count - 1, at)
+    @spellings_tell_apart(symbol_count, a, b, start, count - 1, at)
   }
 }
 

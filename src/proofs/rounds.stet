@@ -83,7 +83,7 @@ proof fn piles_are_the_count(tree: Tree, piles: [Pile?], exhausted: Int) {
 
 // Without the endings' piles, the others still have the right votes.
 proof fn endings_are_the_causes(tree: Tree, piles: [Pile?], unpiled: Int) {
-  size = piles.size - ending_count
+  size = piles.size - rules.ending_count
 
   require size >= 0, every ending in size..piles.size { piles[ending] is not none }
   require lots.endings_are_last(tree.ballots(), size)
@@ -95,6 +95,7 @@ proof fn endings_are_the_causes(tree: Tree, piles: [Pile?], unpiled: Int) {
   skipped_ranks = piles[size + 2]?.votes else 0
 
   claim is_count_of(tree.ballots(), votes, blank + overvote + skipped_ranks + unpiled)
+  claim held(piles[size..]) == blank + overvote + skipped_ranks
   claim decision.total(votes) + blank + overvote + skipped_ranks == held(piles)
   claim blank == lots.exhausted_by(tree.ballots(), standing_in(votes), :blank)
   claim overvote == lots.exhausted_by(tree.ballots(), standing_in(votes), :overvote)
@@ -131,7 +132,7 @@ proof fn dropping_frees_branches(tree: Tree, piles: [Pile?], loser: Int, pile: P
 }
 
 proof fn counts_only_gain(tree: Tree, round: Round, next: Round) {
-  require lots.are_possible(tree.ballots(), tree.candidate_count), leads_to(round, next.votes)
+  require lots.are_possible(tree.ballots(), tree.symbol_count), leads_to(round, next.votes)
   require is_count_of(tree.ballots(), round.votes, round.exhausted),
     is_count_of(tree.ballots(), next.votes, next.exhausted)
   claim only_gains(round, next)

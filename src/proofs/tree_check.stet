@@ -87,8 +87,8 @@ spec fn Tree.is_clean(self, depth: Int, node: Int) -> Bool {
   opaque
   0 <= depth
     and 0 <= node < @size_at(depth)
-    and @candidate_count > 0
-    and every band in 0..(@candidate_count + 31) / 32 {
+    and @symbol_count > 0
+    and every band in 0..(@symbol_count + 31) / 32 {
       @scored_below(depth, node, 32 * band, :faults) == 0
     }
 }
@@ -98,7 +98,7 @@ spec fn Tree.is_clean_child(self, depth: Int, node: Int, child: Int) -> Bool {
   choice = @choice(depth + 1, child)
   @is_clean(depth + 1, child)
     and @parent(depth + 1, child) == node
-    and 0 <= choice < @candidate_count
+    and 0 <= choice < @symbol_count
     and not @ranks(depth, node, choice)
     and @ending_at(depth, node) >= 0
 }
@@ -128,7 +128,7 @@ proof fn Tree.child_is_clean(self, depth: Int, node: Int, child: Int) {
   claim @is_clean_child(depth, node, child)
 
   @child_has_parent(depth, node, child)
-  prove every band in 0..(@candidate_count + 31) / 32 {
+  prove every band in 0..(@symbol_count + 31) / 32 {
     @scored_below(depth + 1, child, 32 * band, :faults) == 0
   } by {
     @child_has_no_faults(depth, node, child, 32 * band)
@@ -140,10 +140,10 @@ proof fn Tree.child_is_clean(self, depth: Int, node: Int, child: Int) {
 
 proof fn Tree.clean_branch_is_possible(self, depth: Int, node: Int, ranking: List<Int>) {
   require @is_clean(depth, node), @held(depth, node) >= 0
-  require lots.is_ranking(ranking, @candidate_count),
+  require lots.is_ranking(ranking, @symbol_count),
     every choice in ranking { @ranks(depth, node, choice) }
   decreases @levels.size - depth
-  claim lots.are_possible(@ballots_in(depth, node, ranking), @candidate_count)
+  claim lots.are_possible(@ballots_in(depth, node, ranking), @symbol_count)
 
   if @child_start(depth, node) < @child_start(depth, node + 1) {
     @child_is_clean(depth, node, @child_start(depth, node))
@@ -154,7 +154,7 @@ proof fn Tree.clean_branch_is_possible(self, depth: Int, node: Int, ranking: Lis
     prove every child in @children(depth, node) {
       lots.are_possible(
         @ballots_in(depth + 1, child, ranking + [@choice(depth + 1, child)]),
-        @candidate_count,
+        @symbol_count,
       )
     } by {
       @child_is_clean(depth, node, child)
@@ -176,10 +176,10 @@ proof fn Tree.cells_give_votes(self, depth: Int, node: Int, rival: Int, query: Q
   candidate = query.candidate
 
   require @is_clean(depth, node),
-    0 <= candidate < @candidate_count,
-    0 <= rival < @candidate_count,
+    0 <= candidate < @symbol_count,
+    0 <= rival < @symbol_count,
     candidate != rival
-  require query.is_standing == lots.just_two(@candidate_count, candidate, rival)
+  require query.is_standing == lots.just_two(@symbol_count, candidate, rival)
   decreases @levels.size - depth
 
   claim @cell_below(depth, node, candidate, candidate) - @cell_below(depth, node, candidate, rival)
@@ -216,7 +216,7 @@ proof fn Tree.cells_give_votes(self, depth: Int, node: Int, rival: Int, query: Q
 
 // Whether the totals have the cells that the walks give.
 spec fn Tree.has_cells(self, totals: HeadToHead, band_count: Int) -> Bool {
-  totals.band_count() == band_count and every candidate in 0..@candidate_count {
+  totals.band_count() == band_count and every candidate in 0..@symbol_count {
     every rival in 0..32 * band_count {
       totals.cell(candidate, rival) == @cell_below(0, 0, candidate, rival)
     }
@@ -224,23 +224,23 @@ spec fn Tree.has_cells(self, totals: HeadToHead, band_count: Int) -> Bool {
 }
 
 proof fn Tree.cells_are_totals(self, totals: HeadToHead, candidate: Int, rival: Int) {
-  require @is_clean(0, 0), @has_cells(totals, (@candidate_count + 31) / 32)
-  require 0 <= candidate < @candidate_count, 0 <= rival < @candidate_count, candidate != rival
+  require @is_clean(0, 0), @has_cells(totals, (@symbol_count + 31) / 32)
+  require 0 <= candidate < @symbol_count, 0 <= rival < @symbol_count, candidate != rival
   claim totals.cell(candidate, candidate) - totals.cell(candidate, rival)
     == lots.preferring(@ballots(), candidate, rival)
 
-  query = Query { is_standing: lots.just_two(@candidate_count, candidate, rival), candidate }
+  query = Query { is_standing: lots.just_two(@symbol_count, candidate, rival), candidate }
   @cells_give_votes(0, 0, rival, query)
   @votes_are_the_ballots(query)
-  lots.preferring_is_a_count(@ballots(), @candidate_count, candidate, rival)
+  lots.preferring_is_a_count(@ballots(), @symbol_count, candidate, rival)
 }
 
 proof fn Tree.cells_are_all_totals(self, totals: HeadToHead) {
-  require @is_clean(0, 0), @has_cells(totals, (@candidate_count + 31) / 32)
-  claim totals.is_of(@ballots(), @candidate_count)
+  require @is_clean(0, 0), @has_cells(totals, (@symbol_count + 31) / 32)
+  claim totals.is_of(@ballots(), @symbol_count)
 
-  prove every candidate in 0..@candidate_count {
-    every rival in 0..@candidate_count {
+  prove every candidate in 0..@symbol_count {
+    every rival in 0..@symbol_count {
       candidate == rival
         or totals.cell(candidate, candidate) - totals.cell(candidate, rival)
           == lots.preferring(@ballots(), candidate, rival)

@@ -27,7 +27,7 @@ spec fn Tree.ranks(self, depth: Int, node: Int, candidate: Int) -> Bool {
 spec fn Tree.is_well_named(self, depth: Int, node: Int, first: Int) -> Bool {
   choice = @choice(depth, node)
   0 < depth <= @levels.size
-    and choice < @candidate_count
+    and choice < @symbol_count
     and (@levels[depth - 1].ends_family.has(node) or choice < @choice(depth, node + 1))
     and not (first <= choice < first + 32 and @ranks(depth - 1, @parent(depth, node), choice))
 }

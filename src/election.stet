@@ -44,12 +44,21 @@ pub const first_packed_byte: u8 = 0x89
 
 pub const signature_size = 8
 
-const signature: [u8; signature_size] = [first_packed_byte, 'B', 'A', 'L', 'L', 'O', 'T', 1]
-const loaded_signature: [u8; signature_size] = [first_packed_byte, 'B', 'A', 'L', 'L', 'O', 'T', 2]
-
-pub fn has_signature(file: [u8]) -> Bool {
-  file.starts_with(signature) or file.starts_with(loaded_signature)
+// The versions of the format. `separator` goes between the names.
+table Version | number: u8 | separator: Ascii {
+  listed      | 1          | ','
+  loaded      | 2          | '\n'
 }
+
+fn Version.signature(self) -> [u8; signature_size] {
+  [first_packed_byte, 'B', 'A', 'L', 'L', 'O', 'T', @number]
+}
+
+fn version_of(file: [u8]) -> Version? {
+  Version.all.first_where(version => file.starts_with(version.signature()))
+}
+
+pub fn has_signature(file: [u8]) -> Bool { version_of(file) is not none }
 
 pub table Unreadable | message: LogLine {
   other_format       | "this isn't a packed file that this version can read"
@@ -73,9 +82,9 @@ pub fn Poll.pack(take self) -> Packed {
 }
 
 fn Poll.header(self) -> List<u8> {
-  (opening, separator) = if @rules is none { (signature, ",") } else { (loaded_signature, "\n") }
-  var header = copy opening[..]
-  cursor.put_length_prefixed(edit header, @roster.names.join(separator))
+  version: Version = if @rules is none { :listed } else { :loaded }
+  var header = version.signature().list()
+  cursor.put_length_prefixed(edit header, @roster.names.join("{Char(version.separator)}"))
   if @rules is some(rules) {
     header.push(u8(Int(rules.overvote)))
     leb128.put(edit header, if rules.max_skips is some(limit) { u64(limit) + 1 } else { 0 })
@@ -91,17 +100,16 @@ pub fn Election.unpack(file: [u8], with_totals: Bool = false) -> Election {
     file.size >= 8 and file.load_le64(file.size - 8) == xxh.xxh64(file[..file.size - 8])
   }
 
-  if not has_signature(file) { fail Unreadable.other_format }
-  is_loaded = file.starts_with(loaded_signature)
+  version = version_of(file) else fail Unreadable.other_format
   end = file.size - 8
-  if end < signature.size { fail Unreadable.damaged }
+  if end < signature_size { fail Unreadable.damaged }
 
   // The contents can safely be read even if they're damaged, so one core works out the checksum
   // while the others start on them.
   var contents: Election? = none
   (_, checksum) = parallel.both_complete(
     () => {
-      contents = read_contents(file[signature.size..], is_loaded, with_totals)
+      contents = read_contents(file[signature_size..], version, with_totals)
     },
     () => xxh.xxh64(file[..end]),
   )
@@ -111,15 +119,13 @@ pub fn Election.unpack(file: [u8], with_totals: Bool = false) -> Election {
 }
 
 // The checksum serves as the spare bytes that have to follow a tree.
-fn read_contents(bytes: [u8], is_loaded: Bool, with_totals: Bool) -> Election? {
+fn read_contents(bytes: [u8], version: Version, with_totals: Bool) -> Election? {
   from bytes
 
   var input = cursor.new(bytes)
   names = input.length_prefixed() catch _ { return none }
-  roster = Roster.parse(try names.utf8(), if is_loaded { '\n' } else { ',' }, :packed) catch _ {
-    return none
-  }
-
+  roster = Roster.parse(try names.utf8(), version.separator, :packed) catch _ { return none }
+  is_loaded = version == :loaded
   rules = if is_loaded { some(try read_rules(edit input)) } else { none }
   (tree, head_to_head) =
     try Tree.read(input.rest, symbol_count(roster.size(), is_loaded), with_totals)

@@ -30,7 +30,7 @@ test "a loaded file keeps its names and its rules" {
 test "any flipped bit is noticed, and so is a file that's cut short" {
   file = each(example(), loaded_example(Rules { overvote: :skip, max_skips: 1 }))
   for at in 0..file.size {
-    problem: Unreadable = if at < signature.size { :other_format } else { :damaged }
+    problem: Unreadable = if at < signature_size { :other_format } else { :damaged }
     expect unpack(file[..at]) fails problem
     for bit in 0..8 {
       var changed = copy file
@@ -40,8 +40,8 @@ test "any flipped bit is noticed, and so is a file that's cut short" {
   }
 }
 
-fn with_checksum(contents: [u8], is_loaded: Bool = false) -> List<u8> {
-  var file = concat([if is_loaded { loaded_signature } else { signature }, contents])
+fn with_checksum(contents: [u8], version: Version = :listed) -> List<u8> {
+  var file = concat([version.signature(), contents])
   file.put_le64(xxh.xxh64(file))
   file
 }
@@ -59,16 +59,16 @@ test "no contents make it panic" (tree_bytes: List<u8>) {
 }
 
 test "nor do a loaded file's" (rest: List<u8>) {
-  _ = unpack(with_checksum(concat([[3, 'A', '\n', 'B'], rest]), is_loaded: true)) catch e {
+  _ = unpack(with_checksum(concat([[3, 'A', '\n', 'B'], rest]), :loaded)) catch e {
     expect e == :impossible
   }
 }
 
 test "a right checksum doesn't excuse bad rules" {
-  expect unpack(with_checksum([1, 'A', 1, 0, 9, 0], is_loaded: true)).tree.cast == 9
-  expect unpack(with_checksum([1, 'A', 2, 0, 9, 0], is_loaded: true)) fails :impossible
+  expect unpack(with_checksum([1, 'A', 1, 0, 9, 0], :loaded)).tree.cast == 9
+  expect unpack(with_checksum([1, 'A', 2, 0, 9, 0], :loaded)) fails :impossible
   too_high = concat([[1, 'A', 1], [u8(0xff); 9], [1, 9, 0]])
-  expect unpack(with_checksum(too_high, is_loaded: true)) fails :impossible
+  expect unpack(with_checksum(too_high, :loaded)) fails :impossible
 }
 
 test "a file is refused if anything follows a ballot's ending" {

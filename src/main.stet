@@ -1,4 +1,4 @@
-// The command line. Only this module and input.stet read or write anything.
+// The command line. Only this module writes anything, and only input.stet and safeguards.stet read.
 import cli
 import io
 import system
@@ -11,12 +11,13 @@ import ./records { BadRow, Loader }
 import ./report { Report }
 import ./roster { Roster }
 import ./rules { OvervoteRule, Rules, SkipCount }
+import ./safeguards { Checked, Refusal }
 
 // No file is written unless the latest look at it found nothing to lose.
 claim never uses files except [files.read, io.save_or_print]
 
 claim before io.save_or_print(target, _) {
-  target is some(out) and last is_replaceable(out) returned true
+  target is some(out) and last safeguards.is_replaceable(out) returned true
 }
 
 // Rechecks a ranked-choice count.
@@ -84,45 +85,16 @@ data Failure { status: Status, message: LogLine }
 fn failure(status: Status, take message: LogLine) -> Failure { Failure { status, message } }
 
 // Returns none for standard input that has to be read in order.
-fn open_ballots(file: cli.FileOrDash, out: Path?) -> io.File? {
-  opened = if file.path() is some(path) { some(io.open(path)) } else { io.open_stdin() }
-  if out is some(target) {
-    if opened is some(source) { check_not_input(target, source.stat(), "the ballots") }
-    check_replaceable(target)
-  }
-
-  opened
+fn open_ballots(file: cli.FileOrDash) -> io.File? {
+  if file.path() is some(path) { io.open(path) } else { io.open_stdin() }
 }
 
-fn check_not_input(out: Path, source: io.Stat, what: LogLine) {
-  if io.stat(out) is some(existing) and existing.is_same_file(source) {
-    fail failure(:bad_usage, "{out.display()}: --out would replace {what}")
-  }
-}
-
-fn check_replaceable(out: Path) {
-  if not (is_replaceable(out) catch e { fail failure(:bad_usage, "{e}") }) {
-    fail failure(:bad_usage, "{out.display()}: --out would replace a file that isn't a packed file")
-  }
-}
-
-// A device or a pipe is only written to, so it has nothing to lose.
-fn is_replaceable(path: Path) -> Bool {
-  existing = io.stat(path) else return true
-  if existing.kind != :file or existing.size == 0 { return true }
-  io.open(path).read_exact(0, election.signature_size) is some(start)
-    and election.has_signature(start)
-}
-
-fn read_ballots(file: cli.FileOrDash, out: Path? = none) -> Ballots {
-  {
-    input.read(open_ballots(file, out))
-  } catch e {
-    fail match e {
-      Failure(refusal) => refusal
-      BadLine(line) => failure(:bad_ballots, "line {line.number}: {line.problem}")
-      NotAsStated(list) => failure(:bad_ballots, "{list}")
-      io.Error(error) => failure(:bad_usage, "{error}")
+fn read_ballots(file: io.File?) -> Ballots {
+  input.read(file) catch e {
+    match e {
+      BadLine(line) => fail failure(:bad_ballots, "line {line.number}: {line.problem}")
+      NotAsStated(list) => fail failure(:bad_ballots, "{list}")
+      io.Error(error) => fail error
     }
   }
 }
@@ -151,7 +123,7 @@ fn count(file: cli.FileOrDash, options: CountOptions) {
   claim before Stdout.write(_) { not options.csv or disclose_ties returned _ }
   claim never uses Stdout except [io.with_stdout]
 
-  packed = match read_ballots(file) {
+  packed = match read_ballots(open_ballots(file)) {
     :listed(poll) => poll.pack().file
     :packed(bytes) => bytes
   }
@@ -184,7 +156,9 @@ fn disclose_ties(report: Report) {
 }
 
 fn pack(file: cli.FileOrDash, out: Path) {
-  packed = match read_ballots(file, out) {
+  opened = open_ballots(file)
+  safeguards.check_pack(opened, out)
+  packed = match read_ballots(opened) {
     :listed(poll) => poll.pack()
     :packed(bytes) => {
       unpacked = unpack(bytes, with_totals: false)
@@ -197,20 +171,11 @@ fn pack(file: cli.FileOrDash, out: Path) {
 
 fn load(files: [cli.File], options: LoadOptions) {
   out = options.out.path()
-  names_stat = look_at(options.names, out)
-  stats = files.map(file => look_at(file, out))
-  var seen = Set<(Int, Int)>()
-  for at, stat in stats {
-    if not seen.add((stat.device, stat.inode)) {
-      fail failure(:bad_usage, "{files[at].text()}: these records are given twice")
-    }
-  }
-
-  check_replaceable(out)
-  roster = read_names(options.names, names_stat)
+  (names, precincts) = safeguards.check_load(options.names, files, out)
+  roster = read_names(names)
   rules = Rules { overvote: options.overvote, max_skips: options.max_skips }
   var loader = Loader(roster, rules, options.ranks)
-  for at, file in files { read_records(file, stats[at], edit loader) }
+  for precinct in precincts { read_records(precinct, edit loader) }
   headings = loader.rank_headings else panic("a file has been read")
   poll = loader.finish(options.ballots) catch e { fail failure(:bad_ballots, "{e}") }
   save(poll.pack(), out)
@@ -218,35 +183,18 @@ fn load(files: [cli.File], options: LoadOptions) {
   for heading in headings { io.print_error("  {system.unquoted_line(heading)}") }
 }
 
-// This doesn't open the file, since there may be thousands, and a pipe can only be opened once.
-fn look_at(file: cli.File, out: Path) -> io.Stat {
-  {
-    stat = io.stat(file.path()) else fail io.error(file.path(), :missing)
-    check_not_input(out, stat, "the input {file.text()}")
-    stat
-  } catch io.Error(error) {
-    fail failure(:bad_usage, "{error}")
-  }
-}
-
-fn read_names(file: cli.File, before: io.Stat) -> Roster {
+fn read_names(names: Checked) -> Roster {
   var text = List<u8>()
-  input.read_lines(file.path(), before, lines => text.extend(lines)) catch e {
-    fail failure(:bad_usage, "{e}")
-  }
-
-  records.read_names(text) catch e { fail bad_row(file, e) }
+  input.read_lines(names.file.path(), names.stat, lines => text.extend(lines))
+  records.read_names(text) catch e { fail bad_row(names.file, e) }
 }
 
-fn read_records(file: cli.File, before: io.Stat, edit loader: Loader) {
+fn read_records(precinct: Checked, edit loader: Loader) {
   {
-    input.read_lines(file.path(), before, lines => loader.add_lines(lines))
-    loader.end_file(file.text())
-  } catch e {
-    fail match e {
-      BadRow(row) => bad_row(file, row)
-      io.Error(error) => failure(:bad_usage, "{error}")
-    }
+    input.read_lines(precinct.file.path(), precinct.stat, lines => loader.add_lines(lines))
+    loader.end_file(precinct.file.text())
+  } catch BadRow(row) {
+    fail bad_row(precinct.file, row)
   }
 }
 
@@ -256,7 +204,7 @@ fn bad_row(file: cli.File, row: BadRow) -> Failure {
 
 fn save(packed: Packed, out: Path) {
   // Something may have been put there while the ballots were read.
-  check_replaceable(out)
+  safeguards.check_replaceable(out)
   io.save_or_print(out, add => add(packed.file)) catch e { fail failure(:output_lost, "{e}") }
   ballots = packed.cast.with_noun("ballot")
   nodes = packed.node_count.with_noun("node")
@@ -281,7 +229,15 @@ fn main() -> u8 {
       :make(options) => make(options)
     }
   } catch e {
-    return io.report(e.status.exit_code, "ballot-tree: {e.message}")
+    stop = match e {
+      Failure(own) => own
+      Refusal(refusal) => failure(:bad_usage, "{refusal}")
+
+      // This is a failed read, since each write reports its own failure as :output_lost.
+      io.Error(error) => failure(:bad_usage, "{error}")
+    }
+
+    return io.report(stop.status.exit_code, "ballot-tree: {stop.message}")
   }
 
   0

@@ -16,42 +16,42 @@ const byte_order_mark = "\u{feff}"
 pub fn read(file: io.File?, piece_size: Size = usual_piece_size) -> Ballots {
   require piece_size > 0
 
-  name = file?.name else "standard input"
-  before = stat_of(file)
-  ballots = read_contents(file, piece_size) catch e {
-    // A line that's half written isn't a mistake in the ballots.
-    check_unchanged(name, before, stat_of(file))
-    fail e
-  }
-
-  check_unchanged(name, before, stat_of(file))
-  ballots
+  unless_changed(file, stat_of(file), () => read_contents(file, piece_size))
 }
 
 // Passes on a file's lines, several at a time, and fails unless it stays as it was `before`.
 pub fn read_lines<E>(path: Path, before: io.Stat, add_lines: fn([u8]) fails E) {
   file = io.open(path)
-  {
+  unless_changed(file, before, () => {
     var reader = file.reader()
     skip_byte_order_mark(edit reader)
     read_in_order(reader, add_lines)
-  } catch e {
-    check_unchanged(file.name, before, file.stat())
+  })
+}
+
+// What's read from a file while it's being written could be part of a list, or a mix of two. So a
+// change is reported even in place of `read_it`'s own failure, which may be a half-written line.
+fn unless_changed<T, E>(file: read io.File?, before: io.Stat?, read_it: fn() -> T fails E) -> T {
+  contents = read_it() catch e {
+    check_unchanged(file, before)
     fail e
   }
 
-  check_unchanged(file.name, before, file.stat())
+  check_unchanged(file, before)
+  contents
 }
 
-// What's read from a file while it's being written could be part of a list, or a mix of two. A
-// named pipe is meant to be written meanwhile.
-fn check_unchanged(name: Str, before: io.Stat?, now: io.Stat?) {
-  if before?.kind == :file and now != before { fail io.Error { path: name, reason: :changed } }
+// A named pipe is meant to be written while it's read.
+fn check_unchanged(file: read io.File?, before: io.Stat?) {
+  now = stat_of(file)
+  if before?.kind == :file and now != before {
+    fail io.Error { path: file?.name else "standard input", reason: :changed }
+  }
 }
 
 // Standard input may be a file even if it has to be read in order, as when some of it has been read
 // already, or it's open for writing too.
-fn stat_of(file: io.File?) -> io.Stat? {
+fn stat_of(file: read io.File?) -> io.Stat? {
   if file is some(opened) { opened.stat() } else { io.stat("/dev/stdin") }
 }
 

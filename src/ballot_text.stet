@@ -19,6 +19,7 @@ import ./election { Poll }
 import ./lots
 import ./quick_lines { QuickLines, margin, max_block_size }
 import ./roster { NameError, Roster }
+import ./stated_total { FeedWatch }
 
 pub type Problem =
   | no_candidates
@@ -53,24 +54,12 @@ Problem is Shown {
 
 pub data BadLine { number: Int, problem: Problem }
 
-// A list that states its total, and has another number of ballots or an unfinished last line.
-pub data NotAsStated { total: Int, cast: Int, lacks_last_feed: Bool }
-
-NotAsStated is Shown {
-  fn text(self) -> LogLine {
-    numbers: LogLine = "the list's total is {@total}, but its ballots add up to {@cast}"
-    cut: LogLine = "doesn't end with a line feed, so it may have been cut short"
-    if not @lacks_last_feed { return numbers }
-    if @cast == @total { "the list {cut}" } else { "{numbers}, and it {cut}" }
-  }
-}
-
 const total_label = "ballots:"
 
 pub type Parser {
   line_count: Int = 0,
   total: Int? = none,  // How many ballots the list says that it has.
-  lacks_last_feed: Bool = false,
+  last_feed: FeedWatch = FeedWatch(),
   body: Body? = none,
   quick: QuickLines? = none,
 }
@@ -98,7 +87,7 @@ pub fn Parser.fresh(self) -> Parser { Parser { total: @total, body: Body(@ready(
 
 // Adds what another parser has read of the same list.
 pub fn Parser.join(edit self, take other: Parser) {
-  if other.lacks_last_feed { @lacks_last_feed = true }
+  @last_feed.join(other.last_feed)
   body = take other.body else panic("the candidates have been read")
   @ready().box.join(take body.box)
 }
@@ -113,10 +102,10 @@ pub fn Parser.add_lines(edit self, text: [u8]) {
   claim if succeeds { has_no_lone_return(text) }
   claim if succeeds {
     has_same_total(self, old self)
-      and @lacks_last_feed == (old @lacks_last_feed or not is_whole(text))
+      and @last_feed.is_missing == (old @last_feed.is_missing or not is_whole(text))
   }
 
-  if text.size > 0 and text.last() != '\n' { @lacks_last_feed = true }
+  @last_feed.see(text)
 
   var at = 0
   proof nothing_is_read(@body)
@@ -255,14 +244,11 @@ pub fn Parser.finish(take self) -> Poll {
   claim succeeds
     == ((old self).body is some(read)
       and if (old self).total is some(total) {
-        read.box.cast == total and not (old self).lacks_last_feed
+        read.box.cast == total and not (old self).last_feed.is_missing
       })
 
   body = take @body else fail BadLine { number: @line_count + 1, problem: :no_candidates }
-  if @total is some(total) and (body.box.cast != total or @lacks_last_feed) {
-    fail NotAsStated { total, cast: body.box.cast, lacks_last_feed: @lacks_last_feed }
-  }
-
+  stated_total.check(@total, body.box.cast, :list(is_unfinished: @last_feed.is_missing))
   Poll { roster: take body.roster, box: take body.box }
 }
 

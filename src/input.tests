@@ -1,7 +1,7 @@
 import sim
 import system { FakeDisk }
-import ./ballot_text { NotAsStated }
 import ./samples
+import ./stated_total { NotAsStated }
 
 with Fs, Disk, FileInfo, FileControl = FakeDisk.new()
 

@@ -2,7 +2,7 @@
 import cli
 import io
 import system
-import ./ballot_text { BadLine, NotAsStated }
+import ./ballot_text { BadLine }
 import ./ballots { Candidate }
 import ./election { Election, Packed }
 import ./input { Ballots }
@@ -12,6 +12,7 @@ import ./report { Report }
 import ./roster { Roster }
 import ./rules { OvervoteRule, Rules, SkipCount }
 import ./safeguards { Checked, Refusal }
+import ./stated_total { NotAsStated }
 
 // No file is written unless the latest look at it found nothing to lose.
 claim never uses files except [files.read, io.save_or_print]

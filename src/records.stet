@@ -10,6 +10,7 @@ import ./csv_rows { Rows, TextAfterQuote }
 import ./election { Poll }
 import ./roster { Draft, NameError, Roster }
 import ./rules { Rank, Rules, symbol_count }
+import ./stated_total { FeedWatch, LastLine }
 
 pub type Problem =
   | not_utf8
@@ -49,20 +50,6 @@ Problem is Shown {
 // `line` is where the row starts.
 pub data BadRow { line: Int, problem: Problem }
 
-// The records have another number of ballots than was stated, or a file's last line is unfinished.
-pub data NotAsStated { total: Int, cast: Int, unfinished: LastLine? }
-pub data LastLine { file: Text, number: Int }
-
-NotAsStated is Shown {
-  fn text(self) -> LogLine {
-    numbers: LogLine = "--ballots is {@total}, but the records' ballots add up to {@cast}"
-    last = @unfinished else return numbers
-    place: LogLine = "{last.file}: line {last.number}"
-    cut: LogLine = "{place}: the file doesn't end with a line feed, so it may have been cut short"
-    if @cast == @total { cut } else { "{cut}, and {numbers}" }
-  }
-}
-
 // Reads a name from each line that isn't empty.
 pub fn read_names(text: [u8]) -> Roster {
   var draft = Draft(), line = 0
@@ -101,7 +88,7 @@ pub type Loader {
   // These are for the file that's being read.
   rows: Rows = Rows(),
   layout: Layout? = none,
-  lacks_last_feed: Bool = false,
+  last_feed: FeedWatch = FeedWatch(),
 
   // Scratch space, for one ballot.
   ranks: List<Rank> = [],
@@ -118,7 +105,7 @@ pub fn Loader.new(take roster: Roster, rules: Rules, take rank_text: Text) -> Lo
 
 // Reads whole lines. Only a file's last may lack its line feed.
 pub fn Loader.add_lines(edit self, text: [u8]) {
-  if text.size > 0 and text.last() != '\n' { @lacks_last_feed = true }
+  @last_feed.see(text)
 
   var rest = text
   while not rest.is_empty() {
@@ -218,24 +205,21 @@ pub fn Loader.end_file(edit self, file: Str) {
   }
 
   if @layout is none { fail BadRow { line: 1, problem: :no_headings } }
-  if @lacks_last_feed and @unfinished is none {
+  if @last_feed.is_missing and @unfinished is none {
     @unfinished = LastLine { file, number: @rows.line_count }
   }
 
-  (@rows, @layout, @lacks_last_feed) = (Rows(), none, false)
+  (@rows, @layout, @last_feed) = (Rows(), none, FeedWatch())
 }
 
-pub fn Loader.finish(take self, stated_total: Int? = none) -> Poll {
+pub fn Loader.finish(take self, stated: Int? = none) -> Poll {
   // With a total, records are accepted just if they have that many ballots, and no unfinished line.
   claim succeeds
-    == if stated_total is some(total) {
+    == if stated is some(total) {
       (old self).box.cast == total and (old self).unfinished is none
     }
 
-  if stated_total is some(total) and (@box.cast != total or @unfinished is not none) {
-    fail NotAsStated { total, cast: @box.cast, unfinished: @unfinished }
-  }
-
+  stated_total.check(stated, @box.cast, :records(@unfinished))
   Poll { roster: take @roster, box: take @box, rules: @rules }
 }
 

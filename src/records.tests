@@ -1,4 +1,5 @@
 import ./samples
+import ./stated_total { NotAsStated }
 
 fn load(files: [Str], total: Int? = none) -> Poll {
   rules = Rules { overvote: :stop, max_skips: 1 }
@@ -94,7 +95,7 @@ test "a total is that of all the files' rows, blank ones included" {
   ]
   expect load(files, total: 3).ballots() == load(files).ballots()
   total = each(0, 2, 4)
-  expect load(files, total) fails NotAsStated { total, cast: 3, unfinished: none }
+  expect load(files, total) fails NotAsStated { total, cast: 3, source: :records(none) }
 }
 
 test "with a total, each file has to end with a line feed" {
@@ -103,7 +104,7 @@ test "with a total, each file has to end with a line feed" {
   files[at] = each("Choice 1,Choice 2\nBen,", "Choice 1,Choice 2\r\nBen,\r")
   expect load(files).box.cast == 3
   unfinished = LastLine { file: "p{at}", number: 2 }
-  expect load(files, total: 3) fails NotAsStated { total: 3, cast: 3, unfinished }
+  expect load(files, total: 3) fails NotAsStated { total: 3, cast: 3, source: :records(unfinished) }
 }
 
 table Cell  | text: Str {

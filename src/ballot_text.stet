@@ -14,7 +14,7 @@
 // The total is optional. A list that states one has to match it, and end with a line feed.
 part ballot_text_meaning, proofs/ballot_text, proofs/cut_lists
 
-import ./ballots { BallotBox, Candidate, Digits, TooManyBallots }
+import ./ballots { BallotBox, Candidate, Digits }
 import ./election { Poll }
 import ./lots
 import ./quick_lines { QuickLines, margin, max_block_size }
@@ -171,7 +171,7 @@ fn Parser.add_quickly(edit self, quick: QuickLines, first: Size) -> Size {
   proved require first < quick.line_count, @body is some(body) and quick.names == body.roster.names
   claim first <= result <= quick.line_count and quick.line_start(first) <= quick.line_start(result)
   claim @has_read(old self, quick.block[quick.line_start(first)..quick.line_start(result)])
-  claim has_same_roster(self, old self)
+  claim has_same_setup(self, old self)
   claim has_no_lone_return(quick.block[quick.line_start(first)..quick.line_start(result)])
 
   odd = quick.add_lines(first, edit @ready().box) catch _ { panic("there's room for a block") }
@@ -185,7 +185,7 @@ fn Parser.ready(self) -> edit Body { @body else panic("the candidates have been 
 
 fn Parser.add_slowly(edit self, lines: [u8]) {
   claim if succeeds {
-    @has_read(old self, lines) and has_same_roster(self, old self) and has_no_lone_return(lines)
+    @has_read(old self, lines) and has_same_setup(self, old self) and has_no_lone_return(lines)
   }
 
   var at: Size = 0
@@ -204,38 +204,47 @@ fn Parser.add_slowly(edit self, lines: [u8]) {
 // Reads a line whose line feed has been taken off. Only `add_lines` notices one that had none.
 pub fn Parser.add_line(edit self, line: [u8]) {
   claim if succeeds and not line.has('\n') { @has_read(old self, line) }
-  claim if succeeds { has_same_roster(self, old self) and has_no_lone_return(line) }
+  claim if succeeds { has_same_setup(self, old self) and has_no_lone_return(line) }
 
   proof if not line.has('\n') { parts_one(line, '\n') }
   @line_count += 1
-  if line.find('\r') is some(at) and line[at..].any(byte => byte != '\r') {
-    fail BadLine { number: @line_count, problem: :lone_return }
-  }
-
-  text = line.trim()
-  if text.is_empty() { return }
-  if text[0] == '#' {
-    if @body is none or line.trim_start()[1..] is [] | ['\r'] | [' ' | '\t', ..] { return }
-    fail BadLine { number: @line_count, problem: :bad_comment }
-  }
-
   {
-    if edit @body is some(body) {
-      body.add(line, @line_count)
-    } else if text.strip_prefix(total_label) is some(digits) {
-      if @total is not none { fail Problem.second_total }
-      @total = digits.trim().parse_digits(10) else fail Problem.bad_total
-    } else {
-      @body = read_header(text)
-    }
-  } catch e {
-    problem: Problem = match e {
-      Problem(problem) => problem
-      NameError(error) => :name(error)
-      TooManyBallots(_) => :too_many_ballots
-    }
-
+    if has_text_after_return(line) { fail Problem.lone_return }
+    if is_passed_over(line, follows_candidates: @body is not none) { return }
+    if edit @body is some(body) { body.add(line, @line_count) } else { @add_opening(line.trim()) }
+  } catch problem {
     fail BadLine { number: @line_count, problem }
+  }
+}
+
+fn has_text_after_return(line: [u8]) -> Bool {
+  line.find('\r') is some(at) and line[at..].any(byte => byte != '\r')
+}
+
+// Whether the line is empty or a comment. After the candidates, it fails for any other line that
+// starts with #, since that may be a ballot.
+fn is_passed_over(line: [u8], follows_candidates: Bool) -> Bool {
+  text = line.trim()
+  if text.is_empty() { return true }
+  if text[0] != '#' { return false }
+  if not follows_candidates { return true }
+
+  after_mark = line.trim_start()[1..]
+  ends_line = after_mark is [] | ['\r']
+  has_space = after_mark is [' ' | '\t', ..]
+  if not (ends_line or has_space) { fail Problem.bad_comment }
+  true
+}
+
+// Reads the total or the candidates.
+fn Parser.add_opening(edit self, text: [u8]) {
+  proved require @body is none
+
+  if text.strip_prefix(total_label) is some(digits) {
+    if @total is not none { fail Problem.second_total }
+    @total = digits.trim().parse_digits(10) else fail Problem.bad_total
+  } else {
+    @body = Body(read_candidates(text))
   }
 }
 
@@ -252,13 +261,13 @@ pub fn Parser.finish(take self) -> Poll {
   Poll { roster: take body.roster, box: take body.box }
 }
 
-fn read_header(line: [u8]) -> Body {
+fn read_candidates(line: [u8]) -> Roster {
   list = line.strip_prefix("candidates:") else fail Problem.no_candidates
   names = list.utf8() else fail Problem.not_utf8
 
   // This isn't Roster's rule, since a file that's already packed may have such a name.
   if names.split(',').any(name => name.count("\"") % 2 == 1) { fail Problem.odd_quotes }
-  Body(Roster.parse(names))
+  Roster.parse(names) catch e { fail Problem.name(e) }
 }
 
 fn Body.new(take roster: Roster) -> Body {
@@ -299,12 +308,14 @@ fn Body.add(edit self, line: [u8], line_number: Int) {
     prove name == marks[done] and marks[..done + 1][..done] == marks[..done]
     spec done += 1
     if name.is_empty() { continue }
-    candidate = @roster.find(name)
+    candidate = @roster.find(name) catch e { fail Problem.name(e) }
     if @last_ranked_on[candidate] == line_number { continue }
     @last_ranked_on[candidate] = line_number
     @ranking.push(candidate)
   }
 
   prove @ranking == ranking_of(marks, @roster) and copies_on(line) == copies
-  if copies > 0 { @box.add(@ranking, copies) }
+  if copies > 0 {
+    @box.add(@ranking, copies) catch _ { fail Problem.too_many_ballots }
+  }
 }

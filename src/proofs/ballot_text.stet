@@ -169,12 +169,18 @@ proof fn line_is_added(text: [u8], line: [u8]) {
   }
 }
 
-spec fn has_same_roster(now: Parser, before: Parser) -> Bool {
+// Whether the parser has kept what it reads ballots with: its quick reader, and once it has read
+// the candidates, them and its total.
+spec fn has_same_setup(now: Parser, before: Parser) -> Bool {
   (now.quick is none) == (before.quick is none)
     and has_same_total(now, before)
-    and if before.body is some(earlier) {
-      now.body is some(body) and identical(body.roster, earlier.roster)
-    }
+    and has_same_roster(now, before)
+}
+
+spec fn has_same_roster(now: Parser, before: Parser) -> Bool {
+  if before.body is some(earlier) {
+    now.body is some(body) and identical(body.roster, earlier.roster)
+  }
 }
 
 spec fn has_same_total(now: Parser, before: Parser) -> Bool {

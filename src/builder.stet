@@ -5,7 +5,7 @@ import leb128
 import parallel
 import ./ballots { BallotBox, Digits, Limb }
 import ./bits { Writer }
-import ./storey { Piece, Storey }
+import ./storey { Piece, Storey, array_count }
 
 pub data Built { bytes: List<u8>, node_count: Int }
 
@@ -58,8 +58,8 @@ fn count_width(pieces: [Piece]) -> bits.Width {
 
 fn level_bytes(pieces: [Piece]) -> Int {
   var size = level_opening(pieces).size
-  for array in 0..4 {
-    size += pieces.sum(piece => piece.arrays[array].bit_count).ceil_div(8)
+  for array in 0..array_count {
+    size += pieces.sum(piece => piece.arrays()[array].bit_count).ceil_div(8)
   }
 
   size + (pieces.sum(piece => piece.shared_count) * count_width(pieces)).ceil_div(8)
@@ -69,8 +69,8 @@ fn write_level(pieces: [Piece], edit out: [u8]) {
   opening = level_opening(pieces)
   out[..opening.size].copy_from(opening)
   var position = 8 * opening.size
-  for array in 0..4 {
-    for piece in pieces { piece.arrays[array].copy_to(edit out, edit position) }
+  for array in 0..array_count {
+    for piece in pieces { piece.arrays()[array].copy_to(edit out, edit position) }
     position = position.round_up(8)
   }
 

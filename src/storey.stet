@@ -8,14 +8,24 @@ import masks
 import ./ballots { Digits, goes_on }
 import ./bits { Writer }
 
-// One limb's part of a level.
+// One limb's part of a level. Its arrays have the names of those in tree.stet's `Level`.
 pub data Piece {
   size: Size = 0,
-  arrays: [Writer; 4] = [Writer(); 4],  // The candidates, and the three kinds of flag.
+  candidates: Writer = Writer(),
+  has_children: Writer = Writer(),
+  ends_family: Writer = Writer(),
+  is_shared: Writer = Writer(),
   shared_count: Size = 0,
   largest_count: Int = 0,
   shared_counts: List<u8> = [],  // In LEB128, since their width depends on the other limbs too.
 }
+
+// These are in the order that a tree's bytes have them, before the shared counts.
+pub fn Piece.arrays(self) -> [read Writer; array_count] {
+  [@candidates, @has_children, @ends_family, @is_shared]
+}
+
+pub const array_count = 4
 
 // How many different words wait before their nodes are made.
 const batch_size = 512
@@ -157,10 +167,10 @@ simd fn Storey.pack_nodes(edit self, depth: Size, count: Size) {
     ends_family = masks.bitmask_x64(k => @node_shared_bits[start + k] < above)
       | masks.bitmask_x64(k => words[k] & ends_parent != 0)
     is_shared = masks.bitmask_x64(k => counts[k] > 1) & real
-    draft.piece.arrays[0].push_all(candidates, size, @candidate_width)
-    draft.piece.arrays[1].push(has_children & real, size)
-    draft.piece.arrays[2].push(ends_family & real, size)
-    draft.piece.arrays[3].push(is_shared, size)
+    draft.piece.candidates.push_all(candidates, size, @candidate_width)
+    draft.piece.has_children.push(has_children & real, size)
+    draft.piece.ends_family.push(ends_family & real, size)
+    draft.piece.is_shared.push(is_shared, size)
     draft.piece.shared_count += is_shared.count_ones()
     bits.each_set(is_shared, k => {
       draft.piece.largest_count = max(draft.piece.largest_count, counts[k])
@@ -187,6 +197,9 @@ pub fn Storey.finish(take self, has_sibling: Bool) -> List<Piece> {
 fn Draft.finish(take self) -> Piece {
   var piece = take @piece
   piece.shared_counts.shrink_to_fit()
-  for edit array in piece.arrays { array.shrink() }
+  piece.candidates.shrink()
+  piece.has_children.shrink()
+  piece.ends_family.shrink()
+  piece.is_shared.shrink()
   piece
 }

@@ -4,7 +4,7 @@ import ./lots { Lot }
 
 // Row a, column b, has the number of ballots that rank a, and rank b no lower. So row a, column a,
 // has all that rank a. The columns are in bands, which each come from one tally.
-pub type HeadToHead { bands: List<List<[Int; column_count]>> }
+pub type HeadToHead { bands: List<List<[Int; band_width]>> }
 
 // It has no candidates until a tally is added.
 pub fn HeadToHead.new() -> HeadToHead { HeadToHead { bands: [] } }
@@ -14,9 +14,9 @@ pub fn HeadToHead.add(edit self, take tally: Tally) {
   proved require tally.is_carried()
   claim @band_count() == (old self).band_count() + 1
   claim every candidate in 0..tally.row_count() {
-    every rival in 0..32 * @band_count() {
+    every rival in 0..band_width * @band_count() {
       @cell(candidate, rival)
-        == if rival < 32 * (old self).band_count() {
+        == if rival < band_width * (old self).band_count() {
           (old self).cell(candidate, rival)
         } else {
           tally.value(cell_for(candidate, rival))
@@ -31,8 +31,8 @@ pub fn HeadToHead.add(edit self, take tally: Tally) {
 pub fn HeadToHead.preferring(self, candidate: Candidate, rival: Candidate) -> Int {
   claim result == @cell(candidate, candidate) - @cell(candidate, rival)
 
-  @bands[candidate / column_count][candidate][candidate % column_count]
-    - @bands[rival / column_count][candidate][rival % column_count]
+  @bands[candidate / band_width][candidate][candidate % band_width]
+    - @bands[rival / band_width][candidate][rival % band_width]
 }
 
 // Whether `preferring` gives the totals of these ballots, for every two candidates.
@@ -49,27 +49,30 @@ pub spec fn HeadToHead.is_of(self, ballots: [Lot], symbol_count: Int) -> Bool {
 pub spec fn HeadToHead.band_count(self) -> Int { @bands.size }
 
 pub spec fn HeadToHead.cell(self, candidate: Int, rival: Int) -> Int {
-  if 0 <= rival and rival / column_count < @bands.size {
-    carried(@bands[rival / column_count], cell_for(candidate, rival))
+  if 0 <= rival and rival / band_width < @bands.size {
+    carried(@bands[rival / band_width], cell_for(candidate, rival))
   } else {
     0
   }
 }
 
 pub spec fn cell_for(candidate: Int, rival: Int) -> Cell {
-  Cell { row: candidate, column: max(rival, 0) % column_count }
+  Cell { row: candidate, column: max(rival, 0) % band_width }
 }
 
-pub const column_count = 32
+// A band has a column for each bit of a path, which is a u32.
+pub const band_width = 32
 
-// The cells of 32 columns, from `first` on, as they're added up. A node of the tree adds its
+pub fn bands_for(symbol_count: Size) -> Size { (symbol_count + band_width - 1) / band_width }
+
+// The cells of one band, from column `first` on, as they're added up. A node of the tree adds its
 // ballots to its candidate's row, in the column of each candidate on its path.
 //
 // Small amounts go to counters of 16 bits, so that one vector holds a whole row. Lane k has those
 // for columns k and k + 16. They're carried into `totals` before they could overflow.
 pub type Tally {
   pub readonly first: Candidate,
-  totals: List<[Int; column_count]>,
+  totals: List<[Int; band_width]>,
   recent: List<[u32; 16]>,
 
   // Each lane's own number. With constants here, the compiler adds a shuffle to each shift.
@@ -89,7 +92,7 @@ pub fn Tally.new(symbol_count: Size, first: Candidate) -> Tally {
 
   Tally {
     first,
-    totals: List.filled(symbol_count, [0; column_count]),
+    totals: List.filled(symbol_count, [0; band_width]),
     recent: List.filled(symbol_count, [0; 16]),
     shifts: [0, 1, 2, 3, 4, 5, 6, 7, 8, 9, 10, 11, 12, 13, 14, 15],
     room: counter_limit,
@@ -97,11 +100,11 @@ pub fn Tally.new(symbol_count: Size, first: Candidate) -> Tally {
 }
 
 // One cell of a tally.
-pub spec data Cell { row: Int, column: Int } where 0 <= column < column_count
+pub spec data Cell { row: Int, column: Int } where 0 <= column < band_width
 
 pub spec fn Tally.value(self, cell: Cell) -> Int { carried(@totals, cell) + counted(@recent, cell) }
 
-spec fn carried(totals: [[Int; column_count]], cell: Cell) -> Int {
+spec fn carried(totals: [[Int; band_width]], cell: Cell) -> Int {
   if 0 <= cell.row < totals.size { totals[cell.row][cell.column] } else { 0 }
 }
 
@@ -110,7 +113,7 @@ spec fn counted(recent: [[u32; 16]], cell: Cell) -> Int {
 }
 
 spec fn counter(row: [u32; 16], column: Int) -> Int {
-  require 0 <= column < column_count
+  require 0 <= column < band_width
 
   if column < 16 { row[column] & 0xffff } else { row[column - 16] >> 16 }
 }
@@ -234,7 +237,7 @@ pub fn Tally.add_the_rest(edit self, nodes: [u32], counts: [Int], candidates: [u
   }
 }
 
-fn add_on_path(edit totals: [[Int; column_count]], candidate: u32, path: u32, ballots: Int) {
+fn add_on_path(edit totals: [[Int; band_width]], candidate: u32, path: u32, ballots: Int) {
   claim if succeeds {
     every cell: Cell {
       carried(totals, cell)
@@ -243,7 +246,7 @@ fn add_on_path(edit totals: [[Int; column_count]], candidate: u32, path: u32, ba
     }
   }
 
-  for column in 0..column_count {
+  for column in 0..band_width {
     invariant every cell: Cell {
       carried(totals, cell)
         == carried(old totals, cell)
@@ -304,10 +307,10 @@ inline fn count_in(
         + if cell.row == candidate and has_bit(path, cell.column) { Int(ballots) } else { 0 }
   }
 
-  prove candidate >= recent.size or every column in 0..column_count {
+  prove candidate >= recent.size or every column in 0..band_width {
     counter(recent[candidate], column) + ballots <= counter_limit
   } by {
-    prove every column in 0..column_count {
+    prove every column in 0..band_width {
       counted(recent, Cell { row: candidate, column }) + ballots <= counter_limit
     }
   }
@@ -317,8 +320,8 @@ inline fn count_in(
 
 inline fn count_in_row(edit row: [u32; 16], path: u32, shifts: [u32; 16], ballots: u32) {
   proved require every k in 0..16 { shifts[k] == k }
-  proved require every column in 0..column_count { counter(row, column) + ballots <= counter_limit }
-  claim every column in 0..column_count {
+  proved require every column in 0..band_width { counter(row, column) + ballots <= counter_limit }
+  claim every column in 0..band_width {
     counter(row, column)
       == counter(old row, column) + if has_bit(path, column) { Int(ballots) } else { 0 }
   }
@@ -327,7 +330,7 @@ inline fn count_in_row(edit row: [u32; 16], path: u32, shifts: [u32; 16], ballot
     invariant every lane in 0..k { adds_pair((old row)[lane], row[lane], path, lane, ballots) }
 
     proof product_adds_pair(row[k], path, k, ballots)
-    row[k] +%= ((path >> Int(shifts[k] & 31)) & 0x1_0001) *% ballots
+    row[k] +%= ((path >> Int(shifts[k] & (band_width - 1))) & 0x1_0001) *% ballots
   }
 }
 
@@ -381,7 +384,7 @@ pub fn Tally.join(edit self, other: Tally) {
   }
 }
 
-fn add_counters(edit totals: [[Int; column_count]], counters: [[u32; 16]]) {
+fn add_counters(edit totals: [[Int; band_width]], counters: [[u32; 16]]) {
   claim if succeeds {
     every cell: Cell {
       carried(totals, cell) == carried(old totals, cell) + counted(counters, cell)

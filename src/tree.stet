@@ -13,7 +13,7 @@ import masks
 import parallel
 import ./ballots { Candidate, Digits }
 import ./bits { Counted, Flags, Numbers, Skips, overrun }
-import ./head_to_head { Cell, HeadToHead, Tally }
+import ./head_to_head { Cell, HeadToHead, Tally, band_width, bands_for }
 import ./fingerprint
 import ./lots { Lot }
 

@@ -27,16 +27,16 @@ pub fn Tree.read(
 
   tree = try Tree.read_shape(bytes, symbol_count)
   var totals = HeadToHead()
-  for band in 0..(symbol_count + 31) / head_to_head.column_count {
+  for band in 0..bands_for(symbol_count) {
     // Each walk so far has found no fault, and has given its band of the totals.
-    invariant every done in 0..band { tree.scored_below(0, 0, 32 * done, :faults) == 0 }
+    invariant every done in 0..band { tree.scored_below(0, 0, band_width * done, :faults) == 0 }
     invariant if with_totals { tree.has_cells(totals, band) }
 
-    tally = tree.walk(band * head_to_head.column_count) catch _ { return none }
+    tally = tree.walk(band * band_width) catch _ { return none }
     prove every measure: Measure {
-      measured(tally, measure) == tree.scored_below(0, 0, 32 * band, measure)
+      measured(tally, measure) == tree.scored_below(0, 0, band_width * band, measure)
     } by {
-      tree.nothing_is_before_first(0, 32 * band, measure)
+      tree.nothing_is_before_first(0, band_width * band, measure)
     }
 
     if with_totals { totals.add(tally) }

@@ -2,7 +2,7 @@
 //
 // It checks that each family names real candidates in rising order, that its nodes each hold a
 // ballot and together hold no more than their parent does, and that no path names anyone twice.
-// A path is a set with a bit for each of 32 candidates, so more than that take several walks.
+// A path is a set with a bit for each candidate of one band, so each band takes a walk.
 //
 // Neighbors' children are neighbors too, so the walk takes a run of families at a time, and works
 // on them with vectors.
@@ -29,9 +29,9 @@ const part_count = 32
 // A run has at most this many families, so that the work on it stays in the processor's cache.
 const max_run_size = 4096
 
-// Covers 32 candidates from `first` on.
+// Covers the band of candidates that starts at `first`.
 fn Tree.walk(self, first: Candidate) -> Tally {
-  proved require first % 32 == 0
+  proved require first % band_width == 0
   claim if succeeds {
     result.first == first and result.row_count() == @symbol_count and result.is_carried()
   }
@@ -78,7 +78,7 @@ fn Tree.walk(self, first: Candidate) -> Tally {
 
 // Checks and tallies a run, and all that's below it.
 fn Tree.walk_below(self, top: Run, first: Candidate) -> Tally {
-  proved require first % 32 == 0, @has_run(top, first)
+  proved require first % band_width == 0, @has_run(top, first)
   claim if succeeds { @is_tally_of(result, top, first) }
 
   var walker = Walker { tally: Tally(@symbol_count, first) }
@@ -148,7 +148,7 @@ type Walker {
 // Checks and tallies the nodes of a run, and returns the run of their children.
 fn Walker.descend(edit self, tree: Tree, take run: Run) -> Run {
   spec first = old @tally.first
-  proved require first % 32 == 0, run.size > 0, tree.has_run(run, first)
+  proved require first % band_width == 0, run.size > 0, tree.has_run(run, first)
   claim if succeeds {
     @tally.first == first
       and @tally.row_count() == (old @tally).row_count()
@@ -235,7 +235,7 @@ inline fn Tree.check_paths(
   edit candidates: List<u32>,
   edit paths: List<u32>,
 ) {
-  proved require first % 32 == 0, @has_run(run, first), @spans(run, run.start, end)
+  proved require first % band_width == 0, @has_run(run, first), @spans(run, run.start, end)
   claim if succeeds {
     @are_paths(run.depth, run.start, end, first, candidates, paths)
   }
@@ -310,6 +310,7 @@ simd fn check_candidates(candidates: [u32], ends: Flags, start: Size, size: Size
   for candidate in candidates[..size] { highest = max(highest, candidate) }
   if highest >= limit { fail Impossible {} }
 
+  // This 32 is how many nodes one mask compares, and has nothing to do with a band.
   for at in 0..size by 32 {
     row = candidates[at..at + 33]
     falls = masks.bitmask_x32(k => row[k] >= row[k + 1])
@@ -321,20 +322,20 @@ simd fn check_candidates(candidates: [u32], ends: Flags, start: Size, size: Size
 // Adds each node's own candidate to the path above it, and fails if it's there already.
 simd fn extend_paths(edit paths: [u32], candidates: [u32], first: u32) {
   require paths.size == candidates.size
-  claim if succeeds and first % 32 == 0 {
+  claim if succeeds and first % band_width == 0 {
     every at in 0..paths.size { extends((old paths)[at], paths[at], candidates[at] - first) }
   }
 
   var repeats: u32 = 0
   for at in 0..paths.size {
-    invariant if repeats == 0 and first % 32 == 0 {
+    invariant if repeats == 0 and first % band_width == 0 {
       every done in 0..at {
         extends((old paths)[done], paths[done], candidates[done] - first)
       }
     }
 
     column = candidates[at] -% first  // An earlier candidate wraps to a large number.
-    bit = if column < 32 { u32(1) << Int(column & 31) } else { 0 }
+    bit = if column < band_width { u32(1) << Int(column & (band_width - 1)) } else { 0 }
 
     repeats |= paths[at] & bit
     paths[at] |= bit
@@ -346,7 +347,7 @@ simd fn extend_paths(edit paths: [u32], candidates: [u32], first: u32) {
 // Whether the column is new to the path, and is all that was added.
 spec fn extends(before: u32, after: u32, column: Int) -> Bool {
   not has_bit(before, column)
-    and every k in 0..32 { has_bit(after, k) == (k == column or has_bit(before, k)) }
+    and every k in 0..band_width { has_bit(after, k) == (k == column or has_bit(before, k)) }
 }
 
 // Most families are one node with one ballot, which any parent can hold. So only the further

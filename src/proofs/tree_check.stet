@@ -82,14 +82,14 @@ proof fn Tree.faults_are_a_count(self, depth: Int, node: Int, first: Int) {
   }
 }
 
-// Whether no walk finds a fault below the node. Each covers a band of 32 candidates.
+// Whether no walk finds a fault below the node. Each covers a band of candidates.
 spec fn Tree.is_clean(self, depth: Int, node: Int) -> Bool {
   opaque
   0 <= depth
     and 0 <= node < @size_at(depth)
     and @symbol_count > 0
-    and every band in 0..(@symbol_count + 31) / 32 {
-      @scored_below(depth, node, 32 * band, :faults) == 0
+    and every band in 0..bands_for(@symbol_count) {
+      @scored_below(depth, node, band_width * band, :faults) == 0
     }
 }
 
@@ -128,14 +128,14 @@ proof fn Tree.child_is_clean(self, depth: Int, node: Int, child: Int) {
   claim @is_clean_child(depth, node, child)
 
   @child_has_parent(depth, node, child)
-  prove every band in 0..(@symbol_count + 31) / 32 {
-    @scored_below(depth + 1, child, 32 * band, :faults) == 0
+  prove every band in 0..bands_for(@symbol_count) {
+    @scored_below(depth + 1, child, band_width * band, :faults) == 0
   } by {
-    @child_has_no_faults(depth, node, child, 32 * band)
+    @child_has_no_faults(depth, node, child, band_width * band)
   }
 
-  @child_has_no_faults(depth, node, child, 32 * 0)
-  @child_has_no_faults(depth, node, child, 32 * (@choice(depth + 1, child) / 32))
+  @child_has_no_faults(depth, node, child, band_width * 0)
+  @child_has_no_faults(depth, node, child, band_width * (@choice(depth + 1, child) / band_width))
 }
 
 proof fn Tree.clean_branch_is_possible(self, depth: Int, node: Int, ranking: List<Int>) {
@@ -165,11 +165,21 @@ proof fn Tree.clean_branch_is_possible(self, depth: Int, node: Int, ranking: Lis
 
 // What the nodes below this one add to the cell for a candidate and a rival.
 spec fn Tree.cell_below(self, depth: Int, node: Int, candidate: Int, rival: Int) -> Int {
-  @scored_below(depth, node, 32 * (rival / 32), :ballots(head_to_head.cell_for(candidate, rival)))
+  @scored_below(
+    depth,
+    node,
+    band_width * (rival / band_width),
+    :ballots(head_to_head.cell_for(candidate, rival)),
+  )
 }
 
 spec fn Tree.cell_from(self, depth: Int, node: Int, candidate: Int, rival: Int) -> Int {
-  @scored_from(depth, node, 32 * (rival / 32), :ballots(head_to_head.cell_for(candidate, rival)))
+  @scored_from(
+    depth,
+    node,
+    band_width * (rival / band_width),
+    :ballots(head_to_head.cell_for(candidate, rival)),
+  )
 }
 
 proof fn Tree.cells_give_votes(self, depth: Int, node: Int, rival: Int, query: Query) {
@@ -194,13 +204,13 @@ proof fn Tree.cells_give_votes(self, depth: Int, node: Int, rival: Int, query: Q
     @children_add_up(
       depth,
       node,
-      32 * (candidate / 32),
+      band_width * (candidate / band_width),
       :ballots(head_to_head.cell_for(candidate, candidate)),
     )
     @children_add_up(
       depth,
       node,
-      32 * (rival / 32),
+      band_width * (rival / band_width),
       :ballots(head_to_head.cell_for(candidate, rival)),
     )
     prove every child in @children(depth, node) {
@@ -217,14 +227,14 @@ proof fn Tree.cells_give_votes(self, depth: Int, node: Int, rival: Int, query: Q
 // Whether the totals have the cells that the walks give.
 spec fn Tree.has_cells(self, totals: HeadToHead, band_count: Int) -> Bool {
   totals.band_count() == band_count and every candidate in 0..@symbol_count {
-    every rival in 0..32 * band_count {
+    every rival in 0..band_width * band_count {
       totals.cell(candidate, rival) == @cell_below(0, 0, candidate, rival)
     }
   }
 }
 
 proof fn Tree.cells_are_totals(self, totals: HeadToHead, candidate: Int, rival: Int) {
-  require @is_clean(0, 0), @has_cells(totals, (@symbol_count + 31) / 32)
+  require @is_clean(0, 0), @has_cells(totals, bands_for(@symbol_count))
   require 0 <= candidate < @symbol_count, 0 <= rival < @symbol_count, candidate != rival
   claim totals.cell(candidate, candidate) - totals.cell(candidate, rival)
     == lots.preferring(@ballots(), candidate, rival)
@@ -236,7 +246,7 @@ proof fn Tree.cells_are_totals(self, totals: HeadToHead, candidate: Int, rival: 
 }
 
 proof fn Tree.cells_are_all_totals(self, totals: HeadToHead) {
-  require @is_clean(0, 0), @has_cells(totals, (@symbol_count + 31) / 32)
+  require @is_clean(0, 0), @has_cells(totals, bands_for(@symbol_count))
   claim totals.is_of(@ballots(), @symbol_count)
 
   prove every candidate in 0..@symbol_count {

@@ -23,13 +23,14 @@ spec fn Tree.ranks(self, depth: Int, node: Int, candidate: Int) -> Bool {
 }
 
 // Whether the node names a real candidate, before its next sibling's, and doesn't repeat one of the
-// 32 from `first` on.
+// band that starts at `first`.
 spec fn Tree.is_well_named(self, depth: Int, node: Int, first: Int) -> Bool {
   choice = @choice(depth, node)
   0 < depth <= @levels.size
     and choice < @symbol_count
     and (@levels[depth - 1].ends_family.has(node) or choice < @choice(depth, node + 1))
-    and not (first <= choice < first + 32 and @ranks(depth - 1, @parent(depth, node), choice))
+    and not (first <= choice < first + band_width
+      and @ranks(depth - 1, @parent(depth, node), choice))
 }
 
 spec fn Tree.is_sound(self, depth: Int, node: Int, first: Int) -> Bool {
@@ -83,7 +84,7 @@ spec fn Tree.is_tally_of(self, tally: Tally, run: Run, first: Int) -> Bool {
 }
 
 spec fn Tree.is_path(self, depth: Int, node: Int, first: Int, path: u32) -> Bool {
-  every k in 0..32 { has_bit(path, k) == @ranks(depth, node, first + k) }
+  every k in 0..band_width { has_bit(path, k) == @ranks(depth, node, first + k) }
 }
 
 spec fn Tree.is_parent(self, depth: Int, node: Int) -> Bool {

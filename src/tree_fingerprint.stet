@@ -2,6 +2,13 @@
 //
 // A node's ballots take its mark in place of its parent's. So each is left with the mark of the
 // node where it ends.
+//
+// `Stretch`, `cut` and `descend` follow the plan of tree_walk.stet's `Run`, `cut` and `descend`.
+// Neither walk checks the other, so they don't have to stay apart, but they could share little. A
+// run also carries what its parents have to spare, and its `cut` and `descend` are proved in terms
+// of that and of its paths. This walk carries only keys, checks nothing, and is made once however
+// many bands there are. What it has to stay apart from is the building, which it does check, in
+// builder.stet and storey.stet.
 part of tree
 
 // Some neighboring families, with the key of each one's parent.

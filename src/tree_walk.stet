@@ -5,7 +5,7 @@
 // A path is a set with a bit for each candidate of one band, so each band takes a walk.
 //
 // Neighbors' children are neighbors too, so the walk takes a run of families at a time, and works
-// on them with vectors.
+// on them with vectors. tree_fingerprint.stet has a lighter walk like this one, and says why.
 //
 // The claims speak of scores, which proofs/tree_walk.stet explains.
 part of tree

@@ -18,11 +18,6 @@ pub spec fn Roster.position(self, name: [u8]) -> Int? {
   @names.find_where(each => each.bytes == name)
 }
 
-pub proof fn Roster.name_has_position(self, candidate: Int) {
-  require 0 <= candidate < @names.size
-  claim @position(@names[candidate].bytes) == candidate
-}
-
 pub type NameError = empty | unusable(Text) | repeated(Text) | unknown(Text)
 
 NameError is Shown {
@@ -64,7 +59,8 @@ pub fn Draft.add(edit self, text: Str) {
   if name.is_empty() or unicode.trim(name).is_empty() { fail NameError.empty }
   if not is_usable(name) { fail NameError.unusable(name) }
 
-  // Nobody could tell two names apart in the report if they differed only in their encoding.
+  // Names that differ only in case, encoding, spaces or kinds of i are most likely one person,
+  // whose vote would be split. A packed file's names are only compared for the first two.
   key = if @source == :packed { unicode.name_key(name) } else { look_alike_key(name) }
   if @by_name.has(name.bytes) or not @keys.add(key) { fail NameError.repeated(name) }
 

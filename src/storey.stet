@@ -36,7 +36,7 @@ const ends_parent: u64 = 1
 pub type Storey {
   digit_width: ballots.BitCount,
   candidate_width: bits.Width,
-  drafts: List<Draft> = [],
+  growing: List<GrowingPiece> = [],  // One for each level.
 
   // The words from 1 to `latest` are waiting. Each has the number of ballots up to and including
   // its own, and how many of its first bits the next word shares. At 0 is what came before the
@@ -56,8 +56,7 @@ pub type Storey {
 
 const room = batch_size + 128
 
-// A piece that's still growing.
-type Draft {
+type GrowingPiece {
   piece: Piece = Piece {},
   opened_after: Int? = none,  // If a node is open, the number of ballots before its own.
 }
@@ -109,7 +108,7 @@ simd fn Storey.close_batch(edit self) {
   @last_bits[@latest..].first_items(64).fill(0)
   level_count =
     (64 - (all_words & ~(goes_on | ends_parent)).trailing_zeros()).ceil_div(@digit_width)
-  @drafts.grow_to(level_count, Draft {})
+  @growing.grow_to(level_count, GrowingPiece {})
   for depth in 0..level_count { @pack_nodes(depth, @find_nodes(depth)) }
 
   (@totals[0], @shared_bits[0]) = (@totals[@latest - 1], @shared_bits[@latest - 1])
@@ -121,7 +120,7 @@ simd fn Storey.close_batch(edit self) {
 simd fn Storey.find_nodes(edit self, depth: Size) -> Size {
   (above, through) = (u8(depth * @digit_width), u8((depth + 1) * @digit_width))
   var opened: Size = 0, closed: Size = 0
-  if @drafts[depth].opened_after is some(total) { (@totals_before[0], opened) = (total, 1) }
+  if @growing[depth].opened_after is some(total) { (@totals_before[0], opened) = (total, 1) }
   for start in 1..@latest by 64 {
     reaches = masks.bitmask_x64(k => @last_bits[start + k] > above)
     bits.each_set(reaches & masks.bitmask_x64(k => @shared_bits[start - 1 + k] < through), k => {
@@ -137,7 +136,7 @@ simd fn Storey.find_nodes(edit self, depth: Size) -> Size {
     })
   }
 
-  @drafts[depth].opened_after = if opened > closed { @totals_before[closed] } else { none }
+  @growing[depth].opened_after = if opened > closed { @totals_before[closed] } else { none }
   closed
 }
 
@@ -147,7 +146,7 @@ simd fn Storey.pack_nodes(edit self, depth: Size, count: Size) {
   (above, through): (u8, bits.Width) = (u8(depth * @digit_width), (depth + 1) * @digit_width)
   (shift, digit_mask) = (64 - through, bits.low_bits(@digit_width))
   later_choices = bits.low_bits(shift) & ~ends_parent
-  edit draft = @drafts[depth]
+  edit piece = @growing[depth].piece
   for start in 0..count by 64 {
     size = min(count - start, 64)
     real = ~u64(0) >> (64 - size)
@@ -167,18 +166,18 @@ simd fn Storey.pack_nodes(edit self, depth: Size, count: Size) {
     ends_family = masks.bitmask_x64(k => @node_shared_bits[start + k] < above)
       | masks.bitmask_x64(k => words[k] & ends_parent != 0)
     is_shared = masks.bitmask_x64(k => counts[k] > 1) & real
-    draft.piece.candidates.push_all(candidates, size, @candidate_width)
-    draft.piece.has_children.push(has_children & real, size)
-    draft.piece.ends_family.push(ends_family & real, size)
-    draft.piece.is_shared.push(is_shared, size)
-    draft.piece.shared_count += is_shared.count_ones()
+    piece.candidates.push_all(candidates, size, @candidate_width)
+    piece.has_children.push(has_children & real, size)
+    piece.ends_family.push(ends_family & real, size)
+    piece.is_shared.push(is_shared, size)
+    piece.shared_count += is_shared.count_ones()
     bits.each_set(is_shared, k => {
-      draft.piece.largest_count = max(draft.piece.largest_count, counts[k])
-      leb128.put(edit draft.piece.shared_counts, u64(counts[k]))
+      piece.largest_count = max(piece.largest_count, counts[k])
+      leb128.put(edit piece.shared_counts, u64(counts[k]))
     })
   }
 
-  draft.piece.size += count
+  piece.size += count
 }
 
 // `has_sibling` says whether the last node at the top has one after it, in another limb.
@@ -190,11 +189,11 @@ pub fn Storey.finish(take self, has_sibling: Bool) -> List<Piece> {
   storey.close_batch()
 
   var pieces = List<Piece>()
-  for draft in take storey.drafts { pieces.push(draft.finish()) }
+  for each in take storey.growing { pieces.push(each.finish()) }
   pieces
 }
 
-fn Draft.finish(take self) -> Piece {
+fn GrowingPiece.finish(take self) -> Piece {
   var piece = take @piece
   piece.shared_counts.shrink_to_fit()
   piece.candidates.shrink()

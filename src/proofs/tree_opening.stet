@@ -23,19 +23,6 @@ pub spec fn Tree.votes_waiting(self, bundles: [Bundle], query: Query) -> Int {
   bundles.sum(bundle => @votes_past(bundle, query))
 }
 
-// While its candidate stands, a bundle's ballots are all theirs. After that, they go further down.
-pub proof fn Tree.bundle_votes(self, bundle: Bundle, candidate: Int, query: Query) {
-  require @names(bundle, candidate)
-  claim @votes_in(bundle, query)
-    == if not lots.stands(query.is_standing, candidate) {
-      @votes_past(bundle, query)
-    } else if candidate == query.candidate {
-      @held_in(bundle)
-    } else {
-      0
-    }
-}
-
 spec fn joined(batch: [[Size]]) -> List<Size> { batch.flat_map(piece => piece) }
 
 spec fn Level.family(self, node: Int, below: Level) -> List<Int> {

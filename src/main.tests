@@ -4,64 +4,9 @@ import sim
 import server/scenarios {
   CommandResult, check_all_or_nothing, read_file_bytes, run_command, start_command, write_file,
 }
-
-const library: [u8] = embed "../examples/library.txt"
-
-fn with_tool(scene: fn()) {
-  scenarios.run(main, autostart: false, files: [("library", library.utf8_lossy())], scene)
+import ./end_to_end/setup {
+  library, library_report, load_both, precinct_2, refused, with_records, with_tool,
 }
-
-fn refused(exit_code: Int, message: Str) -> CommandResult {
-  CommandResult { exit_code, stderr: "ballot-tree: {message}\n" }
-}
-
-const library_report = """
-  Ballots cast: 22
-  Withdrawn: Eli
-  Tie order: Dee, Cy, Ben, Ada
-
-  Round 1
-    Ada           8
-    Ben           6
-    Cy            3
-    Dee           3
-    (exhausted)   2
-    (total)      22
-    Tie for last place, with 3 votes each: Cy, Dee. Of these, the tie order names Dee first.
-    Dee is dropped. Transfer of 3 ballots, in 2 branches:
-      to Ada       0
-      to Ben       1
-      to Cy        2
-      (exhausted)  0
-
-  Round 2
-    Ada           8
-    Ben           7
-    Cy            5
-    (exhausted)   2
-    (total)      22
-    Cy is dropped. Transfer of 5 ballots, in 2 branches:
-      to Ada       0
-      to Ben       3
-      (exhausted)  2
-
-  Round 3
-    Ada           8
-    Ben          10
-    (exhausted)   4
-    (total)      22
-
-  Winner: Ben, with 10 of the 18 ballots not exhausted.
-
-  Head to head
-    Ada   8  Ben  10  (neither)   4
-    Ada   9  Cy   11  (neither)   2
-    Ada  14  Dee   3  (neither)   5
-    Ben  15  Cy    5  (neither)   2
-    Ben  17  Dee   3  (neither)   2
-    Cy    9  Dee   3  (neither)  10
-
-  """
 
 test "a whole count, worked by hand" with scenarios {
   with_tool(() => {
@@ -154,30 +99,6 @@ test "a damaged packed file isn't counted" with scenarios {
     packed = read_file_bytes("tree") else panic("it was saved")
     write_file("tree", packed[..packed.size - 1])
     expect run_command("count tree") == refused(1, "the packed file is damaged or incomplete")
-  })
-}
-
-test "packing never replaces the ballots, and saves nothing from bad ones" with scenarios {
-  with_tool(() => {
-    expect run_command("pack library -o ./library")
-      == refused(2, "\"./library\": --out would replace the ballots")
-    expect run_command("pack - -o tree", input: "candidates: A\nB").exit_code == 1
-    expect read_file_bytes("tree") is none
-    expect run_command("pack library -o missing/tree").exit_code == 3
-  })
-}
-
-test "packing never replaces ballots that come through a pipe" with scenarios {
-  with_tool(() => {
-    expect run_command("pack - -o library", input: library).exit_code == 2
-    expect read_file_bytes("library") == copy library
-  })
-}
-
-test "whatever fails, a packed file is the old one or the new one" with scenarios {
-  with_tool(() => {
-    expect run_command("pack - -o tree", input: "candidates: A\nA").exit_code == 0
-    check_all_or_nothing("pack library -o tree", reads: ["count tree"])
   })
 }
 
@@ -401,39 +322,6 @@ test "a list that misses its total isn't counted, and saves or replaces nothing"
   })
 }
 
-const precinct_1 = "\u{feff}Choice 1,Choice 2,Choice 3,Choice 4,Note\r\n"
-  + "\"Smith, Jo\",Ben,,,\r\n"
-  + "\"Smith, Jo\",overvote,Cy,,\r\n"
-  + "\"Smith, Jo\",,,Ben,\"torn,\r\nmarked \"\"copy\"\"\"\r\n"
-  + "\"Smith, Jo\",\"Smith, Jo\",Cy,,\r\n"
-  + "undervote,\"Smith, Jo\",undervote,Undervote,\r\n"
-  + "Ben, Cy ,,,\r\n"
-  + "Ben,,,,\r\n\r\n"
-
-const precinct_2 = """
-  Id,Choice 1,Choice 2,Choice 3,Choice 4
-  8,Ben,"Smith, Jo",,
-  9,Cy,OVERVOTE,Ben,
-  10,Cy,,Cy,Ben
-  11,Write-in,,undervote,Ben
-  12,overvote,Ben,,
-  13,,,,
-  14,,,overvote,Ben
-  15,Cy,,,
-
-  """
-
-const load_both = "load p1.csv p2.csv --names names.txt --ranks Choice"
-
-fn with_records(scene: fn()) {
-  with_tool(() => {
-    write_file("names.txt", "Smith, Jo\nBen\nCy\nWrite-in\n")
-    write_file("p1.csv", precinct_1)
-    write_file("p2.csv", precinct_2)
-    scene()
-  })
-}
-
 const loaded_report = """
   Ballots cast: 15
   Loaded with: --overvote stop --max-skips 1
@@ -620,22 +508,6 @@ test "a bad row or name is refused with its file and line, and nothing is saved"
   })
 }
 
-test "records can't be given twice, and no input can be replaced" with scenarios {
-  with_records(() => {
-    expect run_command("{load_both} ./p1.csv -o c.tree")
-      == refused(2, "\"./p1.csv\": these records are given twice")
-    expect run_command("{load_both} p3.csv -o c.tree")
-      == refused(2, "\"p3.csv\": no such file or folder")
-    expect read_file_bytes("c.tree") is none
-
-    name = each("p1.csv", "p2.csv", "names.txt")
-    before = read_file_bytes(name)
-    expect run_command("{load_both} -o ./{name}")
-      == refused(2, "\"./{name}\": --out would replace the input {name}")
-    expect read_file_bytes(name) == before
-  })
-}
-
 test "a wrong option of load is refused" with scenarios {
   command = each(
     "{load_both} -o tree --overvote ignore",
@@ -686,13 +558,6 @@ test "however an input changes as it's loaded, it's read whole as one version, o
         or (change is none and result == outcomes[1].0)
       expect read_file_bytes("tree") is none
     }
-  })
-}
-
-test "whatever fails, a loaded file is the old one or the new one" with scenarios {
-  with_records(() => {
-    expect run_command("{load_both} -o tree").exit_code == 0
-    check_all_or_nothing("{load_both} --overvote skip -o tree", reads: ["count tree"])
   })
 }
 
@@ -874,70 +739,6 @@ test "so is one that stops the count, and the table ends there with no winner" w
   with_tool(() => {
     expect run_command("count - --csv --tie-order C,B", input: "candidates: A, B, C\n2: A\nB\nC, B")
       == CommandResult { exit_code: 4, stdout, stderr }
-  })
-}
-
-test "saving doesn't replace records, another list or a picture" with scenarios {
-  (command, name) = each(
-    ("load --names names.txt --ranks Choice -o p1.csv p2.csv", "p1.csv"),
-    ("pack -o a.txt library", "a.txt"),
-    ("pack - -o scan.png", "scan.png"),
-  )
-
-  with_records(() => {
-    write_file("a.txt", "candidates: Ada\nAda\n")
-    write_file("scan.png", concat([[0x89], "PNG\r\n\u{1a}\n"]))
-    before = read_file_bytes(name)
-    expect run_command(command, input: library)
-      == refused(2, "\"{name}\": --out would replace a file that isn't a packed file")
-    expect read_file_bytes(name) == before
-  })
-}
-
-table Saving     | command: Str {
-  pack_list      | "pack library"
-  pack_packed    | "pack tree"
-  pack_from_pipe | "pack -"
-  load           | "load p1.csv p2.csv --names names.txt --ranks Choice"
-}
-
-type Opening = Int where 0 <= it <= 9
-
-test "whatever is saved, and whatever the file holds, only an empty or packed one is replaced" (
-  saving: Saving,
-  is_loaded: Bool,
-  kept: Opening,
-  rest: List<u8>,
-) with scenarios {
-  with_records(() => {
-    signatures = ["{load_both} -o tree", "pack library -o tree"].map(command => {
-      expect run_command(command).exit_code == 0
-      copy (read_file_bytes("tree") else panic("it was saved"))[..8]
-    })
-
-    before = concat([signatures[Int(not is_loaded)].first_items(kept), rest])
-    write_file("out", before)
-    result = run_command("{saving.command} -o out", input: library)
-    if before.is_empty() or signatures.any(signature => before.starts_with(signature)) {
-      expect result.exit_code == 0
-      expect result == run_command("{saving.command} -o new", input: library)
-      expect read_file_bytes("out") == read_file_bytes("new")
-    } else {
-      expect result.exit_code == 2 and result.stderr.contains("\"out\"")
-      expect read_file_bytes("out") == before
-    }
-  })
-}
-
-test "nor is a file replaced that someone else writes while the ballots are read" with scenarios {
-  with_tool(() => {
-    if each(true, false) { expect run_command("pack library -o out").exit_code == 0 }
-    process = start_command("pack - -o out")
-    process.type_bytes(library)
-    expect process.wait_for_exit(1s) is none
-    write_file("out", precinct_2)
-    process.close_input()
-    expect process.wait_for_exit(1m) == 2 and read_file_bytes("out") == copy precinct_2.bytes
   })
 }
 

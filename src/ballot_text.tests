@@ -1,16 +1,22 @@
 import csv
-import ./samples
+import ./samples { ballots_of }
 
-fn parse(text: [u8]) -> Poll {
+// The plain way to read a list, which the tests of the quicker ways compare with.
+pub fn parse_lines(lines: [[u8]]) -> Poll {
   var parser = Parser()
-  for line in text.lines() { parser.add_line(line) }
+  for line in lines { parser.add_line(line) }
   parser.finish()
 }
 
-fn Poll.ballots(self) -> List<List<Candidate>> { samples.unpack(samples.build(@box).tree()) }
+// The packed file, or else the error.
+pub fn outcome_of_lines(lines: [[u8]]) -> List<u8> {
+  parse_lines(lines).pack().file catch BadLine(e) { concat(["{e.number}: {e.problem}"]) }
+}
+
+fn parse(text: [u8]) -> Poll { parse_lines(text.lines()) }
 
 fn ballots_in(lines: Str) -> List<List<Candidate>> {
-  parse("candidates: A, B, C\n{lines}").ballots()
+  ballots_of(parse("candidates: A, B, C\n{lines}"))
 }
 
 fn problem_in(text: [u8]) -> Text {
@@ -21,7 +27,7 @@ fn problem_in(text: [u8]) -> Text {
 test "names may have spaces, digits and accents" {
   poll = parse("# Ward 7\n\n candidates:Zoë O'Neill ,7\n7,\tZoë O'Neill \n")
   expect poll.roster.names == ["Zoë O'Neill", "7"]
-  expect poll.ballots() == [[1, 0]]
+  expect ballots_of(poll) == [[1, 0]]
 }
 
 test "a line is one ballot, unless it begins with a number of copies" {
@@ -54,7 +60,7 @@ test "no text may follow a CR, even in a comment before the candidates" {
 test "written ballots read back" (marks: List<List<samples.OneOfFive>>) {
   lines = marks.map(ballot => "1: " + ballot.map(mark => "c{mark}").join(", "))
   poll = parse("candidates: c0, c1, c2, c3, c4\n" + lines.join("\n"))
-  expect poll.ballots() == samples.of_five(marks).ballots.sorted()
+  expect ballots_of(poll) == samples.of_five(marks).ballots.sorted()
 }
 
 test "a bad list of candidates is refused" {
@@ -136,5 +142,5 @@ test "a total is stated once, before the candidates" {
     == "2: the number of ballots is stated twice"
   expect problem_in("{each("", "ballots: 1")}\ncandidates: A\nA\n ballots: 1\n")
     == "4: the number of ballots has to be stated before the candidates"
-  expect parse("ballots: 1\ncandidates: ballots\nballots\n").ballots() == [[0]]
+  expect ballots_of(parse("ballots: 1\ncandidates: ballots\nballots\n")) == [[0]]
 }

@@ -22,15 +22,7 @@ fn outcome(text: [u8], piece_size: Size) -> List<u8> {
   }
 }
 
-fn plain_outcome(text: [u8]) -> List<u8> {
-  var parser = Parser()
-  {
-    for line in text.lines() { parser.add_line(line) }
-    parser.finish().pack().file
-  } catch BadLine(e) {
-    concat(["{e.number}: {e.problem}"])
-  }
-}
+fn plain_outcome(text: [u8]) -> List<u8> { ballot_text.outcome_of_lines(text.lines()) }
 
 test "wherever the pieces are cut, each line is read once" {
   text = "candidates: A, B\nA\n\nB, A\r\n2: B\n{" ".repeat(40)}A, B\nB{each("", "\n", "\n\n")}"

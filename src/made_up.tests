@@ -1,4 +1,4 @@
-import ./ballot_text { Parser }
+import ./ballot_text
 
 fn lines_of(ballot_count: Int, candidate_count: Size, seed: Int) -> List<List<u8>> {
   var text = List<u8>()
@@ -10,9 +10,8 @@ test "it makes as many ballots and candidates as it's asked for" {
   (ballot_count, candidate_count) =
     each((0, 1), (1, 60), (batch_size, 5), (batch_size * batches_at_once + 1, 2))
 
-  var parser = Parser()
-  for line in lines_of(ballot_count, candidate_count, seed: 1) { parser.add_line(line) }
-  poll = parser.finish()
+  poll =
+    ballot_text.parse_lines(lines_of(ballot_count, candidate_count, seed: 1).map(line => line[..]))
   expect poll.box.cast == ballot_count and poll.roster.size() == candidate_count
 }
 

@@ -2,15 +2,10 @@ import ./ballot_text { Parser }
 import ./samples
 
 // The packed file, or else the error.
-fn outcome(text: [u8], is_quick: Bool) -> List<u8> {
+fn quick_outcome(text: [u8]) -> List<u8> {
   var parser = Parser()
   {
-    if is_quick {
-      parser.add_lines(text)
-    } else {
-      for line in text.split_inclusive('\n') { parser.add_line(line.strip_suffix("\n") else line) }
-    }
-
+    parser.add_lines(text)
     parser.finish().pack().file
   } catch ballot_text.BadLine(e) {
     concat(["{e.number}: {e.problem}"])
@@ -18,8 +13,9 @@ fn outcome(text: [u8], is_quick: Bool) -> List<u8> {
 }
 
 fn expect_plain_outcome(text: [u8]) -> List<u8> {
-  plain = outcome(text, is_quick: false)
-  expect outcome(text, is_quick: true) == plain
+  lines = text.split_inclusive('\n').map(line => line.strip_suffix("\n") else line)
+  plain = ballot_text.outcome_of_lines(lines)
+  expect quick_outcome(text) == plain
   plain
 }
 

@@ -1,6 +1,7 @@
-import ./samples
+import ./samples { ballots_of }
 import ./stated_total { NotAsStated }
 
+// In its ballots, after the three candidates, 3 is blank, 4 is an overvote and 5 is skipped ranks.
 fn load(files: [Str], total: Int? = none) -> Poll {
   rules = Rules { overvote: :stop, max_skips: 1 }
   var loader = Loader(read_names("Smith, Jo\nBen\n\"Cy"), rules, "Choice")
@@ -11,10 +12,6 @@ fn load(files: [Str], total: Int? = none) -> Poll {
 
   loader.finish(total)
 }
-
-// These are in dictionary order. After the three candidates, 3 is blank, 4 is an overvote and 5 is
-// skipped ranks.
-fn Poll.ballots(self) -> List<List<Candidate>> { samples.unpack(samples.build(@box).tree()) }
 
 test "each line of the names is one candidate" {
   expect read_names("\n Smith, Jo \r\n \r\n\"Cy\nOvervoted").names
@@ -39,13 +36,13 @@ test "a bad name is refused with its line" {
 test "each row is a ballot, wherever its file has the ranks" {
   first = "\nId,Choice 1,choice,Choice 2\n1, Ben ,x,\"Smith, Jo\"\n\n2,,\"a\nb\",UNDERVOTE\n"
   second = "\"Choice 1\",Choice 2\r\n\"\"\"Cy\",Overvote\r\n,\r\nBen,Ben"
-  expect load([first, second, "Choice 1,Choice 2"]).ballots() == [[1], [1, 0], [2, 4], [3], [3]]
+  expect ballots_of(load([first, second, "Choice 1,Choice 2"])) == [[1], [1, 0], [2, 4], [3], [3]]
 }
 
 test "what's in an ignored cell isn't checked" {
   var loader = Loader(read_names("A"), Rules { overvote: :stop, max_skips: none }, "C")
   loader.add_lines(concat(["C1,C2,Note\nA,, \"a\rb", [0xe9, 0], "\n"]))
-  expect loader.finish().ballots() == [[0]]
+  expect ballots_of(loader.finish()) == [[0]]
 }
 
 test "bad headings are refused" {
@@ -93,7 +90,7 @@ test "a total is that of all the files' rows, blank ones included" {
     "Choice 1,Choice 2\n",
     "Choice 1,Choice 2\novervote,\n",
   ]
-  expect load(files, total: 3).ballots() == load(files).ballots()
+  expect ballots_of(load(files, total: 3)) == ballots_of(load(files))
   total = each(0, 2, 4)
   expect load(files, total) fails NotAsStated { total, cast: 3, source: :records(none) }
 }
@@ -125,11 +122,11 @@ test "cut at any byte, records with a total are refused or have the same ballots
   ending = if has_returns { "\r\n" } else { "\n" }
   lines = rows.map(((left, right)) => "{left.text},{right.text}{ending}")
   whole = "Choice 1,Choice 2{ending}{lines.join("")}{ending}"
-  expected = load([whole, whole], total: 2 * rows.size).ballots()
+  expected = ballots_of(load([whole, whole], total: 2 * rows.size))
   for size in 0..whole.size {
     files = if is_first { [whole[..size], whole[..]] } else { [whole[..], whole[..size]] }
     found = load(files, total: 2 * rows.size) catch _ { continue }
-    expect found.ballots() == expected
+    expect ballots_of(found) == expected
   }
 }
 

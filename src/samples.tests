@@ -3,6 +3,7 @@ import random
 import ./ballots { BallotBox, Candidate }
 import ./bits
 import ./builder
+import ./election { Poll }
 import ./rules { Cause }
 import ./tree { Bundle, Tree }
 
@@ -85,6 +86,8 @@ pub fn Built.tree(self) -> Tree {
 pub fn unpack(tree: Tree) -> List<List<Candidate>> {
   ballots_below(tree, Bundle.root(), tree.cast, [])
 }
+
+pub fn ballots_of(poll: Poll) -> List<List<Candidate>> { unpack(build(poll.box).tree()) }
 
 fn ballots_below(
   tree: Tree,

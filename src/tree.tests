@@ -48,26 +48,18 @@ test "so does a wide tree, and a deep one" {
   expect_exact_tree(samples.forking(candidate_count, ballot_count, seed: 2))
 }
 
+test "a tree whose levels end at or near the end of a word holds just the ballots cast" {
+  (candidate_count, ballot_count) = each((1, 9), (9, 3000), (130, 100))
+  expect_exact_tree(samples.forking(candidate_count, ballot_count, seed: 4))
+
+  size = each(63, 64, 65, 512)
+  expect_exact_tree(Sample { candidate_count: 512, ballots: List.filled_by(size, i => [i]) })
+}
+
 test "the format, worked by hand" {
   first: List<u8> = [3, 3, 0b10_01_00, 0b101, 0b100, 0b001, 4]
   second: List<u8> = [3, 2, 0b00_10_01, 0b000, 0b110, 0b001, 2]
   expect small().built().bytes == samples.with_spare(concat([[7, 2], first, second]))
-}
-
-fn expect_round_trip(sample: Sample) {
-  expect samples.unpack(sample.built().tree()) == sample.ballots.sorted()
-}
-
-test "a tree reads back with the same ballots" (marks: List<List<samples.OneOfFive>>) {
-  expect_round_trip(samples.of_five(marks))
-}
-
-test "so do trees whose levels end at or near the end of a word" {
-  (candidate_count, ballot_count) = each((1, 9), (9, 3000), (130, 100))
-  expect_round_trip(samples.forking(candidate_count, ballot_count, seed: 4))
-
-  size = each(63, 64, 65, 512)
-  expect_round_trip(Sample { candidate_count: 512, ballots: List.filled_by(size, i => [i]) })
 }
 
 test "a tree that's cut short, or has more after it, is refused" {

@@ -45,7 +45,7 @@ test "ballots come back in dictionary order" (marks: List<List<samples.OneOfFive
 }
 
 // From 16 candidates on, a full ranking doesn't fit in a head.
-test "so do long ballots, and those with many candidates" {
+test "long ballots, and those with many candidates, come back in dictionary order" {
   sample = samples.forking(each(1, 2, 7, 8, 15, 16, 31, 64, 300), 200, seed: 1)
   expect contents(sample.box()) == sample.ballots.sorted()
 }

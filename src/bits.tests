@@ -62,7 +62,7 @@ test "rank and select agree with counting one bit at a time" (plain: List<Bool>)
   expect_plain_answers(plain)
 }
 
-test "they agree at the edges of words and blocks, however many bits are set" {
+test "rank and select are right at the edges of words and blocks, however many bits are set" {
   size = each(0, 1, 63, 64, 65, 511, 512, 513, 1024, 20_000)
   chance = each(0.0, 0.005, 0.5, 0.99, 1.0)
   var rng = random.new(size)

@@ -54,13 +54,13 @@ fn expect_plain_bytes(candidate_count: Size, lots: [Lot]) {
   expect build(box, header: "head").bytes == expected
 }
 
-test "the bytes are the plain version's" (lots: List<(List<samples.OneOfFive>, u32)>) {
+test "a tree has the plain builder's bytes" (lots: List<(List<samples.OneOfFive>, u32)>) {
   expect_plain_bytes(5, lots.map(((marks, more)) => {
     Lot { ranking: samples.without_repeats(marks), copies: 1 + Int(more) }
   }))
 }
 
-test "so are those of wide and deep trees, with counts of every width" {
+test "wide and deep trees, with counts of every width, have the plain builder's bytes" {
   (candidate_count, ballot_count) =
     each((1, 9), (3, 99), (7, 900), (15, 900), (25, 900), (32, 300), (64, 90), (130, 40), (300, 9))
   var rng = random.new(each(1, 2))
@@ -71,7 +71,7 @@ test "so are those of wide and deep trees, with counts of every width" {
   expect_plain_bytes(candidate_count, lots + [Lot { ranking: [0], copies: 1 << 62 }])
 }
 
-test "so are those of full buckets, and of very many candidates" {
+test "trees of full buckets, and of very many candidates, have the plain builder's bytes" {
   candidate_count = each(25, 70_000)
   var rng = random.new(1)
   others: List<Candidate> = List.filled_by(16, at => candidate_count - 1 - at)

@@ -52,13 +52,13 @@ test "a right checksum doesn't excuse bad names or a bad tree" {
   expect unpack(with_checksum([3, 'A', ',', 'B', 9, 1])) fails :impossible
 }
 
-test "no contents make it panic" (tree_bytes: List<u8>) {
+test "no contents of a packed file make unpacking panic" (tree_bytes: List<u8>) {
   _ = unpack(with_checksum(concat([[3, 'A', ',', 'B'], tree_bytes]))) catch e {
     expect e == :impossible
   }
 }
 
-test "nor do a loaded file's" (rest: List<u8>) {
+test "no contents of a loaded file make unpacking panic" (rest: List<u8>) {
   _ = unpack(with_checksum(concat([[3, 'A', '\n', 'B'], rest]), :loaded)) catch e {
     expect e == :impossible
   }

@@ -19,12 +19,12 @@ test "a tree has the fingerprint of its ballots" (lots: List<(List<samples.OneOf
   expect_same_in_tree(box)
 }
 
-test "so has a deep tree, and a wide one" {
+test "a deep tree and a wide one have the fingerprints of their ballots" {
   (candidate_count, ballot_count) = each((1, 9), (16, 900), (33, 300), (300, 30))
   expect_same_in_tree(samples.forking(candidate_count, ballot_count, seed: 1).box())
 }
 
-test "so has one whose stretches grow too long for a core" {
+test "a tree whose stretches grow too long for a core has the fingerprint of its ballots" {
   var rng = random.new(1), box = BallotBox(600)
   others: List<Candidate> = List.filled_by(300, at => 300 + at)
   for first in 0..300 { box.add([first, 300], 1) }
@@ -32,7 +32,7 @@ test "so has one whose stretches grow too long for a core" {
   expect_same_in_tree(box)
 }
 
-test "it changes if a ballot is lost or altered, or if two trade their later choices" {
+test "a fingerprint changes if a ballot is lost or altered, or two trade their later choices" {
   candidate_count = each(3, 25, 300)
   sample = samples.forking(candidate_count, 12, seed: 2)
   original = sample.box().fingerprint

@@ -28,16 +28,16 @@ fn expect_totals_by_hand(sample: Sample) {
   }
 }
 
-test "the totals match a count by hand" (marks: List<List<samples.OneOfFive>>) {
+test "the head-to-head totals match a count by hand" (marks: List<List<samples.OneOfFive>>) {
   expect_totals_by_hand(samples.of_five(marks))
 }
 
-test "they match in a wide tree, and a deep one" {
+test "the head-to-head totals match a count by hand in a wide tree, and a deep one" {
   (candidate_count, ballot_count) = each((2, 50), (9, 3000), (17, 1000), (70, 100))
   expect_totals_by_hand(samples.forking(candidate_count, ballot_count, seed: 3))
 }
 
-test "they match when the small counters fill many times, and in levels of many spans" {
+test "the totals are right when the small counters fill many times, and in levels of many spans" {
   var rng = random.new(1), box = BallotBox(20), expected = [[0; 20]; 20]
   others: List<Candidate> = List.filled_by(19, i => i + 1)
   for _ in 0..5000 {

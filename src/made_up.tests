@@ -6,7 +6,7 @@ fn lines_of(ballot_count: Int, candidate_count: Size, seed: Int) -> List<List<u8
   text.lines().map(line => copy line)
 }
 
-test "it makes as many ballots and candidates as it's asked for" {
+test "a made-up list has as many ballots and candidates as were asked for" {
   (ballot_count, candidate_count) =
     each((0, 1), (1, 60), (batch_size, 5), (batch_size * batches_at_once + 1, 2))
 

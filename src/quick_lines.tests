@@ -25,7 +25,7 @@ test "many lines at once give what one at a time does" {
   expect expect_plain_outcome(text).starts_with([0x89])
 }
 
-test "whatever bytes are changed, the ballots or the error are the same" (
+test "whatever bytes are changed, the quick and slow readers give the same ballots or error" (
   seed: u8,
   changes: List<(u16, u8)>,
 ) {

@@ -181,7 +181,7 @@ test "every line of the report matches a count by hand" (
   )
 }
 
-test "so does that of a long count, with any number of withdrawals" {
+test "the report of a long count matches one by hand, with any number of withdrawals" {
   (candidate_count, ballot_count) = each((4, 30), (6, 45), (14, 100), (35, 250), (5, 4000))
   seed = each(0..5)
   var rng = random.new(seed), order: List<Candidate> = List.filled_by(candidate_count, c => c)
@@ -193,7 +193,7 @@ test "so does that of a long count, with any number of withdrawals" {
   )
 }
 
-test "so does that of loaded ballots, whoever has withdrawn" (
+test "the report of loaded ballots matches a count by hand, whoever has withdrawn" (
   marks: List<List<OneOfFive>>,
   withdrawn: List<OneOfFive>,
   tie_order: List<OneOfFive>,

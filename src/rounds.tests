@@ -43,7 +43,7 @@ test "the rounds match a count by hand" (
   expect_count_by_hand(sample, out, order)
 }
 
-test "they match in long counts too" {
+test "the rounds of a long count match a count by hand" {
   (candidate_count, ballot_count) = each((1, 5), (4, 20), (9, 2000), (17, 500), (70, 150))
   seed = each(0..4)
   sample = samples.forking(candidate_count, ballot_count, seed)
@@ -53,7 +53,7 @@ test "they match in long counts too" {
   expect_count_by_hand(sample, out, order)
 }
 
-test "they match when a pile takes several batches to open" {
+test "the rounds match a count by hand when a pile takes several batches to open" {
   var rng = random.new(1)
   everyone: List<Candidate> = List.filled_by(12, candidate => candidate)
   ballots = List.filled_by(30_000, _ => rng.sample(everyone, rng.between(0, 12)))
@@ -62,7 +62,7 @@ test "they match when a pile takes several batches to open" {
   expect_count_by_hand(sample, out, everyone)
 }
 
-test "a loaded count matches too, with each exhausted ballot under its cause" (
+test "a loaded count matches one by hand, with each exhausted ballot under its cause" (
   marks: List<List<OneOfFive>>,
   withdrawn: List<OneOfFive>,
   seed: Int,
@@ -72,7 +72,7 @@ test "a loaded count matches too, with each exhausted ballot under its cause" (
   expect_count_by_hand(sample, out, order)
 }
 
-test "so does a long one, where the endings need another bit or another walk" {
+test "a loaded count matches one by hand where the endings need another bit or another walk" {
   (candidate_count, ballot_count) = each((1, 20), (7, 2000), (14, 500), (31, 300), (62, 150))
   seed = each(0..4)
   sample = samples.forking(candidate_count, ballot_count, seed).loaded(seed)

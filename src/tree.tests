@@ -43,7 +43,7 @@ test "a tree holds just the ballots cast, with one node for each opening" (
   expect_exact_tree(samples.of_five(marks))
 }
 
-test "so does a wide tree, and a deep one" {
+test "a wide tree and a deep one hold just the ballots cast, with one node for each opening" {
   (candidate_count, ballot_count) = each((1, 9), (2, 50), (9, 3000), (17, 1000), (130, 100))
   expect_exact_tree(samples.forking(candidate_count, ballot_count, seed: 2))
 }
@@ -56,7 +56,7 @@ test "a tree whose levels end at or near the end of a word holds just the ballot
   expect_exact_tree(Sample { candidate_count: 512, ballots: List.filled_by(size, i => [i]) })
 }
 
-test "the format, worked by hand" {
+test "a small tree's bytes, worked by hand" {
   first: List<u8> = [3, 3, 0b10_01_00, 0b101, 0b100, 0b001, 4]
   second: List<u8> = [3, 2, 0b00_10_01, 0b000, 0b110, 0b001, 2]
   expect small().built().bytes == samples.with_spare(concat([[7, 2], first, second]))
@@ -119,7 +119,7 @@ fn expect_plain_verdict(bytes: [u8], candidate_count: Size) {
   expect is_accepted == plain_verdict(bytes, candidate_count)
 }
 
-test "the check agrees with a plain one, whichever bit is flipped" {
+test "the check of a tree agrees with a plain one, whichever bit is flipped" {
   (candidate_count, ballot_count) = each((1, 9), (3, 200), (6, 80), (33, 4), (70, 2))
   var bytes = samples.forking(candidate_count, ballot_count, seed: 9).built().bytes
   for bit in 0..8 * bytes.size {
@@ -129,7 +129,7 @@ test "the check agrees with a plain one, whichever bit is flipped" {
   }
 }
 
-test "it agrees on levels that are longer than a run" {
+test "the check of a tree agrees with a plain one on levels that are longer than a run" {
   var rng = random.new(1), box = BallotBox(25)
   everyone: List<Candidate> = List.filled_by(25, candidate => candidate)
   for _ in 0..12_000 { box.add(rng.sample(everyone, 4), 1 + rng.below(2)) }

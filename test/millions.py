@@ -2,14 +2,10 @@
 """Packs and counts millions of ballots with the built program, and checks each number that it
 prints against a plain recount of the text."""
 import os
-import re
-import subprocess
 from collections import Counter
 from itertools import combinations
 
-
-def run(*arguments, **options):
-    return subprocess.run([os.environ["PROGRAM"], *arguments], check=True, **options)
+from tool import run, table_numbers
 
 
 def read_ballots(path):
@@ -35,11 +31,6 @@ def top_choice(ranking, standing):
     return None
 
 
-def table_numbers(text):
-    rows = [re.split(r" {2,}", line.strip()) for line in text.splitlines()]
-    return [int(cell.replace(",", "")) for row in rows for cell in row[1::2]]
-
-
 def check(ballot_count, candidate_count):
     with open("ballots", "w") as file:
         run("make", f"--ballots={ballot_count}", f"--candidates={candidate_count}", stdout=file)
@@ -48,14 +39,14 @@ def check(ballot_count, candidate_count):
 
     # A pipe is read in order, and a file by all cores at once.
     with open("ballots", "rb") as text, open("tree", "rb") as tree:
-        piped = run("pack", "-", "-o", "/dev/stdout", input=text.read(), capture_output=True)
+        piped = run("pack", "-", "-o", "/dev/stdout", input=text.read())
         assert piped.stdout == tree.read()
 
     names, ballots = read_ballots("ballots")
     options = ["--withdrawn", names[1], "--tie-order", ",".join(reversed(names))]
-    report = run("count", "tree", *options, capture_output=True).stdout
-    assert report == run("count", "ballots", *options, capture_output=True).stdout
-    assert report == run("count", "-", *options, input=piped.stdout, capture_output=True).stdout
+    report = run("count", "tree", *options).stdout
+    assert report == run("count", "ballots", *options).stdout
+    assert report == run("count", "-", *options, input=piped.stdout).stdout
 
     _, *rounds, conclusion, pairs = report.decode().split("\n\n")
     standing = names[:1] + names[2:]
@@ -93,9 +84,8 @@ def check_total(ballot_count):
         with open("stated", "wb") as file:
             file.write(text)
         for source, piped in [("stated", b""), ("-", text)]:
-            command = [os.environ["PROGRAM"], "pack", source, "-o", "tree"]
-            result = subprocess.run(command, input=piped, capture_output=True)
-            assert result.returncode == exit_code and message in result.stderr.decode(), result
+            result = run("pack", source, "-o", "tree", input=piped, exit_code=exit_code)
+            assert message in result.stderr.decode(), result
             with open("tree", "rb") as tree:
                 assert tree.read() == packed
 

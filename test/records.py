@@ -7,21 +7,16 @@ import os
 import random
 import re
 import resource
-import subprocess
 from collections import Counter
 from itertools import combinations
+
+from tool import run, table_numbers
 
 NAMES = ["Smith, Jo", "Ben", 'Cy "The Guy', '"Dee" Dee', "Zoë O'Neill", "Flo", "Write-in"]
 CAUSES = ["blank", "overvote", "skipped ranks", "out of choices"]
 CELLS = NAMES * 2 + NAMES[:3] + ["", "", "", " ", "undervote", "UnderVote", "OVERVOTE", " Ben "]
 NOTES = ["", "", "", "Ben", 'torn,\r\nmarked "copy"', "\n\n1,Ben,,,,,\n"]
 RANKS = [f"Rank {number}" for number in range(1, 7)]
-
-
-def run(*arguments, exit_code=0, **options):
-    result = subprocess.run([os.environ["PROGRAM"], *arguments], capture_output=True, **options)
-    assert result.returncode == exit_code, result
-    return result
 
 
 def load(*arguments, **options):
@@ -83,11 +78,6 @@ def tally(ballots, standing):
     for (choices, cause), copies in ballots.items():
         counts[next((name for name in choices if name in standing), cause)] += copies
     return [counts[name] for name in standing], [counts[cause] for cause in CAUSES]
-
-
-def table_numbers(text):
-    rows = [re.split(r" {2,}", line.strip()) for line in text.splitlines()]
-    return [int(cell.replace(",", "")) for row in rows for cell in row[1::2]]
 
 
 def check_grid(options, standing, rounds):

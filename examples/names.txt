@@ -1,0 +1,4 @@
+Smith, Jo
+Ben
+Cy
+Write-in
